@@ -1,0 +1,63 @@
+// How long one supply lasts at one shelter. Times are in seconds from the morning on which the
+// stock was counted, so that they can be compared as whole numbers.
+import ./supplies { Packs, PackWeight, People, Ration, Weight }
+
+pub const day = 86_400
+
+// When a supply runs out if nobody uses it.
+pub const forever = Int.max_value()
+
+// A number of days after the count. It's wide enough for any two dates.
+pub type DayCount = Int where 0 <= it <= 4_000_000
+
+pub data Need {
+  people: People,
+  ration: Ration,
+  on_hand: Weight,
+  pack: PackWeight,
+  arrival: DayCount,
+}
+
+// These three amounts are in tenths of a gram.
+fn Need.daily_use(self) -> Int { @people * @ration.units }
+fn Need.stock(self) -> Int { @on_hand.units * 100 }
+fn Need.pack_size(self) -> Int { @pack.units * 100 }
+
+// A delivery can't feed the days before it arrives, so it starts from whichever is later: the end
+// of the stock, or the arrival.
+fn Need.head_start(self) -> Int { max(@stock(), @arrival * @daily_use()) }
+
+pub fn Need.is_used(self) -> Bool { @people > 0 and @ration > 0 }
+
+// When the supply runs out for good, if this many packs are delivered.
+pub fn Need.runs_out(self, packs: Packs) -> Int {
+  claim result >= 0
+  claim (result == forever) == (@people == 0 or @ration == 0)
+
+  if not @is_used() { return forever }
+  amount = if packs == 0 { @stock() } else { @head_start() + packs * @pack_size() }
+  amount * day / @daily_use()
+}
+
+// How long the shelter goes without, between the end of its stock and the arrival.
+pub fn Need.gap(self) -> Int { max(0, @arrival * day - @runs_out(0)) }
+
+// The fewest packs with which the supply lasts for this many days.
+pub fn Need.packs_to_last(self, days: DayCount) -> Int {
+  require @arrival < days
+  claim result >= 0
+
+  target = days * @daily_use()
+  if @stock() >= target { return 0 }
+  (target - @head_start()).ceil_div(@pack_size())
+}
+
+pub proof fn packs_to_last_is_exact(need: Need, days: DayCount, packs: Packs) {
+  require need.arrival < days
+  claim (need.runs_out(packs) >= days * day) == (packs >= need.packs_to_last(days))
+}
+
+pub proof fn more_packs_last_longer(need: Need, fewer: Packs, more: Packs) {
+  require fewer <= more
+  claim need.runs_out(fewer) <= need.runs_out(more)
+}
