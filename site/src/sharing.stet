@@ -1,0 +1,163 @@
+// Hands out the warehouse one pack at a time, each to the line that would run out first.
+import ./cover { Need }
+import ./supplies { BySupply, Kg, Packs, Supply, Weight }
+
+// One supply at one shelter.
+pub data Line {
+  supply: Supply,
+  need: Need,
+  // The boat's position in `Limits.boats`.
+  boat: Size?,
+  // The sharing takes a line no further than this.
+  wanted: Int,
+  is_typed: Bool = false,
+  packs: Packs = 0,
+}
+
+pub data Limits { warehouse: BySupply<Packs>, boats: List<Weight> }
+
+pub fn Line.weight(self) -> Kg { @need.pack * @packs }
+pub fn Line.runs_out(self) -> Int { @need.runs_out(@packs) }
+pub fn Line.is_waiting(self) -> Bool { not @is_typed and @packs < @wanted }
+
+// The claims have sums of their own, which can't overflow. A load is in hundredths of a kilogram.
+pub spec fn sent(lines: [Line], supply: Supply) -> Int {
+  lines.sum(line => if line.supply == supply { line.packs } else { 0 })
+}
+
+pub spec fn carried(lines: [Line], boat: Int) -> Int {
+  lines.sum(line => if line.boat == boat { line.need.pack.units * line.packs } else { 0 })
+}
+
+pub spec fn is_within(lines: [Line], limits: Limits) -> Bool {
+  (every supply: Supply { sent(lines, supply) <= limits.warehouse.at(supply) })
+    and (every boat in 0..limits.boats.size { carried(lines, boat) <= limits.boats[boat].units })
+}
+
+pub fn packs_of(lines: [Line], supply: Supply) -> Int {
+  claim result == sent(lines, supply)
+
+  lines.sum(line => if line.supply == supply { line.packs } else { 0 })
+}
+
+pub fn load_of(lines: [Line], boat: Int) -> Kg {
+  claim result.units == carried(lines, boat)
+
+  Kg.units(lines.sum(line => if line.boat == boat { line.weight().units } else { 0 }))
+}
+
+spec fn is_in_stock(line: Line, lines: [Line], limits: Limits) -> Bool {
+  sent(lines, line.supply) < limits.warehouse.at(line.supply)
+}
+
+spec fn has_room(line: Line, lines: [Line], limits: Limits) -> Bool {
+  line.boat is some(boat)
+    and boat < limits.boats.size
+    and carried(lines, boat) + line.need.pack.units <= limits.boats[boat].units
+}
+
+// No pack stays in the warehouse while a boat has room to take it to someone who needs it.
+pub spec fn wastes_nothing(lines: [Line], limits: Limits) -> Bool {
+  every line in lines {
+    not (line.is_waiting() and is_in_stock(line, lines, limits) and has_room(line, lines, limits))
+  }
+}
+
+// Nobody was given a pack while better off than someone who's still waiting, and who could have
+// had that pack, or its place on the boat.
+pub spec fn is_fair(lines: [Line], limits: Limits) -> Bool {
+  every served in lines {
+    every other in lines {
+      if other.is_waiting()
+          and (other.supply == served.supply or is_in_stock(other, lines, limits))
+          and (fits_instead(other, served) or has_room(other, lines, limits)) {
+        took_its_turn(served, other)
+      }
+    }
+  }
+}
+
+spec fn fits_instead(line: Line, served: Line) -> Bool {
+  line.boat == served.boat and line.need.pack <= served.need.pack
+}
+
+spec fn took_its_turn(served: Line, other: Line) -> Bool {
+  served.is_typed or served.packs == 0 or served.need.runs_out(served.packs - 1) <= other.runs_out()
+}
+
+// What's left in the warehouse, and the weight that each boat can still take.
+type Spare { packs: BySupply<Int>, room: List<Kg> }
+
+fn Spare.can_serve(self, line: Line) -> Bool {
+  room = @room.get(line.boat else return false) else return false
+  line.is_waiting() and @packs.at(line.supply) > 0 and line.need.pack <= room
+}
+
+// The line that runs out first, of those that can take a pack. A tie goes to the earlier line.
+fn next_in_turn(lines: [Line], ends: [Int], spare: Spare) -> Size? {
+  require ends.size == lines.size
+  claim if result is some(first) { first < lines.size and spare.can_serve(lines[first]) }
+  claim every i in 0..lines.size {
+    if spare.can_serve(lines[i]) { result is some(first) and ends[first] <= ends[i] }
+  }
+
+  var soonest: Size? = none
+  for i in 0..lines.size {
+    if soonest is some(first) and ends[first] <= ends[i] { continue }
+    if spare.can_serve(lines[i]) { soonest = i }
+  }
+
+  soonest
+}
+
+// Adds packs to the lines that aren't typed. Returns the line that got each pack, in order.
+pub fn share(edit lines: List<Line>, limits: Limits) -> List<Size> {
+  proved require is_within(lines, limits)
+  proved require every line in lines { line.is_typed or line.packs == 0 }
+
+  claim is_within(lines, limits)
+  claim lines.size == old lines.size
+  claim every i, before in old lines {
+    lines[i] == Line { ..before, packs: lines[i].packs }
+      and if before.is_typed {
+        lines[i].packs == before.packs
+      } else {
+        lines[i].packs <= max(0, before.wanted)
+      }
+  }
+
+  claim wastes_nothing(lines, limits)
+  claim is_fair(lines, limits)
+
+  var spare = Spare {
+    packs: supplies.by_supply(supply => limits.warehouse.at(supply) - packs_of(lines, supply)),
+    room: List.filled_by(limits.boats.size, boat => limits.boats[boat] - load_of(lines, boat)),
+  }
+
+  var ends = lines.map(line => line.runs_out())
+  var turns = List<Size>()
+
+  while next_in_turn(lines, ends, spare) is some(next) {
+    invariant ends.size == lines.size and spare.room.size == limits.boats.size
+    invariant every supply: Supply {
+      0 <= spare.packs.at(supply) == limits.warehouse.at(supply) - sent(lines, supply)
+    }
+
+    invariant every boat in 0..limits.boats.size {
+      0 <= spare.room[boat].units == limits.boats[boat].units - carried(lines, boat)
+    }
+
+    invariant every i in 0..lines.size { ends[i] == lines[i].runs_out() }
+    invariant is_fair(lines, limits)
+
+    edit line = lines[next]
+    proof cover.more_packs_last_longer(line.need, line.packs, line.packs + 1)
+    line.packs += 1
+    spare.packs.at(line.supply) -= 1
+    spare.room[line.boat else panic("only a line with a boat is served")] -= line.need.pack
+    ends[next] = line.runs_out()
+    turns.push(next)
+  }
+
+  turns
+}
