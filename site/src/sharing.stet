@@ -119,7 +119,7 @@ pub fn share(edit lines: List<Line>, limits: Limits) -> List<Size> {
   claim lines.size == old lines.size
   claim every i, before in old lines {
     lines[i] == Line { ..before, packs: lines[i].packs }
-      and if before.is_typed {
+      and if before.is_typed or before.boat is none {
         lines[i].packs == before.packs
       } else {
         lines[i].packs <= max(0, before.wanted)
@@ -150,6 +150,7 @@ pub fn share(edit lines: List<Line>, limits: Limits) -> List<Size> {
     invariant every i in 0..lines.size { ends[i] == lines[i].runs_out() }
     invariant is_fair(lines, limits)
 
+    prove lines[next].packs <= sent(lines, lines[next].supply)
     edit line = lines[next]
     proof cover.more_packs_last_longer(line.need, line.packs, line.packs + 1)
     line.packs += 1

@@ -1,0 +1,55 @@
+import time { Date }
+import ./sheet { Boat, Sheet, Shelter, Terms }
+import ./supplies { BySupply }
+
+pub fn march(day: Int) -> Date { Date.of(2027, 3, day) else panic("March has that day") }
+
+// A sheet that's small enough to work out by hand. A hundred people use one pack of maize in a day,
+// and one pack of anything else in five days. The target is ten days.
+//
+//            people  day  boat    maize on hand  wants (maize, beans, oil, soap)
+//   School   100     0    Heron   2 days         8, 1, 0, 2
+//   Church   200     1    Heron   4 days         12, 4, 2, 0
+//   Clinic   ? (100) 3    Egret   1 day          7, 2, 0, 1
+//
+// The 12 sacks of maize go 5, 4 and 3, and the 3 of beans 0, 2 and 1.
+pub fn small_sheet() -> Sheet {
+  Sheet {
+    title: "Test river",
+    counted_on: march(1),
+    target_days: 10,
+    stand_in: 100,
+    terms: BySupply {
+      maize: Terms { warehouse: 12, ration: 500, pack: 50 },
+      beans: Terms { warehouse: 3, ration: 50, pack: 25 },
+      oil: Terms { warehouse: 9, ration: 40, pack: 20 },
+      soap: Terms { warehouse: 3, ration: 20, pack: 10 },
+    },
+    boats: [Boat { id: 7, name: "Heron", limit: 1000 }, Boat { id: 4, name: "Egret", limit: 300 }],
+    shelters: [
+      Shelter {
+        id: 1,
+        name: "School",
+        people: 100,
+        reachable_on: march(1),
+        boat_id: 7,
+        stock: BySupply { maize: 100, beans: 25, oil: 40, soap: 0 },
+      },
+      Shelter {
+        id: 2,
+        name: "Church",
+        people: 200,
+        reachable_on: march(2),
+        boat_id: 7,
+        stock: BySupply { maize: 400, beans: 10, oil: 40, soap: 60 },
+      },
+      Shelter {
+        id: 3,
+        name: "Clinic",
+        reachable_on: march(4),
+        boat_id: 4,
+        stock: BySupply { maize: 50, beans: 15, oil: 48, soap: 10 },
+      },
+    ],
+  }
+}

@@ -1,0 +1,135 @@
+// A sheet together with its allocations. The page shows and prints nothing but a Plan, so the
+// claims on that type hold for whatever is on the screen.
+import ./cover { Need }
+import ./sharing { Limits, Line }
+import ./sheet { Sheet, Shelter }
+import ./supplies { Kg, Supply, by_supply }
+
+// Why a sheet's typed allocations can't be kept. Shelters and boats are given by their position.
+pub type Conflict =
+  | over_stock(supply: Supply, typed: Int)
+  | over_weight(boat: Size, typed: Kg)
+  | undeliverable(shelter: Size)
+
+pub type Plan {
+  pub readonly sheet: Sheet,
+  // Each shelter has four lines in a row, in the order of `Supply.all`.
+  pub readonly lines: List<Line>,
+  // The line that got each shared pack, in the order that they were handed out.
+  pub readonly turns: List<Size>,
+}
+  claim every supply: Supply {
+    sharing.sent(@lines, supply) <= @sheet.terms.at(supply).warehouse
+  }
+  claim every at, boat in @sheet.boats { sharing.carried(@lines, at) <= boat.limit.units }
+  claim every line in @lines { line.packs == 0 or line.boat is not none }
+  claim @lines.size == @sheet.shelters.size * 4
+  claim every at, line in @lines {
+    line.supply == Supply.all[at % 4] and is_true_to(line, @sheet.shelters[at / 4], @sheet)
+  }
+
+// A line has the sheet's weights and boat, keeps what was typed, and never plans for nobody at a
+// shelter that hasn't been counted.
+spec fn is_true_to(line: Line, shelter: Shelter, sheet: Sheet) -> Bool {
+  line.need.pack == sheet.terms.at(line.supply).pack
+    and (if line.boat is some(at) {
+      at < sheet.boats.size and shelter.boat_id == sheet.boats[at].id
+    })
+    and (if shelter.typed.at(line.supply) is some(typed) {
+      line.is_typed and line.packs == typed
+    } else {
+      not line.is_typed
+    })
+    and (if shelter.people is some(people) {
+      line.need.people == people
+    } else {
+      line.need.people == sheet.stand_in > 0
+    })
+}
+
+// A line before the sharing, with only what was typed.
+fn opening_line(sheet: Sheet, shelter: Shelter, supply: Supply) -> Line {
+  claim result.supply == supply and is_true_to(result, shelter, sheet)
+  claim result.is_typed or result.packs == 0
+
+  terms = sheet.terms.at(supply)
+  arrival = sheet.arrival_at(shelter)
+  typed = shelter.typed.at(supply)
+  need = Need {
+    people: sheet.people_at(shelter),
+    ration: terms.ration,
+    on_hand: shelter.stock.at(supply),
+    pack: terms.pack,
+    arrival: arrival else 0,
+  }
+
+  Line {
+    supply,
+    need,
+    boat: if arrival is none { none } else { sheet.boat_of(shelter) },
+    wanted: if need.arrival < sheet.target_days {
+      need.packs_to_last(sheet.target_days)
+    } else {
+      0
+    },
+    is_typed: typed is not none,
+    packs: typed else 0,
+  }
+}
+
+fn opening_lines(sheet: Sheet) -> List<Line> {
+  List.filled_by(
+    sheet.shelters.size * 4,
+    at => opening_line(sheet, sheet.shelters[at / 4], Supply.all[at % 4]),
+  )
+}
+
+fn limits_of(sheet: Sheet) -> Limits {
+  Limits {
+    warehouse: by_supply(supply => sheet.terms.at(supply).warehouse),
+    boats: sheet.boats.map(boat => boat.limit),
+  }
+}
+
+spec fn can_be_sent(lines: [Line], limits: Limits) -> Bool {
+  sharing.is_within(lines, limits)
+    and (every line in lines { line.packs == 0 or line.boat is not none })
+}
+
+fn check_typed(lines: [Line], limits: Limits) {
+  claim succeeds == can_be_sent(lines, limits)
+
+  for at, line in lines {
+    if line.packs > 0 and line.boat is none { fail Conflict.undeliverable(at / 4) }
+  }
+
+  for supply in Supply.all {
+    typed = sharing.packs_of(lines, supply)
+    if typed > limits.warehouse.at(supply) { fail Conflict.over_stock(supply, typed) }
+  }
+
+  for boat, limit in limits.boats {
+    typed = sharing.load_of(lines, boat)
+    if typed > limit { fail Conflict.over_weight(boat, typed) }
+  }
+}
+
+// Typed allocations may be neither cut nor over a limit, so a sheet that needs either has no plan.
+pub fn Plan.new(take sheet: Sheet) -> Plan fails Conflict {
+  claim succeeds == can_be_sent(opening_lines(old sheet), limits_of(old sheet))
+  claim if succeeds { result.sheet == old sheet }
+  claim if succeeds { sharing.is_fair(result.lines, limits_of(result.sheet)) }
+  claim if succeeds {
+    sharing.wastes_nothing(result.lines, limits_of(result.sheet))
+  }
+
+  var lines = opening_lines(sheet)
+  limits = limits_of(sheet)
+  check_typed(lines, limits)
+  turns = sharing.share(edit lines, limits)
+  Plan { sheet, lines, turns }
+}
+
+pub fn Plan.line(self, shelter: Size, supply: Supply) -> Line { @lines[shelter * 4 + Int(supply)] }
+pub fn Plan.packs_sent(self, supply: Supply) -> Int { sharing.packs_of(@lines, supply) }
+pub fn Plan.load(self, boat: Size) -> Kg { sharing.load_of(@lines, boat) }

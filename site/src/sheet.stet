@@ -1,0 +1,65 @@
+// All that the coordinator types. Everything else on the page is worked out from this.
+import fields
+import json { Json }
+import time { Date }
+import ./cover { DayCount }
+import ./supplies { BySupply, PackWeight, Packs, People, Ration, Weight, by_supply }
+
+pub type TargetDays = Int where 1 <= it <= 90, "must be a whole number from 1 to 90"
+pub type StandIn = Int where 1 <= it <= 100_000, "must be a whole number from 1 to 100,000"
+
+pub data Terms { warehouse: Packs, ration: Ration, pack: PackWeight }
+pub Terms is Json
+
+pub data Boat { key id: Int, name: Text, limit: Weight }
+pub Boat is Json
+pub Boat is fields.Fields
+
+pub data Shelter {
+  key id: Int,
+  name: Text,
+  // This is none until someone has counted them, which is not the same as 0.
+  people: People? = none,
+  reachable_on: Date? = none,
+  boat_id: Int? = none,
+  stock: BySupply<Weight> = BySupply { maize: 0, beans: 0, oil: 0, soap: 0 },
+  typed: BySupply<Packs?> = nothing_typed,
+}
+
+pub Shelter is Json
+
+const nothing_typed = by_supply<Packs?>(_ => none)
+
+pub data Sheet {
+  title: Text = "",
+  counted_on: Date,
+  target_days: TargetDays = 14,
+  // How many people to plan for at a shelter that hasn't been counted.
+  stand_in: StandIn = 250,
+  terms: BySupply<Terms> = usual_terms,
+  boats: List<Boat> = [],
+  shelters: List<Shelter> = [],
+}
+
+pub Sheet is Json
+
+const usual_terms = BySupply {
+  maize: Terms { warehouse: 0, ration: 400, pack: 50 },
+  beans: Terms { warehouse: 0, ration: 60, pack: 25 },
+  oil: Terms { warehouse: 0, ration: 25, pack: 18 },
+  soap: Terms { warehouse: 0, ration: 15, pack: 10 },
+}
+
+pub fn Sheet.people_at(self, shelter: Shelter) -> People { shelter.people else @stand_in }
+
+// The position of a shelter's boat in `boats`.
+pub fn Sheet.boat_of(self, shelter: Shelter) -> Size? {
+  claim if result is some(at) { at < @boats.size and shelter.boat_id == @boats[at].id }
+
+  @boats.find_where(boat => shelter.boat_id == boat.id)
+}
+
+// How many days after the count a shelter can be reached. A day that has passed counts as day 0.
+pub fn Sheet.arrival_at(self, shelter: Shelter) -> DayCount? {
+  max(0, (try shelter.reachable_on).day_number() - @counted_on.day_number())
+}
