@@ -1,0 +1,54 @@
+// What the sharing can't mend, and the coordinator has to know.
+import ./outlook { Forecast }
+import ./plan { Plan }
+import ./sheet { Sheet, Shelter }
+import ./supplies { Supply }
+
+pub type Concern =
+  | uncounted
+  | no_boat
+  | no_day
+  | day_passed
+  | too_late
+  // Each supply that runs out before the boat comes, with the time spent without it.
+  | goes_without(List<(Supply, Int)>)
+
+pub data Notice { shelter: Shelter, concerns: List<Concern> }
+
+// The shelters that need attention, in the sheet's order.
+pub fn notices(plan: Plan) -> List<Notice> {
+  claim every shelter in plan.sheet.shelters {
+    if shelter.people is none {
+      any notice in result {
+        notice.shelter == shelter and notice.concerns.has(:uncounted)
+      }
+    }
+  }
+
+  outlook.forecasts(plan)
+    .map(forecast => Notice { shelter: forecast.shelter, concerns: concerns(plan.sheet, forecast) })
+    .filter(notice => not notice.concerns.is_empty())
+}
+
+fn concerns(sheet: Sheet, forecast: Forecast) -> List<Concern> {
+  claim result.has(:uncounted) == (forecast.shelter.people is none)
+
+  shelter = forecast.shelter
+  var found = List<Concern>()
+  if shelter.people is none { found.push(:uncounted) }
+  if shelter.people == 0 { return found }
+  if sheet.boat_of(shelter) is none { found.push(:no_boat) }
+  if day_concern(sheet, shelter) is some(concern) { found.push(concern) }
+
+  gaps = Supply.all
+    .map(supply => (supply, forecast.outlooks.at(supply).gap))
+    .filter(((_, gap)) => gap > 0)
+  if not gaps.is_empty() { found.push(:goes_without(gaps)) }
+  found
+}
+
+fn day_concern(sheet: Sheet, shelter: Shelter) -> Concern? {
+  reachable_on = shelter.reachable_on else return :no_day
+  if reachable_on < sheet.counted_on { return :day_passed }
+  if (try sheet.arrival_at(shelter)) >= sheet.target_days { :too_late } else { none }
+}
