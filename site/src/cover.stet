@@ -10,6 +10,13 @@ pub const forever = Int.max_value()
 // A number of days after the count. It's wide enough for any two dates.
 pub type DayCount = Int where 0 <= it <= 4_000_000
 
+pub type Days = Decimal(1)
+
+// Cover is rounded down, so that it never promises an hour that isn't there.
+pub fn in_days(seconds: Int) -> Days? {
+  if seconds == forever { none } else { Days.units(seconds / (day / 10)) }
+}
+
 pub data Need {
   people: People,
   ration: Ration,

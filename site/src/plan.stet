@@ -114,6 +114,13 @@ fn check_typed(lines: [Line], limits: Limits) {
   }
 }
 
+pub fn conflict_in(sheet: Sheet) -> Conflict? {
+  claim (result is none) == can_be_sent(opening_lines(sheet), limits_of(sheet))
+
+  check_typed(opening_lines(sheet), limits_of(sheet)) catch conflict { return conflict }
+  none
+}
+
 // Typed allocations may be neither cut nor over a limit, so a sheet that needs either has no plan.
 pub fn Plan.new(take sheet: Sheet) -> Plan fails Conflict {
   claim succeeds == can_be_sent(opening_lines(old sheet), limits_of(old sheet))

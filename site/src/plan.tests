@@ -59,7 +59,13 @@ fn sheet_of(sketches: [Sketch], warehouse: BySupply<Few>) -> Sheet {
   for supply in Supply.all { sheet.terms.at(supply).warehouse = warehouse.at(supply) }
   for id, sketch in sketches {
     edit boat = sheet.boats[if sketch.is_on_egret { 1 } else { 0 }]
-    var shelter = Shelter { id, name: "", reachable_on: march(1 + sketch.day), boat_id: boat.id }
+    var shelter = Shelter {
+      id,
+      name: "Camp",
+      reachable_on: march(1 + sketch.day),
+      boat_id: boat.id,
+    }
+
     if sketch.people is some(people) { shelter.people = Int(people) }
     for supply in Supply.all {
       shelter.stock.at(supply) = Kg.units(sketch.stock.at(supply) * 750)

@@ -5,19 +5,20 @@ import time { Date }
 import ./cover { DayCount }
 import ./supplies { BySupply, PackWeight, Packs, People, Ration, Weight, by_supply }
 
+pub type Name = Text where not it.is_blank(), "can't be blank"
 pub type TargetDays = Int where 1 <= it <= 90, "must be a whole number from 1 to 90"
 pub type StandIn = Int where 1 <= it <= 100_000, "must be a whole number from 1 to 100,000"
 
 pub data Terms { warehouse: Packs, ration: Ration, pack: PackWeight }
 pub Terms is Json
 
-pub data Boat { key id: Int, name: Text, limit: Weight }
+pub data Boat { key id: Int, name: Name, limit: Weight }
 pub Boat is Json
 pub Boat is fields.Fields
 
 pub data Shelter {
   key id: Int,
-  name: Text,
+  name: Name,
   // This is none until someone has counted them, which is not the same as 0.
   people: People? = none,
   reachable_on: Date? = none,
@@ -63,3 +64,5 @@ pub fn Sheet.boat_of(self, shelter: Shelter) -> Size? {
 pub fn Sheet.arrival_at(self, shelter: Shelter) -> DayCount? {
   max(0, (try shelter.reachable_on).day_number() - @counted_on.day_number())
 }
+
+pub fn Sheet.boat_name(self, shelter: Shelter) -> Text? { @boats[try @boat_of(shelter)].name }

@@ -1,0 +1,57 @@
+// A shelter as the grid edits it, and the way back from an edited row to the sheet.
+import fields
+import time { Date }
+import ./cover { Days, in_days }
+import ./outlook { Forecast }
+import ./sheet { Name, Shelter }
+import ./supplies { BySupply, Packs, People, Supply, Weight, by_supply }
+
+pub data Row {
+  id: Int,
+  name: Name,
+  people: People?,
+  reachable_on: Date?,
+  boat_id: Int?,
+  stock: BySupply<Weight?>,
+  // This has only what was typed. The grid drops an edit that changes nothing, so if shared figures
+  // were here too, typing 12 over a shared 12 wouldn't fix it.
+  send: BySupply<Packs?>,
+  cover: BySupply<Days?>,
+}
+
+pub Row is fields.Fields
+
+// Each supply has a column of each kind, whose field is named like "send.maize".
+pub type Part = stock | send | cover
+
+pub fn part_of(field: Str) -> (Part, Supply)? {
+  (part, supply) = field.cut('.')
+  (try Part.from_name(part), try Supply.from_name(try supply))
+}
+
+pub fn row_for(forecast: Forecast) -> Row {
+  shelter = forecast.shelter
+  Row {
+    id: shelter.id,
+    name: shelter.name,
+    people: shelter.people,
+    reachable_on: shelter.reachable_on,
+    boat_id: shelter.boat_id,
+    stock: by_supply<Weight?>(supply => shelter.stock.at(supply)),
+    send: shelter.typed,
+    cover: by_supply(supply => in_days(forecast.outlooks.at(supply).after)),
+  }
+}
+
+// Takes just the field that was edited, since the others may have changed meanwhile.
+pub fn Row.write_field(self, field: Str, edit shelter: Shelter) {
+  match (field, part_of(field)) {
+    ("name", _) => shelter.name = @name
+    ("people", _) => shelter.people = @people
+    ("reachable_on", _) => shelter.reachable_on = @reachable_on
+    ("boat_id", _) => shelter.boat_id = @boat_id
+    (_, some((:stock, supply))) => shelter.stock.at(supply) = @stock.at(supply) else 0
+    (_, some((:send, supply))) => shelter.typed.at(supply) = @send.at(supply)
+    else => panic("that field can't be edited")
+  }
+}

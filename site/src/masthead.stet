@@ -1,0 +1,23 @@
+// The band along the top, with what applies to the whole sheet.
+import icons { Icon }
+import ./desk
+
+pub view Masthead() {
+  <header class="masthead dark">
+    <h1><Icon name={icons.sailboat}/>"Flood Relief Ration Sheet"</h1>
+    <input
+      aria-label="Name of this sheet"
+      placeholder="Name this sheet"
+      value={desk.current.title}
+      on.change={desk.change(sheet => sheet.title = value.trim())}
+    />
+    <div class="row">
+      <button class="ghost" disabled={not desk.can_undo} on.click={desk.step_back()}>
+        <Icon name={icons.undo_2}/>"Undo"
+      </button>
+      <button class="ghost" disabled={not desk.can_redo} on.click={desk.step_forward()}>
+        <Icon name={icons.redo_2}/>"Redo"
+      </button>
+    </div>
+  </header>
+}

@@ -1,0 +1,111 @@
+// The grid of shelters and supplies.
+import icons { Icon }
+import locale
+import extra/data_table { Column, FilterOption, column }
+import extra/data_table/grid
+import ./cover_bar { CoverBar }
+import ./desk
+import ./grid_rows { Part, Row, part_of, row_for }
+import ./outlook { Forecast }
+import ./sheet { Boat, Shelter }
+import ./supplies { Supply }
+import ./words
+
+fn columns_for(boats: [Boat]) -> List<Column> {
+  options = boats.map(boat => FilterOption { value: "{boat.id}", label: boat.name })
+  shelter_columns: List<Column> = [
+    column("name", "Shelter", width: 170),
+    column("people", "People", width: 84),
+    column("reachable_on", "Next\ndelivery", width: 80),
+    column("boat_id", "Boat", options: options, width: 100),
+  ]
+
+  shelter_columns + Supply.all.flat_map(supply => supply_columns(supply))
+}
+
+fn supply_columns(supply: Supply) -> List<Column> {
+  [
+    column(
+      "stock.{supply.name}",
+      "{supply.label}\nhas kg",
+      sortable: false,
+      width: 58,
+      cell_class: "stock",
+    ),
+    column(
+      "send.{supply.name}",
+      "{supply.label}\n{supply.packs}",
+      sortable: false,
+      width: 62,
+      cell_class: "send",
+    ),
+    column("cover.{supply.name}", "{supply.label}\ndays of cover", width: 112, cell_class: "cover"),
+  ]
+}
+
+fn save(edits: [grid.Edit<Row>]) {
+  desk.change(sheet => {
+    for change in edits {
+      for edit shelter in sheet.shelters {
+        if shelter.id != change.after.id { continue }
+        for field in change.fields { change.after.write_field(field, edit shelter) }
+      }
+    }
+  })
+}
+
+fn can_edit(_row: Row, field: Text) -> Bool { part_of(field) is not some((:cover, _)) }
+
+pub view RationGrid() {
+  live by_id = Map.of(desk.forecasts, forecast => (forecast.shelter.id, forecast))
+  live rows = desk.forecasts.map(row_for)
+  live columns = columns_for(desk.current.boats)
+  live table = data_table.table(@rows, row => "{row.id}", @columns, is_paged: false)
+  live cursor = grid.cursor(@table, can_edit: can_edit, on.edit: save(value))
+
+  <grid.Grid table={@table} cursor={@cursor} label="Shelters" class="pin-first rations">
+    view cell(row, field) {
+      forecast = @by_id.get(row.id) else return
+      if part_of(field) is some((part, supply)) {
+        <SupplyCell forecast={forecast} part={part} supply={supply}/>
+      } else {
+        <ShelterCell shelter={forecast.shelter} field={field}/>
+      }
+    }
+  </grid.Grid>
+}
+
+view ShelterCell(shelter: Shelter, field: Str) {
+  match field {
+    "people" => <Known
+      text={shelter.people.map(people => locale.number(people))}
+      otherwise="unknown"
+    />
+    "reachable_on" => <Known text={shelter.reachable_on.map(words.short_date)} otherwise="no day"/>
+    "boat_id" => <Known text={desk.current.boat_name(shelter)} otherwise="no boat"/>
+    else => <b>{shelter.name}</b>
+  }
+}
+
+view Known(text: Text?, otherwise: Str) {
+  if text is some(known) { {known} } else { <span class="badge warning">{otherwise}</span> }
+}
+
+view SupplyCell(forecast: Forecast, part: Part, supply: Supply) {
+  seen = forecast.outlooks.at(supply)
+
+  match part {
+    :stock => "{words.kg_figure(forecast.shelter.stock.at(supply))}"
+    :send => <span
+      class="packs {supply.name}"
+      class.typed={seen.is_typed}
+      class.nothing={seen.packs == 0}
+    >
+      if seen.is_typed {
+        <Icon name={icons.pin}/> <span class="sr-only">"typed "</span>
+      }
+      "{seen.packs}"
+    </span>
+    :cover => <CoverBar seen={seen} target_days={desk.current.target_days} supply={supply}/>
+  }
+}

@@ -1,0 +1,114 @@
+import test_tabs { css, open_tab }
+import ./steps { cell, clear, cells, open_small, overtype }
+
+with test_tabs
+
+test "a first visit shows the example, with all its 110 sacks of maize shared" {
+  tab = open_tab("/")
+  expect cells(tab, :maize_send).sum(text => text.to_int() else 0) == 110
+  expect cells(tab, :people)[4] == "unknown"
+}
+
+test "typing the figure that was shared fixes it, and Delete frees it" {
+  tab = open_tab("/")
+  shared = cells(tab, :maize_send)
+  overtype(tab, 0, :maize_send, shared[0])
+  expect cells(tab, :maize_send)[0] == "typed {shared[0]}"
+  clear(tab, 0, :maize_send)
+  expect cells(tab, :maize_send) == shared
+}
+
+test "the grid shows the figures that were worked out by hand" {
+  tab = open_small()
+  expect cells(tab, :people) == ["100", "200", "unknown"]
+  expect cells(tab, :delivery) == ["Mar 1", "Mar 2", "Mar 4"]
+  expect cells(tab, :boat) == ["Heron", "Heron", "Egret"]
+  expect cells(tab, :beans_stock) == ["25", "10", "15"]
+  expect cells(tab, :maize_send) == ["5", "4", "3"]
+  expect cells(tab, :beans_send) == ["0", "2", "1"]
+  expect cells(tab, :oil_send) == ["0", "2", "0"]
+  expect cells(tab, :soap_send) == ["2", "0", "1"]
+  expect cells(tab, :maize_cover) == ["2.0 → 7.0", "4.0 → 6.0", "1.0 → 6.0"]
+  expect cells(tab, :beans_cover) == ["5.0 → 5.0", "1.0 → 6.0", "3.0 → 8.0"]
+  expect cells(tab, :oil_cover) == ["10.0 → 10.0", "5.0 → 10.0", "12.0 → 12.0"]
+  expect cells(tab, :soap_cover) == ["0.0 → 10.0", "15.0 → 15.0", "5.0 → 10.0"]
+}
+
+test "a bar draws the stock, the gap and the delivery, and stops at the target" {
+  tab = open_small()
+  (place, widths) = each((7, [10, 20, 30]), (13, [100, 0, 0]))
+  for i, part in ["on-hand", "gap", "delivered"] {
+    style = tab.attribute(css("tr[aria-rowindex='4'] td:nth-child({place}) .{part}"), "style")
+    expect style == "width: {widths[i]}%;"
+  }
+}
+
+test "a typed allocation stays while the rest are shared again" {
+  tab = open_small()
+  overtype(tab, 0, :maize_send, "1")
+  expect cells(tab, :maize_send) == ["typed 1", "7", "4"]
+  overtype(tab, 1, :maize_stock, "1000")
+  expect cells(tab, :maize_send) == ["typed 1", "0", "5"]
+}
+
+test "an allocation that's over a limit is refused, with the reason" {
+  tab = open_small()
+  overtype(tab, 0, :maize_send, "13")
+  expect tab.is_visible(
+    "Not changed. Typed maize would come to 13 sacks, with only 12 in the warehouse."
+  )
+  overtype(tab, 2, :maize_send, "7")
+  expect tab.is_visible(
+    "Not changed. Typed packs would put 350 kg on Egret, over a limit of 300 kg."
+  )
+  expect cells(tab, :maize_send) == ["5", "4", "3"]
+}
+
+test "an allocation has to be a whole number of packs" {
+  tab = open_small()
+  overtype(tab, 0, :maize_send, each("2.5", "-1", "two"))
+  tab.press("escape")
+  expect cells(tab, :maize_send) == ["5", "4", "3"]
+}
+
+test "a shelter can't lose its boat while packs are typed for it" {
+  tab = open_small()
+  overtype(tab, 0, :maize_send, "2")
+  clear(tab, 0, :boat)
+  expect tab.is_visible("Not changed. Typed packs for School need a boat and a delivery day.")
+  expect cells(tab, :boat)[0] == "Heron"
+}
+
+test "a cleared population is unknown, and only a typed 0 is empty" {
+  tab = open_small()
+  clear(tab, 0, :people)
+  expect (cells(tab, :people)[0], cells(tab, :maize_send)[0]) == ("unknown", "5")
+  overtype(tab, 0, :people, "0")
+  expect (cells(tab, :maize_send)[0], cells(tab, :maize_cover)[0]) == ("0", "not needed")
+}
+
+test "a day and a boat can be changed" {
+  tab = open_small()
+  overtype(tab, 2, :delivery, "2027-03-11")
+  expect cells(tab, :maize_send) == ["6", "6", "0"]
+  overtype(tab, 0, :boat, "Egret")
+  expect cells(tab, :boat) == ["Egret", "Heron", "Egret"]
+  expect cells(tab, :maize_send) == ["5", "7", "0"]
+}
+
+test "a paste is taken whole or not at all" {
+  tab = open_small()
+  tab.click(cell(0, :maize_send))
+  tab.paste(css("[role=grid]"), "9\n9")
+  expect cells(tab, :maize_send) == ["5", "4", "3"]
+  tab.paste(css("[role=grid]"), "9\n1")
+  expect cells(tab, :maize_send) == ["typed 9", "typed 1", "2"]
+}
+
+test "an edit to a sorted grid goes to the shelter in that row" {
+  tab = open_small()
+  tab.click("Shelter")
+  overtype(tab, 2, :maize_send, "1")
+  expect cells(tab, :name) == ["Church", "Clinic", "School"]
+  expect cells(tab, :maize_send) == ["7", "4", "typed 1"]
+}

@@ -1,0 +1,19 @@
+import ./fixtures { small_sheet }
+
+test "a sheet reads back, with its unknown population and its typed zero" {
+  var sheet = small_sheet()
+  sheet.shelters[0].typed.oil = 0
+  expect read_sheet(write_sheet(sheet)) == sheet
+}
+
+test "text that breaks a rule isn't a sheet" {
+  (good, bad) = each(
+    (`"people":200`, `"people":-200`),
+    (`"stand_in":100`, `"stand_in":0`),
+    (`"id":2`, `"id":1`),
+    (`"id":4`, `"id":7`),
+    (`"typed":{}`, `"typed":{"maize":5}`),
+    (`"typed":{}`, `"typed":{"maize":0.5}`),
+  )
+  expect read_sheet(write_sheet(small_sheet()).replace(good, bad)) is none
+}

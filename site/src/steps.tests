@@ -1,0 +1,57 @@
+// Steps and readings that the page tests share.
+import test_tabs { BrowserTab, css, open_tab }
+import ./fixtures { small_sheet }
+import ./sheet { Sheet }
+import ./sheet_file { write_sheet }
+
+pub fn open_with(sheet: Sheet) -> BrowserTab {
+  tab = open_tab("/")
+  tab.store(:unsent, "ration-sheet", write_sheet(sheet))
+  tab.reload()
+  tab
+}
+
+pub fn open_small() -> BrowserTab { open_with(small_sheet()) }
+
+pub fn enter(tab: BrowserTab, field: Str, text: Str) {
+  tab.type(field, text)
+  tab.press("enter")
+}
+
+pub type Heading =
+  | name
+  | people
+  | delivery
+  | boat
+  | maize_stock
+  | maize_send
+  | maize_cover
+  | beans_stock
+  | beans_send
+  | beans_cover
+  | oil_stock
+  | oil_send
+  | oil_cover
+  | soap_stock
+  | soap_send
+  | soap_cover
+
+// Rows count from 0.
+pub fn cell(row: Int, heading: Heading) -> Text {
+  css(".rations tr[aria-rowindex='{row + 2}'] td:nth-child({Int(heading) + 1})")
+}
+
+pub fn cells(tab: BrowserTab, heading: Heading) -> List<Text> {
+  tab.texts(css(".rations tr[aria-rowindex] td:nth-child({Int(heading) + 1})"))
+}
+
+pub fn overtype(tab: BrowserTab, row: Int, heading: Heading, text: Str) {
+  tab.double_click(cell(row, heading))
+  tab.type(css(".rations td input, .rations td select"), text)
+  tab.press("enter")
+}
+
+pub fn clear(tab: BrowserTab, row: Int, heading: Heading) {
+  tab.click(cell(row, heading))
+  tab.press("delete")
+}

@@ -1,0 +1,32 @@
+// How the page writes its figures and its refusals.
+import locale
+import time { Date }
+import ./cover { day, in_days }
+import ./plan { Conflict }
+import ./sheet { Sheet }
+import ./supplies { Kg, Supply }
+
+pub fn days(seconds: Int) -> Text { locale.number(in_days(seconds) else return "–", decimals: 1) }
+
+// A gap is rounded up, so that a short one doesn't read as none.
+pub fn gap_days(seconds: Int) -> Text { days(seconds + day / 10 - 1) }
+
+pub fn kg(weight: Kg) -> Text { "{kg_figure(weight)} kg" }
+pub fn kg_figure(weight: Kg) -> Text { locale.number(F64(weight.units) / 100.0) }
+
+pub fn packs(count: Int, supply: Supply) -> Text {
+  "{locale.number(count)} {if count == 1 { supply.pack } else { supply.packs }}"
+}
+
+pub fn short_date(date: Date) -> Text { locale.date(date, :month_and_day) }
+
+pub fn refusal(conflict: Conflict, sheet: Sheet) -> Text {
+  reason = match conflict {
+    :over_stock(supply, typed) => "Typed {supply.name} would come to {packs(typed, supply)}, with only {sheet.terms.at(supply).warehouse} in the warehouse."
+    :over_weight(at, typed) => "Typed packs would put {kg(typed)} on {sheet.boats[at].name}, over a limit of {kg(sheet.boats[at].limit)}."
+    :undeliverable(at) =>
+      "Typed packs for {sheet.shelters[at].name} need a boat and a delivery day."
+  }
+
+  "Not changed. {reason}"
+}
