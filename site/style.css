@@ -56,3 +56,25 @@ h2 { font-size: 1.15rem }
 .on-hand { background: color-mix(in srgb, var(--supply) 45%, var(--background)) }
 .delivered { background: var(--supply) }
 .gap { background: repeating-linear-gradient(135deg, var(--destructive) 0 2px, var(--background) 2px 4px) }
+
+/* The settings and the warehouse */
+
+.assumptions { display: flex; flex-wrap: wrap; gap: 0.5rem 1.5rem; margin-block: 0.9rem }
+.assumptions label { display: flex; align-items: center; gap: 0.5rem; color: var(--muted-foreground); font-weight: 400 }
+.assumptions input { width: 4.5rem; color: var(--foreground); font-weight: 600 }
+.assumptions input[type="date"] { width: 9.5rem }
+
+.supply-cards { display: grid; grid-template-columns: repeat(4, minmax(0, 1fr)); gap: 0.75rem }
+.supply-card { padding: 0.75rem 0.9rem 0.9rem; border-top: 3px solid var(--supply) }
+.supply-card header { display: flex; align-items: center; justify-content: space-between }
+.supply-card p { margin-block: 0.2rem 0.6rem; color: var(--muted-foreground) }
+.supply-card p b { color: var(--foreground) }
+.supply-name { display: inline-flex; align-items: center; gap: 0.4em }
+.supply-name svg { color: var(--supply) }
+.terms { display: grid; grid-template-columns: minmax(0, 1.25fr) repeat(2, minmax(0, 1fr)); gap: 0.4rem }
+.terms label { gap: 0.15rem; color: var(--muted-foreground); font-size: 0.75rem; font-weight: 400 }
+.terms .input { gap: 0.2rem; padding-inline: 0.45rem; font-size: 0.75rem }
+.terms input { min-width: 0; padding-inline: 0; color: var(--foreground); font-size: 0.875rem; font-weight: 600 }
+
+@media (max-width: 70rem) { .supply-cards { grid-template-columns: repeat(2, minmax(0, 1fr)) } }
+@media (max-width: 38rem) { .supply-cards { grid-template-columns: minmax(0, 1fr) } }

@@ -1,5 +1,7 @@
 import widgets/shortcuts { Command }
 import widgets/toasts
+import ./assumptions { Assumptions }
+import ./warehouse { Warehouse }
 import ./desk
 import ./masthead { Masthead }
 import ./ration_grid { RationGrid }
@@ -28,6 +30,8 @@ view Page() {
           "The saved sheet couldn't be read, so this is the example."
         </p>
       }
+      <Assumptions/>
+      <Warehouse/>
       <RationGrid/>
     </main>
     <toasts.ToastList/>

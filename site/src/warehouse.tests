@@ -1,0 +1,34 @@
+import test_tabs { css }
+import ./steps { cells, enter, open_small, overtype }
+
+with test_tabs
+
+test "each card says what goes, what stays and what's short" {
+  tab = open_small()
+  expect tab.texts(css(".supply-card p")) == [
+    "12 sacks to send, 0 left over", "3 sacks to send, 0 left over",
+    "2 cartons to send, 7 left over", "3 cartons to send, 0 left over",
+  ]
+  expect tab.texts(css(".supply-card .badge"))
+    == ["15 sacks short", "4 sacks short", "None short", "None short"]
+}
+
+test "the stock, the ration and the pack size each change the shares" {
+  tab = open_small()
+  enter(tab, "Oil in each carton", "12.5")
+  expect cells(tab, :oil_send) == ["0", "4", "0"]
+  enter(tab, "Oil daily ration", "50")
+  expect cells(tab, :oil_send) == ["1", "5", "1"]
+  enter(tab, "Oil in the warehouse", "5")
+  expect cells(tab, :oil_send) == ["1", "4", "0"]
+}
+
+test "a setting that would break a typed allocation is refused, and its field goes back" {
+  tab = open_small()
+  overtype(tab, 2, :maize_send, "6")
+  (field, text) = each(("Maize in the warehouse", "5"), ("Maize in each sack", "51"))
+  before = tab.value(field)
+  enter(tab, field, text)
+  expect tab.has_text(css(".toast"), "Not changed.") and tab.value(field) == before
+  expect cells(tab, :maize_send) == ["4", "2", "typed 6"]
+}
