@@ -22,6 +22,9 @@
 main { padding: 0.5rem var(--margin) 3rem }
 h2 { font-size: 1.15rem }
 
+.section-head { display: flex; flex-wrap: wrap; align-items: center; gap: 0.5rem 0.75rem; min-height: 2.25rem; margin-block: 1.1rem 0.5rem }
+.section-head > button:first-of-type { margin-inline-start: auto }
+
 .masthead { display: flex; flex-wrap: wrap; align-items: center; gap: 0.5rem 1.25rem; padding: 0.6rem var(--margin); background: #0c3f48; color: white }
 .masthead h1 { display: flex; align-items: center; gap: 0.6rem; font-size: 1.3rem }
 .masthead h1 svg { width: 1.5rem; height: 1.5rem; color: #f0c05a }
@@ -78,3 +81,15 @@ h2 { font-size: 1.15rem }
 
 @media (max-width: 70rem) { .supply-cards { grid-template-columns: repeat(2, minmax(0, 1fr)) } }
 @media (max-width: 38rem) { .supply-cards { grid-template-columns: minmax(0, 1fr) } }
+
+/* The boats */
+
+.boat { display: grid; grid-template-columns: minmax(0, 1fr) 10rem minmax(0, 1.6fr) auto; align-items: center; gap: 0.5rem 0.75rem; margin-bottom: 0.5rem; padding: 0.6rem 0.75rem }
+.boat input { min-width: 0; font-weight: 600 }
+.load p { margin: 0 0 0.2rem; font-size: 0.8125rem }
+.load .timeline { height: 12px; border-radius: 1px 1px 12px 12px }
+
+@media (max-width: 38rem) {
+  .boat { grid-template-columns: minmax(0, 1fr) 10rem auto }
+  .load { grid-area: 2 / 1 / 3 / -1 }
+}

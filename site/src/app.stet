@@ -3,6 +3,7 @@ import widgets/toasts
 import ./assumptions { Assumptions }
 import ./warehouse { Warehouse }
 import ./desk
+import ./fleet { Fleet }
 import ./masthead { Masthead }
 import ./ration_grid { RationGrid }
 
@@ -33,6 +34,7 @@ view Page() {
       <Assumptions/>
       <Warehouse/>
       <RationGrid/>
+      <Fleet/>
     </main>
     <toasts.ToastList/>
   </div>

@@ -1,28 +1,28 @@
 import test_tabs
-import ./steps { cells, enter, open_small }
+import ./steps { cells_under, enter, open_small }
 
 with test_tabs
 
 test "a shorter target needs fewer packs" {
   tab = open_small()
   enter(tab, "Days to cover", "5")
-  expect cells(tab, :maize_send) == ["3", "2", "2"]
+  expect cells_under(tab, :maize_send) == ["3", "2", "2"]
 }
 
 test "the number assumed for an uncounted shelter can change, but not to nobody" {
   tab = open_small()
   enter(tab, "People to assume if unknown", "0")
-  expect cells(tab, :oil_cover)[2] == "12.0 → 12.0"
+  expect cells_under(tab, :oil_cover)[2] == "12.0 → 12.0"
   enter(tab, "People to assume if unknown", "200")
 
   // The clinic now wants oil too, but more urgent packs have filled its boat.
-  expect cells(tab, :oil_cover)[2] == "6.0 → 6.0"
+  expect cells_under(tab, :oil_cover)[2] == "6.0 → 6.0"
 }
 
 test "a later count brings the deliveries closer, and Undo puts its field back" {
   tab = open_small()
   enter(tab, "Stock counted on", "2027-03-04")
-  expect cells(tab, :maize_send) == ["4", "3", "5"]
+  expect cells_under(tab, :maize_send) == ["4", "3", "5"]
   tab.click("Undo")
   expect tab.value("Stock counted on") == "2027-03-01"
 }

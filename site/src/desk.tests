@@ -1,5 +1,5 @@
 import test_tabs { open_tab }
-import ./steps { cells, enter, open_small, overtype }
+import ./steps { cells_under, enter, open_small, overtype }
 
 with test_tabs
 
@@ -9,7 +9,7 @@ test "the sheet is still there after a reload" {
   overtype(tab, 0, :maize_send, "1")
   tab.reload()
   expect tab.value("Name of this sheet") == "Púnguè"
-  expect cells(tab, :maize_send) == ["typed 1", "7", "4"]
+  expect cells_under(tab, :maize_send) == ["typed 1", "7", "4"]
 }
 
 test "an edit can be undone and redone, and a refused one isn't a step" {
@@ -17,9 +17,9 @@ test "an edit can be undone and redone, and a refused one isn't a step" {
   overtype(tab, 0, :maize_send, "1")
   overtype(tab, 1, :maize_send, "99")
   tab.press("ctrl+z")
-  expect cells(tab, :maize_send) == ["5", "4", "3"] and tab.is_disabled("Undo")
+  expect cells_under(tab, :maize_send) == ["5", "4", "3"] and tab.is_disabled("Undo")
   tab.click("Redo")
-  expect cells(tab, :maize_send) == ["typed 1", "7", "4"]
+  expect cells_under(tab, :maize_send) == ["typed 1", "7", "4"]
 }
 
 test "two tabs can't type the same sacks twice, or undo each other's work" {
@@ -28,7 +28,7 @@ test "two tabs can't type the same sacks twice, or undo each other's work" {
   overtype(first, 0, :maize_send, "8")
   overtype(second, 1, :maize_send, "8")
   overtype(second, 1, :maize_send, "3")
-  expect cells(first, :maize_send) == ["typed 8", "typed 3", "1"]
+  expect cells_under(first, :maize_send) == ["typed 8", "typed 3", "1"]
   expect first.is_disabled("Undo")
 }
 
@@ -44,5 +44,5 @@ test "edits stay on the screen when the browser can't save them" {
   tab.set_storage_full(true)
   overtype(tab, 0, :maize_send, "8")
   overtype(tab, 1, :maize_send, "3")
-  expect cells(tab, :maize_send) == ["typed 8", "typed 3", "1"]
+  expect cells_under(tab, :maize_send) == ["typed 8", "typed 3", "1"]
 }

@@ -30,9 +30,9 @@ pub fn example_sheet(today: Date) -> Sheet {
     Boat { id: canoa, name: "Canoa", limit: 600 },
   ]
 
-  for id, place in Place.all {
+  for at, place in Place.all {
     sheet.shelters.push(Shelter {
-      id,
+      id: at + 1,
       name: place.label,
       people: place.people,
       reachable_on: today.plus_days(place.day),

@@ -140,3 +140,7 @@ pub fn Plan.new(take sheet: Sheet) -> Plan fails Conflict {
 pub fn Plan.line(self, shelter: Size, supply: Supply) -> Line { @lines[shelter * 4 + Int(supply)] }
 pub fn Plan.packs_sent(self, supply: Supply) -> Int { sharing.packs_of(@lines, supply) }
 pub fn Plan.load(self, boat: Size) -> Kg { sharing.load_of(@lines, boat) }
+
+pub fn Plan.load_of_supply(self, boat: Size, supply: Supply) -> Kg {
+  sharing.load_of(@lines.filter(line => line.supply == supply), boat)
+}

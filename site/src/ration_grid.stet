@@ -2,6 +2,7 @@
 import icons { Icon }
 import locale
 import extra/data_table { Column, FilterOption, column }
+import extra/data_table/cells { Cell }
 import extra/data_table/grid
 import ./cover_bar { CoverBar }
 import ./desk
@@ -46,10 +47,9 @@ fn supply_columns(supply: Supply) -> List<Column> {
 fn save(edits: [grid.Edit<Row>]) {
   desk.change(sheet => {
     for change in edits {
-      for edit shelter in sheet.shelters {
-        if shelter.id != change.after.id { continue }
+      sheet.change_shelter(change.after.id, shelter => {
         for field in change.fields { change.after.write_field(field, edit shelter) }
-      }
+      })
     }
   })
 }
@@ -63,7 +63,33 @@ pub view RationGrid() {
   live table = data_table.table(@rows, row => "{row.id}", @columns, is_paged: false)
   live cursor = grid.cursor(@table, can_edit: can_edit, on.edit: save(value))
 
-  <grid.Grid table={@table} cursor={@cursor} label="Shelters" class="pin-first rations">
+  // The grid goes back to the sheet's order, in which the new row is last.
+  fn add_shelter() {
+    @cursor.cancel()
+    desk.change(sheet => sheet.add_shelter())
+    @table.sort_by(none)
+    @cursor.go_to(Cell { line: @rows.size - 1, column: 0 })
+    Window.focus(@cursor.id)
+  }
+
+  <header class="section-head">
+    <h2>"Shelters"</h2>
+    typed = desk.current.typed_count()
+    if typed > 0 {
+      <button class="ghost" on.click={desk.change(sheet => sheet.clear_typed())}>
+        <Icon name={icons.pin_off}/>
+        "Clear {typed.with_noun("typed allocation", "typed allocations")}"
+      </button>
+    }
+    <button on.click={add_shelter()}><Icon name={icons.plus}/>"Add shelter"</button>
+  </header>
+  <grid.Grid
+    table={@table}
+    cursor={@cursor}
+    label="Shelters"
+    empty="Add a shelter, and then type along its row."
+    class="pin-first rations"
+  >
     view cell(row, field) {
       forecast = @by_id.get(row.id) else return
       if part_of(field) is some((part, supply)) {

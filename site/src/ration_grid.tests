@@ -1,37 +1,37 @@
 import test_tabs { css, open_tab }
-import ./steps { cell, clear, cells, open_small, overtype }
+import ./steps { cell, clear, cells_under, open_small, overtype }
 
 with test_tabs
 
 test "a first visit shows the example, with all its 110 sacks of maize shared" {
   tab = open_tab("/")
-  expect cells(tab, :maize_send).sum(text => text.to_int() else 0) == 110
-  expect cells(tab, :people)[4] == "unknown"
+  expect cells_under(tab, :maize_send).sum(text => text.to_int() else 0) == 110
+  expect cells_under(tab, :people)[4] == "unknown"
 }
 
 test "typing the figure that was shared fixes it, and Delete frees it" {
   tab = open_tab("/")
-  shared = cells(tab, :maize_send)
+  shared = cells_under(tab, :maize_send)
   overtype(tab, 0, :maize_send, shared[0])
-  expect cells(tab, :maize_send)[0] == "typed {shared[0]}"
+  expect cells_under(tab, :maize_send)[0] == "typed {shared[0]}"
   clear(tab, 0, :maize_send)
-  expect cells(tab, :maize_send) == shared
+  expect cells_under(tab, :maize_send) == shared
 }
 
 test "the grid shows the figures that were worked out by hand" {
   tab = open_small()
-  expect cells(tab, :people) == ["100", "200", "unknown"]
-  expect cells(tab, :delivery) == ["Mar 1", "Mar 2", "Mar 4"]
-  expect cells(tab, :boat) == ["Heron", "Heron", "Egret"]
-  expect cells(tab, :beans_stock) == ["25", "10", "15"]
-  expect cells(tab, :maize_send) == ["5", "4", "3"]
-  expect cells(tab, :beans_send) == ["0", "2", "1"]
-  expect cells(tab, :oil_send) == ["0", "2", "0"]
-  expect cells(tab, :soap_send) == ["2", "0", "1"]
-  expect cells(tab, :maize_cover) == ["2.0 → 7.0", "4.0 → 6.0", "1.0 → 6.0"]
-  expect cells(tab, :beans_cover) == ["5.0 → 5.0", "1.0 → 6.0", "3.0 → 8.0"]
-  expect cells(tab, :oil_cover) == ["10.0 → 10.0", "5.0 → 10.0", "12.0 → 12.0"]
-  expect cells(tab, :soap_cover) == ["0.0 → 10.0", "15.0 → 15.0", "5.0 → 10.0"]
+  expect cells_under(tab, :people) == ["100", "200", "unknown"]
+  expect cells_under(tab, :delivery) == ["Mar 1", "Mar 2", "Mar 4"]
+  expect cells_under(tab, :boat) == ["Heron", "Heron", "Egret"]
+  expect cells_under(tab, :beans_stock) == ["25", "10", "15"]
+  expect cells_under(tab, :maize_send) == ["5", "4", "3"]
+  expect cells_under(tab, :beans_send) == ["0", "2", "1"]
+  expect cells_under(tab, :oil_send) == ["0", "2", "0"]
+  expect cells_under(tab, :soap_send) == ["2", "0", "1"]
+  expect cells_under(tab, :maize_cover) == ["2.0 → 7.0", "4.0 → 6.0", "1.0 → 6.0"]
+  expect cells_under(tab, :beans_cover) == ["5.0 → 5.0", "1.0 → 6.0", "3.0 → 8.0"]
+  expect cells_under(tab, :oil_cover) == ["10.0 → 10.0", "5.0 → 10.0", "12.0 → 12.0"]
+  expect cells_under(tab, :soap_cover) == ["0.0 → 10.0", "15.0 → 15.0", "5.0 → 10.0"]
 }
 
 test "a bar draws the stock, the gap and the delivery, and stops at the target" {
@@ -46,9 +46,9 @@ test "a bar draws the stock, the gap and the delivery, and stops at the target" 
 test "a typed allocation stays while the rest are shared again" {
   tab = open_small()
   overtype(tab, 0, :maize_send, "1")
-  expect cells(tab, :maize_send) == ["typed 1", "7", "4"]
+  expect cells_under(tab, :maize_send) == ["typed 1", "7", "4"]
   overtype(tab, 1, :maize_stock, "1000")
-  expect cells(tab, :maize_send) == ["typed 1", "0", "5"]
+  expect cells_under(tab, :maize_send) == ["typed 1", "0", "5"]
 }
 
 test "an allocation that's over a limit is refused, with the reason" {
@@ -61,14 +61,14 @@ test "an allocation that's over a limit is refused, with the reason" {
   expect tab.is_visible(
     "Not changed. Typed packs would put 350 kg on Egret, over a limit of 300 kg."
   )
-  expect cells(tab, :maize_send) == ["5", "4", "3"]
+  expect cells_under(tab, :maize_send) == ["5", "4", "3"]
 }
 
 test "an allocation has to be a whole number of packs" {
   tab = open_small()
   overtype(tab, 0, :maize_send, each("2.5", "-1", "two"))
   tab.press("escape")
-  expect cells(tab, :maize_send) == ["5", "4", "3"]
+  expect cells_under(tab, :maize_send) == ["5", "4", "3"]
 }
 
 test "a shelter can't lose its boat while packs are typed for it" {
@@ -76,39 +76,57 @@ test "a shelter can't lose its boat while packs are typed for it" {
   overtype(tab, 0, :maize_send, "2")
   clear(tab, 0, :boat)
   expect tab.is_visible("Not changed. Typed packs for School need a boat and a delivery day.")
-  expect cells(tab, :boat)[0] == "Heron"
+  expect cells_under(tab, :boat)[0] == "Heron"
 }
 
 test "a cleared population is unknown, and only a typed 0 is empty" {
   tab = open_small()
   clear(tab, 0, :people)
-  expect (cells(tab, :people)[0], cells(tab, :maize_send)[0]) == ("unknown", "5")
+  expect (cells_under(tab, :people)[0], cells_under(tab, :maize_send)[0]) == ("unknown", "5")
   overtype(tab, 0, :people, "0")
-  expect (cells(tab, :maize_send)[0], cells(tab, :maize_cover)[0]) == ("0", "not needed")
+  expect (cells_under(tab, :maize_send)[0], cells_under(tab, :maize_cover)[0])
+    == ("0", "not needed")
 }
 
 test "a day and a boat can be changed" {
   tab = open_small()
   overtype(tab, 2, :delivery, "2027-03-11")
-  expect cells(tab, :maize_send) == ["6", "6", "0"]
+  expect cells_under(tab, :maize_send) == ["6", "6", "0"]
   overtype(tab, 0, :boat, "Egret")
-  expect cells(tab, :boat) == ["Egret", "Heron", "Egret"]
-  expect cells(tab, :maize_send) == ["5", "7", "0"]
+  expect cells_under(tab, :boat) == ["Egret", "Heron", "Egret"]
+  expect cells_under(tab, :maize_send) == ["5", "7", "0"]
 }
 
 test "a paste is taken whole or not at all" {
   tab = open_small()
   tab.click(cell(0, :maize_send))
   tab.paste(css("[role=grid]"), "9\n9")
-  expect cells(tab, :maize_send) == ["5", "4", "3"]
+  expect cells_under(tab, :maize_send) == ["5", "4", "3"]
   tab.paste(css("[role=grid]"), "9\n1")
-  expect cells(tab, :maize_send) == ["typed 9", "typed 1", "2"]
+  expect cells_under(tab, :maize_send) == ["typed 9", "typed 1", "2"]
 }
 
 test "an edit to a sorted grid goes to the shelter in that row" {
   tab = open_small()
   tab.click("Shelter")
   overtype(tab, 2, :maize_send, "1")
-  expect cells(tab, :name) == ["Church", "Clinic", "School"]
-  expect cells(tab, :maize_send) == ["7", "4", "typed 1"]
+  expect cells_under(tab, :name) == ["Church", "Clinic", "School"]
+  expect cells_under(tab, :maize_send) == ["7", "4", "typed 1"]
+}
+
+test "a new shelter is uncounted, and its name is ready to be typed" {
+  tab = open_small()
+  tab.click("Add shelter")
+  tab.press("M")
+  tab.press("enter")
+  expect cells_under(tab, :name) == ["School", "Church", "Clinic", "M"]
+  expect cells_under(tab, :people)[3] == "unknown"
+}
+
+test "all the typed allocations can be cleared at once" {
+  tab = open_small()
+  overtype(tab, 0, :maize_send, "1")
+  overtype(tab, 1, :maize_send, "0")
+  tab.click("Clear 2 typed allocations")
+  expect cells_under(tab, :maize_send) == ["5", "4", "3"]
 }

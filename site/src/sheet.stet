@@ -3,7 +3,7 @@ import fields
 import json { Json }
 import time { Date }
 import ./cover { DayCount }
-import ./supplies { BySupply, PackWeight, Packs, People, Ration, Weight, by_supply }
+import ./supplies { BySupply, PackWeight, Packs, People, Ration, Supply, Weight, by_supply }
 
 pub type Name = Text where not it.is_blank(), "can't be blank"
 pub type TargetDays = Int where 1 <= it <= 90, "must be a whole number from 1 to 90"
@@ -66,3 +66,47 @@ pub fn Sheet.arrival_at(self, shelter: Shelter) -> DayCount? {
 }
 
 pub fn Sheet.boat_name(self, shelter: Shelter) -> Text? { @boats[try @boat_of(shelter)].name }
+
+// A new shelter's population is unknown until it's typed.
+pub fn Sheet.add_shelter(edit self) {
+  id = next_id(@shelters.map(shelter => shelter.id))
+  boat_id = if @boats is [only] { some(only.id) } else { none }
+  @shelters.push(Shelter { id, name: "Shelter {id}", boat_id })
+}
+
+pub fn Sheet.remove_shelter(edit self, id: Int) { @shelters.retain(shelter => shelter.id != id) }
+
+pub fn Sheet.change_shelter(edit self, id: Int, change: fn(edit Shelter)) {
+  for edit shelter in @shelters {
+    if shelter.id == id { change(edit shelter) }
+  }
+}
+
+// A new boat carries nothing until its limit is typed, since a guess could sink it.
+pub fn Sheet.add_boat(edit self) {
+  id = next_id(@boats.map(boat => boat.id))
+  @boats.push(Boat { id, name: "Boat {id}", limit: 0 })
+}
+
+pub fn Sheet.remove_boat(edit self, id: Int) {
+  @boats.retain(boat => boat.id != id)
+  for edit shelter in @shelters {
+    if shelter.boat_id == id { shelter.boat_id = none }
+  }
+}
+
+pub fn Sheet.change_boat(edit self, id: Int, change: fn(edit Boat)) {
+  for edit boat in @boats {
+    if boat.id == id { change(edit boat) }
+  }
+}
+
+pub fn Sheet.typed_count(self) -> Int {
+  @shelters.sum(shelter => Supply.all.count(supply => shelter.typed.at(supply) is not none))
+}
+
+pub fn Sheet.clear_typed(edit self) {
+  for edit shelter in @shelters { shelter.typed = nothing_typed }
+}
+
+fn next_id(ids: [Int]) -> Int { (ids.max() else 0) + 1 }

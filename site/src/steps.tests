@@ -41,7 +41,7 @@ pub fn cell(row: Int, heading: Heading) -> Text {
   css(".rations tr[aria-rowindex='{row + 2}'] td:nth-child({Int(heading) + 1})")
 }
 
-pub fn cells(tab: BrowserTab, heading: Heading) -> List<Text> {
+pub fn cells_under(tab: BrowserTab, heading: Heading) -> List<Text> {
   tab.texts(css(".rations tr[aria-rowindex] td:nth-child({Int(heading) + 1})"))
 }
 

@@ -1,5 +1,5 @@
 import test_tabs { css }
-import ./steps { cells, enter, open_small, overtype }
+import ./steps { cells_under, enter, open_small, overtype }
 
 with test_tabs
 
@@ -16,11 +16,11 @@ test "each card says what goes, what stays and what's short" {
 test "the stock, the ration and the pack size each change the shares" {
   tab = open_small()
   enter(tab, "Oil in each carton", "12.5")
-  expect cells(tab, :oil_send) == ["0", "4", "0"]
+  expect cells_under(tab, :oil_send) == ["0", "4", "0"]
   enter(tab, "Oil daily ration", "50")
-  expect cells(tab, :oil_send) == ["1", "5", "1"]
+  expect cells_under(tab, :oil_send) == ["1", "5", "1"]
   enter(tab, "Oil in the warehouse", "5")
-  expect cells(tab, :oil_send) == ["1", "4", "0"]
+  expect cells_under(tab, :oil_send) == ["1", "4", "0"]
 }
 
 test "a setting that would break a typed allocation is refused, and its field goes back" {
@@ -30,5 +30,5 @@ test "a setting that would break a typed allocation is refused, and its field go
   before = tab.value(field)
   enter(tab, field, text)
   expect tab.has_text(css(".toast"), "Not changed.") and tab.value(field) == before
-  expect cells(tab, :maize_send) == ["4", "2", "typed 6"]
+  expect cells_under(tab, :maize_send) == ["4", "2", "typed 6"]
 }

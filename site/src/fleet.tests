@@ -1,0 +1,41 @@
+import test_tabs { css }
+import ./steps { cells_under, enter, open_small, overtype }
+
+with test_tabs
+
+test "each boat shows its load, and draws it by supply" {
+  tab = open_small()
+  expect tab.texts(css(".load p")) == ["560 kg aboard, 440 kg spare", "185 kg aboard, 115 kg spare"]
+  widths = Supply.all.map(
+    supply => tab.attribute(css(".boat:first-of-type .{supply.name}"), "style") else ""
+  )
+  expect widths == ["width: 45%;", "width: 5%;", "width: 4%;", "width: 2%;"]
+}
+
+test "a lower limit moves sacks to the other boat" {
+  tab = open_small()
+  enter(tab, "Limit of Egret", "100")
+  expect cells_under(tab, :maize_send) == ["5", "6", "1"]
+  expect tab.texts(css(".load p"))[1] == "85 kg aboard, 15 kg spare"
+}
+
+test "a boat with typed packs can't be shrunk below them, or removed" {
+  tab = open_small()
+  overtype(tab, 2, :maize_send, "6")
+  enter(tab, "Limit of Egret", "299")
+  tab.click("Remove Egret")
+  expect tab.count(css(".toast")) == 2
+  expect tab.texts(css(".load p"))[1] == "300 kg aboard, 0 kg spare"
+}
+
+test "a new boat doesn't inherit a removed one's shelters" {
+  tab = open_small()
+  tab.click("Remove Heron")
+  for _ in 0..3 { tab.click("Add boat") }
+  enter(tab, "Name of Boat 7", "Ibis")
+  expect cells_under(tab, :boat) == ["no boat", "no boat", "Egret"]
+  overtype(tab, 0, :boat, "Ibis")
+  expect cells_under(tab, :maize_send) == ["0", "0", "5"]
+  enter(tab, "Limit of Ibis", "60")
+  expect cells_under(tab, :maize_send) == ["1", "0", "5"]
+}
