@@ -4,7 +4,6 @@
 
 :root {
   --radius: 6px;
-  --font-heading: Charter, "Bitstream Charter", Cambria, Georgia, serif;
   --maize: light-dark(#c98a08, #e9b23c);
   --beans: light-dark(#8f4d78, #cf8db8);
   --oil: light-dark(#628a2b, #9cc463);
@@ -20,13 +19,14 @@
 
 .app { --margin: max(1rem, (100vw - 100rem) / 2) }
 main { padding: 0.5rem var(--margin) 3rem }
+h1, h2, h3, h4, .section-head p { margin: 0 }
 h2 { font-size: 1.15rem }
 
 .section-head { display: flex; flex-wrap: wrap; align-items: center; gap: 0.5rem 0.75rem; min-height: 2.25rem; margin-block: 1.1rem 0.5rem }
 .section-head > button:first-of-type { margin-inline-start: auto }
 
 .masthead { display: flex; flex-wrap: wrap; align-items: center; gap: 0.5rem 1.25rem; padding: 0.6rem var(--margin); background: #0c3f48; color: white }
-.masthead h1 { display: flex; align-items: center; gap: 0.6rem; font-size: 1.3rem }
+.masthead h1 { display: flex; align-items: center; gap: 0.6rem; font-size: 1.2rem }
 .masthead h1 svg { width: 1.5rem; height: 1.5rem; color: #f0c05a }
 .masthead input { flex: 0 1 20rem; border-color: #ffffff66; background: #ffffff12 }
 .masthead .row { --gap: 0.25rem; margin-inline-start: auto }
@@ -37,7 +37,9 @@ h2 { font-size: 1.15rem }
 .rations { max-height: 75vh; font-variant-numeric: tabular-nums }
 .rations :is(th, td) { padding-inline: 7px; font-size: 0.8125rem }
 .rations th, .rations th * { white-space: pre; line-height: 1.25 }
-.rations th { height: 3rem; vertical-align: middle }
+.rations th { height: 4rem; vertical-align: middle }
+.rations th button { text-align: inherit }
+.rations :is(th, col):last-child { width: 94px }
 .rations td { height: 2.75rem; padding-block: 0; vertical-align: middle }
 .rations th:nth-child(n + 5) { --supply: var(--maize); border-top: 3px solid var(--supply); background: color-mix(in srgb, var(--supply) 11%, var(--card)); color: var(--foreground) }
 .rations th:nth-child(n + 8) { --supply: var(--beans) }
@@ -74,7 +76,7 @@ h2 { font-size: 1.15rem }
 .supply-card p b { color: var(--foreground) }
 .supply-name { display: inline-flex; align-items: center; gap: 0.4em }
 .supply-name svg { color: var(--supply) }
-.terms { display: grid; grid-template-columns: minmax(0, 1.25fr) repeat(2, minmax(0, 1fr)); gap: 0.4rem }
+.terms { display: grid; grid-template-columns: minmax(0, 1.25fr) minmax(0, 1fr) minmax(0, 1.25fr); gap: 0.4rem }
 .terms label { gap: 0.15rem; color: var(--muted-foreground); font-size: 0.75rem; font-weight: 400 }
 .terms .input { gap: 0.2rem; padding-inline: 0.45rem; font-size: 0.75rem }
 .terms input { min-width: 0; padding-inline: 0; color: var(--foreground); font-size: 0.875rem; font-weight: 600 }
@@ -93,3 +95,22 @@ h2 { font-size: 1.15rem }
   .boat { grid-template-columns: minmax(0, 1fr) 10rem auto }
   .load { grid-area: 2 / 1 / 3 / -1 }
 }
+
+/* Under the grid */
+
+.grid-key { display: flex; flex-wrap: wrap; justify-content: space-between; gap: 0.25rem 1rem; color: var(--muted-foreground); font-size: 0.8125rem }
+.legend { --supply: var(--muted-foreground); display: flex; flex-wrap: wrap; gap: 0.25rem 1rem; margin: 0; padding: 0; color: var(--muted-foreground); font-size: 0.8125rem; list-style: none }
+.legend li { margin: 0 }
+.legend i { display: inline-block; width: 1.25rem; height: 0.5rem; margin-inline-end: 0.35rem; border-radius: 2px }
+
+.detail { display: grid; grid-template-columns: repeat(auto-fit, minmax(9.5rem, 1fr)); gap: 0.75rem 1.5rem; margin-top: 0.75rem; padding: 0.8rem 1rem; border-radius: var(--radius); background: var(--secondary); font-size: 0.8125rem }
+.detail .link svg { margin-inline-end: 0.3rem }
+.detail p { margin: 0.15rem 0 }
+.detail :is(h3, h4), .concerns h3 { font-family: var(--font-sans); font-size: 0.875rem }
+.detail h3, .concerns h3 { overflow-wrap: anywhere }
+
+.halves { display: grid; grid-template-columns: repeat(auto-fit, minmax(min(100%, 34rem), 1fr)); gap: 0 2rem }
+.concerns { margin-bottom: 0.5rem; padding: 0.65rem 0.9rem; border-radius: var(--radius); background: var(--warning-soft); break-inside: avoid }
+.concerns h3 { display: flex; align-items: center; gap: 0.5rem }
+.concerns svg { color: var(--warning) }
+.concerns p { margin: 0.15rem 0 0 1.5rem }

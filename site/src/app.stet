@@ -1,7 +1,9 @@
+import widgets/dialog
 import widgets/shortcuts { Command }
 import widgets/toasts
 import ./assumptions { Assumptions }
 import ./warehouse { Warehouse }
+import ./attention_list { AttentionList }
 import ./desk
 import ./fleet { Fleet }
 import ./masthead { Masthead }
@@ -34,8 +36,9 @@ view Page() {
       <Assumptions/>
       <Warehouse/>
       <RationGrid/>
-      <Fleet/>
+      <div class="halves"><AttentionList/><Fleet/></div>
     </main>
     <toasts.ToastList/>
+    <dialog.ConfirmDialog/>
   </div>
 }

@@ -36,3 +36,11 @@ fn percent(from: Int, to: Int, target_days: Int) -> F64 {
   end = target_days * day
   F64(max(0, min(to, end) - min(from, end)) * 1000 / end) / 10.0
 }
+
+pub view Legend() {
+  <ul class="legend">
+    <li><i class="on-hand"></i>"On hand"</li>
+    <li><i class="gap"></i>"Without, until the boat comes"</li>
+    <li><i class="delivered"></i>"Delivered"</li>
+  </ul>
+}

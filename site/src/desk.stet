@@ -4,6 +4,7 @@ import storage
 import time { Date }
 import extra/undo { History }
 import widgets/toasts
+import ./attention
 import ./example { example_sheet }
 import ./outlook
 import ./plan { Plan, conflict_in }
@@ -28,6 +29,7 @@ pub live current = @saved.value
 pub live is_unreadable = @saved.is_unreadable
 pub live shares = Plan(@current) catch _ { panic("a sheet with a conflict is never kept") }
 pub live forecasts = outlook.forecasts(@shares)
+pub live notices = attention.notices(@shares)
 pub live can_undo = @history.can_undo()
 pub live can_redo = @history.can_redo()
 

@@ -34,14 +34,14 @@ view BoatRow(at: Size, boat: Boat) {
       on.change={desk.change(sheet => sheet.change_boat(boat.id, it => it.name = value))}
     />
     <span class="input">
-      "Limit"
+      <span>"Limit"</span>
       <input
         aria-label="Limit of {boat.name}"
         inputmode="decimal"
         value={boat.limit}
         on.change={desk.change(sheet => sheet.change_boat(boat.id, it => it.limit = value))}
       />
-      "kg"
+      <span>"kg"</span>
     </span>
     <div class="load">
       if boat.limit == 0 {

@@ -4,7 +4,9 @@ import locale
 import extra/data_table { Column, FilterOption, column }
 import extra/data_table/cells { Cell }
 import extra/data_table/grid
-import ./cover_bar { CoverBar }
+import ./attention_list { AttentionLink }
+import ./cover_bar { CoverBar, Legend }
+import ./shelter_detail { ShelterDetail }
 import ./desk
 import ./grid_rows { Part, Row, part_of, row_for }
 import ./outlook { Forecast }
@@ -15,10 +17,10 @@ import ./words
 fn columns_for(boats: [Boat]) -> List<Column> {
   options = boats.map(boat => FilterOption { value: "{boat.id}", label: boat.name })
   shelter_columns: List<Column> = [
-    column("name", "Shelter", width: 170),
-    column("people", "People", width: 84),
+    column("name", "Shelter", width: 150),
+    column("people", "People", width: 82),
     column("reachable_on", "Next\ndelivery", width: 80),
-    column("boat_id", "Boat", options: options, width: 100),
+    column("boat_id", "Boat", options: options, width: 90),
   ]
 
   shelter_columns + Supply.all.flat_map(supply => supply_columns(supply))
@@ -28,19 +30,19 @@ fn supply_columns(supply: Supply) -> List<Column> {
   [
     column(
       "stock.{supply.name}",
-      "{supply.label}\nhas kg",
+      "{supply.label}\nkg on\nhand",
       sortable: false,
-      width: 58,
+      width: 54,
       cell_class: "stock",
     ),
     column(
       "send.{supply.name}",
-      "{supply.label}\n{supply.packs}",
+      "{supply.label}\n{supply.packs}\nto send",
       sortable: false,
-      width: 62,
+      width: 60,
       cell_class: "send",
     ),
-    column("cover.{supply.name}", "{supply.label}\ndays of cover", width: 112, cell_class: "cover"),
+    column("cover.{supply.name}", "{supply.label}\ndays of\ncover", width: 94, cell_class: "cover"),
   ]
 }
 
@@ -62,6 +64,10 @@ pub view RationGrid() {
   live columns = columns_for(desk.current.boats)
   live table = data_table.table(@rows, row => "{row.id}", @columns, is_paged: false)
   live cursor = grid.cursor(@table, can_edit: can_edit, on.edit: save(value))
+  live selected: Forecast? = {
+    position = try @table.positions.get((try @cursor.cell).line)
+    @by_id.get((try @rows.get(position)).id)
+  }
 
   // The grid goes back to the sheet's order, in which the new row is last.
   fn add_shelter() {
@@ -74,6 +80,10 @@ pub view RationGrid() {
 
   <header class="section-head">
     <h2>"Shelters"</h2>
+    <AttentionLink/>
+    <p class="muted">
+      "Type over any allocation to fix it, and the rest are shared again. Delete frees it."
+    </p>
     typed = desk.current.typed_count()
     if typed > 0 {
       <button class="ghost" on.click={desk.change(sheet => sheet.clear_typed())}>
@@ -99,6 +109,11 @@ pub view RationGrid() {
       }
     }
   </grid.Grid>
+  <div class="grid-key">
+    <span>"Days of cover: with the stock on hand → with this delivery, both from the count"</span>
+    <Legend/>
+  </div>
+  if @selected is some(forecast) { <ShelterDetail forecast={forecast}/> }
 }
 
 view ShelterCell(shelter: Shelter, field: Str) {

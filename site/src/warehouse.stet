@@ -76,7 +76,7 @@ view SupplyCard(supply: Supply) {
             value={@terms.ration}
             on.change={desk.change(sheet => sheet.terms.at(supply).ration = value)}
           />
-          "g"
+          "g each"
         </span>
       </label>
     </div>

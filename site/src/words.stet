@@ -3,7 +3,7 @@ import locale
 import time { Date }
 import ./cover { day, in_days }
 import ./plan { Conflict }
-import ./sheet { Sheet }
+import ./sheet { Sheet, Shelter }
 import ./supplies { Kg, Supply }
 
 pub fn days(seconds: Int) -> Text { locale.number(in_days(seconds) else return "–", decimals: 1) }
@@ -16,6 +16,14 @@ pub fn kg_figure(weight: Kg) -> Text { locale.number(F64(weight.units) / 100.0) 
 
 pub fn packs(count: Int, supply: Supply) -> Text {
   "{locale.number(count)} {if count == 1 { supply.pack } else { supply.packs }}"
+}
+
+pub fn people(count: Int) -> Text {
+  if count == 1 { "1 person" } else { "{locale.number(count)} people" }
+}
+
+pub fn population(shelter: Shelter, sheet: Sheet) -> Text {
+  people(shelter.people else return "Population unknown, {locale.number(sheet.stand_in)} assumed")
 }
 
 pub fn short_date(date: Date) -> Text { locale.date(date, :month_and_day) }

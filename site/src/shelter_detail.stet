@@ -1,0 +1,61 @@
+// The working behind the grid's current row.
+import icons { Icon }
+import widgets/dialog
+import ./cover { day, forever }
+import ./desk
+import ./outlook { Forecast, Outlook }
+import ./sheet { Sheet, Shelter }
+import ./supplies { Supply }
+import ./warehouse { SupplyName }
+import ./words
+
+pub view ShelterDetail(forecast: Forecast) {
+  shelter = forecast.shelter
+
+  <aside class="detail" aria-label="The selected shelter">
+    <div>
+      <h3>{shelter.name}</h3>
+      <p>{words.population(shelter, desk.current)}</p>
+      <button class="link" on.click={remove(shelter)}>
+        <Icon name={icons.trash_2}/>"Remove shelter"
+      </button>
+    </div>
+    for supply in Supply.all {
+      seen = forecast.outlooks.at(supply)
+      <div>
+        <h4><SupplyName supply={supply}/></h4>
+        <p>{story(seen, supply, desk.current)}</p>
+        if seen.shortfall is some(short) {
+          <p class="danger">"{words.packs(short.packs, supply)} short: {short.cause.words}."</p>
+        }
+      </div>
+    }
+  </aside>
+}
+
+// This asks first, since the next shelter takes the same place, where a second click would hit it.
+action remove(shelter: Shelter) {
+  skip if running
+
+  if await dialog.confirm("Remove {shelter.name}?", accept: "Remove", is_destructive: true) {
+    desk.change(sheet => sheet.remove_shelter(shelter.id))
+  }
+}
+
+fn story(seen: Outlook, supply: Supply, sheet: Sheet) -> Text {
+  if seen.before == forever { return "None is used here." }
+  opening = "Runs out {when(seen.before, sheet)}."
+  if seen.packs == 0 { return opening }
+  gap = if seen.gap > 0 { ", after {words.gap_days(seen.gap)} days without" } else { "" }
+  "{opening} With {words.packs(seen.packs, supply)}, {when(seen.after, sheet)}{gap}."
+}
+
+// The date has no year, so one that's far off would be misread.
+fn when(seconds: Int, sheet: Sheet) -> Text {
+  days = seconds / day
+  if days <= 180 and sheet.counted_on.plus_days(days) is some(date) {
+    return "on {words.short_date(date)}"
+  }
+
+  "in {words.days(seconds)} days"
+}

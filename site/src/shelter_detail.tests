@@ -1,0 +1,30 @@
+import test_tabs { css }
+import ./steps { cell, cells_under, open_small }
+
+with test_tabs
+
+test "the selected row is explained, even in a sorted grid" {
+  tab = open_small()
+  tab.click("Shelter")
+  tab.click(cell(1, :people))
+  expect tab.texts(css(".detail p")) == [
+    "Population unknown, 100 assumed",
+    "Runs out on Mar 2. With 3 sacks, on Mar 7, after 2.0 days without.",
+    "4 sacks short: warehouse empty.",
+    "Runs out on Mar 4. With 1 sack, on Mar 9.",
+    "1 sack short: warehouse empty.",
+    "Runs out on Mar 13.",
+    "Runs out on Mar 6. With 1 carton, on Mar 11.",
+  ]
+}
+
+test "a removed shelter's packs go to the others" {
+  tab = open_small()
+  tab.click(cell(2, :name))
+  tab.click("Remove shelter")
+  tab.click("Cancel")
+  expect cells_under(tab, :maize_send) == ["5", "4", "3"]
+  tab.click("Remove shelter")
+  tab.click("Remove")
+  expect cells_under(tab, :maize_send) == ["6", "6"]
+}
