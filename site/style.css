@@ -114,3 +114,33 @@ h2 { font-size: 1.15rem }
 .concerns h3 { display: flex; align-items: center; gap: 0.5rem }
 .concerns svg { color: var(--warning) }
 .concerns p { margin: 0.15rem 0 0 1.5rem }
+
+/* The pages for printing */
+
+.print-bar, .paper { max-width: 60rem; margin-inline: auto }
+.paper { margin-block: 1rem; padding: clamp(1rem, 3vw, 2rem) }
+.paper > header { display: flex; flex-wrap: wrap; align-items: end; justify-content: space-between; gap: 0.5rem; padding-bottom: 0.6rem; border-bottom: 2px solid }
+.paper > header h2 { font-size: 1.5rem; overflow-wrap: anywhere }
+.paper > header p { margin: 0; color: var(--muted-foreground); font-size: 0.8125rem }
+.paper .summary { margin-block: 0.9rem; font-size: 1rem }
+.paper th, .paper th * { white-space: pre-line }
+.paper :is(th, td) { padding-block: 0.5rem }
+.paper small { display: block; color: var(--muted-foreground) }
+.paper td > b { white-space: nowrap }
+.paper tr:has(.total) { --row-background: var(--secondary) }
+.paper > footer { display: flex; gap: 1.5rem; margin-top: 3.5rem; color: var(--muted-foreground); font-size: 0.8125rem }
+.paper > footer span { flex: 1; padding-top: 0.2rem; border-top: 1px solid }
+.tick { font-size: 1.05rem; font-weight: 700; white-space: nowrap }
+.tick::after { content: ""; display: inline-block; width: 0.8rem; height: 0.8rem; margin-inline-start: 0.45rem; border: 1px solid var(--input); border-radius: 2px }
+.signature { display: block; min-width: 5rem; height: 1.6rem; border-bottom: 1px dotted var(--input) }
+
+@page { margin: 14mm }
+
+@media print {
+  .masthead, [role="tablist"], .print-bar, .toasts { display: none }
+  main { padding: 0 }
+  .paper { max-width: none; margin: 0; padding: 0; border: 0; box-shadow: none; break-inside: auto }
+  .paper + .paper { break-before: page }
+  .paper :is(th, td) { padding-inline: 0.35rem }
+  .paper tr { break-inside: avoid }
+}

@@ -1,13 +1,20 @@
 import widgets/dialog
 import widgets/shortcuts { Command }
+import widgets/tabs
 import widgets/toasts
 import ./assumptions { Assumptions }
 import ./warehouse { Warehouse }
 import ./attention_list { AttentionList }
 import ./desk
 import ./fleet { Fleet }
+import ./loading_page { LoadingPage }
 import ./masthead { Masthead }
 import ./ration_grid { RationGrid }
+
+table Screen | label: Str {
+  sheet | "Ration sheet"
+  loading | "Loading lists"
+}
 
 type Shortcut = undo | redo
 
@@ -17,6 +24,7 @@ const commands: List<Command<Shortcut>> = [
 ]
 
 view Page() {
+  var screen = Screen.sheet
   var listener = shortcuts.Listener()
 
   <div
@@ -33,12 +41,24 @@ view Page() {
           "The saved sheet couldn't be read, so this is the example."
         </p>
       }
-      <Assumptions/>
-      <Warehouse/>
-      <RationGrid/>
-      <div class="halves"><AttentionList/><Fleet/></div>
+      <tabs.Tabs id="screens" aria-label="Screens" items={Screen.all} selected={@screen} on.select={@screen = value}>
+        view label(choice) { {choice.label} }
+      </tabs.Tabs>
+      <tabs.Panel id="screens">
+        match @screen {
+          :sheet => <SheetPage/>
+          :loading => <LoadingPage/>
+        }
+      </tabs.Panel>
     </main>
     <toasts.ToastList/>
     <dialog.ConfirmDialog/>
   </div>
+}
+
+view SheetPage() {
+  <Assumptions/>
+  <Warehouse/>
+  <RationGrid/>
+  <div class="halves"><AttentionList/><Fleet/></div>
 }

@@ -1,0 +1,60 @@
+// The loading lists, with a page for each boat's crew.
+import ./desk
+import ./loading { LoadingList, Stop, loading_lists }
+import ./paper { Paper, PrintBar, ShelterLabel, TotalledTable, heading, pack_heading }
+import ./supplies { Supply }
+import ./words
+
+pub view LoadingPage() {
+  live lists = loading_lists(desk.shares)
+
+  if @lists.is_empty() {
+    <p class="empty">
+      "There's nothing to load. A shelter gets packs once it has a boat and a delivery day, and the warehouse has stock."
+    </p>
+  } else {
+    <PrintBar hint="Each boat's list is printed on its own page." button="Print loading lists"/>
+    for list in @lists key list.boat.id { <BoatPaper list={list}/> }
+  }
+}
+
+view BoatPaper(list: LoadingList) {
+  live columns = [heading("shelter", "Shelter"), heading("day", "Day")]
+    + Supply.all.map(
+      supply => heading(supply.name, pack_heading(supply, desk.current), is_number: true)
+    )
+    + [heading("weight", "Weight", is_number: true), heading("signature", "Received by")]
+
+  <Paper title="Loading list: {list.boat.name}">
+    <p class="summary">
+      "Load " <b>{words.kg(list.weight)}</b> ". The limit is {words.kg(list.boat.limit)}."
+    </p>
+    <TotalledTable label="Stops of {list.boat.name}" columns={@columns} count={list.stops.size}>
+      view entry(at, field) {
+        if list.stops.get(at) is some(stop) { <StopCell stop={stop} field={field}/> }
+      }
+      view total(field) {
+        if Supply.from_name(field) is some(supply) {
+          {words.packs(list.packs(supply), supply)}
+        } else if field == "weight" {
+          {words.kg(list.weight)}
+        }
+      }
+    </TotalledTable>
+    <footer><span>"Loaded by"</span><span>"Skipper"</span><span>"Time of leaving"</span></footer>
+  </Paper>
+}
+
+view StopCell(stop: Stop, field: Str) {
+  match (field, Supply.from_name(field)) {
+    (_, some(supply)) => if stop.packs.at(supply) > 0 {
+      <span class="tick">"{stop.packs.at(supply)}"</span>
+    } else {
+      "–"
+    }
+    ("shelter", _) => <ShelterLabel shelter={stop.shelter}/>
+    ("day", _) => "{words.short_date(stop.date)}"
+    ("weight", _) => "{words.kg(stop.weight)}"
+    else => <span class="signature"></span>
+  }
+}
