@@ -3,6 +3,7 @@ import widgets/shortcuts { Command }
 import widgets/tabs
 import widgets/toasts
 import ./assumptions { Assumptions }
+import ./shortfall_page { ShortfallPage }
 import ./warehouse { Warehouse }
 import ./attention_list { AttentionList }
 import ./desk
@@ -14,6 +15,7 @@ import ./ration_grid { RationGrid }
 table Screen | label: Str {
   sheet | "Ration sheet"
   loading | "Loading lists"
+  shortfalls | "Shortfalls"
 }
 
 type Shortcut = undo | redo
@@ -48,6 +50,7 @@ view Page() {
         match @screen {
           :sheet => <SheetPage/>
           :loading => <LoadingPage/>
+          :shortfalls => <ShortfallPage/>
         }
       </tabs.Panel>
     </main>

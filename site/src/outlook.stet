@@ -2,7 +2,7 @@
 import ./cover { Need, day }
 import ./plan { Plan }
 import ./sharing { Line }
-import ./sheet { Shelter }
+import ./sheet { Sheet, Shelter }
 import ./supplies { BySupply, Kg, Packs, Supply, by_supply }
 
 pub table Cause      | words: Str {
@@ -70,7 +70,8 @@ fn outlook_for(plan: Plan, at: Size, supply: Supply, leftovers: Leftovers) -> Ou
     packs: line.packs,
     is_typed: line.is_typed,
     before: line.need.runs_out(0),
-    after: line.runs_out(),
+    // Packs that are typed for a day past the target add nothing to the days before it.
+    after: if is_too_late { line.need.runs_out(0) } else { line.runs_out() },
     gap: line.need.gap(),
     shortfall: if missing > 0 { Shortfall { packs: missing, cause } } else { none },
   }
@@ -86,6 +87,25 @@ fn cause_for(line: Line, shelter: Shelter, leftovers: Leftovers) -> Cause {
 
 pub fn packs_short(forecasts: [Forecast], supply: Supply) -> Int {
   forecasts.sum(forecast => forecast.outlooks.at(supply).packs_short())
+}
+
+pub fn weight_short(forecasts: [Forecast], sheet: Sheet) -> Kg {
+  Supply.all.sum(supply => sheet.terms.at(supply).pack * packs_short(forecasts, supply))
+}
+
+// The shelters that are short of anything, beginning with the one that runs out soonest.
+pub fn shortfalls(forecasts: [Forecast]) -> List<Forecast> {
+  forecasts
+    .filter(forecast => forecast.first_shortage() is not none)
+    .sorted_by(forecast => forecast.first_shortage() else 0)
+}
+
+fn Forecast.first_shortage(self) -> Int? {
+  Supply.all
+    .map(supply => @outlooks.at(supply))
+    .filter(seen => seen.shortfall is not none)
+    .map(seen => seen.after)
+    .min()
 }
 
 pub type Urgency = critical | short | covered

@@ -64,3 +64,10 @@ test "a shortfall has its cause" {
 
 expect [3 * day - 1, 3 * day, 10 * day - 1, 10 * day].map(end => urgency(end, 10))
   == [:critical, :short, :short, :covered]
+
+test "packs that arrive after the target don't make a shelter look covered" {
+  var sheet = small_sheet()
+  sheet.shelters[2].reachable_on = march(11)
+  sheet.shelters[2].typed.maize = 2
+  expect (clinic_maize(sheet).after, clinic_maize(sheet).packs_short()) == (day, 9)
+}

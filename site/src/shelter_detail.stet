@@ -1,7 +1,7 @@
 // The working behind the grid's current row.
 import icons { Icon }
 import widgets/dialog
-import ./cover { day, forever }
+import ./cover { forever }
 import ./desk
 import ./outlook { Forecast, Outlook }
 import ./sheet { Sheet, Shelter }
@@ -44,18 +44,12 @@ action remove(shelter: Shelter) {
 
 fn story(seen: Outlook, supply: Supply, sheet: Sheet) -> Text {
   if seen.before == forever { return "None is used here." }
-  opening = "Runs out {when(seen.before, sheet)}."
+  opening = "Runs out {words.when(seen.before, sheet)}."
   if seen.packs == 0 { return opening }
-  gap = if seen.gap > 0 { ", after {words.gap_days(seen.gap)} days without" } else { "" }
-  "{opening} With {words.packs(seen.packs, supply)}, {when(seen.after, sheet)}{gap}."
-}
-
-// The date has no year, so one that's far off would be misread.
-fn when(seconds: Int, sheet: Sheet) -> Text {
-  days = seconds / day
-  if days <= 180 and sheet.counted_on.plus_days(days) is some(date) {
-    return "on {words.short_date(date)}"
+  if seen.after == seen.before {
+    return "{opening} The delivery comes after the days to cover."
   }
 
-  "in {words.days(seconds)} days"
+  gap = if seen.gap > 0 { ", after {words.gap_days(seen.gap)} days without" } else { "" }
+  "{opening} With {words.packs(seen.packs, supply)}, {words.when(seen.after, sheet)}{gap}."
 }

@@ -28,6 +28,16 @@ pub fn population(shelter: Shelter, sheet: Sheet) -> Text {
 
 pub fn short_date(date: Date) -> Text { locale.date(date, :month_and_day) }
 
+// The date has no year, so one that's far off would be misread.
+pub fn when(seconds: Int, sheet: Sheet) -> Text {
+  whole_days = seconds / day
+  if whole_days <= 180 and sheet.counted_on.plus_days(whole_days) is some(date) {
+    return "on {short_date(date)}"
+  }
+
+  "in {days(seconds)} days"
+}
+
 pub fn refusal(conflict: Conflict, sheet: Sheet) -> Text {
   reason = match conflict {
     :over_stock(supply, typed) => "Typed {supply.name} would come to {packs(typed, supply)}, with only {sheet.terms.at(supply).warehouse} in the warehouse."
