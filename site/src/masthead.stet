@@ -1,6 +1,7 @@
 // The band along the top, with what applies to the whole sheet.
 import icons { Icon }
 import ./desk
+import ./file_buttons { FileButtons }
 
 pub view Masthead() {
   <header class="masthead dark">
@@ -18,6 +19,7 @@ pub view Masthead() {
       <button class="ghost" disabled={not desk.can_redo} on.click={desk.step_forward()}>
         <Icon name={icons.redo_2}/>"Redo"
       </button>
+      <FileButtons/>
     </div>
   </header>
 }

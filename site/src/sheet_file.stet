@@ -1,7 +1,10 @@
 // A sheet as text, for the browser's storage and for files.
+import csv
 import json
-import ./plan { conflict_in }
+import ./outlook
+import ./plan { Plan, conflict_in }
 import ./sheet { Sheet }
+import ./supplies { Supply }
 
 pub fn write_sheet(sheet: Sheet) -> Text { json.encode(sheet) }
 
@@ -11,4 +14,30 @@ pub fn read_sheet(text: Str) -> Sheet? {
   has_distinct_ids = Set.of(sheet.shelters.map(shelter => shelter.id)).size == sheet.shelters.size
     and Set.of(sheet.boats.map(boat => boat.id)).size == sheet.boats.size
   if has_distinct_ids and conflict_in(sheet) is none { sheet } else { none }
+}
+
+pub fn allocations_csv(shares: Plan) -> Text {
+  var writer = csv.Writer.for_people(',')
+  for label in ["Shelter", "People", "Next delivery", "Boat"] { writer.write_cell(label) }
+  for supply in Supply.all {
+    writer.write_cell("{supply.label} {supply.packs} to send")
+    writer.write_cell("{supply.label} {supply.packs} short")
+  }
+  writer.end_row()
+
+  for forecast in outlook.forecasts(shares) {
+    shelter = forecast.shelter
+    writer.write_cell(shelter.name)
+    writer.write_cell(shelter.people.map(people => "{people}") else "unknown")
+    writer.write_cell(shelter.reachable_on.map(date => "{date}") else "")
+    writer.write_cell(shares.sheet.boat_name(shelter) else "")
+    for supply in Supply.all {
+      writer.write_cell("{forecast.outlooks.at(supply).packs}")
+      writer.write_cell("{forecast.outlooks.at(supply).packs_short()}")
+    }
+    writer.end_row()
+  }
+
+  // Without this mark, Excel garbles the accents in Portuguese names.
+  "\u{feff}{writer.take_text()}"
 }

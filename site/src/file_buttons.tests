@@ -1,0 +1,72 @@
+import test_tabs { css, open_tab }
+import ./steps { cells_under, enter, open_small, overtype }
+
+with test_tabs
+
+test "a downloaded sheet opens on another device" {
+  tab = open_small()
+  overtype(tab, 0, :maize_send, "1")
+  tab.click("Download")
+  tab.click("The sheet, to open here again")
+  file = tab.downloads()[0]
+  expect file.name == "rations-2027-03-01.json"
+
+  other = open_tab("/", browser: "laptop")
+  other.add_file(file.name, "application/json", file.body)
+  other.type("Open", file.name)
+  other.click("Replace")
+  expect cells_under(other, :maize_send) == ["typed 1", "7", "4"]
+}
+
+test "a file that isn't a sheet changes nothing" {
+  tab = open_small()
+  tab.add_file("notes.json", "application/json", "[]".bytes)
+  tab.type("Open", "notes.json")
+  expect tab.is_visible("That file isn't a ration sheet, or it's damaged.")
+  expect cells_under(tab, :maize_send) == ["5", "4", "3"]
+}
+
+test "the spreadsheet has each shelter's packs and shortfalls" {
+  tab = open_small()
+  tab.click("Download")
+  tab.click("The allocations, for a spreadsheet")
+  text = tab.downloads()[0].text().replace("\"", "")
+  lines = text.lines()
+  expect lines[0].contains("Boat,Maize sacks to send,Maize sacks short,Beans")
+  expect lines[1..] == [
+    "School,100,2027-03-01,Heron,5,3,0,1,0,0,2,0",
+    "Church,200,2027-03-02,Heron,4,8,2,2,2,0,0,0",
+    "Clinic,unknown,2027-03-04,Egret,3,4,1,1,0,0,1,0",
+  ]
+}
+
+test "replacing the sheet can be declined or undone" {
+  tab = open_small()
+  tab.click("New")
+  tab.click("Example sheet")
+  tab.click("Cancel")
+  expect cells_under(tab, :name).size == 3
+  tab.click("New")
+  tab.click("Example sheet")
+  tab.click("Replace")
+  expect cells_under(tab, :name).size == 7
+  tab.click("Undo")
+  expect cells_under(tab, :name).size == 3
+}
+
+test "an empty sheet can be filled in as far as a loading list" {
+  tab = open_small()
+  tab.click("New")
+  tab.click("Empty sheet")
+  tab.click("Replace")
+  expect tab.is_visible("Add a shelter, and then type along its row.")
+  enter(tab, "Stock counted on", "2027-03-01")
+  enter(tab, "Maize in the warehouse", "30")
+  tab.click("Add boat")
+  enter(tab, "Limit of Boat 1", "2000")
+  tab.click("Add shelter")
+  overtype(tab, 0, :people, "125")
+  overtype(tab, 0, :delivery, "2027-03-03")
+  tab.click("Loading lists")
+  expect tab.texts(css(".summary")) == ["Load 600 kg. The limit is 2,000 kg."]
+}
