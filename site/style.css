@@ -115,6 +115,32 @@ h2 { font-size: 1.15rem }
 .concerns svg { color: var(--warning) }
 .concerns p { margin: 0.15rem 0 0 1.5rem }
 
+/* Pack by pack */
+
+.player { display: flex; align-items: center; gap: 1rem; margin-top: 1rem; font-variant-numeric: tabular-nums }
+.player button { min-width: 5.5rem }
+.player input { flex: 1; min-width: 0 }
+.player b { min-width: 7.5rem; text-align: end }
+.caption { margin-block: 0.9rem; font-size: 1.05rem }
+.levels { display: grid; grid-template-columns: repeat(2, minmax(0, 1fr)); gap: 0.75rem; margin-bottom: 0.75rem }
+.levels .card { padding: 0.75rem; border-top: 3px solid var(--supply) }
+.levels h2 { margin: 0 0.4rem 0.4rem }
+.level { display: grid; grid-template-columns: 9rem 5rem 5.5rem 1fr; align-items: center; gap: 0.15rem 0.6rem; padding: 0.2rem 0.4rem; border-radius: 4px; font-size: 0.8125rem; font-variant-numeric: tabular-nums }
+.level > :first-child { overflow: hidden; text-overflow: ellipsis; white-space: nowrap }
+.level.latest { outline: 2px solid var(--supply) }
+.level .timeline { height: 1.1rem }
+.level .delivered { background: linear-gradient(to right, var(--card) min(1px, 20%), var(--supply) 0) 0 0 / calc(100% / var(--packs)) }
+
+@media (max-width: 62rem) {
+  .levels { grid-template-columns: minmax(0, 1fr) }
+  .caption { min-height: 3lh }
+}
+
+@media (max-width: 38rem) {
+  .level { grid-template-columns: minmax(0, 1fr) 5rem 5.5rem }
+  .level .timeline { grid-column: 1 / -1 }
+}
+
 /* The pages for printing */
 
 .print-bar, .paper { max-width: 60rem; margin-inline: auto }

@@ -3,6 +3,7 @@ import widgets/shortcuts { Command }
 import widgets/tabs
 import widgets/toasts
 import ./assumptions { Assumptions }
+import ./replay_page { ReplayPage }
 import ./shortfall_page { ShortfallPage }
 import ./warehouse { Warehouse }
 import ./attention_list { AttentionList }
@@ -14,6 +15,7 @@ import ./ration_grid { RationGrid }
 
 table Screen | label: Str {
   sheet | "Ration sheet"
+  replay | "Pack by pack"
   loading | "Loading lists"
   shortfalls | "Shortfalls"
 }
@@ -49,6 +51,7 @@ view Page() {
       <tabs.Panel id="screens">
         match @screen {
           :sheet => <SheetPage/>
+          :replay => <ReplayPage/>
           :loading => <LoadingPage/>
           :shortfalls => <ShortfallPage/>
         }

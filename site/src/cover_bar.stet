@@ -13,21 +13,16 @@ pub view CoverBar(seen: Outlook, target_days: Int, supply: Supply) {
       " → "
       <b class={urgency(seen.after, target_days).name}>{words.days(seen.after)}</b>
     </span>
-    <Timeline
-      before={seen.before}
-      gap={seen.gap}
-      after={seen.after}
-      target_days={target_days}
-      supply={supply}
-    />
+    <Timeline seen={seen} target_days={target_days} supply={supply}/>
   }
 }
 
-pub view Timeline(before: Int, gap: Int, after: Int, target_days: Int, supply: Supply) {
-  <span class="timeline {supply.name}" aria-hidden="true">
-    <i class="on-hand" style.width="{percent(0, before, target_days)}%"></i>
-    <i class="gap" style.width="{percent(before, before + gap, target_days)}%"></i>
-    <i class="delivered" style.width="{percent(before + gap, after, target_days)}%"></i>
+view Timeline(seen: Outlook, target_days: Int, supply: Supply) {
+  resumes = seen.before + seen.gap
+  <span class="timeline {supply.name}" aria-hidden="true" style.--packs={max(1, seen.packs)}>
+    <i class="on-hand" style.width="{percent(0, seen.before, target_days)}%"></i>
+    <i class="gap" style.width="{percent(seen.before, resumes, target_days)}%"></i>
+    <i class="delivered" style.width="{percent(resumes, seen.after, target_days)}%"></i>
   </span>
 }
 

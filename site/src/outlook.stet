@@ -66,14 +66,21 @@ fn outlook_for(plan: Plan, at: Size, supply: Supply, leftovers: Leftovers) -> Ou
     cause_for(line, plan.sheet.shelters[at], leftovers)
   }
 
+  shortfall = if missing > 0 { some(Shortfall { packs: missing, cause }) } else { none }
+  Outlook { ..cover_of(line, plan.sheet.target_days), shortfall }
+}
+
+// The part of an outlook that doesn't depend on the other lines.
+pub fn cover_of(line: Line, target_days: Int) -> Outlook {
+  before = line.need.runs_out(0)
   Outlook {
     packs: line.packs,
     is_typed: line.is_typed,
-    before: line.need.runs_out(0),
+    before,
     // Packs that are typed for a day past the target add nothing to the days before it.
-    after: if is_too_late { line.need.runs_out(0) } else { line.runs_out() },
+    after: if line.need.arrival < target_days { line.runs_out() } else { before },
     gap: line.need.gap(),
-    shortfall: if missing > 0 { Shortfall { packs: missing, cause } } else { none },
+    shortfall: none,
   }
 }
 

@@ -28,6 +28,9 @@ pub type Plan {
     line.supply == Supply.all[at % 4] and is_true_to(line, @sheet.shelters[at / 4], @sheet)
   }
 
+pub fn line_number(shelter: Size, supply: Supply) -> Size { shelter * 4 + Int(supply) }
+pub fn shelter_of(line: Size) -> Size { line / 4 }
+
 // A line has the sheet's weights and boat, keeps what was typed, and never plans for nobody at a
 // shelter that hasn't been counted.
 spec fn is_true_to(line: Line, shelter: Shelter, sheet: Sheet) -> Bool {
@@ -100,7 +103,7 @@ fn check_typed(lines: [Line], limits: Limits) {
   claim succeeds == can_be_sent(lines, limits)
 
   for at, line in lines {
-    if line.packs > 0 and line.boat is none { fail Conflict.undeliverable(at / 4) }
+    if line.packs > 0 and line.boat is none { fail Conflict.undeliverable(shelter_of(at)) }
   }
 
   for supply in Supply.all {
@@ -137,10 +140,17 @@ pub fn Plan.new(take sheet: Sheet) -> Plan fails Conflict {
   Plan { sheet, lines, turns }
 }
 
-pub fn Plan.line(self, shelter: Size, supply: Supply) -> Line { @lines[shelter * 4 + Int(supply)] }
+pub fn Plan.line(self, shelter: Size, supply: Supply) -> Line { @lines[line_number(shelter, supply)] }
 pub fn Plan.packs_sent(self, supply: Supply) -> Int { sharing.packs_of(@lines, supply) }
 pub fn Plan.load(self, boat: Size) -> Kg { sharing.load_of(@lines, boat) }
 
 pub fn Plan.load_of_supply(self, boat: Size, supply: Supply) -> Kg {
   sharing.load_of(@lines.filter(line => line.supply == supply), boat)
+}
+
+// The lines as they were once this many packs had been shared.
+pub fn Plan.lines_after(self, count: Size) -> List<Line> {
+  var earlier = copy @lines
+  for at in @turns[count..] { earlier[at].packs -= 1 }
+  earlier
 }
