@@ -32,9 +32,17 @@ h2 { font-size: 1.15rem }
 .masthead .row { --gap: 0.25rem; margin-inline-start: auto }
 .masthead .ghost { color: white }
 
+@media (max-width: 38rem) {
+  .masthead input { flex-grow: 1 }
+  .masthead .row { --gap: 0; flex: 1; justify-content: space-between }
+  .masthead .ghost { gap: 0.2rem; padding-inline: 0.15rem; font-size: 0.8125rem }
+}
+
 /* The grid */
 
-.rations { max-height: 75vh; font-variant-numeric: tabular-nums }
+@media screen { .rations { max-height: 75vh } }
+
+.rations { font-variant-numeric: tabular-nums }
 .rations :is(th, td) { padding-inline: 7px; font-size: 0.8125rem }
 .rations th, .rations th * { white-space: pre; line-height: 1.25 }
 .rations th { height: 4rem; vertical-align: middle }
@@ -82,7 +90,10 @@ h2 { font-size: 1.15rem }
 .terms input { min-width: 0; padding-inline: 0; color: var(--foreground); font-size: 0.875rem; font-weight: 600 }
 
 @media (max-width: 70rem) { .supply-cards { grid-template-columns: repeat(2, minmax(0, 1fr)) } }
-@media (max-width: 38rem) { .supply-cards { grid-template-columns: minmax(0, 1fr) } }
+@media (max-width: 38rem) {
+  .supply-cards { grid-template-columns: minmax(0, 1fr) }
+  .assumptions label { flex: 100%; justify-content: space-between }
+}
 
 /* The boats */
 
@@ -150,9 +161,10 @@ h2 { font-size: 1.15rem }
 .paper > header p { margin: 0; color: var(--muted-foreground); font-size: 0.8125rem }
 .paper .summary { margin-block: 0.9rem; font-size: 1rem }
 .paper th, .paper th * { white-space: pre-line }
-.paper :is(th, td) { padding-block: 0.5rem }
-.paper small { display: block; color: var(--muted-foreground) }
-.paper td > b { white-space: nowrap }
+.paper td { white-space: normal }
+.paper td > div { padding-block: 0.25rem }
+.paper small { display: block; font-weight: 400; color: var(--muted-foreground) }
+.paper td > :is(b, span) { white-space: nowrap }
 .paper tr:has(.total) { --row-background: var(--secondary) }
 .paper > footer { display: flex; gap: 1.5rem; margin-top: 3.5rem; color: var(--muted-foreground); font-size: 0.8125rem }
 .paper > footer span { flex: 1; padding-top: 0.2rem; border-top: 1px solid }

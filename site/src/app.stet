@@ -14,9 +14,9 @@ import ./masthead { Masthead }
 import ./ration_grid { RationGrid }
 
 table Screen | label: Str {
-  sheet | "Ration sheet"
-  replay | "Pack by pack"
-  loading | "Loading lists"
+  sheet      | "Ration sheet"
+  replay     | "Pack by pack"
+  loading    | "Loading lists"
   shortfalls | "Shortfalls"
 }
 
@@ -45,7 +45,13 @@ view Page() {
           "The saved sheet couldn't be read, so this is the example."
         </p>
       }
-      <tabs.Tabs id="screens" aria-label="Screens" items={Screen.all} selected={@screen} on.select={@screen = value}>
+      <tabs.Tabs
+        id="screens"
+        aria-label="Screens"
+        items={Screen.all}
+        selected={@screen}
+        on.select={@screen = value}
+      >
         view label(choice) { {choice.label} }
       </tabs.Tabs>
       <tabs.Panel id="screens">

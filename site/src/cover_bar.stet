@@ -19,6 +19,7 @@ pub view CoverBar(seen: Outlook, target_days: Int, supply: Supply) {
 
 view Timeline(seen: Outlook, target_days: Int, supply: Supply) {
   resumes = seen.before + seen.gap
+
   <span class="timeline {supply.name}" aria-hidden="true" style.--packs={max(1, seen.packs)}>
     <i class="on-hand" style.width="{percent(0, seen.before, target_days)}%"></i>
     <i class="gap" style.width="{percent(seen.before, resumes, target_days)}%"></i>

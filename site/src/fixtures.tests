@@ -1,6 +1,6 @@
 import time { Date }
 import ./sheet { Boat, Sheet, Shelter, Terms }
-import ./supplies { BySupply }
+import ./supplies { BySupply, Supply }
 
 pub fn march(day: Int) -> Date { Date.of(2027, 3, day) else panic("March has that day") }
 
@@ -52,4 +52,20 @@ pub fn small_sheet() -> Sheet {
       },
     ],
   }
+}
+
+// A whole district, with some 6,000 packs to share and 30 stops for each boat.
+pub fn large_sheet() -> Sheet {
+  var sheet = Sheet { counted_on: march(1) }
+  for supply in Supply.all { sheet.terms.at(supply).warehouse = 3500 }
+  sheet.boats = List.filled_by(4, id => Boat { id, name: "Barge {id}", limit: 60_000 })
+  sheet.shelters = List.filled_by(120, id => Shelter {
+    id,
+    name: "Camp {id}",
+    people: 100 + id * 37 % 500,
+    reachable_on: march(1 + id % 3),
+    boat_id: id % 4,
+  })
+
+  sheet
 }

@@ -11,7 +11,7 @@ pub data Row {
   name: Name,
   people: People?,
   reachable_on: Date?,
-  boat_id: Int?,
+  boat_id: Text?,
   stock: BySupply<Weight?>,
   // This has only what was typed. The grid drops an edit that changes nothing, so if shared figures
   // were here too, typing 12 over a shared 12 wouldn't fix it.
@@ -36,7 +36,7 @@ pub fn row_for(forecast: Forecast) -> Row {
     name: shelter.name,
     people: shelter.people,
     reachable_on: shelter.reachable_on,
-    boat_id: shelter.boat_id,
+    boat_id: shelter.boat_id.map(id => "{id}"),
     stock: by_supply<Weight?>(supply => shelter.stock.at(supply)),
     send: shelter.typed,
     cover: by_supply(supply => in_days(forecast.outlooks.at(supply).after)),
@@ -49,7 +49,7 @@ pub fn Row.write_field(self, field: Str, edit shelter: Shelter) {
     ("name", _) => shelter.name = @name
     ("people", _) => shelter.people = @people
     ("reachable_on", _) => shelter.reachable_on = @reachable_on
-    ("boat_id", _) => shelter.boat_id = @boat_id
+    ("boat_id", _) => shelter.boat_id = (@boat_id else "").to_int()
     (_, some((:stock, supply))) => shelter.stock.at(supply) = @stock.at(supply) else 0
     (_, some((:send, supply))) => shelter.typed.at(supply) = @send.at(supply)
     else => panic("that field can't be edited")

@@ -53,8 +53,8 @@ view StopCell(stop: Stop, field: Str) {
       "–"
     }
     ("shelter", _) => <ShelterLabel shelter={stop.shelter}/>
-    ("day", _) => "{words.short_date(stop.date)}"
-    ("weight", _) => "{words.kg(stop.weight)}"
+    ("day", _) => <span>{words.short_date(stop.date)}</span>
+    ("weight", _) => <span>{words.kg(stop.weight)}</span>
     else => <span class="signature"></span>
   }
 }

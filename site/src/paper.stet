@@ -1,8 +1,8 @@
 // The parts that the printed pages share.
-import extra/data_table { Column }
 import fields
 import icons { Icon }
 import locale
+import extra/data_table { Column }
 import ./desk
 import ./sheet { Sheet, Shelter }
 import ./supplies { Supply }
@@ -30,7 +30,7 @@ pub view ShelterLabel(shelter: Shelter) {
 }
 
 pub fn heading(field: Str, label: Str, is_number: Bool = false) -> Column {
-  data_table.column(field, label, numeric: is_number, cell_class: "wrap", has_data: false)
+  data_table.column(field, label, numeric: is_number, has_data: false)
 }
 
 pub fn pack_heading(supply: Supply, sheet: Sheet) -> Text {
@@ -41,12 +41,18 @@ data Position { at: Int }
 pub Position is fields.Fields
 
 // A table of `count` rows in a fixed order, and then a row of totals.
-pub view TotalledTable(label: Str, columns: [Column], count: Size, entry: view(Int, Text), total: view(Text)) {
+pub view TotalledTable(
+  label: Str,
+  columns: [Column],
+  count: Size,
+  entry: view(Int, Text),
+  total: view(Text),
+) {
   live rows = List.filled_by(count + 1, at => Position { at })
-  live table = data_table.table(@rows, row => "{row.at}", columns, is_paged: false)
+  live table = data_table.table(@rows, row => "{row.at}", columns)
 
   <data_table.Table table={@table} label={label}>
-    // Every row is drawn, and not just those in view, since all of them go on paper.
+    // Every row is drawn, and not just the first page, since all of them go on paper.
     view body() {
       for index in 0..@rows.size {
         row = @table.row_at(index) else continue

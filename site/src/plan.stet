@@ -140,7 +140,10 @@ pub fn Plan.new(take sheet: Sheet) -> Plan fails Conflict {
   Plan { sheet, lines, turns }
 }
 
-pub fn Plan.line(self, shelter: Size, supply: Supply) -> Line { @lines[line_number(shelter, supply)] }
+pub fn Plan.line(self, shelter: Size, supply: Supply) -> Line {
+  @lines[line_number(shelter, supply)]
+}
+
 pub fn Plan.packs_sent(self, supply: Supply) -> Int { sharing.packs_of(@lines, supply) }
 pub fn Plan.load(self, boat: Size) -> Kg { sharing.load_of(@lines, boat) }
 

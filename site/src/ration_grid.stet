@@ -82,7 +82,7 @@ pub view RationGrid() {
     <h2>"Shelters"</h2>
     <AttentionLink/>
     <p class="muted">
-      "Type over any allocation to fix it, and the rest are shared again. Delete frees it."
+      "Each pack goes to whoever would run out first. Type over an allocation to fix it. Delete frees it."
     </p>
     typed = desk.current.typed_count()
     if typed > 0 {

@@ -23,6 +23,7 @@ pub fn allocations_csv(shares: Plan) -> Text {
     writer.write_cell("{supply.label} {supply.packs} to send")
     writer.write_cell("{supply.label} {supply.packs} short")
   }
+
   writer.end_row()
 
   for forecast in outlook.forecasts(shares) {
@@ -35,6 +36,7 @@ pub fn allocations_csv(shares: Plan) -> Text {
       writer.write_cell("{forecast.outlooks.at(supply).packs}")
       writer.write_cell("{forecast.outlooks.at(supply).packs_short()}")
     }
+
     writer.end_row()
   }
 

@@ -10,7 +10,10 @@ pub view ShortfallPage() {
   live short = shortfalls(desk.forecasts)
   live period = desk.current.target_days.with_noun("day", "days")
 
-  <PrintBar hint="The shelter that runs out soonest comes first." button="Print shortfalls"/>
+  <PrintBar
+    hint="The shelter that runs out soonest after this delivery comes first."
+    button="Print shortfalls"
+  />
   <Paper title="Remaining shortfalls">
     if desk.current.shelters.is_empty() {
       <p class="summary">"There are no shelters on this sheet yet."</p>
