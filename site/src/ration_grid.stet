@@ -46,7 +46,7 @@ fn supply_columns(supply: Supply) -> List<Column> {
   ]
 }
 
-fn save(edits: [grid.Edit<Row>]) {
+fn save(edits: [grid.Edit<Row>]) -> Bool {
   desk.change(sheet => {
     for change in edits {
       sheet.change_shelter(change.after.id, shelter => {
@@ -63,10 +63,20 @@ pub view RationGrid() {
   live rows = desk.forecasts.map(row_for)
   live columns = columns_for(desk.current.boats)
   live table = data_table.table(@rows, row => "{row.id}", @columns, is_paged: false)
-  live cursor = grid.cursor(@table, can_edit: can_edit, on.edit: save(value))
+  live cursor =
+    grid.cursor(@table, can_edit: can_edit, on.edit: if not save(value) { retract_news() })
   live selected: Forecast? = {
     position = try @table.positions.get((try @cursor.cell).line)
     @by_id.get((try @rows.get(position)).id)
+  }
+
+  // The grid announces "Changed 2 cells" even when the sheet has refused them. `cancel` clears
+  // that.
+  action retract_news() {
+    restart if running
+
+    await next_draw()
+    @cursor.cancel()
   }
 
   // The grid goes back to the sheet's order, in which the new row is last.

@@ -101,8 +101,10 @@ test "a paste is taken whole or not at all" {
   tab = open_small()
   tab.click(cell(0, :maize_send))
   tab.paste(css("[role=grid]"), "9\n9")
+  expect not tab.is_visible("Changed 2 cells")
   expect cells_under(tab, :maize_send) == ["5", "4", "3"]
   tab.paste(css("[role=grid]"), "9\n1")
+  expect tab.is_visible("Changed 2 cells")
   expect cells_under(tab, :maize_send) == ["typed 9", "typed 1", "2"]
 }
 
