@@ -176,7 +176,9 @@ h2 { font-size: 1.15rem }
 
 @media print {
   .masthead, [role="tablist"], .print-bar, .toasts { display: none }
+  :root { color-scheme: light }
   main { padding: 0 }
+  .rations { zoom: 0.55 }
   .paper { max-width: none; margin: 0; padding: 0; border: 0; box-shadow: none; break-inside: auto }
   .paper + .paper { break-before: page }
   .paper :is(th, td) { padding-inline: 0.35rem }
