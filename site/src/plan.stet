@@ -1,5 +1,5 @@
-// A sheet together with its allocations. The page shows and prints nothing but a Plan, so the
-// claims on that type hold for whatever is on the screen.
+// A sheet together with its allocations. Every allocation that the page shows or prints is read
+// from a Plan, so the brief's rules are claims on that type.
 import ./cover { Need }
 import ./sharing { Limits, Line }
 import ./sheet { Sheet, Shelter }
@@ -27,6 +27,8 @@ pub type Plan {
   claim every at, line in @lines {
     line.supply == Supply.all[at % 4] and is_true_to(line, @sheet.shelters[at / 4], @sheet)
   }
+  claim every at, line in @lines { asks_for_its_need(line, @sheet.shelters[at / 4], @sheet) }
+  claim every line in @lines { line.is_typed or line.packs <= max(0, line.wanted) }
 
 pub fn line_number(shelter: Size, supply: Supply) -> Size { shelter * 4 + Int(supply) }
 pub fn shelter_of(line: Size) -> Size { line / 4 }
@@ -50,9 +52,22 @@ spec fn is_true_to(line: Line, shelter: Shelter, sheet: Sheet) -> Bool {
     })
 }
 
+// A shelter that a boat reaches in time asks for just what it lacks. Without this, a plan in which
+// nobody wanted anything would count as fair.
+spec fn asks_for_its_need(line: Line, shelter: Shelter, sheet: Sheet) -> Bool {
+  line.need.ration == sheet.terms.at(line.supply).ration
+    and line.need.on_hand == shelter.stock.at(line.supply)
+    and (if sheet.arrival_at(shelter) is some(arrival) and arrival < sheet.target_days {
+      line.need.arrival == arrival
+        and line.boat == sheet.boat_of(shelter)
+        and line.wanted == line.need.packs_to_last(sheet.target_days)
+    })
+}
+
 // A line before the sharing, with only what was typed.
 fn opening_line(sheet: Sheet, shelter: Shelter, supply: Supply) -> Line {
   claim result.supply == supply and is_true_to(result, shelter, sheet)
+  claim asks_for_its_need(result, shelter, sheet)
   claim result.is_typed or result.packs == 0
 
   terms = sheet.terms.at(supply)
@@ -141,6 +156,8 @@ pub fn Plan.new(take sheet: Sheet) -> Plan fails Conflict {
 }
 
 pub fn Plan.line(self, shelter: Size, supply: Supply) -> Line {
+  claim result.supply == supply and is_true_to(result, @sheet.shelters[shelter], @sheet)
+
   @lines[line_number(shelter, supply)]
 }
 
