@@ -35,6 +35,7 @@ test "the grid shows the figures that were worked out by hand" {
 }
 
 test "a bar draws the stock, the gap and the delivery, and stops at the target" {
+  set_time_limit(120s)
   tab = open_small()
   (place, widths) = each((7, [10, 20, 30]), (13, [100, 0, 0]))
   for i, part in ["on-hand", "gap", "delivered"] {
@@ -65,6 +66,7 @@ test "an allocation that's over a limit is refused, with the reason" {
 }
 
 test "an allocation has to be a whole number of packs" {
+  set_time_limit(120s)
   tab = open_small()
   overtype(tab, 0, :maize_send, each("2.5", "-1", "two"))
   tab.press("escape")

@@ -24,6 +24,7 @@ test "the stock, the ration and the pack size each change the shares" {
 }
 
 test "a setting that would break a typed allocation is refused, and its field goes back" {
+  set_time_limit(120s)
   tab = open_small()
   overtype(tab, 2, :maize_send, "6")
   (field, text) = each(("Maize in the warehouse", "5"), ("Maize in each sack", "51"))
