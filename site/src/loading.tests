@@ -25,3 +25,10 @@ test "the stops hold every pack of the plan, in order of day" (
     expect dates == dates.sorted()
   }
 }
+
+test "a delivery day that has passed is listed as the day of the count" {
+  var sheet = small_sheet()
+  sheet.counted_on = march(3)
+  dates = loading_lists(Plan(sheet)).flat_map(list => list.stops.map(stop => stop.date))
+  expect dates == [march(3), march(3), march(4)]
+}

@@ -134,3 +134,25 @@ test "all the typed allocations can be cleared at once" {
   tab.click("Clear 2 typed allocations")
   expect cells_under(tab, :maize_send) == ["5", "4", "3"]
 }
+
+test "cover is red under three days, and green once it reaches the target" {
+  tab = open_small()
+  expect tab.texts(css(".cover-days .critical")) == ["2.0", "0.0", "1.0", "1.0"]
+  expect tab.texts(css(".cover-days b.covered")) == ["10.0", "10.0", "10.0", "15.0", "12.0", "10.0"]
+}
+
+test "a cover column sorts by the days after the delivery" {
+  tab = open_small()
+  tab.click("Maize days of cover")
+  expect cells_under(tab, :name) == ["Church", "Clinic", "School"]
+}
+
+test "a mistyped year and the largest figures still give an answer" {
+  tab = open_small()
+  overtype(tab, 0, :delivery, "9999-12-31")
+  overtype(tab, 0, :people, "100000")
+  overtype(tab, 2, :people, "1")
+  overtype(tab, 2, :maize_stock, "1000000")
+  expect cells_under(tab, :maize_send) == ["0", "12", "0"]
+  expect tab.is_visible("Runs out in 2,000,000.0 days.")
+}
