@@ -161,10 +161,11 @@ h2 { font-size: 1.15rem }
 .paper > header p { margin: 0; color: var(--muted-foreground); font-size: 0.8125rem }
 .paper .summary { margin-block: 0.9rem; font-size: 1rem }
 .paper th, .paper th * { white-space: pre-line }
+.paper th { padding-block: 0.4rem }
 .paper td { white-space: normal }
 .paper td > div { padding-block: 0.25rem }
 .paper small { display: block; font-weight: 400; color: var(--muted-foreground) }
-.paper td > :is(b, span) { white-space: nowrap }
+.paper td > :is(b, span), .paper small:has(+ small) { white-space: nowrap }
 .paper tr:has(.total) { --row-background: var(--secondary) }
 .paper > footer { display: flex; gap: 1.5rem; margin-top: 3.5rem; color: var(--muted-foreground); font-size: 0.8125rem }
 .paper > footer span { flex: 1; padding-top: 0.2rem; border-top: 1px solid }
