@@ -1,11 +1,19 @@
 // Steps and readings that the page tests share.
-import test_tabs { BrowserTab, css, open_tab }
+import test_tabs { BrowserTab, css, open_blank_tab }
 import ./fixtures { small_sheet }
 import ./sheet { Sheet }
-import ./sheet_file { write_sheet }
+import ./sheet_file { read_sheet, write_sheet }
+
+// A test's today is 1 March 2027, so that's when the example was counted.
+pub fn open_example(language: Str) -> BrowserTab {
+  tab = open_blank_tab()
+  tab.set_language(language)
+  tab.visit("/")
+  tab
+}
 
 pub fn open_with(sheet: Sheet) -> BrowserTab {
-  tab = open_tab("/")
+  tab = open_example("en-US")
   tab.store(:unsent, "ration-sheet", write_sheet(sheet))
   tab.reload()
   tab
@@ -54,4 +62,16 @@ pub fn overtype(tab: BrowserTab, row: Int, heading: Heading, text: Str) {
 pub fn clear(tab: BrowserTab, row: Int, heading: Heading) {
   tab.click(cell(row, heading))
   tab.press("delete")
+}
+
+pub fn paste_at(tab: BrowserTab, row: Int, heading: Heading, text: Str) {
+  tab.click(cell(row, heading))
+  tab.paste(css("[role=grid]"), text)
+}
+
+pub fn maize(tab: BrowserTab) -> Text { cells_under(tab, :maize_send).join(", ") }
+
+pub fn saved_sheet(tab: BrowserTab) -> Sheet {
+  text = tab.stored(:unsent, "ration-sheet") else panic("nothing has been saved")
+  read_sheet(text) else panic("the saved sheet can't be read")
 }
