@@ -12,8 +12,8 @@ pub fn open_example(language: Str) -> BrowserTab {
   tab
 }
 
-pub fn open_with(sheet: Sheet) -> BrowserTab {
-  tab = open_example("en-US")
+pub fn open_with(sheet: Sheet, language: Str = "en-US") -> BrowserTab {
+  tab = open_example(language)
   tab.store(:unsent, "ration-sheet", write_sheet(sheet))
   tab.reload()
   tab
