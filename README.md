@@ -19,6 +19,12 @@ It opens with an invented example. **New** starts an empty sheet.
 
 **Download** and **Open** move a sheet to another device.
 
+## Dates and figures
+
+**A delivery day in numbers is day, month, year,** in every browser, whether it's typed or pasted. 05/03/2027, 5-3-27, 05.03.2027 and 5/3 are all 5 March. One that begins with a four-digit year is year, month, day. It's never read month first, so 03/13/2027 is refused. **Dates from a month-first spreadsheet must be pasted as 2027-03-05.**
+
+The month may be in English words, as in 5 Mar. A missing year is worked out from today, and the day is refused if its year is in doubt, as with 3/1 typed in December.
+
 ## Where the brief was silent
 
 - **An unknown population** is planned as an assumed number of people, which is 250 until you change it and can't be 0. Only a typed 0 makes a shelter empty. Blank stock is none on hand.

@@ -1,8 +1,11 @@
 import random
-import test_tabs { BrowserTab }
+import test_tabs { BrowserTab, wait }
 import time { Date }
 import ./fixtures { large_sheet, march }
 import ./steps { cells_under, maize, open_example, open_with, overtype, paste_at, saved_sheet }
+
+const refusal =
+  "Next delivery: Give the day, month and year in that order, such as 05/03/2027 for 5 March."
 
 table Separator | text: Str {
   slash         | "/"
@@ -14,13 +17,13 @@ type Year = last | last_two_digits | first
 
 data Spelling { separator: Separator, year: Year, is_padded: Bool }
 
-fn spell(date: Date, spelling: Spelling) -> Text {
+fn spell(year: Int, month: Int, day: Int, spelling: Spelling) -> Text {
   width = if spelling.is_padded { 2 } else { 1 }
-  (day, month) = (date.day.zero_pad(width), date.month.zero_pad(width))
+  (day_text, month_text) = (day.zero_pad(width), month.zero_pad(width))
   parts = match spelling.year {
-    :last => [day, month, date.year.zero_pad(4)]
-    :last_two_digits => [day, month, (date.year % 100).zero_pad(2)]
-    :first => [date.year.zero_pad(4), month, day]
+    :last => [day_text, month_text, year.zero_pad(4)]
+    :last_two_digits => [day_text, month_text, (year % 100).zero_pad(2)]
+    :first => [year.zero_pad(4), month_text, day_text]
   }
 
   parts.join(spelling.separator.text)
@@ -28,6 +31,27 @@ fn spell(date: Date, spelling: Spelling) -> Text {
 
 fn saved_days(tab: BrowserTab) -> List<Date?> {
   saved_sheet(tab).shelters.map(shelter => shelter.reachable_on)
+}
+
+test "numbers are a day and then a month, or else they're refused" (spelling: Spelling) {
+  for day in 0..=32 {
+    for month in 0..=32 {
+      expect read_day(spell(2028, month, day, spelling), march(1)) == Date.of(2028, month, day)
+    }
+  }
+}
+
+test "any day that the grid copies reads back" (cell: DayCell) {
+  expect DayCell.from_stand_in(cell.stand_in()) == cell
+}
+
+test "a month in words may come first or second" {
+  text = each("Mar 5", "5 March 2027", "March 5, 2027", "5-Mar-27", "Fri 5th March")
+  expect read_day(text, march(1)) == march(5)
+}
+
+test "a day that could be in either of two years needs its year" {
+  expect read_day(each("15/12", "15 Dec"), march(1)) is none
 }
 
 test "5 March is 5 March, however it's typed" with test_tabs {
@@ -57,7 +81,21 @@ test "a paste with a month-first day in it changes neither row" with test_tabs {
   tab = open_example(each("pt-MZ", "en-GB", "en-US"))
   before = cells_under(tab, :delivery)
   paste_at(tab, 0, :delivery, "02/03/2027\n03/13/2027")
+  expect tab.is_visible("Nothing was changed. In Bandua church, {refusal}")
   expect cells_under(tab, :delivery) == before and tab.is_disabled("Undo")
+}
+
+test "what isn't a date is refused, with the order and an example" with test_tabs {
+  set_time_limit(120s)
+  tab = open_example(each("pt-MZ", "en-GB", "en-US"))
+  before = cells_under(tab, :delivery)
+  for text in ["03/13/2027", "31/02/2027"] {
+    overtype(tab, 0, :delivery, text)
+    expect tab.is_visible(refusal)
+    tab.press("escape")
+    expect cells_under(tab, :delivery) == before and tab.is_disabled("Undo")
+    expect maize(tab) == "46, 12, 0, 29, 14, 6, 3"
+  }
 }
 
 // These write the month first, the day first and the year first, and some aren't English.
@@ -69,9 +107,22 @@ test "any day that's written in numbers lands on that day, in any browser" with 
   days = sheet.shelters.map(_ => Date.from_day_number(march(1).day_number() + rng.below(1500)))
   lines = days.map(day => {
     separator = Separator.all[rng.below(3)]
-    spell(day, Spelling { separator, year: Year.all[rng.below(3)], is_padded: rng.below(2) == 0 })
+    spelling = Spelling { separator, year: Year.all[rng.below(3)], is_padded: rng.below(2) == 0 }
+    spell(day.year, day.month, day.day, spelling)
   })
 
   paste_at(tab, 0, :delivery, lines.join("\n"))
   for at, saved in saved_days(tab) { expect (lines[at], saved) == (lines[at], some(days[at])) }
+}
+
+// On 1 March the year of 1 September is in doubt, and on 2 March it isn't.
+test "a page that's left open overnight fills in the year from the new day" with test_tabs {
+  set_time_limit(120s)
+  tab = open_example("pt-MZ")
+  overtype(tab, 0, :delivery, "1/9")
+  expect tab.is_visible(refusal)
+  tab.press("escape")
+  wait(24h)
+  overtype(tab, 0, :delivery, "1/9")
+  expect saved_days(tab)[0] == Date.of(2027, 9, 1)
 }

@@ -2,6 +2,7 @@
 import fields
 import time { Date }
 import ./cover { Days, in_days }
+import ./delivery_day { DayCell }
 import ./outlook { Forecast }
 import ./sheet { Name, Shelter }
 import ./supplies { BySupply, Packs, People, Supply, Weight, by_supply }
@@ -10,7 +11,7 @@ pub data Row {
   id: Int,
   name: Name,
   people: People?,
-  reachable_on: Date?,
+  reachable_on: DayCell,
   boat_id: Text?,
   stock: BySupply<Weight?>,
   // This has only what was typed. The grid drops an edit that changes nothing, so if shared figures
@@ -29,13 +30,13 @@ pub fn part_of(field: Str) -> (Part, Supply)? {
   (try Part.from_name(part), try Supply.from_name(try supply))
 }
 
-pub fn row_for(forecast: Forecast) -> Row {
+pub fn row_for(forecast: Forecast, today: Date) -> Row {
   shelter = forecast.shelter
   Row {
     id: shelter.id,
     name: shelter.name,
     people: shelter.people,
-    reachable_on: shelter.reachable_on,
+    reachable_on: DayCell { value: shelter.reachable_on, today },
     boat_id: shelter.boat_id.map(id => "{id}"),
     stock: by_supply<Weight?>(supply => shelter.stock.at(supply)),
     send: shelter.typed,
@@ -48,7 +49,7 @@ pub fn Row.write_field(self, field: Str, edit shelter: Shelter) {
   match (field, part_of(field)) {
     ("name", _) => shelter.name = @name
     ("people", _) => shelter.people = @people
-    ("reachable_on", _) => shelter.reachable_on = @reachable_on
+    ("reachable_on.text", _) => shelter.reachable_on = @reachable_on.value
     ("boat_id", _) => shelter.boat_id = (@boat_id else "").to_int()
     (_, some((:stock, supply))) => shelter.stock.at(supply) = @stock.at(supply) else 0
     (_, some((:send, supply))) => shelter.typed.at(supply) = @send.at(supply)

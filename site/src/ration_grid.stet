@@ -19,11 +19,18 @@ fn columns_for(boats: [Boat]) -> List<Column> {
   shelter_columns: List<Column> = [
     column("name", "Shelter", width: 150),
     column("people", "People", width: 82),
-    column("reachable_on", "Next\ndelivery", width: 80),
+    column("reachable_on.text", "Next\ndelivery", width: 80),
     column("boat_id", "Boat", options: options, width: 90),
   ]
 
-  shelter_columns + Supply.all.flat_map(supply => supply_columns(supply))
+  shown = shelter_columns + Supply.all.flat_map(supply => supply_columns(supply))
+  shown + shown.filter_map(heading_for_refusals)
+}
+
+// When "reachable_on.text" doesn't read, the grid lays the fault on "reachable_on". It needs a
+// column of that name to say where the fault is.
+fn heading_for_refusals(shown: Column) -> Column? {
+  column(try shown.field.strip_suffix(".text"), shown.label, hidden: true, has_data: false)
 }
 
 fn supply_columns(supply: Supply) -> List<Column> {
@@ -59,8 +66,9 @@ fn save(edits: [grid.Edit<Row>]) -> Bool {
 fn can_edit(_row: Row, field: Text) -> Bool { part_of(field) is not some((:cover, _)) }
 
 pub view RationGrid() {
+  var today = desk.today()
   live by_id = Map.of(desk.forecasts, forecast => (forecast.shelter.id, forecast))
-  live rows = desk.forecasts.map(row_for)
+  live rows = desk.forecasts.map(forecast => row_for(forecast, @today))
   live columns = columns_for(desk.current.boats)
   live table = data_table.table(@rows, row => "{row.id}", @columns, is_paged: false)
   live cursor =
@@ -68,6 +76,14 @@ pub view RationGrid() {
   live selected: Forecast? = {
     position = try @table.positions.get((try @cursor.cell).line)
     @by_id.get((try @rows.get(position)).id)
+  }
+
+  // The page may stay open for weeks.
+  task follow_calendar {
+    loop {
+      await sleep(1m)
+      @today = desk.today()
+    }
   }
 
   // The grid announces "Changed 2 cells" even when the sheet has refused them. `cancel` clears
@@ -132,7 +148,10 @@ view ShelterCell(shelter: Shelter, field: Str) {
       text={shelter.people.map(people => locale.number(people))}
       otherwise="unknown"
     />
-    "reachable_on" => <Known text={shelter.reachable_on.map(words.short_date)} otherwise="no day"/>
+    "reachable_on.text" => <Known
+      text={shelter.reachable_on.map(words.short_date)}
+      otherwise="no day"
+    />
     "boat_id" => <Known text={desk.current.boat_name(shelter)} otherwise="no boat"/>
     else => <b>{shelter.name}</b>
   }

@@ -1,5 +1,5 @@
 import test_tabs { css, open_tab }
-import ./steps { cell, clear, cells_under, open_small, overtype }
+import ./steps { cell, clear, cells_under, open_small, overtype, paste_at }
 
 with test_tabs
 
@@ -145,6 +145,13 @@ test "a cover column sorts by the days after the delivery" {
   tab = open_small()
   tab.click("Maize days of cover")
   expect cells_under(tab, :name) == ["Church", "Clinic", "School"]
+}
+
+test "delivery days sort by date, with no day last" {
+  tab = open_small()
+  paste_at(tab, 0, :delivery, "\n2/4/2027\n13/3/2027")
+  tab.click(css(".rations th:nth-child(3) button"))
+  expect cells_under(tab, :delivery) == ["Mar 13", "Apr 2", "no day"]
 }
 
 test "a mistyped year and the largest figures still give an answer" {
