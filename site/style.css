@@ -47,8 +47,11 @@ h2 { font-size: 1.15rem }
 .rations th, .rations th * { white-space: pre; line-height: 1.25 }
 .rations th { height: 4rem; vertical-align: middle }
 .rations th button { text-align: inherit }
+/* The delivery's sort arrow goes in the corner, so that it can't cut off dd/mm/yyyy. */
+.rations th:nth-child(3) svg { position: absolute; top: 0.6rem; inset-inline-end: 7px }
 .rations :is(th, col):last-child { width: 94px }
 .rations td { height: 2.75rem; padding-block: 0; vertical-align: middle }
+.rations td input { padding-inline: 0 }
 .rations th:nth-child(n + 5) { --supply: var(--maize); border-top: 3px solid var(--supply); background: color-mix(in srgb, var(--supply) 11%, var(--card)); color: var(--foreground) }
 .rations th:nth-child(n + 8) { --supply: var(--beans) }
 .rations th:nth-child(n + 11) { --supply: var(--oil) }
@@ -76,6 +79,8 @@ h2 { font-size: 1.15rem }
 .assumptions label { display: flex; align-items: center; gap: 0.5rem; color: var(--muted-foreground); font-weight: 400 }
 .assumptions input { width: 4.5rem; color: var(--foreground); font-weight: 600 }
 .assumptions input[type="date"] { width: 9.5rem }
+.count-date { display: flex; flex-wrap: wrap; align-items: center; justify-content: end; gap: 0.15rem 0.5rem }
+.count-date output { font-weight: 600 }
 
 .supply-cards { display: grid; grid-template-columns: repeat(4, minmax(0, 1fr)); gap: 0.75rem }
 .supply-card { padding: 0.75rem 0.9rem 0.9rem; border-top: 3px solid var(--supply) }
@@ -92,6 +97,7 @@ h2 { font-size: 1.15rem }
 @media (max-width: 70rem) { .supply-cards { grid-template-columns: repeat(2, minmax(0, 1fr)) } }
 @media (max-width: 38rem) {
   .supply-cards { grid-template-columns: minmax(0, 1fr) }
+  .count-date { flex: 100% }
   .assumptions label { flex: 100%; justify-content: space-between }
 }
 

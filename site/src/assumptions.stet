@@ -1,4 +1,5 @@
 // The settings that every shelter's need depends on.
+import locale
 import time
 import ./desk
 
@@ -38,13 +39,17 @@ view CountDate() {
     if @draft is some(date) and date.year >= 1000 { desk.change(sheet => sheet.counted_on = date) }
   }
 
-  <label>
-    "Stock counted on"
-    <input
-      type="date"
-      value={edit @draft}
-      on.change={keep()}
-      on.blur={@draft = desk.current.counted_on}
-    />
-  </label>
+  <div class="count-date">
+    <label>
+      "Stock counted on"
+      <input
+        type="date"
+        value={edit @draft}
+        on.change={keep()}
+        on.blur={@draft = desk.current.counted_on}
+      />
+    </label>
+    // The browser's field may put the month first.
+    <output>{locale.date(desk.current.counted_on, :long)}</output>
+  </div>
 }

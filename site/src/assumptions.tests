@@ -1,5 +1,5 @@
-import test_tabs
-import ./steps { cells_under, enter, open_small }
+import test_tabs { css }
+import ./steps { cells_under, enter, open_example, open_small }
 
 with test_tabs
 
@@ -25,4 +25,11 @@ test "a later count brings the deliveries closer, and Undo puts its field back" 
   expect cells_under(tab, :maize_send) == ["4", "3", "5"]
   tab.click("Undo")
   expect tab.value("Stock counted on") == "2027-03-01"
+}
+
+test "the day of the count is also shown with its month in words" {
+  tab = open_example("pt-MZ")
+  expect tab.texts(css(".count-date output")) == ["March 1, 2027"]
+  enter(tab, "Stock counted on", "2027-02-03")
+  expect tab.texts(css(".count-date output")) == ["February 3, 2027"]
 }

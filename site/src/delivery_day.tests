@@ -1,11 +1,10 @@
 import random
-import test_tabs { BrowserTab, wait }
+import test_tabs { BrowserTab, css, wait }
 import time { Date }
 import ./fixtures { large_sheet, march }
 import ./steps { cells_under, maize, open_example, open_with, overtype, paste_at, saved_sheet }
 
-const refusal =
-  "Next delivery: Give the day, month and year in that order, such as 05/03/2027 for 5 March."
+const refusal = "Next delivery dd/mm/yyyy: Give the day, month and year in that order, such as 05/03/2027 for 5 March."
 
 table Separator | text: Str {
   slash         | "/"
@@ -52,6 +51,12 @@ test "a month in words may come first or second" {
 
 test "a day that could be in either of two years needs its year" {
   expect read_day(each("15/12", "15 Dec"), march(1)) is none
+}
+
+test "the page gives the order before anything is typed" with test_tabs {
+  tab = open_example("en-US")
+  expect tab.has_text(css(".rations th:nth-child(3)"), "dd/mm/yyyy")
+  expect tab.is_visible("Type a delivery as day/month/year")
 }
 
 test "5 March is 5 March, however it's typed" with test_tabs {

@@ -19,7 +19,7 @@ fn columns_for(boats: [Boat]) -> List<Column> {
   shelter_columns: List<Column> = [
     column("name", "Shelter", width: 150),
     column("people", "People", width: 82),
-    column("reachable_on.text", "Next\ndelivery", width: 80),
+    column("reachable_on.text", "Next\ndelivery\ndd/mm/yyyy", width: 94),
     column("boat_id", "Boat", options: options, width: 90),
   ]
 
@@ -136,6 +136,7 @@ pub view RationGrid() {
     }
   </grid.Grid>
   <div class="grid-key">
+    <span>"Type a delivery as day/month/year"</span>
     <span>"Days of cover: with the stock on hand → with this delivery, both from the count"</span>
     <Legend/>
   </div>
