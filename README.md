@@ -25,6 +25,8 @@ It opens with an invented example. **New** starts an empty sheet.
 
 The month may be in English words, as in 5 Mar. A missing year is worked out from today, and the day is refused if its year is in doubt, as with 3/1 typed in December.
 
+**A figure in the grid is read as in the warehouse's and the boats' fields.** 12.5 and 1200 work everywhere. Where the browser's language has a decimal comma, as Portuguese does, 12,5 works too and 1,200 is refused. Elsewhere 1,200 works and 12,5 is refused. 1.200 is always refused.
+
 ## Where the brief was silent
 
 - **An unknown population** is planned as an assumed number of people, which is 250 until you change it and can't be 0. Only a typed 0 makes a shelter empty. Blank stock is none on hand.

@@ -7,6 +7,7 @@ import ./replay_page { ReplayPage }
 import ./shortfall_page { ShortfallPage }
 import ./warehouse { Warehouse }
 import ./attention_list { AttentionList }
+import ./decimal_probe { DecimalProbe }
 import ./desk
 import ./fleet { Fleet }
 import ./loading_page { LoadingPage }
@@ -63,6 +64,7 @@ view Page() {
         }
       </tabs.Panel>
     </main>
+    <DecimalProbe/>
     <toasts.ToastList/>
     <dialog.ConfirmDialog/>
   </div>

@@ -3,43 +3,45 @@ import fields
 import time { Date }
 import ./cover { Days, in_days }
 import ./delivery_day { DayCell }
+import ./figures { Marks, PacksCell, PeopleCell, StockCell }
 import ./outlook { Forecast }
 import ./sheet { Name, Shelter }
-import ./supplies { BySupply, Packs, People, Supply, Weight, by_supply }
+import ./supplies { BySupply, Supply, by_supply }
 
 pub data Row {
   id: Int,
   name: Name,
-  people: People?,
+  people: PeopleCell,
   reachable_on: DayCell,
   boat_id: Text?,
-  stock: BySupply<Weight?>,
+  stock: BySupply<StockCell>,
   // This has only what was typed. The grid drops an edit that changes nothing, so if shared figures
   // were here too, typing 12 over a shared 12 wouldn't fix it.
-  send: BySupply<Packs?>,
+  send: BySupply<PacksCell>,
   cover: BySupply<Days?>,
 }
 
 pub Row is fields.Fields
 
-// Each supply has a column of each kind, whose field is named like "send.maize".
+// Each supply has a column of each kind, whose field is named like "send.maize.text" or
+// "cover.maize".
 pub type Part = stock | send | cover
 
 pub fn part_of(field: Str) -> (Part, Supply)? {
-  (part, supply) = field.cut('.')
+  (part, supply) = field.trim_suffix(".text").cut('.')
   (try Part.from_name(part), try Supply.from_name(try supply))
 }
 
-pub fn row_for(forecast: Forecast, today: Date) -> Row {
+pub fn row_for(forecast: Forecast, today: Date, marks: Marks) -> Row {
   shelter = forecast.shelter
   Row {
     id: shelter.id,
     name: shelter.name,
-    people: shelter.people,
+    people: PeopleCell { value: shelter.people, marks },
     reachable_on: DayCell { value: shelter.reachable_on, today },
     boat_id: shelter.boat_id.map(id => "{id}"),
-    stock: by_supply<Weight?>(supply => shelter.stock.at(supply)),
-    send: shelter.typed,
+    stock: by_supply(supply => StockCell { value: shelter.stock.at(supply), marks }),
+    send: by_supply(supply => PacksCell { value: shelter.typed.at(supply), marks }),
     cover: by_supply(supply => in_days(forecast.outlooks.at(supply).after)),
   }
 }
@@ -48,11 +50,11 @@ pub fn row_for(forecast: Forecast, today: Date) -> Row {
 pub fn Row.write_field(self, field: Str, edit shelter: Shelter) {
   match (field, part_of(field)) {
     ("name", _) => shelter.name = @name
-    ("people", _) => shelter.people = @people
+    ("people.text", _) => shelter.people = @people.value
     ("reachable_on.text", _) => shelter.reachable_on = @reachable_on.value
     ("boat_id", _) => shelter.boat_id = (@boat_id else "").to_int()
-    (_, some((:stock, supply))) => shelter.stock.at(supply) = @stock.at(supply) else 0
-    (_, some((:send, supply))) => shelter.typed.at(supply) = @send.at(supply)
+    (_, some((:stock, supply))) => shelter.stock.at(supply) = @stock.at(supply).value else 0
+    (_, some((:send, supply))) => shelter.typed.at(supply) = @send.at(supply).value
     else => panic("that field can't be edited")
   }
 }

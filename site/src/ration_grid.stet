@@ -7,6 +7,7 @@ import extra/data_table/grid
 import ./attention_list { AttentionLink }
 import ./cover_bar { CoverBar, Legend }
 import ./shelter_detail { ShelterDetail }
+import ./decimal_probe
 import ./desk
 import ./grid_rows { Part, Row, part_of, row_for }
 import ./outlook { Forecast }
@@ -18,7 +19,7 @@ fn columns_for(boats: [Boat]) -> List<Column> {
   options = boats.map(boat => FilterOption { value: "{boat.id}", label: boat.name })
   shelter_columns: List<Column> = [
     column("name", "Shelter", width: 150),
-    column("people", "People", width: 82),
+    column("people.text", "People", width: 82, numeric: true),
     column("reachable_on.text", "Next\ndelivery\ndd/mm/yyyy", width: 94),
     column("boat_id", "Boat", options: options, width: 90),
   ]
@@ -36,17 +37,19 @@ fn heading_for_refusals(shown: Column) -> Column? {
 fn supply_columns(supply: Supply) -> List<Column> {
   [
     column(
-      "stock.{supply.name}",
+      "stock.{supply.name}.text",
       "{supply.label}\nkg on\nhand",
       sortable: false,
       width: 54,
+      numeric: true,
       cell_class: "stock",
     ),
     column(
-      "send.{supply.name}",
+      "send.{supply.name}.text",
       "{supply.label}\n{supply.packs}\nto send",
       sortable: false,
       width: 60,
+      numeric: true,
       cell_class: "send",
     ),
     column("cover.{supply.name}", "{supply.label}\ndays of\ncover", width: 94, cell_class: "cover"),
@@ -68,7 +71,7 @@ fn can_edit(_row: Row, field: Text) -> Bool { part_of(field) is not some((:cover
 pub view RationGrid() {
   var today = desk.today()
   live by_id = Map.of(desk.forecasts, forecast => (forecast.shelter.id, forecast))
-  live rows = desk.forecasts.map(forecast => row_for(forecast, @today))
+  live rows = desk.forecasts.map(forecast => row_for(forecast, @today, decimal_probe.marks))
   live columns = columns_for(desk.current.boats)
   live table = data_table.table(@rows, row => "{row.id}", @columns, is_paged: false)
   live cursor =
@@ -145,7 +148,7 @@ pub view RationGrid() {
 
 view ShelterCell(shelter: Shelter, field: Str) {
   match field {
-    "people" => <Known
+    "people.text" => <Known
       text={shelter.people.map(people => locale.number(people))}
       otherwise="unknown"
     />

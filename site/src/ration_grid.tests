@@ -154,6 +154,13 @@ test "delivery days sort by date, with no day last" {
   expect cells_under(tab, :delivery) == ["Mar 13", "Apr 2", "no day"]
 }
 
+test "populations sort by number, with the unknown last" {
+  tab = open_small()
+  paste_at(tab, 0, :people, "\n1,200\n95")
+  tab.click("People")
+  expect cells_under(tab, :people) == ["95", "1,200", "unknown"]
+}
+
 test "a mistyped year and the largest figures still give an answer" {
   tab = open_small()
   overtype(tab, 0, :delivery, "9999-12-31")
