@@ -54,10 +54,11 @@ These are only tested too:
 - The exact order of the packs, including ties. The results are also compared with a slow model, on generated sheets.
 - Shortfalls and their causes, the other reasons for attention, and the stops on a loading list.
 - All that the page draws and prints, which the page tests compare with a small sheet that was worked out by hand.
+- Reading dates and figures. Drawn days are pasted in six browser languages, and drawn figures are compared with the warehouse's and a boat's fields in three. The compiler does check that the reader of days asks the browser nothing.
 - Editing, pasting, undo, saving, two tabs at once, and files.
 
 It has been tried only in Chromium, and not with a screen reader or a real printer.
 
 ## Stet's parts
 
-It uses the look, extra/data_table and its grid, extra/undo, uploads, icons, dialog, toasts, tabs, menus and shortcuts. A shelter's boat is picked with the grid's own select.
+It uses the look, extra/data_table and its grid, extra/typed_date, extra/undo, uploads, icons, dialog, toasts, tabs, menus and shortcuts. A shelter's boat is picked with the grid's own select.

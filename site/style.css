@@ -58,6 +58,9 @@ h2 { font-size: 1.15rem }
 .rations th:nth-child(n + 14) { --supply: var(--soap) }
 .rations td.stock { border-inline-start: 1px solid var(--border); color: var(--muted-foreground) }
 
+/* A refusal stays in sight when the grid's foot is below the window's. */
+.grid-news { position: sticky; bottom: 0; z-index: 3; width: fit-content; background: var(--secondary) }
+
 .packs { display: inline-flex; align-items: center; gap: 2px; font-size: 0.9375rem; font-weight: 700 }
 .packs.nothing { color: var(--muted-foreground); font-weight: 400 }
 .packs.typed { padding: 1px 5px; border-radius: 4px; background: var(--primary); color: var(--primary-foreground) }

@@ -32,6 +32,17 @@ pub fn part_of(field: Str) -> (Part, Supply)? {
   (try Part.from_name(part), try Supply.from_name(try supply))
 }
 
+// What a date's or a figure's field wants, with an example.
+pub fn wanted_in(field: Str) -> Text? {
+  match (field, part_of(field)) {
+    ("people.text", _) => PeopleCell.rejection
+    ("reachable_on.text", _) => DayCell.rejection
+    (_, some((:stock, _))) => StockCell.rejection
+    (_, some((:send, _))) => PacksCell.rejection
+    else => none
+  }
+}
+
 pub fn row_for(forecast: Forecast, today: Date, marks: Marks) -> Row {
   shelter = forecast.shelter
   Row {

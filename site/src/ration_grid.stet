@@ -4,12 +4,13 @@ import locale
 import extra/data_table { Column, FilterOption, column }
 import extra/data_table/cells { Cell }
 import extra/data_table/grid
+import widgets/toasts
 import ./attention_list { AttentionLink }
 import ./cover_bar { CoverBar, Legend }
 import ./shelter_detail { ShelterDetail }
 import ./decimal_probe
 import ./desk
-import ./grid_rows { Part, Row, part_of, row_for }
+import ./grid_rows { Part, Row, part_of, row_for, wanted_in }
 import ./outlook { Forecast }
 import ./sheet { Boat, Shelter }
 import ./supplies { Supply }
@@ -86,6 +87,18 @@ pub view RationGrid() {
     loop {
       await sleep(1m)
       @today = desk.today()
+    }
+  }
+
+  // A click on another cell drops a refused entry, and the grid doesn't say what was wanted.
+  task explain_dropped_entries {
+    loop {
+      await until @cursor.editing is not none
+      field = copy (@cursor.editing else continue).column.field
+      await until @cursor.editing is none
+      if @cursor.news.ends_with("wasn't kept.") and wanted_in(field) is some(wanted) {
+        toasts.show("{@cursor.news} {wanted}", kind: :error, duration: 10s)
+      }
     }
   }
 

@@ -1,5 +1,5 @@
 import test_tabs { css, open_tab }
-import ./steps { cell, clear, cells_under, open_small, overtype, paste_at }
+import ./steps { Heading, cell, clear, cells_under, open_small, overtype, paste_at }
 
 with test_tabs
 
@@ -71,6 +71,39 @@ test "an allocation has to be a whole number of packs" {
   overtype(tab, 0, :maize_send, each("2.5", "-1", "two"))
   tab.press("escape")
   expect cells_under(tab, :maize_send) == ["5", "4", "3"]
+}
+
+test "a click away from a refused entry says what was wanted, and Escape doesn't" {
+  set_time_limit(120s)
+  tab = open_small()
+  (heading, wanted) = each(
+    (
+      Heading.delivery,
+      "Give the day, month and year in that order, such as 05/03/2027 for 5 March.",
+    ),
+    (Heading.people, "Give a whole number from 0 to 100,000, such as 1200."),
+    (Heading.oil_send, "Give a whole number from 0 to 100,000, such as 12."),
+    (
+      Heading.oil_stock,
+      "Give from 0 to 1,000,000 kg, with at most two decimals, such as 2300 or 12.5.",
+    ),
+  )
+  overtype(tab, 0, heading, "3/13")
+  tab.press("escape")
+  expect tab.count(css(".toast")) == 0
+
+  tab.double_click(cell(0, heading))
+  tab.type(css(".rations td input"), "3/13")
+  tab.click(cell(1, :name))
+  expect tab.is_visible("“3/13” wasn't kept. {wanted}") and tab.is_disabled("Undo")
+}
+
+test "a refusal is in sight on a short screen" {
+  tab = open_tab("/")
+  tab.resize(1366, 620)
+  overtype(tab, 0, :delivery, "3/13")
+  news = tab.bounding_box(css(".grid-news"))
+  expect news.width > 0.0 and news.y + news.height <= 620.0
 }
 
 test "a shelter can't lose its boat while packs are typed for it" {
