@@ -98,6 +98,13 @@ test "a click away from a refused entry says what was wanted, and Escape doesn't
   expect tab.is_visible("“3/13” wasn't kept. {wanted}") and tab.is_disabled("Undo")
 }
 
+test "a double click edits the row that it's on, though the grid runs off the screen" {
+  tab = open_tab("/")
+  tab.resize(1366, 620)
+  overtype(tab, 0, :people, "7")
+  expect cells_under(tab, :people) == ["7", "310", "480", "420", "unknown", "150", "95"]
+}
+
 test "a refusal is in sight on a short screen" {
   tab = open_tab("/")
   tab.resize(1366, 620)
