@@ -1,5 +1,6 @@
 import test_tabs { css, open_tab }
-import ./steps { Heading, cell, clear, cells_under, open_small, overtype, paste_at }
+import ./fixtures { large_sheet, small_sheet }
+import ./steps { Heading, cell, clear, cells_under, open_small, open_with, overtype, paste_at }
 
 with test_tabs
 
@@ -103,6 +104,17 @@ test "a double click edits the row that it's on, though the grid runs off the sc
   tab.resize(1366, 620)
   overtype(tab, 0, :people, "7")
   expect cells_under(tab, :people) == ["7", "310", "480", "420", "unknown", "150", "95"]
+}
+
+test "a click never moves a cell from under the pointer" {
+  set_time_limit(120s)
+  tab = open_with(if each(false, true) { large_sheet() } else { small_sheet() })
+  tab.resize(1366, each(530, 768))
+  for (row, heading) in [(0, Heading.delivery), (1, Heading.soap_send)] {
+    before = tab.bounding_box(cell(row, heading))
+    tab.click(cell(row, heading))
+    expect tab.bounding_box(cell(row, heading)) == before
+  }
 }
 
 test "a refusal is in sight on a short screen" {
