@@ -58,6 +58,10 @@ h2 { font-size: 1.15rem }
 .rations th:nth-child(n + 14) { --supply: var(--soap) }
 .rations td.stock { border-inline-start: 1px solid var(--border); color: var(--muted-foreground) }
 
+/* A click focuses the grid, which would scroll it into view and send a double click to another row.
+   The browser doesn't scroll to something whose margins already fill the window. */
+.rations [role="grid"]:active { scroll-margin-block: 100vh }
+
 /* A refusal stays in sight when the grid's foot is below the window's. */
 .grid-news { position: sticky; bottom: 0; z-index: 3; width: fit-content; background: var(--secondary) }
 
