@@ -1,16 +1,8 @@
 // How a typed or pasted delivery day is read.
 import fields
-import messages
+import text_search
 import time { Date }
-import extra/typed_date
-
-// Numbers are day, month, year, unless they begin with a four-digit year. `today` fills in a year
-// that's short or missing. This uses no port, so no browser's language can change its answer.
-fn read_day(text: Str, today: Date) -> Date? uses nothing {
-  with Intl = messages.English {} {
-    if typed_date.possible_dates(text, today, month_first: false) is [only] { only } else { none }
-  }
-}
+import ./figures { in_ascii }
 
 // The grid would read a bare Date in the browser's order. Given this, it edits the stand-in's
 // `text`, and leaves the reading to us.
@@ -30,4 +22,86 @@ pub DayCell is StandIn {
     text = entry.text else return DayCell { value: none, today }
     DayCell { value: try read_day(text, today), today }
   }
+}
+
+const months: List<Text> = [
+  "january", "february", "march", "april", "may", "june", "july", "august", "september", "october",
+  "november", "december",
+]
+
+const weekdays: List<Text> = [
+  "monday", "tuesday", "wednesday", "thursday", "friday", "saturday", "sunday",
+]
+
+const fillers: List<Text> = ["st", "nd", "rd", "th", "er", "of", "de", "del"]
+const separators = " \t\r\n\u{a0}\u{2009}\u{202f}/\u{ff0f}.,'’()-‐‑–—"
+
+// Refuses text that could be more than one day. It uses no port, so no browser's language can
+// change its answer.
+fn read_day(text: Str, today: Date) -> Date? uses nothing {
+  (numbers, words) = try numbers_and_words(text)
+  var days = days_for(numbers, today).filter(day => falls_on(day, words))
+
+  // A word may begin a month's name, which then goes in the middle, as its number would.
+  for word in words {
+    for index, month in months {
+      if numbers.is_empty() or not month.starts_with(word) { continue }
+      var parts = copy numbers, others = copy words
+      parts.insert(1, "{index + 1}")
+      others.swap_remove(word)
+      days += days_for(parts, today).filter(day => falls_on(day, others))
+    }
+  }
+
+  if days is [only] { only } else { none }
+}
+
+fn numbers_and_words(text: Str) -> (List<Text>, Set<Text>)? {
+  var digits = "", letters = ""
+  for c in text_search.fold(in_ascii(text)).chars {
+    if c is not '0'..='9' | 'a'..='z' and not separators.contains("{c}") { return none }
+    digits.push_char(if c is '0'..='9' { c } else { ' ' })
+    letters.push_char(if c is 'a'..='z' { c } else { ' ' })
+  }
+
+  (runs_in(digits), Set.of(runs_in(letters).filter(word => not fillers.has(word))))
+}
+
+fn runs_in(text: Str) -> List<Text> { text.words().list().map(run => "{run}") }
+
+// Numbers are day, month, year, unless they begin with a four-digit year.
+fn days_for(numbers: [Text], today: Date) -> List<Date> {
+  match numbers {
+    [year, month, day] if year.size == 4 => in_years(day, month, years_for(year, today))
+    [day, month, year] => in_years(day, month, years_for(year, today))
+    [day, month] => without_year(day, month, today)
+    else => []
+  }
+}
+
+// Two digits reach up to 20 years ahead. Past 10, they could be in the century before too.
+fn years_for(digits: Str, today: Date) -> List<Int> {
+  number = digits.to_int() else return []
+  if digits.size == 4 { return [number] }
+  if digits.size != 2 { return [] }
+
+  latest = today.year + 20
+  year = latest - (latest - number).floor_mod(100)
+  if year > today.year + 10 { [year - 100, year] } else { [year] }
+}
+
+// It's in this year. If that's over half a year away, it could be in the nearer year too.
+fn without_year(day: Str, month: Str, today: Date) -> List<Date> {
+  [date] = in_years(day, month, [today.year]) else return []
+  if time.days_between(today, date).abs() <= 183 { return [date] }
+  in_years(day, month, [today.year, if date < today { today.year + 1 } else { today.year - 1 }])
+}
+
+fn in_years(day: Str, month: Str, years: [Int]) -> List<Date> {
+  if day.size > 2 or month.size > 2 { return [] }
+  years.filter_map(year => Date.of(year, try month.to_int(), try day.to_int()))
+}
+
+fn falls_on(day: Date, words: Set<Text>) -> Bool {
+  words.all(word => weekdays[day.weekday() - 1].starts_with(word))
 }

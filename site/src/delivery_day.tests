@@ -49,8 +49,50 @@ test "a month in words may come first or second" {
   expect read_day(text, march(1)) == march(5)
 }
 
+test "every month's name is known, in full or cut short" {
+  names = "January February March April May June July August September October November December"
+  for at, name in names.words().list() {
+    expect read_day("5 {name} 2027", march(1)) == Date.of(2027, at + 1, 5)
+    expect read_day("{name.first_bytes(3)} 5 27", march(1)) == Date.of(2027, at + 1, 5)
+  }
+}
+
+test "a weekday has to fit its date" {
+  for at, name in ["Monday", "Tuesday", "Wednesday", "Thursday", "Friday", "Saturday", "Sunday"] {
+    expect read_day("{name} {at + 1}/3", march(1)) == march(at + 1)
+    expect read_day("{name} {at + 2}/3", march(1)) is none
+  }
+}
+
+test "what's partial, doubtful or more than a day is refused" {
+  text = each(
+    "5",
+    "Mar",
+    "Mar 2027",
+    "5 Ma",
+    "5 Marx",
+    "5/3/7",
+    "005/3",
+    "5:3",
+    "5/3/27 10",
+    "2027-13-03",
+  )
+  expect read_day(text, march(1)) is none
+}
+
+test "a two-digit year is refused where it could be in either century" {
+  years = ["00", "37", "38", "47", "48", "99"].map(year => read_day("5/3/{year}", march(1))?.year)
+  expect years == [some(2000), some(2037), none, none, some(1948), some(1999)]
+}
+
 test "a day that could be in either of two years needs its year" {
   expect read_day(each("15/12", "15 Dec"), march(1)) is none
+  expect read_day("31/8", march(1)) == Date.of(2027, 8, 31)
+  expect read_day("Tue 15 Dec", march(1)) == Date.of(2026, 12, 15)
+
+  december = Date { year: 2027, month: 12, day: 30 }
+  expect read_day("3/1", december) is none
+  expect read_day("Mon 3/1", december) == Date.of(2028, 1, 3)
 }
 
 test "the page gives the order before anything is typed" with test_tabs {

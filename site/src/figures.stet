@@ -97,7 +97,7 @@ fn is_well_grouped(whole: Str) -> Bool {
 }
 
 // Other keyboards have their own digits and signs, and pasted text may have marks of direction.
-fn in_ascii(text: Str) -> Text {
+pub fn in_ascii(text: Str) -> Text {
   var plain = ""
   for c in text.chars {
     match c {
