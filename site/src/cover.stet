@@ -40,10 +40,15 @@ pub fn Need.is_used(self) -> Bool { @people > 0 and @ration > 0 }
 pub fn Need.runs_out(self, packs: Packs) -> Int {
   claim result >= 0
   claim (result == forever) == (@people == 0 or @ration == 0)
+  claim never panics
 
   if not @is_used() { return forever }
-  amount = if packs == 0 { @stock() } else { @head_start() + packs * @pack_size() }
-  amount * day / @daily_use()
+  delivered = packs * @pack_size()
+  if packs > 0 and @stock() < @arrival * @daily_use() {
+    return @arrival * day + delivered * day / @daily_use()
+  }
+
+  (@stock() + delivered) * day / @daily_use()
 }
 
 // How long the shelter goes without, between the end of its stock and the arrival.

@@ -28,3 +28,8 @@ test "what nobody uses never runs out" {
   expect unused.gap() == 0
   expect unused.packs_to_last(14) == 0
 }
+
+test "a delivery thousands of years away, to a large shelter, still has an end" {
+  distant = Need { ..maize, people: 100_000, arrival: 2_900_000 }
+  expect distant.runs_out(800) == 2_900_001 * day
+}

@@ -222,3 +222,12 @@ test "a mistyped year and the largest figures still give an answer" {
   expect cells_under(tab, :maize_send) == ["0", "12", "0"]
   expect tab.is_visible("Runs out in 2,000,000.0 days.")
 }
+
+test "a mistyped year still gives an answer where a large shelter has typed packs" {
+  tab = open_small()
+  overtype(tab, 0, :people, "9000")
+  overtype(tab, 0, :maize_send, "1")
+  overtype(tab, 0, :delivery, "1/3/9027")
+  tab.reload()
+  expect cells_under(tab, :maize_send) == ["typed 1", "7", "4"]
+}
