@@ -14,6 +14,11 @@ pub type Days = Decimal(1)
 
 // Cover is rounded down, so that it never promises an hour that isn't there.
 pub fn in_days(seconds: Int) -> Days? {
+  claim (result is none) == (seconds == forever)
+  claim if seconds >= 0 and result is some(days) {
+    days.units * 8640 <= seconds < (days.units + 1) * 8640
+  }
+
   if seconds == forever { none } else { Days.units(seconds / (day / 10)) }
 }
 
@@ -36,10 +41,27 @@ fn Need.head_start(self) -> Int { max(@stock(), @arrival * @daily_use()) }
 
 pub fn Need.is_used(self) -> Bool { @people > 0 and @ration > 0 }
 
+// Whether a weight, in hundredths of a kilogram, is enough for everyone's rations for this long.
+pub spec fn feeds(need: Need, weight: Int, seconds: Int) -> Bool {
+  need.people * need.ration.units * seconds <= weight * 100 * 24 * 60 * 60
+}
+
+// Either the stock and the packs together last from the count until this time, or the packs alone
+// last from their arrival.
+pub spec fn lasts_until(need: Need, packs: Int, seconds: Int) -> Bool {
+  delivered = packs * need.pack.units
+  feeds(need, need.on_hand.units + delivered, seconds)
+    or (packs > 0 and feeds(need, delivered, seconds - need.arrival * 24 * 60 * 60))
+}
+
 // When the supply runs out for good, if this many packs are delivered.
 pub fn Need.runs_out(self, packs: Packs) -> Int {
   claim result >= 0
   claim (result == forever) == (@people == 0 or @ration == 0)
+  claim if result != forever {
+    lasts_until(self, packs, result) and not lasts_until(self, packs, result + 1)
+  }
+
   claim never panics
 
   if not @is_used() { return forever }
@@ -52,12 +74,19 @@ pub fn Need.runs_out(self, packs: Packs) -> Int {
 }
 
 // How long the shelter goes without, between the end of its stock and the arrival.
-pub fn Need.gap(self) -> Int { max(0, @arrival * day - @runs_out(0)) }
+pub fn Need.gap(self) -> Int {
+  claim (result == 0) == lasts_until(self, 0, @arrival * day)
+  claim result == 0 or @runs_out(0) + result == @arrival * day
+
+  max(0, @arrival * day - @runs_out(0))
+}
 
 // The fewest packs with which the supply lasts for this many days.
 pub fn Need.packs_to_last(self, days: DayCount) -> Int {
   require @arrival < days
   claim result >= 0
+  claim lasts_until(self, result, days * day)
+  claim every fewer in 0..result { not lasts_until(self, fewer, days * day) }
 
   target = days * @daily_use()
   if @stock() >= target { return 0 }

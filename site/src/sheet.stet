@@ -56,12 +56,20 @@ pub fn Sheet.people_at(self, shelter: Shelter) -> People { shelter.people else @
 // The position of a shelter's boat in `boats`.
 pub fn Sheet.boat_of(self, shelter: Shelter) -> Size? {
   claim if result is some(at) { at < @boats.size and shelter.boat_id == @boats[at].id }
+  claim if result is none {
+    every boat in @boats { shelter.boat_id != boat.id }
+  }
 
   @boats.find_where(boat => shelter.boat_id == boat.id)
 }
 
 // How many days after the count a shelter can be reached. A day that has passed counts as day 0.
 pub fn Sheet.arrival_at(self, shelter: Shelter) -> DayCount? {
+  claim (result is none) == (shelter.reachable_on is none)
+  claim if result is some(days) and shelter.reachable_on is some(date) {
+    if date < @counted_on { days == 0 } else { @counted_on.plus_days(days) == date }
+  }
+
   max(0, (try shelter.reachable_on).day_number() - @counted_on.day_number())
 }
 
