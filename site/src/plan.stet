@@ -1,5 +1,6 @@
 // A sheet together with its allocations. Every allocation that the page shows or prints is read
 // from a Plan, so the brief's rules are claims on that type.
+import time
 import ./cover { Need }
 import ./sharing { Limits, Line }
 import ./sheet { Sheet, Shelter }
@@ -29,6 +30,8 @@ pub type Plan {
   }
   claim every at, line in @lines { asks_for_its_need(line, @sheet.shelters[at / 4], @sheet) }
   claim every line in @lines { line.is_typed or line.packs <= max(0, line.wanted) }
+  claim sharing.is_fair(@lines, limits_of(@sheet))
+  claim sharing.wastes_nothing(@lines, limits_of(@sheet))
 
 pub fn line_number(shelter: Size, supply: Supply) -> Size { shelter * 4 + Int(supply) }
 pub fn shelter_of(line: Size) -> Size { line / 4 }
@@ -57,10 +60,15 @@ spec fn is_true_to(line: Line, shelter: Shelter, sheet: Sheet) -> Bool {
 spec fn asks_for_its_need(line: Line, shelter: Shelter, sheet: Sheet) -> Bool {
   line.need.ration == sheet.terms.at(line.supply).ration
     and line.need.on_hand == shelter.stock.at(line.supply)
-    and (if sheet.arrival_at(shelter) is some(arrival) and arrival < sheet.target_days {
-      line.need.arrival == arrival
-        and line.boat == sheet.boat_of(shelter)
-        and line.wanted == line.need.packs_to_last(sheet.target_days)
+    and (if sheet.arrival_at(shelter) is some(arrival) {
+      line.need.arrival == arrival and line.boat == sheet.boat_of(shelter)
+    } else {
+      line.need.arrival == 0 and line.boat is none
+    })
+    and (if line.need.arrival < sheet.target_days {
+      line.wanted == line.need.packs_to_last(sheet.target_days)
+    } else {
+      line.wanted == 0
     })
 }
 
@@ -143,16 +151,49 @@ pub fn conflict_in(sheet: Sheet) -> Conflict? {
 pub fn Plan.new(take sheet: Sheet) -> Plan fails Conflict {
   claim succeeds == can_be_sent(opening_lines(old sheet), limits_of(old sheet))
   claim if succeeds { result.sheet == old sheet }
-  claim if succeeds { sharing.is_fair(result.lines, limits_of(result.sheet)) }
-  claim if succeeds {
-    sharing.wastes_nothing(result.lines, limits_of(result.sheet))
-  }
 
   var lines = opening_lines(sheet)
   limits = limits_of(sheet)
   check_typed(lines, limits)
   turns = sharing.share(edit lines, limits)
   Plan { sheet, lines, turns }
+}
+
+// A shelter that has a boat and a day in time goes short only if the warehouse is empty or that
+// boat is full. This reads the sheet for itself, so it doesn't rest on how a line is made.
+pub proof fn nobody_is_passed_over(plan: Plan, at: Size, supply: Supply, date: time.Date) {
+  require at < plan.sheet.shelters.size
+
+  spec sheet = plan.sheet
+  spec shelter = sheet.shelters[at]
+  spec terms = sheet.terms.at(supply)
+  spec days_left = sheet.target_days - time.days_between(sheet.counted_on, date)
+
+  // These three are in tenths of a gram.
+  spec daily_use = (shelter.people else sheet.stand_in) * terms.ration.units
+  spec stock = shelter.stock.at(supply).units * 100
+  spec delivered = plan.packs_for(at, supply) * terms.pack.units * 100
+
+  require shelter.typed.at(supply) is none
+  require shelter.reachable_on == date and days_left > 0
+  require any boat in sheet.boats { shelter.boat_id == boat.id }
+  require stock + delivered < daily_use * sheet.target_days and delivered < daily_use * days_left
+
+  claim sharing.sent(plan.lines, supply) == terms.warehouse or any position, boat in sheet.boats {
+    shelter.boat_id == boat.id
+      and sharing.carried(plan.lines, position) + terms.pack.units > boat.limit.units
+  }
+
+  spec line = plan.lines[at * 4 + Int(supply)]
+  prove line.supply == supply and is_true_to(line, shelter, sheet)
+  prove asks_for_its_need(line, shelter, sheet)
+  prove line.need.arrival == max(0, sheet.target_days - days_left)
+  prove not cover.lasts_until(line.need, line.packs, sheet.target_days * cover.day)
+  prove line.is_waiting()
+}
+
+pub spec fn Plan.packs_for(self, shelter: Int, supply: Supply) -> Int {
+  @lines[shelter * 4 + Int(supply)].packs
 }
 
 pub fn Plan.line(self, shelter: Size, supply: Supply) -> Line {
