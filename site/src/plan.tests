@@ -1,6 +1,4 @@
 import ./fixtures { march, small_sheet }
-import ./sheet { Boat, Terms }
-import ./supplies { BySupply }
 
 fn packs(sheet: Sheet, supply: Supply) -> List<Int> {
   plan = Plan(sheet)
@@ -49,77 +47,4 @@ test "typed allocations may reach a limit, but not pass it" {
   expect Plan(sheet) fails Conflict.over_stock(:maize, 12)
   sheet.shelters[2].boat_id = none
   expect Plan(sheet) fails Conflict.undeliverable(2)
-}
-
-type Few = Int where 0 <= it <= 12
-data Sketch { people: u8?, day: Few, is_on_egret: Bool, stock: BySupply<Few>, typed_maize: Bool? }
-
-fn sheet_of(sketches: [Sketch], warehouse: BySupply<Few>) -> Sheet {
-  var sheet = Sheet { ..small_sheet(), shelters: [] }
-  for supply in Supply.all { sheet.terms.at(supply).warehouse = warehouse.at(supply) }
-  for id, sketch in sketches {
-    edit boat = sheet.boats[if sketch.is_on_egret { 1 } else { 0 }]
-    var shelter = Shelter {
-      id,
-      name: "Camp",
-      reachable_on: march(1 + sketch.day),
-      boat_id: boat.id,
-    }
-
-    if sketch.people is some(people) { shelter.people = Int(people) }
-    for supply in Supply.all {
-      shelter.stock.at(supply) = Kg.units(sketch.stock.at(supply) * 750)
-    }
-
-    if sketch.typed_maize is some(is_one) {
-      shelter.typed.maize = if is_one { 1 } else { 0 }
-      boat.limit += 50
-      sheet.terms.maize.warehouse += 1
-    }
-
-    sheet.shelters.push(shelter)
-  }
-
-  sheet
-}
-
-// The rule as the brief words it, with every total counted afresh for every pack.
-fn share_slowly(sheet: Sheet) -> List<Int> {
-  cells = sheet.shelters.flat_map(shelter => Supply.all.map(supply => (shelter, supply)))
-  var given = cells.map(((shelter, supply)) => Int(shelter.typed.at(supply) else 0))
-  loop {
-    var candidates = List<(Int, Int)>()
-    for at, (shelter, supply) in cells {
-      terms = sheet.terms.at(supply)
-      arrival = (shelter.reachable_on?.day else 1) - 1
-      daily = (shelter.people else 100) * terms.ration.units
-      if daily == 0 or arrival >= 10 or shelter.typed.at(supply) is not none { continue }
-
-      var amount = shelter.stock.at(supply).units * 100
-      if given[at] > 0 {
-        amount = max(amount, arrival * daily) + given[at] * terms.pack.units * 100
-      }
-
-      var taken = 1, load: Kg = terms.pack
-      for other, (place, kind) in cells {
-        if kind == supply { taken += given[other] }
-        if place.boat_id == shelter.boat_id { load += sheet.terms.at(kind).pack * given[other] }
-      }
-
-      fits = sheet.boats.any(boat => shelter.boat_id == boat.id and load <= boat.limit)
-      if fits and taken <= terms.warehouse and amount < 10 * daily {
-        candidates.push((amount * 86_400 / daily, at))
-      }
-    }
-
-    given[(candidates.min() else return given).1] += 1
-  }
-}
-
-test "any sheet is shared as a slow model shares it" (
-  sketches: [Sketch; 6],
-  warehouse: BySupply<Few>,
-) {
-  sheet = sheet_of(sketches, warehouse)
-  expect Plan(sheet).lines.map(line => Int(line.packs)) == share_slowly(sheet)
 }

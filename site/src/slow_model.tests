@@ -1,0 +1,219 @@
+// The rules as the brief and the README word them, with every total counted afresh for every pack.
+// The model calls none of the code that it checks.
+import time { Date }
+import ./attention { Concern, Notice }
+import ./drawn { drawn_sheets }
+import ./loading { LoadingList, Stop }
+import ./outlook { Cause, Forecast, Outlook, Shortfall }
+import ./plan { Plan }
+import ./sheet { Boat, Sheet, Shelter }
+import ./supplies { BySupply, Kg, Packs, Supply, by_supply }
+
+const day = 86_400
+
+// `given` has a row for each shelter.
+type Model { sheet: Sheet, given: List<BySupply<Packs>> }
+
+fn Model.new(sheet: Sheet) -> Model {
+  given = sheet.shelters.map(shelter => by_supply<Packs>(supply => shelter.typed.at(supply) else 0))
+  Model { sheet, given }
+}
+
+fn Model.rows(self) -> List<Size> { List.filled_by(@given.size, at => at) }
+
+fn Model.boat(self, at: Size) -> Boat? {
+  @sheet.boats.first_where(boat => @sheet.shelters[at].boat_id == boat.id)
+}
+
+fn Model.date(self, days: Int) -> Date {
+  @sheet.counted_on.plus_days(days) else panic("a drawn day is near the count")
+}
+
+fn Model.arrival(self, at: Size) -> Int? {
+  reachable_on = try @sheet.shelters[at].reachable_on
+  var days = 0
+  while @date(days) < reachable_on { days += 1 }
+  days
+}
+
+fn Model.is_too_late(self, at: Size) -> Bool { (@arrival(at) else 0) >= @sheet.target_days }
+
+fn Model.weight(self, at: Size) -> Kg {
+  Supply.all.sum(supply => @sheet.terms.at(supply).pack * @given[at].at(supply))
+}
+
+fn Model.load(self, boat: Boat) -> Kg {
+  @rows().filter(at => @sheet.shelters[at].boat_id == boat.id).sum(at => @weight(at))
+}
+
+fn Model.left(self, supply: Supply) -> Int {
+  @sheet.terms.at(supply).warehouse - @given.sum(row => Int(row.at(supply)))
+}
+
+fn Model.has_room(self, at: Size, supply: Supply) -> Bool {
+  @boat(at) is some(boat) and @load(boat) + @sheet.terms.at(supply).pack <= boat.limit
+}
+
+fn Model.can_be_sent(self) -> Bool {
+  Supply.all.all(supply => @left(supply) >= 0)
+    and @sheet.boats.all(boat => @load(boat) <= boat.limit)
+    and @rows().all(at => @weight(at) == 0 or (@boat(at) is not none and @arrival(at) is not none))
+}
+
+fn Model.runs_out(self, at: Size, supply: Supply, packs: Int, arrival: Int) -> Int {
+  (shelter, terms) = (@sheet.shelters[at], @sheet.terms.at(supply))
+  daily = (shelter.people else @sheet.stand_in) * terms.ration.units
+  if daily == 0 { return Int.max_value() }
+  stock = shelter.stock.at(supply).units * 100
+  if packs == 0 { return stock * day / daily }
+  left_on_arrival = max(0, stock - arrival * daily)
+  arrival * day + (left_on_arrival + packs * terms.pack.units * 100) * day / daily
+}
+
+// Returns who got the pack, or none if nobody could.
+fn Model.give_a_pack(edit self) -> (Size, Supply)? {
+  var candidates = List<(Int, Size, Int)>()
+  for at in @rows() {
+    arrival = @arrival(at) else continue
+    for supply in Supply.all {
+      if @is_too_late(at) or @sheet.shelters[at].typed.at(supply) is not none { continue }
+      end = @runs_out(at, supply, @given[at].at(supply), arrival)
+      if end < @sheet.target_days * day and @left(supply) > 0 and @has_room(at, supply) {
+        candidates.push((end, at, Int(supply)))
+      }
+    }
+  }
+
+  (_, at, column) = try candidates.min()
+  @given[at].at(Supply.all[column]) += 1
+  (at, Supply.all[column])
+}
+
+fn Model.packs(self) -> List<Packs> {
+  @given.flat_map(row => Supply.all.map(supply => row.at(supply)))
+}
+
+fn Model.cause(self, at: Size, supply: Supply) -> Cause {
+  if @arrival(at) is none { return :no_day }
+  if @is_too_late(at) { return :too_late }
+  if @boat(at) is none { return :no_boat }
+  if @sheet.shelters[at].typed.at(supply) is not none { return :typed }
+  match (@left(supply) > 0, @has_room(at, supply)) {
+    (false, true) => :warehouse
+    (true, false) => :boat
+    (false, false) => :warehouse_and_boat
+    (true, true) => panic("it should have had another pack")
+  }
+}
+
+fn Model.outlook(self, at: Size, supply: Supply) -> Outlook {
+  packs = @given[at].at(supply)
+  before = @runs_out(at, supply, 0, 0)
+
+  // A delivery that's too late counts for nothing.
+  (in_time, arrival) = if @is_too_late(at) { (0, 0) } else { (Int(packs), @arrival(at) else 0) }
+  var missing = 0
+  while @runs_out(at, supply, in_time + missing, arrival) < @sheet.target_days * day {
+    missing += 1
+  }
+
+  Outlook {
+    packs,
+    is_typed: @sheet.shelters[at].typed.at(supply) is not none,
+    before,
+    after: @runs_out(at, supply, in_time, arrival),
+    gap: max(0, (@arrival(at) else 0) * day - before),
+    shortfall: if missing > 0 {
+      Shortfall { packs: missing, cause: @cause(at, supply) }
+    } else {
+      none
+    },
+  }
+}
+
+fn Model.forecast(self, at: Size) -> Forecast {
+  Forecast { shelter: @sheet.shelters[at], outlooks: by_supply(supply => @outlook(at, supply)) }
+}
+
+fn Model.shortfalls(self) -> List<Forecast> {
+  var short = List<(Int, Size)>()
+  for at in @rows() {
+    soonest = Supply.all.map(supply => @outlook(at, supply).after).sorted()[0]
+    if soonest < @sheet.target_days * day { short.push((soonest, at)) }
+  }
+
+  short.sorted().map(((_, at)) => @forecast(at))
+}
+
+fn Model.loading_list(self, boat: Boat) -> LoadingList? {
+  var stops = List<Stop>()
+  for at, shelter in @sheet.shelters {
+    if shelter.boat_id != boat.id or @weight(at) == 0 { continue }
+    date = @date(@arrival(at) else panic("packs need a day"))
+    stops.push(Stop { shelter, date, packs: @given[at], weight: @weight(at) })
+  }
+
+  if stops.is_empty() { return none }
+  LoadingList { boat, stops: stops.sorted_by(stop => stop.date), weight: @load(boat) }
+}
+
+fn Model.notice(self, at: Size) -> Notice? {
+  shelter = @sheet.shelters[at]
+  gaps = Supply.all.map(supply => (supply, @outlook(at, supply).gap)).filter(((_, gap)) => gap > 0)
+  var concerns = List<Concern>()
+  if shelter.people is none { concerns.push(:uncounted) }
+  if @boat(at) is none { concerns.push(:no_boat) }
+  if @arrival(at) is none { concerns.push(:no_day) }
+  if shelter.reachable_on is some(date) and date < @sheet.counted_on { concerns.push(:day_passed) }
+  if @is_too_late(at) { concerns.push(:too_late) }
+  if not gaps.is_empty() { concerns.push(:goes_without(gaps)) }
+  if concerns.is_empty() or shelter.people == 0 { none } else { Notice { shelter, concerns } }
+}
+
+test "any sheet is shared as the model shares it, pack by pack" (seed: u32) {
+  for sheet in drawn_sheets(seed, 10) {
+    var model = Model(sheet)
+    expect (plan.conflict_in(sheet) is none) == model.can_be_sent()
+    if not model.can_be_sent() { continue }
+
+    shares = Plan(sheet)
+    for count, turn in shares.turns {
+      expect shares.lines_after(count).map(line => line.packs) == model.packs()
+      expect model.give_a_pack() == (plan.shelter_of(turn), shares.lines[turn].supply)
+    }
+
+    expect model.give_a_pack() is none
+    expect shares.lines.map(line => line.packs) == model.packs()
+  }
+}
+
+test "any sheet's cover, shortfalls, loading lists and notices are the model's" (seed: u32) {
+  for sheet in drawn_sheets(seed, 10) {
+    var model = Model(sheet)
+    if not model.can_be_sent() { continue }
+    while model.give_a_pack() is not none {}
+
+    shares = Plan(sheet)
+    forecasts = outlook.forecasts(shares)
+    expect forecasts == model.rows().map(at => model.forecast(at))
+    expect outlook.shortfalls(forecasts) == model.shortfalls()
+    expect loading.loading_lists(shares) == sheet.boats.filter_map(boat => model.loading_list(boat))
+    expect attention.notices(shares) == model.rows().filter_map(at => model.notice(at))
+  }
+}
+
+test "the drawn sheets mostly have a plan, and often meet each conflict and each cause" {
+  sheets = drawn_sheets(1, 300)
+  conflicts = sheets.filter_map(plan.conflict_in)
+  expect conflicts.size < 100
+  expect conflicts.count(conflict => conflict is :over_stock(_, _)) >= 5
+  expect conflicts.count(conflict => conflict is :over_weight(_, _)) >= 5
+  expect conflicts.count(conflict => conflict is :undeliverable(_)) >= 5
+
+  causes = sheets
+    .filter(sheet => plan.conflict_in(sheet) is none)
+    .flat_map(sheet => outlook.forecasts(Plan(sheet)))
+    .flat_map(forecast => Supply.all.filter_map(supply => forecast.outlooks.at(supply).shortfall))
+    .map(shortfall => shortfall.cause)
+  for cause in Cause.all { expect causes.count(found => found == cause) >= 20 }
+}
