@@ -1,5 +1,5 @@
 // What a plan means for one supply at one shelter: how long it lasts, what's short, and why.
-import ./cover { Need, day }
+import ./cover { Need, day, lasts_until }
 import ./plan { Plan }
 import ./sharing { Line }
 import ./sheet { Sheet, Shelter }
@@ -31,10 +31,74 @@ pub fn Outlook.packs_short(self) -> Int { @shortfall?.packs else 0 }
 
 pub data Forecast { shelter: Shelter, outlooks: BySupply<Outlook> }
 
+spec fn is_too_late(sheet: Sheet, shelter: Shelter) -> Bool {
+  sheet.arrival_at(shelter) is some(arrival) and arrival >= sheet.target_days
+}
+
+// An outlook has the plan's packs, and is short by the fewest more that would last to the target.
+// A delivery that comes too late counts for nothing, so then the whole time has to be fed.
+spec fn is_true_outlook(seen: Outlook, plan: Plan, at: Int, supply: Supply) -> Bool {
+  line = plan.line_for(at, supply)
+  target = plan.sheet.target_days * day
+  is_late = is_too_late(plan.sheet, plan.sheet.shelters[at])
+  need = if is_late { Need { ..line.need, arrival: 0 } } else { line.need }
+  in_time: Packs = if is_late { 0 } else { line.packs }
+
+  seen.packs == line.packs
+    and seen.is_typed == line.is_typed
+    and seen.before == need.runs_out(0)
+    and seen.after == need.runs_out(in_time)
+    and seen.gap == line.need.gap()
+    and if seen.shortfall is some(short) {
+      short.packs > 0
+        and lasts_until(need, in_time + short.packs, target)
+        and not lasts_until(need, in_time + short.packs - 1, target)
+        and is_true_cause(short.cause, plan, at, supply)
+    } else {
+      lasts_until(need, in_time, target)
+    }
+}
+
+// The warehouse or the boat is blamed only if nothing else stands in the way.
+spec fn is_true_cause(cause: Cause, plan: Plan, at: Int, supply: Supply) -> Bool {
+  sheet = plan.sheet
+  shelter = sheet.shelters[at]
+  terms = sheet.terms.at(supply)
+  is_in_time = shelter.reachable_on is not none and not is_too_late(sheet, shelter)
+  is_reached = is_in_time and sheet.boat_of(shelter) is not none
+  is_shared = is_reached and shelter.typed.at(supply) is none
+  is_empty = sharing.sent(plan.lines, supply) == terms.warehouse
+  is_full = sheet.boat_of(shelter) is some(boat)
+    and sharing.carried(plan.lines, boat) + terms.pack.units > sheet.boats[boat].limit.units
+
+  match cause {
+    :no_day => shelter.reachable_on is none
+    :too_late => is_too_late(sheet, shelter)
+    :no_boat => is_in_time and not is_reached
+    :typed => is_reached and not is_shared
+    :warehouse => is_shared and is_empty and not is_full
+    :boat => is_shared and is_full and not is_empty
+    :warehouse_and_boat => is_shared and is_empty and is_full
+  }
+}
+
 // One for each shelter, in the sheet's order.
 pub fn forecasts(plan: Plan) -> List<Forecast> {
   claim result.size == plan.sheet.shelters.size
   claim every at, forecast in result { forecast.shelter == plan.sheet.shelters[at] }
+  claim every at, forecast in result {
+    every supply: Supply {
+      is_true_outlook(forecast.outlooks.at(supply), plan, at, supply)
+    }
+  }
+
+  // Nothing runs out early without a shortfall to show for it.
+  claim every forecast in result {
+    every supply: Supply {
+      seen = forecast.outlooks.at(supply)
+      (seen.shortfall is none) == (seen.after >= plan.sheet.target_days * day)
+    }
+  }
 
   leftovers = Leftovers {
     packs: by_supply(supply => plan.sheet.terms.at(supply).warehouse - plan.packs_sent(supply)),
@@ -49,22 +113,32 @@ pub fn forecasts(plan: Plan) -> List<Forecast> {
 
 type Leftovers { packs: BySupply<Int>, room: List<Kg> }
 
+spec fn Leftovers.are_left_by(self, plan: Plan) -> Bool {
+  (every supply: Supply {
+    @packs.at(supply) == plan.sheet.terms.at(supply).warehouse - sharing.sent(plan.lines, supply)
+  })
+    and @room.size == plan.sheet.boats.size
+    and (every at, boat in plan.sheet.boats {
+      @room[at].units == boat.limit.units - sharing.carried(plan.lines, at)
+    })
+}
+
 fn outlook_for(plan: Plan, at: Size, supply: Supply, leftovers: Leftovers) -> Outlook {
+  proved require at < plan.sheet.shelters.size and leftovers.are_left_by(plan)
+  claim is_true_outlook(result, plan, at, supply)
+  claim (result.shortfall is none) == (result.after >= plan.sheet.target_days * day)
+
   line = plan.line(at, supply)
-  is_too_late = line.need.arrival >= plan.sheet.target_days
+  is_late = line.need.arrival >= plan.sheet.target_days
 
   // A shelter that no boat reaches in time wants nothing from the sharing, but still lacks it all.
-  missing = if is_too_late {
+  missing = if is_late {
     Need { ..line.need, arrival: 0 }.packs_to_last(plan.sheet.target_days)
   } else {
     line.wanted - line.packs
   }
 
-  cause = if is_too_late {
-    Cause.too_late
-  } else {
-    cause_for(line, plan.sheet.shelters[at], leftovers)
-  }
+  cause = if is_late { Cause.too_late } else { cause_for(line, plan.sheet.shelters[at], leftovers) }
 
   shortfall = if missing > 0 { some(Shortfall { packs: missing, cause }) } else { none }
   Outlook { ..cover_of(line, plan.sheet.target_days), shortfall }
@@ -102,12 +176,24 @@ pub fn weight_short(forecasts: [Forecast], sheet: Sheet) -> Kg {
 
 // The shelters that are short of anything, beginning with the one that runs out soonest.
 pub fn shortfalls(forecasts: [Forecast]) -> List<Forecast> {
+  claim is_permutation(result, forecasts.filter(forecast => forecast.is_short()))
+  claim every supply: Supply {
+    result.sum(forecast => forecast.outlooks.at(supply).packs_short())
+      == forecasts.sum(forecast => forecast.outlooks.at(supply).packs_short())
+  }
+
   forecasts
     .filter(forecast => forecast.first_shortage() is not none)
     .sorted_by(forecast => forecast.first_shortage() else 0)
 }
 
+spec fn Forecast.is_short(self) -> Bool {
+  any supply: Supply { @outlooks.at(supply).shortfall is not none }
+}
+
 fn Forecast.first_shortage(self) -> Int? {
+  claim (result is not none) == @is_short()
+
   Supply.all
     .map(supply => @outlooks.at(supply))
     .filter(seen => seen.shortfall is not none)

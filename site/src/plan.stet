@@ -172,7 +172,7 @@ pub proof fn nobody_is_passed_over(plan: Plan, at: Size, supply: Supply, date: t
   // These three are in tenths of a gram.
   spec daily_use = (shelter.people else sheet.stand_in) * terms.ration.units
   spec stock = shelter.stock.at(supply).units * 100
-  spec delivered = plan.packs_for(at, supply) * terms.pack.units * 100
+  spec delivered = plan.line_for(at, supply).packs * terms.pack.units * 100
 
   require shelter.typed.at(supply) is none
   require shelter.reachable_on == date and days_left > 0
@@ -184,7 +184,7 @@ pub proof fn nobody_is_passed_over(plan: Plan, at: Size, supply: Supply, date: t
       and sharing.carried(plan.lines, position) + terms.pack.units > boat.limit.units
   }
 
-  spec line = plan.lines[at * 4 + Int(supply)]
+  spec line = plan.line_for(at, supply)
   prove line.supply == supply and is_true_to(line, shelter, sheet)
   prove asks_for_its_need(line, shelter, sheet)
   prove line.need.arrival == max(0, sheet.target_days - days_left)
@@ -192,12 +192,14 @@ pub proof fn nobody_is_passed_over(plan: Plan, at: Size, supply: Supply, date: t
   prove line.is_waiting()
 }
 
-pub spec fn Plan.packs_for(self, shelter: Int, supply: Supply) -> Int {
-  @lines[shelter * 4 + Int(supply)].packs
+pub spec fn Plan.line_for(self, shelter: Int, supply: Supply) -> Line {
+  @lines[shelter * 4 + Int(supply)]
 }
 
 pub fn Plan.line(self, shelter: Size, supply: Supply) -> Line {
   claim result.supply == supply and is_true_to(result, @sheet.shelters[shelter], @sheet)
+  claim result == @line_for(shelter, supply)
+  claim asks_for_its_need(result, @sheet.shelters[shelter], @sheet)
 
   @lines[line_number(shelter, supply)]
 }
