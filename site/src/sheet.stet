@@ -77,6 +77,10 @@ pub fn Sheet.boat_name(self, shelter: Shelter) -> Text? { @boats[try @boat_of(sh
 
 // A new shelter's population is unknown until it's typed.
 pub fn Sheet.add_shelter(edit self) {
+  claim @shelters.last() is some(added)
+    and added.people is none
+    and (every shelter in old @shelters { shelter.id != added.id })
+
   id = next_id(@shelters.map(shelter => shelter.id))
   boat_id = if @boats is [only] { some(only.id) } else { none }
   @shelters.push(Shelter { id, name: "Shelter {id}", boat_id })
@@ -92,7 +96,13 @@ pub fn Sheet.change_shelter(edit self, id: Int, change: fn(edit Shelter)) {
 
 // A new boat carries nothing until its limit is typed, since a guess could sink it.
 pub fn Sheet.add_boat(edit self) {
-  id = next_id(@boats.map(boat => boat.id))
+  claim @boats.last() is some(added)
+    and added.limit == 0
+    and (every boat in old @boats { boat.id != added.id })
+    and (every shelter in @shelters { shelter.boat_id != added.id })
+
+  // A file may name a boat that isn't there.
+  id = next_id(@boats.map(boat => boat.id) + @shelters.filter_map(shelter => shelter.boat_id))
   @boats.push(Boat { id, name: "Boat {id}", limit: 0 })
 }
 
@@ -117,4 +127,11 @@ pub fn Sheet.clear_typed(edit self) {
   for edit shelter in @shelters { shelter.typed = nothing_typed }
 }
 
-fn next_id(ids: [Int]) -> Int { (ids.max() else 0) + 1 }
+// A file may hold any ids, even the largest.
+fn next_id(ids: [Int]) -> Int {
+  claim not ids.has(result)
+
+  var id = (ids.max() else 0).checked_add(1) else 1
+  while ids.has(id) { id += 1 }
+  id
+}
