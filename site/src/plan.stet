@@ -3,14 +3,17 @@
 import time
 import ./cover { Need }
 import ./sharing { Limits, Line }
-import ./sheet { Sheet, Shelter }
+import ./sheet { Sheet, Shelter, ids_are_distinct }
 import ./supplies { Kg, Supply, by_supply }
 
-// Why a sheet's typed allocations can't be kept. Shelters and boats are given by their position.
+part proofs/plan
+
+// Why a sheet has no plan. Shelters and boats are given by their position.
 pub type Conflict =
   | over_stock(supply: Supply, typed: Int)
   | over_weight(boat: Size, typed: Kg)
   | undeliverable(shelter: Size)
+  | repeated_id
 
 pub type Plan {
   pub readonly sheet: Sheet,
@@ -24,6 +27,7 @@ pub type Plan {
   }
   claim every at, boat in @sheet.boats { sharing.carried(@lines, at) <= boat.limit.units }
   claim every line in @lines { line.packs == 0 or line.boat is not none }
+  claim ids_are_distinct(@sheet)
   claim @lines.size == @sheet.shelters.size * 4
   claim every at, line in @lines {
     line.supply == Supply.all[at % 4] and is_true_to(line, @sheet.shelters[at / 4], @sheet)
@@ -140,22 +144,78 @@ fn check_typed(lines: [Line], limits: Limits) {
   }
 }
 
-pub fn conflict_in(sheet: Sheet) -> Conflict? {
-  claim (result is none) == can_be_sent(opening_lines(sheet), limits_of(sheet))
+// In hundredths of a kilogram.
+spec fn typed_weight(shelter: Shelter, sheet: Sheet) -> Int {
+  sheet.terms.maize.pack.units * (shelter.typed.maize else 0)
+    + sheet.terms.beans.pack.units * (shelter.typed.beans else 0)
+    + sheet.terms.oil.pack.units * (shelter.typed.oil else 0)
+    + sheet.terms.soap.pack.units * (shelter.typed.soap else 0)
+}
 
-  check_typed(opening_lines(sheet), limits_of(sheet)) catch conflict { return conflict }
+spec fn typed_packs(sheet: Sheet, supply: Supply) -> Int {
+  sheet.shelters.sum(shelter => shelter.typed.at(supply) else 0)
+}
+
+spec fn typed_load(sheet: Sheet, boat_id: Int) -> Int {
+  sheet.shelters.sum(shelter => if shelter.boat_id == boat_id {
+    typed_weight(shelter, sheet)
+  } else {
+    0
+  })
+}
+
+// What's typed is in the warehouse, fits the boats, and has a boat and a day.
+pub spec fn has_a_plan(sheet: Sheet) -> Bool {
+  ids_are_distinct(sheet)
+    and (every supply: Supply {
+      typed_packs(sheet, supply) <= sheet.terms.at(supply).warehouse
+    })
+    and (every boat in sheet.boats { typed_load(sheet, boat.id) <= boat.limit.units })
+    and (every shelter in sheet.shelters { is_deliverable(shelter, sheet) })
+}
+
+spec fn is_deliverable(shelter: Shelter, sheet: Sheet) -> Bool {
+  (every supply: Supply { (shelter.typed.at(supply) else 0) == 0 })
+    or (shelter.reachable_on is not none and any boat in sheet.boats { shelter.boat_id == boat.id })
+}
+
+spec fn are_opening_lines(lines: [Line], sheet: Sheet) -> Bool {
+  lines.size == sheet.shelters.size * 4 and every at, line in lines {
+    line.supply == Supply.all[at % 4]
+      and is_true_to(line, sheet.shelters[at / 4], sheet)
+      and asks_for_its_need(line, sheet.shelters[at / 4], sheet)
+      and (line.is_typed or line.packs == 0)
+  }
+}
+
+fn checked_lines(sheet: Sheet) -> List<Line> {
+  claim succeeds == has_a_plan(sheet)
+  claim if succeeds {
+    are_opening_lines(result, sheet) and can_be_sent(result, limits_of(sheet))
+  }
+
+  if sheet.repeats_an_id() { fail Conflict.repeated_id }
+  lines = opening_lines(sheet)
+  limits = limits_of(sheet)
+  proof lines_have_what_is_typed(lines, sheet)
+  check_typed(lines, limits)
+  lines
+}
+
+pub fn conflict_in(sheet: Sheet) -> Conflict? {
+  claim (result is none) == has_a_plan(sheet)
+
+  _ = checked_lines(sheet) catch conflict { return conflict }
   none
 }
 
 // Typed allocations may be neither cut nor over a limit, so a sheet that needs either has no plan.
 pub fn Plan.new(take sheet: Sheet) -> Plan fails Conflict {
-  claim succeeds == can_be_sent(opening_lines(old sheet), limits_of(old sheet))
+  claim succeeds == has_a_plan(old sheet)
   claim if succeeds { result.sheet == old sheet }
 
-  var lines = opening_lines(sheet)
-  limits = limits_of(sheet)
-  check_typed(lines, limits)
-  turns = sharing.share(edit lines, limits)
+  var lines = checked_lines(sheet)
+  turns = sharing.share(edit lines, limits_of(sheet))
   Plan { sheet, lines, turns }
 }
 

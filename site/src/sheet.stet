@@ -51,6 +51,30 @@ const usual_terms = BySupply {
   soap: Terms { warehouse: 0, ration: 15, pack: 10 },
 }
 
+pub spec fn ids_are_distinct(sheet: Sheet) -> Bool {
+  sheet.shelters.all_distinct(shelter => shelter.id) and sheet.boats.all_distinct(boat => boat.id)
+}
+
+pub fn Sheet.repeats_an_id(self) -> Bool {
+  claim result == not ids_are_distinct(self)
+
+  has_repeat(@shelters.map(shelter => shelter.id)) or has_repeat(@boats.map(boat => boat.id))
+}
+
+fn has_repeat(ids: [Int]) -> Bool {
+  claim result == not ids.all_distinct(id => id)
+
+  var seen = Set<Int>()
+  for at, id in ids {
+    invariant every other: Int { seen.has(other) == ids[..at].has(other) }
+
+    if seen.has(id) { return true }
+    seen.add(id)
+  }
+
+  false
+}
+
 pub fn Sheet.people_at(self, shelter: Shelter) -> People { shelter.people else @stand_in }
 
 // The position of a shelter's boat in `boats`.

@@ -44,6 +44,7 @@ pub fn refusal(conflict: Conflict, sheet: Sheet) -> Text {
     :over_weight(at, typed) => "Typed packs would put {kg(typed)} on {sheet.boats[at].name}, over a limit of {kg(sheet.boats[at].limit)}."
     :undeliverable(at) =>
       "Typed packs for {sheet.shelters[at].name} need a boat and a delivery day."
+    :repeated_id => "Two shelters, or two boats, couldn't be told apart."
   }
 
   "Not changed. {reason}"
