@@ -14,6 +14,9 @@ import ./loading_page { LoadingPage }
 import ./masthead { Masthead }
 import ./ration_grid { RationGrid }
 
+// Whatever the page saves is a SoundSheet, and so has a plan.
+claim never uses Storage.set except [desk.save]
+
 table Screen | label: Str {
   sheet      | "Ration sheet"
   replay     | "Pack by pack"

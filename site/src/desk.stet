@@ -10,30 +10,37 @@ import ./outlook
 import ./plan { Plan, conflict_in }
 import ./sheet { Sheet }
 import ./sheet_file { read_sheet, write_sheet }
+import ./sound_sheet { SoundSheet, if_sound }
 import ./words
 
-var history = History<Sheet>.new(max_steps: 200)
-var first_sheet = example_sheet(today())
+var history = History<SoundSheet>.new(max_steps: 200)
+var first_sheet = SoundSheet(example_sheet(today()))
 
 // A laptop in the field can lose power at any time, and the area :unsent survives that.
 live saved = storage.slot(
   "ration-sheet",
-  @first_sheet,
+  @first_sheet.sheet,
   from_text: read_sheet,
   to_text: write_sheet,
   area: :unsent,
   on.outside_change: @history.clear(),
 )
 
-pub live current = @saved.value
-pub live is_unreadable = @saved.is_unreadable
-pub live shares = Plan(@current) catch _ { panic("a sheet with a conflict is never kept") }
+// No proof says what the browser gives back, so that's checked here.
+live checked = if_sound(@saved.value)
+live sound: SoundSheet = @checked else @first_sheet
+
+pub live current: Sheet = @sound.sheet
+pub live is_unreadable = @saved.is_unreadable or @checked is none
+pub live shares = @sound.plan()
 pub live forecasts = outlook.forecasts(@shares)
 pub live notices = attention.notices(@shares)
 pub live can_undo = @history.can_undo()
 pub live can_redo = @history.can_redo()
 
 pub fn today() -> Date { locale.local_date(Clock.now()) else time.date(Clock.now()) }
+
+fn save(next: SoundSheet) { @saved.set(next.sheet) }
 
 // Returns false, and tells the person why, if the sheet's typed allocations couldn't be kept.
 pub fn put(next: Sheet) -> ignorable Bool {
@@ -43,8 +50,8 @@ pub fn put(next: Sheet) -> ignorable Bool {
   }
 
   if next != @current {
-    @history.record(@current)
-    @saved.set(next)
+    @history.record(@sound)
+    save(SoundSheet(next))
   }
 
   true
@@ -59,12 +66,12 @@ pub fn change(make_change: fn(edit Sheet)) -> ignorable Bool {
 
 pub fn step_back() {
   @saved.read_again()
-  var shown = copy @current
-  if @history.undo(edit shown) { @saved.set(shown) }
+  var shown = copy @sound
+  if @history.undo(edit shown) { save(shown) }
 }
 
 pub fn step_forward() {
   @saved.read_again()
-  var shown = copy @current
-  if @history.redo(edit shown) { @saved.set(shown) }
+  var shown = copy @sound
+  if @history.redo(edit shown) { save(shown) }
 }

@@ -1,5 +1,6 @@
 import test_tabs { open_tab }
-import ./steps { cells_under, enter, open_small, overtype }
+import ./fixtures { small_sheet }
+import ./steps { cells_under, enter, open_small, open_with, overtype }
 
 with test_tabs
 
@@ -37,6 +38,14 @@ test "the page says when the saved sheet is damaged" {
   tab.store(:unsent, "ration-sheet", "not a sheet")
   tab.reload()
   expect tab.is_visible("The saved sheet couldn't be read, so this is the example.")
+}
+
+test "a saved sheet that has no plan counts as damaged" {
+  var sheet = small_sheet()
+  sheet.shelters[0].typed.maize = 13
+  tab = open_with(sheet)
+  expect tab.is_visible("The saved sheet couldn't be read, so this is the example.")
+  expect cells_under(tab, :name).size == 7
 }
 
 test "edits stay on the screen when the browser can't save them" {

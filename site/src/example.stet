@@ -1,6 +1,7 @@
 // The sheet that a first visit opens with. The places are on the Búzi, and the figures are
 // invented.
 import time { Date }
+import ./plan { has_a_plan }
 import ./sheet { Boat, Sheet, Shelter }
 import ./supplies { People, Weight, by_supply }
 
@@ -19,6 +20,8 @@ table Place | label: Str           | people: People? | day: Int | boat: Int  | s
 }
 
 pub fn example_sheet(today: Date) -> Sheet {
+  claim has_a_plan(result)
+
   var sheet = Sheet { title: "Búzi river (example)", counted_on: today }
   sheet.terms.maize.warehouse = 110
   sheet.terms.beans.warehouse = 24
@@ -41,5 +44,6 @@ pub fn example_sheet(today: Date) -> Sheet {
     })
   }
 
+  proof plan.nothing_typed_has_a_plan(sheet)
   sheet
 }

@@ -179,6 +179,16 @@ spec fn is_deliverable(shelter: Shelter, sheet: Sheet) -> Bool {
     or (shelter.reachable_on is not none and any boat in sheet.boats { shelter.boat_id == boat.id })
 }
 
+// So clearing the typed allocations is never refused.
+pub proof fn nothing_typed_has_a_plan(sheet: Sheet) {
+  require ids_are_distinct(sheet)
+  require every shelter in sheet.shelters {
+    every supply: Supply { shelter.typed.at(supply) is none }
+  }
+
+  claim has_a_plan(sheet)
+}
+
 spec fn are_opening_lines(lines: [Line], sheet: Sheet) -> Bool {
   lines.size == sheet.shelters.size * 4 and every at, line in lines {
     line.supply == Supply.all[at % 4]

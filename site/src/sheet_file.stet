@@ -2,7 +2,7 @@
 import csv
 import json
 import ./outlook
-import ./plan { Plan, conflict_in }
+import ./plan { Plan, conflict_in, has_a_plan }
 import ./sheet { Sheet }
 import ./supplies { Supply }
 
@@ -10,8 +10,15 @@ pub fn write_sheet(sheet: Sheet) -> Text { json.encode(sheet) }
 
 // The text may have been written by hand, so it's held to the same rules as an edit.
 pub fn read_sheet(text: Str) -> Sheet? {
+  claim if result is some(opened) { has_a_plan(opened) }
+
   sheet = try json.try_decode<Sheet>(text)
   if conflict_in(sheet) is none { sheet } else { none }
+}
+
+pub proof fn a_sheet_reads_back(sheet: Sheet) {
+  require has_a_plan(sheet)
+  claim read_sheet(write_sheet(sheet)) == sheet
 }
 
 pub fn allocations_csv(shares: Plan) -> Text {

@@ -1,3 +1,4 @@
+import ./drawn { drawn_sheets }
 import ./fixtures { small_sheet }
 
 test "a sheet reads back, with its unknown population and its typed zero" {
@@ -16,4 +17,11 @@ test "text that breaks a rule isn't a sheet" {
     (`"typed":{}`, `"typed":{"maize":0.5}`),
   )
   expect read_sheet(write_sheet(small_sheet()).replace(good, bad)) is none
+}
+
+test "any sheet reads back if it has a plan, and is refused if it hasn't" (seed: u32) {
+  for sheet in drawn_sheets(seed, 10) {
+    expect read_sheet(write_sheet(sheet))
+      == if conflict_in(sheet) is none { some(sheet) } else { none }
+  }
 }
