@@ -17,6 +17,10 @@ import ./ration_grid { RationGrid }
 // Whatever the page saves is a SoundSheet, and so has a plan.
 claim never uses Storage.set except [desk.save]
 
+// These two throw away what was typed, so they ask first.
+claim before desk.replace_sheet(_) { dialog.confirm returned true }
+claim before desk.remove_shelter(_) { dialog.confirm returned true }
+
 table Screen | label: Str {
   sheet      | "Ration sheet"
   replay     | "Pack by pack"

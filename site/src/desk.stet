@@ -2,13 +2,15 @@
 import locale
 import storage
 import time { Date }
+import extra/data_table/grid
 import extra/undo { History }
 import widgets/toasts
 import ./attention
 import ./example { example_sheet }
+import ./grid_rows { Row, write_edits }
 import ./outlook
 import ./plan { Plan, conflict_in }
-import ./sheet { Sheet }
+import ./sheet { Sheet, keeps_typed }
 import ./sheet_file { read_sheet, write_sheet }
 import ./sound_sheet { SoundSheet, if_sound }
 import ./words
@@ -43,7 +45,7 @@ pub fn today() -> Date { locale.local_date(Clock.now()) else time.date(Clock.now
 fn save(next: SoundSheet) { @saved.set(next.sheet) }
 
 // Returns false, and tells the person why, if the sheet's typed allocations couldn't be kept.
-pub fn put(next: Sheet) -> ignorable Bool {
+fn put(next: Sheet) -> ignorable Bool {
   if conflict_in(next) is some(conflict) {
     toasts.show(words.refusal(conflict, next), kind: :error, duration: 10s)
     return false
@@ -57,12 +59,34 @@ pub fn put(next: Sheet) -> ignorable Bool {
   true
 }
 
-pub fn change(make_change: fn(edit Sheet)) -> ignorable Bool {
+fn change_freely(make_change: fn(edit Sheet)) -> ignorable Bool {
   @saved.read_again()
   var next = copy @current
   make_change(edit next)
   put(next)
 }
+
+// Each caller has to prove that it leaves the typed allocations alone. Only the functions below
+// this one may change them.
+pub fn change(make_change: fn(edit Sheet)) -> ignorable Bool {
+  change_freely(next => {
+    before = copy next
+    make_change(edit next)
+    must_keep_typed(before, next)
+  })
+}
+
+fn must_keep_typed(before: Sheet, after: Sheet) {
+  proved require keeps_typed(before, after)
+}
+
+pub fn write_cells(edits: [grid.Edit<Row>]) -> Bool {
+  change_freely(sheet => write_edits(edit sheet, edits))
+}
+
+pub fn remove_shelter(id: Int) { change_freely(sheet => sheet.remove_shelter(id)) }
+pub fn clear_typed() { change_freely(sheet => sheet.clear_typed()) }
+pub fn replace_sheet(next: Sheet) { put(next) }
 
 pub fn step_back() {
   @saved.read_again()

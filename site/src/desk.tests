@@ -1,6 +1,10 @@
 import test_tabs { open_tab }
-import ./fixtures { small_sheet }
-import ./steps { cells_under, enter, open_small, open_with, overtype }
+import ./fixtures { march, small_sheet }
+import ./sheet { Shelter, Terms }
+import ./steps {
+  Heading, cells_under, enter, open_small, open_with, overtype, paste_at, saved_sheet,
+}
+import ./supplies { BySupply, Supply }
 
 with test_tabs
 
@@ -54,4 +58,72 @@ test "edits stay on the screen when the browser can't save them" {
   overtype(tab, 0, :maize_send, "8")
   overtype(tab, 1, :maize_send, "3")
   expect cells_under(tab, :maize_send) == ["typed 8", "typed 3", "1"]
+}
+
+fn typed_sheet() -> Sheet {
+  var sheet = small_sheet()
+  sheet.shelters[1].typed = BySupply { maize: 3, beans: 1, oil: 4, soap: 0 }
+  sheet.shelters[2].typed.maize = 1
+  sheet
+}
+
+test "each of a supply's cells and fields changes its own figure, and nothing else" {
+  set_time_limit(120s)
+  var sheet = typed_sheet()
+  tab = open_with(sheet)
+  for supply in Supply.all {
+    stock = Int(Heading.maize_stock) + 3 * Int(supply)
+    overtype(tab, 1, Heading.all[stock], "77")
+    enter(tab, "{supply.label} in the warehouse", "40")
+    enter(tab, "{supply.label} in each {supply.pack}", "12.5")
+    enter(tab, "{supply.label} daily ration", "33")
+    sheet.shelters[1].stock.at(supply) = 77
+    sheet.terms.at(supply) = Terms { warehouse: 40, pack: 12.5, ration: 33 }
+    expect saved_sheet(tab) == sheet
+
+    overtype(tab, 1, Heading.all[stock + 1], "2")
+    sheet.shelters[1].typed.at(supply) = 2
+    expect saved_sheet(tab) == sheet
+  }
+}
+
+test "a paste changes just the cells under it, and is one step for Undo and Redo" {
+  tab = open_with(typed_sheet())
+  paste_at(tab, 1, :name, "Mill\t90\t5/3/2027\tEgret\t8\nFarm\t\t6/3/2027\tHeron\t9")
+  var moved = typed_sheet()
+  moved.shelters[1] = Shelter {
+    ..moved.shelters[1],
+    name: "Mill",
+    people: 90,
+    reachable_on: march(5),
+    boat_id: 4,
+  }
+
+  moved.shelters[2] = Shelter {
+    ..moved.shelters[2],
+    name: "Farm",
+    reachable_on: march(6),
+    boat_id: 7,
+  }
+
+  moved.shelters[1].stock.maize = 8
+  moved.shelters[2].stock.maize = 9
+  expect saved_sheet(tab) == moved
+
+  paste_at(tab, 0, :maize_send, "2\n\n0")
+  var retyped = copy moved
+  retyped.shelters[0].typed.maize = 2
+  retyped.shelters[1].typed.maize = none
+  retyped.shelters[2].typed.maize = 0
+  expect saved_sheet(tab) == retyped
+
+  for (button, sheet) in [
+    ("Undo", moved),
+    ("Undo", typed_sheet()),
+    ("Redo", moved),
+    ("Redo", retyped),
+  ] {
+    tab.click(button)
+    expect saved_sheet(tab) == sheet
+  }
 }

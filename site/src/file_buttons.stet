@@ -58,6 +58,6 @@ action replace_sheet(next: Sheet) {
 
   detail = "Undo can bring the present one back until you close or reload this page."
   if await dialog.confirm("Replace this sheet?", detail: detail, accept: "Replace") {
-    desk.put(next)
+    desk.replace_sheet(next)
   }
 }

@@ -1,11 +1,12 @@
 // A shelter as the grid edits it, and the way back from an edited row to the sheet.
 import fields
 import time { Date }
+import extra/data_table/grid
 import ./cover { Days, in_days }
 import ./delivery_day { DayCell }
 import ./figures { Marks, PacksCell, PeopleCell, StockCell }
 import ./outlook { Forecast }
-import ./sheet { Name, Shelter }
+import ./sheet { Name, Sheet, Shelter }
 import ./supplies { BySupply, Supply, by_supply }
 
 pub data Row {
@@ -57,8 +58,58 @@ pub fn row_for(forecast: Forecast, today: Date, marks: Marks) -> Row {
   }
 }
 
+spec fn is_allocation(field: Str, supply: Supply) -> Bool { part_of(field) == (:send, supply) }
+
+spec fn types_over(change: grid.Edit<Row>, id: Int, supply: Supply) -> Bool {
+  change.after.id == id and any field in change.fields { is_allocation(field, supply) }
+}
+
+// An allocation whose own cell was edited has what was entered there, and the rest are as they
+// were.
+spec fn is_typed_by(edits: [grid.Edit<Row>], before: Shelter, after: Shelter) -> Bool {
+  after.id == before.id and every supply: Supply {
+    typed = after.typed.at(supply)
+    if edits.any(change => types_over(change, before.id, supply)) {
+      any change in edits {
+        types_over(change, before.id, supply) and typed == change.after.send.at(supply).value
+      }
+    } else {
+      typed == before.typed.at(supply)
+    }
+  }
+}
+
+// Takes in an entry, a paste or a Delete.
+pub fn write_edits(edit sheet: Sheet, edits: [grid.Edit<Row>]) {
+  claim sheet.shelters.size == (old sheet).shelters.size
+  claim every at, before in (old sheet).shelters { is_typed_by(edits, before, sheet.shelters[at]) }
+
+  for edit shelter in sheet.shelters { write_row(edit shelter, edits) }
+}
+
+fn write_row(edit shelter: Shelter, edits: [grid.Edit<Row>]) {
+  claim is_typed_by(edits, old shelter, shelter)
+
+  for at, change in edits {
+    invariant is_typed_by(edits[..at], old shelter, shelter)
+
+    if change.after.id == shelter.id { change.after.write_fields(change.fields, edit shelter) }
+  }
+}
+
+fn Row.write_fields(self, edited: [Text], edit shelter: Shelter) {
+  claim shelter.id == (old shelter).id
+  claim every supply: Supply {
+    is_edited = any field in edited { is_allocation(field, supply) }
+    shelter.typed.at(supply)
+      == if is_edited { @send.at(supply).value } else { (old shelter).typed.at(supply) }
+  }
+
+  for field in edited { @write_field(field, edit shelter) }
+}
+
 // Takes just the field that was edited, since the others may have changed meanwhile.
-pub fn Row.write_field(self, field: Str, edit shelter: Shelter) {
+fn Row.write_field(self, field: Str, edit shelter: Shelter) {
   match (field, part_of(field)) {
     ("name", _) => shelter.name = @name
     ("people.text", _) => shelter.people = @people.value

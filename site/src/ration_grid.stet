@@ -57,16 +57,6 @@ fn supply_columns(supply: Supply) -> List<Column> {
   ]
 }
 
-fn save(edits: [grid.Edit<Row>]) -> Bool {
-  desk.change(sheet => {
-    for change in edits {
-      sheet.change_shelter(change.after.id, shelter => {
-        for field in change.fields { change.after.write_field(field, edit shelter) }
-      })
-    }
-  })
-}
-
 fn can_edit(_row: Row, field: Text) -> Bool { part_of(field) is not some((:cover, _)) }
 
 pub view RationGrid() {
@@ -75,8 +65,11 @@ pub view RationGrid() {
   live rows = desk.forecasts.map(forecast => row_for(forecast, @today, decimal_probe.marks))
   live columns = columns_for(desk.current.boats)
   live table = data_table.table(@rows, row => "{row.id}", @columns, is_paged: false)
-  live cursor =
-    grid.cursor(@table, can_edit: can_edit, on.edit: if not save(value) { retract_news() })
+  live cursor = grid.cursor(
+    @table,
+    can_edit: can_edit,
+    on.edit: if not desk.write_cells(value) { retract_news() },
+  )
   live selected: Forecast? = {
     position = try @table.positions.get((try @cursor.cell).line)
     @by_id.get((try @rows.get(position)).id)
@@ -128,7 +121,7 @@ pub view RationGrid() {
     </p>
     typed = desk.current.typed_count()
     if typed > 0 {
-      <button class="ghost" on.click={desk.change(sheet => sheet.clear_typed())}>
+      <button class="ghost" on.click={desk.clear_typed()}>
         <Icon name={icons.pin_off}/>
         "Clear {typed.with_noun("typed allocation", "typed allocations")}"
       </button>

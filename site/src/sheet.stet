@@ -75,6 +75,18 @@ fn has_repeat(ids: [Int]) -> Bool {
   false
 }
 
+// Every typed allocation is still there, for the same shelter, and no other has appeared.
+pub spec fn keeps_typed(before: Sheet, after: Sheet) -> Bool {
+  has_typed_of(after, before) and has_typed_of(before, after)
+}
+
+spec fn has_typed_of(sheet: Sheet, other: Sheet) -> Bool {
+  every shelter in other.shelters {
+    shelter.typed == nothing_typed
+      or any same in sheet.shelters { same.id == shelter.id and same.typed == shelter.typed }
+  }
+}
+
 pub fn Sheet.people_at(self, shelter: Shelter) -> People { shelter.people else @stand_in }
 
 // The position of a shelter's boat in `boats`.
@@ -110,12 +122,10 @@ pub fn Sheet.add_shelter(edit self) {
   @shelters.push(Shelter { id, name: "Shelter {id}", boat_id })
 }
 
-pub fn Sheet.remove_shelter(edit self, id: Int) { @shelters.retain(shelter => shelter.id != id) }
+pub fn Sheet.remove_shelter(edit self, id: Int) {
+  claim every shelter in old @shelters { @shelters.has(shelter) == (shelter.id != id) }
 
-pub fn Sheet.change_shelter(edit self, id: Int, change: fn(edit Shelter)) {
-  for edit shelter in @shelters {
-    if shelter.id == id { change(edit shelter) }
-  }
+  @shelters.retain(shelter => shelter.id != id)
 }
 
 // A new boat carries nothing until its limit is typed, since a guess could sink it.
