@@ -25,6 +25,8 @@ pub fn notices(plan: Plan) -> List<Notice> {
     }
   }
 
+  claim never panics except [prelude.Slice.sum]
+
   outlook.forecasts(plan)
     .map(forecast => Notice { shelter: forecast.shelter, concerns: concerns(plan.sheet, forecast) })
     .filter(notice => not notice.concerns.is_empty())

@@ -80,6 +80,8 @@ pub fn loading_lists(plan: Plan) -> List<LoadingList> {
     result.sum(list => packs_in(list.stops, supply)) == sharing.sent(plan.lines, supply)
   }
 
+  claim never panics except [prelude.Slice.sum]
+
   proof packs_have_a_boat(plan)
   var lists = List<LoadingList>()
   for at, boat in plan.sheet.boats {

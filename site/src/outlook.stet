@@ -100,6 +100,8 @@ pub fn forecasts(plan: Plan) -> List<Forecast> {
     }
   }
 
+  claim never panics except [prelude.Slice.sum]
+
   leftovers = Leftovers {
     packs: by_supply(supply => plan.sheet.terms.at(supply).warehouse - plan.packs_sent(supply)),
     room: List.filled_by(plan.sheet.boats.size, at => plan.sheet.boats[at].limit - plan.load(at)),

@@ -223,6 +223,10 @@ pub fn conflict_in(sheet: Sheet) -> Conflict? {
 pub fn Plan.new(take sheet: Sheet) -> Plan fails Conflict {
   claim succeeds == has_a_plan(old sheet)
   claim if succeeds { result.sheet == old sheet }
+  claim terminates
+
+  // A total could overflow, but only with hundreds of millions of shelters.
+  claim never panics except [prelude.Slice.sum]
 
   var lines = checked_lines(sheet)
   turns = sharing.share(edit lines, limits_of(sheet))

@@ -98,7 +98,9 @@ fn next_in_turn(lines: [Line], ends: [Int], spare: Spare) -> Size? {
   require ends.size == lines.size
   claim if result is some(first) { first < lines.size and spare.can_serve(lines[first]) }
   claim every i in 0..lines.size {
-    if spare.can_serve(lines[i]) { result is some(first) and ends[first] <= ends[i] }
+    if spare.can_serve(lines[i]) {
+      result is some(first) and (ends[first] < ends[i] or (ends[first] == ends[i] and first <= i))
+    }
   }
 
   var soonest: Size? = none
@@ -138,6 +140,7 @@ pub fn share(edit lines: List<Line>, limits: Limits) -> List<Size> {
   var turns = List<Size>()
 
   while next_in_turn(lines, ends, spare) is some(next) {
+    decreases spare.packs.maize + spare.packs.beans + spare.packs.oil + spare.packs.soap
     invariant ends.size == lines.size and spare.room.size == limits.boats.size
     invariant every supply: Supply {
       0 <= spare.packs.at(supply) == limits.warehouse.at(supply) - sent(lines, supply)

@@ -19,12 +19,7 @@ pub fn if_sound(sheet: Sheet) -> SoundSheet? {
 
 pub fn SoundSheet.plan(self) -> Plan {
   claim result.sheet == @sheet
+  claim never panics except [prelude.Slice.sum]
 
-  Plan(@sheet) catch _ { cannot_happen() }
-}
-
-fn cannot_happen() -> never {
-  proved require false
-
-  panic("this is proved to be out of reach")
+  Plan(@sheet) catch _ { never }
 }
