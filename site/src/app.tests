@@ -1,6 +1,9 @@
 import test_tabs { css, open_tab }
-import ./fixtures { large_sheet }
-import ./steps { open_small, open_with }
+import time { Date }
+import ./fixtures { large_sheet, small_sheet }
+import ./sheet { Shelter, Terms }
+import ./steps { cell, open_small, open_with }
+import ./supplies { BySupply }
 
 with test_tabs
 
@@ -33,4 +36,41 @@ test "a district's printouts have every row" {
 test "clicking and typing at random doesn't break the page" {
   set_time_limit(120s)
   open_small().run_random_steps(80)
+}
+
+// No proof covers the arithmetic in the views.
+test "every screen can be drawn with the largest and smallest figures and dates" {
+  set_time_limit(120s)
+  (first_day, last_day) =
+    (Date { year: 0, month: 1, day: 1 }, Date { year: 9999, month: 12, day: 31 })
+  var sheet = small_sheet()
+  sheet.counted_on = each(first_day, last_day)
+  sheet.target_days = 90
+  sheet.terms.maize = Terms { warehouse: 1000, ration: 5000, pack: 1000 }
+  sheet.terms.soap = Terms { warehouse: 100_000, ration: 0.1, pack: 0.1 }
+  sheet.boats[0].limit = 1_000_000
+  sheet.shelters = List.filled_by(4, id => Shelter {
+    id,
+    name: "Camp {id}",
+    people: if id < 2 { 1 } else { 100_000 },
+    reachable_on: if id % 2 == 0 { first_day } else { last_day },
+    boat_id: 7,
+    stock: BySupply { maize: 0, beans: 0.01, oil: 1_000_000, soap: 1_000_000 },
+    typed: BySupply { maize: 240, beans: none, oil: none, soap: 25_000 },
+  })
+
+  tab = open_with(sheet)
+  for row in 0..4 {
+    tab.click(cell(row, :name))
+    expect tab.texts(css(".detail h3")) == ["Camp {row}"]
+  }
+
+  for (screen, figure) in [
+    (Screen.replay, "Pack 3 of 3"),
+    (Screen.loading, "Load 970,075 kg."),
+    (Screen.shortfalls, "To last 90 days"),
+  ] {
+    tab.click(screen.label)
+    expect tab.has_text(css("main"), figure)
+  }
 }

@@ -15,6 +15,15 @@ pub type Concern =
 
 pub data Notice { shelter: Shelter, concerns: List<Concern> }
 
+// What keeps a shelter from getting a share is named, unless nobody is there.
+spec fn names_obstacles(found: [Concern], shelter: Shelter, sheet: Sheet) -> Bool {
+  is_too_late = sheet.arrival_at(shelter) is some(arrival) and arrival >= sheet.target_days
+  shelter.people == 0
+    or (found.has(:no_boat) == (sheet.boat_of(shelter) is none)
+      and found.has(:no_day) == (shelter.reachable_on is none)
+      and found.has(:too_late) == is_too_late)
+}
+
 // The shelters that need attention, in the sheet's order.
 pub fn notices(plan: Plan) -> List<Notice> {
   claim every shelter in plan.sheet.shelters {
@@ -23,6 +32,11 @@ pub fn notices(plan: Plan) -> List<Notice> {
         notice.shelter == shelter and notice.concerns.has(:uncounted)
       }
     }
+  }
+
+  claim every notice in result { names_obstacles(notice.concerns, notice.shelter, plan.sheet) }
+  claim every shelter in plan.sheet.shelters {
+    names_obstacles([], shelter, plan.sheet) or any notice in result { notice.shelter == shelter }
   }
 
   claim never panics except [prelude.Slice.sum]
@@ -34,6 +48,7 @@ pub fn notices(plan: Plan) -> List<Notice> {
 
 fn concerns(sheet: Sheet, forecast: Forecast) -> List<Concern> {
   claim result.has(:uncounted) == (forecast.shelter.people is none)
+  claim names_obstacles(result, forecast.shelter, sheet)
 
   shelter = forecast.shelter
   var found = List<Concern>()

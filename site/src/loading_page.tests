@@ -1,5 +1,6 @@
 import test_tabs { css }
-import ./fixtures { march, small_sheet }
+import ./fixtures { large_sheet, march, small_sheet }
+import ./plan { Plan }
 import ./sheet { Sheet }
 import ./steps { open_small, open_with, overtype }
 
@@ -36,4 +37,40 @@ test "a sheet with no boats has no lists" {
   tab = open_with(Sheet { ..small_sheet(), boats: [] })
   tab.click("Loading lists")
   expect tab.has_text(css(".empty"), "There's nothing to load.")
+}
+
+test "a district's lists print each shelter's own packs, under its own boat" {
+  set_time_limit(120s)
+  shares = Plan(large_sheet())
+  tab = open_with(shares.sheet)
+  tab.click("Loading lists")
+  tab.set_printing(true)
+  for position, boat in shares.sheet.boats {
+    var expected = List<Text>()
+    for at, shelter in shares.sheet.shelters {
+      if shelter.boat_id != boat.id { continue }
+      packs = Supply.all
+        .map(supply => shares.line(at, supply).packs)
+        .map(count => if count == 0 { "–" } else { "{count}" })
+      day = shelter.reachable_on?.day else 0
+      expected.push("{shelter.name} {shelter.people else 0} people|Mar {day}|{packs.join("|")}")
+    }
+
+    paper = ".paper:nth-of-type({position + 1})"
+    rows = tab.texts(css("{paper} tbody tr:not(:last-child) td")).chunks(8)
+    expect tab.texts(css("{paper} h2")) == ["Loading list: {boat.name}"]
+    expect rows.map(row => row[..6].join("|")).sorted() == expected.sorted()
+  }
+}
+
+test "the lists follow an Undo that's made while they're shown" {
+  tab = open_small()
+  tab.click("Loading lists")
+  before = tab.texts(css(".paper"))
+  tab.click("Ration sheet")
+  overtype(tab, 0, :boat, "Egret")
+  tab.click("Loading lists")
+  expect tab.texts(css(".paper")) != before
+  tab.click("Undo")
+  expect tab.texts(css(".paper")) == before
 }
