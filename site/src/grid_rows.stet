@@ -90,9 +90,7 @@ pub fn write_edits(edit sheet: Sheet, edits: [grid.Edit<Row>]) {
 fn write_row(edit shelter: Shelter, edits: [grid.Edit<Row>]) {
   claim is_typed_by(edits, old shelter, shelter)
 
-  for at, change in edits {
-    invariant is_typed_by(edits[..at], old shelter, shelter)
-
+  for change in edits {
     if change.after.id == shelter.id { change.after.write_fields(change.fields, edit shelter) }
   }
 }

@@ -259,11 +259,8 @@ pub proof fn nobody_is_passed_over(plan: Plan, at: Size, supply: Supply, date: t
   }
 
   spec line = plan.line_for(at, supply)
-  prove line.supply == supply and is_true_to(line, shelter, sheet)
   prove asks_for_its_need(line, shelter, sheet)
-  prove line.need.arrival == max(0, sheet.target_days - days_left)
   prove not cover.lasts_until(line.need, line.packs, sheet.target_days * cover.day)
-  prove line.is_waiting()
 }
 
 pub spec fn Plan.line_for(self, shelter: Int, supply: Supply) -> Line {

@@ -40,8 +40,6 @@ proof fn four_more_lines(lines: [Line], from: Int, amount: fn(Line) -> Int) {
       + amount(lines[from + 3])
 
   prove lines[..from + 1].sum(amount) == lines[..from].sum(amount) + amount(lines[from])
-  prove lines[..from + 2].sum(amount) == lines[..from + 1].sum(amount) + amount(lines[from + 1])
-  prove lines[..from + 3].sum(amount) == lines[..from + 2].sum(amount) + amount(lines[from + 2])
 }
 
 proof fn one_more_shelter(plan: Plan, at: Size, boat: Size) {

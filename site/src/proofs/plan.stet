@@ -21,12 +21,8 @@ proof fn sum_by_fours<T: Exact>(
   if rows.size > 0 {
     last = lines.size - 4
     sum_by_fours(lines[..last], rows[..rows.size - 1], of_line, of_row)
-    prove lines[..last + 1].sum(of_line) == lines[..last].sum(of_line) + of_line(lines[last])
     prove lines[..last + 2].sum(of_line)
       == lines[..last + 1].sum(of_line) + of_line(lines[last + 1])
-    prove lines[..last + 3].sum(of_line)
-      == lines[..last + 2].sum(of_line) + of_line(lines[last + 2])
-    prove lines.sum(of_line) == lines[..last + 3].sum(of_line) + of_line(lines[last + 3])
   }
 }
 
