@@ -46,6 +46,9 @@ fn save(next: SoundSheet) { @saved.set(next.sheet) }
 
 // Returns false, and tells the person why, if the sheet's typed allocations couldn't be kept.
 fn put(next: Sheet) -> ignorable Bool {
+  claim result == plan.has_a_plan(next)
+  claim before save(kept) { kept.sheet == next }
+
   if conflict_in(next) is some(conflict) {
     toasts.show(words.refusal(conflict, next), kind: :error, duration: 10s)
     return false
