@@ -1,7 +1,7 @@
 import test_tabs { css, open_tab }
 import time { Date }
 import ./fixtures { large_sheet, small_sheet }
-import ./sheet { Shelter, Terms }
+import ./sheet { Sheet, Shelter, Terms }
 import ./steps { cell, open_small, open_with }
 import ./supplies { BySupply }
 
@@ -72,5 +72,17 @@ test "every screen can be drawn with the largest and smallest figures and dates"
   ] {
     tab.click(screen.label)
     expect tab.has_text(css("main"), figure)
+  }
+}
+
+test "every screen says so when the sheet is empty" {
+  tab = open_with(Sheet { ..small_sheet(), shelters: [], boats: [] })
+  for (screen, sentence) in [
+    (Screen.replay, "No packs have been shared on this sheet."),
+    (Screen.loading, "There's nothing to load."),
+    (Screen.shortfalls, "There are no shelters on this sheet yet."),
+  ] {
+    tab.click(screen.label)
+    expect tab.has_text(css("main"), sentence)
   }
 }

@@ -25,6 +25,11 @@ test "an edit can be undone and redone, and a refused one isn't a step" {
   expect cells_under(tab, :maize_send) == ["5", "4", "3"] and tab.is_disabled("Undo")
   tab.click("Redo")
   expect cells_under(tab, :maize_send) == ["typed 1", "7", "4"]
+  overtype(tab, 0, :maize_send, "2")
+  for (keys, typed) in [("ctrl+z", 1), ("ctrl+shift+z", 2)] {
+    tab.press(keys)
+    expect cells_under(tab, :maize_send)[0] == "typed {typed}"
+  }
 }
 
 test "two tabs can't type the same sacks twice, or undo each other's work" {

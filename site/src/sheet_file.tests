@@ -25,3 +25,11 @@ test "any sheet reads back if it has a plan, and is refused if it hasn't" (seed:
       == if conflict_in(sheet) is none { some(sheet) } else { none }
   }
 }
+
+test "the spreadsheet has the whole shortfall of a shelter with no day and no boat" {
+  var sheet = small_sheet()
+  sheet.shelters[2].reachable_on = none
+  sheet.shelters[2].boat_id = none
+  expect allocations_csv(Plan(sheet)).replace("\"", "").lines()[3]
+    == "Clinic,unknown,,,0,9,0,2,0,0,0,1"
+}
