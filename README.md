@@ -32,30 +32,58 @@ The month may be in English words, as in 5 Mar. A missing year is this year. If 
 - **An unknown population** is planned as an assumed number of people, which is 250 until you change it and can't be 0. Only a typed 0 makes a shelter empty. Blank stock is none on hand.
 - **Typed allocations are never cut.** So an edit is refused, with the reason, if it would leave them over the warehouse's stock or a boat's limit, or without a boat or a day. Lower or free them first.
 - **The delivery day** is when this delivery can arrive. Packs can't feed the days before it. Those days are drawn in red and listed for attention, and aren't part of the packs short.
-- **Sharing stops at the days to cover,** which start at 14. A shortfall is the packs still needed to last that long. A shelter with no boat, no day or a day past the target gets no share, and is listed with its shortfall.
+- **Sharing stops at the days to cover,** which start at 14. A shortfall is the packs still needed to last that long. A shelter with no boat, no day or a day past the target gets no share, and is listed with its shortfall. With no day, or one past the target, that counts every day from the count, and packs typed for such a late day don't reduce it.
 - **A boat carries one load** for all its shelters, whatever their days. For a second trip, add the boat again. A pack's weight counts both as supply and as cargo, so leave room in the limit for packaging and crew.
 - **The four supplies compete equally** for a boat. If a sack doesn't fit, a lighter carton may still go. Times are compared to the second, and a tie goes to the shelter that was added first.
 
 ## The rules, and how they're checked
 
-These are proved of every plan that the page works out. The claims are in site/src, in plan.stet, sharing.stet, cover.stet and attention.stet.
+The claims are in site/src, in the files named below.
+
+### Proved
+
+**Sharing** (plan.stet, sharing.stet, cover.stet, sheet.stet)
 
 - Allocations are whole packs, and never come to more than the warehouse has or a boat can carry.
-- A typed allocation is kept exactly. A sheet has no plan only if its typed allocations alone can't be sent.
-- A shelter with an unknown population is planned as the assumed number of people, never as none, and is in the list for attention.
+- A typed allocation is kept exactly. A sheet has no plan only if its typed allocations alone can't be sent, or if two shelters or two boats have the same id, as in a damaged file.
+- A shelter with an unknown population is planned as the assumed number of people, never as none.
 - Nobody is shared a pack while better off than someone who's still short and could have had that pack, or its place on the boat.
-- No pack stays in the warehouse while a reachable shelter is short of it and its boat has room, unless that allocation was typed.
+- A shelter that has a boat and a day in time goes short only if the warehouse is empty, its boat is full or that allocation was typed.
 - Nobody is shared more packs than it takes to last the days to cover.
+- A supply runs out at the last second to which the stock and the packs give everyone their ration, and packs feed no day before they arrive. A shelter's boat is found if it's on the sheet, and the days until its delivery are the calendar's.
 
-The proofs take as given the formula for when a supply runs out, the days until a delivery, and that a shelter's boat is found if it has one. Those are only tested. It isn't proved that the page never panics.
+**Loading lists** (loading.stet)
 
-These are only tested too:
+- Each shelter that gets packs is one stop, on its own boat's one list, with exactly the plan's packs. There are no other stops, and they're in order of day.
+- A list's rows weigh what its heading says, which is within the boat's limit. All the lists add up to what the plan takes from the warehouse.
 
-- The exact order of the packs, including ties. The results are also compared with a slow model, on generated sheets.
-- Shortfalls and their causes, the other reasons for attention, and the stops on a loading list.
-- All that the page draws and prints, which the page tests compare with a small sheet that was worked out by hand.
+**Shortfalls and attention** (outlook.stet, attention.stet)
+
+- A supply has a shortfall just when it runs out before the target. That's the fewest more packs that would last, and its cause is true: "boat full", for one, means that the warehouse has a pack and the boat has no room for it.
+- The list of shortfalls has every shelter that's short, once, and no other.
+- A shelter with an unknown population is listed for attention. So is one with no boat, no day or a day past the target, with that reason, unless it's empty.
+
+**Editing** (desk.stet, sound_sheet.stet, grid_rows.stet, sheet_file.stet, app.stet)
+
+- Whatever is edited, pasted, undone or opened, the sheet that's shown and the one that's saved have a plan. The desk refuses an edit only if it would leave none.
+- An edit in the grid changes just the typed allocations whose own cells it names. No other edit changes any, apart from **Clear typed allocations**, removing a shelter, replacing the sheet, Undo and Redo. A control that's added later has to prove that too, if it calls `desk.change`.
+- A shelter is removed, or the sheet replaced, only after a yes.
+- A sheet that has a plan reads back from its text as it was written.
+
+Working out the plan always ends. Neither that nor working out the cover, each shortfall, the notices or the loading lists can panic, unless a total overflows, which takes hundreds of millions of shelters.
+
+### Where the proofs stop
+
+They end at the values that the views are given, and begin at the values that the fields and the grid report. They assume that vars, live values and views behave as Stet's experimental model says. It isn't proved that the views, the handlers or the readers of text never panic.
+
+What the browser's storage gives back is checked at run time. If it has no plan, the page says so and shows the example.
+
+### Only tested
+
+- The exact order of the packs, including ties, and its playback; the order of the shortfalls; and the notices of a passed day and of days without. A slow model (slow_model.tests) works these out for itself, with the packs, the refusals, the cover, the shortfalls and the loading lists. It's compared on drawn sheets of up to eight shelters and three boats, in which every figure varies and boats and days may be missing.
+- All that the page draws, prints and downloads as CSV, including the totals of the shortfalls and the reason for a refusal. The page tests compare those with a small sheet that was worked out by hand. They also read back the loading lists of 120 shelters, and draw every screen with extreme figures.
 - Reading dates and figures. Drawn days are pasted in six browser languages, and drawn figures are compared with the warehouse's and a boat's fields in three. The compiler does check that the reader of days asks the browser nothing.
-- Editing, pasting, undo, saving, two tabs at once, and files.
+- That each field and column edits the figure that it's labelled with, that an edit is saved at all, and that Undo brings back the right sheet. So are two tabs at once, and opening and downloading files.
 
 It has been tried only in Chromium, and not with a screen reader or a real printer.
 
