@@ -75,3 +75,8 @@ pub fn saved_sheet(tab: BrowserTab) -> Sheet {
   text = tab.stored(:unsent, "ration-sheet") else panic("nothing has been saved")
   read_sheet(text) else panic("the saved sheet can't be read")
 }
+
+// Types on the current cell a key at a time, as one does along a row, with no editor opened first.
+pub fn press_keys(tab: BrowserTab, text: Str) {
+  for key in text.chars { tab.press(if key == ' ' { "space" } else { "{key}" }) }
+}
