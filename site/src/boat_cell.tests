@@ -1,7 +1,8 @@
+import random
 import test_tabs
 import ./fixtures { small_sheet }
-import ./sheet { Boat, Sheet }
-import ./steps { cell, cells_under, open_with, paste_at, press_keys }
+import ./sheet { Boat, Sheet, Shelter }
+import ./steps { cell, cells_under, open_with, paste_at, press_keys, saved_sheet }
 
 // Every shelter starts on the first boat. The ids count down to 1, so that none is its boat's
 // place.
@@ -36,4 +37,35 @@ test "boats that are known by numbers are pasted and copied by those" with test_
   tab.click(cell(2, :boat))
   tab.press("control+c")
   expect tab.copied() == "1\r\n"
+}
+
+// Some of these begin others, some are other boats' ids, and some have accents or spaces.
+const awkward_names: List<Text> = [
+  "Boat 1", "Boat 2", "Boat 12", "1", "2", "3", "Búzi", "Boa", "Oásis", "Urema",
+]
+
+test "in any fleet, what a boat's cell shows is what it copies and what picks it" with test_tabs {
+  set_time_limit(240s)
+  var rng = random.new(each(1, 2))
+  drawn = List.filled_by(3, _ => awkward_names[rng.below(awkward_names.size)])
+
+  // The first boat is there again for a second trip.
+  var sheet = with_boats(drawn + [drawn[0]])
+  sheet.shelters = sheet.boats.map(boat => Shelter { id: boat.id, name: "Camp", boat_id: boat.id })
+    + [Shelter { id: 8, name: "Typed" }, Shelter { id: 9, name: "Pasted" }]
+  tab = open_with(sheet)
+  for at, boat in sheet.boats {
+    shown = cells_under(tab, :boat)[at]
+    tab.click(cell(4, :boat))
+    press_keys(tab, shown)
+    tab.press("enter")
+    paste_at(tab, 5, :boat, shown)
+    for shelter in saved_sheet(tab).shelters[4..] {
+      expect (shown, shelter.boat_id) == (shown, some(boat.id))
+    }
+
+    tab.click(cell(at, :boat))
+    tab.press("control+c")
+    expect tab.copied() == "{shown}\r\n"
+  }
 }
