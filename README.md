@@ -19,13 +19,15 @@ It opens with an invented example. **New** starts an empty sheet.
 
 **Download** and **Open** move a sheet to another device.
 
-## Dates and figures
+## Dates, figures and boats
 
 **A delivery day in numbers is day, month, year,** in every browser, whether it's typed or pasted. 05/03/2027, 5-3-27, 05.03.2027 and 5/3 are all 5 March. One that begins with a four-digit year is year, month, day. It's never read month first, so 03/13/2027 is refused. **Dates from a month-first spreadsheet must be pasted as 2027-03-05.**
 
 The month may be in English words, as in 5 Mar. A missing year is this year. If that puts the day over half a year away, as with 3/1 typed in December, it's refused until it has its year.
 
 **A figure in the grid is read as in the warehouse's and the boats' fields.** 12.5 and 1200 work everywhere. Where the browser's language has a decimal comma, as Portuguese does, 12,5 works too and 1,200 is refused. Elsewhere 1,200 works and 12,5 is refused. 1.200 is always refused.
+
+**A boat is picked from the list, or typed or pasted by its name,** in any case and with or without accents. A first letter will do if only one boat has it, and anything else is refused. If two boats have one name, the later is called "Heron (2)".
 
 ## Where the brief was silent
 
@@ -89,4 +91,4 @@ It has been tried only in Chromium, and not with a screen reader or a real print
 
 ## Stet's parts
 
-It uses the look, extra/data_table and its grid, extra/undo, uploads, icons, dialog, toasts, tabs, menus and shortcuts. A shelter's boat is picked with the grid's own select.
+It uses the look, extra/data_table and its grid, extra/undo, uploads, icons, dialog, toasts, tabs, menus, shortcuts and combobox. A shelter's boat isn't picked with the grid's own select, which takes only the first key of a name, and copies a hidden id.

@@ -1,7 +1,7 @@
 import random
-import test_tabs
+import test_tabs { css, role }
 import ./fixtures { small_sheet }
-import ./sheet { Boat, Sheet, Shelter }
+import ./sheet { Boat, Name, Sheet, Shelter }
 import ./steps { cell, cells_under, open_with, paste_at, press_keys, saved_sheet }
 
 // Every shelter starts on the first boat. The ids count down to 1, so that none is its boat's
@@ -68,4 +68,30 @@ test "in any fleet, what a boat's cell shows is what it copies and what picks it
     tab.press("control+c")
     expect tab.copied() == "{shown}\r\n"
   }
+}
+
+test "case, accents and spaces don't matter, and a letter that only one boat has will do" {
+  fleet = with_boats(["Esperança", "Estrela", "Búzi", "12"]).boat_labels()
+  found = [" ESPERANCA ", "b", "e", "Est", "1"].map(text => read_boat(text, fleet)?.id)
+  expect found == [some(4), some(2), none, none, none]
+}
+
+test "any boat's label reads back, however its name repeats" (names: List<Name>) {
+  fleet = with_boats(names.flat_map(name => [name, name, "{name} (2)"])).boat_labels()
+  for boat in fleet { expect read_boat(boat.text, fleet) == boat }
+}
+
+test "a boat can be picked from the list, by the keys or by the mouse" with test_tabs {
+  tab = open_with(with_boats(["Heron", "Egret"]))
+  tab.click(cell(0, :boat))
+  for key in ["enter", "down", "down", "enter", "down", "enter", "down", "down", "escape"] {
+    tab.press(key)
+  }
+
+  expect cells_under(tab, :boat) == ["Egret", "Heron", "Heron"]
+  tab.double_click(cell(2, :boat))
+  tab.click(role(:option, "Egret"))
+  expect cells_under(tab, :boat) == ["Egret", "Heron", "Egret"]
+  for key in ["enter", "down", "tab", "left", "e", "escape"] { tab.press(key) }
+  expect cells_under(tab, :boat) == ["Egret", "Heron", "Heron"]
 }

@@ -2,11 +2,12 @@
 import fields
 import time { Date }
 import extra/data_table/grid
+import ./boat_cell { BoatCell }
 import ./cover { Days, in_days }
 import ./delivery_day { DayCell }
 import ./figures { Marks, PacksCell, PeopleCell, StockCell }
 import ./outlook { Forecast }
-import ./sheet { Name, Sheet, Shelter }
+import ./sheet { BoatLabel, Name, Sheet, Shelter }
 import ./supplies { BySupply, Supply, by_supply }
 
 pub data Row {
@@ -14,7 +15,7 @@ pub data Row {
   name: Name,
   people: PeopleCell,
   reachable_on: DayCell,
-  boat_id: Text?,
+  boat: BoatCell,
   stock: BySupply<StockCell>,
   // This has only what was typed. The grid drops an edit that changes nothing, so if shared figures
   // were here too, typing 12 over a shared 12 wouldn't fix it.
@@ -33,25 +34,26 @@ pub fn part_of(field: Str) -> (Part, Supply)? {
   (try Part.from_name(part), try Supply.from_name(try supply))
 }
 
-// What a date's or a figure's field wants, with an example.
+// What a field wants, if it's one that we read.
 pub fn wanted_in(field: Str) -> Text? {
   match (field, part_of(field)) {
     ("people.text", _) => PeopleCell.rejection
     ("reachable_on.text", _) => DayCell.rejection
+    ("boat.text", _) => BoatCell.rejection
     (_, some((:stock, _))) => StockCell.rejection
     (_, some((:send, _))) => PacksCell.rejection
     else => none
   }
 }
 
-pub fn row_for(forecast: Forecast, today: Date, marks: Marks) -> Row {
+pub fn row_for(forecast: Forecast, fleet: [BoatLabel], today: Date, marks: Marks) -> Row {
   shelter = forecast.shelter
   Row {
     id: shelter.id,
     name: shelter.name,
     people: PeopleCell { value: shelter.people, marks },
     reachable_on: DayCell { value: shelter.reachable_on, today },
-    boat_id: shelter.boat_id.map(id => "{id}"),
+    boat: BoatCell { value: fleet.first_where(boat => shelter.boat_id == boat.id), fleet },
     stock: by_supply(supply => StockCell { value: shelter.stock.at(supply), marks }),
     send: by_supply(supply => PacksCell { value: shelter.typed.at(supply), marks }),
     cover: by_supply(supply => in_days(forecast.outlooks.at(supply).after)),
@@ -112,7 +114,7 @@ fn Row.write_field(self, field: Str, edit shelter: Shelter) {
     ("name", _) => shelter.name = @name
     ("people.text", _) => shelter.people = @people.value
     ("reachable_on.text", _) => shelter.reachable_on = @reachable_on.value
-    ("boat_id", _) => shelter.boat_id = (@boat_id else "").to_int()
+    ("boat.text", _) => shelter.boat_id = @boat.value?.id
     (_, some((:stock, supply))) => shelter.stock.at(supply) = @stock.at(supply).value else 0
     (_, some((:send, supply))) => shelter.typed.at(supply) = @send.at(supply).value
     else => panic("that field can't be edited")

@@ -1,9 +1,10 @@
 // The grid of shelters and supplies.
 import icons { Icon }
 import locale
-import extra/data_table { Column, FilterOption, column }
+import extra/data_table { Column, column }
 import extra/data_table/cells { Cell }
 import extra/data_table/grid
+import widgets/combobox
 import widgets/toasts
 import ./attention_list { AttentionLink }
 import ./cover_bar { CoverBar, Legend }
@@ -12,17 +13,16 @@ import ./decimal_probe
 import ./desk
 import ./grid_rows { Part, Row, part_of, row_for, wanted_in }
 import ./outlook { Forecast }
-import ./sheet { Boat, Shelter }
+import ./sheet { Shelter }
 import ./supplies { Supply }
 import ./words
 
-fn columns_for(boats: [Boat]) -> List<Column> {
-  options = boats.map(boat => FilterOption { value: "{boat.id}", label: boat.name })
+fn all_columns() -> List<Column> {
   shelter_columns: List<Column> = [
     column("name", "Shelter", width: 150),
     column("people.text", "People", width: 82, numeric: true),
     column("reachable_on.text", "Next\ndelivery\ndd/mm/yyyy", width: 94),
-    column("boat_id", "Boat", options: options, width: 90),
+    column("boat.text", "Boat", width: 90),
   ]
 
   shown = shelter_columns + Supply.all.flat_map(supply => supply_columns(supply))
@@ -62,8 +62,9 @@ fn can_edit(_row: Row, field: Text) -> Bool { part_of(field) is not some((:cover
 pub view RationGrid() {
   var today = desk.today()
   live by_id = Map.of(desk.forecasts, forecast => (forecast.shelter.id, forecast))
-  live rows = desk.forecasts.map(forecast => row_for(forecast, @today, decimal_probe.marks))
-  live columns = columns_for(desk.current.boats)
+  live fleet = desk.current.boat_labels()
+  live rows = desk.forecasts.map(forecast => row_for(forecast, @fleet, @today, decimal_probe.marks))
+  live columns = all_columns()
   live table = data_table.table(@rows, row => "{row.id}", @columns, is_paged: false)
   live cursor = grid.cursor(
     @table,
@@ -143,6 +144,13 @@ pub view RationGrid() {
         <ShelterCell shelter={forecast.shelter} field={field}/>
       }
     }
+    view editor(editing) {
+      if editing.column.field == "boat.text" {
+        <BoatEditor cursor={@cursor} editing={editing}/>
+      } else {
+        <grid.Editor cursor={@cursor} editing={editing}/>
+      }
+    }
   </grid.Grid>
   <div class="grid-key">
     <span>"Type a delivery as day/month/year"</span>
@@ -150,6 +158,43 @@ pub view RationGrid() {
     <Legend/>
   </div>
   if @selected is some(forecast) { <ShelterDetail forecast={forecast}/> }
+}
+
+// A field for the boat's name, over a list to pick it from. Escape and Tab go on to the grid.
+view BoatEditor(cursor: grid.cursor<Row>, editing: grid.Editing<Row>) {
+  live list = combobox.choices(editing.record.boat.fleet, on.pick: pick(value.text))
+
+  task show_list { @list.open() }
+
+  fn pick(name: Str) {
+    cursor.set_text(name)
+    if cursor.keep() { Window.focus(cursor.id) }
+  }
+
+  <input
+    id={cursor.editor_id}
+    role="combobox"
+    autocomplete="off"
+    aria-label="Boat"
+    aria-expanded={@list.is_showing}
+    aria-controls={@list.id}
+    aria-activedescendant={@list.active_id}
+    aria-invalid={editing.problem is not none}
+    value={editing.text}
+    on.input={
+      cursor.set_text(value)
+      @list.start_over()
+    }
+    on.keydown={match event.key {
+      "Escape" => {}
+      "Tab" => if @list.active is some(at) { cursor.set_text(@list.listed[at].text) }
+      else => _ = @list.press(event)
+    }}
+    on.blur={if not cursor.keep() { @list.close() }}
+  />
+  <combobox.Listbox list={@list} popup_label="Boats">
+    view row(boat) { {boat.text} }
+  </combobox.Listbox>
 }
 
 view ShelterCell(shelter: Shelter, field: Str) {
@@ -162,7 +207,7 @@ view ShelterCell(shelter: Shelter, field: Str) {
       text={shelter.reachable_on.map(words.short_date)}
       otherwise="no day"
     />
-    "boat_id" => <Known text={desk.current.boat_name(shelter)} otherwise="no boat"/>
+    "boat.text" => <Known text={desk.current.boat_name(shelter.boat_id)} otherwise="no boat"/>
     else => <b>{shelter.name}</b>
   }
 }

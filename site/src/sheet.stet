@@ -1,7 +1,9 @@
 // All that the coordinator types. Everything else on the page is worked out from this.
 import fields
 import json { Json }
+import text_search
 import time { Date }
+import unicode
 import ./cover { DayCount }
 import ./supplies { BySupply, PackWeight, Packs, People, Ration, Supply, Weight, by_supply }
 
@@ -15,6 +17,10 @@ pub Terms is Json
 pub data Boat { key id: Int, name: Name, limit: Weight }
 pub Boat is Json
 pub Boat is fields.Fields
+
+// What a boat is called wherever it has to be told from the others.
+pub data BoatLabel { key id: Int, text: Text }
+pub BoatLabel is fields.Fields
 
 pub data Shelter {
   key id: Int,
@@ -109,7 +115,33 @@ pub fn Sheet.arrival_at(self, shelter: Shelter) -> DayCount? {
   max(0, (try shelter.reachable_on).day_number() - @counted_on.day_number())
 }
 
-pub fn Sheet.boat_name(self, shelter: Shelter) -> Text? { @boats[try @boat_of(shelter)].name }
+pub fn label_key(text: Str) -> Text { unicode.trim(text_search.fold(text)) }
+
+// A boat that's added again for a second trip may have the same name, so that one is "Heron (2)".
+pub fn Sheet.boat_labels(self) -> List<BoatLabel> {
+  claim result.size == @boats.size and every at, boat in @boats { result[at].id == boat.id }
+  claim result.all_distinct(label => label_key(label.text))
+
+  var labels = List<BoatLabel>(), taken = Set<Text>()
+  for boat in @boats {
+    invariant every label in labels { taken.has(label_key(label.text)) }
+
+    var text = "{unicode.trim(boat.name)}", count = 1
+    while taken.has(label_key(text)) {
+      count += 1
+      text = "{unicode.trim(boat.name)} ({count})"
+    }
+
+    taken.add(label_key(text))
+    labels.push(BoatLabel { id: boat.id, text })
+  }
+
+  labels
+}
+
+pub fn Sheet.boat_name(self, id: Int?) -> Text? {
+  @boat_labels().first_where(boat => id == boat.id)?.text
+}
 
 // A new shelter's population is unknown until it's typed.
 pub fn Sheet.add_shelter(edit self) {

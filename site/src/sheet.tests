@@ -4,7 +4,7 @@ test "a new boat doesn't take on a shelter that names a missing one" {
   var sheet = small_sheet()
   sheet.shelters[0].boat_id = 8
   sheet.add_boat()
-  expect sheet.boat_name(sheet.shelters[0]) is none
+  expect sheet.boat_name(sheet.shelters[0].boat_id) is none
 }
 
 test "a shelter can be added beside one with the largest id" {

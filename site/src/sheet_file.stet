@@ -36,7 +36,7 @@ pub fn allocations_csv(shares: Plan) -> Text {
     writer.write_cell(shelter.name)
     writer.write_cell(shelter.people.map(people => "{people}") else "unknown")
     writer.write_cell(shelter.reachable_on.map(date => "{date}") else "")
-    writer.write_cell(shares.sheet.boat_name(shelter) else "")
+    writer.write_cell(shares.sheet.boat_name(shelter.boat_id) else "")
     for supply in Supply.all {
       writer.write_cell("{forecast.outlooks.at(supply).packs}")
       writer.write_cell("{forecast.outlooks.at(supply).packs_short()}")

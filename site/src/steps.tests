@@ -55,7 +55,7 @@ pub fn cells_under(tab: BrowserTab, heading: Heading) -> List<Text> {
 
 pub fn overtype(tab: BrowserTab, row: Int, heading: Heading, text: Str) {
   tab.double_click(cell(row, heading))
-  tab.type(css(".rations td input, .rations td select"), text)
+  tab.type(css(".rations td input"), text)
   tab.press("enter")
 }
 
