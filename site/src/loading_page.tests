@@ -74,3 +74,18 @@ test "the lists follow an Undo that's made while they're shown" {
   tab.click("Undo")
   expect tab.texts(css(".paper")) == before
 }
+
+test "a boat's second trip has a list with its own title" {
+  var sheet = small_sheet()
+  sheet.boats[1].name = "Heron"
+  tab = open_with(sheet)
+  tab.click("Loading lists")
+  expect tab.texts(css(".paper h2")) == ["Loading list: Heron", "Loading list: Heron (2)"]
+}
+
+// The table's headings are all that the browser repeats on a list's later sheets of paper.
+test "the headings of a list's table name its boat" {
+  tab = open_small()
+  tab.click("Loading lists")
+  expect tab.texts(css("thead th:first-child")) == ["Stops of Heron", "Stops of Egret"]
+}
