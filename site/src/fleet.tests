@@ -1,5 +1,7 @@
 import test_tabs { css }
-import ./steps { cells_under, enter, open_small, overtype }
+import ./fixtures { small_sheet }
+import ./sheet { Boat }
+import ./steps { cells_under, enter, open_small, open_with, overtype }
 
 with test_tabs
 
@@ -38,4 +40,29 @@ test "a new boat doesn't inherit a removed one's shelters" {
   expect cells_under(tab, :maize_send) == ["0", "0", "5"]
   enter(tab, "Limit of Ibis", "60")
   expect cells_under(tab, :maize_send) == ["1", "0", "5"]
+}
+
+test "however names repeat, each boat is called one thing everywhere, and no other is" {
+  set_time_limit(240s)
+  var sheet = small_sheet()
+  names = each(["Heron", "Heron", "Heron"], ["Búzi (2)", "Búzi", "buzi "])
+  sheet.boats = List.filled_by(3, id => Boat { id, name: names[id], limit: 200 })
+  for at in 0..3 { sheet.shelters[at].boat_id = at }
+  tab = open_with(sheet)
+  called = cells_under(tab, :boat)
+  expect Set.of(called).size == 3
+
+  tab.click("Loading lists")
+  expect tab.texts(css(".paper h2")) == called.map(name => "Loading list: {name}")
+  expect tab.texts(css("thead th:first-child")) == called.map(name => "Stops of {name}")
+
+  tab.click("Download")
+  tab.click("The allocations, for a spreadsheet")
+  tab.click("Ration sheet")
+  for at, name in called {
+    expect tab.downloads()[0].text().lines()[at + 1].contains(",{name},")
+    expect tab.value("Name of {name}") == name or tab.is_visible("Listed as {name}")
+    overtype(tab, at, :maize_send, "5")
+    expect tab.has_text(css(".toast"), "250 kg on {name},")
+  }
 }
