@@ -19,24 +19,26 @@ pub view Fleet() {
     if desk.current.boats.is_empty() {
       <p class="empty">"Nothing can be sent until there's a boat."</p>
     }
-    for at, boat in desk.current.boats { <BoatRow at={at} boat={boat}/> }
+    for at, boat in desk.current.boats {
+      <BoatRow at={at} boat={boat} label={desk.current.label_of(boat)}/>
+    }
   </section>
 }
 
-view BoatRow(at: Size, boat: Boat) {
+view BoatRow(at: Size, boat: Boat, label: Str) {
   live load = desk.shares.load(at)
 
   <div class="boat card">
     <input
       id="boat-{boat.id}"
-      aria-label="Name of {boat.name}"
+      aria-label="Name of {label}"
       value={boat.name}
       on.change={desk.change(sheet => sheet.change_boat(boat.id, it => it.name = value))}
     />
     <span class="input">
       <span>"Limit"</span>
       <input
-        aria-label="Limit of {boat.name}"
+        aria-label="Limit of {label}"
         inputmode="decimal"
         value={boat.limit}
         on.change={desk.change(sheet => sheet.change_boat(boat.id, it => it.limit = value))}
@@ -44,6 +46,7 @@ view BoatRow(at: Size, boat: Boat) {
       <span>"kg"</span>
     </span>
     <div class="load">
+      if label != boat.name.trim() { <p>"Listed as {label}"</p> }
       if boat.limit == 0 {
         <p class="warning">"Type its weight limit."</p>
       } else {
@@ -58,7 +61,7 @@ view BoatRow(at: Size, boat: Boat) {
     </div>
     <button
       class="ghost icon"
-      aria-label="Remove {boat.name}"
+      aria-label="Remove {label}"
       on.click={desk.change(sheet => sheet.remove_boat(boat.id))}
     >
       <Icon name={icons.trash_2}/>

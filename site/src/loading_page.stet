@@ -14,22 +14,25 @@ pub view LoadingPage() {
     </p>
   } else {
     <PrintBar hint="Each boat's list is printed on its own page." button="Print loading lists"/>
-    for list in @lists key list.boat.id { <BoatPaper list={list}/> }
+    for list in @lists key list.boat.id {
+      <BoatPaper list={list} name={desk.current.label_of(list.boat)}/>
+    }
   }
 }
 
-view BoatPaper(list: LoadingList) {
-  live columns = [heading("shelter", "Shelter"), heading("day", "Day")]
+view BoatPaper(list: LoadingList, name: Str) {
+  // A long list runs on to more sheets of paper, where only these headings are repeated.
+  live columns = [heading("shelter", "Stops of {name}"), heading("day", "Day")]
     + Supply.all.map(
       supply => heading(supply.name, pack_heading(supply, desk.current), is_number: true)
     )
     + [heading("weight", "Weight", is_number: true), heading("signature", "Received by")]
 
-  <Paper title="Loading list: {list.boat.name}">
+  <Paper title="Loading list: {name}">
     <p class="summary">
       "Load " <b>{words.kg(list.weight)}</b> ". The limit is {words.kg(list.boat.limit)}."
     </p>
-    <TotalledTable label="Stops of {list.boat.name}" columns={@columns} count={list.stops.size}>
+    <TotalledTable label="Stops of {name}" columns={@columns} count={list.stops.size}>
       view entry(at, field) {
         if list.stops.get(at) is some(stop) { <StopCell stop={stop} field={field}/> }
       }

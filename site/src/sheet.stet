@@ -139,6 +139,10 @@ pub fn Sheet.boat_labels(self) -> List<BoatLabel> {
   labels
 }
 
+pub fn Sheet.label_of(self, boat: Boat) -> Text {
+  @boat_name(boat.id) else panic("that boat is on the sheet")
+}
+
 pub fn Sheet.boat_name(self, id: Int?) -> Text? {
   @boat_labels().first_where(boat => id == boat.id)?.text
 }

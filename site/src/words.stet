@@ -41,7 +41,7 @@ pub fn when(seconds: Int, sheet: Sheet) -> Text {
 pub fn refusal(conflict: Conflict, sheet: Sheet) -> Text {
   reason = match conflict {
     :over_stock(supply, typed) => "Typed {supply.name} would come to {packs(typed, supply)}, with only {sheet.terms.at(supply).warehouse} in the warehouse."
-    :over_weight(at, typed) => "Typed packs would put {kg(typed)} on {sheet.boats[at].name}, over a limit of {kg(sheet.boats[at].limit)}."
+    :over_weight(at, typed) => "Typed packs would put {kg(typed)} on {sheet.boat_labels()[at].text}, over a limit of {kg(sheet.boats[at].limit)}."
     :undeliverable(at) =>
       "Typed packs for {sheet.shelters[at].name} need a boat and a delivery day."
     :repeated_id => "Two shelters, or two boats, couldn't be told apart."
