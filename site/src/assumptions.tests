@@ -1,5 +1,6 @@
 import test_tabs { css }
-import ./steps { cells_under, enter, open_example, open_small }
+import ./fixtures { march }
+import ./steps { cells_under, enter, open_example, open_small, press_keys, saved_sheet }
 
 with test_tabs
 
@@ -32,4 +33,15 @@ test "the day of the count is also shown with its month in words" {
   expect tab.texts(css(".count-date output")) == ["March 1, 2027"]
   enter(tab, "Stock counted on", "2027-02-03")
   expect tab.texts(css(".count-date output")) == ["February 3, 2027"]
+}
+
+test "a count that's typed as 30 February changes nothing, and the page says so" {
+  tab = open_small()
+  tab.focus("Stock counted on")
+  press_keys(tab, "0230")
+  tab.click("Days to cover")
+  expect saved_sheet(tab).counted_on == march(1) and tab.value("Stock counted on") == "2027-03-01"
+  expect tab.is_visible(
+    "Not changed. “Stock counted on” needs a real date, with a four-digit year."
+  )
 }
