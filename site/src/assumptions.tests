@@ -1,3 +1,4 @@
+import random
 import test_tabs { css }
 import ./fixtures { march }
 import ./steps { cells_under, enter, open_example, open_small, press_keys, saved_sheet }
@@ -44,4 +45,22 @@ test "a count that's typed as 30 February changes nothing, and the page says so"
   expect tab.is_visible(
     "Not changed. “Stock counted on” needs a real date, with a four-digit year."
   )
+}
+
+test "a count that's typed a key at a time is one edit if it's a date, and none if it isn't" {
+  set_time_limit(240s)
+  tab = open_small()
+  var rng = random.new(1)
+  for _ in 0..10 {
+    (year, month, day) = ([2027, 2028, 27][rng.below(3)], 2 + 2 * rng.below(3), 29 + rng.below(3))
+    tab.focus("Stock counted on")
+    press_keys(tab, "{month.zero_pad(2)}{day}{year}")
+    tab.click("Days to cover")
+    if year != 27 and time.Date.of(year, month, day) is some(date) {
+      expect saved_sheet(tab).counted_on == date
+      tab.click("Undo")
+    }
+
+    expect saved_sheet(tab).counted_on == march(1) and tab.is_disabled("Undo")
+  }
 }
