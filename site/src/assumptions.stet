@@ -1,7 +1,10 @@
 // The settings that every shelter's need depends on.
 import locale
 import time
+import widgets/toasts
 import ./desk
+
+const not_a_date = "Not changed. “Stock counted on” needs a real date, with a four-digit year."
 
 pub view Assumptions() {
   <section class="assumptions" aria-label="Assumptions">
@@ -28,15 +31,25 @@ pub view Assumptions() {
 view CountDate() {
   var draft: time.Date? = desk.current.counted_on
 
+  // A date field reports each key, so the 30th arrives as the 3rd first. What's typed is kept at
+  // Enter or on leaving, and a day that's picked from the calendar is kept at once.
+  var is_typing = false
+
   task follow_sheet {
     restart on desk.current.counted_on
 
     @draft = desk.current.counted_on
   }
 
-  // A date field reports each key, so the year 2027 arrives as 2, 20 and 202 first.
   fn keep() {
-    if @draft is some(date) and date.year >= 1000 { desk.change(sheet => sheet.counted_on = date) }
+    @is_typing = false
+    if @draft == desk.current.counted_on { return }
+    if @draft is some(date) and date.year >= 1000 {
+      desk.change(sheet => sheet.counted_on = date)
+    } else {
+      toasts.show(not_a_date, kind: :error, duration: 10s)
+      @draft = desk.current.counted_on
+    }
   }
 
   <div class="count-date">
@@ -45,8 +58,10 @@ view CountDate() {
       <input
         type="date"
         value={edit @draft}
-        on.change={keep()}
-        on.blur={@draft = desk.current.counted_on}
+        on.keydown={if event.key == "Enter" { keep() } else { @is_typing = true }}
+        on.pointerdown={@is_typing = false}
+        on.change={if not @is_typing { keep() }}
+        on.blur={keep()}
       />
     </label>
     // The browser's field may put the month first.

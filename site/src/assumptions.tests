@@ -64,3 +64,11 @@ test "a count that's typed a key at a time is one edit if it's a date, and none 
     expect saved_sheet(tab).counted_on == march(1) and tab.is_disabled("Undo")
   }
 }
+
+// A test can't open the browser's calendar, so this sends the events that a pick would.
+test "a count that's picked from the calendar is kept at once" {
+  tab = open_small()
+  tab.type("Stock counted on", "2027-03-04")
+  for event in ["pointerdown", "change"] { tab.fire_event("Stock counted on", event) }
+  expect saved_sheet(tab).counted_on == march(4)
+}
