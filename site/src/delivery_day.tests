@@ -173,3 +173,8 @@ test "a page that's left open overnight fills in the year from the new day" with
   overtype(tab, 0, :delivery, "1/9")
   expect saved_days(tab)[0] == Date.of(2027, 9, 1)
 }
+
+test "10 to 12 March isn't a day in 2012" {
+  text = each("10-12 Mar", "Mar 10-12", "10/12 March", "10-12/03", "10 Mar - 12 Mar")
+  expect read_day(text, march(1)) is none
+}
