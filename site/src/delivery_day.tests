@@ -178,3 +178,41 @@ test "10 to 12 March isn't a day in 2012" {
   text = each("10-12 Mar", "Mar 10-12", "10/12 March", "10-12/03", "10 Mar - 12 Mar")
   expect read_day(text, march(1)) is none
 }
+
+type DayOfMonth = Int where 1 <= it <= 28
+type Month = Int where 1 <= it <= 12
+
+test "no span of days, and no choice of two, is taken for one day" (
+  first: DayOfMonth,
+  last: DayOfMonth,
+  month: Month,
+) {
+  name = months[month - 1].first_bytes(3)
+  for mark in ["-", " - ", "–", "/", " to "] {
+    span = "{first}{mark}{last.zero_pad(2)}"
+    for text in [
+      "{span} {name}",
+      "{span}-{name}",
+      "{name} {span}",
+      "{span} {name} 2027",
+      "{first}th{mark}{last}th of {name}",
+      "{first} {name}{mark}{last} {name}",
+      "{first}/{month}{mark}{last}/{month}",
+    ] {
+      expect (text, read_day(text, march(1))) is (_, none)
+    }
+
+    // With slashes all through, it's how a day, a month and a year are written.
+    expect mark == "/" or read_day("{span}/{month.zero_pad(2)}", march(1)) is none
+  }
+}
+
+test "one day is still read, with its month in words and any year" (day: DayOfMonth, month: Month) {
+  name = months[month - 1].first_bytes(3)
+  for year in ["28", "2028"] {
+    for (one, two) in [(" ", " "), (" ", ", "), ("-", "-"), ("/", "/"), (". ", " '")] {
+      expect read_day("{day}{one}{name}{two}{year}", march(1)) == Date.of(2028, month, day)
+      expect read_day("{name}{one}{day}{two}{year}", march(1)) == Date.of(2028, month, day)
+    }
+  }
+}
