@@ -23,7 +23,7 @@ It opens with an invented example. **New** starts an empty sheet.
 
 **A delivery day in numbers is day, month, year,** in every browser, whether it's typed or pasted. 05/03/2027, 5-3-27, 05.03.2027 and 5/3 are all 5 March. One that begins with a four-digit year is year, month, day. It's never read month first, so 03/13/2027 is refused. **Dates from a month-first spreadsheet must be pasted as 2027-03-05.**
 
-The month may be in English words, as in 5 Mar. A missing year is this year. If that puts the day over half a year away, as with 3/1 typed in December, it's refused until it has its year.
+The month may be in English words, as in 5 Mar. A missing year is this year. If that puts the day over half a year away, as with 3/1 typed in December, it's refused until it has its year. A span, such as 10-12 Mar, is refused.
 
 **A figure in the grid is read as in the warehouse's and the boats' fields.** 12.5 and 1200 work everywhere. Where the browser's language has a decimal comma, as Portuguese does, 12,5 works too and 1,200 is refused. Elsewhere 1,200 works and 12,5 is refused. 1.200 is always refused.
 

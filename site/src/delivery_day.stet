@@ -34,12 +34,14 @@ const weekdays: List<Text> = [
 ]
 
 const fillers: List<Text> = ["st", "nd", "rd", "th", "er", "of", "de", "del"]
-const separators = " \t\r\n\u{a0}\u{2009}\u{202f}/\u{ff0f}.,'’()-‐‑–—"
+const dashes = "-‐‑–—"
+const separators = " \t\r\n\u{a0}\u{2009}\u{202f}/\u{ff0f}.,'’(){dashes}"
 
 // Refuses text that could be more than one day. It uses no port, so no browser's language can
 // change its answer.
 fn read_day(text: Str, today: Date) -> Date? uses nothing {
   (numbers, words) = try numbers_and_words(text)
+  if is_span(text, numbers) { return none }
   var days = days_for(numbers, today).filter(day => falls_on(day, words))
 
   // A word may begin a month's name, which then goes in the middle, as its number would.
@@ -55,6 +57,39 @@ fn read_day(text: Str, today: Date) -> Date? uses nothing {
 
   if days is [only] { only } else { none }
 }
+
+// Whether two days are written, as in 10-12 Mar, where the last number could pass for a year.
+fn is_span(text: Str, numbers: [Text]) -> Bool {
+  if numbers.any(number => number.size == 4) { return false }
+
+  match around_numbers(text) {
+    // As in 10-12/03.
+    [_, first, second, _] => first.has('-') and not second.has('-')
+    // As in 10-12 Mar, or Mar 10-12.
+    [before, between, after] => names_a_month(after)
+      or (names_a_month(before) and has_joiner(between) and not has_joiner(before))
+    else => false
+  }
+}
+
+// The text before, between and after the numbers, with every dash as a hyphen.
+fn around_numbers(text: Str) -> List<Text> {
+  var pieces: List<Text> = [""], was_digit = false
+  for c in text_search.fold(in_ascii(text)).chars {
+    if not c.is_digit() {
+      pieces[pieces.size - 1].push_char(if dashes.contains("{c}") { '-' } else { c })
+    } else if not was_digit {
+      pieces.push("")
+    }
+
+    was_digit = c.is_digit()
+  }
+
+  pieces
+}
+
+fn has_joiner(piece: Str) -> Bool { piece.has('-') or piece.has('/') }
+fn names_a_month(piece: Str) -> Bool { months.any(month => piece.contains(month.first_bytes(3))) }
 
 fn numbers_and_words(text: Str) -> (List<Text>, Set<Text>)? {
   var digits = "", letters = ""
