@@ -37,7 +37,7 @@ fn sentence(concern: Concern, sheet: Sheet) -> Text {
       "Population unknown. It's planned as {words.people(sheet.stand_in)} until you type a count."
     :no_boat => "It has no boat, so nothing is sent."
     :no_day => "It has no delivery day, so nothing is sent."
-    :day_passed => "Its delivery day is before the count, so it's planned for {words.short_date(sheet.counted_on)}."
+    :day_passed => "Its delivery day is before the count, so it's planned for {words.short_date(sheet.counted_on, sheet)}."
     :too_late => "It can't be reached within the days to cover, so it gets only what you type."
     :goes_without(gaps) => {
       parts = gaps.map(((supply, gap)) => "{words.gap_days(gap)} days without {supply.name}")

@@ -56,7 +56,7 @@ view StopCell(stop: Stop, field: Str) {
       "–"
     }
     ("shelter", _) => <ShelterLabel shelter={stop.shelter}/>
-    ("day", _) => <span>{words.short_date(stop.date)}</span>
+    ("day", _) => <span>{words.short_date(stop.date, desk.current)}</span>
     ("weight", _) => <span>{words.kg(stop.weight)}</span>
     else => <span class="signature"></span>
   }

@@ -204,7 +204,7 @@ view ShelterCell(shelter: Shelter, field: Str) {
       otherwise="unknown"
     />
     "reachable_on.text" => <Known
-      text={shelter.reachable_on.map(words.short_date)}
+      text={shelter.reachable_on.map(date => words.short_date(date, desk.current))}
       otherwise="no day"
     />
     "boat.text" => <Known text={desk.current.boat_name(shelter.boat_id)} otherwise="no boat"/>

@@ -26,13 +26,18 @@ pub fn population(shelter: Shelter, sheet: Sheet) -> Text {
   people(shelter.people else return "Population unknown, {locale.number(sheet.stand_in)} assumed")
 }
 
-pub fn short_date(date: Date) -> Text { locale.date(date, :month_and_day) }
+// Within this many days of the count, a date can't be misread without its year.
+const near_days = 180
 
-// The date has no year, so one that's far off would be misread.
+pub fn short_date(date: Date, sheet: Sheet) -> Text {
+  is_near = time.days_between(sheet.counted_on, date).abs() <= near_days
+  locale.date(date, if is_near { :month_and_day } else { :medium })
+}
+
 pub fn when(seconds: Int, sheet: Sheet) -> Text {
   whole_days = seconds / day
-  if whole_days <= 180 and sheet.counted_on.plus_days(whole_days) is some(date) {
-    return "on {short_date(date)}"
+  if whole_days <= near_days and sheet.counted_on.plus_days(whole_days) is some(date) {
+    return "on {short_date(date, sheet)}"
   }
 
   "in {days(seconds)} days"
