@@ -1,5 +1,6 @@
 import test_tabs { css, open_tab }
 import ./fixtures { large_sheet, small_sheet }
+import ./sheet { Terms }
 import ./steps { Heading, cell, clear, cells_under, open_small, open_with, overtype, paste_at }
 
 with test_tabs
@@ -230,4 +231,16 @@ test "a mistyped year still gives an answer where a large shelter has typed pack
   overtype(tab, 0, :delivery, "1/3/9027")
   tab.reload()
   expect cells_under(tab, :maize_send) == ["typed 1", "7", "4"]
+}
+
+test "a typed 12000 isn't cut down to 1200, nor a stock of 12,500 to 12,5" {
+  var sheet = small_sheet()
+  sheet.terms.soap = Terms { warehouse: 20_000, ration: 20, pack: 0.25 }
+  sheet.boats[0].limit = 5000
+  sheet.shelters[0].typed.soap = 12_000
+  sheet.shelters[0].stock.maize = 12_500
+  tab = open_with(sheet)
+  for heading in [Heading.soap_send, Heading.maize_stock] {
+    expect not tab.overflows_horizontally(cell(0, heading))
+  }
 }
