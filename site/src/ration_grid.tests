@@ -1,6 +1,9 @@
 import test_tabs { css, open_tab }
+import time { Date }
 import ./fixtures { large_sheet, small_sheet }
-import ./sheet { Terms }
+import ./sheet { Boat, Terms }
+import ./sheet_file { write_sheet }
+import ./supplies { Kg, Packs }
 import ./steps { Heading, cell, clear, cells_under, open_small, open_with, overtype, paste_at }
 
 with test_tabs
@@ -242,5 +245,30 @@ test "a typed 12000 isn't cut down to 1200, nor a stock of 12,500 to 12,5" {
   tab = open_with(sheet)
   for heading in [Heading.soap_send, Heading.maize_stock] {
     expect not tab.overflows_horizontally(cell(0, heading))
+  }
+}
+
+test "a figure of any length shows whole, and so do a day and a boat's trip" {
+  set_time_limit(240s)
+  tab = open_small()
+  for figure in [8, 88, 888, 8888, 88_888, 100_000] {
+    var sheet = small_sheet()
+    sheet.boats = sheet.boats.map(boat => Boat { ..boat, name: "Boa Viagem", limit: 1_000_000 })
+    sheet.shelters[0].people = figure
+    sheet.shelters[1].reachable_on = Date.of(2028, 5, 28)
+    sheet.shelters[2].people = 1
+    for supply in Supply.all {
+      sheet.terms.at(supply) = Terms { warehouse: figure, ration: 100, pack: 0.1 }
+      sheet.shelters[0].typed.at(supply) = if supply == :maize { none } else { Packs.of(figure) }
+      sheet.shelters[1].stock.at(supply) = Kg.units(figure * 100 + 88)
+      sheet.shelters[2].stock.at(supply) = Kg.units(figure * 1000)
+    }
+
+    tab.store(:unsent, "ration-sheet", write_sheet(sheet))
+    expect cells_under(tab, :soap_send)[0] == "typed {figure}"
+    for heading in Heading.all {
+      is_cut = tab.overflows_horizontally(css(".rations td:nth-child({Int(heading) + 1})"))
+      expect (figure, heading, is_cut) == (figure, heading, false)
+    }
   }
 }
