@@ -49,7 +49,7 @@ h2 { font-size: 1.15rem }
 .rations th button { text-align: inherit }
 /* The delivery's sort arrow goes in the corner, so that it can't cut off dd/mm/yyyy. */
 .rations th:nth-child(3) svg { position: absolute; top: 0.6rem; inset-inline-end: 7px }
-.rations :is(th, col):last-child { width: 94px }
+.rations :is(th, col):last-child { width: var(--last-width) }
 .rations td { height: 2.75rem; padding-block: 0; vertical-align: middle }
 .rations td input { padding-inline: 0 }
 .rations th:nth-child(n + 5) { --supply: var(--maize); border-top: 3px solid var(--supply); background: color-mix(in srgb, var(--supply) 11%, var(--card)); color: var(--foreground) }

@@ -7,25 +7,26 @@ import extra/data_table/grid
 import widgets/combobox
 import widgets/toasts
 import ./attention_list { AttentionLink }
+import ./column_widths
 import ./cover_bar { CoverBar, Legend }
 import ./shelter_detail { ShelterDetail }
 import ./decimal_probe
 import ./desk
 import ./grid_rows { Part, Row, part_of, row_for, wanted_in }
 import ./outlook { Forecast }
-import ./sheet { Shelter }
+import ./sheet { BoatLabel, Shelter }
 import ./supplies { Supply }
 import ./words
 
-fn all_columns() -> List<Column> {
+fn columns_for(forecasts: [Forecast], fleet: [BoatLabel]) -> List<Column> {
   shelter_columns: List<Column> = [
     column("name", "Shelter", width: 150),
     column("people.text", "People", width: 82, numeric: true),
     column("reachable_on.text", "Next\ndelivery\ndd/mm/yyyy", width: 94),
-    column("boat.text", "Boat", width: 90),
+    column("boat.text", "Boat", width: column_widths.for_boats(fleet)),
   ]
 
-  shown = shelter_columns + Supply.all.flat_map(supply => supply_columns(supply))
+  shown = shelter_columns + Supply.all.flat_map(supply => supply_columns(forecasts, supply))
   shown + shown.filter_map(heading_for_refusals)
 }
 
@@ -35,13 +36,13 @@ fn heading_for_refusals(shown: Column) -> Column? {
   column(try shown.field.strip_suffix(".text"), shown.label, hidden: true, has_data: false)
 }
 
-fn supply_columns(supply: Supply) -> List<Column> {
+fn supply_columns(forecasts: [Forecast], supply: Supply) -> List<Column> {
   [
     column(
       "stock.{supply.name}.text",
       "{supply.label}\nkg on\nhand",
       sortable: false,
-      width: 54,
+      width: column_widths.for_stock(forecasts, supply),
       numeric: true,
       cell_class: "stock",
     ),
@@ -49,11 +50,16 @@ fn supply_columns(supply: Supply) -> List<Column> {
       "send.{supply.name}.text",
       "{supply.label}\n{supply.packs}\nto send",
       sortable: false,
-      width: 60,
+      width: column_widths.for_packs(forecasts, supply),
       numeric: true,
       cell_class: "send",
     ),
-    column("cover.{supply.name}", "{supply.label}\ndays of\ncover", width: 94, cell_class: "cover"),
+    column(
+      "cover.{supply.name}",
+      "{supply.label}\ndays of\ncover",
+      width: column_widths.for_cover(forecasts, supply),
+      cell_class: "cover",
+    ),
   ]
 }
 
@@ -64,7 +70,7 @@ pub view RationGrid() {
   live by_id = Map.of(desk.forecasts, forecast => (forecast.shelter.id, forecast))
   live fleet = desk.current.boat_labels()
   live rows = desk.forecasts.map(forecast => row_for(forecast, @fleet, @today, decimal_probe.marks))
-  live columns = all_columns()
+  live columns = columns_for(desk.forecasts, @fleet)
   live table = data_table.table(@rows, row => "{row.id}", @columns, is_paged: false)
   live cursor = grid.cursor(
     @table,
@@ -135,6 +141,7 @@ pub view RationGrid() {
     label="Shelters"
     empty="Add a shelter, and then type along its row."
     class="pin-first rations"
+    style.--last-width="{column_widths.for_cover(desk.forecasts, :soap)}px"
   >
     view cell(row, field) {
       forecast = @by_id.get(row.id) else return
