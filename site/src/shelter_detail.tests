@@ -28,3 +28,12 @@ test "a removed shelter's packs go to the others" {
   tab.click("Remove")
   expect cells_under(tab, :maize_send) == ["6", "6"]
 }
+
+test "leaving a boat's limit doesn't move the button that's being clicked" {
+  tab = open_small()
+  tab.click(cell(0, :name))
+  tab.type("Limit of Heron", "7")
+  before = (tab.bounding_box("Add shelter"), tab.bounding_box("Add boat"))
+  tab.press("enter")
+  expect (tab.bounding_box("Add shelter"), tab.bounding_box("Add boat")) == before
+}
