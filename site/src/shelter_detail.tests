@@ -1,4 +1,7 @@
 import test_tabs { css }
+import ./drawn { drawn_sheets }
+import ./plan
+import ./sheet_file { write_sheet }
 import ./steps { cell, cells_under, open_small }
 
 with test_tabs
@@ -36,4 +39,19 @@ test "leaving a boat's limit doesn't move the button that's being clicked" {
   before = (tab.bounding_box("Add shelter"), tab.bounding_box("Add boat"))
   tab.press("enter")
   expect (tab.bounding_box("Add shelter"), tab.bounding_box("Add boat")) == before
+}
+
+test "on a laptop, the explanation is one height whatever it has to say" {
+  set_time_limit(240s)
+  tab = open_small()
+  tab.resize(each(1280, 1920), 1000)
+  var heights = List<F64>()
+  for sheet in drawn_sheets(1, 20) {
+    if sheet.shelters.is_empty() or plan.conflict_in(sheet) is not none { continue }
+    tab.store(:unsent, "ration-sheet", write_sheet(sheet))
+    heights.push(tab.bounding_box(css(".detail")).height)
+    expect heights.last() == heights.first()
+  }
+
+  expect heights.size >= 10
 }
