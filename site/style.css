@@ -127,7 +127,8 @@ h2 { font-size: 1.15rem }
 .legend li { margin: 0 }
 .legend i { display: inline-block; width: 1.25rem; height: 0.5rem; margin-inline-end: 0.35rem; border-radius: 2px }
 
-.detail { display: grid; grid-template-columns: repeat(auto-fit, minmax(9.5rem, 1fr)); gap: 0.75rem 1.5rem; margin-top: 0.75rem; padding: 0.8rem 1rem; border-radius: var(--radius); background: var(--secondary); font-size: 0.8125rem }
+/* It has room for its longest text, so that an edit doesn't move the page under the click that ends it. */
+.detail { display: grid; grid-template-columns: repeat(auto-fit, minmax(9.5rem, 1fr)); gap: 0.75rem 1.5rem; min-height: 8.25rem; margin-top: 0.75rem; padding: 0.8rem 1rem; border-radius: var(--radius); background: var(--secondary); font-size: 0.8125rem }
 .detail .link svg { margin-inline-end: 0.3rem }
 .detail p { margin: 0.15rem 0 }
 .detail :is(h3, h4), .concerns h3 { font-family: var(--font-sans); font-size: 0.875rem }
