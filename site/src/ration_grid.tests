@@ -4,7 +4,9 @@ import ./fixtures { large_sheet, small_sheet }
 import ./sheet { Boat, Terms }
 import ./sheet_file { write_sheet }
 import ./supplies { Kg, Packs }
-import ./steps { Heading, cell, clear, cells_under, open_small, open_with, overtype, paste_at }
+import ./steps {
+  Heading, cell, clear, cells_under, open_small, open_with, overtype, paste_at, press_keys,
+}
 
 with test_tabs
 
@@ -271,4 +273,12 @@ test "a figure of any length shows whole, and so do a day and a boat's trip" {
       expect (figure, heading, is_cut) == (figure, heading, false)
     }
   }
+}
+
+test "a refused population isn't dropped in silence on the way to the loading lists" {
+  tab = open_small()
+  tab.click(cell(0, :people))
+  press_keys(tab, "1.200")
+  tab.click("Loading lists")
+  expect tab.is_visible("“1.200” wasn't kept. Give a whole number from 0 to 100,000, such as 1200.")
 }
