@@ -6,6 +6,7 @@ import ./sheet_file { write_sheet }
 import ./supplies { Kg, Packs }
 import ./steps {
   Heading, cell, clear, cells_under, open_small, open_with, overtype, paste_at, press_keys,
+  saved_sheet,
 }
 
 with test_tabs
@@ -281,4 +282,25 @@ test "a refused population isn't dropped in silence on the way to the loading li
   press_keys(tab, "1.200")
   tab.click("Loading lists")
   expect tab.is_visible("“1.200” wasn't kept. Give a whole number from 0 to 100,000, such as 1200.")
+}
+
+test "wherever she clicks next, an entry is kept, or she's told once that it wasn't" {
+  set_time_limit(240s)
+  tab = open_small()
+  targets: List<Text> = [
+    "Pack by pack", "Loading lists", "Shortfalls", "Add shelter", "Add boat", "Days to cover",
+    css(".rations th:nth-child(3) button"), cell(1, :name),
+  ]
+  for at, target in targets {
+    for (heading, text) in [(Heading.people, "{at}"), (Heading.all[1 + at % 5], "x{at}")] {
+      tab.click(cell(0, heading))
+      press_keys(tab, text)
+      tab.click(target)
+      expect tab.count(css(".toast"), showing: "“{text}” wasn't kept.")
+        == if text.starts_with("x") { 1 } else { 0 }
+      expect saved_sheet(tab).shelters[0].people == at
+      tab.click("Ration sheet")
+      tab.click(cell(1, :name))
+    }
+  }
 }
