@@ -102,6 +102,15 @@ pub view RationGrid() {
     }
   }
 
+  // A click anywhere else drops it too. The grid would leave it open, to vanish with the screen.
+  fn explain_entry_left_behind() {
+    if @cursor.editing is some(editing) and editing.problem is some(problem) {
+      wanted = wanted_in(editing.column.field) else problem
+      toasts.show("“{editing.text}” wasn't kept. {wanted}", kind: :error, duration: 10s)
+      @cursor.cancel()
+    }
+  }
+
   // The grid announces "Changed 2 cells" even when the sheet has refused them. `cancel` clears
   // that.
   action retract_news() {
@@ -152,11 +161,13 @@ pub view RationGrid() {
       }
     }
     view editor(editing) {
-      if editing.column.field == "boat.text" {
-        <BoatEditor cursor={@cursor} editing={editing}/>
-      } else {
-        <grid.Editor cursor={@cursor} editing={editing}/>
-      }
+      <div style.display="contents" on.focusout={explain_entry_left_behind()}>
+        if editing.column.field == "boat.text" {
+          <BoatEditor cursor={@cursor} editing={editing}/>
+        } else {
+          <grid.Editor cursor={@cursor} editing={editing}/>
+        }
+      </div>
     }
   </grid.Grid>
   <div class="grid-key">
@@ -197,7 +208,7 @@ view BoatEditor(cursor: grid.cursor<Row>, editing: grid.Editing<Row>) {
       "Tab" => if @list.active is some(at) { cursor.set_text(@list.listed[at].text) }
       else => _ = @list.press(event)
     }}
-    on.blur={if not cursor.keep() { @list.close() }}
+    on.blur={_ = cursor.keep()}
   />
   <combobox.Listbox list={@list} popup_label="Boats">
     view row(boat) { {boat.text} }

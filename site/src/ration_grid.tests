@@ -289,7 +289,7 @@ test "wherever she clicks next, an entry is kept, or she's told once that it was
   tab = open_small()
   targets: List<Text> = [
     "Pack by pack", "Loading lists", "Shortfalls", "Add shelter", "Add boat", "Days to cover",
-    css(".rations th:nth-child(3) button"), cell(1, :name),
+    cell(1, :name), css(".rations th:nth-child(3) button"),
   ]
   for at, target in targets {
     for (heading, text) in [(Heading.people, "{at}"), (Heading.all[1 + at % 5], "x{at}")] {
