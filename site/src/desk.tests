@@ -2,7 +2,7 @@ import test_tabs { open_tab }
 import ./fixtures { march, small_sheet }
 import ./sheet { Shelter, Terms }
 import ./steps {
-  Heading, cells_under, enter, open_small, open_with, overtype, paste_at, saved_sheet,
+  Heading, cell, cells_under, enter, open_small, open_with, overtype, paste_at, saved_sheet,
 }
 import ./supplies { BySupply, Supply }
 
@@ -131,4 +131,22 @@ test "a paste changes just the cells under it, and is one step for Undo and Redo
     tab.click(button)
     expect saved_sheet(tab) == sheet
   }
+}
+
+test "a yes to removing the clinic doesn't remove a shelter that has taken its id" {
+  first = open_small()
+  second = open_tab("/")
+  first.click(cell(2, :name))
+  first.click("Remove shelter")
+  for button in ["New", "Example sheet", "Replace"] { second.click(button) }
+  first.click("Remove")
+  expect saved_sheet(first).shelters.size == 7
+  expect first.is_visible("Not changed. Clinic has been changed or removed in another tab.")
+}
+
+test "Undo after a new sheet brings back what another tab saved while this one slept" {
+  tab = open_small()
+  tab.store(:unsent, "ration-sheet", write_sheet(typed_sheet()), is_heard: false)
+  for button in ["New", "Empty sheet", "Replace", "Undo"] { tab.click(button) }
+  expect saved_sheet(tab) == typed_sheet()
 }
