@@ -150,3 +150,29 @@ test "Undo after a new sheet brings back what another tab saved while this one s
   for button in ["New", "Empty sheet", "Replace", "Undo"] { tab.click(button) }
   expect saved_sheet(tab) == typed_sheet()
 }
+
+test "no button loses what another tab has saved unheard" {
+  set_time_limit(240s)
+  buttons: List<Text> = each(
+    ["Add shelter"],
+    ["Add boat"],
+    ["Remove Egret"],
+    ["Clear 5 typed allocations"],
+    ["Remove shelter", "Remove"],
+    ["New", "Example sheet", "Replace"],
+    ["Undo"],
+  )
+  tab = open_with(typed_sheet())
+  enter(tab, "Days to cover", "9")
+
+  // Its shelters have the same ids, and are other places.
+  var theirs = typed_sheet()
+  for edit shelter in theirs.shelters { shelter.name = "Farm {shelter.id}" }
+  tab.store(:unsent, "ration-sheet", write_sheet(theirs), is_heard: false)
+
+  for button in buttons { tab.click(button) }
+  farms = saved_sheet(tab).shelters.count(shelter => shelter.name.starts_with("Farm"))
+  expect farms == if buttons.has("Replace") { 0 } else { 3 }
+  if tab.is_enabled("Undo") { tab.click("Undo") }
+  expect saved_sheet(tab) == theirs
+}
