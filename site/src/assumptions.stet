@@ -1,7 +1,6 @@
 // The settings that every shelter's need depends on.
 import locale
 import time
-import widgets/toasts
 import ./desk
 
 const not_a_date = "Not changed. “Stock counted on” needs a real date, with a four-digit year."
@@ -47,7 +46,7 @@ view CountDate() {
     if @draft is some(date) and date.year >= 1000 {
       desk.change(sheet => sheet.counted_on = date)
     } else {
-      toasts.show(not_a_date, kind: :error, duration: 10s)
+      desk.refuse(not_a_date)
       @draft = desk.current.counted_on
     }
   }

@@ -10,7 +10,7 @@ import ./example { example_sheet }
 import ./grid_rows { Row, write_edits }
 import ./outlook
 import ./plan { Plan, conflict_in }
-import ./sheet { Sheet, keeps_typed }
+import ./sheet { Sheet, Shelter, keeps_typed }
 import ./sheet_file { read_sheet, write_sheet }
 import ./sound_sheet { SoundSheet, if_sound }
 import ./words
@@ -42,6 +42,8 @@ pub live can_redo = @history.can_redo()
 
 pub fn today() -> Date { locale.local_date(Clock.now()) else time.date(Clock.now()) }
 
+pub fn refuse(reason: Str) { toasts.show(reason, kind: :error, duration: 10s) }
+
 fn save(next: SoundSheet) { @saved.set(next.sheet) }
 
 // Returns false, and tells the person why, if the sheet's typed allocations couldn't be kept.
@@ -50,7 +52,7 @@ fn put(next: Sheet) -> ignorable Bool {
   claim before save(kept) { kept.sheet == next }
 
   if conflict_in(next) is some(conflict) {
-    toasts.show(words.refusal(conflict, next), kind: :error, duration: 10s)
+    refuse(words.refusal(conflict, next))
     return false
   }
 
@@ -87,9 +89,16 @@ pub fn write_cells(edits: [grid.Edit<Row>]) -> Bool {
   change_freely(sheet => write_edits(edit sheet, edits))
 }
 
-pub fn remove_shelter(id: Int) { change_freely(sheet => sheet.remove_shelter(id)) }
+pub fn remove_shelter(shelter: Shelter) {
+  change_freely(sheet => if sheet.shelters.has(shelter) {
+    sheet.remove_shelter(shelter)
+  } else {
+    refuse("Not changed. {shelter.name} has been changed or removed in another tab.")
+  })
+}
+
 pub fn clear_typed() { change_freely(sheet => sheet.clear_typed()) }
-pub fn replace_sheet(next: Sheet) { put(next) }
+pub fn replace_sheet(next: Sheet) { change_freely(sheet => sheet = next) }
 
 pub fn step_back() {
   @saved.read_again()

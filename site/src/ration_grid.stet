@@ -5,7 +5,6 @@ import extra/data_table { Column, column }
 import extra/data_table/cells { Cell }
 import extra/data_table/grid
 import widgets/combobox
-import widgets/toasts
 import ./attention_list { AttentionLink }
 import ./column_widths
 import ./cover_bar { CoverBar, Legend }
@@ -97,7 +96,7 @@ pub view RationGrid() {
       field = copy (@cursor.editing else continue).column.field
       await until @cursor.editing is none
       if @cursor.news.ends_with("wasn't kept.") and wanted_in(field) is some(wanted) {
-        toasts.show("{@cursor.news} {wanted}", kind: :error, duration: 10s)
+        desk.refuse("{@cursor.news} {wanted}")
       }
     }
   }
@@ -106,7 +105,7 @@ pub view RationGrid() {
   fn explain_entry_left_behind() {
     if @cursor.editing is some(editing) and editing.problem is some(problem) {
       wanted = wanted_in(editing.column.field) else problem
-      toasts.show("“{editing.text}” wasn't kept. {wanted}", kind: :error, duration: 10s)
+      desk.refuse("“{editing.text}” wasn't kept. {wanted}")
       @cursor.cancel()
     }
   }

@@ -158,10 +158,11 @@ pub fn Sheet.add_shelter(edit self) {
   @shelters.push(Shelter { id, name: "Shelter {id}", boat_id })
 }
 
-pub fn Sheet.remove_shelter(edit self, id: Int) {
-  claim every shelter in old @shelters { @shelters.has(shelter) == (shelter.id != id) }
+// An id isn't enough, since another tab may have given it to another shelter.
+pub fn Sheet.remove_shelter(edit self, unwanted: Shelter) {
+  claim every shelter in old @shelters { @shelters.has(shelter) == (shelter != unwanted) }
 
-  @shelters.retain(shelter => shelter.id != id)
+  @shelters.retain(shelter => shelter != unwanted)
 }
 
 // A new boat carries nothing until its limit is typed, since a guess could sink it.

@@ -38,7 +38,7 @@ action remove(shelter: Shelter) {
   skip if running
 
   if await dialog.confirm("Remove {shelter.name}?", accept: "Remove", is_destructive: true) {
-    desk.remove_shelter(shelter.id)
+    desk.remove_shelter(shelter)
   }
 }
 
