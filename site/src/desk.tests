@@ -176,3 +176,12 @@ test "no button loses what another tab has saved unheard" {
   if tab.is_enabled("Undo") { tab.click("Undo") }
   expect saved_sheet(tab) == theirs
 }
+
+test "the browser asks before edits that it couldn't save are thrown away" {
+  tab = open_small()
+  tab.set_storage_full(true)
+  overtype(tab, 0, :maize_send, "8")
+  tab.click("Dismiss")
+  tab.reload()
+  expect tab.browser_messages() == ["Leave site?"]
+}
