@@ -1,5 +1,6 @@
 // The sheet that's open, which is kept in the browser. Every edit to it goes through `put`.
 import locale
+import router
 import storage
 import time { Date }
 import extra/data_table/grid
@@ -39,6 +40,12 @@ pub live forecasts = outlook.forecasts(@shares)
 pub live notices = attention.notices(@shares)
 pub live can_undo = @history.can_undo()
 pub live can_redo = @history.can_redo()
+
+task guard_unsaved_edits {
+  run while @saved.has_failed
+
+  await router.ask_before_leaving("This sheet isn't saved. Leave without downloading it?")
+}
 
 pub fn today() -> Date { locale.local_date(Clock.now()) else time.date(Clock.now()) }
 

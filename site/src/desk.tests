@@ -184,4 +184,12 @@ test "the browser asks before edits that it couldn't save are thrown away" {
   tab.click("Dismiss")
   tab.reload()
   expect tab.browser_messages() == ["Leave site?"]
+
+  // It doesn't ask again once a save has worked.
+  overtype(tab, 0, :maize_send, "8")
+  tab.set_storage_full(false)
+  overtype(tab, 1, :maize_send, "3")
+  tab.reload()
+  expect tab.browser_messages().size == 1
+  expect cells_under(tab, :maize_send) == ["typed 8", "typed 3", "1"]
 }
