@@ -2,7 +2,7 @@ import test_tabs { css }
 import ./drawn { drawn_sheets }
 import ./plan
 import ./sheet_file { write_sheet }
-import ./steps { cell, cells_under, open_small }
+import ./steps { cell, cells_under, enter, open_small, overtype }
 
 with test_tabs
 
@@ -54,4 +54,13 @@ test "on a laptop, the explanation is one height whatever it has to say" {
   }
 
   expect heights.size >= 10
+}
+
+test "a pack that lasts under a second isn't said to come too late" {
+  tab = open_small()
+  enter(tab, "Maize in each sack", "0.1")
+  overtype(tab, 0, :people, "90000")
+  overtype(tab, 0, :maize_send, "1")
+  tab.click(cell(0, :name))
+  expect tab.texts(css(".detail p"))[1] == "Runs out on Mar 1. With 1 sack, on Mar 1."
 }
