@@ -1,5 +1,6 @@
 import test_tabs { css }
 import ./drawn { drawn_sheets }
+import ./fixtures { march, small_sheet }
 import ./plan
 import ./sheet_file { write_sheet }
 import ./steps { cell, cells_under, enter, open_small, overtype }
@@ -63,4 +64,21 @@ test "a pack that lasts under a second isn't said to come too late" {
   overtype(tab, 0, :maize_send, "1")
   tab.click(cell(0, :name))
   expect tab.texts(css(".detail p"))[1] == "Runs out on Mar 1. With 1 sack, on Mar 1."
+}
+
+test "a delivery is said to come after the days to cover just when it does" {
+  set_time_limit(120s)
+  tab = open_small()
+  var sheet = small_sheet()
+  sheet.terms.maize.pack = 0.1
+  sheet.shelters[0].typed.maize = 1
+  for people in [1, 300, 90_000] {
+    for day in [1, 2, 10, 11, 31] {
+      sheet.shelters[0].people = people
+      sheet.shelters[0].reachable_on = march(day)
+      tab.store(:unsent, "ration-sheet", write_sheet(sheet))
+      is_said = tab.has_text(css(".detail"), "comes after the days to cover")
+      expect (people, day, is_said) == (people, day, day > sheet.target_days)
+    }
+  }
 }
