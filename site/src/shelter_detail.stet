@@ -24,7 +24,7 @@ pub view ShelterDetail(forecast: Forecast) {
       seen = forecast.outlooks.at(supply)
       <div>
         <h4><SupplyName supply={supply}/></h4>
-        <p>{story(seen, supply, desk.current)}</p>
+        <p>{story(seen, supply, shelter, desk.current)}</p>
         if seen.shortfall is some(short) {
           <p class="danger">"{words.packs(short.packs, supply)} short: {short.cause.words}."</p>
         }
@@ -42,11 +42,11 @@ action remove(shelter: Shelter) {
   }
 }
 
-fn story(seen: Outlook, supply: Supply, sheet: Sheet) -> Text {
+fn story(seen: Outlook, supply: Supply, shelter: Shelter, sheet: Sheet) -> Text {
   if seen.before == forever { return "None is used here." }
   opening = "Runs out {words.when(seen.before, sheet)}."
   if seen.packs == 0 { return opening }
-  if seen.after == seen.before {
+  if sheet.arrival_at(shelter) is some(arrival) and arrival >= sheet.target_days {
     return "{opening} The delivery comes after the days to cover."
   }
 
