@@ -11,7 +11,9 @@ const bold_digit = 9
 const pin = 24
 const arrow = 22
 
-fn width_of(text: Str) -> Int { 8 * text.char_count() - 4 * text.bytes.count(c => c is '.' | ',' | ' ') }
+fn width_of(text: Str) -> Int {
+  8 * text.char_count() - 4 * text.bytes.count(c => c is '.' | ',' | ' ')
+}
 
 fn to_hold(contents: [Int], least: Int) -> Int { max(least, padding + (contents.max() else 0)) }
 

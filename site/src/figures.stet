@@ -24,6 +24,9 @@ pub PeopleCell is StandIn {
   }
 
   fn from_stand_in(take entry: FigureEntry) -> PeopleCell? {
+    // A blank cell is an unknown population, and nothing else is.
+    claim (result is some(cell) and cell.value is none) == (old entry.text is none)
+
     marks = entry.marks
     text = entry.text else return PeopleCell { value: none, marks }
     PeopleCell { value: try People.of(try read_whole(text, marks)), marks }

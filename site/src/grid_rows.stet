@@ -81,16 +81,35 @@ spec fn is_typed_by(edits: [grid.Edit<Row>], before: Shelter, after: Shelter) ->
   }
 }
 
+spec fn recounts(change: grid.Edit<Row>, id: Int) -> Bool {
+  change.after.id == id and change.fields.has("people.text")
+}
+
+// The same goes for a population, so one that's unknown never turns into 0.
+spec fn is_counted_by(edits: [grid.Edit<Row>], before: Shelter, after: Shelter) -> Bool {
+  if edits.any(change => recounts(change, before.id)) {
+    any change in edits {
+      recounts(change, before.id) and after.people == change.after.people.value
+    }
+  } else {
+    after.people == before.people
+  }
+}
+
 // Takes in an entry, a paste or a Delete.
 pub fn write_edits(edit sheet: Sheet, edits: [grid.Edit<Row>]) {
   claim sheet.shelters.size == (old sheet).shelters.size
   claim every at, before in (old sheet).shelters { is_typed_by(edits, before, sheet.shelters[at]) }
+  claim every at, before in (old sheet).shelters {
+    is_counted_by(edits, before, sheet.shelters[at])
+  }
 
   for edit shelter in sheet.shelters { write_row(edit shelter, edits) }
 }
 
 fn write_row(edit shelter: Shelter, edits: [grid.Edit<Row>]) {
   claim is_typed_by(edits, old shelter, shelter)
+  claim is_counted_by(edits, old shelter, shelter)
 
   for change in edits {
     if change.after.id == shelter.id { change.after.write_fields(change.fields, edit shelter) }
@@ -99,6 +118,8 @@ fn write_row(edit shelter: Shelter, edits: [grid.Edit<Row>]) {
 
 fn Row.write_fields(self, edited: [Text], edit shelter: Shelter) {
   claim shelter.id == (old shelter).id
+  claim shelter.people
+    == if edited.has("people.text") { @people.value } else { (old shelter).people }
   claim every supply: Supply {
     is_edited = any field in edited { is_allocation(field, supply) }
     shelter.typed.at(supply)

@@ -78,5 +78,7 @@ pub fn saved_sheet(tab: BrowserTab) -> Sheet {
 
 // Types on the current cell a key at a time, as one does along a row, with no editor opened first.
 pub fn press_keys(tab: BrowserTab, text: Str) {
-  for key in text.chars { tab.press(if key == ' ' { "space" } else { "{key}" }) }
+  for key in text.chars {
+    tab.press(if key == ' ' { "space" } else { "{key}" })
+  }
 }
