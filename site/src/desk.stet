@@ -11,7 +11,7 @@ import ./example { example_sheet }
 import ./grid_rows { Row, write_edits }
 import ./outlook
 import ./plan { Plan, conflict_in }
-import ./sheet { Sheet, Shelter, keeps_typed }
+import ./sheet { Sheet, Shelter, keeps_shelters }
 import ./sheet_file { read_sheet, write_sheet }
 import ./sound_sheet { SoundSheet, if_sound }
 import ./words
@@ -78,18 +78,18 @@ fn change_freely(make_change: fn(edit Sheet)) -> ignorable Bool {
   put(next)
 }
 
-// Each caller has to prove that it leaves the typed allocations alone. Only the functions below
-// this one may change them.
+// Each caller has to prove that it leaves the shelters and their typed allocations alone. Only the
+// functions below this one may change them.
 pub fn change(make_change: fn(edit Sheet)) -> ignorable Bool {
   change_freely(next => {
     before = copy next
     make_change(edit next)
-    must_keep_typed(before, next)
+    must_keep_shelters(before, next)
   })
 }
 
-fn must_keep_typed(before: Sheet, after: Sheet) {
-  proved require keeps_typed(before, after)
+fn must_keep_shelters(before: Sheet, after: Sheet) {
+  proved require keeps_shelters(before, after)
 }
 
 pub fn write_cells(edits: [grid.Edit<Row>]) -> Bool {

@@ -81,15 +81,15 @@ fn has_repeat(ids: [Int]) -> Bool {
   false
 }
 
-// Every typed allocation is still there, for the same shelter, and no other has appeared.
-pub spec fn keeps_typed(before: Sheet, after: Sheet) -> Bool {
-  has_typed_of(after, before) and has_typed_of(before, after)
-}
-
-spec fn has_typed_of(sheet: Sheet, other: Sheet) -> Bool {
-  every shelter in other.shelters {
-    shelter.typed == nothing_typed
-      or any same in sheet.shelters { same.id == shelter.id and same.typed == shelter.typed }
+// Every shelter is still there, with all that was typed for it but its boat. Any new one has no
+// typed allocations.
+pub spec fn keeps_shelters(before: Sheet, after: Sheet) -> Bool {
+  after.shelters.size >= before.shelters.size and every at, shelter in after.shelters {
+    if at < before.shelters.size {
+      shelter == Shelter { ..before.shelters[at], boat_id: shelter.boat_id }
+    } else {
+      shelter.typed == nothing_typed
+    }
   }
 }
 
