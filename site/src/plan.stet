@@ -35,6 +35,7 @@ pub type Plan {
   claim every at, line in @lines { asks_for_its_need(line, @sheet.shelters[at / 4], @sheet) }
   claim every line in @lines { line.is_typed or line.packs <= max(0, line.wanted) }
   claim sharing.is_fair(@lines, limits_of(@sheet))
+  claim sharing.crowds_nobody_out(@lines, limits_of(@sheet))
   claim sharing.wastes_nothing(@lines, limits_of(@sheet))
 
 pub fn line_number(shelter: Size, supply: Supply) -> Size { shelter * 4 + Int(supply) }

@@ -2,6 +2,8 @@
 import ./cover { Need }
 import ./supplies { BySupply, Kg, Packs, Supply, Weight }
 
+part proofs/sharing
+
 // One supply at one shelter.
 pub data Line {
   supply: Supply,
@@ -85,6 +87,42 @@ spec fn took_its_turn(served: Line, other: Line) -> Bool {
   served.is_typed or served.packs == 0 or served.need.runs_out(served.packs - 1) <= other.runs_out()
 }
 
+// A line that's left waiting for room wouldn't fit even without all the packs that went to those
+// who were better off. `is_fair` compares one pack with one, so it would let cartons crowd out a
+// sack.
+pub spec fn crowds_nobody_out(lines: [Line], limits: Limits) -> Bool {
+  every line in lines { is_not_crowded_out(line, lines, limits) }
+}
+
+spec fn is_not_crowded_out(line: Line, lines: [Line], limits: Limits) -> Bool {
+  if line.is_waiting()
+      and is_in_stock(line, lines, limits)
+      and not has_room(line, lines, limits)
+      and line.boat is some(boat)
+      and boat < limits.boats.size {
+    carried_ahead_of(line, lines) + line.need.pack.units > limits.boats[boat].units
+  }
+}
+
+// The part of its boat's load that was typed, or went to those who were no better off than it is.
+spec fn carried_ahead_of(waiting: Line, lines: [Line]) -> Int {
+  lines.sum(line => weight_ahead_of(waiting, line))
+}
+
+spec fn weight_ahead_of(waiting: Line, line: Line) -> Int {
+  if line.boat != waiting.boat { return 0 }
+  if line.is_typed { return line.need.pack.units * line.packs }
+  line.need.pack.units * packs_due_by(waiting.runs_out(), line.need, line.packs)
+}
+
+// How many of these packs were given while the supply would have run out by this time.
+spec fn packs_due_by(time: Int, need: Need, packs: Packs) -> Int {
+  claim 0 <= result <= packs
+
+  if packs == 0 or need.runs_out(packs - 1) <= time { return packs }
+  packs_due_by(time, need, packs - 1)
+}
+
 // What's left in the warehouse, and the weight that each boat can still take.
 type Spare { packs: BySupply<Int>, room: List<Kg> }
 
@@ -130,6 +168,7 @@ pub fn share(edit lines: List<Line>, limits: Limits) -> List<Size> {
 
   claim wastes_nothing(lines, limits)
   claim is_fair(lines, limits)
+  claim crowds_nobody_out(lines, limits)
 
   var spare = Spare {
     packs: supplies.by_supply(supply => limits.warehouse.at(supply) - packs_of(lines, supply)),
@@ -139,6 +178,7 @@ pub fn share(edit lines: List<Line>, limits: Limits) -> List<Size> {
   var ends = lines.map(line => line.runs_out())
   var turns = List<Size>()
 
+  proof typed_packs_crowd_nobody_out(lines, limits)
   while next_in_turn(lines, ends, spare) is some(next) {
     decreases spare.packs.maize + spare.packs.beans + spare.packs.oil + spare.packs.soap
     invariant ends.size == lines.size and spare.room.size == limits.boats.size
@@ -152,7 +192,9 @@ pub fn share(edit lines: List<Line>, limits: Limits) -> List<Size> {
 
     invariant every i in 0..lines.size { ends[i] == lines[i].runs_out() }
     invariant is_fair(lines, limits)
+    invariant crowds_nobody_out(lines, limits)
 
+    spec earlier = lines
     prove lines[next].packs <= sent(lines, lines[next].supply)
     edit line = lines[next]
     proof cover.more_packs_last_longer(line.need, line.packs, line.packs + 1)
@@ -161,6 +203,7 @@ pub fn share(edit lines: List<Line>, limits: Limits) -> List<Size> {
     spare.room[line.boat else panic("only a line with a boat is served")] -= line.need.pack
     ends[next] = line.runs_out()
     turns.push(next)
+    proof a_turn_crowds_nobody_out(earlier, lines, next, limits)
   }
 
   turns
