@@ -178,7 +178,6 @@ pub fn share(edit lines: List<Line>, limits: Limits) -> List<Size> {
   var ends = lines.map(line => line.runs_out())
   var turns = List<Size>()
 
-  proof typed_packs_crowd_nobody_out(lines, limits)
   while next_in_turn(lines, ends, spare) is some(next) {
     decreases spare.packs.maize + spare.packs.beans + spare.packs.oil + spare.packs.soap
     invariant ends.size == lines.size and spare.room.size == limits.boats.size

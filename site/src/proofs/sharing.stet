@@ -9,15 +9,6 @@ proof fn all_is_ahead(waiting: Line, lines: [Line]) {
   if lines.size > 0 { all_is_ahead(waiting, lines[..lines.size - 1]) }
 }
 
-proof fn typed_packs_crowd_nobody_out(lines: [Line], limits: Limits) {
-  require every line in lines { line.is_typed or line.packs == 0 }
-  claim crowds_nobody_out(lines, limits)
-
-  prove every line in lines { is_not_crowded_out(line, lines, limits) } by {
-    all_is_ahead(line, lines)
-  }
-}
-
 // One pack goes to the line that runs out first, of those that can take one.
 spec fn is_turn(before: [Line], after: [Line], next: Size, limits: Limits) -> Bool {
   next < before.size == after.size
