@@ -7,6 +7,16 @@ A page for a field coordinator after a flood. It shares scarce maize, beans, oil
     stet test           # runs the tests, and needs Chromium
     stet release        # writes the site to site/dist
 
+## Questions for the owner
+
+The brief doesn't settle these. The first three could leave people without food, so they need an answer before the page is used in the field.
+
+1. **Should the days before a boat comes count as short?** Take 100 people with one day of maize, and 10 days to cover. If their boat comes on the last day, they get one sack, their cover is a green "1.0 → 10.0", and they have no shortfall, though they go eight days without. Only the bar, the selected row and **Needs attention** say so. If it comes a day later, they get nothing however full the warehouse is, and are nine sacks short. The alternatives are to list those days with the shortfalls, or to count the days to cover from each delivery.
+2. **Should packs stay typed for a shelter whose population is set to 0?** They do, and they're loaded, with no notice, even if that's the whole warehouse. It could be listed for attention, or the edit refused.
+3. **Should an old count be pointed out?** Everything runs from "Stock counted on", and not from today. So a sheet that's opened a week later prints deliveries for days that have gone, with no notice.
+4. **Should it open with no signal?** Once it's open it needs none, but it keeps no copy of itself for a reload.
+5. **Should a damaged saved sheet be offered for download?** The page shows the example, and the next edit saves over it. The old text is kept in the browser as "ration-sheet.unread", where only a programmer would find it.
+
 ## Using it
 
 It opens with an invented example. **New** starts an empty sheet.
@@ -17,7 +27,7 @@ It opens with an invented example. **New** starts an empty sheet.
 4. Type over an allocation to fix it. Delete frees it. Copying those cells copies only the typed figures, and **Download** has them all as CSV.
 5. Print **Loading lists** and **Shortfalls**. **Pack by pack** plays the sharing back.
 
-**Download** and **Open** move a sheet to another device.
+**Download** and **Open** move a sheet to another device. An entry is saved at Enter or when you leave its field, so a reload loses one that's half typed. If the browser can't save, the page says so, and asks before it's closed.
 
 ## Dates, figures and boats
 
@@ -49,7 +59,7 @@ The claims are in site/src, in the files named below.
 - Allocations are whole packs, and never come to more than the warehouse has or a boat can carry.
 - A typed allocation is kept exactly. A sheet has no plan only if its typed allocations alone can't be sent, or if two shelters or two boats have the same id, as in a damaged file.
 - A shelter with an unknown population is planned as the assumed number of people, never as none.
-- Nobody is shared a pack while better off than someone who's still short and could have had that pack, or its place on the boat.
+- Nobody is shared a pack while better off than someone who's still short and could have had that pack, or its place on the boat. A pack that's left behind for lack of room wouldn't fit even without all that was shared to those who were better off.
 - A shelter that has a boat and a day in time goes short only if the warehouse is empty, its boat is full or that allocation was typed.
 - Nobody is shared more packs than it takes to last the days to cover.
 - A supply runs out at the last second to which the stock and the packs give everyone their ration, and packs feed no day before they arrive. A shelter's boat is found if it's on the sheet, and the days until its delivery are the calendar's.
@@ -58,6 +68,7 @@ The claims are in site/src, in the files named below.
 
 - Each shelter that gets packs is one stop, on its own boat's one list, with exactly the plan's packs. There are no other stops, and they're in order of day.
 - A list's rows weigh what its heading says, which is within the boat's limit. All the lists add up to what the plan takes from the warehouse.
+- No two boats are given the same label, even if they have one name (sheet.stet).
 
 **Shortfalls and attention** (outlook.stet, attention.stet)
 
@@ -65,11 +76,12 @@ The claims are in site/src, in the files named below.
 - The list of shortfalls has every shelter that's short, once, and no other.
 - A shelter with an unknown population is listed for attention. So is one with no boat, no day or a day past the target, with that reason, unless it's empty.
 
-**Editing** (desk.stet, sound_sheet.stet, grid_rows.stet, sheet_file.stet, app.stet)
+**Editing** (desk.stet, sound_sheet.stet, grid_rows.stet, figures.stet, sheet_file.stet, app.stet)
 
 - Whatever is edited, pasted, undone or opened, the sheet that's shown and the one that's saved have a plan. The desk refuses an edit only if it would leave none.
-- An edit in the grid changes just the typed allocations whose own cells it names. No other edit changes any, apart from **Clear typed allocations**, removing a shelter, replacing the sheet, Undo and Redo. A control that's added later has to prove that too, if it calls `desk.change`.
-- A shelter is removed, or the sheet replaced, only after a yes.
+- An edit in the grid changes just the typed allocations and the populations whose own cells it names, to what was read there. A blank population is read as unknown, and nothing else is.
+- No other edit removes a shelter or changes anything of it but its boat, apart from **Clear typed allocations**, **Remove shelter**, **New**, **Open**, Undo and Redo. A control that's added later has to prove that too, if it calls `desk.change`.
+- **Remove shelter**, **New** and **Open** act only after a yes. Undo and Redo don't ask.
 - A sheet that has a plan reads back from its text as it was written.
 
 Working out the plan always ends. Neither that nor working out the cover, each shortfall, the notices or the loading lists can panic, unless a total overflows, which takes hundreds of millions of shelters.
@@ -83,9 +95,9 @@ What the browser's storage gives back is checked at run time. If it has no plan,
 ### Only tested
 
 - The exact order of the packs, including ties, and its playback; the order of the shortfalls; and the notices of a passed day and of days without. A slow model (slow_model.tests) works these out for itself, with the packs, the refusals, the cover, the shortfalls and the loading lists. It's compared on drawn sheets of up to eight shelters and three boats, in which every figure varies and boats and days may be missing.
-- All that the page draws, prints and downloads as CSV, including the totals of the shortfalls and the reason for a refusal. The page tests compare those with a small sheet that was worked out by hand. They also read back the loading lists of 120 shelters, and draw every screen with extreme figures.
-- Reading dates and figures. Drawn days are pasted in six browser languages, and drawn figures are compared with the warehouse's and a boat's fields in three. The compiler does check that the reader of days asks the browser nothing.
-- That each field and column edits the figure that it's labelled with, that an edit is saved at all, and that Undo brings back the right sheet. So are two tabs at once, and opening and downloading files.
+- All that the page draws, prints and downloads as CSV, including the totals of the shortfalls and the reason for a refusal. The page tests compare those with a small sheet that was worked out by hand. They also read back the loading lists of 120 shelters, draw every screen with extreme figures, and check that no figure is cut in the grid and that each boat has one label everywhere.
+- Reading dates, figures and boats, and saying when an entry wasn't kept. Drawn days are pasted in six browser languages, and drawn figures are compared with the warehouse's and a boat's fields in three. The compiler does check that the reader of days asks the browser nothing.
+- That each field and column edits the figure that it's labelled with, that an edit is saved at all, and that Undo brings back the right sheet. So are two tabs at once, that a yes removes the shelter that was asked about, a full storage, and opening and downloading files.
 
 It has been tried only in Chromium, and not with a screen reader or a real printer.
 
