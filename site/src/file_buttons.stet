@@ -11,6 +11,17 @@ import ./sheet { Sheet }
 import ./sheet_file { allocations_csv, read_sheet, write_sheet }
 
 pub view FileButtons() {
+  var chosen: File? = none
+
+  // The file button replaces its field after each choice, and a question that's asked from that
+  // field's handler is then withdrawn. So a task asks it.
+  task open_chosen_files {
+    loop {
+      await until @chosen is not none
+      if @chosen.take() is some(file) { open_file(file) }
+    }
+  }
+
   <menus.Menu class="ghost">
     view label() { <Icon name={icons.file_plus}/>"New" }
     <menus.MenuItem on.click={replace_sheet(Sheet { counted_on: desk.today() })}>
@@ -24,7 +35,7 @@ pub view FileButtons() {
     class="ghost"
     accept=".json"
     multiple={false}
-    on.files={for file in value { open_file(file) }}
+    on.files={@chosen = value.first()}
   >
     <Icon name={icons.folder_open}/>"Open"
   </uploads.FileButton>

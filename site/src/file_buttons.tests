@@ -16,6 +16,12 @@ test "a downloaded sheet opens on another device" {
   other.type("Open", file.name)
   other.click("Replace")
   expect cells_under(other, :maize_send) == ["typed 1", "7", "4"]
+
+  // The same file can be chosen again.
+  other.click("Undo")
+  other.type("Open", file.name)
+  other.click("Replace")
+  expect cells_under(other, :maize_send) == ["typed 1", "7", "4"]
 }
 
 test "a file that isn't a sheet changes nothing" {
