@@ -51,7 +51,7 @@ h2 { font-size: 1.15rem }
 .rations th:nth-child(3) svg { position: absolute; top: 0.6rem; inset-inline-end: 7px }
 .rations :is(th, col):last-child { width: var(--last-width) }
 .rations td { height: 2.75rem; padding-block: 0; vertical-align: middle }
-.rations td input { padding-inline: 0 }
+.rations td input { width: 100%; padding-inline: 0; border: 0; border-radius: 0; outline: 0; background: none; box-shadow: none; font: inherit; text-align: inherit }
 .rations th:nth-child(n + 5) { --supply: var(--maize); border-top: 3px solid var(--supply); background: color-mix(in srgb, var(--supply) 11%, var(--card)); color: var(--foreground) }
 .rations th:nth-child(n + 8) { --supply: var(--beans) }
 .rations th:nth-child(n + 11) { --supply: var(--oil) }
