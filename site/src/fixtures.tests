@@ -69,3 +69,20 @@ pub fn large_sheet() -> Sheet {
 
   sheet
 }
+
+// A hundred people with one day of maize, whose boat comes on the last of ten days.
+pub fn ridge_sheet() -> Sheet {
+  var sheet = Sheet { counted_on: march(1), target_days: 10 }
+  for supply in Supply.all { sheet.terms.at(supply).warehouse = 100 }
+  sheet.boats.push(Boat { id: 1, name: "Heron", limit: 4000 })
+  sheet.shelters.push(Shelter {
+    id: 1,
+    name: "Ridge",
+    people: 100,
+    reachable_on: march(10),
+    boat_id: 1,
+    stock: BySupply { maize: 40, beans: 60, oil: 25, soap: 15 },
+  })
+
+  sheet
+}
