@@ -1,7 +1,13 @@
 // What the page says of the days between the end of a shelter's stock and its delivery.
 import test_tabs { css }
+import time
+import ./drawn { drawn_sheets }
 import ./fixtures { ridge_sheet }
-import ./steps { cells_under, maize, open_with }
+import ./plan { Plan }
+import ./sheet { Sheet, Shelter }
+import ./sheet_file { write_sheet }
+import ./supplies { Supply }
+import ./steps { Heading, cell, cells_under, maize, open_with }
 
 with test_tabs
 
@@ -11,4 +17,64 @@ test "eight days without maize are seven sacks missing, and the cover isn't gree
   expect tab.texts(css(".supply-card .badge"))
     == ["7 sacks missing", "None short", "None short", "None short"]
   expect tab.texts(css(".cover-days b.covered")) == ["10.0", "10.0", "10.0"]
+}
+
+// Hands out the rations a day at a time, with none of the page's arithmetic.
+fn goes_without(sheet: Sheet, shelter: Shelter, supply: Supply, packs: Int) -> Bool {
+  terms = sheet.terms.at(supply)
+  var store = shelter.stock.at(supply).units * 100
+  for day in 0..sheet.target_days {
+    if shelter.reachable_on is some(date)
+        and max(0, time.days_between(sheet.counted_on, date)) == day {
+      store += packs * terms.pack.units * 100
+    }
+
+    store -= (shelter.people else sheet.stand_in) * terms.ration.units
+    if store < 0 { return true }
+  }
+
+  false
+}
+
+// Every other one has plenty, so that the wait for a boat is often all that's wrong.
+fn sheets_to_show() -> List<Sheet> {
+  var sheets = drawn_sheets(7, 24)
+  for at, edit sheet in sheets {
+    for edit shelter in sheet.shelters { shelter.name = "Camp {shelter.id}" }
+    if at % 2 == 0 {
+      for supply in Supply.all { sheet.terms.at(supply).warehouse = 2000 }
+      for edit boat in sheet.boats { boat.limit = 1_000_000 }
+    }
+  }
+
+  sheets.filter(sheet => not sheet.shelters.is_empty() and plan.conflict_in(sheet) is none)
+}
+
+test "the cover, the cards and the shortfalls show a lack just where someone goes without" {
+  set_time_limit(240s)
+  tab = open_with(ridge_sheet())
+  for sheet in sheets_to_show() {
+    shares = Plan(sheet)
+    tab.store(:unsent, "ration-sheet", write_sheet(sheet))
+    tab.click("Shortfalls")
+    printed = tab.texts(css("tbody td")).chunks(5).map(row => copy row)
+    tab.click("Ration sheet")
+
+    for column, supply in Supply.all {
+      var is_lacking = false
+      for at, shelter in sheet.shelters {
+        line = shares.line(at, supply)
+        lacks = goes_without(sheet, shelter, supply, line.packs)
+        cover = cell(at, Heading.all[Int(Heading.maize_cover) + 3 * column])
+        is_green = tab.count("{cover} b.covered") == 1
+        is_asked_for =
+          printed.any(row => row[0].starts_with(shelter.name) and row[column + 1] != "–")
+        expect (shelter.name, supply, is_asked_for) == (shelter.name, supply, lacks)
+        expect is_green == (line.need.is_used() and not lacks)
+        is_lacking = is_lacking or lacks
+      }
+
+      expect tab.has_text(css(".supply-card.{supply.name}"), "None short") == not is_lacking
+    }
+  }
 }
