@@ -81,6 +81,22 @@ pub fn Need.gap(self) -> Int {
   max(0, @arrival * day - @runs_out(0))
 }
 
+// The fewest packs that would feed the gap, if they could be got there some other way.
+pub fn Need.packs_missing(self) -> Int {
+  claim is_fewest_until_arrival(self, result)
+  claim (result == 0) == (@gap() == 0)
+
+  (@head_start() - @stock()).ceil_div(@pack_size())
+}
+
+// With the stock, these packs feed everyone from the count until the arrival, and no fewer would.
+pub spec fn is_fewest_until_arrival(need: Need, packs: Int) -> Bool {
+  weight = need.on_hand.units + packs * need.pack.units
+  packs >= 0
+    and feeds(need, weight, need.arrival * day)
+    and (packs == 0 or not feeds(need, weight - need.pack.units, need.arrival * day))
+}
+
 // The fewest packs with which the supply lasts for this many days.
 pub fn Need.packs_to_last(self, days: DayCount) -> Int {
   require @arrival < days

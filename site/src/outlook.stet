@@ -24,6 +24,8 @@ pub data Outlook {
   before: Int,
   after: Int,
   gap: Int,
+  // The packs that would feed the gap. If the delivery is too late, the shortfall has those days.
+  missing: Int,
   shortfall: Shortfall?,
 }
 
@@ -49,6 +51,7 @@ spec fn is_true_outlook(seen: Outlook, plan: Plan, at: Int, supply: Supply) -> B
     and seen.before == need.runs_out(0)
     and seen.after == need.runs_out(in_time)
     and seen.gap == line.need.gap()
+    and cover.is_fewest_until_arrival(need, seen.missing)
     and if seen.shortfall is some(short) {
       short.packs > 0
         and lasts_until(need, in_time + short.packs, target)
@@ -113,6 +116,47 @@ pub fn forecasts(plan: Plan) -> List<Forecast> {
   })
 }
 
+// Whoever would go without on any of the days to cover has packs missing or packs short, and no day
+// is counted in both. This reads the sheet for itself, so it doesn't rest on how a line is made.
+pub proof fn every_day_without_is_counted_once(plan: Plan, at: Size, supply: Supply, days: Int) {
+  require at < plan.sheet.shelters.size and 1 <= days <= plan.sheet.target_days
+
+  spec sheet = plan.sheet
+  spec shelter = sheet.shelters[at]
+  spec terms = sheet.terms.at(supply)
+  spec seen = forecasts(plan)[at].outlooks.at(supply)
+  spec arrival = sheet.arrival_at(shelter) else sheet.target_days
+
+  // These are in tenths of a gram.
+  spec daily_use = (shelter.people else sheet.stand_in) * terms.ration.units
+  spec stock = shelter.stock.at(supply).units * 100
+  spec pack = terms.pack.units * 100
+  spec left_on_arrival = max(0, stock - arrival * daily_use)
+  spec is_fed = if days <= arrival {
+    days * daily_use <= stock
+  } else {
+    (days - arrival) * daily_use <= left_on_arrival + seen.packs * pack
+  }
+
+  claim is_fed
+    or if days <= arrival < sheet.target_days { seen.missing > 0 } else { seen.packs_short() > 0 }
+
+  // The last pack missing is needed before the delivery, and the last pack short after it.
+  claim if seen.missing > 0 {
+    arrival < sheet.target_days and stock + (seen.missing - 1) * pack < arrival * daily_use
+  }
+
+  claim if seen.missing > 0 and seen.shortfall is some(short) {
+    (seen.packs + short.packs - 1) * pack < (sheet.target_days - arrival) * daily_use
+  }
+
+  spec need = plan.line(at, supply).need
+  prove is_true_outlook(seen, plan, at, supply)
+  prove need.people * need.ration.units == daily_use
+  prove need.on_hand.units * 100 == stock and need.pack.units * 100 == pack
+  prove need.arrival == (sheet.arrival_at(shelter) else 0)
+}
+
 type Leftovers { packs: BySupply<Int>, room: List<Kg> }
 
 spec fn Leftovers.are_left_by(self, plan: Plan) -> Bool {
@@ -134,7 +178,7 @@ fn outlook_for(plan: Plan, at: Size, supply: Supply, leftovers: Leftovers) -> Ou
   is_late = line.need.arrival >= plan.sheet.target_days
 
   // A shelter that no boat reaches in time wants nothing from the sharing, but still lacks it all.
-  missing = if is_late {
+  short = if is_late {
     Need { ..line.need, arrival: 0 }.packs_to_last(plan.sheet.target_days)
   } else {
     line.wanted - line.packs
@@ -142,20 +186,22 @@ fn outlook_for(plan: Plan, at: Size, supply: Supply, leftovers: Leftovers) -> Ou
 
   cause = if is_late { Cause.too_late } else { cause_for(line, plan.sheet.shelters[at], leftovers) }
 
-  shortfall = if missing > 0 { some(Shortfall { packs: missing, cause }) } else { none }
+  shortfall = if short > 0 { some(Shortfall { packs: short, cause }) } else { none }
   Outlook { ..cover_of(line, plan.sheet.target_days), shortfall }
 }
 
 // The part of an outlook that doesn't depend on the other lines.
 pub fn cover_of(line: Line, target_days: Int) -> Outlook {
   before = line.need.runs_out(0)
+  is_in_time = line.need.arrival < target_days
   Outlook {
     packs: line.packs,
     is_typed: line.is_typed,
     before,
     // Packs that are typed for a day past the target add nothing to the days before it.
-    after: if line.need.arrival < target_days { line.runs_out() } else { before },
+    after: if is_in_time { line.runs_out() } else { before },
     gap: line.need.gap(),
+    missing: if is_in_time { line.need.packs_missing() } else { 0 },
     shortfall: none,
   }
 }
@@ -200,6 +246,33 @@ fn Forecast.first_shortage(self) -> Int? {
     .map(supply => @outlooks.at(supply))
     .filter(seen => seen.shortfall is not none)
     .map(seen => seen.after)
+    .min()
+}
+
+pub fn packs_missing(forecasts: [Forecast], supply: Supply) -> Int {
+  forecasts.sum(forecast => forecast.outlooks.at(supply).missing)
+}
+
+// The shelters with packs missing, beginning with the one whose stock ends soonest.
+pub fn before_the_boat(forecasts: [Forecast]) -> List<Forecast> {
+  claim is_permutation(result, forecasts.filter(forecast => forecast.is_missing_packs()))
+
+  forecasts
+    .filter(forecast => forecast.end_of_stock() is not none)
+    .sorted_by(forecast => forecast.end_of_stock() else 0)
+}
+
+spec fn Forecast.is_missing_packs(self) -> Bool {
+  any supply: Supply { @outlooks.at(supply).missing > 0 }
+}
+
+fn Forecast.end_of_stock(self) -> Int? {
+  claim (result is not none) == @is_missing_packs()
+
+  Supply.all
+    .map(supply => @outlooks.at(supply))
+    .filter(seen => seen.missing > 0)
+    .map(seen => seen.before)
     .min()
 }
 

@@ -1,4 +1,4 @@
-import ./fixtures { march, small_sheet }
+import ./fixtures { march, ridge_sheet, small_sheet }
 import ./sheet { Sheet }
 
 fn clinic_maize(sheet: Sheet) -> Outlook { forecasts(Plan(sheet))[2].outlooks.maize }
@@ -10,6 +10,7 @@ test "the clinic has a day of maize, goes two without, and then gets three" {
     before: day,
     after: 6 * day,
     gap: 2 * day,
+    missing: 2,
     shortfall: Shortfall { packs: 4, cause: :warehouse },
   }
 }
@@ -70,4 +71,33 @@ test "packs that arrive after the target don't make a shelter look covered" {
   sheet.shelters[2].reachable_on = march(11)
   sheet.shelters[2].typed.maize = 2
   expect (clinic_maize(sheet).after, clinic_maize(sheet).packs_short()) == (day, 9)
+}
+
+// The days without, the packs missing and the packs short.
+fn ridge_maize(change: fn(edit Shelter)) -> (Int, Int, Int) {
+  var sheet = ridge_sheet()
+  change(edit sheet.shelters[0])
+  seen = forecasts(Plan(sheet))[0].outlooks.maize
+  (seen.gap, seen.missing, seen.packs_short())
+}
+
+test "days before a delivery in time are packs missing, with or without a boat" {
+  expect ridge_maize(_ => {}) == (8 * day, 7, 0)
+  expect ridge_maize(ridge => ridge.boat_id = none) == (8 * day, 7, 1)
+  expect ridge_maize(ridge => ridge.stock.maize = 360) == (0, 0, 0)
+  expect ridge_maize(ridge => ridge.stock.maize = 359) == (day / 40, 1, 0)
+}
+
+test "with no day, or too late a day, they're packs short instead" {
+  expect ridge_maize(ridge => ridge.reachable_on = march(11)) == (9 * day, 0, 8)
+  expect ridge_maize(ridge => ridge.reachable_on = none) == (0, 0, 8)
+}
+
+test "whoever's stock ends first is listed first, and a tie keeps the sheet's order" {
+  var sheet = ridge_sheet()
+  ridge = copy sheet.shelters[0]
+  sheet.shelters = [9, 4, 7].map(id => Shelter { ..ridge, id })
+  sheet.shelters[1].reachable_on = march(3)
+  sheet.shelters[2].stock.soap = 1
+  expect before_the_boat(forecasts(Plan(sheet))).map(forecast => forecast.shelter.id) == [7, 9, 4]
 }

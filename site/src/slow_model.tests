@@ -112,10 +112,12 @@ fn Model.outlook(self, at: Size, supply: Supply) -> Outlook {
 
   // A delivery that's too late counts for nothing.
   (in_time, arrival) = if @is_too_late(at) { (0, 0) } else { (Int(packs), @arrival(at) else 0) }
+  var short = 0
+  while @runs_out(at, supply, in_time + short, arrival) < @sheet.target_days * day { short += 1 }
+
+  // The packs missing are dropped on the day of the count, until they last to the delivery.
   var missing = 0
-  while @runs_out(at, supply, in_time + missing, arrival) < @sheet.target_days * day {
-    missing += 1
-  }
+  while @runs_out(at, supply, missing, 0) < arrival * day { missing += 1 }
 
   Outlook {
     packs,
@@ -123,11 +125,8 @@ fn Model.outlook(self, at: Size, supply: Supply) -> Outlook {
     before,
     after: @runs_out(at, supply, in_time, arrival),
     gap: max(0, (@arrival(at) else 0) * day - before),
-    shortfall: if missing > 0 {
-      Shortfall { packs: missing, cause: @cause(at, supply) }
-    } else {
-      none
-    },
+    missing,
+    shortfall: if short > 0 { Shortfall { packs: short, cause: @cause(at, supply) } } else { none },
   }
 }
 
@@ -143,6 +142,17 @@ fn Model.shortfalls(self) -> List<Forecast> {
   }
 
   short.sorted().map(((_, at)) => @forecast(at))
+}
+
+fn Model.before_the_boat(self) -> List<Forecast> {
+  var waiting = List<(Int, Size)>()
+  for at in @rows() {
+    arrival = @arrival(at) else continue
+    soonest = Supply.all.map(supply => @runs_out(at, supply, 0, 0)).sorted()[0]
+    if not @is_too_late(at) and soonest < arrival * day { waiting.push((soonest, at)) }
+  }
+
+  waiting.sorted().map(((_, at)) => @forecast(at))
 }
 
 fn Model.loading_list(self, boat: Boat) -> LoadingList? {
@@ -197,6 +207,7 @@ test "any sheet's cover, shortfalls, loading lists and notices are the model's" 
     forecasts = outlook.forecasts(shares)
     expect forecasts == model.rows().map(at => model.forecast(at))
     expect outlook.shortfalls(forecasts) == model.shortfalls()
+    expect outlook.before_the_boat(forecasts) == model.before_the_boat()
     expect loading.loading_lists(shares) == sheet.boats.filter_map(boat => model.loading_list(boat))
     expect attention.notices(shares) == model.rows().filter_map(at => model.notice(at))
   }
