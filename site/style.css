@@ -198,4 +198,5 @@ h2 { font-size: 1.15rem }
   .paper + .paper { break-before: page }
   .paper :is(th, td) { padding-inline: 0.35rem }
   .paper tr { break-inside: avoid }
+  .paper .section-head { break-after: avoid }
 }

@@ -30,7 +30,7 @@ test "a district's printouts have every row" {
   tab.click("Loading lists")
   expect tab.count(css(".signature")) == 120 and tab.count(css(".total")) == 4
   tab.click("Shortfalls")
-  expect tab.count(css("tbody tr")) == 121
+  expect tab.count(css(".shortfalls tbody tr")) == 121 and tab.count(css(".missing tbody tr")) == 81
 }
 
 test "clicking and typing at random doesn't break the page" {

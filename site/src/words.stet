@@ -18,6 +18,8 @@ pub fn packs(count: Int, supply: Supply) -> Text {
   "{locale.number(count)} {if count == 1 { supply.pack } else { supply.packs }}"
 }
 
+pub fn packs_of(count: Int, supply: Supply) -> Text { "{packs(count, supply)} of {supply.name}" }
+
 pub fn people(count: Int) -> Text {
   if count == 1 { "1 person" } else { "{locale.number(count)} people" }
 }
