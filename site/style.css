@@ -92,7 +92,10 @@ h2 { font-size: 1.15rem }
 .supply-cards { display: grid; grid-template-columns: repeat(4, minmax(0, 1fr)); gap: 0.75rem }
 .supply-card { padding: 0.75rem 0.9rem 0.9rem; border-top: 3px solid var(--supply) }
 .supply-card header { display: flex; align-items: center; justify-content: space-between }
-.supply-card p { margin-block: 0.2rem 0.6rem; color: var(--muted-foreground) }
+/* It has room for both badges, so that an edit doesn't move the page under the click that ends it. */
+.lacks { display: grid; align-content: center; justify-items: end; gap: 2px; min-height: calc(2rem + 2px) }
+.lacks .badge { min-height: 0; padding-block: 0; font-size: 0.75rem; line-height: 1rem }
+.supply-card p { margin-block: 0 0.5rem; color: var(--muted-foreground) }
 .supply-card p b { color: var(--foreground) }
 .supply-name { display: inline-flex; align-items: center; gap: 0.4em }
 .supply-name svg { color: var(--supply) }

@@ -11,7 +11,7 @@ pub view CoverBar(seen: Outlook, target_days: Int, supply: Supply) {
     <span class="cover-days">
       <span class={urgency(seen.before, target_days).name}>{words.days(seen.before)}</span>
       " → "
-      <b class={urgency(seen.after, target_days).name}>{words.days(seen.after)}</b>
+      <b class={seen.urgency_after(target_days).name}>{words.days(seen.after)}</b>
     </span>
     <Timeline seen={seen} target_days={target_days} supply={supply}/>
   }

@@ -7,7 +7,7 @@ import ./plan { Plan }
 import ./sheet { Sheet, Shelter }
 import ./sheet_file { write_sheet }
 import ./supplies { Supply }
-import ./steps { Heading, cell, cells_under, maize, open_with }
+import ./steps { Heading, cell, cells_under, maize, open_example, open_with, overtype }
 
 with test_tabs
 
@@ -17,6 +17,26 @@ test "eight days without maize are seven sacks missing, and the cover isn't gree
   expect tab.texts(css(".supply-card .badge"))
     == ["7 sacks missing", "None short", "None short", "None short"]
   expect tab.texts(css(".cover-days b.covered")) == ["10.0", "10.0", "10.0"]
+}
+
+test "nor is it green in the playback" {
+  tab = open_with(ridge_sheet())
+  tab.click("Pack by pack")
+  expect tab.texts(css(".cover-days b")) == ["10.2", "10.0", "10.0", "10.0"]
+  expect tab.texts(css(".cover-days b.covered")) == ["10.0", "10.0", "10.0"]
+}
+
+test "the camp's oil isn't green if it ends before the boat, and the cards keep their height" {
+  tab = open_example("en-US")
+  overtype(tab, 5, :delivery, "2/3/2027")
+  before = tab.bounding_box("Add shelter")
+  expect not tab.has_text(css(".supply-cards"), "missing")
+  overtype(tab, 5, :delivery, "4/3/2027")
+  overtype(tab, 4, :delivery, "6/3/2027")
+  expect cells_under(tab, :oil_cover)[4] == "3.2 → 16.5"
+  expect tab.count("{cell(4, :oil_cover)} b.covered") == 0
+  expect tab.texts(css(".supply-card.oil .badge")) == ["1 carton missing", "2 cartons short"]
+  expect tab.bounding_box("Add shelter") == before
 }
 
 // Hands out the rations a day at a time, with none of the page's arithmetic.

@@ -284,3 +284,11 @@ pub fn urgency(runs_out: Int, target_days: Int) -> Urgency {
   if runs_out >= target_days * day { return :covered }
   if runs_out < critical_days * day { :critical } else { :short }
 }
+
+// However long the delivery lasts, people who go without until it comes aren't covered.
+pub fn Outlook.urgency_after(self, target_days: Int) -> Urgency {
+  claim (result == :covered) == (@after >= target_days * day and @missing <= 0)
+
+  found = urgency(@after, target_days)
+  if found == :covered and @missing > 0 { :short } else { found }
+}

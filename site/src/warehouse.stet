@@ -2,7 +2,7 @@
 import icons { Icon }
 import locale
 import ./desk
-import ./outlook { packs_short }
+import ./outlook { packs_missing, packs_short }
 import ./supplies { Supply }
 import ./words
 
@@ -28,15 +28,20 @@ view SupplyCard(supply: Supply) {
   live terms = desk.current.terms.at(supply)
   live sent = desk.shares.packs_sent(supply)
   live short = packs_short(desk.forecasts, supply)
+  live missing = packs_missing(desk.forecasts, supply)
 
   <article class="card supply-card {supply.name}">
     <header>
       <h2><SupplyName supply={supply}/></h2>
-      if @short > 0 {
-        <span class="badge danger">"{words.packs(@short, supply)} short"</span>
-      } else {
-        <span class="badge success">"None short"</span>
-      }
+      <div class="lacks">
+        if @missing > 0 {
+          <span class="badge danger">"{words.packs(@missing, supply)} missing"</span>
+        }
+        if @short > 0 {
+          <span class="badge danger">"{words.packs(@short, supply)} short"</span>
+        }
+        if @missing == 0 and @short == 0 { <span class="badge success">"None short"</span> }
+      </div>
     </header>
     <p>
       <b>{words.packs(@sent, supply)}</b>

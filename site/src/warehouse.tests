@@ -10,7 +10,7 @@ test "each card says what goes, what stays and what's short" {
     "2 cartons to send, 7 left over", "3 cartons to send, 0 left over",
   ]
   expect tab.texts(css(".supply-card .badge"))
-    == ["15 sacks short", "4 sacks short", "None short", "None short"]
+    == ["2 sacks missing", "15 sacks short", "4 sacks short", "None short", "None short"]
 }
 
 test "the stock, the ration and the pack size each change the shares" {
