@@ -29,6 +29,7 @@ pub fn allocations_csv(shares: Plan) -> Text {
     writer.write_cell("{supply.label} {supply.packs} short")
   }
 
+  for supply in Supply.all { writer.write_cell("{supply.label} {supply.packs} missing") }
   writer.end_row()
 
   for forecast in outlook.forecasts(shares) {
@@ -42,6 +43,7 @@ pub fn allocations_csv(shares: Plan) -> Text {
       writer.write_cell("{forecast.outlooks.at(supply).packs_short()}")
     }
 
+    for supply in Supply.all { writer.write_cell("{forecast.outlooks.at(supply).missing}") }
     writer.end_row()
   }
 

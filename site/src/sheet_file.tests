@@ -1,5 +1,5 @@
 import ./drawn { drawn_sheets }
-import ./fixtures { small_sheet }
+import ./fixtures { ridge_sheet, small_sheet }
 
 test "a sheet reads back, with its unknown population and its typed zero" {
   var sheet = small_sheet()
@@ -31,5 +31,18 @@ test "the spreadsheet has the whole shortfall of a shelter with no day and no bo
   sheet.shelters[2].reachable_on = none
   sheet.shelters[2].boat_id = none
   expect allocations_csv(Plan(sheet)).replace("\"", "").lines()[3]
-    == "Clinic,unknown,,,0,9,0,2,0,0,0,1"
+    == "Clinic,unknown,,,0,9,0,2,0,0,0,1,0,0,0,0"
+}
+
+test "the spreadsheet's last columns are each supply's packs missing" {
+  var sheet = ridge_sheet()
+  sheet.shelters.push(sheet.Shelter { ..sheet.shelters[0], id: 2, name: "Spur", people: 1000 })
+  lines = allocations_csv(Plan(sheet)).replace("\"", "").lines()
+  expect lines[0].ends_with(
+    "Soap cartons short,Maize sacks missing,Beans sacks missing,Oil cartons missing,Soap cartons missing"
+  )
+  expect lines[1..] == [
+    "Ridge,100,2027-03-10,Heron,1,0,0,0,0,0,0,0,7,0,0,0",
+    "Spur,1000,2027-03-10,Heron,8,0,3,0,2,0,2,0,72,20,12,12",
+  ]
 }
