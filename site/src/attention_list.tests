@@ -1,5 +1,5 @@
 import test_tabs { css }
-import ./steps { clear, open_small, overtype }
+import ./steps { clear, maize, open_example, open_small, overtype }
 
 with test_tabs
 
@@ -24,4 +24,28 @@ test "a shelter that loses its boat and its day is listed" {
   expect tab.is_visible("2 need attention")
   expect tab.texts(css(".concerns p"))[..2]
     == ["It has no boat, so nothing is sent.", "It has no delivery day, so nothing is sent."]
+}
+
+test "sacks that are typed for an empty school are listed, and its stop has a warning, until they're freed" {
+  tab = open_example("en-US")
+  overtype(tab, 0, :maize_send, "60")
+  overtype(tab, 0, :people, "0")
+  expect maize(tab) == "typed 60, 8, 0, 23, 10, 6, 3"
+  expect tab.texts(css(".concerns"))[0]
+    == "Guara-Guara school It has 0 people, but is still sent the 60 sacks of maize that you typed."
+  tab.click("Loading lists")
+  tab.set_printing(true)
+  expect tab.texts(css("td:has(.caution)"))
+    == ["Guara-Guara school 0 people Nobody is here. Check before loading."]
+  expect tab.count(css(".paper:first-of-type .caution")) == 1
+  tab.set_printing(false)
+
+  for typed in ["", "0"] {
+    tab.click("Ration sheet")
+    if typed == "" { clear(tab, 0, :maize_send) } else { overtype(tab, 0, :maize_send, typed) }
+    expect maize(tab).trim_prefix("typed ") == "0, 22, 8, 35, 17, 6, 3"
+    expect tab.texts(css(".concerns h3")) == ["Inharongue camp", "Grudja clinic"]
+    tab.click("Loading lists")
+    expect not tab.has_text(css("main"), "Guara-Guara") and tab.count(css(".caution")) == 0
+  }
 }
