@@ -39,6 +39,13 @@ pub fn notices(plan: Plan) -> List<Notice> {
     names_obstacles([], shelter, plan.sheet) or any notice in result { notice.shelter == shelter }
   }
 
+  // No pack goes where there's nobody to use it without her being told.
+  claim every at, shelter in plan.sheet.shelters {
+    if shelter.people == 0 and (any supply: Supply { plan.line_for(at, supply).packs > 0 }) {
+      any notice in result { notice.shelter == shelter }
+    }
+  }
+
   claim never panics except [prelude.Slice.sum]
 
   outlook.forecasts(plan)
