@@ -186,6 +186,8 @@ h2 { font-size: 1.15rem }
 .paper tr:has(.total) { --row-background: var(--secondary) }
 .paper > footer { display: flex; gap: 1.5rem; margin-top: 3.5rem; color: var(--muted-foreground); font-size: 0.8125rem }
 .paper > footer span { flex: 1; padding-top: 0.2rem; border-top: 1px solid }
+.caution { display: flex; align-items: center; gap: 0.3rem; margin: 0 0 0.25rem; color: var(--destructive); font-size: 0.8125rem; font-weight: 700 }
+.caution svg { flex: none }
 .tick { font-size: 1.05rem; font-weight: 700; white-space: nowrap }
 .tick::after { content: ""; display: inline-block; width: 0.8rem; height: 0.8rem; margin-inline-start: 0.45rem; border: 1px solid var(--input); border-radius: 2px }
 .signature { display: block; min-width: 5rem; height: 1.6rem; border-bottom: 1px dotted var(--input) }

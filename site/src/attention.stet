@@ -2,7 +2,7 @@
 import ./outlook { Forecast }
 import ./plan { Plan }
 import ./sheet { Sheet, Shelter }
-import ./supplies { Supply }
+import ./supplies { BySupply, Packs, Supply, by_supply }
 
 pub type Concern =
   | uncounted
@@ -12,6 +12,8 @@ pub type Concern =
   | too_late
   // Each supply that runs out before the boat comes, with the time spent without it.
   | goes_without(List<(Supply, Int)>)
+  // What's still sent to a shelter of 0 people, since it was typed.
+  | packs_for_nobody(BySupply<Packs>)
 
 pub data Notice { shelter: Shelter, concerns: List<Concern> }
 
@@ -41,8 +43,11 @@ pub fn notices(plan: Plan) -> List<Notice> {
 
   // No pack goes where there's nobody to use it without her being told.
   claim every at, shelter in plan.sheet.shelters {
-    if shelter.people == 0 and (any supply: Supply { plan.line_for(at, supply).packs > 0 }) {
-      any notice in result { notice.shelter == shelter }
+    sent = by_supply(supply => plan.line_for(at, supply).packs)
+    if shelter.people == 0 and (any supply: Supply { sent.at(supply) > 0 }) {
+      any notice in result {
+        notice.shelter == shelter and notice.concerns.has(:packs_for_nobody(sent))
+      }
     }
   }
 
@@ -56,11 +61,22 @@ pub fn notices(plan: Plan) -> List<Notice> {
 fn concerns(sheet: Sheet, forecast: Forecast) -> List<Concern> {
   claim result.has(:uncounted) == (forecast.shelter.people is none)
   claim names_obstacles(result, forecast.shelter, sheet)
+  claim every sent: BySupply<Packs> {
+    result.has(:packs_for_nobody(sent))
+      == (forecast.shelter.people == 0
+        and (every supply: Supply { sent.at(supply) == forecast.outlooks.at(supply).packs })
+        and (any supply: Supply { sent.at(supply) > 0 }))
+  }
 
   shelter = forecast.shelter
   var found = List<Concern>()
   if shelter.people is none { found.push(:uncounted) }
-  if shelter.people == 0 { return found }
+  if shelter.people == 0 {
+    sent = by_supply(supply => forecast.outlooks.at(supply).packs)
+    if Supply.all.any(supply => sent.at(supply) > 0) { found.push(:packs_for_nobody(sent)) }
+    return found
+  }
+
   if sheet.boat_of(shelter) is none { found.push(:no_boat) }
   if day_concern(sheet, shelter) is some(concern) { found.push(concern) }
 

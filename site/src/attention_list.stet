@@ -4,6 +4,7 @@ import locale
 import ./attention { Concern }
 import ./desk
 import ./sheet { Sheet }
+import ./supplies { Supply }
 import ./words
 
 pub view AttentionList() {
@@ -42,6 +43,12 @@ fn sentence(concern: Concern, sheet: Sheet) -> Text {
     :goes_without(gaps) => {
       parts = gaps.map(((supply, gap)) => "{words.gap_days(gap)} days without {supply.name}")
       "It goes {locale.list(parts)} before it can be reached."
+    }
+    :packs_for_nobody(sent) => {
+      parts = Supply.all
+        .filter(supply => sent.at(supply) > 0)
+        .map(supply => words.packs_of(sent.at(supply), supply))
+      "It has 0 people, but is still sent the {locale.list(parts)} that you typed."
     }
   }
 }

@@ -49,3 +49,13 @@ test "sacks that are typed for an empty school are listed, and its stop has a wa
     expect not tab.has_text(css("main"), "Guara-Guara") and tab.count(css(".caution")) == 0
   }
 }
+
+test "the notice of an empty shelter names each supply that's typed for it, and no other" {
+  tab = open_small()
+  overtype(tab, 1, :people, "0")
+  overtype(tab, 1, :beans_send, "1")
+  overtype(tab, 1, :oil_send, "0")
+  overtype(tab, 1, :soap_send, "2")
+  expect tab.texts(css(".concerns p"))[0]
+    == "It has 0 people, but is still sent the 1 sack of beans and 2 cartons of soap that you typed."
+}

@@ -1,4 +1,5 @@
 // The loading lists, with a page for each boat's crew.
+import icons { Icon }
 import ./desk
 import ./loading { LoadingList, Stop, loading_lists }
 import ./paper { Paper, PrintBar, ShelterLabel, TotalledTable, heading, pack_heading }
@@ -55,9 +56,16 @@ view StopCell(stop: Stop, field: Str) {
     } else {
       "–"
     }
-    ("shelter", _) => <ShelterLabel shelter={stop.shelter}/>
+    ("shelter", _) => {
+      <ShelterLabel shelter={stop.shelter}/>
+      if stop.shelter.people == 0 { <Caution>"Nobody is here. Check before loading."</Caution> }
+    }
     ("day", _) => <span>{words.short_date(stop.date, desk.current)}</span>
     ("weight", _) => <span>{words.kg(stop.weight)}</span>
     else => <span class="signature"></span>
   }
+}
+
+view Caution(children: view()) {
+  <p class="caution"><Icon name={icons.triangle_alert}/>children()</p>
 }

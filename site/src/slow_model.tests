@@ -169,6 +169,11 @@ fn Model.loading_list(self, boat: Boat) -> LoadingList? {
 
 fn Model.notice(self, at: Size) -> Notice? {
   shelter = @sheet.shelters[at]
+  if shelter.people == 0 {
+    if @weight(at) == 0 { return none }
+    return Notice { shelter, concerns: [:packs_for_nobody(@given[at])] }
+  }
+
   gaps = Supply.all.map(supply => (supply, @outlook(at, supply).gap)).filter(((_, gap)) => gap > 0)
   var concerns = List<Concern>()
   if shelter.people is none { concerns.push(:uncounted) }
@@ -177,7 +182,7 @@ fn Model.notice(self, at: Size) -> Notice? {
   if shelter.reachable_on is some(date) and date < @sheet.counted_on { concerns.push(:day_passed) }
   if @is_too_late(at) { concerns.push(:too_late) }
   if not gaps.is_empty() { concerns.push(:goes_without(gaps)) }
-  if concerns.is_empty() or shelter.people == 0 { none } else { Notice { shelter, concerns } }
+  if concerns.is_empty() { none } else { Notice { shelter, concerns } }
 }
 
 test "any sheet is shared as the model shares it, pack by pack" (seed: u32) {
