@@ -1,5 +1,6 @@
 import ./drawn { drawn_sheets }
 import ./fixtures { ridge_sheet, small_sheet }
+import ./sheet { Shelter }
 
 test "a sheet reads back, with its unknown population and its typed zero" {
   var sheet = small_sheet()
@@ -36,7 +37,7 @@ test "the spreadsheet has the whole shortfall of a shelter with no day and no bo
 
 test "the spreadsheet's last columns are each supply's packs missing" {
   var sheet = ridge_sheet()
-  sheet.shelters.push(sheet.Shelter { ..sheet.shelters[0], id: 2, name: "Spur", people: 1000 })
+  sheet.shelters.push(Shelter { ..sheet.shelters[0], id: 2, name: "Spur", people: 1000 })
   lines = allocations_csv(Plan(sheet)).replace("\"", "").lines()
   expect lines[0].ends_with(
     "Soap cartons short,Maize sacks missing,Beans sacks missing,Oil cartons missing,Soap cartons missing"
