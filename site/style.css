@@ -88,6 +88,7 @@ h2 { font-size: 1.15rem }
 .assumptions input[type="date"] { width: 9.5rem }
 .count-date { display: flex; flex-wrap: wrap; align-items: center; justify-content: end; gap: 0.15rem 0.5rem }
 .count-date output { font-weight: 600 }
+.count-age { align-self: center; font-weight: 700 }
 
 .supply-cards { display: grid; grid-template-columns: repeat(4, minmax(0, 1fr)); gap: 0.75rem }
 .supply-card { padding: 0.75rem 0.9rem 0.9rem; border-top: 3px solid var(--supply) }
@@ -176,6 +177,7 @@ h2 { font-size: 1.15rem }
 .paper > header { display: flex; flex-wrap: wrap; align-items: end; justify-content: space-between; gap: 0.5rem; padding-bottom: 0.6rem; border-bottom: 2px solid }
 .paper > header h2 { font-size: 1.5rem; overflow-wrap: anywhere }
 .paper > header p { margin: 0; color: var(--muted-foreground); font-size: 0.8125rem }
+.paper .count-age { display: flex; width: fit-content; margin-top: 0.2rem }
 .paper .summary { margin-block: 0.9rem; font-size: 1rem }
 .paper th, .paper th * { white-space: pre-line }
 .paper th { padding-block: 0.4rem }

@@ -1,7 +1,10 @@
 // The settings that every shelter's need depends on.
+import icons { Icon }
 import locale
 import time
+import ./calendar_day
 import ./desk
+import ./words
 
 const not_a_date = "Not changed. “Stock counted on” needs a real date, with a four-digit year."
 
@@ -24,7 +27,15 @@ pub view Assumptions() {
         on.change={desk.change(sheet => sheet.stand_in = value)}
       />
     </label>
+    // It comes last, so that it moves no field from under the click that ends a typed count.
+    <CountAge/>
   </section>
+}
+
+pub view CountAge() {
+  if words.count_age(desk.current, calendar_day.today) is some(age) {
+    <b class="badge warning count-age"><Icon name={icons.calendar_clock}/>{age}</b>
+  }
 }
 
 view CountDate() {

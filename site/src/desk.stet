@@ -1,12 +1,11 @@
 // The sheet that's open, which is kept in the browser. Every edit to it goes through `put`.
-import locale
 import router
 import storage
-import time { Date }
 import extra/data_table/grid
 import extra/undo { History }
 import widgets/toasts
 import ./attention
+import ./calendar_day { read_today }
 import ./example { example_sheet }
 import ./grid_rows { Row, write_edits }
 import ./outlook
@@ -17,7 +16,7 @@ import ./sound_sheet { SoundSheet, if_sound }
 import ./words
 
 var history = History<SoundSheet>.new(max_steps: 200)
-var first_sheet = SoundSheet(example_sheet(today()))
+var first_sheet = SoundSheet(example_sheet(read_today()))
 
 // A laptop in the field can lose power at any time, and the area :unsent survives that.
 live saved = storage.slot(
@@ -46,8 +45,6 @@ task guard_unsaved_edits {
 
   await router.ask_before_leaving("This sheet isn't saved. Leave without downloading it?")
 }
-
-pub fn today() -> Date { locale.local_date(Clock.now()) else time.date(Clock.now()) }
 
 pub fn refuse(reason: Str) { toasts.show(reason, kind: :error, duration: 10s) }
 

@@ -5,6 +5,7 @@ import uploads
 import widgets/dialog
 import widgets/menus
 import widgets/toasts
+import ./calendar_day { read_today }
 import ./desk
 import ./example { example_sheet }
 import ./sheet { Sheet }
@@ -24,10 +25,10 @@ pub view FileButtons() {
 
   <menus.Menu class="ghost">
     view label() { <Icon name={icons.file_plus}/>"New" }
-    <menus.MenuItem on.click={replace_sheet(Sheet { counted_on: desk.today() })}>
+    <menus.MenuItem on.click={replace_sheet(Sheet { counted_on: read_today() })}>
       "Empty sheet"
     </menus.MenuItem>
-    <menus.MenuItem on.click={replace_sheet(example_sheet(desk.today()))}>
+    <menus.MenuItem on.click={replace_sheet(example_sheet(read_today()))}>
       "Example sheet"
     </menus.MenuItem>
   </menus.Menu>

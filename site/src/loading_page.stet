@@ -1,5 +1,6 @@
 // The loading lists, with a page for each boat's crew.
 import icons { Icon }
+import ./calendar_day
 import ./desk
 import ./loading { LoadingList, Stop, loading_lists }
 import ./paper { Paper, PrintBar, ShelterLabel, TotalledTable, heading, pack_heading }
@@ -60,7 +61,10 @@ view StopCell(stop: Stop, field: Str) {
       <ShelterLabel shelter={stop.shelter}/>
       if stop.shelter.people == 0 { <Caution>"Nobody is here. Check before loading."</Caution> }
     }
-    ("day", _) => <span>{words.short_date(stop.date, desk.current)}</span>
+    ("day", _) => {
+      <span>{words.short_date(stop.date, desk.current)}</span>
+      if stop.date < calendar_day.today { <Caution>"Passed"</Caution> }
+    }
     ("weight", _) => <span>{words.kg(stop.weight)}</span>
     else => <span class="signature"></span>
   }

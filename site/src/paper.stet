@@ -3,6 +3,7 @@ import fields
 import icons { Icon }
 import locale
 import extra/data_table { Column }
+import ./assumptions { CountAge }
 import ./desk
 import ./sheet { Sheet, Shelter }
 import ./supplies { Supply }
@@ -19,7 +20,7 @@ pub view Paper(title: Str, children: view()) {
   <article class="paper card">
     <header>
       <h2>{title}</h2>
-      <p>{desk.current.title}<br/>"Stock counted on {locale.date(desk.current.counted_on)}"</p>
+      <p>{desk.current.title}<br/>"Stock counted on {locale.date(desk.current.counted_on)}"<CountAge/></p>
     </header>
     children()
   </article>

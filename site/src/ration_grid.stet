@@ -6,6 +6,7 @@ import extra/data_table/cells { Cell }
 import extra/data_table/grid
 import widgets/combobox
 import ./attention_list { AttentionLink }
+import ./calendar_day
 import ./column_widths
 import ./cover_bar { CoverBar, Legend }
 import ./shelter_detail { ShelterDetail }
@@ -65,10 +66,9 @@ fn supply_columns(forecasts: [Forecast], supply: Supply) -> List<Column> {
 fn can_edit(_row: Row, field: Text) -> Bool { part_of(field) is not some((:cover, _)) }
 
 pub view RationGrid() {
-  var today = desk.today()
   live by_id = Map.of(desk.forecasts, forecast => (forecast.shelter.id, forecast))
   live fleet = desk.current.boat_labels()
-  live rows = desk.forecasts.map(forecast => row_for(forecast, @fleet, @today, decimal_probe.marks))
+  live rows = desk.forecasts.map(forecast => row_for(forecast, @fleet, calendar_day.today, decimal_probe.marks))
   live columns = columns_for(desk.forecasts, @fleet)
   live table = data_table.table(@rows, row => "{row.id}", @columns, is_paged: false)
   live cursor = grid.cursor(
@@ -79,14 +79,6 @@ pub view RationGrid() {
   live selected: Forecast? = {
     position = try @table.positions.get((try @cursor.cell).line)
     @by_id.get((try @rows.get(position)).id)
-  }
-
-  // The page may stay open for weeks.
-  task follow_calendar {
-    loop {
-      await sleep(1m)
-      @today = desk.today()
-    }
   }
 
   // A click on another cell drops a refused entry, and the grid doesn't say what was wanted.

@@ -45,6 +45,13 @@ pub fn when(seconds: Int, sheet: Sheet) -> Text {
   "in {days(seconds)} days"
 }
 
+pub fn count_age(sheet: Sheet, today: Date) -> Text? {
+  age = time.days_between(sheet.counted_on, today)
+  if age == 0 { return none }
+  span = age.abs().with_noun("day", "days")
+  if age > 0 { "The count was {span} ago" } else { "The count is {span} ahead" }
+}
+
 pub fn refusal(conflict: Conflict, sheet: Sheet) -> Text {
   reason = match conflict {
     :over_stock(supply, typed) => "Typed {supply.name} would come to {packs(typed, supply)}, with only {sheet.terms.at(supply).warehouse} in the warehouse."
