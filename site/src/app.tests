@@ -2,7 +2,7 @@ import test_tabs { css, open_tab }
 import time { Date }
 import ./fixtures { large_sheet, small_sheet }
 import ./sheet { Sheet, Shelter, Terms }
-import ./steps { cell, open_small, open_with }
+import ./steps { cell, maize, open_small, open_with, overtype }
 import ./supplies { BySupply }
 
 with test_tabs
@@ -84,5 +84,21 @@ test "every screen says so when the sheet is empty" {
   ] {
     tab.click(screen.label)
     expect tab.has_text(css("main"), sentence)
+  }
+}
+
+test "after one visit, a reload with no signal opens the sheet and every screen" {
+  tab = open_tab("/")
+  overtype(tab, 0, :people, "1200")
+  tab.set_network(:offline)
+  tab.reload()
+  expect maize(tab) == "60, 5, 0, 25, 11, 6, 3"
+  for (screen, words) in [
+    (Screen.replay, "Play"),
+    (Screen.shortfalls, "Remaining shortfalls"),
+    (Screen.loading, "Load 3,986 kg. The limit is 4,000 kg."),
+  ] {
+    tab.click(screen.label)
+    expect tab.is_visible(words)
   }
 }
