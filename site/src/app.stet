@@ -1,3 +1,4 @@
+import site
 import widgets/dialog
 import widgets/shortcuts { Command }
 import widgets/tabs
@@ -13,6 +14,9 @@ import ./fleet { Fleet }
 import ./loading_page { LoadingPage }
 import ./masthead { Masthead }
 import ./ration_grid { RationGrid }
+
+// The page keeps a copy of itself, to open where there's no signal.
+const config = site.Config { offline: site.Offline {} }
 
 // Whatever the page saves is a SoundSheet, and so has a plan.
 claim never uses Storage.set except [desk.save]
