@@ -1,5 +1,8 @@
+import random
 import test_tabs { BrowserTab, css, open_tab }
-import ./steps { cells_under, maize, overtype }
+import ./fixtures { small_sheet }
+import ./sheet_file { write_sheet }
+import ./steps { cells_under, enter, maize, overtype }
 
 with test_tabs
 
@@ -34,4 +37,60 @@ test "a damaged sheet is offered through edits and reloads, until it's dismissed
   tab.store(:unsent, "ration-sheet", "broken again")
   tab.reload()
   expect offered(tab) == ["broken again"]
+}
+
+fn damaged_texts() -> List<Text> {
+  whole = write_sheet(small_sheet())
+  [
+    "",
+    " \r\n",
+    "\u{feff}Búzi\u{0} 🌽\r\n",
+    whole.first_bytes(200),
+    whole.replace(`"id":2`, `"id":1`),
+  ]
+}
+
+test "whatever two tabs do, each offers just the damaged texts that nobody has dismissed" {
+  set_time_limit(240s)
+  var rng = random.new(each(1, 2))
+  tabs = [open_tab("/"), open_tab("/")]
+  texts = damaged_texts()
+  var waiting = Set<Text>(), is_saved_over = true
+  for step in 0..24 {
+    tab = tabs[rng.below(2)]
+    match rng.below(6) {
+      0 | 1 if is_saved_over => {
+        text = texts[rng.below(texts.size)]
+        tab.store(:unsent, "ration-sheet", text)
+        waiting.add(text)
+        is_saved_over = false
+      }
+      2 => tab.reload()
+      3 => if offered(tab).last() is some(text) {
+        tab.click(css(".damaged:nth-child({waiting.size}) button", text: "Dismiss this notice"))
+        _ = waiting.swap_remove(text)
+      }
+      else => {
+        enter(tab, "Days to cover", "{20 + step}")
+        is_saved_over = true
+      }
+    }
+
+    for other in tabs {
+      expect offered(other).sorted() == texts.filter(text => waiting.has(text)).sorted()
+    }
+  }
+}
+
+test "any number of damaged sheets are each offered, byte for byte" {
+  set_time_limit(120s)
+  tab = open_tab("/")
+  for text in damaged_texts() {
+    tab.store(:unsent, "ration-sheet", text, is_heard: false)
+    tab.click("Add boat")
+  }
+
+  expect offered(tab).sorted() == damaged_texts().sorted()
+  tab.reload()
+  expect offered(tab).sorted() == damaged_texts().sorted()
 }
