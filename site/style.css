@@ -38,6 +38,9 @@ h2 { font-size: 1.15rem }
   .masthead .ghost { gap: 0.2rem; padding-inline: 0.15rem; font-size: 0.8125rem }
 }
 
+.damaged { display: flex; flex-wrap: wrap; align-items: center; gap: 0.5rem; margin-block: 0.5rem }
+.damaged p { flex: 1 1 26rem; margin: 0 }
+
 /* The grid */
 
 @media screen { .rations { max-height: 75vh } }
@@ -197,7 +200,7 @@ h2 { font-size: 1.15rem }
 @page { margin: 14mm }
 
 @media print {
-  .masthead, [role="tablist"], .print-bar, .toasts { display: none }
+  .masthead, [role="tablist"], .print-bar, .toasts, .damaged button, .set-aside { display: none }
   :root { color-scheme: light }
   main { padding: 0 }
   .rations { zoom: 0.55 }

@@ -8,6 +8,7 @@ import ./replay_page { ReplayPage }
 import ./shortfall_page { ShortfallPage }
 import ./warehouse { Warehouse }
 import ./attention_list { AttentionList }
+import ./damaged_sheets { DamagedSheets }
 import ./decimal_probe { DecimalProbe }
 import ./desk
 import ./fleet { Fleet }
@@ -18,8 +19,8 @@ import ./ration_grid { RationGrid }
 // The page keeps a copy of itself, to open where there's no signal.
 const config = site.Config { offline: site.Offline {} }
 
-// Whatever the page saves is a SoundSheet, and so has a plan.
-claim never uses Storage.set except [desk.save]
+// Whatever the page saves as its sheet is a SoundSheet, and so has a plan.
+claim never uses Storage.set except [desk.save, damaged_sheets.dismiss]
 
 // These two throw away what was typed, so they ask first.
 claim before desk.replace_sheet(_) { dialog.confirm returned true }
@@ -52,11 +53,7 @@ view Page() {
   >
     <Masthead/>
     <main>
-      if desk.is_unreadable {
-        <p class="alert danger" role="alert">
-          "The saved sheet couldn't be read, so this is the example."
-        </p>
-      }
+      <DamagedSheets/>
       <tabs.Tabs
         id="screens"
         aria-label="Screens"

@@ -1,13 +1,14 @@
 import random
-import test_tabs { BrowserTab, css, open_tab }
+import test_tabs { BrowserTab, css, open_tab, wait }
 import ./fixtures { small_sheet }
 import ./sheet_file { write_sheet }
-import ./steps { cells_under, enter, maize, overtype }
+import ./steps { cells_under, enter, maize, overtype, saved_sheet }
 
 with test_tabs
 
 // What the notices' buttons download.
 fn offered(tab: BrowserTab) -> List<Text> {
+  wait(2s)  // Chromium drops the eleventh download in a second.
   before = tab.downloads().size
   for at in 0..tab.count(css(".damaged")) {
     tab.click(css(".damaged:nth-child({at + 1}) button", text: "Download the damaged sheet"))
@@ -93,4 +94,56 @@ test "any number of damaged sheets are each offered, byte for byte" {
   expect offered(tab).sorted() == damaged_texts().sorted()
   tab.reload()
   expect offered(tab).sorted() == damaged_texts().sorted()
+}
+
+test "one that's dismissed before any edit stays away, and the same damage brings it back" {
+  tab = open_tab("/")
+  for _ in 0..2 {
+    tab.store(:unsent, "ration-sheet", "broken text")
+    expect offered(tab) == ["broken text"]
+    tab.click("Dismiss this notice")
+    expect offered(tab) == []
+    tab.reload()
+    tab.click("Add boat")
+    expect offered(tab) == []
+  }
+
+  expect tab.stored(:unsent, "ration-sheet.dismissed") == "broken text"
+}
+
+test "dismissing doesn't lose a sheet that another tab has saved unheard" {
+  tab = open_tab("/")
+  tab.store(:unsent, "ration-sheet", "broken text")
+  tab.store(:unsent, "ration-sheet", write_sheet(small_sheet()), is_heard: false)
+  tab.click("Dismiss this notice")
+  expect saved_sheet(tab) == small_sheet()
+}
+
+test "with storage full, the text is still offered, and dismissing it doesn't lose her edits" {
+  tab = open_tab("/")
+  tab.store(:unsent, "ration-sheet", "broken text")
+  tab.set_storage_full(true)
+  overtype(tab, 0, :people, "1200")
+  expect offered(tab) == ["broken text"]
+  tab.click("Dismiss this notice")
+  expect offered(tab) == [] and cells_under(tab, :people)[0] == "1,200"
+}
+
+test "the notice is printed only while the example stands in for the damaged sheet" {
+  tab = open_tab("/")
+  tab.store(:unsent, "ration-sheet", "broken text")
+  for printed in ["The saved sheet couldn't be read, so this is the example.", ""] {
+    tab.set_printing(true)
+    expect tab.texts(css(".damaged")).join("") == printed
+    tab.set_printing(false)
+    tab.click("Add boat")
+  }
+}
+
+test "damage that Undo comes upon is offered too" {
+  tab = open_tab("/")
+  tab.click("Add boat")
+  tab.store(:unsent, "ration-sheet", "broken text", is_heard: false)
+  tab.click("Undo")
+  expect offered(tab) == ["broken text"]
 }

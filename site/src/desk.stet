@@ -6,6 +6,7 @@ import extra/undo { History }
 import widgets/toasts
 import ./attention
 import ./calendar_day { read_today }
+import ./damaged_sheets
 import ./example { example_sheet }
 import ./grid_rows { Row, write_edits }
 import ./outlook
@@ -15,12 +16,14 @@ import ./sheet_file { read_sheet, write_sheet }
 import ./sound_sheet { SoundSheet, if_sound }
 import ./words
 
+pub const sheet_key = "ration-sheet"
+
 var history = History<SoundSheet>.new(max_steps: 200)
 var first_sheet = SoundSheet(example_sheet(read_today()))
 
 // A laptop in the field can lose power at any time, and the area :unsent survives that.
 live saved = storage.slot(
-  "ration-sheet",
+  sheet_key,
   @first_sheet.sheet,
   from_text: read_sheet,
   to_text: write_sheet,
@@ -48,7 +51,10 @@ task guard_unsaved_edits {
 
 pub fn refuse(reason: Str) { toasts.show(reason, kind: :error, duration: 10s) }
 
-fn save(next: SoundSheet) { @saved.set(next.sheet) }
+fn save(next: SoundSheet) {
+  if @is_unreadable { damaged_sheets.look_again() }
+  @saved.set(next.sheet)
+}
 
 // Returns false, and tells the person why, if the sheet's typed allocations couldn't be kept.
 fn put(next: Sheet) -> ignorable Bool {
