@@ -1,5 +1,5 @@
 import test_tabs { css }
-import ./steps { cells_under, enter, open_small, overtype }
+import ./steps { cells_under, enter, open_example, open_small, overtype }
 
 with test_tabs
 
@@ -32,4 +32,16 @@ test "a setting that would break a typed allocation is refused, and its field go
   enter(tab, field, text)
   expect tab.has_text(css(".toast"), "Not changed.") and tab.value(field) == before
   expect cells_under(tab, :maize_send) == ["4", "2", "typed 6"]
+}
+
+test "a warehouse of 50000 or 100000 cartons shows whole, on a laptop and a phone" {
+  tab = open_example("en-US")
+  for figure in ["50000", "100000"] {
+    enter(tab, "Oil in the warehouse", figure)
+    for width in [1280, 390] {
+      tab.resize(width, 800)
+      expect tab.value("Oil in the warehouse") == figure
+      expect not tab.overflows_horizontally("Oil in the warehouse")
+    }
+  }
 }
