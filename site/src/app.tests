@@ -3,7 +3,7 @@ import time { Date }
 import ./fixtures { large_sheet, small_sheet }
 import ./sheet { Sheet, Shelter, Terms }
 import ./steps { cell, maize, open_small, open_with, overtype }
-import ./supplies { BySupply }
+import ./supplies { BySupply, by_supply }
 
 with test_tabs
 
@@ -100,5 +100,27 @@ test "after one visit, a reload with no signal opens the sheet and every screen"
   ] {
     tab.click(screen.label)
     expect tab.is_visible(words)
+  }
+}
+
+test "every field shows the longest figure that it takes, at any width" {
+  set_time_limit(240s)
+  var sheet = Sheet { ..small_sheet(), target_days: 90, stand_in: 100_000 }
+  sheet.terms = by_supply(_ => Terms { warehouse: 100_000, ration: 5000, pack: 1000 })
+  for edit boat in sheet.boats { boat.limit = 1_000_000 }
+  for edit shelter in sheet.shelters { shelter.people = 100_000 }
+  tab = open_with(sheet)
+
+  // These are phones and laptops, and each side of each change of layout.
+  for width in [320, 360, 390, 608, 609, 768, 1024, 1120, 1121, 1200, 1265, 1280, 1366, 1920] {
+    tab.resize(width, 800)
+    parts = [
+      ".supply-card input",
+      ".assumptions input",
+      ".boat [inputmode]",
+      ".supply-card, .terms .input",
+      "html",
+    ]
+    expect (width, parts.filter(part => tab.overflows_horizontally(css(part)))) == (width, [])
   }
 }
