@@ -87,14 +87,14 @@ h2 { font-size: 1.15rem }
 
 .assumptions { display: flex; flex-wrap: wrap; gap: 0.5rem 1.5rem; margin-block: 0.9rem }
 .assumptions label { display: flex; align-items: center; gap: 0.5rem; color: var(--muted-foreground); font-weight: 400 }
-.assumptions input { width: 4.5rem; color: var(--foreground); font-weight: 600 }
+.assumptions input { width: calc(6.5ch + 1.75rem); color: var(--foreground); font-weight: 600 }
 .assumptions input[type="date"] { width: 9.5rem }
 .count-date { display: flex; flex-wrap: wrap; align-items: center; justify-content: end; gap: 0.15rem 0.5rem }
 .count-date output { font-weight: 600 }
 .count-age { align-self: center; font-weight: 700 }
 
-.supply-cards { display: grid; grid-template-columns: repeat(4, minmax(0, 1fr)); gap: 0.75rem }
-.supply-card { padding: 0.75rem 0.9rem 0.9rem; border-top: 3px solid var(--supply) }
+.supply-cards { display: grid; grid-template-columns: repeat(4, minmax(0, 1fr)); gap: 0.5rem }
+.supply-card { padding: 0.75rem 0.6rem; border-top: 3px solid var(--supply) }
 .supply-card header { display: flex; align-items: center; justify-content: space-between }
 /* It has room for both badges, so that an edit doesn't move the page under the click that ends it. */
 .lacks { display: grid; align-content: center; justify-items: end; gap: 2px; min-height: calc(2rem + 2px) }
@@ -103,10 +103,15 @@ h2 { font-size: 1.15rem }
 .supply-card p b { color: var(--foreground) }
 .supply-name { display: inline-flex; align-items: center; gap: 0.4em }
 .supply-name svg { color: var(--supply) }
-.terms { display: grid; grid-template-columns: minmax(0, 1.25fr) minmax(0, 1fr) minmax(0, 1.25fr); gap: 0.4rem }
-.terms label { gap: 0.15rem; color: var(--muted-foreground); font-size: 0.75rem; font-weight: 400 }
-.terms .input { gap: 0.2rem; padding-inline: 0.45rem; font-size: 0.75rem }
-.terms input { min-width: 0; padding-inline: 0; color: var(--foreground); font-size: 0.875rem; font-weight: 600 }
+
+/* Each field has room for its longest figure, in any font, and one that doesn't fit goes below. */
+.terms { display: flex; flex-wrap: wrap; gap: 0.25rem }
+.terms label:nth-child(1) { --longest: 6.5ch }  /* 100,000 */
+.terms label:nth-child(2) { --longest: 7ch }    /* 1,000.00 */
+.terms label:nth-child(3) { --longest: 6ch }    /* 5,000.0 */
+.terms label { flex: auto; gap: 0.15rem; color: var(--muted-foreground); font-size: 0.75rem; font-weight: 400 }
+.terms .input { gap: 0.15rem; padding-inline: 0.25rem; font-size: 0.6875rem }
+.terms input { flex: 1 0 auto; width: calc(var(--longest) + 1px); padding-inline: 0; color: var(--foreground); font-size: 0.8125rem; font-weight: 600 }
 
 @media (max-width: 70rem) { .supply-cards { grid-template-columns: repeat(2, minmax(0, 1fr)) } }
 @media (max-width: 38rem) {
@@ -117,13 +122,14 @@ h2 { font-size: 1.15rem }
 
 /* The boats */
 
-.boat { display: grid; grid-template-columns: minmax(0, 1fr) 10rem minmax(0, 1.6fr) auto; align-items: center; gap: 0.5rem 0.75rem; margin-bottom: 0.5rem; padding: 0.6rem 0.75rem }
+.boat { display: grid; grid-template-columns: minmax(0, 1fr) auto minmax(0, 1.6fr) auto; align-items: center; gap: 0.5rem 0.75rem; margin-bottom: 0.5rem; padding: 0.6rem 0.75rem }
 .boat input { min-width: 0; font-weight: 600 }
+.boat .input input { flex: none; width: calc(10.5ch + 1px); padding-inline: 0 }  /* 1,000,000.00 */
 .load p { margin: 0 0 0.2rem; font-size: 0.8125rem }
 .load .timeline { height: 12px; border-radius: 1px 1px 12px 12px }
 
 @media (max-width: 38rem) {
-  .boat { grid-template-columns: minmax(0, 1fr) 10rem auto }
+  .boat { grid-template-columns: minmax(0, 1fr) auto auto }
   .load { grid-area: 2 / 1 / 3 / -1 }
 }
 

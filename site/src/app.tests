@@ -2,8 +2,8 @@ import test_tabs { css, open_tab }
 import time { Date }
 import ./fixtures { large_sheet, small_sheet }
 import ./sheet { Sheet, Shelter, Terms }
-import ./steps { cell, maize, open_small, open_with, overtype }
-import ./supplies { BySupply, by_supply }
+import ./steps { cell, enter, maize, open_small, open_with, overtype, saved_sheet }
+import ./supplies { BySupply, Supply, by_supply }
 
 with test_tabs
 
@@ -105,11 +105,20 @@ test "after one visit, a reload with no signal opens the sheet and every screen"
 
 test "every field shows the longest figure that it takes, at any width" {
   set_time_limit(240s)
-  var sheet = Sheet { ..small_sheet(), target_days: 90, stand_in: 100_000 }
-  sheet.terms = by_supply(_ => Terms { warehouse: 100_000, ration: 5000, pack: 1000 })
-  for edit boat in sheet.boats { boat.limit = 1_000_000 }
-  for edit shelter in sheet.shelters { shelter.people = 100_000 }
-  tab = open_with(sheet)
+  tab = open_small()
+
+  // A field goes on showing the commas that were typed in it.
+  enter(tab, "Days to cover", "90")
+  enter(tab, "People to assume if unknown", "100,000")
+  enter(tab, "Limit of Heron", "1,000,000.00")
+  for supply in Supply.all {
+    enter(tab, "{supply.label} in each {supply.pack}", "1,000.00")
+    enter(tab, "{supply.label} in the warehouse", "100,000")
+    enter(tab, "{supply.label} daily ration", "5,000.0")
+  }
+
+  expect saved_sheet(tab).terms
+    == by_supply(_ => Terms { warehouse: 100_000, ration: 5000, pack: 1000 })
 
   // These are phones and laptops, and each side of each change of layout.
   for width in [320, 360, 390, 608, 609, 768, 1024, 1120, 1121, 1200, 1265, 1280, 1366, 1920] {
