@@ -1,8 +1,9 @@
-import test_tabs { open_tab }
+import test_tabs { css, open_tab }
+import ./example { example_sheet }
 import ./fixtures { march, small_sheet }
 import ./sheet { Shelter, Terms }
 import ./steps {
-  Heading, cell, cells_under, enter, open_small, open_with, overtype, paste_at, saved_sheet,
+  Heading, cell, cells_under, enter, maize, open_small, open_with, overtype, paste_at, saved_sheet,
 }
 import ./supplies { BySupply, Supply }
 
@@ -175,6 +176,25 @@ test "no button loses what another tab has saved unheard" {
   expect farms == if buttons.has("Replace") { 0 } else { 3 }
   if tab.is_enabled("Undo") { tab.click("Undo") }
   expect saved_sheet(tab) == theirs
+}
+
+test "Redo doesn't save over what another tab has saved unheard" {
+  set_time_limit(120s)
+  tab = open_tab("/")
+  enter(tab, "Days to cover", "9")
+  tab.click("Undo")
+  var theirs = example_sheet(march(1))
+  theirs.shelters[0].people = 1200
+  tab.store(:unsent, "ration-sheet", write_sheet(theirs), is_heard: false)
+
+  if each(true, false) {
+    tab.click("Redo")
+  } else {
+    tab.press_in(css("[role=grid]"), "ctrl+shift+z")
+  }
+
+  expect saved_sheet(tab) == theirs and tab.value("Days to cover") == "14"
+  expect maize(tab) == "60, 5, 0, 25, 11, 6, 3"
 }
 
 test "the browser asks before edits that it couldn't save are thrown away" {
