@@ -22,6 +22,9 @@ const config = site.Config { offline: site.Offline {} }
 // Whatever the page saves as its sheet is a SoundSheet, and so has a plan.
 claim never uses Storage.set except [desk.save, damaged_sheets.dismiss]
 
+// Nothing is saved without first looking for what another tab has saved.
+claim before desk.save(_) { desk.read_again called }
+
 // These two throw away what was typed, so they ask first.
 claim before desk.replace_sheet(_) { dialog.confirm returned true }
 claim before desk.remove_shelter(_) { dialog.confirm returned true }

@@ -51,6 +51,9 @@ task guard_unsaved_edits {
 
 pub fn refuse(reason: Str) { toasts.show(reason, kind: :error, duration: 10s) }
 
+// A tab that has slept may not have heard what another saved. If there's news, Undo and Redo go.
+fn read_again() { @saved.read_again() }
+
 fn save(next: SoundSheet) {
   if @is_unreadable { damaged_sheets.look_again() }
   @saved.set(next.sheet)
@@ -75,7 +78,7 @@ fn put(next: Sheet) -> ignorable Bool {
 }
 
 fn change_freely(make_change: fn(edit Sheet)) -> ignorable Bool {
-  @saved.read_again()
+  read_again()
   var next = copy @current
   make_change(edit next)
   put(next)
@@ -111,13 +114,13 @@ pub fn clear_typed() { change_freely(sheet => sheet.clear_typed()) }
 pub fn replace_sheet(next: Sheet) { change_freely(sheet => sheet = next) }
 
 pub fn step_back() {
-  @saved.read_again()
+  read_again()
   var shown = copy @sound
   if @history.undo(edit shown) { save(shown) }
 }
 
 pub fn step_forward() {
-  @saved.read_again()
+  read_again()
   var shown = copy @sound
   if @history.redo(edit shown) { save(shown) }
 }
