@@ -194,6 +194,7 @@ h2 { font-size: 1.15rem }
 .paper td > div { padding-block: 0.25rem }
 .paper small { display: block; font-weight: 400; color: var(--muted-foreground) }
 .paper td > :is(b, span), .paper small:has(+ small) { white-space: nowrap }
+.paper .missing td > b { white-space: normal }
 .paper tr:has(.total) { --row-background: var(--secondary) }
 .paper > footer { display: flex; gap: 1.5rem; margin-top: 3.5rem; color: var(--muted-foreground); font-size: 0.8125rem }
 .paper > footer span { flex: 1; padding-top: 0.2rem; border-top: 1px solid }

@@ -133,3 +133,22 @@ test "every field shows the longest figure that it takes, at any width" {
     expect (width, parts.filter(part => tab.overflows_horizontally(css(part)))) == (width, [])
   }
 }
+
+// A table that's wider than the paper loses its last columns.
+test "large totals and every warning fit across a sheet of A4" {
+  set_time_limit(120s)
+  var sheet = Sheet { ..small_sheet(), counted_on: Date { year: 2027, month: 2, day: 24 } }
+  sheet.shelters[0].people = 0
+  sheet.shelters[0].reachable_on = sheet.counted_on
+  sheet.shelters[0].typed.maize = 1
+  sheet.shelters[1].people = 100_000
+  sheet.shelters[1].name = "Nhamatanda mission"
+  tab = open_with(sheet)
+  tab.resize(688, 1000)
+  for screen in [Screen.loading, Screen.shortfalls] {
+    tab.click(screen.label)
+    tab.set_printing(true)
+    expect tab.bounding_boxes(css(".paper table")).all(table => table.width <= 688.0)
+    tab.set_printing(false)
+  }
+}
