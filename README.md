@@ -5,17 +5,8 @@ A page for a field coordinator after a flood. It shares scarce maize, beans, oil
     stet run --watch    # serves it, and prints the address
     stet prove          # proves the claims
     stet test           # runs the tests, and needs Chromium
+    stet test --scripts # also tries the built site with no signal, and needs Python 3
     stet release        # writes the site to site/dist
-
-## Questions for the owner
-
-The brief doesn't settle these. The first three could leave people without food, so they need an answer before the page is used in the field.
-
-1. **Should the days before a boat comes count as short?** Take 100 people with one day of maize, and 10 days to cover. If their boat comes on the last day, they get one sack, their cover is a green "1.0 → 10.0", and they have no shortfall, though they go eight days without. Only the bar, the selected row and **Needs attention** say so. If it comes a day later, they get nothing however full the warehouse is, and are nine sacks short. The alternatives are to list those days with the shortfalls, or to count the days to cover from each delivery.
-2. **Should packs stay typed for a shelter whose population is set to 0?** They do, and they're loaded, with no notice, even if that's the whole warehouse. It could be listed for attention, or the edit refused.
-3. **Should an old count be pointed out?** Everything runs from "Stock counted on", and not from today. So a sheet that's opened a week later prints deliveries for days that have gone, with no notice.
-4. **Should it open with no signal?** Once it's open it needs none, but it keeps no copy of itself for a reload.
-5. **Should a damaged saved sheet be offered for download?** The page shows the example, and the next edit saves over it. The old text is kept in the browser as "ration-sheet.unread", where only a programmer would find it.
 
 ## Using it
 
@@ -24,10 +15,30 @@ It opens with an invented example. **New** starts an empty sheet.
 1. On **Ration sheet**, set the warehouse's stock, the pack sizes and the daily rations, and add the boats with their weight limits.
 2. Add the shelters. Type each one's population, next reachable day, boat and stock, and leave the population blank if it's unknown. The grid has a spreadsheet's keys, and takes a paste over rows that are already there.
 3. Read the days of cover. "1.1 → 10.1" means that the stock runs out 1.1 days after it was counted, or 10.1 days after with this delivery. Under the grid, the selected row is explained.
-4. Type over an allocation to fix it. Delete frees it. Copying those cells copies only the typed figures, and **Download** has them all as CSV.
+4. Type over an allocation to fix it. Delete frees it. Copying those cells copies only the typed figures, and **Download** has them all as CSV, with the packs short and the packs missing.
 5. Print **Loading lists** and **Shortfalls**. **Pack by pack** plays the sharing back.
 
 **Download** and **Open** move a sheet to another device. An entry is saved at Enter or when you leave its field, so a reload loses one that's half typed. If the browser can't save, the page says so, and asks before it's closed.
+
+## What it points out
+
+**Packs missing** are the fewest whole packs that would feed the days between the end of a shelter's stock and its delivery day. They're the figure for an airdrop. **Shortfalls** prints them under "Before the boat comes", for each shelter whose day is in time, with or without a boat. Whoever runs out soonest is first, and a tie keeps the sheet's order. That supply's cover isn't green, and its card gives the total. **Packs short** are for the days from the delivery on, so no day is in both. A shelter with no day, or one past the days to cover, has only packs short, which count all its days.
+
+**Packs typed for a shelter of 0 people** stay fixed and are loaded. The shelter is listed for attention with those packs, and its stop has a warning.
+
+**A count that isn't today's** has its age on the ration sheet and on each printed list, and a stop whose listed day is before today is marked "Passed". Today is the device's own, and turns at midnight on an open page too. No figure depends on it, since everything runs from the count.
+
+**A saved sheet that can't be read** gives way to the example, with a notice whose button downloads the text as it was found. Each damaged sheet keeps its notice until that's dismissed. Once the example has been edited, the notice is left off printouts. The last text to be dismissed stays in the browser as "ration-sheet.dismissed", if there's room, where a programmer could find it.
+
+## With no signal
+
+After one visit, the page opens and does everything without a signal. That visit has to last until the page has saved its copy, some 140 KB compressed, so try a reload in flight mode before setting out. A later visit with a signal fetches any new release. Clearing the browser's data for the site removes the copy, and the sheet too. Safari may do that by itself after a week without a visit, so download the sheet to keep it.
+
+The host has to:
+
+- use HTTPS with a valid certificate. Over plain HTTP a browser keeps no copy, except from localhost.
+- serve all of site/dist, unchanged, at the top of its site. That includes /index.html by that name, /assets/, and /sw.js as JavaScript with no redirect.
+- stay at the same address, since the copy and the sheet belong to it.
 
 ## Dates, figures and boats
 
@@ -43,7 +54,7 @@ The month may be in English words, as in 5 Mar. A missing year is this year. If 
 
 - **An unknown population** is planned as an assumed number of people, which is 250 until you change it and can't be 0. Only a typed 0 makes a shelter empty. Blank stock is none on hand.
 - **Typed allocations are never cut.** So an edit is refused, with the reason, if it would leave them over the warehouse's stock or a boat's limit, or without a boat or a day. Lower or free them first.
-- **The delivery day** is when this delivery can arrive. Packs can't feed the days before it. Those days are drawn in red and listed for attention, and aren't part of the packs short.
+- **The delivery day** is when this delivery can arrive. Packs can't feed the days before it. Those days are drawn in red, listed for attention, and counted as packs missing.
 - **Sharing stops at the days to cover,** which start at 14. A shortfall is the packs still needed to last that long. A shelter with no boat, no day or a day past the target gets no share, and is listed with its shortfall. With no day, or one past the target, that counts every day from the count, and packs typed for such a late day don't reduce it.
 - **A boat carries one load** for all its shelters, whatever their days. For a second trip, add the boat again. A pack's weight counts both as supply and as cargo, so leave room in the limit for packaging and crew.
 - **The four supplies compete equally** for a boat. If a sack doesn't fit, a lighter carton may still go. Times are compared to the second, and a tie goes to the shelter that was added first.
@@ -70,18 +81,22 @@ The claims are in site/src, in the files named below.
 - A list's rows weigh what its heading says, which is within the boat's limit. All the lists add up to what the plan takes from the warehouse.
 - No two boats are given the same label, even if they have one name (sheet.stet).
 
-**Shortfalls and attention** (outlook.stet, attention.stet)
+**Shortfalls and attention** (outlook.stet, cover.stet, attention.stet)
 
-- A supply has a shortfall just when it runs out before the target. That's the fewest more packs that would last, and its cause is true: "boat full", for one, means that the warehouse has a pack and the boat has no room for it.
-- The list of shortfalls has every shelter that's short, once, and no other.
-- A shelter with an unknown population is listed for attention. So is one with no boat, no day or a day past the target, with that reason, unless it's empty.
+- Whenever people would go without a supply within the days to cover, it has packs missing or packs short, and no day is counted in both.
+- The packs missing are the fewest that would last, with the stock, until a delivery in time. With no day, or too late a day, there are none. A supply that has any is never classed as covered, which is what's drawn green.
+- A supply has a shortfall just when it runs out for good before the target. That's the fewest more packs that would last, and its cause is true: "boat full", for one, means that the warehouse has a pack and the boat has no room for it.
+- The list of shortfalls has every shelter that's short, once, and no other. So has "Before the boat comes", for those with packs missing.
+- A shelter with an unknown population is listed for attention. So is one with no boat, no day or a day past the target, with that reason, unless it's empty. An empty one that's sent any packs is listed with exactly those.
 
-**Editing** (desk.stet, sound_sheet.stet, grid_rows.stet, figures.stet, sheet_file.stet, app.stet)
+**Editing** (desk.stet, sound_sheet.stet, grid_rows.stet, figures.stet, sheet_file.stet, damaged_sheets.stet, app.stet)
 
 - Whatever is edited, pasted, undone or opened, the sheet that's shown and the one that's saved have a plan. The desk refuses an edit only if it would leave none.
 - An edit in the grid changes just the typed allocations and the populations whose own cells it names, to what was read there. A blank population is read as unknown, and nothing else is.
 - No other edit removes a shelter or changes anything of it but its boat, apart from **Clear typed allocations**, **Remove shelter**, **New**, **Open**, Undo and Redo. A control that's added later has to prove that too, if it calls `desk.change`.
 - **Remove shelter**, **New** and **Open** act only after a yes. Undo and Redo don't ask.
+- No edit, Undo or Redo saves without first asking for what's in storage. That it then keeps another tab's work is only tested.
+- Dismissing a damaged sheet's notice never writes a sheet. That it removes only the damaged text is only tested.
 - A sheet that has a plan reads back from its text as it was written.
 
 Working out the plan always ends. Neither that nor working out the cover, each shortfall, the notices or the loading lists can panic, unless a total overflows, which takes hundreds of millions of shelters.
@@ -94,10 +109,12 @@ What the browser's storage gives back is checked at run time. If it has no plan,
 
 ### Only tested
 
-- The exact order of the packs, including ties, and its playback; the order of the shortfalls; and the notices of a passed day and of days without. A slow model (slow_model.tests) works these out for itself, with the packs, the refusals, the cover, the shortfalls and the loading lists. It's compared on drawn sheets of up to eight shelters and three boats, in which every figure varies and boats and days may be missing.
-- All that the page draws, prints and downloads as CSV, including the totals of the shortfalls and the reason for a refusal. The page tests compare those with a small sheet that was worked out by hand. They also read back the loading lists of 120 shelters, draw every screen with extreme figures, and check that no figure is cut in the grid and that each boat has one label everywhere.
+- The exact order of the packs, including ties, and its playback; the order of the shortfalls and of "Before the boat comes"; and the notices of a passed day and of days without. A slow model (slow_model.tests) works these out for itself, with the packs, the refusals, the cover, the packs missing, the shortfalls and the loading lists. It's compared on drawn sheets of up to eight shelters and three boats, in which every figure varies and boats and days may be missing.
+- All that the page draws, prints and downloads as CSV, including the totals short and missing, the warning at an empty stop and the reason for a refusal. The page tests compare those with a small sheet that was worked out by hand. They also read back the loading lists of 120 shelters, draw every screen with extreme figures, and check that no figure is cut in the grid, or in a field from 320 to 1,920 px, and that each boat has one label everywhere. On drawn sheets, the green covers, the cards and the shortfalls are compared with handing out the rations a day at a time.
+- The count's age and the passed stops, across midnight in two time zones. Catching up after a laptop's sleep was only tried by hand, by moving the clock before a print.
+- Opening with no signal. test/offline.py visits the built site once, and then uses it in a restarted browser with its host gone.
 - Reading dates, figures and boats, and saying when an entry wasn't kept. Drawn days are pasted in six browser languages, and drawn figures are compared with the warehouse's and a boat's fields in three. The compiler does check that the reader of days asks the browser nothing.
-- That each field and column edits the figure that it's labelled with, that an edit is saved at all, and that Undo brings back the right sheet. So are two tabs at once, that a yes removes the shelter that was asked about, a full storage, and opening and downloading files.
+- That each field and column edits the figure that it's labelled with, that an edit is saved at all, and that Undo brings back the right sheet. So are two tabs at once, that a yes removes the shelter that was asked about, a full storage, damaged sheets, and opening and downloading files.
 
 It has been tried only in Chromium, and not with a screen reader or a real printer.
 
