@@ -15,9 +15,6 @@ import tempfile
 import threading
 import time
 
-PORT = int(os.environ["PORT"])
-URL = f"http://127.0.0.1:{PORT}"
-
 
 class Host(http.server.SimpleHTTPRequestHandler):
     def __init__(self, *args):
@@ -42,7 +39,8 @@ def wait_until(what, condition):
 class Browser:
     """One tab, driven by the DevTools protocol, which Chromium speaks on descriptors 3 and 4."""
 
-    def __init__(self, profile):
+    def __init__(self, profile, origin):
+        self.origin = origin
         (its_input, self.requests), (replies, its_output) = os.pipe(), os.pipe()
 
         def connect():
@@ -96,7 +94,7 @@ class Browser:
         wait_until(words, lambda: words in (self.run("document.body?.innerText") or ""))
 
     def visit(self, path):
-        failure = self.call("Page.navigate", url=URL + path).get("errorText")
+        failure = self.call("Page.navigate", url=self.origin + path).get("errorText")
         assert not failure, f"{path} gave the browser's error page: {failure}"
         self.expect("Needs attention")
 
@@ -117,17 +115,20 @@ class Browser:
 
 
 def visit_once(profile):
-    host = http.server.ThreadingHTTPServer(("127.0.0.1", PORT), Host)
-    with Browser(profile) as tab:
+    """Returns the address of the host, which has stopped by then."""
+    host = http.server.ThreadingHTTPServer(("127.0.0.1", 0), Host)
+    origin = f"http://127.0.0.1:{host.server_port}"
+    with Browser(profile, origin) as tab:
         threading.Thread(target=host.serve_forever, daemon=True).start()
         tab.visit("/")
         wait_until("the page to keep a copy", lambda: tab.run("!!navigator.serviceWorker.controller"))
     host.shutdown()
     host.server_close()
+    return origin
 
 
-def work_without_a_signal(profile, downloads):
-    with Browser(profile) as tab:
+def work_without_a_signal(profile, origin, downloads):
+    with Browser(profile, origin) as tab:
         tab.visit("/")
         tab.enter("Maize in the warehouse", "7")
         for path in ["/index.html", "/#attention", "/?from=a-message"]:
@@ -154,5 +155,5 @@ def work_without_a_signal(profile, downloads):
 
 if __name__ == "__main__":
     with tempfile.TemporaryDirectory(ignore_cleanup_errors=True) as folder:
-        visit_once(f"{folder}/profile")
-        work_without_a_signal(f"{folder}/profile", pathlib.Path(folder))
+        origin = visit_once(f"{folder}/profile")
+        work_without_a_signal(f"{folder}/profile", origin, pathlib.Path(folder))
