@@ -20,7 +20,12 @@ pub view Paper(title: Str, children: view()) {
   <article class="paper card">
     <header>
       <h2>{title}</h2>
-      <p>{desk.current.title}<br/>"Stock counted on {locale.date(desk.current.counted_on)}"<CountAge/></p>
+      <p>
+        {desk.current.title}
+        <br/>
+        "Stock counted on {locale.date(desk.current.counted_on)}"
+        <CountAge/>
+      </p>
     </header>
     children()
   </article>

@@ -68,7 +68,9 @@ fn can_edit(_row: Row, field: Text) -> Bool { part_of(field) is not some((:cover
 pub view RationGrid() {
   live by_id = Map.of(desk.forecasts, forecast => (forecast.shelter.id, forecast))
   live fleet = desk.current.boat_labels()
-  live rows = desk.forecasts.map(forecast => row_for(forecast, @fleet, calendar_day.today, decimal_probe.marks))
+  live rows = desk.forecasts.map(
+    forecast => row_for(forecast, @fleet, calendar_day.today, decimal_probe.marks)
+  )
   live columns = columns_for(desk.forecasts, @fleet)
   live table = data_table.table(@rows, row => "{row.id}", @columns, is_paged: false)
   live cursor = grid.cursor(
