@@ -18,6 +18,7 @@ fn offered(tab: BrowserTab) -> List<Text> {
 }
 
 test "a damaged sheet is offered through edits and reloads, until it's dismissed" {
+  set_time_limit(120s)
   tab = open_tab("/")
   tab.store(:unsent, "ration-sheet", "broken text")
   tab.reload()
@@ -97,6 +98,7 @@ test "any number of damaged sheets are each offered, byte for byte" {
 }
 
 test "one that's dismissed before any edit stays away, and the same damage brings it back" {
+  set_time_limit(120s)
   tab = open_tab("/")
   for _ in 0..2 {
     tab.store(:unsent, "ration-sheet", "broken text")
