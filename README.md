@@ -17,8 +17,34 @@ It opens with an invented example. **New** starts an empty sheet.
 3. Read the days of cover. "1.1 → 10.1" means that the stock runs out 1.1 days after it was counted, or 10.1 days after with this delivery. Under the grid, the selected row is explained.
 4. Type over an allocation to fix it. Delete frees it. Copying those cells copies only the typed figures, and **Download** has them all as CSV, with the packs short and the packs missing.
 5. Print **Loading lists** and **Shortfalls**. **Pack by pack** plays the sharing back.
+6. When a boat sails, click **Mark as left** on its loading list. When it's time to plan again, click **Next round**.
 
 **Download** and **Open** move a sheet to another device. An entry is saved at Enter or when you leave its field, so a reload loses one that's half typed. If the browser can't save, the page says so, and asks before it's closed.
+
+## Boats that have left
+
+**Mark as left** puts a list's packs aboard, and takes them off the warehouse's figures, which always mean what's still on the shelves. It changes no allocation, cover or number of packs short. The list, the boat and the grid say that it has left, the cards give the packs aboard apart from those to send, and Pack by pack starts with them in place. The CSV's last column, "Aboard", is yes for each stop that is.
+
+**The boat takes no more packs.** A shelter may still be moved to it, unless packs are typed for that shelter. For its shelters with a day in time, every shortfall's cause is "boat has left".
+
+**A stop that's aboard** may change its name, people, stock and day. An edit is refused, with the reason, if it would type or free the stop's allocations, blank its day, change its boat or remove it. So is removing the boat, a limit below its load, and a new size for a pack of which any is aboard. Clearing the typed allocations skips these stops, and its button doesn't count them. Undo, Redo, New and Open still replace the whole sheet.
+
+**Not left after all** returns what's aboard to the warehouse, unless that would then have over 100,000 packs of a supply. What was typed is still typed, and the rest is shared again.
+
+## The next round
+
+**Next round** asks for a date, offers today's, and refuses one before the count. It lists the stops that will count as delivered, and names each unmarked boat with a stop due by then, since that boat will deliver nothing. Then, as one step for Undo:
+
+- The date becomes the count's.
+- Each stop aboard whose listed day is on or before that date is delivered. That shelter loses its delivery day and its typed allocations, and keeps its boat. Later stops stay aboard. A boat with nothing aboard can be loaded again, even on the same day.
+- Each stock becomes what would be left that morning. Delivered packs join it on their listed day. Every day before the new date uses a day's rations, or what there is, so days without aren't owed afterwards. It's rounded down to 0.01 kg, once, at the end. An unknown population eats as the assumed one, and stays unknown.
+- All else that was typed stays.
+
+The round is refused if a stock would be over 1,000,000 kg. Changing "Stock counted on" by hand uses up nothing, and delivers nothing.
+
+**A stock whose figure the round changes is an estimate.** The grid marks it until it's typed or pasted over, even with the same figure, or deleted. While any estimate remains, the printed lists say that some stock is estimated.
+
+A reload, Download and Open keep what's aboard and what's estimated. An older sheet opens with neither.
 
 ## What it points out
 
