@@ -5,9 +5,20 @@ import ./fixtures { march }
 import ./sheet { Boat, Sheet, Shelter, Terms }
 import ./supplies { Kg, Packs, by_supply }
 
+// No boat has left on these.
 pub fn drawn_sheets(seed: u32, count: Size) -> List<Sheet> {
   var dice = Dice { source: random.new(seed) }
   List.filled_by(count, _ => dice.sheet())
+}
+
+// On these, about half of the boats have left.
+pub fn drawn_voyages(seed: u32, count: Size) -> List<Sheet> {
+  var dice = Dice { source: random.new(seed) }
+  List.filled_by(count, _ => dice.voyage())
+}
+
+pub fn drawn_of_both_kinds(seed: u32, count: Size) -> List<Sheet> {
+  drawn_sheets(seed, count) + drawn_voyages(seed +% 1, count)
 }
 
 type Dice { source: random.Rng }
@@ -32,6 +43,21 @@ fn Dice.sheet(edit self) -> Sheet {
     shelters: List.filled_by(@from(0, 8), at => @shelter(20 - at, counted_on, boats)),
     boats,
   }
+}
+
+fn Dice.voyage(edit self) -> Sheet {
+  var sheet = @sheet()
+  away = sheet.boats.filter(_ => @one_in(2))
+  for edit shelter in sheet.shelters {
+    is_stop = shelter.reachable_on is not none and away.any(boat => shelter.boat_id == boat.id)
+
+    // Now and then, as in a damaged file, packs are aboard for no boat, or aren't those typed.
+    if not @one_in(60) and (not is_stop or @one_in(4)) { continue }
+    shelter.aboard = by_supply<Packs>(supply => shelter.typed.at(supply) else @figure(2, 3))
+    if @one_in(60) { shelter.typed.oil = 1 }
+  }
+
+  sheet
 }
 
 fn Dice.terms(edit self) -> Terms {

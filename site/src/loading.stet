@@ -75,9 +75,10 @@ pub fn loading_lists(plan: Plan) -> List<LoadingList> {
     list.stops.sum(stop => true_weight(stop, plan.sheet)) == list.weight.units
   }
 
-  // Between them, the crews take from the warehouse just what the plan sends.
+  // Between them, the lists have just what's aboard and what the plan takes from the warehouse.
   claim every supply: Supply {
-    result.sum(list => packs_in(list.stops, supply)) == sharing.sent(plan.lines, supply)
+    result.sum(list => packs_in(list.stops, supply))
+      == sharing.sent(plan.lines, supply) + plan.sheet.packs_aboard(supply)
   }
 
   claim never panics except [prelude.Slice.sum]

@@ -9,6 +9,7 @@ pub table Cause      | words: Str {
   no_day             | "no delivery day"
   too_late           | "not reachable in time"
   no_boat            | "no boat"
+  has_left           | "boat has left"
   typed              | "typed by hand"
   warehouse          | "warehouse empty"
   boat               | "boat full"
@@ -69,7 +70,8 @@ spec fn is_true_cause(cause: Cause, plan: Plan, at: Int, supply: Supply) -> Bool
   terms = sheet.terms.at(supply)
   is_in_time = shelter.reachable_on is not none and not is_too_late(sheet, shelter)
   is_reached = is_in_time and sheet.boat_of(shelter) is not none
-  is_shared = is_reached and shelter.typed.at(supply) is none
+  has_left = is_reached and sheet.has_left(shelter.boat_id)
+  is_shared = is_reached and not has_left and shelter.typed.at(supply) is none
   is_empty = sharing.sent(plan.lines, supply) == terms.warehouse
   is_full = sheet.boat_of(shelter) is some(boat)
     and sharing.carried(plan.lines, boat) + terms.pack.units > sheet.boats[boat].limit.units
@@ -78,7 +80,8 @@ spec fn is_true_cause(cause: Cause, plan: Plan, at: Int, supply: Supply) -> Bool
     :no_day => shelter.reachable_on is none
     :too_late => is_too_late(sheet, shelter)
     :no_boat => is_in_time and not is_reached
-    :typed => is_reached and not is_shared
+    :has_left => has_left
+    :typed => is_reached and not has_left and not is_shared
     :warehouse => is_shared and is_empty and not is_full
     :boat => is_shared and is_full and not is_empty
     :warehouse_and_boat => is_shared and is_empty and is_full
@@ -209,6 +212,7 @@ pub fn cover_of(line: Line, target_days: Int) -> Outlook {
 fn cause_for(line: Line, shelter: Shelter, leftovers: Leftovers) -> Cause {
   if shelter.reachable_on is none { return :no_day }
   boat = line.boat else return :no_boat
+  if line.has_left { return :has_left }
   if line.is_typed { return :typed }
   if leftovers.packs.at(line.supply) > 0 { return :boat }
   if leftovers.room[boat] < line.need.pack { :warehouse_and_boat } else { :warehouse }

@@ -42,6 +42,11 @@ test "a shortfall has its cause" {
       sheet.shelters[2].boat_id = none
       7
     }
+    :has_left => {
+      sheet.shelters[2].aboard.maize = 2
+      sheet.shelters[2].typed.maize = 2
+      5
+    }
     :typed => {
       sheet.shelters[2].typed.maize = 1
       6

@@ -13,6 +13,8 @@ pub type Conflict =
   | over_stock(supply: Supply, typed: Int)
   | over_weight(boat: Size, typed: Kg)
   | undeliverable(shelter: Size)
+  // What's typed for this shelter isn't what its boat left with.
+  | boat_has_left(shelter: Size)
   | repeated_id
 
 pub type Plan {
@@ -33,7 +35,8 @@ pub type Plan {
     line.supply == Supply.all[at % 4] and is_true_to(line, @sheet.shelters[at / 4], @sheet)
   }
   claim every at, line in @lines { asks_for_its_need(line, @sheet.shelters[at / 4], @sheet) }
-  claim every line in @lines { line.is_typed or line.packs <= max(0, line.wanted) }
+  claim every at, line in @lines { keeps_to_its_cargo(line, @sheet.shelters[at / 4]) }
+  claim every line in @lines { line.is_fixed() or line.packs <= max(0, line.wanted) }
   claim sharing.is_fair(@lines, limits_of(@sheet))
   claim sharing.crowds_nobody_out(@lines, limits_of(@sheet))
   claim sharing.wastes_nothing(@lines, limits_of(@sheet))
@@ -45,6 +48,7 @@ pub fn shelter_of(line: Size) -> Size { line / 4 }
 // shelter that hasn't been counted.
 spec fn is_true_to(line: Line, shelter: Shelter, sheet: Sheet) -> Bool {
   line.need.pack == sheet.terms.at(line.supply).pack
+    and line.has_left == sheet.has_left(shelter.boat_id)
     and (if line.boat is some(at) {
       at < sheet.boats.size and shelter.boat_id == sheet.boats[at].id
     })
@@ -58,6 +62,11 @@ spec fn is_true_to(line: Line, shelter: Shelter, sheet: Sheet) -> Bool {
     } else {
       line.need.people == sheet.stand_in > 0
     })
+}
+
+// A boat that has left brings what's aboard, and not a pack more or less.
+spec fn keeps_to_its_cargo(line: Line, shelter: Shelter) -> Bool {
+  if line.has_left { line.packs == shelter.aboard.at(line.supply) }
 }
 
 // A shelter that a boat reaches in time asks for just what it lacks. Without this, a plan in which
@@ -77,11 +86,12 @@ spec fn asks_for_its_need(line: Line, shelter: Shelter, sheet: Sheet) -> Bool {
     })
 }
 
-// A line before the sharing, with only what was typed.
-fn opening_line(sheet: Sheet, shelter: Shelter, supply: Supply) -> Line {
+// A line before the sharing, with only what's typed or aboard.
+fn opening_line(sheet: Sheet, shelter: Shelter, supply: Supply, away: Set<Int?>) -> Line {
+  proved require away.has(shelter.boat_id) == sheet.has_left(shelter.boat_id)
   claim result.supply == supply and is_true_to(result, shelter, sheet)
   claim asks_for_its_need(result, shelter, sheet)
-  claim result.is_typed or result.packs == 0
+  claim result.packs == fixed_packs(shelter, supply)
 
   terms = sheet.terms.at(supply)
   arrival = sheet.arrival_at(shelter)
@@ -104,14 +114,16 @@ fn opening_line(sheet: Sheet, shelter: Shelter, supply: Supply) -> Line {
       0
     },
     is_typed: typed is not none,
-    packs: typed else 0,
+    has_left: away.has(shelter.boat_id),
+    packs: typed else shelter.aboard.at(supply),
   }
 }
 
 fn opening_lines(sheet: Sheet) -> List<Line> {
+  away = sheet.boats_away()
   List.filled_by(
     sheet.shelters.size * 4,
-    at => opening_line(sheet, sheet.shelters[at / 4], Supply.all[at % 4]),
+    at => opening_line(sheet, sheet.shelters[at / 4], Supply.all[at % 4], away),
   )
 }
 
@@ -125,6 +137,17 @@ fn limits_of(sheet: Sheet) -> Limits {
 spec fn can_be_sent(lines: [Line], limits: Limits) -> Bool {
   sharing.is_within(lines, limits)
     and (every line in lines { line.packs == 0 or line.boat is not none })
+}
+
+fn check_cargo(lines: [Line], sheet: Sheet) {
+  proved require lines.size == sheet.shelters.size * 4
+  claim succeeds == every at, line in lines { keeps_to_its_cargo(line, sheet.shelters[at / 4]) }
+
+  for at, line in lines {
+    if line.has_left and line.packs != sheet.shelters[shelter_of(at)].aboard.at(line.supply) {
+      fail Conflict.boat_has_left(shelter_of(at))
+    }
+  }
 }
 
 fn check_typed(lines: [Line], limits: Limits) {
@@ -145,38 +168,51 @@ fn check_typed(lines: [Line], limits: Limits) {
   }
 }
 
+spec fn fixed_packs(shelter: Shelter, supply: Supply) -> Int {
+  shelter.typed.at(supply) else shelter.aboard.at(supply)
+}
+
 // In hundredths of a kilogram.
-spec fn typed_weight(shelter: Shelter, sheet: Sheet) -> Int {
-  sheet.terms.maize.pack.units * (shelter.typed.maize else 0)
-    + sheet.terms.beans.pack.units * (shelter.typed.beans else 0)
-    + sheet.terms.oil.pack.units * (shelter.typed.oil else 0)
-    + sheet.terms.soap.pack.units * (shelter.typed.soap else 0)
+spec fn fixed_weight(shelter: Shelter, sheet: Sheet) -> Int {
+  sheet.terms.maize.pack.units * fixed_packs(shelter, :maize)
+    + sheet.terms.beans.pack.units * fixed_packs(shelter, :beans)
+    + sheet.terms.oil.pack.units * fixed_packs(shelter, :oil)
+    + sheet.terms.soap.pack.units * fixed_packs(shelter, :soap)
 }
 
+// The typed packs that have yet to leave the warehouse.
 spec fn typed_packs(sheet: Sheet, supply: Supply) -> Int {
-  sheet.shelters.sum(shelter => shelter.typed.at(supply) else 0)
+  sheet.shelters.sum(shelter => fixed_packs(shelter, supply) - shelter.aboard.at(supply))
 }
 
-spec fn typed_load(sheet: Sheet, boat_id: Int) -> Int {
+spec fn fixed_load(sheet: Sheet, boat_id: Int) -> Int {
   sheet.shelters.sum(shelter => if shelter.boat_id == boat_id {
-    typed_weight(shelter, sheet)
+    fixed_weight(shelter, sheet)
   } else {
     0
   })
 }
 
-// What's typed is in the warehouse, fits the boats, and has a boat and a day.
+// What's typed is in the warehouse or aboard. All that's typed or aboard fits the boats, and has a
+// boat and a day.
 pub spec fn has_a_plan(sheet: Sheet) -> Bool {
   ids_are_distinct(sheet)
     and (every supply: Supply {
       typed_packs(sheet, supply) <= sheet.terms.at(supply).warehouse
     })
-    and (every boat in sheet.boats { typed_load(sheet, boat.id) <= boat.limit.units })
+    and (every boat in sheet.boats { fixed_load(sheet, boat.id) <= boat.limit.units })
     and (every shelter in sheet.shelters { is_deliverable(shelter, sheet) })
+    and (every shelter in sheet.shelters { is_typed_as_loaded(shelter, sheet) })
+}
+
+spec fn is_typed_as_loaded(shelter: Shelter, sheet: Sheet) -> Bool {
+  if sheet.has_left(shelter.boat_id) {
+    every supply: Supply { fixed_packs(shelter, supply) == shelter.aboard.at(supply) }
+  }
 }
 
 spec fn is_deliverable(shelter: Shelter, sheet: Sheet) -> Bool {
-  (every supply: Supply { (shelter.typed.at(supply) else 0) == 0 })
+  (every supply: Supply { fixed_packs(shelter, supply) == 0 })
     or (shelter.reachable_on is not none and any boat in sheet.boats { shelter.boat_id == boat.id })
 }
 
@@ -184,7 +220,7 @@ spec fn is_deliverable(shelter: Shelter, sheet: Sheet) -> Bool {
 pub proof fn nothing_typed_has_a_plan(sheet: Sheet) {
   require ids_are_distinct(sheet)
   require every shelter in sheet.shelters {
-    every supply: Supply { shelter.typed.at(supply) is none }
+    not shelter.is_aboard() and every supply: Supply { shelter.typed.at(supply) is none }
   }
 
   claim has_a_plan(sheet)
@@ -195,19 +231,22 @@ spec fn are_opening_lines(lines: [Line], sheet: Sheet) -> Bool {
     line.supply == Supply.all[at % 4]
       and is_true_to(line, sheet.shelters[at / 4], sheet)
       and asks_for_its_need(line, sheet.shelters[at / 4], sheet)
-      and (line.is_typed or line.packs == 0)
+      and line.packs == fixed_packs(sheet.shelters[at / 4], line.supply)
   }
 }
 
 fn checked_lines(sheet: Sheet) -> List<Line> {
   claim succeeds == has_a_plan(sheet)
   claim if succeeds {
-    are_opening_lines(result, sheet) and can_be_sent(result, limits_of(sheet))
+    are_opening_lines(result, sheet)
+      and can_be_sent(result, limits_of(sheet))
+      and every at, line in result { keeps_to_its_cargo(line, sheet.shelters[at / 4]) }
   }
 
   if sheet.repeats_an_id() { fail Conflict.repeated_id }
   lines = opening_lines(sheet)
   limits = limits_of(sheet)
+  check_cargo(lines, sheet)
   proof lines_have_what_is_typed(lines, sheet)
   check_typed(lines, limits)
   lines
@@ -235,7 +274,8 @@ pub fn Plan.new(take sheet: Sheet) -> Plan fails Conflict {
 }
 
 // A shelter that has a boat and a day in time goes short only if the warehouse is empty or that
-// boat is full. This reads the sheet for itself, so it doesn't rest on how a line is made.
+// boat is full or has left. This reads the sheet for itself, so it doesn't rest on how a line is
+// made.
 pub proof fn nobody_is_passed_over(plan: Plan, at: Size, supply: Supply, date: time.Date) {
   require at < plan.sheet.shelters.size
 
@@ -249,7 +289,7 @@ pub proof fn nobody_is_passed_over(plan: Plan, at: Size, supply: Supply, date: t
   spec stock = shelter.stock.at(supply).units * 100
   spec delivered = plan.line_for(at, supply).packs * terms.pack.units * 100
 
-  require shelter.typed.at(supply) is none
+  require shelter.typed.at(supply) is none and not sheet.has_left(shelter.boat_id)
   require shelter.reachable_on == date and days_left > 0
   require any boat in sheet.boats { shelter.boat_id == boat.id }
   require stock + delivered < daily_use * sheet.target_days and delivered < daily_use * days_left

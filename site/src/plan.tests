@@ -48,3 +48,23 @@ test "typed allocations may reach a limit, but not pass it" {
   sheet.shelters[2].boat_id = none
   expect Plan(sheet) fails Conflict.undeliverable(2)
 }
+
+test "a boat that has left keeps what's aboard, and the others share all that's on the shelves" {
+  var sheet = small_sheet()
+  sheet.shelters[0].aboard.maize = 15
+  sheet.terms.maize.warehouse = 2
+  expect Supply.all.map(supply => packs(sheet, supply))
+    == [[15, 0, 2], [0, 0, 2], [0, 0, 0], [0, 0, 1]]
+}
+
+test "nothing can be typed for a boat that has left but what's aboard" {
+  var sheet = small_sheet()
+  sheet.shelters[0].aboard.maize = 15
+  sheet.shelters[0].typed.maize = 15
+  sheet.shelters[1].typed.maize = 0
+  expect packs(sheet, :maize) == [15, 0, 5]
+  sheet.shelters[1].typed.maize = 1
+  expect Plan(sheet) fails Conflict.boat_has_left(1)
+  sheet.shelters[0].typed.maize = 14
+  expect Plan(sheet) fails Conflict.boat_has_left(0)
+}

@@ -13,6 +13,8 @@ pub data Line {
   // The sharing takes a line no further than this.
   wanted: Int,
   is_typed: Bool = false,
+  // Its boat has left, so its packs are aboard and no longer in the warehouse.
+  has_left: Bool = false,
   packs: Packs = 0,
 }
 
@@ -20,11 +22,13 @@ pub data Limits { warehouse: BySupply<Packs>, boats: List<Weight> }
 
 pub fn Line.weight(self) -> Kg { @need.pack * @packs }
 pub fn Line.runs_out(self) -> Int { @need.runs_out(@packs) }
-pub fn Line.is_waiting(self) -> Bool { not @is_typed and @packs < @wanted }
+pub fn Line.is_fixed(self) -> Bool { @is_typed or @has_left }
+pub fn Line.is_waiting(self) -> Bool { not @is_fixed() and @packs < @wanted }
 
 // The claims have sums of their own, which can't overflow. A load is in hundredths of a kilogram.
+// What's sent is what has yet to be taken from the warehouse.
 pub spec fn sent(lines: [Line], supply: Supply) -> Int {
-  lines.sum(line => if line.supply == supply { line.packs } else { 0 })
+  lines.sum(line => if line.supply == supply and not line.has_left { line.packs } else { 0 })
 }
 
 pub spec fn carried(lines: [Line], boat: Int) -> Int {
@@ -39,7 +43,7 @@ pub spec fn is_within(lines: [Line], limits: Limits) -> Bool {
 pub fn packs_of(lines: [Line], supply: Supply) -> Int {
   claim result == sent(lines, supply)
 
-  lines.sum(line => if line.supply == supply { line.packs } else { 0 })
+  lines.sum(line => if line.supply == supply and not line.has_left { line.packs } else { 0 })
 }
 
 pub fn load_of(lines: [Line], boat: Int) -> Kg {
@@ -84,7 +88,9 @@ spec fn fits_instead(line: Line, served: Line) -> Bool {
 }
 
 spec fn took_its_turn(served: Line, other: Line) -> Bool {
-  served.is_typed or served.packs == 0 or served.need.runs_out(served.packs - 1) <= other.runs_out()
+  served.is_fixed()
+    or served.packs == 0
+    or served.need.runs_out(served.packs - 1) <= other.runs_out()
 }
 
 // A line that's left waiting for room wouldn't fit even without all the packs that went to those
@@ -104,14 +110,14 @@ spec fn is_not_crowded_out(line: Line, lines: [Line], limits: Limits) -> Bool {
   }
 }
 
-// The part of its boat's load that was typed, or went to those who were no better off than it is.
+// The part of its boat's load that was fixed, or went to those who were no better off than it is.
 spec fn carried_ahead_of(waiting: Line, lines: [Line]) -> Int {
   lines.sum(line => weight_ahead_of(waiting, line))
 }
 
 spec fn weight_ahead_of(waiting: Line, line: Line) -> Int {
   if line.boat != waiting.boat { return 0 }
-  if line.is_typed { return line.need.pack.units * line.packs }
+  if line.is_fixed() { return line.need.pack.units * line.packs }
   line.need.pack.units * packs_due_by(waiting.runs_out(), line.need, line.packs)
 }
 
@@ -150,16 +156,16 @@ fn next_in_turn(lines: [Line], ends: [Int], spare: Spare) -> Size? {
   soonest
 }
 
-// Adds packs to the lines that aren't typed. Returns the line that got each pack, in order.
+// Adds packs to the lines that aren't fixed. Returns the line that got each pack, in order.
 pub fn share(edit lines: List<Line>, limits: Limits) -> List<Size> {
   proved require is_within(lines, limits)
-  proved require every line in lines { line.is_typed or line.packs == 0 }
+  proved require every line in lines { line.is_fixed() or line.packs == 0 }
 
   claim is_within(lines, limits)
   claim lines.size == old lines.size
   claim every i, before in old lines {
     lines[i] == Line { ..before, packs: lines[i].packs }
-      and if before.is_typed or before.boat is none {
+      and if before.is_fixed() or before.boat is none {
         lines[i].packs == before.packs
       } else {
         lines[i].packs <= max(0, before.wanted)

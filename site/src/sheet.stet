@@ -31,11 +31,16 @@ pub data Shelter {
   boat_id: Int? = none,
   stock: BySupply<Weight> = BySupply { maize: 0, beans: 0, oil: 0, soap: 0 },
   typed: BySupply<Packs?> = nothing_typed,
+  // What has left the warehouse for this shelter, on its boat.
+  aboard: BySupply<Packs> = no_packs,
 }
 
 pub Shelter is Json
 
 const nothing_typed = by_supply<Packs?>(_ => none)
+pub const no_packs = by_supply<Packs>(_ => 0)
+
+pub fn Shelter.is_aboard(self) -> Bool { @aboard != no_packs }
 
 pub data Sheet {
   title: Text = "",
@@ -82,13 +87,13 @@ fn has_repeat(ids: [Int]) -> Bool {
 }
 
 // Every shelter is still there, with all that was typed for it but its boat. Any new one has no
-// typed allocations.
+// typed allocations, and nothing aboard.
 pub spec fn keeps_shelters(before: Sheet, after: Sheet) -> Bool {
   after.shelters.size >= before.shelters.size and every at, shelter in after.shelters {
     if at < before.shelters.size {
       shelter == Shelter { ..before.shelters[at], boat_id: shelter.boat_id }
     } else {
-      shelter.typed == nothing_typed
+      shelter.typed == nothing_typed and not shelter.is_aboard()
     }
   }
 }
@@ -103,6 +108,27 @@ pub fn Sheet.boat_of(self, shelter: Shelter) -> Size? {
   }
 
   @boats.find_where(boat => shelter.boat_id == boat.id)
+}
+
+// A boat has left for just as long as it has something aboard.
+pub fn Sheet.has_left(self, boat_id: Int?) -> Bool {
+  @shelters.any(shelter => shelter.boat_id == boat_id and shelter.is_aboard())
+}
+
+// This answers `has_left` for every boat at once, to save a search for each shelter.
+pub fn Sheet.boats_away(self) -> Set<Int?> {
+  claim every boat_id: Int? { result.has(boat_id) == @has_left(boat_id) }
+
+  var away = Set<Int?>()
+  for shelter in @shelters {
+    if shelter.is_aboard() { away.add(shelter.boat_id) }
+  }
+
+  away
+}
+
+pub fn Sheet.packs_aboard(self, supply: Supply) -> Int {
+  @shelters.sum(shelter => shelter.aboard.at(supply))
 }
 
 // How many days after the count a shelter can be reached. A day that has passed counts as day 0.

@@ -1,4 +1,4 @@
-import ./drawn { drawn_sheets }
+import ./drawn { drawn_of_both_kinds }
 import ./fixtures { ridge_sheet, small_sheet }
 import ./sheet { Shelter }
 
@@ -21,7 +21,7 @@ test "text that breaks a rule isn't a sheet" {
 }
 
 test "any sheet reads back if it has a plan, and is refused if it hasn't" (seed: u32) {
-  for sheet in drawn_sheets(seed, 10) {
+  for sheet in drawn_of_both_kinds(seed, 10) {
     expect read_sheet(write_sheet(sheet))
       == if conflict_in(sheet) is none { some(sheet) } else { none }
   }

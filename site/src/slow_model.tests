@@ -2,7 +2,7 @@
 // The model calls none of the code that it checks.
 import time { Date }
 import ./attention { Concern, Notice }
-import ./drawn { drawn_sheets }
+import ./drawn { drawn_of_both_kinds }
 import ./loading { LoadingList, Stop }
 import ./outlook { Cause, Forecast, Outlook, Shortfall }
 import ./plan { Plan }
@@ -15,14 +15,26 @@ const day = 86_400
 type Model { sheet: Sheet, given: List<BySupply<Packs>> }
 
 fn Model.new(sheet: Sheet) -> Model {
-  given = sheet.shelters.map(shelter => by_supply<Packs>(supply => shelter.typed.at(supply) else 0))
+  given = sheet.shelters.map(shelter => if has_cargo(shelter) {
+    shelter.aboard
+  } else {
+    by_supply<Packs>(supply => shelter.typed.at(supply) else 0)
+  })
+
   Model { sheet, given }
 }
+
+fn has_cargo(shelter: Shelter) -> Bool { Supply.all.any(supply => shelter.aboard.at(supply) > 0) }
 
 fn Model.rows(self) -> List<Size> { List.filled_by(@given.size, at => at) }
 
 fn Model.boat(self, at: Size) -> Boat? {
   @sheet.boats.first_where(boat => @sheet.shelters[at].boat_id == boat.id)
+}
+
+fn Model.has_left(self, at: Size) -> Bool {
+  @boat(at) is some(boat)
+    and @sheet.shelters.any(stop => stop.boat_id == boat.id and has_cargo(stop))
 }
 
 fn Model.date(self, days: Int) -> Date {
@@ -47,7 +59,8 @@ fn Model.load(self, boat: Boat) -> Kg {
 }
 
 fn Model.left(self, supply: Supply) -> Int {
-  @sheet.terms.at(supply).warehouse - @given.sum(row => Int(row.at(supply)))
+  to_load = @rows().filter(at => not @has_left(at))
+  @sheet.terms.at(supply).warehouse - to_load.sum(at => Int(@given[at].at(supply)))
 }
 
 fn Model.has_room(self, at: Size, supply: Supply) -> Bool {
@@ -58,6 +71,14 @@ fn Model.can_be_sent(self) -> Bool {
   Supply.all.all(supply => @left(supply) >= 0)
     and @sheet.boats.all(boat => @load(boat) <= boat.limit)
     and @rows().all(at => @weight(at) == 0 or (@boat(at) is not none and @arrival(at) is not none))
+    and @rows().all(at => not @has_left(at) or is_typed_as_loaded(@sheet.shelters[at]))
+}
+
+fn is_typed_as_loaded(shelter: Shelter) -> Bool {
+  Supply.all.all(
+    supply => shelter.typed.at(supply) is none
+      or shelter.typed.at(supply) == shelter.aboard.at(supply)
+  )
 }
 
 fn Model.runs_out(self, at: Size, supply: Supply, packs: Int, arrival: Int) -> Int {
@@ -75,6 +96,7 @@ fn Model.give_a_pack(edit self) -> (Size, Supply)? {
   var candidates = List<(Int, Size, Int)>()
   for at in @rows() {
     arrival = @arrival(at) else continue
+    if @has_left(at) { continue }
     for supply in Supply.all {
       if @is_too_late(at) or @sheet.shelters[at].typed.at(supply) is not none { continue }
       end = @runs_out(at, supply, @given[at].at(supply), arrival)
@@ -97,6 +119,7 @@ fn Model.cause(self, at: Size, supply: Supply) -> Cause {
   if @arrival(at) is none { return :no_day }
   if @is_too_late(at) { return :too_late }
   if @boat(at) is none { return :no_boat }
+  if @has_left(at) { return :has_left }
   if @sheet.shelters[at].typed.at(supply) is not none { return :typed }
   match (@left(supply) > 0, @has_room(at, supply)) {
     (false, true) => :warehouse
@@ -186,7 +209,7 @@ fn Model.notice(self, at: Size) -> Notice? {
 }
 
 test "any sheet is shared as the model shares it, pack by pack" (seed: u32) {
-  for sheet in drawn_sheets(seed, 10) {
+  for sheet in drawn_of_both_kinds(seed, 10) {
     var model = Model(sheet)
     expect (plan.conflict_in(sheet) is none) == model.can_be_sent()
     if not model.can_be_sent() { continue }
@@ -203,7 +226,7 @@ test "any sheet is shared as the model shares it, pack by pack" (seed: u32) {
 }
 
 test "any sheet's cover, shortfalls, loading lists and notices are the model's" (seed: u32) {
-  for sheet in drawn_sheets(seed, 10) {
+  for sheet in drawn_of_both_kinds(seed, 10) {
     var model = Model(sheet)
     if not model.can_be_sent() { continue }
     while model.give_a_pack() is not none {}
@@ -219,12 +242,13 @@ test "any sheet's cover, shortfalls, loading lists and notices are the model's" 
 }
 
 test "the drawn sheets mostly have a plan, and often meet each conflict and each cause" {
-  sheets = drawn_sheets(1, 300)
+  sheets = drawn_of_both_kinds(1, 300)
   conflicts = sheets.filter_map(plan.conflict_in)
-  expect conflicts.size < 100
+  expect conflicts.size < sheets.size / 3
   expect conflicts.count(conflict => conflict is :over_stock(_, _)) >= 5
   expect conflicts.count(conflict => conflict is :over_weight(_, _)) >= 5
   expect conflicts.count(conflict => conflict is :undeliverable(_)) >= 5
+  expect conflicts.count(conflict => conflict is :boat_has_left(_)) >= 5
 
   causes = sheets
     .filter(sheet => plan.conflict_in(sheet) is none)

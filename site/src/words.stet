@@ -55,9 +55,13 @@ pub fn count_age(sheet: Sheet, today: Date) -> Text? {
 pub fn refusal(conflict: Conflict, sheet: Sheet) -> Text {
   reason = match conflict {
     :over_stock(supply, typed) => "Typed {supply.name} would come to {packs(typed, supply)}, with only {sheet.terms.at(supply).warehouse} in the warehouse."
+    :over_weight(at, load) if sheet.has_left(sheet.boats[at].id) =>
+      "{sheet.boat_labels()[at].text} has left with {kg(load)} aboard, so its limit can't be {kg(sheet.boats[at].limit)}."
     :over_weight(at, typed) => "Typed packs would put {kg(typed)} on {sheet.boat_labels()[at].text}, over a limit of {kg(sheet.boats[at].limit)}."
     :undeliverable(at) =>
       "Typed packs for {sheet.shelters[at].name} need a boat and a delivery day."
+    :boat_has_left(at) =>
+      "Typed packs for {sheet.shelters[at].name} can't go on a boat that has left."
     :repeated_id => "Two shelters, or two boats, couldn't be told apart."
   }
 

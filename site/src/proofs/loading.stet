@@ -26,7 +26,8 @@ proof fn packs_have_a_boat(plan: Plan) {
   }
 
   claim every supply: Supply {
-    sent_on_first(plan.lines, supply, plan.sheet.boats.size) == sharing.sent(plan.lines, supply)
+    sent_on_first(plan.lines, supply, plan.sheet.boats.size)
+      == sharing.sent(plan.lines, supply) + plan.sheet.packs_aboard(supply)
   }
 }
 

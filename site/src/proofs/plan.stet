@@ -28,20 +28,21 @@ proof fn sum_by_fours<T: Exact>(
 
 proof fn lines_have_the_typed_packs(lines: [Line], sheet: Sheet, supply: Supply) {
   require are_opening_lines(lines, sheet)
+  require every shelter in sheet.shelters { is_typed_as_loaded(shelter, sheet) }
   claim sharing.sent(lines, supply) == typed_packs(sheet, supply)
 
   sum_by_fours(
     lines,
     sheet.shelters,
-    line => if line.supply == supply { line.packs } else { 0 },
-    shelter => shelter.typed.at(supply) else 0,
+    line => if line.supply == supply and not line.has_left { line.packs } else { 0 },
+    shelter => fixed_packs(shelter, supply) - shelter.aboard.at(supply),
   )
 }
 
 proof fn lines_have_the_typed_load(lines: [Line], sheet: Sheet, boat: Size) {
   require are_opening_lines(lines, sheet) and ids_are_distinct(sheet) and boat < sheet.boats.size
   require every line in lines { line.packs == 0 or line.boat is not none }
-  claim sharing.carried(lines, boat) == typed_load(sheet, sheet.boats[boat].id)
+  claim sharing.carried(lines, boat) == fixed_load(sheet, sheet.boats[boat].id)
 
   id = sheet.boats[boat].id
   prove every at, line in lines {
@@ -52,12 +53,13 @@ proof fn lines_have_the_typed_load(lines: [Line], sheet: Sheet, boat: Size) {
     lines,
     sheet.shelters,
     line => if line.boat == boat { line.need.pack.units * line.packs } else { 0 },
-    shelter => if shelter.boat_id == id { typed_weight(shelter, sheet) } else { 0 },
+    shelter => if shelter.boat_id == id { fixed_weight(shelter, sheet) } else { 0 },
   )
 }
 
 proof fn lines_have_what_is_typed(lines: [Line], sheet: Sheet) {
   require are_opening_lines(lines, sheet) and ids_are_distinct(sheet)
+  require every shelter in sheet.shelters { is_typed_as_loaded(shelter, sheet) }
 
   spec all_have_boats = every line in lines { line.packs == 0 or line.boat is not none }
   claim all_have_boats == every shelter in sheet.shelters { is_deliverable(shelter, sheet) }
@@ -66,14 +68,14 @@ proof fn lines_have_what_is_typed(lines: [Line], sheet: Sheet) {
   }
 
   claim every at, boat in sheet.boats {
-    if all_have_boats { sharing.carried(lines, at) == typed_load(sheet, boat.id) }
+    if all_have_boats { sharing.carried(lines, at) == fixed_load(sheet, boat.id) }
   } by {
     lines_have_the_typed_load(lines, sheet, at)
   }
 
   prove every at, shelter in sheet.shelters {
     every supply: Supply {
-      lines[at * 4 + Int(supply)].packs == (shelter.typed.at(supply) else 0)
+      lines[at * 4 + Int(supply)].packs == fixed_packs(shelter, supply)
     }
   }
 }
