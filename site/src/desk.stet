@@ -6,6 +6,7 @@ import extra/undo { History }
 import widgets/toasts
 import ./attention
 import ./calendar_day { read_today }
+import ./cargo { keeps_cargo, tampering_in }
 import ./damaged_sheets
 import ./example { example_sheet }
 import ./grid_rows { Row, write_edits }
@@ -77,10 +78,18 @@ fn put(next: Sheet) -> ignorable Bool {
   true
 }
 
+// It may change anything but what's aboard.
 fn change_freely(make_change: fn(edit Sheet)) -> ignorable Bool {
+  claim before put(kept) { keeps_cargo(@current, kept) }
+
   read_again()
   var next = copy @current
   make_change(edit next)
+  if tampering_in(@current, next) is some(tampering) {
+    refuse(words.tampering_refusal(tampering, @current))
+    return false
+  }
+
   put(next)
 }
 
@@ -111,7 +120,11 @@ pub fn remove_shelter(shelter: Shelter) {
 }
 
 pub fn clear_typed() { change_freely(sheet => sheet.clear_typed()) }
-pub fn replace_sheet(next: Sheet) { change_freely(sheet => sheet = next) }
+
+pub fn replace_sheet(next: Sheet) {
+  read_again()
+  put(next)
+}
 
 pub fn step_back() {
   read_again()

@@ -1,4 +1,7 @@
 import time { Date }
+import ./departure { with_boat_marked }
+import ./example { example_sheet }
+import ./plan { Plan }
 import ./sheet { Boat, Sheet, Shelter, Terms }
 import ./supplies { BySupply, Supply }
 
@@ -86,3 +89,11 @@ pub fn ridge_sheet() -> Sheet {
 
   sheet
 }
+
+pub fn marked(take sheet: Sheet, boat_ids: [Int]) -> Sheet {
+  for id in boat_ids { sheet = with_boat_marked(Plan(sheet), id) }
+  sheet
+}
+
+// The example, once Esperança has left for the school, the church and the market.
+pub fn sailed_example() -> Sheet { marked(example_sheet(march(1)), [1]) }

@@ -216,12 +216,17 @@ pub fn Sheet.change_boat(edit self, id: Int, change: fn(edit Boat)) {
   }
 }
 
+// How many allocations `clear_typed` would free.
 pub fn Sheet.typed_count(self) -> Int {
-  @shelters.sum(shelter => Supply.all.count(supply => shelter.typed.at(supply) is not none))
+  @shelters
+    .filter(shelter => not shelter.is_aboard())
+    .sum(shelter => Supply.all.count(supply => shelter.typed.at(supply) is not none))
 }
 
 pub fn Sheet.clear_typed(edit self) {
-  for edit shelter in @shelters { shelter.typed = nothing_typed }
+  for edit shelter in @shelters {
+    if not shelter.is_aboard() { shelter.typed = nothing_typed }
+  }
 }
 
 // A file may hold any ids, even the largest.

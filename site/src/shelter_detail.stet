@@ -37,7 +37,9 @@ pub view ShelterDetail(forecast: Forecast) {
 action remove(shelter: Shelter) {
   skip if running
 
-  if await dialog.confirm("Remove {shelter.name}?", accept: "Remove", is_destructive: true) {
+  if shelter.is_aboard() {
+    desk.refuse(words.tampering_refusal(:removed_stop(shelter), desk.current))
+  } else if await dialog.confirm("Remove {shelter.name}?", accept: "Remove", is_destructive: true) {
     desk.remove_shelter(shelter)
   }
 }

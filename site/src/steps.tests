@@ -3,6 +3,7 @@ import test_tabs { BrowserTab, css, open_blank_tab }
 import ./fixtures { small_sheet }
 import ./sheet { Sheet }
 import ./sheet_file { read_sheet, write_sheet }
+import ./supplies { Supply }
 
 // A test's today is 1 March 2027, so that's when the example was counted.
 pub fn open_example(language: Str) -> BrowserTab {
@@ -70,6 +71,22 @@ pub fn paste_at(tab: BrowserTab, row: Int, heading: Heading, text: Str) {
 }
 
 pub fn maize(tab: BrowserTab) -> Text { cells_under(tab, :maize_send).join(", ") }
+
+// The sacks of maize, whether they're shared, typed or aboard.
+pub fn sacks(tab: BrowserTab) -> Text {
+  cells_under(tab, :maize_send).map(text => text.replace("typed ", "").replace(" aboard", "")).join(", ")
+}
+
+pub fn warehouse(tab: BrowserTab) -> Text {
+  Supply.all.map(supply => tab.value("{supply.label} in the warehouse")).join(", ")
+}
+
+// The toast is dismissed, so that it covers nothing and the next is read alone.
+pub fn take_refusal(tab: BrowserTab) -> Text {
+  text = tab.texts(css(".toast")).join("|")
+  tab.click("Dismiss")
+  text.trim_suffix(" ×")
+}
 
 pub fn saved_sheet(tab: BrowserTab) -> Sheet {
   text = tab.stored(:unsent, "ration-sheet") else panic("nothing has been saved")

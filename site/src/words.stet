@@ -1,6 +1,7 @@
 // How the page writes its figures and its refusals.
 import locale
 import time { Date }
+import ./cargo { Tampering }
 import ./cover { day, in_days }
 import ./plan { Conflict }
 import ./sheet { Sheet, Shelter }
@@ -66,4 +67,26 @@ pub fn refusal(conflict: Conflict, sheet: Sheet) -> Text {
   }
 
   "Not changed. {reason}"
+}
+
+// `sheet` is as it was before the edit.
+pub fn tampering_refusal(tampering: Tampering, sheet: Sheet) -> Text {
+  reason = match tampering {
+    :allocations(stop) => "{on_its_way(stop, sheet)}, so they can't be typed or freed."
+    :blank_day(stop) => "{on_its_way(stop, sheet)}, so it needs a delivery day."
+    :other_boat(stop) => "{on_its_way(stop, sheet)}, so its boat can't be changed."
+    :removed_stop(stop) => "{on_its_way(stop, sheet)}, so it can't be removed."
+    :removed_boat(stop) => "{boat_for(stop, sheet)} has left with packs aboard, so it can't be removed."
+    :pack_size(supply) => "{supply.label} is aboard a boat that has left, so its {supply.packs} can't change size."
+  }
+
+  "Not changed. {reason}"
+}
+
+fn on_its_way(stop: Shelter, sheet: Sheet) -> Text {
+  "The packs for {stop.name} have left on {boat_for(stop, sheet)}"
+}
+
+pub fn boat_for(stop: Shelter, sheet: Sheet) -> Text {
+  sheet.boat_name(stop.boat_id) else panic("a stop has a boat")
 }
