@@ -188,6 +188,8 @@ h2 { font-size: 1.15rem }
 .paper > header p { margin: 0; color: var(--muted-foreground); font-size: 0.8125rem }
 .paper .count-age { display: flex; width: fit-content; margin-top: 0.2rem }
 .paper .summary { margin-block: 0.9rem; font-size: 1rem }
+.departure { display: flex; flex-wrap: wrap; align-items: center; justify-content: space-between; gap: 0 1rem }
+.departure button { margin-block: 0.5rem }
 .paper th, .paper th * { white-space: pre-line }
 .paper th { padding-block: 0.4rem }
 .paper td { white-space: normal }
@@ -207,7 +209,7 @@ h2 { font-size: 1.15rem }
 @page { margin: 14mm }
 
 @media print {
-  .masthead, [role="tablist"], .print-bar, .toasts, .damaged button, .set-aside { display: none }
+  .masthead, [role="tablist"], .print-bar, .toasts, .damaged button, .departure button, .set-aside { display: none }
   :root { color-scheme: light }
   main { padding: 0 }
   .rations { zoom: 0.55 }

@@ -1,4 +1,4 @@
-import test_tabs { css, open_tab }
+import test_tabs { css }
 import ./fixtures { march, marked, sailed_example, small_sheet }
 import ./sheet_file { write_sheet }
 import ./steps {

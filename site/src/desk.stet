@@ -8,6 +8,7 @@ import ./attention
 import ./calendar_day { read_today }
 import ./cargo { keeps_cargo, tampering_in }
 import ./damaged_sheets
+import ./departure { with_boat_marked, with_boat_unmarked }
 import ./example { example_sheet }
 import ./grid_rows { Row, write_edits }
 import ./outlook
@@ -120,6 +121,27 @@ pub fn remove_shelter(shelter: Shelter) {
 }
 
 pub fn clear_typed() { change_freely(sheet => sheet.clear_typed()) }
+
+// For a step that she takes on what the page shows, and might not take on another tab's sheet.
+fn is_as_shown() -> Bool {
+  shown = copy @current
+  read_again()
+  if @current != shown { refuse("Not changed. The sheet was changed in another tab, so look again.") }
+  @current == shown
+}
+
+pub fn mark_as_left(boat_id: Int) {
+  if is_as_shown() { put(with_boat_marked(@shares, boat_id)) }
+}
+
+pub fn unmark(boat_id: Int) {
+  if not is_as_shown() { return }
+  next = with_boat_unmarked(@current, boat_id) catch excess {
+    return refuse(words.too_many_packs(excess))
+  }
+
+  put(next)
+}
 
 pub fn replace_sheet(next: Sheet) {
   read_again()

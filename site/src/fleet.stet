@@ -50,7 +50,11 @@ view BoatRow(at: Size, boat: Boat, label: Str) {
       if boat.limit == 0 {
         <p class="warning">"Type its weight limit."</p>
       } else {
-        <p><b>{words.kg(@load)}</b>" aboard, {words.kg(boat.limit - @load)} spare"</p>
+        if desk.current.has_left(boat.id) {
+          <p><HasLeft/>" with "<b>{words.kg(@load)}</b>" aboard"</p>
+        } else {
+          <p><b>{words.kg(@load)}</b>" aboard, {words.kg(boat.limit - @load)} spare"</p>
+        }
         <span class="timeline" aria-hidden="true">
           for supply in Supply.all {
             part = percent(desk.shares.load_of_supply(at, supply), boat.limit)
@@ -67,6 +71,10 @@ view BoatRow(at: Size, boat: Boat, label: Str) {
       <Icon name={icons.trash_2}/>
     </button>
   </div>
+}
+
+pub view HasLeft() {
+  <span class="badge primary"><Icon name={icons.ship}/>"Has left"</span>
 }
 
 fn percent(part: Kg, whole: Kg) -> F64 { F64(part.units * 1000 / whole.units) / 10.0 }

@@ -2,6 +2,7 @@
 import icons { Icon }
 import ./calendar_day
 import ./desk
+import ./fleet { HasLeft }
 import ./loading { LoadingList, Stop, loading_lists }
 import ./paper { Paper, PrintBar, ShelterLabel, TotalledTable, heading, pack_heading }
 import ./supplies { Supply }
@@ -30,10 +31,29 @@ view BoatPaper(list: LoadingList, name: Str) {
     )
     + [heading("weight", "Weight", is_number: true), heading("signature", "Received by")]
 
+  live has_left = desk.current.has_left(list.boat.id)
+  live step = if @has_left { "Not left after all" } else { "Mark as left" }
+
+  // The second click of a double click would take the first one back.
+  fn mark_or_unmark(click_count: Int) {
+    if click_count > 1 { return }
+    if @has_left { desk.unmark(list.boat.id) } else { desk.mark_as_left(list.boat.id) }
+  }
+
   <Paper title="Loading list: {name}">
-    <p class="summary">
-      "Load " <b>{words.kg(list.weight)}</b> ". The limit is {words.kg(list.boat.limit)}."
-    </p>
+    <div class="departure">
+      <p class="summary">
+        if @has_left {
+          <HasLeft/>" with " <b>{words.kg(list.weight)}</b> " aboard"
+        } else {
+          "Load " <b>{words.kg(list.weight)}</b>
+        }
+        ". The limit is {words.kg(list.boat.limit)}."
+      </p>
+      <button aria-label="{@step}: {name}" on.click={mark_or_unmark(event.click_count)}>
+        <Icon name={if @has_left { icons.undo_2 } else { icons.ship }}/>{@step}
+      </button>
+    </div>
     <TotalledTable label="Stops of {name}" columns={@columns} count={list.stops.size}>
       view entry(at, field) {
         if list.stops.get(at) is some(stop) { <StopCell stop={stop} field={field}/> }
@@ -59,7 +79,10 @@ view StopCell(stop: Stop, field: Str) {
     }
     ("shelter", _) => {
       <ShelterLabel shelter={stop.shelter}/>
-      if stop.shelter.people == 0 { <Caution>"Nobody is here. Check before loading."</Caution> }
+      if stop.shelter.people == 0 {
+        step = if stop.shelter.is_aboard() { "unloading" } else { "loading" }
+        <Caution>"Nobody is here. Check before {step}."</Caution>
+      }
     }
     ("day", _) => {
       <span>{words.short_date(stop.date, desk.current)}</span>

@@ -81,6 +81,14 @@ pub fn warehouse(tab: BrowserTab) -> Text {
   Supply.all.map(supply => tab.value("{supply.label} in the warehouse")).join(", ")
 }
 
+// Clicks a button on a boat's loading list, and goes back to the ration sheet.
+fn click_on_list(tab: BrowserTab, button: Str) {
+  for target in ["Loading lists", button, "Ration sheet"] { tab.click(target) }
+}
+
+pub fn mark(tab: BrowserTab, boat: Str) { click_on_list(tab, "Mark as left: {boat}") }
+pub fn unmark(tab: BrowserTab, boat: Str) { click_on_list(tab, "Not left after all: {boat}") }
+
 // The toast is dismissed, so that it covers nothing and the next is read alone.
 pub fn take_refusal(tab: BrowserTab) -> Text {
   text = tab.texts(css(".toast")).join("|")

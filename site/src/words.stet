@@ -3,6 +3,7 @@ import locale
 import time { Date }
 import ./cargo { Tampering }
 import ./cover { day, in_days }
+import ./departure { TooManyPacks }
 import ./plan { Conflict }
 import ./sheet { Sheet, Shelter }
 import ./supplies { Kg, Supply }
@@ -89,4 +90,8 @@ fn on_its_way(stop: Shelter, sheet: Sheet) -> Text {
 
 pub fn boat_for(stop: Shelter, sheet: Sheet) -> Text {
   sheet.boat_name(stop.boat_id) else panic("a stop has a boat")
+}
+
+pub fn too_many_packs(excess: TooManyPacks) -> Text {
+  "Not changed. The warehouse would have {packs_of(excess.packs, excess.supply)}, over the limit of 100,000."
 }

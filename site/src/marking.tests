@@ -1,0 +1,88 @@
+// Marking a boat as left, and what the page then shows.
+import test_tabs { css, open_tab }
+import ./fixtures { marked, sailed_example, small_sheet }
+import ./sheet_file { write_sheet }
+import ./steps {
+  enter, mark, open_small, open_with, overtype, sacks, saved_sheet, take_refusal, unmark, warehouse,
+}
+
+with test_tabs
+
+test "once Esperança has left, a larger camp shares only the 52 sacks that remain" {
+  set_time_limit(120s)
+  tab = open_tab("/")
+  mark(tab, "Esperança")
+  expect (warehouse(tab), sacks(tab)) == ("52, 10, 20, 7", "46, 12, 0, 29, 14, 6, 3")
+  overtype(tab, 4, :people, "900")
+  expect sacks(tab) == "46, 12, 0, 16, 30, 4, 2"
+  expect tab.texts(css(".load p"))[0] == "Has left with 3,660 kg aboard"
+  unmark(tab, "Esperança")
+  expect (warehouse(tab), sacks(tab)) == ("110, 24, 40, 12", "41, 10, 0, 17, 33, 6, 3")
+  expect not tab.is_visible("Has left")
+}
+
+test "what was typed outlasts marking, clearing and unmarking" {
+  set_time_limit(120s)
+  tab = open_tab("/")
+  overtype(tab, 0, :maize_send, "60")
+  overtype(tab, 3, :maize_send, "5")
+  mark(tab, "Esperança")
+  expect warehouse(tab) == "42, 10, 29, 7"
+  tab.click("Clear 1 typed allocation")
+  expect sacks(tab) == "60, 8, 0, 23, 10, 6, 3"
+  unmark(tab, "Esperança")
+  expect tab.value("Maize in the warehouse") == "110"
+  expect saved_sheet(tab).shelters[..2].map(shelter => shelter.typed.maize) == [60, none]
+}
+
+test "packs aren't returned to a warehouse that's at its limit" {
+  tab = open_with(sailed_example())
+  enter(tab, "Maize in the warehouse", "100000")
+  unmark(tab, "Esperança")
+  expect take_refusal(tab)
+    == "Not changed. The warehouse would have 100,058 sacks of maize, over the limit of 100,000."
+  expect saved_sheet(tab).shelters == sailed_example().shelters
+}
+
+test "a list says that its boat has left, on paper too, and marking is one step for Undo" {
+  tab = open_small()
+  tab.click("Loading lists")
+  rows = tab.texts(css("tbody td"))
+  tab.click("Mark as left: Heron")
+  expect tab.is_visible("Not left after all") and tab.is_visible("Mark as left")
+  tab.set_printing(true)
+  expect tab.texts(css(".summary"))
+    == ["Has left with 560 kg aboard. The limit is 1,000 kg.", "Load 185 kg. The limit is 300 kg."]
+  expect tab.texts(css("tbody td")) == rows
+  expect not tab.is_visible("Not left after all") and not tab.is_visible("Mark as left")
+  tab.set_printing(false)
+  tab.click("Undo")
+  expect saved_sheet(tab) == small_sheet()
+}
+
+test "a double click marks a boat, and doesn't unmark it again" {
+  tab = open_small()
+  tab.click("Loading lists")
+  tab.double_click("Mark as left: Heron")
+  expect saved_sheet(tab) == marked(small_sheet(), [7])
+}
+
+test "a boat isn't marked or unmarked on a sheet that another tab has changed unheard" {
+  set_time_limit(120s)
+  tab = open_with(marked(small_sheet(), [4]))
+  tab.click("Loading lists")
+  var theirs = marked(small_sheet(), [4])
+  theirs.shelters[0].people = 500
+  tab.store(:unsent, "ration-sheet", write_sheet(theirs), is_heard: false)
+  tab.click(each("Mark as left: Heron", "Not left after all: Egret"))
+  expect take_refusal(tab) == "Not changed. The sheet was changed in another tab, so look again."
+  expect saved_sheet(tab) == theirs and tab.is_visible("500 people")
+}
+
+test "two tabs that each mark a boat take each pack from the warehouse once" {
+  first = open_small()
+  second = open_tab("/")
+  mark(first, "Heron")
+  mark(second, "Egret")
+  expect warehouse(first) == "0, 0, 7, 0" and sacks(first) == "5, 4, 3"
+}
