@@ -60,6 +60,8 @@ h2 { font-size: 1.15rem }
 .rations th:nth-child(n + 11) { --supply: var(--oil) }
 .rations th:nth-child(n + 14) { --supply: var(--soap) }
 .rations td.stock { border-inline-start: 1px solid var(--border); color: var(--muted-foreground) }
+.rations td small { display: block; font-size: 0.6875rem; line-height: 1 }
+.rations .left { color: var(--primary); font-weight: 600 }
 
 /* A click focuses the grid, which would scroll it into view and send a double click to another row.
    The browser doesn't scroll to something whose margins already fill the window. */
@@ -100,6 +102,7 @@ h2 { font-size: 1.15rem }
 .lacks { display: grid; align-content: center; justify-items: end; gap: 2px; min-height: calc(2rem + 2px) }
 .lacks .badge { min-height: 0; padding-block: 0; font-size: 0.75rem; line-height: 1rem }
 .supply-card p { margin-block: 0 0.5rem; color: var(--muted-foreground) }
+.supply-card p.aboard { margin: 0 }
 .supply-card p b { color: var(--foreground) }
 .supply-name { display: inline-flex; align-items: center; gap: 0.4em }
 .supply-name svg { color: var(--supply) }

@@ -12,7 +12,7 @@ pub type Concern =
   | too_late
   // Each supply that runs out before the boat comes, with the time spent without it.
   | goes_without(List<(Supply, Int)>)
-  // What's still sent to a shelter of 0 people, since it was typed.
+  // What's still sent to a shelter of 0 people, since it's typed or aboard.
   | packs_for_nobody(BySupply<Packs>)
 
 pub data Notice { shelter: Shelter, concerns: List<Concern> }

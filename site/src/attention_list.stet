@@ -3,7 +3,7 @@ import icons { Icon }
 import locale
 import ./attention { Concern }
 import ./desk
-import ./sheet { Sheet }
+import ./sheet { Sheet, Shelter }
 import ./supplies { Supply }
 import ./words
 
@@ -16,7 +16,9 @@ pub view AttentionList() {
     for notice in desk.notices key notice.shelter.id {
       <div class="concerns">
         <h3><Icon name={icons.triangle_alert}/>{notice.shelter.name}</h3>
-        for i, concern in notice.concerns key i { <p>{sentence(concern, desk.current)}</p> }
+        for i, concern in notice.concerns key i {
+          <p>{sentence(concern, notice.shelter, desk.current)}</p>
+        }
       </div>
     }
   </section>
@@ -32,13 +34,15 @@ pub view AttentionLink() {
   }
 }
 
-fn sentence(concern: Concern, sheet: Sheet) -> Text {
+fn sentence(concern: Concern, shelter: Shelter, sheet: Sheet) -> Text {
   match concern {
     :uncounted =>
       "Population unknown. It's planned as {words.people(sheet.stand_in)} until you type a count."
     :no_boat => "It has no boat, so nothing is sent."
     :no_day => "It has no delivery day, so nothing is sent."
     :day_passed => "Its delivery day is before the count, so it's planned for {words.short_date(sheet.counted_on, sheet)}."
+    :too_late if sheet.has_left(shelter.boat_id) =>
+      "It can't be reached within the days to cover, and its boat has left."
     :too_late => "It can't be reached within the days to cover, so it gets only what you type."
     :goes_without(gaps) => {
       parts = gaps.map(((supply, gap)) => "{words.gap_days(gap)} days without {supply.name}")
@@ -48,7 +52,8 @@ fn sentence(concern: Concern, sheet: Sheet) -> Text {
       parts = Supply.all
         .filter(supply => sent.at(supply) > 0)
         .map(supply => words.packs_of(sent.at(supply), supply))
-      "It has 0 people, but is still sent the {locale.list(parts)} that you typed."
+      why = if shelter.is_aboard() { "aboard its boat" } else { "that you typed" }
+      "It has 0 people, but is still sent the {locale.list(parts)} {why}."
     }
   }
 }

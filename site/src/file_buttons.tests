@@ -40,9 +40,9 @@ test "the spreadsheet has each shelter's packs and shortfalls" {
   lines = text.lines()
   expect lines[0].contains("Boat,Maize sacks to send,Maize sacks short,Beans")
   expect lines[1..] == [
-    "School,100,2027-03-01,Heron,5,3,0,1,0,0,2,0,0,0,0,0",
-    "Church,200,2027-03-02,Heron,4,8,2,2,2,0,0,0,0,0,0,0",
-    "Clinic,unknown,2027-03-04,Egret,3,4,1,1,0,0,1,0,2,0,0,0",
+    "School,100,2027-03-01,Heron,5,3,0,1,0,0,2,0,0,0,0,0,no",
+    "Church,200,2027-03-02,Heron,4,8,2,2,2,0,0,0,0,0,0,0,no",
+    "Clinic,unknown,2027-03-04,Egret,3,4,1,1,0,0,1,0,2,0,0,0,no",
   ]
 }
 

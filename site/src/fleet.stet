@@ -53,7 +53,7 @@ view BoatRow(at: Size, boat: Boat, label: Str) {
         if desk.current.has_left(boat.id) {
           <p><HasLeft/>" with "<b>{words.kg(@load)}</b>" aboard"</p>
         } else {
-          <p><b>{words.kg(@load)}</b>" aboard, {words.kg(boat.limit - @load)} spare"</p>
+          <p><b>{words.kg(@load)}</b>" to load, {words.kg(boat.limit - @load)} spare"</p>
         }
         <span class="timeline" aria-hidden="true">
           for supply in Supply.all {

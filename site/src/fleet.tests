@@ -7,7 +7,8 @@ with test_tabs
 
 test "each boat shows its load, and draws it by supply" {
   tab = open_small()
-  expect tab.texts(css(".load p")) == ["560 kg aboard, 440 kg spare", "185 kg aboard, 115 kg spare"]
+  expect tab.texts(css(".load p"))
+    == ["560 kg to load, 440 kg spare", "185 kg to load, 115 kg spare"]
   widths = Supply.all.map(
     supply => tab.attribute(css(".boat:first-of-type .{supply.name}"), "style") else ""
   )
@@ -18,7 +19,7 @@ test "a lower limit moves sacks to the other boat" {
   tab = open_small()
   enter(tab, "Limit of Egret", "100")
   expect cells_under(tab, :maize_send) == ["5", "6", "1"]
-  expect tab.texts(css(".load p"))[1] == "85 kg aboard, 15 kg spare"
+  expect tab.texts(css(".load p"))[1] == "85 kg to load, 15 kg spare"
 }
 
 test "a boat with typed packs can't be shrunk below them, or removed" {
@@ -27,7 +28,7 @@ test "a boat with typed packs can't be shrunk below them, or removed" {
   enter(tab, "Limit of Egret", "299")
   tab.click("Remove Egret")
   expect tab.count(css(".toast")) == 2
-  expect tab.texts(css(".load p"))[1] == "300 kg aboard, 0 kg spare"
+  expect tab.texts(css(".load p"))[1] == "300 kg to load, 0 kg spare"
 }
 
 test "a new boat doesn't inherit a removed one's shelters" {

@@ -3,7 +3,8 @@ import test_tabs { css, open_tab }
 import ./fixtures { marked, sailed_example, small_sheet }
 import ./sheet_file { write_sheet }
 import ./steps {
-  enter, mark, open_small, open_with, overtype, sacks, saved_sheet, take_refusal, unmark, warehouse,
+  cells_under, enter, mark, open_small, open_with, overtype, sacks, saved_sheet, take_refusal,
+  unmark, warehouse,
 }
 
 with test_tabs
@@ -85,4 +86,52 @@ test "two tabs that each mark a boat take each pack from the warehouse once" {
   mark(first, "Heron")
   mark(second, "Egret")
   expect warehouse(first) == "0, 0, 7, 0" and sacks(first) == "5, 4, 3"
+}
+
+test "the grid, the cards and the spreadsheet tell what's aboard from what's to send" {
+  var sheet = sailed_example()
+  sheet.shelters[0].typed.maize = 46
+  sheet.shelters[6].boat_id = 1
+  tab = open_with(sheet)
+  expect cells_under(tab, :maize_send)
+    == ["typed 46 aboard", "12 aboard", "0 aboard", "29", "14", "9", "0"]
+  left = "Esperança has left"
+  expect cells_under(tab, :boat) == [left, left, left, "Boa Viagem", "Boa Viagem", "Canoa", left]
+  expect tab.texts(css(".supply-card p"))[..2]
+    == ["58 sacks aboard", "52 sacks to send, 0 left over"]
+  tab.resize(1280, 800)
+  expect not tab.overflows_horizontally(css(".rations, .rations td"))
+
+  tab.click("Download")
+  tab.click("The allocations, for a spreadsheet")
+  csv = tab.downloads()[0].text()
+  expect csv.lines().map(line => line.cut_last(',').1 else "")
+    == ["Aboard", "yes", "yes", "yes", "no", "no", "no", "no"]
+}
+
+test "the playback starts with what's aboard, even if that's everything" {
+  set_time_limit(120s)
+  (boats, maize, count) = each(
+    ([7, 7], "5 sacks, 4 sacks, 0 sacks", "Pack 0 of 5"),
+    ([7, 4], "5 sacks, 4 sacks, 3 sacks", "Pack 0 of 0"),
+  )
+  tab = open_with(marked(small_sheet(), boats))
+  tab.click("Pack by pack")
+  tab.type("Packs shared", "0")
+  expect tab.texts(css(".maize .level > b")).join(", ") == maize and tab.is_visible(count)
+  expect tab.texts(css(".caption"))
+    == ["Each shelter starts with its stock, and any packs that are aboard or that you typed."]
+}
+
+test "a warning about a stop that's aboard doesn't say that she typed its packs" {
+  var sheet = marked(small_sheet(), [7])
+  sheet.shelters[0].people = 0
+  sheet.shelters[1].reachable_on = fixtures.march(11)
+  tab = open_with(sheet)
+  expect tab.texts(css(".concerns p"))[..2] == [
+    "It has 0 people, but is still sent the 5 sacks of maize and 2 cartons of soap aboard its boat.",
+    "It can't be reached within the days to cover, and its boat has left.",
+  ]
+  tab.click("Loading lists")
+  expect tab.is_visible("Nobody is here. Check before unloading.")
 }

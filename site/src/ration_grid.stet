@@ -68,6 +68,7 @@ fn can_edit(_row: Row, field: Text) -> Bool { part_of(field) is not some((:cover
 pub view RationGrid() {
   live by_id = Map.of(desk.forecasts, forecast => (forecast.shelter.id, forecast))
   live fleet = desk.current.boat_labels()
+  live away = desk.current.boats_away()
   live rows = desk.forecasts.map(
     forecast => row_for(forecast, @fleet, calendar_day.today, decimal_probe.marks)
   )
@@ -151,6 +152,9 @@ pub view RationGrid() {
         <SupplyCell forecast={forecast} part={part} supply={supply}/>
       } else {
         <ShelterCell shelter={forecast.shelter} field={field}/>
+        if field == "boat.text" and @away.has(forecast.shelter.boat_id) {
+          <small class="left">" has left"</small>
+        }
       }
     }
     view editor(editing) {
@@ -232,16 +236,15 @@ view SupplyCell(forecast: Forecast, part: Part, supply: Supply) {
 
   match part {
     :stock => "{words.kg_figure(forecast.shelter.stock.at(supply))}"
-    :send => <span
-      class="packs {supply.name}"
-      class.typed={seen.is_typed}
-      class.nothing={seen.packs == 0}
-    >
-      if seen.is_typed {
-        <Icon name={icons.pin}/> <span class="sr-only">"typed "</span>
-      }
-      "{seen.packs}"
-    </span>
+    :send => {
+      <span class="packs {supply.name}" class.typed={seen.is_typed} class.nothing={seen.packs == 0}>
+        if seen.is_typed {
+          <Icon name={icons.pin}/> <span class="sr-only">"typed "</span>
+        }
+        "{seen.packs}"
+      </span>
+      if forecast.shelter.is_aboard() { <small class="left">" aboard"</small> }
+    }
     :cover => <CoverBar seen={seen} target_days={desk.current.target_days} supply={supply}/>
   }
 }

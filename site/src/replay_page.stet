@@ -35,11 +35,11 @@ pub view ReplayPage() {
     @is_playing = false
   }
 
-  if @total == 0 {
+  if @total == 0 and not desk.current.has_cargo() {
     <p class="empty">"No packs have been shared on this sheet."</p>
   } else {
     <div class="player">
-      <button class="primary" on.click={@is_playing = not @is_playing}>
+      <button class="primary" disabled={@total == 0} on.click={@is_playing = not @is_playing}>
         if @is_playing {
           <Icon name={icons.pause}/>"Pause"
         } else {
@@ -86,7 +86,8 @@ view Levels(supply: Supply, lines: [Line], latest: Size?) {
 }
 
 fn caption(lines: [Line], latest: Size?, sheet: Sheet) -> Text {
-  at = latest else return "Each shelter starts with its stock, and any packs that you typed."
+  fixed = if sheet.has_cargo() { "are aboard or that you typed" } else { "you typed" }
+  at = latest else return "Each shelter starts with its stock, and any packs that {fixed}."
   line = lines[at]
   name = sheet.shelters[shelter_of(at)].name
   had = words.days(line.need.runs_out(line.packs - 1))

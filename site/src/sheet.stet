@@ -127,6 +127,8 @@ pub fn Sheet.boats_away(self) -> Set<Int?> {
   away
 }
 
+pub fn Sheet.has_cargo(self) -> Bool { @shelters.any(shelter => shelter.is_aboard()) }
+
 pub fn Sheet.packs_aboard(self, supply: Supply) -> Int {
   @shelters.sum(shelter => shelter.aboard.at(supply))
 }

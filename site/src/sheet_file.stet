@@ -30,6 +30,7 @@ pub fn allocations_csv(shares: Plan) -> Text {
   }
 
   for supply in Supply.all { writer.write_cell("{supply.label} {supply.packs} missing") }
+  writer.write_cell("Aboard")
   writer.end_row()
 
   for forecast in outlook.forecasts(shares) {
@@ -44,6 +45,7 @@ pub fn allocations_csv(shares: Plan) -> Text {
     }
 
     for supply in Supply.all { writer.write_cell("{forecast.outlooks.at(supply).missing}") }
+    writer.write_cell(if shelter.is_aboard() { "yes" } else { "no" })
     writer.end_row()
   }
 

@@ -32,18 +32,18 @@ test "the spreadsheet has the whole shortfall of a shelter with no day and no bo
   sheet.shelters[2].reachable_on = none
   sheet.shelters[2].boat_id = none
   expect allocations_csv(Plan(sheet)).replace("\"", "").lines()[3]
-    == "Clinic,unknown,,,0,9,0,2,0,0,0,1,0,0,0,0"
+    == "Clinic,unknown,,,0,9,0,2,0,0,0,1,0,0,0,0,no"
 }
 
-test "the spreadsheet's last columns are each supply's packs missing" {
+test "the spreadsheet's last columns are each supply's packs missing, and Aboard" {
   var sheet = ridge_sheet()
   sheet.shelters.push(Shelter { ..sheet.shelters[0], id: 2, name: "Spur", people: 1000 })
   lines = allocations_csv(Plan(sheet)).replace("\"", "").lines()
   expect lines[0].ends_with(
-    "Soap cartons short,Maize sacks missing,Beans sacks missing,Oil cartons missing,Soap cartons missing"
+    "Soap cartons short,Maize sacks missing,Beans sacks missing,Oil cartons missing,Soap cartons missing,Aboard"
   )
   expect lines[1..] == [
-    "Ridge,100,2027-03-10,Heron,1,0,0,0,0,0,0,0,7,0,0,0",
-    "Spur,1000,2027-03-10,Heron,8,0,3,0,2,0,2,0,72,20,12,12",
+    "Ridge,100,2027-03-10,Heron,1,0,0,0,0,0,0,0,7,0,0,0,no",
+    "Spur,1000,2027-03-10,Heron,8,0,3,0,2,0,2,0,72,20,12,12,no",
   ]
 }

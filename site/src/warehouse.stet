@@ -43,6 +43,9 @@ view SupplyCard(supply: Supply) {
         if @missing == 0 and @short == 0 { <span class="badge success">"None short"</span> }
       </div>
     </header>
+    if desk.current.has_cargo() {
+      <p class="aboard"><b>{words.packs(desk.current.packs_aboard(supply), supply)}</b>" aboard"</p>
+    }
     <p>
       <b>{words.packs(@sent, supply)}</b>
       " to send, {locale.number(@terms.warehouse - @sent)} left over"
