@@ -1,6 +1,6 @@
 // How long one supply lasts at one shelter. Times are in seconds from the morning on which the
 // stock was counted, so that they can be compared as whole numbers.
-import ./supplies { Packs, PackWeight, People, Ration, Weight }
+import ./supplies { Kg, Packs, PackWeight, People, Ration, Weight }
 
 pub const day = 86_400
 
@@ -107,6 +107,35 @@ pub fn Need.packs_to_last(self, days: DayCount) -> Int {
   target = days * @daily_use()
   if @stock() >= target { return 0 }
   (target - @head_start()).ceil_div(@pack_size())
+}
+
+// What's left on the morning of a later day, if these packs come on the day of the arrival.
+pub fn Need.left_after(self, days: DayCount, packs: Packs) -> Kg {
+  claim result.units == store_on(self, packs, days) / 100
+  claim never panics
+
+  proof store_is_known(self, packs, days)
+  supplied = if @arrival <= days { @head_start() + packs * @pack_size() } else { @stock() }
+  Kg.units(max(0, supplied - days * @daily_use()) / 100)
+}
+
+// The same, a day at a time and in tenths of a gram. Each day uses its rations, or what there is.
+pub spec fn store_on(need: Need, packs: Packs, days: DayCount) -> Int {
+  delivered = if days == need.arrival { packs * need.pack.units * 100 } else { 0 }
+  if days == 0 { return need.on_hand.units * 100 + delivered }
+  max(0, store_on(need, packs, days - 1) - need.people * need.ration.units) + delivered
+}
+
+proof fn store_is_known(need: Need, packs: Packs, days: DayCount) {
+  spec supplied = if need.arrival <= days {
+    need.head_start() + packs * need.pack_size()
+  } else {
+    need.stock()
+  }
+
+  claim store_on(need, packs, days) == max(0, supplied - days * need.daily_use())
+
+  if days > 0 { store_is_known(need, packs, days - 1) }
 }
 
 pub proof fn packs_to_last_is_exact(need: Need, days: DayCount, packs: Packs) {

@@ -11,7 +11,7 @@ pub fn drawn_sheets(seed: u32, count: Size) -> List<Sheet> {
   List.filled_by(count, _ => dice.sheet())
 }
 
-// On these, about half of the boats have left.
+// On these, about half of the boats have left, and some stock is estimated.
 pub fn drawn_voyages(seed: u32, count: Size) -> List<Sheet> {
   var dice = Dice { source: random.new(seed) }
   List.filled_by(count, _ => dice.voyage())
@@ -49,6 +49,7 @@ fn Dice.voyage(edit self) -> Sheet {
   var sheet = @sheet()
   away = sheet.boats.filter(_ => @one_in(2))
   for edit shelter in sheet.shelters {
+    shelter.is_estimate = by_supply(_ => @one_in(4))
     is_stop = shelter.reachable_on is not none and away.any(boat => shelter.boat_id == boat.id)
 
     // Now and then, as in a damaged file, packs are aboard for no boat, or aren't those typed.

@@ -33,11 +33,13 @@ pub data Shelter {
   typed: BySupply<Packs?> = nothing_typed,
   // What has left the warehouse for this shelter, on its boat.
   aboard: BySupply<Packs> = no_packs,
+  // Whether a stock was worked out for a new round, and hasn't been typed since.
+  is_estimate: BySupply<Bool> = BySupply { maize: false, beans: false, oil: false, soap: false },
 }
 
 pub Shelter is Json
 
-const nothing_typed = by_supply<Packs?>(_ => none)
+pub const nothing_typed = by_supply<Packs?>(_ => none)
 pub const no_packs = by_supply<Packs>(_ => 0)
 
 pub fn Shelter.is_aboard(self) -> Bool { @aboard != no_packs }

@@ -6,6 +6,7 @@ import ./drawn { drawn_of_both_kinds }
 import ./loading { LoadingList, Stop }
 import ./outlook { Cause, Forecast, Outlook, Shortfall }
 import ./plan { Plan }
+import ./round
 import ./sheet { Boat, Sheet, Shelter }
 import ./supplies { BySupply, Kg, Packs, Supply, by_supply }
 
@@ -206,6 +207,67 @@ fn Model.notice(self, at: Size) -> Notice? {
   if @is_too_late(at) { concerns.push(:too_late) }
   if not gaps.is_empty() { concerns.push(:goes_without(gaps)) }
   if concerns.is_empty() { none } else { Notice { shelter, concerns } }
+}
+
+fn Model.is_delivered_by(self, at: Size, days: Int) -> Bool {
+  has_cargo(@sheet.shelters[at]) and (@arrival(at) else panic("packs need a day")) <= days
+}
+
+// The store is in tenths of a gram, and is opened every day.
+fn Model.shelter_after(self, at: Size, days: Int) -> Shelter {
+  var shelter = copy @sheet.shelters[at]
+  for supply in Supply.all {
+    terms = @sheet.terms.at(supply)
+    var store = shelter.stock.at(supply).units * 100
+    for today in 0..=days {
+      if @arrival(at) == today { store += shelter.aboard.at(supply) * terms.pack.units * 100 }
+      if today < days {
+        store -= min(store, (shelter.people else @sheet.stand_in) * terms.ration.units)
+      }
+    }
+
+    left = Kg.units(store / 100)
+    if left != shelter.stock.at(supply) { shelter.is_estimate.at(supply) = true }
+    shelter.stock.at(supply) = left
+  }
+
+  if @is_delivered_by(at, days) {
+    shelter.reachable_on = none
+    shelter.typed = by_supply<Packs?>(_ => none)
+    shelter.aboard = by_supply<Packs>(_ => 0)
+  }
+
+  shelter
+}
+
+fn Model.is_overdue(self, boat: Boat, days: Int) -> Bool {
+  @rows().any(
+    at => @boat(at) == boat
+      and not @has_left(at)
+      and @weight(at) > 0
+      and (@arrival(at) else 0) <= days
+  )
+}
+
+type RoundDay = Int where 0 <= it <= 9
+
+test "any round, and what's said before it, is the model's" (seed: u32, days: RoundDay) {
+  for sheet in drawn_of_both_kinds(seed, 5) {
+    var model = Model(sheet)
+    if not model.can_be_sent() { continue }
+    while model.give_a_pack() is not none {}
+
+    date = model.date(days)
+    shelters = model.rows().map(at => model.shelter_after(at, days))
+    expect round.next_round(sheet, date) == Sheet { ..sheet, counted_on: date, shelters }
+
+    lists = loading.loading_lists(Plan(sheet))
+    delivered = model.rows().filter(at => model.is_delivered_by(at, days))
+    expect round.stops_delivered(lists, date).map(stop => stop.shelter.id).sorted()
+      == delivered.map(at => sheet.shelters[at].id).sorted()
+    expect round.lists_overdue(lists, date).map(list => list.boat)
+      == sheet.boats.filter(boat => model.is_overdue(boat, days))
+  }
 }
 
 test "any sheet is shared as the model shares it, pack by pack" (seed: u32) {
