@@ -28,13 +28,16 @@ h2 { font-size: 1.15rem }
 .masthead { display: flex; flex-wrap: wrap; align-items: center; gap: 0.5rem 1.25rem; padding: 0.6rem var(--margin); background: #0c3f48; color: white }
 .masthead h1 { display: flex; align-items: center; gap: 0.6rem; font-size: 1.2rem }
 .masthead h1 svg { width: 1.5rem; height: 1.5rem; color: #f0c05a }
-.masthead input { flex: 0 1 20rem; border-color: #ffffff66; background: #ffffff12 }
+.masthead input { flex: 1 1 8rem; min-width: 0; max-width: 20rem; border-color: #ffffff66; background: #ffffff12 }
+.masthead > button { background: #ffffff24; color: white }
 .masthead .row { --gap: 0.25rem; margin-inline-start: auto }
 .masthead .ghost { color: white }
 
 @media (max-width: 38rem) {
-  .masthead input { flex-grow: 1 }
-  .masthead .row { --gap: 0; flex: 1; justify-content: space-between }
+  .masthead { column-gap: 0.5rem }
+  .masthead h1 { flex: 100% }
+  .masthead input { max-width: none }
+  .masthead .row { --gap: 0; flex: 100%; justify-content: space-between }
   .masthead .ghost { gap: 0.2rem; padding-inline: 0.15rem; font-size: 0.8125rem }
 }
 
@@ -155,6 +158,14 @@ h2 { font-size: 1.15rem }
 .concerns h3 { display: flex; align-items: center; gap: 0.5rem }
 .concerns svg { color: var(--warning) }
 .concerns p { margin: 0.15rem 0 0 1.5rem }
+
+/* The next round */
+
+.round h2 { margin-bottom: 1rem }
+.round .count-date { align-items: end; justify-content: start }
+.round output { padding-block: 0.45rem }
+.round h3 { font-size: 0.9375rem }
+.round li { align-items: baseline; justify-content: space-between; row-gap: 0; padding-block: 0.4rem; overflow-wrap: anywhere }
 
 /* Pack by pack */
 

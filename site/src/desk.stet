@@ -1,6 +1,7 @@
 // The sheet that's open, which is kept in the browser. Every edit to it goes through `put`.
 import router
 import storage
+import time { Date }
 import extra/data_table/grid
 import extra/undo { History }
 import widgets/toasts
@@ -13,6 +14,7 @@ import ./example { example_sheet }
 import ./grid_rows { Row, write_edits }
 import ./outlook
 import ./plan { Plan, conflict_in }
+import ./round { next_round }
 import ./sheet { Sheet, Shelter, keeps_shelters }
 import ./sheet_file { read_sheet, write_sheet }
 import ./sound_sheet { SoundSheet, if_sound }
@@ -138,6 +140,16 @@ pub fn unmark(boat_id: Int) {
   if not is_as_shown() { return }
   next = with_boat_unmarked(@current, boat_id) catch excess {
     return refuse(words.too_many_packs(excess))
+  }
+
+  put(next)
+}
+
+pub fn start_round(date: Date) -> Bool {
+  if not is_as_shown() { return false }
+  next = next_round(@current, date) catch obstacle {
+    refuse("Not changed. {words.obstacle(obstacle, @current)}")
+    return false
   }
 
   put(next)

@@ -2,8 +2,11 @@
 import icons { Icon }
 import ./desk
 import ./file_buttons { FileButtons }
+import ./round_dialog { RoundDialog }
 
 pub view Masthead() {
+  var is_asking_for_round = false
+
   <header class="masthead dark">
     <h1><Icon name={icons.sailboat}/>"Flood Relief Ration Sheet"</h1>
     <input
@@ -12,6 +15,9 @@ pub view Masthead() {
       value={desk.current.title}
       on.change={desk.change(sheet => sheet.title = value.trim())}
     />
+    <button on.click={@is_asking_for_round = true}>
+      <Icon name={icons.calendar_arrow_up}/>"Next round"
+    </button>
     <div class="row">
       <button class="ghost" disabled={not desk.can_undo} on.click={desk.step_back()}>
         <Icon name={icons.undo_2}/>"Undo"
@@ -22,4 +28,5 @@ pub view Masthead() {
       <FileButtons/>
     </div>
   </header>
+  if @is_asking_for_round { <RoundDialog on.close={@is_asking_for_round = false}/> }
 }

@@ -89,6 +89,21 @@ fn click_on_list(tab: BrowserTab, button: Str) {
 pub fn mark(tab: BrowserTab, boat: Str) { click_on_list(tab, "Mark as left: {boat}") }
 pub fn unmark(tab: BrowserTab, boat: Str) { click_on_list(tab, "Not left after all: {boat}") }
 
+pub fn ask_for_round(tab: BrowserTab, date: Str) {
+  tab.click("Next round")
+  tab.type("Date of the round", date)
+}
+
+pub fn start_round(tab: BrowserTab, date: Str) {
+  ask_for_round(tab, date)
+  tab.click("Start the round")
+}
+
+// The kilograms in a column of stock, whether they're counted or estimated.
+pub fn on_hand(tab: BrowserTab, heading: Heading) -> Text {
+  cells_under(tab, heading).map(text => text.replace(" estimate", "")).join(" ")
+}
+
 // The toast is dismissed, so that it covers nothing and the next is read alone.
 pub fn take_refusal(tab: BrowserTab) -> Text {
   text = tab.texts(css(".toast")).join("|")

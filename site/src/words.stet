@@ -5,6 +5,7 @@ import ./cargo { Tampering }
 import ./cover { day, in_days }
 import ./departure { TooManyPacks }
 import ./plan { Conflict }
+import ./round { Obstacle }
 import ./sheet { Sheet, Shelter }
 import ./supplies { Kg, Supply }
 
@@ -94,4 +95,11 @@ pub fn boat_for(stop: Shelter, sheet: Sheet) -> Text {
 
 pub fn too_many_packs(excess: TooManyPacks) -> Text {
   "Not changed. The warehouse would have {packs_of(excess.packs, excess.supply)}, over the limit of 100,000."
+}
+
+pub fn obstacle(found: Obstacle, sheet: Sheet) -> Text {
+  match found {
+    :before_count => "The round can't be before the count, which was on {locale.date(sheet.counted_on, :long)}."
+    :too_much_stock(shelter, supply, stock) => "{shelter.name} would have {kg(stock)} of {supply.name}, over the limit of 1,000,000 kg."
+  }
 }

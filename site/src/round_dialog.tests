@@ -1,0 +1,158 @@
+import test_tabs { BrowserTab, css, open_tab, wait }
+import ./example { example_sheet }
+import ./fixtures { march, marked, ridge_sheet }
+import ./sheet_file { write_sheet }
+import ./steps {
+  ask_for_round, cells_under, enter, mark, on_hand, open_with, overtype, sacks, saved_sheet,
+  start_round, take_refusal, unmark, warehouse,
+}
+
+with test_tabs
+
+test "after every boat has delivered, the stock is carried forward and the clinic is served again" {
+  set_time_limit(120s)
+  tab = open_tab("/")
+  for boat in ["Esperança", "Boa Viagem", "Canoa"] { mark(tab, boat) }
+  start_round(tab, "2027-03-05")
+  expect warehouse(tab) == "0, 0, 13, 0" and tab.value("Stock counted on") == "2027-03-05"
+  expect on_hand(tab, :maize_stock) == "1,576 754 1,532 1,028 650 240 148"
+  expect on_hand(tab, :soap_stock) == "31.6 26.4 81.2 19.8 15 11 9.3"
+  expect cells_under(tab, :delivery).all(day => day == "no day") and not tab.is_visible("Has left")
+  expect cells_under(tab, :people)[4] == "unknown"
+  expect tab.has_text(css("#attention"), "Population unknown.")
+  tab.click("Loading lists")
+  expect tab.has_text(css(".empty"), "There's nothing to load.")
+
+  tab.click("Ration sheet")
+  enter(tab, "Maize in the warehouse", "100")
+  overtype(tab, 5, :delivery, "6/3")
+  tab.click("Loading lists")
+  expect tab.texts(css(".paper h2")) == ["Loading list: Canoa"]
+  expect tab.texts(css("tbody td"))[..7].join("|")
+    == "Grudja clinic 150 people|Mar 6|11|–|1|–|568 kg"
+}
+
+fn two_boats_out() -> Sheet { marked(example_sheet(march(1)), [1, 3]) }
+
+test "it lists what will be delivered, names the boat that isn't marked, and can be cancelled" {
+  tab = open_with(two_boats_out())
+  tab.click("Next round")
+  expect tab.texts(css(".round li b")) == ["Guara-Guara school", "Búzi town market"]
+  expect tab.count(css(".round .alert")) == 0
+  tab.type("Date of the round", "2027-03-03")
+  expect tab.texts(css(".round li b"))
+    == ["Guara-Guara school", "Búzi town market", "Bandua church", "Munamícua ridge"]
+  expect tab.texts(css(".round li small"))[3] == "Canoa, Mar 3, 228 kg"
+  expect tab.texts(css(".round .alert"))
+    == ["Boa Viagem has a stop due by then, but isn't marked as left, so it will deliver nothing."]
+  tab.click("Cancel")
+  expect saved_sheet(tab) == two_boats_out() and tab.is_disabled("Undo")
+  expect tab.count(css(".round")) == 0
+}
+
+fn expect_third_of_march(tab: BrowserTab) {
+  expect (warehouse(tab), sacks(tab)) == ("43, 7, 17, 5", "0, 0, 0, 29, 14, 6, 0")
+  expect on_hand(tab, :maize_stock) == "2,088 1,002 1,916 0 150 0 224"
+  expect cells_under(tab, :delivery)[3] == "Mar 2"
+  expect tab.texts(css(".load p")).filter(text => text.starts_with("Has left"))
+    == ["Has left with 371 kg aboard"]
+}
+
+test "a later stop stays aboard, after a reload and in a file, and can be returned" {
+  set_time_limit(120s)
+  tab = open_with(two_boats_out())
+  start_round(tab, "2027-03-03")
+  expect_third_of_march(tab)
+  sheet = saved_sheet(tab)
+  tab.reload()
+  expect_third_of_march(tab)
+
+  for button in ["Download", "The sheet, to open here again", "New", "Empty sheet", "Replace"] {
+    tab.click(button)
+  }
+
+  file = tab.downloads()[0]
+  tab.add_file(file.name, "application/json", file.body)
+  tab.type("Open", file.name)
+  tab.click("Replace")
+  expect_third_of_march(tab)
+  expect saved_sheet(tab) == sheet
+  unmark(tab, "Canoa")
+  expect warehouse(tab) == "49, 8, 19, 6"
+}
+
+test "another round delivers the stop that stayed aboard" {
+  tab = open_with(two_boats_out())
+  start_round(tab, "2027-03-03")
+  start_round(tab, "2027-03-04")
+  sheet = saved_sheet(tab)
+  expect sheet.shelters[5].stock.maize == 300 and sheet.shelters[6].stock.oil == 19.87
+  expect not tab.is_visible("Has left")
+}
+
+test "a round is one step for Undo" {
+  set_time_limit(120s)
+  tab = open_with(ridge_sheet())
+  mark(tab, "Heron")
+  for (date, maize, beans) in [("09", "0", "12"), ("10", "50", "6"), ("11", "10", "0")] {
+    start_round(tab, "2027-03-{date}")
+    expect on_hand(tab, :maize_stock) == maize and on_hand(tab, :beans_stock) == beans
+    expect tab.is_visible("Has left") == (date == "09") and warehouse(tab) == "99, 100, 100, 100"
+    tab.click("Undo")
+    expect saved_sheet(tab) == marked(ridge_sheet(), [1])
+  }
+}
+
+test "a round is refused before the count, with no date, or with too much stock" {
+  var sheet = marked(ridge_sheet(), [1])
+  sheet.shelters[0].stock.maize = 1_000_000
+  sheet.shelters[0].reachable_on = march(1)
+  tab = open_with(sheet)
+  tab.click("Next round")
+  for (date, reason) in [
+    ("2027-02-28", "The round can't be before the count, which was on March 1, 2027."),
+    ("", "The round needs a real date, with a four-digit year."),
+    ("2027-03-02", "Ridge would have 1,000,010 kg of maize, over the limit of 1,000,000 kg."),
+  ] {
+    tab.type("Date of the round", date)
+    expect tab.is_visible(reason) and tab.is_disabled("Start the round")
+  }
+
+  tab.type("Date of the round", "2027-03-03")
+  expect tab.is_enabled("Start the round")
+}
+
+test "a boat can be loaded again on the same day" {
+  set_time_limit(120s)
+  var sheet = ridge_sheet()
+  sheet.shelters[0].reachable_on = march(1)
+  sheet.boats[0].limit = 200
+  tab = open_with(sheet)
+  expect sacks(tab) == "4" and tab.is_visible("4 sacks short")
+  mark(tab, "Heron")
+  start_round(tab, "2027-03-01")
+  expect on_hand(tab, :maize_stock) == "240" and warehouse(tab) == "96, 100, 100, 100"
+  overtype(tab, 0, :delivery, "1/3")
+  expect sacks(tab) == "4" and cells_under(tab, :maize_cover) == ["6.0 → 11.0"]
+  expect tab.texts(css(".supply-card .badge")).all(badge => badge == "None short")
+}
+
+test "it offers today, and not the count's day or the last one that was typed" {
+  tab = open_with(Sheet { ..ridge_sheet(), counted_on: Date { year: 2027, month: 2, day: 20 } })
+  ask_for_round(tab, "2027-03-09")
+  tab.press("escape")
+  tab.click("Next round")
+  expect tab.value("Date of the round") == "2027-03-01"
+  expect tab.is_visible("No stop will count as delivered.")
+}
+
+test "a stop that another tab has marked unheard is listed before it's delivered" {
+  tab = open_with(ridge_sheet())
+  ask_for_round(tab, "2027-03-10")
+  tab.store(:unsent, "ration-sheet", write_sheet(marked(ridge_sheet(), [1])), is_heard: false)
+  tab.click("Start the round")
+  expect saved_sheet(tab) == marked(ridge_sheet(), [1])
+  expect tab.texts(css(".round li b")) == ["Ridge"]
+  tab.click("Start the round")
+  expect on_hand(tab, :maize_stock) == "50"
+}
