@@ -64,6 +64,7 @@ h2 { font-size: 1.15rem }
 .rations th:nth-child(n + 14) { --supply: var(--soap) }
 .rations td.stock { border-inline-start: 1px solid var(--border); color: var(--muted-foreground) }
 .rations td small { display: block; font-size: 0.6875rem; line-height: 1 }
+.rations .estimate { margin-inline-start: -5px; color: var(--warning); font-style: italic }
 .rations .left { color: var(--primary); font-weight: 600 }
 
 /* A click focuses the grid, which would scroll it into view and send a double click to another row.
@@ -200,7 +201,7 @@ h2 { font-size: 1.15rem }
 .paper > header { display: flex; flex-wrap: wrap; align-items: end; justify-content: space-between; gap: 0.5rem; padding-bottom: 0.6rem; border-bottom: 2px solid }
 .paper > header h2 { font-size: 1.5rem; overflow-wrap: anywhere }
 .paper > header p { margin: 0; color: var(--muted-foreground); font-size: 0.8125rem }
-.paper .count-age { display: flex; width: fit-content; margin-top: 0.2rem }
+.paper :is(.count-age, .estimated) { display: flex; width: fit-content; margin-top: 0.2rem }
 .paper .summary { margin-block: 0.9rem; font-size: 1rem }
 .departure { display: flex; flex-wrap: wrap; align-items: center; justify-content: space-between; gap: 0 1rem }
 .departure button { margin-block: 0.5rem }

@@ -128,7 +128,10 @@ pub fn clear_typed() { change_freely(sheet => sheet.clear_typed()) }
 fn is_as_shown() -> Bool {
   shown = copy @current
   read_again()
-  if @current != shown { refuse("Not changed. The sheet was changed in another tab, so look again.") }
+  if @current != shown {
+    refuse("Not changed. The sheet was changed in another tab, so look again.")
+  }
+
   @current == shown
 }
 

@@ -49,14 +49,18 @@ pub PacksCell is StandIn {
   }
 }
 
-pub data StockCell { value: Weight?, marks: Marks }
+pub data StockCell { value: Weight?, marks: Marks, is_estimate: Bool = false }
 
 pub StockCell is StandIn {
   rejection = "Give from 0 to 1,000,000 kg, with at most two decimals, such as 2300 or 12.5."
 
   fn stand_in(self) -> FigureEntry {
     mark = if @marks.shows_comma { "," } else { "." }
-    FigureEntry { text: @value.map(kg => "{kg}".replace(".", mark)), marks: @marks }
+
+    // The grid drops an entry that leaves a cell's text as it was. Nothing that's entered reads
+    // back with this space, so even the same figure replaces an estimate.
+    space = if @is_estimate { " " } else { "" }
+    FigureEntry { text: @value.map(kg => "{space}{kg}".replace(".", mark)), marks: @marks }
   }
 
   fn from_stand_in(take entry: FigureEntry) -> StockCell? {

@@ -15,7 +15,7 @@ test "any figure that the grid copies reads back" (
 ) {
   expect PeopleCell.from_stand_in(people.stand_in()) == people
   expect PacksCell.from_stand_in(packs.stand_in()) == packs
-  expect StockCell.from_stand_in(stock.stand_in()) == stock
+  expect StockCell.from_stand_in(stock.stand_in()) == StockCell { ..stock, is_estimate: false }
 }
 
 type Thousands = Int where 1000 <= it <= 1_000_000

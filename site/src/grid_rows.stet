@@ -46,7 +46,13 @@ pub fn wanted_in(field: Str) -> Text? {
   }
 }
 
-pub fn row_for(forecast: Forecast, fleet: [BoatLabel], today: Date, marks: Marks) -> Row {
+pub fn row_for(
+  forecast: Forecast,
+  fleet: [BoatLabel],
+  today: Date,
+  marks: Marks,
+  is_copying: Bool,
+) -> Row {
   shelter = forecast.shelter
   Row {
     id: shelter.id,
@@ -54,7 +60,11 @@ pub fn row_for(forecast: Forecast, fleet: [BoatLabel], today: Date, marks: Marks
     people: PeopleCell { value: shelter.people, marks },
     reachable_on: DayCell { value: shelter.reachable_on, today },
     boat: BoatCell { value: fleet.first_where(boat => shelter.boat_id == boat.id), fleet },
-    stock: by_supply(supply => StockCell { value: shelter.stock.at(supply), marks }),
+    stock: by_supply(supply => StockCell {
+      value: shelter.stock.at(supply),
+      marks,
+      is_estimate: shelter.is_estimate.at(supply) and not is_copying,
+    }),
     send: by_supply(supply => PacksCell { value: shelter.typed.at(supply), marks }),
     cover: by_supply(supply => in_days(forecast.outlooks.at(supply).after)),
   }
@@ -136,7 +146,10 @@ fn Row.write_field(self, field: Str, edit shelter: Shelter) {
     ("people.text", _) => shelter.people = @people.value
     ("reachable_on.text", _) => shelter.reachable_on = @reachable_on.value
     ("boat.text", _) => shelter.boat_id = @boat.value?.id
-    (_, some((:stock, supply))) => shelter.stock.at(supply) = @stock.at(supply).value else 0
+    (_, some((:stock, supply))) => {
+      shelter.stock.at(supply) = @stock.at(supply).value else 0
+      shelter.is_estimate.at(supply) = false
+    }
     (_, some((:send, supply))) => shelter.typed.at(supply) = @send.at(supply).value
     else => panic("that field can't be edited")
   }

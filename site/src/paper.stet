@@ -25,6 +25,9 @@ pub view Paper(title: Str, children: view()) {
         <br/>
         "Stock counted on {locale.date(desk.current.counted_on)}"
         <CountAge/>
+        if desk.current.has_estimates() {
+          <b class="badge warning estimated">"Some stock is estimated"</b>
+        }
       </p>
     </header>
     children()

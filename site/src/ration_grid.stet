@@ -1,4 +1,5 @@
 // The grid of shelters and supplies.
+import browser
 import icons { Icon }
 import locale
 import extra/data_table { Column, column }
@@ -66,11 +67,12 @@ fn supply_columns(forecasts: [Forecast], supply: Supply) -> List<Column> {
 fn can_edit(_row: Row, field: Text) -> Bool { part_of(field) is not some((:cover, _)) }
 
 pub view RationGrid() {
+  var is_copying = false
   live by_id = Map.of(desk.forecasts, forecast => (forecast.shelter.id, forecast))
   live fleet = desk.current.boat_labels()
   live away = desk.current.boats_away()
   live rows = desk.forecasts.map(
-    forecast => row_for(forecast, @fleet, calendar_day.today, decimal_probe.marks)
+    forecast => row_for(forecast, @fleet, calendar_day.today, decimal_probe.marks, @is_copying)
   )
   live columns = columns_for(desk.forecasts, @fleet)
   live table = data_table.table(@rows, row => "{row.id}", @columns, is_paged: false)
@@ -114,6 +116,18 @@ pub view RationGrid() {
     @cursor.cancel()
   }
 
+  // An estimate's text is set apart from any that's entered (see StockCell). If it were copied so,
+  // pasting it back would count as no change. So this hears the key before the grid does.
+  fn copy_plainly(press: KeyboardEvent) {
+    is_copy = (press.ctrl_key or press.meta_key) and (press.key == "c" or press.key == "C")
+    if not is_copy or @cursor.editing is not none or not desk.current.has_estimates() { return }
+    press.prevent_default()
+    press.stop_propagation()
+    @is_copying = true
+    @cursor.copy_block()
+    @is_copying = false
+  }
+
   // The grid goes back to the sheet's order, in which the new row is last.
   fn add_shelter() {
     @cursor.cancel()
@@ -144,6 +158,7 @@ pub view RationGrid() {
     label="Shelters"
     empty="Add a shelter, and then type along its row."
     class="pin-first rations"
+    on.mount={element.on_keydown(press => copy_plainly(press), capture: true)}
     style.--last-width="{column_widths.for_cover(desk.forecasts, :soap)}px"
   >
     view cell(row, field) {
@@ -235,7 +250,10 @@ view SupplyCell(forecast: Forecast, part: Part, supply: Supply) {
   seen = forecast.outlooks.at(supply)
 
   match part {
-    :stock => "{words.kg_figure(forecast.shelter.stock.at(supply))}"
+    :stock => {
+      "{words.kg_figure(forecast.shelter.stock.at(supply))}"
+      if forecast.shelter.is_estimate.at(supply) { <small class="estimate">" estimate"</small> }
+    }
     :send => {
       <span class="packs {supply.name}" class.typed={seen.is_typed} class.nothing={seen.packs == 0}>
         if seen.is_typed {

@@ -1,4 +1,4 @@
-import test_tabs { BrowserTab, css, open_tab, wait }
+import test_tabs { BrowserTab, css, open_tab }
 import ./example { example_sheet }
 import ./fixtures { march, marked, ridge_sheet }
 import ./sheet_file { write_sheet }

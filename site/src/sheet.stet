@@ -131,6 +131,10 @@ pub fn Sheet.boats_away(self) -> Set<Int?> {
 
 pub fn Sheet.has_cargo(self) -> Bool { @shelters.any(shelter => shelter.is_aboard()) }
 
+pub fn Sheet.has_estimates(self) -> Bool {
+  @shelters.any(shelter => Supply.all.any(supply => shelter.is_estimate.at(supply)))
+}
+
 pub fn Sheet.packs_aboard(self, supply: Supply) -> Int {
   @shelters.sum(shelter => shelter.aboard.at(supply))
 }

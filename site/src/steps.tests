@@ -74,7 +74,9 @@ pub fn maize(tab: BrowserTab) -> Text { cells_under(tab, :maize_send).join(", ")
 
 // The sacks of maize, whether they're shared, typed or aboard.
 pub fn sacks(tab: BrowserTab) -> Text {
-  cells_under(tab, :maize_send).map(text => text.replace("typed ", "").replace(" aboard", "")).join(", ")
+  cells_under(tab, :maize_send)
+    .map(text => text.replace("typed ", "").replace(" aboard", ""))
+    .join(", ")
 }
 
 pub fn warehouse(tab: BrowserTab) -> Text {

@@ -58,8 +58,7 @@ pub fn count_age(sheet: Sheet, today: Date) -> Text? {
 pub fn refusal(conflict: Conflict, sheet: Sheet) -> Text {
   reason = match conflict {
     :over_stock(supply, typed) => "Typed {supply.name} would come to {packs(typed, supply)}, with only {sheet.terms.at(supply).warehouse} in the warehouse."
-    :over_weight(at, load) if sheet.has_left(sheet.boats[at].id) =>
-      "{sheet.boat_labels()[at].text} has left with {kg(load)} aboard, so its limit can't be {kg(sheet.boats[at].limit)}."
+    :over_weight(at, load) if sheet.has_left(sheet.boats[at].id) => "{sheet.boat_labels()[at].text} has left with {kg(load)} aboard, so its limit can't be {kg(sheet.boats[at].limit)}."
     :over_weight(at, typed) => "Typed packs would put {kg(typed)} on {sheet.boat_labels()[at].text}, over a limit of {kg(sheet.boats[at].limit)}."
     :undeliverable(at) =>
       "Typed packs for {sheet.shelters[at].name} need a boat and a delivery day."
@@ -78,8 +77,10 @@ pub fn tampering_refusal(tampering: Tampering, sheet: Sheet) -> Text {
     :blank_day(stop) => "{on_its_way(stop, sheet)}, so it needs a delivery day."
     :other_boat(stop) => "{on_its_way(stop, sheet)}, so its boat can't be changed."
     :removed_stop(stop) => "{on_its_way(stop, sheet)}, so it can't be removed."
-    :removed_boat(stop) => "{boat_for(stop, sheet)} has left with packs aboard, so it can't be removed."
-    :pack_size(supply) => "{supply.label} is aboard a boat that has left, so its {supply.packs} can't change size."
+    :removed_boat(stop) =>
+      "{boat_for(stop, sheet)} has left with packs aboard, so it can't be removed."
+    :pack_size(supply) =>
+      "{supply.label} is aboard a boat that has left, so its {supply.packs} can't change size."
   }
 
   "Not changed. {reason}"
@@ -99,7 +100,9 @@ pub fn too_many_packs(excess: TooManyPacks) -> Text {
 
 pub fn obstacle(found: Obstacle, sheet: Sheet) -> Text {
   match found {
-    :before_count => "The round can't be before the count, which was on {locale.date(sheet.counted_on, :long)}."
-    :too_much_stock(shelter, supply, stock) => "{shelter.name} would have {kg(stock)} of {supply.name}, over the limit of 1,000,000 kg."
+    :before_count =>
+      "The round can't be before the count, which was on {locale.date(sheet.counted_on, :long)}."
+    :too_much_stock(shelter, supply, stock) =>
+      "{shelter.name} would have {kg(stock)} of {supply.name}, over the limit of 1,000,000 kg."
   }
 }
