@@ -135,3 +135,37 @@ test "a warning about a stop that's aboard doesn't say that she typed its packs"
   tab.click("Loading lists")
   expect tab.is_visible("Nobody is here. Check before unloading.")
 }
+
+// The small sheet, as the page saved it before boats could be marked.
+const older_sheet = """
+  \{"title":"Test river","counted_on":"2027-03-01","target_days":10,"stand_in":100,"terms":\{
+  "maize":\{"warehouse":12,"ration":500.0,"pack":50.00},
+  "beans":\{"warehouse":3,"ration":50.0,"pack":25.00},
+  "oil":\{"warehouse":9,"ration":40.0,"pack":20.00},
+  "soap":\{"warehouse":3,"ration":20.0,"pack":10.00}},
+  "boats":[\{"id":7,"name":"Heron","limit":1000.00},\{"id":4,"name":"Egret","limit":300.00}],
+  "shelters":[\{"id":1,"name":"School","people":100,"reachable_on":"2027-03-01","boat_id":7,
+  "stock":\{"maize":100.00,"beans":25.00,"oil":40.00,"soap":0.00},"typed":\{}},
+  \{"id":2,"name":"Church","people":200,"reachable_on":"2027-03-02","boat_id":7,
+  "stock":\{"maize":400.00,"beans":10.00,"oil":40.00,"soap":60.00},"typed":\{}},
+  \{"id":3,"name":"Clinic","reachable_on":"2027-03-04","boat_id":4,
+  "stock":\{"maize":50.00,"beans":15.00,"oil":48.00,"soap":10.00},"typed":\{}}]}
+  """
+
+test "an older sheet, saved or downloaded, has its old figures and can have a boat marked" {
+  set_time_limit(120s)
+  tab = open_tab("/")
+  if each(true, false) {
+    tab.store(:unsent, "ration-sheet", older_sheet)
+    tab.reload()
+  } else {
+    tab.add_file("rations.json", "application/json", older_sheet.bytes)
+    tab.type("Open", "rations.json")
+    tab.click("Replace")
+  }
+
+  expect cells_under(tab, :maize_send) == ["5", "4", "3"]
+  expect cells_under(tab, :maize_stock) == ["100", "400", "50"]
+  mark(tab, "Heron")
+  expect saved_sheet(tab) == marked(small_sheet(), [7])
+}
