@@ -1,6 +1,6 @@
 // Moving a boat's packs from the warehouse to the boat, and back.
-import ./plan { Plan, has_a_plan }
-import ./sheet { Sheet, Shelter, no_packs }
+import ./plan { Plan, has_a_plan, loading_is_within_stock, moved_packs_have_a_plan }
+import ./sheet { Sheet, Shelter, Terms, no_packs }
 import ./supplies { BySupply, Packs, Supply, by_supply }
 
 // The warehouse would have more packs than its figure can hold.
@@ -18,13 +18,13 @@ spec fn only_moves_packs(before: Sheet, after: Sheet) -> Bool {
       (was, now) = (before.terms.at(supply), after.terms.at(supply))
       now.ration == was.ration
         and now.pack == was.pack
-        and now.warehouse + after.packs_aboard(supply)
-          == was.warehouse + before.packs_aboard(supply)
+        and now.warehouse + after.afloat(supply) == was.warehouse + before.afloat(supply)
     })
 }
 
 pub fn with_boat_marked(plan: Plan, boat_id: Int) -> Sheet {
   claim only_moves_packs(plan.sheet, result) and has_a_plan(result)
+  claim never panics
   claim every at, shelter in plan.sheet.shelters {
     every supply: Supply {
       result.shelters[at].aboard.at(supply)
@@ -36,35 +36,29 @@ pub fn with_boat_marked(plan: Plan, boat_id: Int) -> Sheet {
     }
   }
 
-  var next = with_cargo(plan.sheet, boat_id, at => by_supply(supply => plan.line(at, supply).packs))
-  for supply in Supply.all {
-    next.terms.at(supply).warehouse -= next.packs_aboard(supply) - plan.sheet.packs_aboard(supply)
-  }
-
+  shelters = reloaded(plan.sheet, boat_id, at => by_supply(supply => plan.line(at, supply).packs))
+  proof loading_is_within_stock(Sheet { ..plan.sheet, shelters }, plan)
+  next = with_cargo(plan.sheet, shelters) catch _ { never }
+  proof moved_packs_have_a_plan(next, plan)
   next
 }
 
-pub fn with_boat_unmarked(sheet: Sheet, boat_id: Int) -> Sheet fails TooManyPacks {
+pub fn with_boat_unmarked(plan: Plan, boat_id: Int) -> Sheet fails TooManyPacks {
   claim fails == any supply: Supply {
-    sheet.terms.at(supply).warehouse + packs_on(sheet, boat_id, supply) > 100_000
+    plan.sheet.terms.at(supply).warehouse + packs_on(plan.sheet, boat_id, supply) > 100_000
   }
 
-  claim if succeeds { only_moves_packs(sheet, result) }
-  claim if succeeds and has_a_plan(sheet) { has_a_plan(result) }
+  claim if succeeds { only_moves_packs(plan.sheet, result) and has_a_plan(result) }
+  claim never panics
   claim if succeeds {
-    every at, shelter in sheet.shelters {
+    every at, shelter in plan.sheet.shelters {
       result.shelters[at].aboard
         == if shelter.boat_id == boat_id { no_packs } else { shelter.aboard }
     }
   }
 
-  var next = with_cargo(sheet, boat_id, _ => no_packs)
-  for supply in Supply.all {
-    packs =
-      sheet.terms.at(supply).warehouse + sheet.packs_aboard(supply) - next.packs_aboard(supply)
-    next.terms.at(supply).warehouse = Packs.of(packs) else fail TooManyPacks { supply, packs }
-  }
-
+  next = with_cargo(plan.sheet, reloaded(plan.sheet, boat_id, _ => no_packs))
+  proof moved_packs_have_a_plan(next, plan)
   next
 }
 
@@ -76,11 +70,29 @@ spec fn packs_on(sheet: Sheet, boat_id: Int, supply: Supply) -> Int {
   })
 }
 
-// This leaves the warehouse for its caller to put right.
-fn with_cargo(take sheet: Sheet, boat_id: Int, packs_for: fn(Size) -> BySupply<Packs>) -> Sheet {
-  for at, edit shelter in sheet.shelters {
-    if shelter.boat_id == boat_id { shelter.aboard = packs_for(at) }
+fn reloaded(sheet: Sheet, boat_id: Int, packs_for: fn(Size) -> BySupply<Packs>) -> List<Shelter> {
+  List.filled_by(sheet.shelters.size, at => {
+    shelter = sheet.shelters[at]
+    Shelter {
+      ..shelter,
+      aboard: if shelter.boat_id == boat_id { packs_for(at) } else { shelter.aboard },
+    }
+  })
+}
+
+// Whatever these shelters have aboard that the sheet's hadn't comes from the warehouse, and the
+// other way round.
+fn with_cargo(sheet: Sheet, shelters: List<Shelter>) -> Sheet fails TooManyPacks {
+  var next = Sheet { ..sheet, shelters }
+  packs = by_supply(
+    supply => sheet.terms.at(supply).warehouse
+      + sheet.packs_aboard(supply)
+      - next.packs_aboard(supply)
+  )
+  if Supply.all.first_where(supply => packs.at(supply) > 100_000) is some(supply) {
+    fail TooManyPacks { supply, packs: packs.at(supply) }
   }
 
-  sheet
+  next.terms = by_supply(supply => Terms { ..sheet.terms.at(supply), warehouse: packs.at(supply) })
+  next
 }

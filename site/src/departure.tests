@@ -12,15 +12,15 @@ test "Heron takes its list's packs from the warehouse, once, and can bring them 
   expect warehouse(marked) == [3, 1, 7, 1]
   expect marked.shelters.map(shelter => shelter.aboard.maize) == [5, 4, 0]
   expect with_boat_marked(Plan(marked), 7) == marked
-  expect with_boat_unmarked(marked, 7) == small_sheet()
+  expect with_boat_unmarked(Plan(marked), 7) == small_sheet()
 }
 
 test "returned packs may bring the warehouse to its limit, but not past it" {
   var marked = with_boat_marked(Plan(small_sheet()), 7)
   marked.terms.soap.warehouse = 99_998
-  expect warehouse(with_boat_unmarked(marked, 7)) == [12, 3, 9, 100_000]
+  expect warehouse(with_boat_unmarked(Plan(marked), 7)) == [12, 3, 9, 100_000]
   marked.terms.soap.warehouse = 99_999
-  expect with_boat_unmarked(marked, 7) fails TooManyPacks { supply: :soap, packs: 100_001 }
+  expect with_boat_unmarked(Plan(marked), 7) fails TooManyPacks { supply: :soap, packs: 100_001 }
 }
 
 // Each allocation, cover and number of packs short, without the cause.
@@ -39,7 +39,7 @@ test "marking any boat changes no allocation, cover or number of packs short" (s
       expect marked.has_left(list.boat.id) and figures(marked) == figures(sheet)
       expect warehouse(marked)
         == Supply.all.map(supply => sheet.terms.at(supply).warehouse - list.packs(supply))
-      expect with_boat_unmarked(marked, list.boat.id) == sheet
+      expect with_boat_unmarked(Plan(marked), list.boat.id) == sheet
     }
   }
 }

@@ -81,10 +81,14 @@ fn put(next: Sheet) -> ignorable Bool {
   true
 }
 
+fn put_edit(next: Sheet) -> ignorable Bool {
+  proved require keeps_cargo(@current, next)
+
+  put(next)
+}
+
 // It may change anything but what's aboard.
 fn change_freely(make_change: fn(edit Sheet)) -> ignorable Bool {
-  claim before put(kept) { keeps_cargo(@current, kept) }
-
   read_again()
   var next = copy @current
   make_change(edit next)
@@ -93,7 +97,7 @@ fn change_freely(make_change: fn(edit Sheet)) -> ignorable Bool {
     return false
   }
 
-  put(next)
+  put_edit(next)
 }
 
 // Each caller has to prove that it leaves the shelters and their typed allocations alone. Only the
@@ -141,7 +145,7 @@ pub fn mark_as_left(boat_id: Int) {
 
 pub fn unmark(boat_id: Int) {
   if not is_as_shown() { return }
-  next = with_boat_unmarked(@current, boat_id) catch excess {
+  next = with_boat_unmarked(@shares, boat_id) catch excess {
     return refuse(words.too_many_packs(excess))
   }
 

@@ -1,6 +1,6 @@
 // What goes on each boat, and where it comes off.
 import time { Date }
-import ./plan { Plan }
+import ./plan { Plan, packs_are_sent_or_aboard }
 import ./sharing { Line }
 import ./sheet { Boat, Sheet, Shelter }
 import ./supplies { BySupply, Kg, Packs, Supply, by_supply }
@@ -78,7 +78,7 @@ pub fn loading_lists(plan: Plan) -> List<LoadingList> {
   // Between them, the lists have just what's aboard and what the plan takes from the warehouse.
   claim every supply: Supply {
     result.sum(list => packs_in(list.stops, supply))
-      == sharing.sent(plan.lines, supply) + plan.sheet.packs_aboard(supply)
+      == sharing.sent(plan.lines, supply) + plan.sheet.afloat(supply)
   }
 
   claim never panics except [prelude.Slice.sum]

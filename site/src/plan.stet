@@ -168,7 +168,7 @@ fn check_typed(lines: [Line], limits: Limits) {
   }
 }
 
-spec fn fixed_packs(shelter: Shelter, supply: Supply) -> Int {
+pub spec fn fixed_packs(shelter: Shelter, supply: Supply) -> Int {
   shelter.typed.at(supply) else shelter.aboard.at(supply)
 }
 
@@ -205,7 +205,7 @@ pub spec fn has_a_plan(sheet: Sheet) -> Bool {
     and (every shelter in sheet.shelters { is_typed_as_loaded(shelter, sheet) })
 }
 
-spec fn is_typed_as_loaded(shelter: Shelter, sheet: Sheet) -> Bool {
+pub spec fn is_typed_as_loaded(shelter: Shelter, sheet: Sheet) -> Bool {
   if sheet.has_left(shelter.boat_id) {
     every supply: Supply { fixed_packs(shelter, supply) == shelter.aboard.at(supply) }
   }
@@ -246,6 +246,7 @@ fn checked_lines(sheet: Sheet) -> List<Line> {
   if sheet.repeats_an_id() { fail Conflict.repeated_id }
   lines = opening_lines(sheet)
   limits = limits_of(sheet)
+  proof lines_have_what_is_aboard(lines, sheet)
   check_cargo(lines, sheet)
   proof lines_have_what_is_typed(lines, sheet)
   check_typed(lines, limits)

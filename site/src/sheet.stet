@@ -135,7 +135,14 @@ pub fn Sheet.has_estimates(self) -> Bool {
   @shelters.any(shelter => Supply.all.any(supply => shelter.is_estimate.at(supply)))
 }
 
+// The claims have a sum of their own, which can't overflow.
+pub spec fn Sheet.afloat(self, supply: Supply) -> Int {
+  @shelters.sum(shelter => shelter.aboard.at(supply))
+}
+
 pub fn Sheet.packs_aboard(self, supply: Supply) -> Int {
+  claim result == @afloat(supply)
+
   @shelters.sum(shelter => shelter.aboard.at(supply))
 }
 
@@ -232,6 +239,12 @@ pub fn Sheet.typed_count(self) -> Int {
 }
 
 pub fn Sheet.clear_typed(edit self) {
+  claim @shelters == (old @shelters).map(shelter => if shelter.is_aboard() {
+    shelter
+  } else {
+    Shelter { ..shelter, typed: nothing_typed }
+  })
+
   for edit shelter in @shelters {
     if not shelter.is_aboard() { shelter.typed = nothing_typed }
   }

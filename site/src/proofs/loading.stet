@@ -27,7 +27,9 @@ proof fn packs_have_a_boat(plan: Plan) {
 
   claim every supply: Supply {
     sent_on_first(plan.lines, supply, plan.sheet.boats.size)
-      == sharing.sent(plan.lines, supply) + plan.sheet.packs_aboard(supply)
+      == sharing.sent(plan.lines, supply) + plan.sheet.afloat(supply)
+  } by {
+    packs_are_sent_or_aboard(plan, supply)
   }
 }
 
