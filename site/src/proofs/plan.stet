@@ -103,11 +103,6 @@ pub proof fn packs_are_sent_or_aboard(plan: Plan, supply: Supply) {
   claim all_packs(plan.lines, supply)
     == sharing.sent(plan.lines, supply) + plan.sheet.afloat(supply)
 
-  prove every at, shelter in plan.sheet.shelters {
-    line = plan.line_for(at, supply)
-    shelter.aboard.at(supply) == if line.has_left { line.packs } else { 0 }
-  }
-
   sum_by_fours(
     plan.lines,
     plan.sheet.shelters,
@@ -260,14 +255,7 @@ pub proof fn delivered_packs_leave_a_plan(before: Sheet, after: Sheet) {
     )
   }
 
-  prove every boat in after.boats { fixed_load(after, boat.id) <= fixed_load(before, boat.id) } by {
-    at_most_in_step(
-      after.shelters,
-      before.shelters,
-      shelter => if shelter.boat_id == boat.id { fixed_weight(shelter, after) } else { 0 },
-      shelter => if shelter.boat_id == boat.id { fixed_weight(shelter, before) } else { 0 },
-    )
-  }
+  prove every boat in after.boats { fixed_load(after, boat.id) <= fixed_load(before, boat.id) }
 }
 
 // Marking a boat takes nothing that the warehouse hasn't got, and puts nothing back.
@@ -285,11 +273,5 @@ pub proof fn loading_is_within_stock(sheet: Sheet, plan: Plan) {
     0 <= sheet.afloat(supply) - plan.sheet.afloat(supply) <= plan.sheet.terms.at(supply).warehouse
   } by {
     no_more_is_in_stock(sheet, plan, supply)
-    at_most_in_step(
-      plan.sheet.shelters,
-      sheet.shelters,
-      shelter => shelter.aboard.at(supply),
-      shelter => shelter.aboard.at(supply),
-    )
   }
 }
