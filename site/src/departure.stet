@@ -57,7 +57,13 @@ pub fn with_boat_unmarked(plan: Plan, boat_id: Int) -> Sheet fails TooManyPacks 
     }
   }
 
-  next = with_cargo(plan.sheet, reloaded(plan.sheet, boat_id, _ => no_packs))
+  shelters = reloaded(plan.sheet, boat_id, _ => no_packs)
+  prove every supply: Supply {
+    shelters.sum(shelter => shelter.aboard.at(supply)) + packs_on(plan.sheet, boat_id, supply)
+      == plan.sheet.afloat(supply)
+  }
+
+  next = with_cargo(plan.sheet, shelters)
   proof moved_packs_have_a_plan(next, plan)
   next
 }

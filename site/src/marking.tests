@@ -169,3 +169,12 @@ test "an older sheet, saved or downloaded, has its old figures and can have a bo
   mark(tab, "Heron")
   expect saved_sheet(tab) == marked(small_sheet(), [7])
 }
+
+test "a boat can be marked while the browser can't save, and earlier edits stay" {
+  tab = open_small()
+  tab.set_storage_full(true)
+  overtype(tab, 0, :maize_send, "8")
+  tab.click("Dismiss")
+  mark(tab, "Heron")
+  expect cells_under(tab, :maize_send)[0] == "typed 8 aboard"
+}

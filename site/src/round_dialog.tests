@@ -1,6 +1,6 @@
 import test_tabs { BrowserTab, css, open_tab }
 import ./example { example_sheet }
-import ./fixtures { march, marked, ridge_sheet }
+import ./fixtures { large_sheet, march, marked, ridge_sheet }
 import ./sheet_file { write_sheet }
 import ./steps {
   ask_for_round, cells_under, enter, mark, on_hand, open_with, overtype, sacks, saved_sheet,
@@ -155,4 +155,18 @@ test "a stop that another tab has marked unheard is listed before it's delivered
   expect tab.texts(css(".round li b")) == ["Ridge"]
   tab.click("Start the round")
   expect on_hand(tab, :maize_stock) == "50"
+}
+
+test "on a small phone, a district's round can be read and confirmed, and every screen fits" {
+  set_time_limit(120s)
+  tab = open_with(marked(large_sheet(), [0, 1, 2]))
+  tab.resize(320, 640)
+  ask_for_round(tab, "2027-03-02")
+  expect tab.count(css(".round li")) == 60 and not tab.overflows_horizontally(css(".round"))
+  tab.click("Start the round")
+  expect saved_sheet(tab).shelters.count(shelter => shelter.is_aboard()) == 30
+  for screen in ["Pack by pack", "Loading lists", "Shortfalls", "Ration sheet"] {
+    tab.click(screen)
+    expect not tab.overflows_horizontally(css("html"))
+  }
 }
