@@ -216,7 +216,20 @@ spec fn is_deliverable(shelter: Shelter, sheet: Sheet) -> Bool {
     or (shelter.reachable_on is not none and any boat in sheet.boats { shelter.boat_id == boat.id })
 }
 
-// So clearing the typed allocations is never refused.
+// So clearing the typed allocations is never refused, whatever is aboard.
+pub proof fn clearing_leaves_a_plan(sheet: Sheet) {
+  require has_a_plan(sheet)
+  claim has_a_plan(cleared(sheet))
+
+  delivered_packs_leave_a_plan(sheet, cleared(sheet))
+}
+
+spec fn cleared(sheet: Sheet) -> Sheet {
+  var after = sheet
+  after.clear_typed()
+  after
+}
+
 pub proof fn nothing_typed_has_a_plan(sheet: Sheet) {
   require ids_are_distinct(sheet)
   require every shelter in sheet.shelters {

@@ -307,15 +307,15 @@ test "the drawn sheets mostly have a plan, and often meet each conflict and each
   sheets = drawn_of_both_kinds(1, 300)
   conflicts = sheets.filter_map(plan.conflict_in)
   expect conflicts.size < sheets.size / 3
-  expect conflicts.count(conflict => conflict is :over_stock(_, _)) >= 5
-  expect conflicts.count(conflict => conflict is :over_weight(_, _)) >= 5
-  expect conflicts.count(conflict => conflict is :undeliverable(_)) >= 5
-  expect conflicts.count(conflict => conflict is :boat_has_left(_)) >= 5
+  expect conflicts.count(conflict => conflict is :over_stock(_, _)) >= 10
+  expect conflicts.count(conflict => conflict is :over_weight(_, _)) >= 10
+  expect conflicts.count(conflict => conflict is :undeliverable(_)) >= 10
+  expect conflicts.count(conflict => conflict is :boat_has_left(_)) >= 10
 
   causes = sheets
     .filter(sheet => plan.conflict_in(sheet) is none)
     .flat_map(sheet => outlook.forecasts(Plan(sheet)))
     .flat_map(forecast => Supply.all.filter_map(supply => forecast.outlooks.at(supply).shortfall))
     .map(shortfall => shortfall.cause)
-  for cause in Cause.all { expect causes.count(found => found == cause) >= 20 }
+  for cause in Cause.all { expect causes.count(found => found == cause) >= 40 }
 }
