@@ -44,7 +44,9 @@ The round is refused if a stock would be over 1,000,000 kg. Changing "Stock coun
 
 **A stock whose figure the round changes is an estimate.** The grid marks it until it's typed or pasted over, even with the same figure, or deleted. While any estimate remains, the printed lists say that some stock is estimated.
 
-A reload, Download and Open keep what's aboard and what's estimated. An older sheet opens with neither.
+A reload, Download and Open keep what's aboard and what's estimated. An older sheet opens with neither. A device that still has the older page ignores both, and would load a boat that has left, so visit the page there with a signal before opening a newer sheet.
+
+If another tab has changed the sheet without this one hearing, a mark, an unmark or a round is refused, and the page shows the newer sheet.
 
 ## What it points out
 
@@ -93,19 +95,30 @@ The claims are in site/src, in the files named below.
 
 **Sharing** (plan.stet, sharing.stet, cover.stet, sheet.stet)
 
-- Allocations are whole packs, and never come to more than the warehouse has or a boat can carry.
-- A typed allocation is kept exactly. A sheet has no plan only if its typed allocations alone can't be sent, or if two shelters or two boats have the same id, as in a damaged file.
+- Allocations are whole packs. Those that have yet to leave never come to more than is still in the warehouse, and no boat has more than it can carry.
+- A boat that has left brings each shelter just what's aboard for it.
+- A typed allocation is kept exactly. A sheet has no plan only if what's typed or aboard can't be sent, if a boat that has left has other packs typed than it's carrying, or if two shelters or two boats have the same id, as in a damaged file.
 - A shelter with an unknown population is planned as the assumed number of people, never as none.
-- Nobody is shared a pack while better off than someone who's still short and could have had that pack, or its place on the boat. A pack that's left behind for lack of room wouldn't fit even without all that was shared to those who were better off.
-- A shelter that has a boat and a day in time goes short only if the warehouse is empty, its boat is full or that allocation was typed.
+- Nobody is shared a pack while better off than someone who's still short, whose boat hasn't left, and who could have had that pack, or its place on the boat. A pack that's left behind for lack of room wouldn't fit even without all that was shared to those who were better off.
+- A shelter that has a boat and a day in time goes short only if the warehouse is empty, its boat is full or has left, or that allocation was typed.
 - Nobody is shared more packs than it takes to last the days to cover.
 - A supply runs out at the last second to which the stock and the packs give everyone their ration, and packs feed no day before they arrive. A shelter's boat is found if it's on the sheet, and the days until its delivery are the calendar's.
 
 **Loading lists** (loading.stet)
 
 - Each shelter that gets packs is one stop, on its own boat's one list, with exactly the plan's packs. There are no other stops, and they're in order of day.
-- A list's rows weigh what its heading says, which is within the boat's limit. All the lists add up to what the plan takes from the warehouse.
+- A list's rows weigh what its heading says, which is within the boat's limit. All the lists add up to what's aboard and what the plan takes from the warehouse.
 - No two boats are given the same label, even if they have one name (sheet.stet).
+
+**Boats that have left, and rounds** (departure.stet, cargo.stet, round.stet, cover.stet, sheet.stet, desk.stet, app.stet)
+
+- Marking puts aboard exactly the plan's packs for that boat, and unmarking takes off all that it has. The warehouse and the boats together have as many packs as before, and nothing else on the sheet changes.
+- Marking always leaves a sheet that has a plan. So does unmarking, which is refused just when the warehouse would pass its limit.
+- No edit changes what's aboard, the size of those packs, or their stop's boat or typed allocations, and none removes that stop, its day or its boat. That's checked on every edit, by a check that's proved to refuse just those. Only marking, unmarking, a round, New, Open, Undo and Redo get past it, even if a control is added later.
+- Clearing the typed allocations frees all but those of the stops that are aboard, and leaves a sheet that has a plan.
+- A round leaves each stock as handing out the rations a day at a time would, rounded down once. It delivers just the stops aboard that are due, marks as estimates just the stocks that it changes or that were so already, and changes nothing else but the count's date.
+- In a round, what a shelter has on hand and aboard never grows, and falls by no more than its rations and under 0.01 kg of rounding.
+- A round leaves a sheet that has a plan, and is refused just for a date before the count or a stock past its limit.
 
 **Shortfalls and attention** (outlook.stet, cover.stet, attention.stet)
 
@@ -117,15 +130,15 @@ The claims are in site/src, in the files named below.
 
 **Editing** (desk.stet, sound_sheet.stet, grid_rows.stet, figures.stet, sheet_file.stet, damaged_sheets.stet, app.stet)
 
-- Whatever is edited, pasted, undone or opened, the sheet that's shown and the one that's saved have a plan. The desk refuses an edit only if it would leave none.
+- Whatever is edited, pasted, undone or opened, the sheet that's shown and the one that's saved have a plan. An edit that leaves alone what's aboard is refused only if it would leave none.
 - An edit in the grid changes just the typed allocations and the populations whose own cells it names, to what was read there. A blank population is read as unknown, and nothing else is.
-- No other edit removes a shelter or changes anything of it but its boat, apart from **Clear typed allocations**, **Remove shelter**, **New**, **Open**, Undo and Redo. A control that's added later has to prove that too, if it calls `desk.change`.
+- No other edit removes a shelter or changes anything of it but its boat, apart from **Clear typed allocations**, **Remove shelter**, marking, unmarking, **Next round**, **New**, **Open**, Undo and Redo. A control that's added later has to prove that too, if it calls `desk.change`.
 - **Remove shelter**, **New** and **Open** act only after a yes. Undo and Redo don't ask.
 - No edit, Undo or Redo saves without first asking for what's in storage. That it then keeps another tab's work is only tested.
 - Dismissing a damaged sheet's notice never writes a sheet. That it removes only the damaged text is only tested.
 - A sheet that has a plan reads back from its text as it was written.
 
-Working out the plan always ends. Neither that nor working out the cover, each shortfall, the notices or the loading lists can panic, unless a total overflows, which takes hundreds of millions of shelters.
+Working out the plan always ends. Neither that nor working out the cover, each shortfall, the notices or the loading lists can panic, unless a total overflows, which takes hundreds of millions of shelters. Working out a mark, an unmark or a round can't panic.
 
 ### Where the proofs stop
 
@@ -135,7 +148,10 @@ What the browser's storage gives back is checked at run time. If it has no plan,
 
 ### Only tested
 
-- The exact order of the packs, including ties, and its playback; the order of the shortfalls and of "Before the boat comes"; and the notices of a passed day and of days without. A slow model (slow_model.tests) works these out for itself, with the packs, the refusals, the cover, the packs missing, the shortfalls and the loading lists. It's compared on drawn sheets of up to eight shelters and three boats, in which every figure varies and boats and days may be missing.
+- The exact order of the packs, including ties, and its playback; the order of the shortfalls and of "Before the boat comes"; and the notices of a passed day and of days without. A slow model (slow_model.tests) works these out for itself, with the packs, the refusals, the cover, the packs missing, the shortfalls and the loading lists. It's compared on drawn sheets of up to eight shelters and three boats, in which every figure varies, boats and days may be missing, and boats may have left.
+- That marking a boat changes no allocation, cover or number of packs short, and that unmarking it at once gives the same sheet back. That's tried for every boat of drawn sheets.
+- That the stops and boats named before a round are the right ones, which the slow model works out too, with the round itself. So is that a mark, an unmark or a round is refused if another tab has changed the sheet unheard.
+- That an estimate ends when it's typed or pasted over, and not before, and that older sheets open.
 - All that the page draws, prints and downloads as CSV, including the totals short and missing, the warning at an empty stop and the reason for a refusal. The page tests compare those with a small sheet that was worked out by hand. They also read back the loading lists of 120 shelters, draw every screen with extreme figures, and check that no figure is cut in the grid, or in a field from 320 to 1,920 px, and that each boat has one label everywhere. On drawn sheets, the green covers, the cards and the shortfalls are compared with handing out the rations a day at a time.
 - The count's age and the passed stops, across midnight in two time zones. Catching up after a laptop's sleep was only tried by hand, by moving the clock before a print.
 - Opening with no signal. test/offline.py visits the built site once, and then uses it in a restarted browser with its host gone.
@@ -147,3 +163,5 @@ It has been tried only in Chromium, and not with a screen reader or a real print
 ## Stet's parts
 
 It uses the look, extra/data_table and its grid, extra/undo, uploads, icons, dialog, toasts, tabs, menus, shortcuts and combobox. A shelter's boat isn't picked with the grid's own select, which takes only the first key of a name, and copies a hidden id.
+
+The grid drops an entry that leaves a cell's text as it was. So an estimate's text begins with a space, which nothing that's entered keeps, and Ctrl+C is taken from the grid to copy it without one.
