@@ -65,7 +65,7 @@ h2 { font-size: 1.15rem }
 .rations td.stock { border-inline-start: 1px solid var(--border); color: var(--muted-foreground) }
 .rations td small { display: block; font-size: 0.6875rem; line-height: 1 }
 .rations .estimate { margin-inline-start: -5px; color: var(--warning); font-style: italic }
-.rations .left { color: var(--primary); font-weight: 600 }
+.rations .left { color: light-dark(var(--primary), #7cc4d0); font-weight: 600 }
 
 /* A click focuses the grid, which would scroll it into view and send a double click to another row.
    The browser doesn't scroll to something whose margins already fill the window. */
