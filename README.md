@@ -18,6 +18,7 @@ It opens with an invented example. **New** starts an empty sheet.
 4. Type over an allocation to fix it. Delete frees it. Copying those cells copies only the typed figures, and **Download** has them all as CSV, with the packs short and the packs missing.
 5. Print **Loading lists** and **Shortfalls**. **Pack by pack** plays the sharing back.
 6. When a boat sails, click **Mark as left** on its loading list. When it's time to plan again, click **Next round**.
+7. When a shelter closes, select its row, and click **Merge into…** under the grid.
 
 **Download** and **Open** move a sheet to another device. An entry is saved at Enter or when you leave its field, so a reload loses one that's half typed. If the browser can't save, the page says so, and asks before it's closed.
 
@@ -47,6 +48,23 @@ The round is refused if a stock would be over 1,000,000 kg. Changing "Stock coun
 A reload, Download and Open keep what's aboard and what's estimated. An older sheet opens with neither. A device that still has the older page ignores both, and would load a boat that has left, so visit the page there with a signal before opening a newer sheet.
 
 If another tab has changed the sheet without this one hearing, a mark, an unmark or a round is refused, and the page shows the newer sheet.
+
+## Merging a shelter that closes
+
+**Merge into…** offers the other shelters in the sheet's order, with none picked, and isn't there if there's no other. Shelters that share a name are numbered in that order, and given with their people and boat. Before it's confirmed, it shows the people and the stock that the picked shelter will have, and lists any allocations typed for the closing one, which go with its row. Then, as one step for Undo:
+
+- The closing shelter's people and stock are added to the other's, and its row goes. A stock is an estimate if either part was.
+- The shelter that stays keeps its name, place, day, boat, typed allocations and anything that's aboard for it. It becomes the selected row, and a sorted grid stays sorted.
+- The packs are shared again.
+
+Each supply's stock on hand, over all the shelters, is the same as before, and so is the number of people planned for. Nothing changes that was entered for another shelter, a boat or the warehouse.
+
+A merge is refused, with the reason, if:
+
+- it would make over 100,000 people, or over 1,000,000 kg of a supply.
+- packs are aboard for the closing shelter, since that stop can't be removed. Use **Not left after all**, or merge once a round has delivered them.
+- either population is unknown, unless the other is 0, in which case the shelter that stays is unknown. Type a figure first. The ticket doesn't cover this, and no sum would be true. "Unknown" would plan for just the assumed 250 where there were 640 and more, or two shelters' worth. A number would pass a guess off as a count, and take it off the list for attention.
+- another tab has changed or removed either shelter since she chose it.
 
 ## What it points out
 
