@@ -4,6 +4,7 @@ import time { Date }
 import ./attention { Concern, Notice }
 import ./drawn { drawn_of_both_kinds }
 import ./loading { LoadingList, Stop }
+import ./merge
 import ./outlook { Cause, Forecast, Outlook, Shortfall }
 import ./plan { Plan }
 import ./round
@@ -247,6 +248,40 @@ fn Model.is_overdue(self, boat: Boat, days: Int) -> Bool {
       and @weight(at) > 0
       and (@arrival(at) else 0) <= days
   )
+}
+
+// This is none if the merge is refused. No drawn figure is near its limit.
+fn Model.after_merge(self, from: Size, into: Size) -> Sheet? {
+  pair = [@sheet.shelters[from], @sheet.shelters[into]]
+  counts = pair.filter_map(shelter => shelter.people)
+  if has_cargo(pair[0]) or (counts.size < 2 and counts != [0]) { return none }
+
+  var together = copy pair[1]
+  together.people = if counts is [first, second] { first + second } else { none }
+  for supply in Supply.all {
+    together.stock.at(supply) = Kg.units(pair.sum(shelter => shelter.stock.at(supply).units))
+    together.is_estimate.at(supply) = pair.any(shelter => shelter.is_estimate.at(supply))
+  }
+
+  shelters = @rows()
+    .filter(at => at != from)
+    .map(at => if at == into { together } else { @sheet.shelters[at] })
+  Sheet { ..@sheet, shelters }
+}
+
+test "any merge is the model's, and leaves a sheet that can be sent" (seed: u32) {
+  for sheet in drawn_of_both_kinds(seed, 3) {
+    model = Model(sheet)
+    if not model.can_be_sent() { continue }
+    for from, closing in sheet.shelters {
+      for into, staying in sheet.shelters {
+        if from == into { continue }
+        next = some(merge.merged(sheet, closing, staying)) catch _ { none }
+        expect next == model.after_merge(from, into)
+        if next is some(after) { expect Model(after).can_be_sent() }
+      }
+    }
+  }
 }
 
 type RoundDay = Int where 0 <= it <= 9
