@@ -149,6 +149,7 @@ h2 { font-size: 1.15rem }
 
 /* It has room for its longest text, so that an edit doesn't move the page under the click that ends it. */
 .detail { display: grid; grid-template-columns: repeat(auto-fit, minmax(9.5rem, 1fr)); gap: 0.75rem 1.5rem; min-height: 8.25rem; margin-top: 0.75rem; padding: 0.8rem 1rem; border-radius: var(--radius); background: var(--secondary); font-size: 0.8125rem }
+.detail .row { gap: 0.25rem 0.75rem }
 .detail .link svg { margin-inline-end: 0.3rem }
 .detail p { margin: 0.15rem 0 }
 .detail :is(h3, h4), .concerns h3 { font-family: var(--font-sans); font-size: 0.875rem }
@@ -167,6 +168,17 @@ h2 { font-size: 1.15rem }
 .round output { padding-block: 0.45rem }
 .round h3 { font-size: 0.9375rem }
 .round li { align-items: baseline; justify-content: space-between; row-gap: 0; padding-block: 0.4rem; overflow-wrap: anywhere }
+
+/* Merging a shelter */
+
+.merge { overflow-wrap: anywhere }
+.merge h2 { margin-bottom: 1rem }
+.merge h3 { font-size: 0.9375rem }
+.merge select { width: 100%; min-width: 0; text-overflow: ellipsis }
+.merge dl { margin-block: 0.25rem 0 }
+.merge dl > div { display: flex; align-items: center; justify-content: space-between; gap: 1rem; padding-block: 0.35rem; border-bottom: 1px solid var(--border) }
+.merge dd { margin: 0; font-weight: 600; font-variant-numeric: tabular-nums }
+.merge .estimate { color: var(--warning); font-style: italic; font-weight: 400 }
 
 /* Pack by pack */
 

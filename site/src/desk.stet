@@ -12,6 +12,7 @@ import ./damaged_sheets
 import ./departure { with_boat_marked, with_boat_unmarked }
 import ./example { example_sheet }
 import ./grid_rows { Row, write_edits }
+import ./merge { merged }
 import ./outlook
 import ./plan { Plan, conflict_in }
 import ./round { next_round }
@@ -124,6 +125,16 @@ pub fn remove_shelter(shelter: Shelter) {
   } else {
     refuse("Not changed. {shelter.name} has been changed or removed in another tab.")
   })
+}
+
+pub fn merge_shelters(closing: Shelter, staying: Shelter) -> Bool {
+  read_again()
+  next = merged(@current, closing, staying) catch hindrance {
+    refuse("Not changed. {words.hindrance(hindrance, @current)}")
+    return false
+  }
+
+  put_edit(next)
 }
 
 pub fn clear_typed() { change_freely(sheet => sheet.clear_typed()) }

@@ -14,6 +14,7 @@ import ./shelter_detail { ShelterDetail }
 import ./decimal_probe
 import ./desk
 import ./grid_rows { Part, Row, part_of, row_for, wanted_in }
+import ./merge_dialog { MergeDialog }
 import ./outlook { Forecast }
 import ./sheet { BoatLabel, Shelter }
 import ./supplies { Supply }
@@ -68,6 +69,7 @@ fn can_edit(_row: Row, field: Text) -> Bool { part_of(field) is not some((:cover
 
 pub view RationGrid() {
   var is_copying = false
+  var closing: Shelter? = none
   live by_id = Map.of(desk.forecasts, forecast => (forecast.shelter.id, forecast))
   live fleet = desk.current.boat_labels()
   live away = desk.current.boats_away()
@@ -137,6 +139,13 @@ pub view RationGrid() {
     Window.focus(@cursor.id)
   }
 
+  fn finish_merge(staying_id: Int) {
+    @closing = none
+    line = @table.positions.find_where(position => @rows[position].id == staying_id)
+    @cursor.go_to(Cell { line: line else panic("that shelter has a row"), column: 0 })
+    Window.focus(@cursor.id)
+  }
+
   <header class="section-head">
     <h2>"Shelters"</h2>
     <AttentionLink/>
@@ -187,7 +196,12 @@ pub view RationGrid() {
     <span>"Days of cover: with the stock on hand → with this delivery, both from the count"</span>
     <Legend/>
   </div>
-  if @selected is some(forecast) { <ShelterDetail forecast={forecast}/> }
+  if @selected is some(forecast) {
+    <ShelterDetail forecast={forecast} on.merge={@closing = forecast.shelter}/>
+  }
+  if @closing is some(closing) {
+    <MergeDialog closing={closing} on.merge={finish_merge(value)} on.close={@closing = none}/>
+  }
 }
 
 // A field for the boat's name, over a list to pick it from. Escape and Tab go on to the grid.

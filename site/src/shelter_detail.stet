@@ -9,16 +9,23 @@ import ./supplies { Supply }
 import ./warehouse { SupplyName }
 import ./words
 
-pub view ShelterDetail(forecast: Forecast) {
+pub view ShelterDetail(forecast: Forecast, on.merge) {
   shelter = forecast.shelter
 
   <aside class="detail" aria-label="The selected shelter">
     <div>
       <h3>{shelter.name}</h3>
       <p>{words.population(shelter, desk.current)}</p>
-      <button class="link" on.click={remove(shelter)}>
-        <Icon name={icons.trash_2}/>"Remove shelter"
-      </button>
+      <div class="row">
+        <button class="link" on.click={remove(shelter)}>
+          <Icon name={icons.trash_2}/>"Remove shelter"
+        </button>
+        if desk.current.shelters.size > 1 {
+          <button class="link" on.click={on.merge()}>
+            <Icon name={icons.merge}/>"Merge into…"
+          </button>
+        }
+      </div>
     </div>
     for supply in Supply.all {
       seen = forecast.outlooks.at(supply)

@@ -4,6 +4,7 @@ import time { Date }
 import ./cargo { Tampering }
 import ./cover { day, in_days }
 import ./departure { TooManyPacks }
+import ./merge { Hindrance }
 import ./plan { Conflict }
 import ./round { Obstacle }
 import ./sheet { Sheet, Shelter }
@@ -102,7 +103,31 @@ pub fn obstacle(found: Obstacle, sheet: Sheet) -> Text {
   match found {
     :before_count =>
       "The round can't be before the count, which was on {locale.date(sheet.counted_on, :long)}."
-    :too_much_stock(shelter, supply, stock) =>
-      "{shelter.name} would have {kg(stock)} of {supply.name}, over the limit of 1,000,000 kg."
+    :too_much_stock(shelter, supply, stock) => too_much_stock(shelter, supply, stock)
   }
+}
+
+fn too_much_stock(shelter: Shelter, supply: Supply, stock: Kg) -> Text {
+  "{shelter.name} would have {kg(stock)} of {supply.name}, over the limit of 1,000,000 kg."
+}
+
+pub fn hindrance(found: Hindrance, sheet: Sheet) -> Text {
+  match found {
+    :changed(shelter) => "{shelter.name} has been changed or removed in another tab."
+    :aboard(stop) =>
+      "{on_its_way(stop, sheet)}, so it can't be merged into another until a round has delivered them."
+    :uncounted(shelter) =>
+      "The population of {shelter.name} is unknown, so the people can't be added up. Type a figure for it first."
+    :too_many_people(shelter, count) =>
+      "{shelter.name} would have {people(count)}, over the limit of 100,000."
+    :too_much_stock(shelter, supply, stock) => too_much_stock(shelter, supply, stock)
+  }
+}
+
+// This is none if nothing is typed for the closing shelter.
+pub fn typed_that_goes(closing: Shelter) -> Text? {
+  typed = Supply.all.filter_map(supply => packs_of(try closing.typed.at(supply), supply))
+  if typed.is_empty() { return none }
+  noun = if typed.size == 1 { "allocation" } else { "allocations" }
+  "The typed {noun} for {closing.name} will go with its row, and won't be carried over: {typed.join(", ")}."
 }
