@@ -14,6 +14,7 @@ pub view MergeDialog(closing: Shelter, on.merge: Int, on.close) {
   // This is the whole shelter, so that she never merges into one that she hasn't seen.
   var picked: Shelter? = none
   live others = desk.current.shelters.filter(shelter => shelter.id != closing.id)
+  live labels = words.shelter_labels(desk.current)
   live problem = problem_with(closing, @picked, desk.current)
   live together: Shelter? = some(joined(desk.current, closing, try @picked)) catch _ { none }
 
@@ -34,7 +35,10 @@ pub view MergeDialog(closing: Shelter, on.merge: Int, on.close) {
         on.change={@picked = @others.first_where(shelter => "{shelter.id}" == value)}
       >
         <option value="">"Pick a shelter"</option>
-        for shelter in @others { <option value="{shelter.id}">{shelter.name}</option> }
+        for shelter in @others {
+          label = @labels.get(shelter.id) else panic("every shelter has a label")
+          <option value="{shelter.id}">{label}</option>
+        }
       </select>
     </label>
     if @problem is some(problem) { <p class="alert danger" role="alert">{problem}</p> }

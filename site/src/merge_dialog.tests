@@ -189,6 +189,36 @@ test "a merge is refused past a limit, and made at it" {
   expect cells_under(tab, heading)[clinic] == total
 }
 
+test "of two shelters with one name, only the one that's picked changes" {
+  set_time_limit(120s)
+  (into, label) = each(
+    (church, "Grudja clinic (1 of 2): 310 people, Esperança"),
+    (clinic, "Grudja clinic (2 of 2): 150 people, Canoa"),
+  )
+  tab = open_tab("/")
+  overtype(tab, church, :name, "Grudja clinic")
+  var sheet = saved_sheet(tab)
+  merge_row(tab, ridge, label)
+  after = saved_sheet(tab)
+  expect after.shelters[into].people == if into == church { 405 } else { 245 }
+  expect tab.texts(css(".detail p"))[0] == if into == church { "405 people" } else { "245 people" }
+  sheet.shelters[into] = after.shelters[into]
+  expect after.shelters == sheet.shelters[..ridge]
+}
+
+test "shelters whose names only look alike are told apart, even if nothing else differs" {
+  names: List<Text> = ["Ridge", "Búzi camp", "Mill", "buzi  camp ", "Búzi camp"]
+  shelters = List.filled_by(names.size, id => Shelter { id, name: names[id] })
+  tab = open_with(Sheet { counted_on: march(1), shelters })
+  tab.click("Merge into…")
+  expect tab.texts(css(".merge option"))[1..] == [
+    "Búzi camp (1 of 3): population unknown, no boat",
+    "Mill",
+    "buzi camp (2 of 3): population unknown, no boat",
+    "Búzi camp (3 of 3): population unknown, no boat",
+  ]
+}
+
 test "with one shelter, there's no merge to offer" {
   tab = open_tab("/")
   for button in ["New", "Empty sheet", "Replace", "Add shelter"] { tab.click(button) }

@@ -7,7 +7,7 @@ import ./departure { TooManyPacks }
 import ./merge { Hindrance }
 import ./plan { Conflict }
 import ./round { Obstacle }
-import ./sheet { Sheet, Shelter }
+import ./sheet { Sheet, Shelter, label_key }
 import ./supplies { Kg, Supply }
 
 pub fn days(seconds: Int) -> Text { locale.number(in_days(seconds) else return "–", decimals: 1) }
@@ -30,6 +30,34 @@ pub fn people(count: Int) -> Text {
 
 pub fn population(shelter: Shelter, sheet: Sheet) -> Text {
   people(shelter.people else return "Population unknown, {locale.number(sheet.stand_in)} assumed")
+}
+
+// What each shelter is called in a list to pick from, by its id. Those that share a name are
+// numbered, since they may be alike in all else too.
+pub fn shelter_labels(sheet: Sheet) -> Map<Int, Text> {
+  var by_name = Map<Text, List<Shelter>>()
+  for shelter in sheet.shelters {
+    // A browser draws a run of spaces as one.
+    by_name.get_or_insert(label_key(shelter.name).words().list().join(" "), []).push(shelter)
+  }
+
+  var labels = Map<Int, Text>()
+  for _, namesakes in by_name {
+    for at, shelter in namesakes {
+      labels[shelter.id] = if namesakes.size == 1 {
+        shelter.name
+      } else {
+        "{shelter.name} ({at + 1} of {namesakes.size}): {particulars(shelter, sheet)}"
+      }
+    }
+  }
+
+  labels
+}
+
+fn particulars(shelter: Shelter, sheet: Sheet) -> Text {
+  count = shelter.people.map(people) else "population unknown"
+  "{count}, {sheet.boat_name(shelter.boat_id) else "no boat"}"
 }
 
 // Within this many days of the count, a date can't be misread without its year.
