@@ -1,8 +1,10 @@
-import test_tabs { BrowserTab, css, open_tab }
+import test_tabs { BrowserTab, css, open_blank_tab, open_tab }
 import ./example { example_sheet }
-import ./fixtures { march, marked, sailed_example }
+import ./fixtures { large_sheet, march, marked, sailed_example }
+import ./sheet_file { write_sheet }
 import ./steps {
-  Heading, cell, cells_under, maize, mark, open_with, overtype, sacks, saved_sheet, start_round,
+  Heading, cell, cells_under, maize, open_with, overtype, press_keys, saved_sheet, start_round,
+  warehouse,
 }
 
 with test_tabs
@@ -225,4 +227,146 @@ test "with one shelter, there's no merge to offer" {
   expect tab.is_visible("Remove shelter") and not tab.is_visible("Merge into…")
   tab.click("Add shelter")
   expect tab.is_visible("Merge into…")
+}
+
+test "an unknown population has to be typed first, whichever shelter has it" {
+  (from, into) = each((camp, "Guara-Guara school"), (school, "Inharongue camp"))
+  tab = open_tab("/")
+  ask_to_merge(tab, from, into)
+  expect alerts(tab) == [
+    "The population of Inharongue camp is unknown, so the people can't be added up. Type a figure for it first.",
+  ]
+  expect tab.is_disabled("Merge") and totals(tab) == ""
+  tab.click("Cancel")
+  overtype(tab, camp, :people, "200")
+  ask_to_merge(tab, from, into)
+  expect totals(tab) == "840|650 kg|200 kg|110 kg|30 kg"
+}
+
+test "an empty shelter that takes in an unknown population is listed for attention" {
+  tab = open_tab("/")
+  overtype(tab, school, :people, "0")
+  ask_to_merge(tab, camp, "Guara-Guara school")
+  expect totals(tab) == "unknown|650 kg|200 kg|110 kg|30 kg"
+  tab.click("Merge")
+  expect cells_under(tab, :people)[school] == "unknown"
+  expect tab.has_text(css(".concerns", showing: "Guara-Guara school"), "Population unknown.")
+}
+
+test "a stop that's aboard can't close, and keeps its packs when it takes another in" {
+  tab = open_with(sailed_example())
+  (shelves, aboard) = (warehouse(tab), cells_under(tab, :maize_send)[..mission].list())
+  tab.click("Merge into…")
+  expect alerts(tab) == [
+    "The packs for Guara-Guara school have left on Esperança, so it can't be merged into another until a round has delivered them.",
+  ]
+  tab.type("Shelter that stays", "Bandua church")
+  expect tab.is_disabled("Merge") and totals(tab) == ""
+  tab.click("Cancel")
+
+  merge_row(tab, mission, "Guara-Guara school")
+  expect entries(tab, school) == "Guara-Guara school|1,060|Mar 1|Esperança has left|550|310|250|35"
+  expect warehouse(tab) == shelves and cells_under(tab, :maize_send)[..mission] == aboard
+}
+
+test "a merge is made from the keyboard, and leaves the cursor on the shelter that stays" {
+  set_time_limit(120s)
+  tab = open_tab("/")
+  tab.focus(css("[role=grid]"))
+  tab.press("down")
+
+  // The headings' eight sort buttons and "Remove shelter" come first.
+  for _ in 0..10 { tab.press("tab") }
+  tab.press("enter")
+  expect tab.is_focused("Shelter that stays")
+  tab.press("escape")
+  expect tab.is_focused("Merge into…") and tab.is_disabled("Undo")
+
+  for key in ["enter", "down", "down", "down", "tab", "tab", "enter"] { tab.press(key) }
+  expect selected(tab) == "Estaquinha mission" and tab.is_focused(css("[role=grid]"))
+  expect entries(tab, 2) == "Estaquinha mission|730|Mar 2|Boa Viagem|900|185|200|60"
+  tab.press("ctrl+z")
+  expect saved_sheet(tab) == example_sheet(march(1))
+}
+
+test "when the last two shelters are merged, the focus isn't lost with the button" {
+  var sheet = example_sheet(march(1))
+  sheet.shelters.truncate(2)
+  tab = open_with(sheet)
+  merge_row(tab, school, "Bandua church")
+  expect not tab.is_visible("Merge into…") and tab.is_focused(css("[role=grid]"))
+  expect selected(tab) == "Bandua church"
+}
+
+test "a figure that's still being typed is part of the merge" {
+  tab = open_tab("/")
+  tab.click(cell(ridge, :people))
+  press_keys(tab, "100")
+  tab.click("Merge into…")
+  tab.type("Shelter that stays", "Grudja clinic")
+  expect totals(tab) == "250|210 kg|55 kg|24 kg|15 kg"
+}
+
+test "on a small phone, a district's shelters can be merged, however long their names" {
+  set_time_limit(120s)
+  var sheet = large_sheet()
+  name = "Escola" + "Primária".repeat(12)
+  sheet.shelters[0].name = "Nhamatanda".repeat(8)
+  sheet.shelters[0].typed.maize = 1
+  sheet.shelters[119].name = name
+  tab = open_blank_tab()
+  tab.add_touch_screen()
+  tab.resize(320, 568)
+  tab.visit("/")
+  tab.store(:unsent, "ration-sheet", write_sheet(sheet))
+  tab.tap("Merge into…")
+  tab.type("Shelter that stays", name)
+  box = tab.bounding_box(css(".merge"))
+  expect box.x >= 0.0 and box.x + box.width <= 320.0
+  expect tab.count(css(".merge option")) == 120 and not tab.overflows_horizontally(css(".merge"))
+  tab.tap("Merge")
+  expect saved_sheet(tab).shelters.size == 119 and selected(tab) == name
+  expect not tab.overflows_horizontally(css("html"))
+}
+
+test "a merge isn't made if another tab has changed either shelter unheard" {
+  (row, name) = each((ridge, "Munamícua ridge"), (clinic, "Grudja clinic"))
+  tab = open_tab("/")
+  ask_to_merge(tab, ridge, "Grudja clinic")
+  var theirs = example_sheet(march(1))
+  theirs.shelters[row].typed.maize = 1
+  tab.store(:unsent, "ration-sheet", write_sheet(theirs), is_heard: false)
+  tab.click("Merge")
+  expect alerts(tab) == ["{name} has been changed or removed in another tab."]
+  expect saved_sheet(tab) == theirs and tab.is_disabled("Merge")
+}
+
+test "a merge keeps what another tab has saved unheard for the other shelters" {
+  tab = open_tab("/")
+  ask_to_merge(tab, ridge, "Grudja clinic")
+  var theirs = example_sheet(march(1))
+  _ = theirs.shelters.remove(school)
+  tab.store(:unsent, "ration-sheet", write_sheet(theirs), is_heard: false)
+  tab.click("Merge")
+  expect cells_under(tab, :people) == ["310", "480", "420", "unknown", "245"]
+  expect selected(tab) == "Grudja clinic"
+  tab.click("Undo")
+  expect saved_sheet(tab) == theirs
+}
+
+test "two tabs can't both merge the same people, and a changed shelter can be picked again" {
+  set_time_limit(120s)
+  (first, second, third) = (open_tab("/"), open_tab("/"), open_tab("/"))
+  ask_to_merge(first, ridge, "Grudja clinic")
+  ask_to_merge(second, ridge, "Bandua church")
+  ask_to_merge(third, mission, "Grudja clinic")
+  first.click("Merge")
+  expect alerts(second) == ["Munamícua ridge has been changed or removed in another tab."]
+  expect alerts(third) == ["Grudja clinic has been changed or removed in another tab."]
+  expect second.is_disabled("Merge") and third.is_disabled("Merge")
+  expect third.value("Shelter that stays") == ""
+
+  third.type("Shelter that stays", "Grudja clinic")
+  third.click("Merge")
+  expect cells_under(first, :people) == ["640", "310", "480", "unknown", "665"]
 }
