@@ -1,4 +1,6 @@
 // Merging a shelter that closes into another, which takes in its people and their stock.
+import ./cargo { keeps_cargo }
+import ./plan { has_a_plan }
 import ./sheet { Sheet, Shelter }
 import ./supplies { Kg, People, Supply, Weight, by_supply }
 
@@ -10,6 +12,48 @@ pub type Hindrance =
   | uncounted(Shelter)
   | too_many_people(shelter: Shelter, people: Int)
   | too_much_stock(shelter: Shelter, supply: Supply, stock: Kg)
+
+spec fn can_be_merged(sheet: Sheet, closing: Shelter, staying: Shelter) -> Bool {
+  sheet.shelters.has(closing)
+    and sheet.shelters.has(staying)
+    and not closing.is_aboard()
+    and (if closing.people is some(arriving) and staying.people is some(settled) {
+      arriving + settled <= 100_000
+    } else {
+      closing.people == 0 or staying.people == 0
+    })
+    and (every supply: Supply {
+      closing.stock.at(supply) + staying.stock.at(supply) <= 1_000_000
+    })
+}
+
+spec fn is_both(closing: Shelter, staying: Shelter, together: Shelter) -> Bool {
+  together == Shelter {
+    ..staying,
+    people: together.people,
+    stock: together.stock,
+    is_estimate: together.is_estimate,
+  }
+    and (if closing.people is some(arriving) and staying.people is some(settled) {
+      together.people is some(people) and people == arriving + settled
+    } else {
+      together.people is none
+    })
+    and (every supply: Supply {
+      together.stock.at(supply) == closing.stock.at(supply) + staying.stock.at(supply)
+        and together.is_estimate.at(supply)
+          == (closing.is_estimate.at(supply) or staying.is_estimate.at(supply))
+    })
+}
+
+// In hundredths of a kilogram.
+spec fn on_hand(sheet: Sheet, supply: Supply) -> Int {
+  sheet.shelters.sum(shelter => shelter.stock.at(supply).units)
+}
+
+spec fn planned_for(sheet: Sheet) -> Int {
+  sheet.shelters.sum(shelter => shelter.people else sheet.stand_in)
+}
 
 // An id isn't enough, since another tab may have given it to another shelter.
 fn position_of(shelter: Shelter, sheet: Sheet) -> Size fails Hindrance {
@@ -35,6 +79,10 @@ fn people_together(closing: Shelter, staying: Shelter) -> People? fails Hindranc
 
 // The shelter that stays, as it will be.
 pub fn joined(sheet: Sheet, closing: Shelter, staying: Shelter) -> Shelter fails Hindrance {
+  claim succeeds == can_be_merged(sheet, closing, staying)
+  claim if succeeds { is_both(closing, staying, result) }
+  claim never panics
+
   check_can_close(closing, sheet)
   _ = position_of(staying, sheet)
 
@@ -57,10 +105,37 @@ pub fn joined(sheet: Sheet, closing: Shelter, staying: Shelter) -> Shelter fails
 
 pub fn merged(sheet: Sheet, closing: Shelter, staying: Shelter) -> Sheet fails Hindrance {
   require closing.id != staying.id
+  claim succeeds == can_be_merged(sheet, closing, staying)
+  claim never panics
+
+  // One row goes and one changes. The rest, the boats and the warehouse are as they were.
+  claim if succeeds {
+    result == Sheet { ..sheet, shelters: result.shelters }
+      and result.shelters.size == sheet.shelters.size - 1
+      and sheet.shelters.find(closing) is some(from)
+      and sheet.shelters.find(staying) is some(into)
+      and every at, shelter in result.shelters {
+        was_at = if at < from { at } else { at + 1 }
+        if was_at == into {
+          is_both(closing, staying, shelter)
+        } else {
+          shelter == sheet.shelters[was_at]
+        }
+      }
+  }
+
+  // No stock and nobody is lost or counted twice, and no pack that's aboard is touched.
+  claim if succeeds {
+    every supply: Supply { on_hand(result, supply) == on_hand(sheet, supply) }
+  }
+
+  claim if succeeds { planned_for(result) == planned_for(sheet) }
+  claim if succeeds and has_a_plan(sheet) { has_a_plan(result) and keeps_cargo(sheet, result) }
 
   together = joined(sheet, closing, staying)
+  (from, into) = (position_of(closing, sheet), position_of(staying, sheet))
   var next = copy sheet
-  next.shelters[position_of(staying, sheet)] = together
-  _ = next.shelters.remove(position_of(closing, sheet))
+  next.shelters[into] = together
+  _ = next.shelters.remove(from)
   next
 }

@@ -142,10 +142,8 @@ fn too_much_stock(shelter: Shelter, supply: Supply, stock: Kg) -> Text {
 pub fn hindrance(found: Hindrance, sheet: Sheet) -> Text {
   match found {
     :changed(shelter) => "{shelter.name} has been changed or removed in another tab."
-    :aboard(stop) =>
-      "{on_its_way(stop, sheet)}, so it can't be merged into another until a round has delivered them."
-    :uncounted(shelter) =>
-      "The population of {shelter.name} is unknown, so the people can't be added up. Type a figure for it first."
+    :aboard(stop) => "{on_its_way(stop, sheet)}, so it can't be merged into another until a round has delivered them."
+    :uncounted(shelter) => "The population of {shelter.name} is unknown, so the people can't be added up. Type a figure for it first."
     :too_many_people(shelter, count) =>
       "{shelter.name} would have {people(count)}, over the limit of 100,000."
     :too_much_stock(shelter, supply, stock) => too_much_stock(shelter, supply, stock)
