@@ -28,7 +28,7 @@ It opens with an invented example. **New** starts an empty sheet.
 
 **The boat takes no more packs.** A shelter may still be moved to it, unless packs are typed for that shelter. For its shelters with a day in time, every shortfall's cause is "boat has left".
 
-**A stop that's aboard** may change its name, people, stock and day. An edit is refused, with the reason, if it would type or free the stop's allocations, blank its day, change its boat or remove it. So is removing the boat, a limit below its load, and a new size for a pack of which any is aboard. Clearing the typed allocations skips these stops, and its button doesn't count them. Undo, Redo, New and Open still replace the whole sheet.
+**A stop that's aboard** may change its name, people, stock and day. An edit is refused, with the reason, if it would type or free the stop's allocations, blank its day, change its boat, remove it or merge it into another. So is removing the boat, a limit below its load, and a new size for a pack of which any is aboard. Clearing the typed allocations skips these stops, and its button doesn't count them. Undo, Redo, New and Open still replace the whole sheet.
 
 **Not left after all** returns what's aboard to the warehouse, unless that would then have over 100,000 packs of a supply. What was typed is still typed, and the rest is shared again.
 
@@ -63,7 +63,7 @@ A merge is refused, with the reason, if:
 
 - it would make over 100,000 people, or over 1,000,000 kg of a supply.
 - packs are aboard for the closing shelter, since that stop can't be removed. Use **Not left after all**, or merge once a round has delivered them.
-- either population is unknown, unless the other is 0, in which case the shelter that stays is unknown. Type a figure first. The ticket doesn't cover this, and no sum would be true. "Unknown" would plan for just the assumed 250 where there were 640 and more, or two shelters' worth. A number would pass a guess off as a count, and take it off the list for attention.
+- either population is unknown, unless the other is 0, in which case the shelter that stays is unknown. Type a figure first. **The ticket doesn't cover this, so it's open for the owner.** Left unknown, the sum would be planned as just the assumed 250, as if one of the two had been empty. Given a number, it would pass a guess off as a count, and leave the list for attention.
 - another tab has changed or removed either shelter since she chose it.
 
 ## What it points out
@@ -132,11 +132,17 @@ The claims are in site/src, in the files named below.
 
 - Marking puts aboard exactly the plan's packs for that boat, and unmarking takes off all that it has. The warehouse and the boats together have as many packs as before, and nothing else on the sheet changes.
 - Marking always leaves a sheet that has a plan. So does unmarking, which is refused just when the warehouse would pass its limit.
-- No edit changes what's aboard, the size of those packs, or their stop's boat or typed allocations, and none removes that stop, its day or its boat. That's checked on every edit, by a check that's proved to refuse just those. Only marking, unmarking, a round, New, Open, Undo and Redo get past it, even if a control is added later.
+- No edit changes what's aboard, the size of those packs, or their stop's boat or typed allocations, and none removes that stop, its day or its boat. That's proved of a merge, and checked on every other edit, by a check that's proved to refuse just those. Only marking, unmarking, a round, New, Open, Undo and Redo get past it, even if a control is added later.
 - Clearing the typed allocations frees all but those of the stops that are aboard, and leaves a sheet that has a plan.
 - A round leaves each stock as handing out the rations a day at a time would, rounded down once. It delivers just the stops aboard that are due, marks as estimates just the stocks that it changes or that were so already, and changes nothing else but the count's date.
 - In a round, what a shelter has on hand and aboard never grows, and falls by no more than its rations and under 0.01 kg of rounding.
 - A round leaves a sheet that has a plan, and is refused just for a date before the count or a stock past its limit.
+
+**Merging** (merge.stet)
+
+- Each supply's stock on hand, added over all the shelters, is the same after a merge as before. So is the number of people planned for.
+- The closing shelter's row goes. The one that stays has the sum of their people and of each stock, which is an estimate just if either part was. Its population is unknown if either was. Nothing else on the sheet changes, not even the order of the rows.
+- A merge leaves a sheet that has a plan. It's refused just for a figure past its limit, packs aboard for the closing shelter, an unknown population with any but 0, or a shelter that's no longer on the sheet as it was.
 
 **Shortfalls and attention** (outlook.stet, cover.stet, attention.stet)
 
@@ -150,13 +156,13 @@ The claims are in site/src, in the files named below.
 
 - Whatever is edited, pasted, undone or opened, the sheet that's shown and the one that's saved have a plan. An edit that leaves alone what's aboard is refused only if it would leave none.
 - An edit in the grid changes just the typed allocations and the populations whose own cells it names, to what was read there. A blank population is read as unknown, and nothing else is.
-- No other edit removes a shelter or changes anything of it but its boat, apart from **Clear typed allocations**, **Remove shelter**, marking, unmarking, **Next round**, **New**, **Open**, Undo and Redo. A control that's added later has to prove that too, if it calls `desk.change`.
+- No other edit removes a shelter or changes anything of it but its boat, apart from **Clear typed allocations**, **Remove shelter**, **Merge into…**, marking, unmarking, **Next round**, **New**, **Open**, Undo and Redo. A control that's added later has to prove that too, if it calls `desk.change`.
 - **Remove shelter**, **New** and **Open** act only after a yes. Undo and Redo don't ask.
 - No edit, Undo or Redo saves without first asking for what's in storage. That it then keeps another tab's work is only tested.
 - Dismissing a damaged sheet's notice never writes a sheet. That it removes only the damaged text is only tested.
 - A sheet that has a plan reads back from its text as it was written.
 
-Working out the plan always ends. Neither that nor working out the cover, each shortfall, the notices or the loading lists can panic, unless a total overflows, which takes hundreds of millions of shelters. Working out a mark, an unmark or a round can't panic.
+Working out the plan always ends. Neither that nor working out the cover, each shortfall, the notices or the loading lists can panic, unless a total overflows, which takes hundreds of millions of shelters. Working out a mark, an unmark, a round or a merge of two shelters can't panic.
 
 ### Where the proofs stop
 
@@ -169,6 +175,7 @@ What the browser's storage gives back is checked at run time. If it has no plan,
 - The exact order of the packs, including ties, and its playback; the order of the shortfalls and of "Before the boat comes"; and the notices of a passed day and of days without. A slow model (slow_model.tests) works these out for itself, with the packs, the refusals, the cover, the packs missing, the shortfalls and the loading lists. It's compared on drawn sheets of up to eight shelters and three boats, in which every figure varies, boats and days may be missing, and boats may have left.
 - That marking a boat changes no allocation, cover or number of packs short, and that unmarking it at once gives the same sheet back. That's tried for every boat of drawn sheets.
 - That the stops and boats named before a round are the right ones, which the slow model works out too, with the round itself. So is that a mark, an unmark or a round is refused if another tab has changed the sheet unheard.
+- That the two shelters merged are those that she chose, and only once she confirms; what the dialog offers, shows and warns of; and which row is selected afterwards. That's tried in a sorted grid, from the keyboard, on a phone and with three tabs at once. The slow model also works out every merge of drawn sheets.
 - That an estimate ends when it's typed or pasted over, and not before, and that older sheets open.
 - All that the page draws, prints and downloads as CSV, including the totals short and missing, the warning at an empty stop and the reason for a refusal. The page tests compare those with a small sheet that was worked out by hand. They also read back the loading lists of 120 shelters, draw every screen with extreme figures, and check that no figure is cut in the grid, or in a field from 320 to 1,920 px, and that each boat has one label everywhere. On drawn sheets, the green covers, the cards and the shortfalls are compared with handing out the rations a day at a time.
 - The count's age and the passed stops, across midnight in two time zones. Catching up after a laptop's sleep was only tried by hand, by moving the clock before a print.
@@ -180,6 +187,6 @@ It has been tried only in Chromium, and not with a screen reader or a real print
 
 ## Stet's parts
 
-It uses the look, extra/data_table and its grid, extra/undo, uploads, icons, dialog, toasts, tabs, menus, shortcuts and combobox. A shelter's boat isn't picked with the grid's own select, which takes only the first key of a name, and copies a hidden id.
+It uses the look, extra/data_table and its grid, extra/undo, uploads, icons, dialog, toasts, tabs, menus, shortcuts and combobox. A shelter's boat isn't picked with the grid's own select, which takes only the first key of a name, and copies a hidden id. The shelter to merge into is picked with the browser's own select, and not a combobox, which would bring a phone's keyboard up over the totals.
 
 The grid drops an entry that leaves a cell's text as it was. So an estimate's text begins with a space, which nothing that's entered keeps, and Ctrl+C is taken from the grid to copy it without one.
