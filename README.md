@@ -78,7 +78,7 @@ A merge is refused, with the reason, if:
 
 ## With no signal
 
-After one visit, the page opens and does everything without a signal. That visit has to last until the page has saved its copy, some 140 KB compressed, so try a reload in flight mode before setting out. A later visit with a signal fetches any new release. Clearing the browser's data for the site removes the copy, and the sheet too. Safari may do that by itself after a week without a visit, so download the sheet to keep it.
+After one visit, the page opens and does everything without a signal. That visit has to last until the page has saved its copy, some 150 KB compressed, so try a reload in flight mode before setting out. A later visit with a signal fetches any new release. Clearing the browser's data for the site removes the copy, and the sheet too. Safari may do that by itself after a week without a visit, so download the sheet to keep it.
 
 The host has to:
 
