@@ -1,0 +1,41 @@
+# Reviews
+
+## 8 January 2027, at 60e1338
+
+Two bugs, both in the page. None was found in the sharing, a mark, a round or a merge.
+
+**Tried** on the built site in Chromium, with real key, mouse and touch events:
+
+- 45 drawn sheets, with figures up to their limits, each taken through a mark, a merge and a round. The CSV and the saved sheet matched a model written for this review, and 20 merges were rightly refused.
+- Odd names, dates and figures, pastes with blanks, quotes or too many rows, estimates, sorted grids and double clicks.
+- Files that were empty, cut short or doubled, a full storage, two tabs, replacing a sheet and getting it back, and a merge on a phone.
+- Printing to A4, with long names and with 150 shelters.
+- Size. With 100,000 packs of each supply, an edit takes about 1 s for 500 shelters and 6 s for 2,000.
+
+Not tried: another browser or language, or a screen reader.
+
+### Bugs
+
+Each starts from the example, counted on 8 January 2027.
+
+**1. In a sorted grid, a figure goes to another shelter than the one that she clicked.**
+
+- Input: click the heading "Maize days of cover", so that the ridge is first and the clinic second. Click the ridge's maize on hand and type 400, without Enter. Click the clinic's maize on hand, just below it, type 75 and press Enter.
+- Right: the ridge has 400 kg, the clinic has 75, and Guara-Guara school still has 300. She clicked the clinic's cell, and README.md says that leaving a field saves it. Enter in place of the click does go to the clinic.
+- Seen: the click selects the school. Its 300 kg become 75, and the clinic keeps 60. That's saved with no message, and the school is sent 49 sacks. The rows move as she clicks, so the wrong cell is under her pointer and looks like the right one. A double click does the same, and so does a grid sorted by people or by delivery day, when the first entry moves its row.
+
+**2. "Replace this sheet?" promises an Undo that may not be there, and then the old sheet is lost.**
+
+- Input: rename a shelter, and choose New, Empty sheet. The question says "Undo can bring the present one back until you close or reload this page." Click Replace. Then, without closing or reloading, either (a) open a second tab and click Add boat there, or (b) add a boat, and add 25 shelters, each with a name, people, a day and four stocks, which is 201 edits.
+- Right: Undo brings the old sheet back, as she was told. Or else the question doesn't promise that, so that she knows to download it first.
+- Seen: in (a), Undo is disabled in the first tab. In (b), it stops after 200 steps, at the empty sheet. Either way the page can't bring the old sheet back, and gives no warning. README.md mentions neither limit.
+
+### For the owner to decide
+
+README.md describes each of these, and each could hurt someone.
+
+1. **A shelter that closes while its boat is under way can't be merged, and README.md's first way round it puts the stock wrong.** Mark Boa Viagem as left, with 43 sacks of maize, which leaves 67 in the warehouse. To merge the mission into the church, click "Not left after all", merge, and mark the boat again. The page now has 21 sacks aboard and 89 in the warehouse, so it shares out 22 that are on the river. Should packs aboard follow the people?
+2. **A shelter with an unknown population can't be merged.** The camp into the school is refused until she types a figure. A guess typed to get past that looks like a count, and ends the notice. Should the merge go ahead, and stay listed for attention?
+3. **Whoever is cut off longest drops out of the figure for an airdrop.** With the clinic's day on 21 January, maize has 15 sacks missing. On 22 January it has none, and "Before the boat comes" is gone. Those sacks are then among the packs short.
+4. **Days without count as days of cover.** With its day on 21 January, the clinic gets one sack and shows "1.0 → 13.8", though it goes 12 days without. Those days are in red and listed for attention, but the sharing and a sort by cover treat it as the best off.
+5. **A recount counts a delivery twice, unless a round comes first.** Mark Esperança as left, change "Stock counted on" to 10 January, and type the school's 2,088 kg, which include the delivery. Its 46 sacks are still aboard, so its cover is 17.1 days and not 8.1. It's listed for attention, but only as having a day before the count.
