@@ -111,16 +111,20 @@ The claims are in site/src, in the files named below.
 
 ### Proved
 
+A sheet **has a plan** when all that's typed or aboard can be sent: each such pack has a boat and a day, is within that boat's limit, and is in the warehouse or aboard already. A **shared** pack is one that the page handed out, and not one that was typed.
+
 **Sharing** (plan.stet, sharing.stet, cover.stet, sheet.stet)
 
-- Allocations are whole packs. Those that have yet to leave never come to more than is still in the warehouse, and no boat has more than it can carry.
+- Allocations are whole packs. Those that have yet to leave never come to more than is still in the warehouse, and no boat's load is over its limit.
 - A boat that has left brings each shelter just what's aboard for it.
 - A typed allocation is kept exactly. A sheet has no plan only if what's typed or aboard can't be sent, if a boat that has left has other packs typed than it's carrying, or if two shelters or two boats have the same id, as in a damaged file.
 - A shelter with an unknown population is planned as the assumed number of people, never as none.
-- Nobody is shared a pack while better off than someone who's still short, whose boat hasn't left, and who could have had that pack, or its place on the boat. A pack that's left behind for lack of room wouldn't fit even without all that was shared to those who were better off.
+- A supply's cover ends at the second when it runs out for good. Packs feed no day before they arrive, so people may still go without before the boat comes. "Better off", below, means only that the cover ends later.
+- Nobody is shared a pack while better off than someone who's still short and could have had that pack, or its place on the boat. That leaves out a typed allocation, a shelter with no boat or no day in time, and one whose boat has left.
+- A pack that's left behind for lack of room wouldn't fit even without all that was shared to those who were better off.
 - A shelter that has a boat and a day in time goes short only if the warehouse is empty, its boat is full or has left, or that allocation was typed.
 - Nobody is shared more packs than it takes to last the days to cover.
-- A supply runs out at the last second to which the stock and the packs give everyone their ration, and packs feed no day before they arrive. A shelter's boat is found if it's on the sheet, and the days until its delivery are the calendar's.
+- Each shelter is planned with its own boat and day. A day before the count is taken as the count's.
 
 **Loading lists** (loading.stet)
 
@@ -132,7 +136,7 @@ The claims are in site/src, in the files named below.
 
 - Marking puts aboard exactly the plan's packs for that boat, and unmarking takes off all that it has. The warehouse and the boats together have as many packs as before, and nothing else on the sheet changes.
 - Marking always leaves a sheet that has a plan. So does unmarking, which is refused just when the warehouse would pass its limit.
-- No edit changes what's aboard, the size of those packs, or their stop's boat or typed allocations, and none removes that stop, its day or its boat. That's proved of a merge, and checked on every other edit, by a check that's proved to refuse just those. Only marking, unmarking, a round, New, Open, Undo and Redo get past it, even if a control is added later.
+- Only marking, unmarking, a round, New, Open, Undo and Redo can change what's aboard. That includes the size of those packs, their stop's boat and typed allocations, and removing that stop, its day or its boat. A merge is proved to leave all that alone. Every other edit is checked when it's made, and the check is proved to refuse just those changes.
 - Clearing the typed allocations frees all but those of the stops that are aboard, and leaves a sheet that has a plan.
 - A round leaves each stock as handing out the rations a day at a time would, rounded down once. It delivers just the stops aboard that are due, marks as estimates just the stocks that it changes or that were so already, and changes nothing else but the count's date.
 - In a round, what a shelter has on hand and aboard never grows, and falls by no more than its rations and under 0.01 kg of rounding.
@@ -154,11 +158,12 @@ The claims are in site/src, in the files named below.
 
 **Editing** (desk.stet, sound_sheet.stet, grid_rows.stet, figures.stet, sheet_file.stet, damaged_sheets.stet, app.stet)
 
-- Whatever is edited, pasted, undone or opened, the sheet that's shown and the one that's saved have a plan. An edit that leaves alone what's aboard is refused only if it would leave none.
-- An edit in the grid changes just the typed allocations and the populations whose own cells it names, to what was read there. A blank population is read as unknown, and nothing else is.
-- No other edit removes a shelter or changes anything of it but its boat, apart from **Clear typed allocations**, **Remove shelter**, **Merge into…**, marking, unmarking, **Next round**, **New**, **Open**, Undo and Redo. A control that's added later has to prove that too, if it calls `desk.change`.
+- Whatever is edited, pasted, undone or opened, the sheet that's shown and the one that's saved have a plan. The check for that refuses no sheet that has one.
+- An entry or a paste in the grid changes a population or a typed allocation only if its own cell was edited, and then to what was read there. For names, days, boats and stock, that's only tested.
+- A blank population is read as unknown, and nothing else is.
+- Adding a shelter, or editing the settings, the warehouse or the boats, removes no shelter, and changes nothing of one but its boat.
 - **Remove shelter**, **New** and **Open** act only after a yes. Undo and Redo don't ask.
-- No edit, Undo or Redo saves without first asking for what's in storage. That it then keeps another tab's work is only tested.
+- Before an edit, Undo or Redo is saved, the page takes its step of looking for another tab's changes. That it finds and keeps them is only tested.
 - Dismissing a damaged sheet's notice never writes a sheet. That it removes only the damaged text is only tested.
 - A sheet that has a plan reads back from its text as it was written.
 
@@ -166,7 +171,9 @@ Working out the plan always ends. Neither that nor working out the cover, each s
 
 ### Where the proofs stop
 
-They end at the values that the views are given, and begin at the values that the fields and the grid report. They assume that vars, live values and views behave as Stet's experimental model says. It isn't proved that the views, the handlers or the readers of text never panic.
+They cover the working out, and not the clicks before it or the drawing after it. It isn't proved that a click or a key reaches the cell that she meant, and in a sorted grid a click can miss (see REVIEWS.md). Nor is it proved that a button acts on the boat, shelter or date that she chose, or that the answer that was worked out is the one that's saved and shown.
+
+They assume that the page runs as Stet's experimental model says. Drawing the page, handling a click and reading what's typed could still panic.
 
 What the browser's storage gives back is checked at run time. If it has no plan, the page says so and shows the example.
 
