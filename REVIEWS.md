@@ -34,7 +34,7 @@ Each starts from the example, counted on 8 January 2027.
 
 README.md describes each of these, and each could hurt someone.
 
-1. **A shelter that closes while its boat is under way can't be merged, and README.md's first way round it puts the stock wrong.** Mark Boa Viagem as left, with 43 sacks of maize, which leaves 67 in the warehouse. To merge the mission into the church, click "Not left after all", merge, and mark the boat again. The page now has 21 sacks aboard and 89 in the warehouse, so it shares out 22 that are on the river. Should packs aboard follow the people?
+1. **A shelter that closes while its boat is under way can't be merged, and README.md's first way round it puts the stock wrong.** Mark Boa Viagem as left, with 43 sacks of maize, which leaves 67 in the warehouse. To merge the mission into the church, click "Not left after all", merge, and mark the boat again. The page now has 21 sacks aboard and 89 in the warehouse, so 22 that are on the river count as on the shelves. Should packs aboard follow the people?
 2. **A shelter with an unknown population can't be merged.** The camp into the school is refused until she types a figure. A guess typed to get past that looks like a count, and ends the notice. Should the merge go ahead, and stay listed for attention?
 3. **Whoever is cut off longest drops out of the figure for an airdrop.** With the clinic's day on 21 January, maize has 15 sacks missing. On 22 January it has none, and "Before the boat comes" is gone. Those sacks are then among the packs short.
 4. **Days without count as days of cover.** With its day on 21 January, the clinic gets one sack and shows "1.0 → 13.8", though it goes 12 days without. Those days are in red and listed for attention, but the sharing and a sort by cover treat it as the best off.
