@@ -5,6 +5,15 @@ import ./plan { Plan }
 import ./sheet { Boat, Sheet, Shelter, Terms }
 import ./supplies { BySupply, Supply }
 
+// The example's rows.
+pub const school = 0
+pub const church = 1
+pub const market = 2
+pub const mission = 3
+pub const camp = 4
+pub const clinic = 5
+pub const ridge = 6
+
 pub fn march(day: Int) -> Date { Date.of(2027, 3, day) else panic("March has that day") }
 
 // A sheet that's small enough to work out by hand. A hundred people use one pack of maize in a day,

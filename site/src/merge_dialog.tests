@@ -1,6 +1,6 @@
 import test_tabs { BrowserTab, css, open_blank_tab, open_tab }
 import ./example { example_sheet }
-import ./fixtures { large_sheet, march, marked, sailed_example }
+import ./fixtures { camp, church, clinic, large_sheet, march, marked, market, mission, ridge, sailed_example, school }
 import ./sheet_file { write_sheet }
 import ./steps {
   Heading, cell, cells_under, maize, open_with, overtype, press_keys, saved_sheet, start_round,
@@ -8,15 +8,6 @@ import ./steps {
 }
 
 with test_tabs
-
-// The example's rows.
-const school = 0
-const church = 1
-const market = 2
-const mission = 3
-const camp = 4
-const clinic = 5
-const ridge = 6
 
 fn ask_to_merge(tab: BrowserTab, row: Int, into: Str) {
   tab.click(cell(row, :name))

@@ -50,13 +50,20 @@ pub fn cell(row: Int, heading: Heading) -> Text {
   css(".rations tr[aria-rowindex='{row + 2}'] td:nth-child({Int(heading) + 1})")
 }
 
+// This matches only if the cursor is on that cell.
+pub fn current_cell(row: Int, heading: Heading) -> Text {
+  css(".rations tr[aria-rowindex='{row + 2}'] td.is-current:nth-child({Int(heading) + 1})")
+}
+
+pub fn editor() -> Text { css(".rations td input") }
+
 pub fn cells_under(tab: BrowserTab, heading: Heading) -> List<Text> {
   tab.texts(css(".rations tr[aria-rowindex] td:nth-child({Int(heading) + 1})"))
 }
 
 pub fn overtype(tab: BrowserTab, row: Int, heading: Heading, text: Str) {
   tab.double_click(cell(row, heading))
-  tab.type(css(".rations td input"), text)
+  tab.type(editor(), text)
   tab.press("enter")
 }
 
@@ -123,4 +130,8 @@ pub fn press_keys(tab: BrowserTab, text: Str) {
   for key in text.chars {
     tab.press(if key == ' ' { "space" } else { "{key}" })
   }
+}
+
+pub fn press_each(tab: BrowserTab, keys: [Str]) {
+  for key in keys { tab.press(key) }
 }
