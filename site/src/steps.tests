@@ -61,6 +61,12 @@ pub fn cells_under(tab: BrowserTab, heading: Heading) -> List<Text> {
   tab.texts(css(".rations tr[aria-rowindex] td:nth-child({Int(heading) + 1})"))
 }
 
+pub fn sort_by(tab: BrowserTab, heading: Heading, is_descending: Bool = false) {
+  button = css(".rations th:nth-child({Int(heading) + 1}) button")
+  tab.click(button)
+  if is_descending { tab.click(button) }
+}
+
 pub fn overtype(tab: BrowserTab, row: Int, heading: Heading, text: Str) {
   tab.double_click(cell(row, heading))
   tab.type(editor(), text)

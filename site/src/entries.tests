@@ -1,0 +1,148 @@
+// Entries are drawn for any cell, in any order of the rows, and ended in every way. A model has the
+// sheet that she meant, and the shelter and column that she chose next.
+import random
+import test_tabs { BrowserTab, css, open_tab }
+import ./example { example_sheet }
+import ./fixtures { march }
+import ./sheet { Sheet }
+import ./supplies { Kg }
+import ./steps {
+  Heading, cell, cells_under, current_cell, editor, press_keys, saved_sheet, sort_by,
+}
+
+with test_tabs
+
+// `shelter` is a place in the sheet, which no sort changes.
+data Choice { shelter: Int, heading: Heading }
+
+type Opening = typing | enter | f2 | double_click
+
+type Session { tab: BrowserTab, meant: Sheet, sorted_by: Heading?, dice: random.Rng }
+
+// The sheet's own order, and one by each kind of column that sorts.
+const orders: List<Heading?> = [none, :name, :people, :delivery, :boat, :maize_cover]
+
+fn Session.new(tab: BrowserTab, order: Int) -> Session {
+  var dice = random.new(u32(order))
+  if orders[order] is some(heading) { sort_by(tab, heading, is_descending: dice.below(2) == 0) }
+  Session { tab, meant: example_sheet(march(1)), sorted_by: orders[order], dice }
+}
+
+// The shelters from the top of the grid down. It reads their names, so none may be being edited.
+fn Session.rows(self) -> List<Int> {
+  cells_under(@tab, :name).map(name => {
+    @meant.shelters.find_where(shelter => shelter.name == name) else panic("{name} wasn't typed")
+  })
+}
+
+fn Session.row_of(self, choice: Choice) -> Int {
+  @rows().find(choice.shelter) else panic("every shelter has a row")
+}
+
+// Half are in the column that decides the order, so that saving them moves the rows.
+fn Session.choose(edit self, headings: [Heading]) -> Choice {
+  deciding = if @sorted_by == Heading.maize_cover { some(Heading.maize_stock) } else { @sorted_by }
+  shelter = @dice.below(@meant.shelters.size)
+  if deciding is some(heading) and headings.has(heading) and @dice.below(2) == 0 {
+    return Choice { shelter, heading }
+  }
+
+  Choice { shelter, heading: headings[@dice.below(headings.size)] }
+}
+
+// Draws something to type in a cell, and puts it in the model.
+fn Session.draw_text(edit self, choice: Choice) -> Text {
+  figure = 1 + @dice.below(999)
+  boat = copy @meant.boats[figure % @meant.boats.size]
+  edit shelter = @meant.shelters[choice.shelter]
+  match choice.heading {
+    :name => {
+      shelter.name = "{Char(u8(97 + figure % 26))}{choice.shelter}"
+      shelter.name
+    }
+    :people => {
+      shelter.people = figure
+      "{figure}"
+    }
+    :delivery => {
+      shelter.reachable_on = march(1 + figure % 9)
+      "{1 + figure % 9}/3"
+    }
+    :boat => {
+      shelter.boat_id = boat.id
+      "{boat.name.first_bytes(1)}"
+    }
+    :maize_stock => {
+      shelter.stock.maize = Kg.units(figure * 100)
+      "{figure}"
+    }
+    :maize_send => {
+      shelter.typed.maize = figure % 2
+      "{figure % 2}"
+    }
+    else => panic("the other supplies' columns are like these")
+  }
+}
+
+// This leaves the entry open.
+fn Session.make_entry(edit self, choice: Choice, opening: Opening) {
+  target = cell(@row_of(choice), choice.heading)
+  if opening == :double_click { @tab.double_click(target) } else { @tab.click(target) }
+  if opening == :enter { @tab.press("enter") }
+  if opening == :f2 { @tab.press("F2") }
+  text = @draw_text(choice)
+  if opening == :typing { press_keys(@tab, text) } else { @tab.type(editor(), text) }
+}
+
+// Just what she meant is saved, and what she types next would go to that cell alone.
+fn Session.check(self, next: Choice) {
+  expect saved_sheet(@tab) == @meant
+  expect @tab.count(current_cell(@row_of(next), next.heading)) == 1
+  expect @tab.count(css(".rations td[aria-selected='true']")) == 1
+  expect @tab.is_focused(css("[role=grid]")) and @tab.count(css(".toast")) == 0
+}
+
+// A boat is picked from a list, which has keys of its own.
+const typed_headings: List<Heading> = [:name, :people, :delivery, :maize_stock, :maize_send]
+
+table Key    | name_to_press: Str | rows: Int | columns: Int {
+  enter      | "enter"            | 1         | 0
+  back_up    | "shift+enter"      | -1        | 0
+  tab        | "tab"              | 0         | 1
+  up         | "up"               | -1        | 0
+  down       | "down"             | 1         | 0
+  left       | "left"             | 0         | -1
+  right      | "right"            | 0         | 1
+  with_shift | "shift+down"       | 1         | 0
+  page_up    | "pageup"           | -99       | 0
+  page_down  | "pagedown"         | 99        | 0
+}
+
+test "a key that moves the cursor saves the entry, and goes to the cell that she saw that way" {
+  set_time_limit(240s)
+  order = each(0..orders.size)
+  var session = Session(open_tab("/"), order)
+  for at, key in Key.all {
+    opening = Opening.all[(order + at) % Opening.all.size]
+    choice = session.choose(typed_headings)
+    var rows = session.rows()
+    row = session.row_of(choice)
+    session.make_entry(choice, opening)
+    session.tab.press(key.name_to_press)
+
+    var ending = key
+    if key is :left | :right and opening != :typing {
+      expect session.tab.is_focused(editor())
+      ending = :enter
+      session.tab.press("enter")
+    }
+
+    // The example is under a page long, so these go to whichever row is then at that end.
+    expect (key, session.tab.count(editor())) == (key, 0)
+    if key is :page_up | :page_down { rows = session.rows() }
+    session.check(Choice {
+      shelter: rows[(row + ending.rows).clamp(0, rows.size - 1)],
+      heading: Heading.all[max(0, Int(choice.heading) + ending.columns)],
+    })
+  }
+}
