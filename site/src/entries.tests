@@ -114,18 +114,27 @@ table Key    | name_to_press: Str | rows: Int | columns: Int {
   left       | "left"             | 0         | -1
   right      | "right"            | 0         | 1
   with_shift | "shift+down"       | 1         | 0
-  page_up    | "pageup"           | -99       | 0
-  page_down  | "pagedown"         | 99        | 0
+  page_up    | "pageup"           | -1        | 0
+  page_down  | "pagedown"         | 1         | 0
+}
+
+// How many rows Page Down moves when no entry is open.
+fn page_length(tab: BrowserTab) -> Int {
+  tab.click(cell(0, :name))
+  tab.press("pagedown")
+  [1, 2, 3, 4, 5, 6].first_where(row => tab.count(current_cell(row, :name)) == 1)
+    else panic("it moves")
 }
 
 test "a key that moves the cursor saves the entry, and goes to the cell that she saw that way" {
   set_time_limit(240s)
   order = each(0..orders.size)
   var session = Session(open_tab("/"), order)
+  page = page_length(session.tab)
   for at, key in Key.all {
     opening = Opening.all[(order + at) % Opening.all.size]
     choice = session.choose(typed_headings)
-    var rows = session.rows()
+    rows = session.rows()
     row = session.row_of(choice)
     session.make_entry(choice, opening)
     session.tab.press(key.name_to_press)
@@ -137,11 +146,10 @@ test "a key that moves the cursor saves the entry, and goes to the cell that she
       session.tab.press("enter")
     }
 
-    // The example is under a page long, so these go to whichever row is then at that end.
     expect (key, session.tab.count(editor())) == (key, 0)
-    if key is :page_up | :page_down { rows = session.rows() }
+    stride = if key is :page_up | :page_down { page } else { 1 }
     session.check(Choice {
-      shelter: rows[(row + ending.rows).clamp(0, rows.size - 1)],
+      shelter: rows[(row + stride * ending.rows).clamp(0, rows.size - 1)],
       heading: Heading.all[max(0, Int(choice.heading) + ending.columns)],
     })
   }

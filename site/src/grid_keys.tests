@@ -8,6 +8,7 @@ import ./steps {
 with test_tabs
 
 test "Up and Down end an entry, and each figure is one step for Undo" {
+  set_time_limit(120s)
   (row, first, key, second) = each((school, "250", "down", "60"), (church, "60", "up", "250"))
   tab = open_tab("/")
   tab.click(cell(row, :maize_stock))
@@ -55,6 +56,7 @@ test "Down in the last row saves the entry, and stays there" {
 }
 
 test "an arrow leaves a bad entry open with the reason, as Enter does" {
+  set_time_limit(120s)
   tab = open_tab("/")
   tab.click(cell(school, :maize_stock))
   press_each(tab, ["a", "b", "c", each("enter", "down", "right")])

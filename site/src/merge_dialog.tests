@@ -1,6 +1,8 @@
 import test_tabs { BrowserTab, css, open_blank_tab, open_tab }
 import ./example { example_sheet }
-import ./fixtures { camp, church, clinic, large_sheet, march, marked, market, mission, ridge, sailed_example, school }
+import ./fixtures {
+  camp, church, clinic, large_sheet, march, marked, market, mission, ridge, sailed_example, school,
+}
 import ./sheet_file { write_sheet }
 import ./steps {
   Heading, cell, cells_under, maize, open_with, overtype, press_keys, saved_sheet, start_round,

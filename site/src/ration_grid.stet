@@ -13,6 +13,7 @@ import ./cover_bar { CoverBar, Legend }
 import ./shelter_detail { ShelterDetail }
 import ./decimal_probe
 import ./desk
+import ./grid_keys { entry_keys }
 import ./grid_rows { Part, Row, part_of, row_for, wanted_in }
 import ./merge_dialog { MergeDialog }
 import ./outlook { Forecast }
@@ -83,6 +84,7 @@ pub view RationGrid() {
     can_edit: can_edit,
     on.edit: if not desk.write_cells(value) { retract_news() },
   )
+  live keys = entry_keys(@cursor)
   live selected: Forecast? = {
     position = try @table.positions.get((try @cursor.cell).line)
     @by_id.get((try @rows.get(position)).id)
@@ -167,7 +169,10 @@ pub view RationGrid() {
     label="Shelters"
     empty="Add a shelter, and then type along its row."
     class="pin-first rations"
-    on.mount={element.on_keydown(press => copy_plainly(press), capture: true)}
+    on.mount={
+      element.on_keydown(press => copy_plainly(press), capture: true)
+      @keys.listen()
+    }
     style.--last-width="{column_widths.for_cover(desk.forecasts, :soap)}px"
   >
     view cell(row, field) {
@@ -186,7 +191,9 @@ pub view RationGrid() {
         if editing.column.field == "boat.text" {
           <BoatEditor cursor={@cursor} editing={editing}/>
         } else {
-          <grid.Editor cursor={@cursor} editing={editing}/>
+          <div style.display="contents" on.keydown={@keys.press(event)}>
+            <grid.Editor cursor={@cursor} editing={editing}/>
+          </div>
         }
       </div>
     }
