@@ -1,11 +1,12 @@
 import test_tabs { css, open_tab }
 import time { Date }
-import ./fixtures { large_sheet, small_sheet }
+import ./example { example_sheet }
+import ./fixtures { large_sheet, march, small_sheet }
 import ./sheet { Boat, Terms }
 import ./sheet_file { write_sheet }
 import ./supplies { Kg, Packs }
 import ./steps {
-  Heading, cell, clear, cells_under, open_small, open_with, overtype, paste_at, press_keys,
+  Heading, cell, clear, cells_under, maize, open_small, open_with, overtype, paste_at, press_keys,
   saved_sheet,
 }
 
@@ -184,6 +185,20 @@ test "a new shelter is uncounted, and its name is ready to be typed" {
   tab.press("enter")
   expect cells_under(tab, :name) == ["School", "Church", "Clinic", "M"]
   expect cells_under(tab, :people)[3] == "unknown"
+}
+
+test "in a sorted grid, what's typed after Add shelter goes to the new one" {
+  tab = open_tab("/")
+  tab.click("People")
+  tab.click("Add shelter")
+  for (text, key) in [("Nova escola", "tab"), ("80", "enter")] {
+    press_keys(tab, text)
+    tab.press(key)
+  }
+
+  expect (cells_under(tab, :name)[7], cells_under(tab, :people)[7]) == ("Nova escola", "80")
+  expect saved_sheet(tab).shelters[..7] == example_sheet(march(1)).shelters
+  expect maize(tab) == "46, 12, 0, 29, 14, 6, 3, 0"
 }
 
 test "all the typed allocations can be cleared at once" {
