@@ -3,11 +3,11 @@
 import random
 import test_tabs { BrowserTab, css, open_tab }
 import ./example { example_sheet }
-import ./fixtures { march }
+import ./fixtures { clinic, large_sheet, march }
 import ./sheet { Sheet }
 import ./supplies { Kg }
 import ./steps {
-  Heading, cell, cells_under, current_cell, editor, press_keys, saved_sheet, sort_by,
+  Heading, cell, cells_under, current_cell, editor, open_with, press_keys, saved_sheet, sort_by,
 }
 
 with test_tabs
@@ -22,9 +22,9 @@ type Session { tab: BrowserTab, meant: Sheet, sorted_by: Heading?, dice: random.
 // The sheet's own order, and one by each kind of column that sorts.
 const orders: List<Heading?> = [none, :name, :people, :delivery, :boat, :maize_cover]
 
-fn Session.new(tab: BrowserTab, order: Int) -> Session {
-  var dice = random.new(u32(order))
-  if orders[order] is some(heading) { sort_by(tab, heading, is_descending: dice.below(2) == 0) }
+fn Session.new(tab: BrowserTab, order: Int, is_descending: Bool) -> Session {
+  dice = random.new(u32(order))
+  if orders[order] is some(heading) { sort_by(tab, heading, is_descending: is_descending) }
   Session { tab, meant: example_sheet(march(1)), sorted_by: orders[order], dice }
 }
 
@@ -94,6 +94,13 @@ fn Session.make_entry(edit self, choice: Choice, opening: Opening) {
   if opening == :typing { press_keys(@tab, text) } else { @tab.type(editor(), text) }
 }
 
+// She types wherever the cursor is, and means that cell.
+fn Session.type_on(edit self, choice: Choice, ending: Str) {
+  text = @draw_text(choice)
+  press_keys(@tab, text)
+  @tab.press(ending)
+}
+
 // Just what she meant is saved, and what she types next would go to that cell alone.
 fn Session.check(self, next: Choice) {
   expect saved_sheet(@tab) == @meant
@@ -129,7 +136,7 @@ fn page_length(tab: BrowserTab) -> Int {
 test "a key that moves the cursor saves the entry, and goes to the cell that she saw that way" {
   set_time_limit(240s)
   order = each(0..orders.size)
-  var session = Session(open_tab("/"), order)
+  var session = Session(open_tab("/"), order, is_descending: order % 2 == 0)
   page = page_length(session.tab)
   for at, key in Key.all {
     opening = Opening.all[(order + at) % Opening.all.size]
@@ -153,4 +160,41 @@ test "a key that moves the cursor saves the entry, and goes to the cell that she
       heading: Heading.all[max(0, Int(choice.heading) + ending.columns)],
     })
   }
+}
+
+test "where a button puts the cursor on a shelter, what she types goes to that one" {
+  set_time_limit(240s)
+  var session = Session(open_tab("/"), each(0..orders.size), each(false, true))
+  session.make_entry(session.choose(typed_headings), :typing)
+  session.tab.click("Add shelter")
+  session.meant.add_shelter()
+  session.check(Choice { shelter: 7, heading: :name })
+  session.type_on(Choice { shelter: 7, heading: :name }, "tab")
+  session.type_on(Choice { shelter: 7, heading: :people }, "enter")
+  session.check(Choice { shelter: 7, heading: :people })
+  expect session.rows() == [0, 1, 2, 3, 4, 5, 6, 7]
+
+  // A merge leaves the grid sorted, and moves the row that stays.
+  sort_by(session.tab, :people)
+  session.tab.click(cell(session.row_of(Choice { shelter: 7, heading: :name }), :name))
+  session.tab.click("Merge into…")
+  session.tab.type("Shelter that stays", session.meant.shelters[clinic].name)
+  session.tab.click("Merge")
+  session.meant = saved_sheet(session.tab)
+  session.type_on(Choice { shelter: clinic, heading: :name }, "tab")
+  session.check(Choice { shelter: clinic, heading: :people })
+}
+
+test "a shelter that's added far down a sorted grid is in sight, and takes what's typed" {
+  set_time_limit(120s)
+  var sheet = large_sheet()
+  tab = open_with(sheet)
+  sort_by(tab, :people)
+  tab.click("Add shelter")
+  expect tab.bounding_box(current_cell(120, :name)).overlaps(tab.bounding_box(css(".rations")))
+  press_keys(tab, "Nova")
+  tab.press("enter")
+  sheet.add_shelter()
+  sheet.shelters[120].name = "Nova"
+  expect saved_sheet(tab) == sheet
 }
