@@ -26,6 +26,8 @@ It opens with an invented example. **New** starts an empty sheet.
 
 **Up and Down end an entry,** as Enter does, and move one cell that way, or stay put at the grid's edge. Page Up and Page Down end it too, and move a page. So do Left and Right, by one cell, if the entry was begun by typing. In one that was opened by Enter, F2 or a double click, they move within the text. An entry that can't be read stays open, with the reason. In the list of boats, Up and Down pick a boat.
 
+**Add shelter** returns a sorted grid to the sheet's order, with the cursor on the new shelter's name.
+
 ## Boats that have left
 
 **Mark as left** puts a list's packs aboard, and takes them off the warehouse's figures, which always mean what's still on the shelves. It changes no allocation, cover or number of packs short. The list, the boat and the grid say that it has left, the cards give the packs aboard apart from those to send, and Pack by pack starts with them in place. The CSV's last column, "Aboard", is yes for each stop that is.

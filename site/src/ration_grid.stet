@@ -133,10 +133,15 @@ pub view RationGrid() {
   }
 
   // The grid goes back to the sheet's order, in which the new row is last.
-  fn add_shelter() {
+  action add_shelter() {
+    queue if running
+
     @cursor.cancel()
     desk.change(sheet => sheet.add_shelter())
     @table.sort_by(none)
+
+    // A change of order sends the cursor to the first row, so that has to be over first.
+    await next_draw()
     @cursor.go_to(Cell { line: @rows.size - 1, column: 0 })
     Window.focus(@cursor.id)
   }
