@@ -67,6 +67,15 @@ pub fn sort_by(tab: BrowserTab, heading: Heading, is_descending: Bool = false) {
   if is_descending { tab.click(button) }
 }
 
+// As a hand does, this holds the button while the page is drawn, and slips by a pixel.
+pub fn click_slowly(tab: BrowserTab, target: Str) {
+  tab.hover(target)
+  (page, box) = (tab.bounding_box(css("html")), tab.bounding_box(target))
+  tab.pointer_down()
+  tab.point_at(css("html"), box.x - page.x + box.width / 2.0 + 1.0, box.y - page.y + box.height / 2.0)
+  tab.pointer_up()
+}
+
 pub fn overtype(tab: BrowserTab, row: Int, heading: Heading, text: Str) {
   tab.double_click(cell(row, heading))
   tab.type(editor(), text)

@@ -1,0 +1,47 @@
+import test_tabs { BrowserTab, css, open_tab }
+import ./steps {
+  cell, cells_under, click_slowly, editor, maize, on_hand, press_each, press_keys, sort_by,
+}
+
+with test_tabs
+
+// The ridge is first and the clinic second, until the ridge's 400 kg are saved.
+fn type_for_the_ridge() -> BrowserTab {
+  tab = open_tab("/")
+  sort_by(tab, :maize_cover)
+  expect cells_under(tab, :name)[..2] == ["Munamícua ridge", "Grudja clinic"]
+  tab.click(cell(0, :maize_stock))
+  press_keys(tab, "400")
+  tab
+}
+
+test "a click goes to the shelter that she pressed, though saving moves the rows" {
+  set_time_limit(120s)
+  tab = type_for_the_ridge()
+  target = cell(1, :maize_stock)
+  if each(false, true) { click_slowly(tab, target) } else { tab.click(target) }
+  press_each(tab, ["7", "5", "enter"])
+  expect tab.attribute(css(".rations th:nth-child(7)"), "aria-sort") == "ascending"
+  tab.reload()
+  expect on_hand(tab, :maize_stock) == "300 650 2,300 250 350 75 400"
+  expect maize(tab) == "46, 13, 0, 29, 14, 8, 0"
+}
+
+test "a double click opens the shelter that she first pressed" {
+  tab = type_for_the_ridge()
+  tab.double_click(cell(1, :maize_stock))
+  expect tab.value(editor()) == "60.00"
+  expect tab.texts(css(".detail h3")) == ["Grudja clinic"]
+}
+
+test "a click goes to the shelter that she pressed in a grid that's sorted by people" {
+  tab = open_tab("/")
+  sort_by(tab, :people)
+  tab.click(cell(0, :people))
+  press_keys(tab, "900")
+  click_slowly(tab, cell(1, :people))
+  press_each(tab, ["1", "6", "0", "enter"])
+  tab.reload()
+  expect cells_under(tab, :people) == ["640", "310", "480", "420", "unknown", "160", "900"]
+  expect maize(tab) == "46, 12, 0, 29, 14, 1, 8"
+}
