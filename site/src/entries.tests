@@ -7,7 +7,8 @@ import ./fixtures { clinic, large_sheet, march }
 import ./sheet { Sheet }
 import ./supplies { Kg }
 import ./steps {
-  Heading, cell, cells_under, current_cell, editor, open_with, press_keys, saved_sheet, sort_by,
+  Heading, cell, cells_under, click_slowly, current_cell, editor, open_with, press_keys,
+  saved_sheet, sort_by,
 }
 
 with test_tabs
@@ -197,4 +198,71 @@ test "a shelter that's added far down a sorted grid is in sight, and takes what'
   sheet.add_shelter()
   sheet.shelters[120].name = "Nova"
   expect saved_sheet(tab) == sheet
+}
+
+type Press = click | slow_click | double_click
+
+fn Session.press(self, press: Press, row: Int, next: Choice) {
+  target = cell(row, next.heading)
+  match press {
+    :click => @tab.click(target)
+    :slow_click => click_slowly(@tab, target)
+    :double_click => @tab.double_click(target)
+  }
+
+  if press == :double_click {
+    expect @tab.is_focused(editor())
+    @tab.press("escape")
+  }
+
+  @check(next)
+}
+
+const editable_headings: List<Heading> = typed_headings + [:boat]
+
+// The list of boats covers the cells near it, but not the names.
+fn Session.choose_after(edit self, first: Choice) -> Choice {
+  loop {
+    next = @choose(if first.heading == :boat { [Heading.name] } else { editable_headings })
+    if next != first { return next }
+  }
+}
+
+test "a press on another cell saves the entry, and goes to the cell that she pressed" {
+  set_time_limit(240s)
+  order = each(0..orders.size)
+  var session = Session(open_tab("/"), order, is_descending: order % 2 == 1)
+  for at, press in Press.all[..] + Press.all {
+    choice = session.choose(editable_headings)
+    next = session.choose_after(choice)
+    row = session.row_of(next)
+    session.make_entry(choice, Opening.all[(order + at) % Opening.all.size])
+    session.press(press, row, next)
+  }
+}
+
+test "a press goes to its cell when it saves a field above the grid, which moves the rows" {
+  set_time_limit(240s)
+  var session = Session(open_tab("/"), order: 5, is_descending: false)
+  for at, press in Press.all {
+    rows = session.rows()
+    sacks = if at % 2 == 0 { 0 } else { 110 }
+    session.tab.type("Maize in the warehouse", "{sacks}")
+    session.meant.terms.maize.warehouse = sacks
+    session.press(press, 0, Choice { shelter: rows[0], heading: :people })
+    expect session.rows()[0] != rows[0]
+  }
+}
+
+test "a press goes to its cell when it saves a figure whose length moves the columns" {
+  set_time_limit(240s)
+  var session = Session(open_tab("/"), order: 0, is_descending: false)
+  for at, press in Press.all {
+    before = session.tab.bounding_box(cell(3, :maize_send))
+    session.tab.click(cell(0, :maize_stock))
+    press_keys(session.tab, if at % 2 == 0 { "999999.99" } else { "1" })
+    session.meant.shelters[0].stock.maize = if at % 2 == 0 { 999_999.99 } else { 1 }
+    session.press(press, 3, Choice { shelter: 3, heading: :maize_send })
+    expect (session.tab.bounding_box(cell(3, :maize_send)).x - before.x).abs() > before.width / 2.0
+  }
 }

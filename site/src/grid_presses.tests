@@ -45,3 +45,26 @@ test "a click goes to the shelter that she pressed in a grid that's sorted by pe
   expect cells_under(tab, :people) == ["640", "310", "480", "420", "unknown", "160", "900"]
   expect maize(tab) == "46, 12, 0, 29, 14, 1, 8"
 }
+
+test "a drag that begins by ending an entry still selects a block, and can shrink it again" {
+  tab = open_tab("/")
+  tab.click(cell(0, :people))
+  press_keys(tab, "700")
+  tab.hover(cell(2, :people))
+  tab.pointer_down()
+  for (row, selected) in [(4, 3), (2, 1), (3, 2)] {
+    tab.point_at(cell(row, :people), 20.0, 20.0)
+    expect tab.count(css(".rations td[aria-selected='true']")) == selected
+  }
+
+  tab.pointer_up()
+  expect cells_under(tab, :people)[0] == "700"
+}
+
+test "a double click within an entry selects its text, and leaves it open" {
+  tab = type_for_the_ridge()
+  tab.double_click(editor())
+  press_each(tab, ["9", "enter"])
+  tab.reload()
+  expect on_hand(tab, :maize_stock) == "300 650 2,300 250 350 60 9"
+}
