@@ -26,6 +26,8 @@ It opens with an invented example. **New** starts an empty sheet.
 
 **Up and Down end an entry,** as Enter does, and move one cell that way, or stay put at the grid's edge. Page Up and Page Down end it too, and move a page. So do Left and Right, by one cell, if the entry was begun by typing. In one that was opened by Enter, F2 or a double click, they move within the text. An entry that can't be read stays open, with the reason. In the list of boats, Up and Down pick a boat.
 
+**A click, a double click or a tap acts on the shelter and column that you first pressed,** even if saving the last entry moves the rows or the columns. A key likewise goes to the shelter that was that way before the entry was saved.
+
 **Add shelter** returns a sorted grid to the sheet's order, with the cursor on the new shelter's name.
 
 ## Boats that have left
@@ -177,7 +179,7 @@ Working out the plan always ends. Neither that nor working out the cover, each s
 
 ### Where the proofs stop
 
-They cover the working out, and not the clicks before it or the drawing after it. It isn't proved that a click or a key reaches the cell that she meant, and in a sorted grid a click can miss (see REVIEWS.md). Nor is it proved that a button acts on the boat, shelter or date that she chose, or that the answer that was worked out is the one that's saved and shown.
+They cover the working out, and not the clicks before it or the drawing after it. It isn't proved that a click or a key reaches the cell that she meant. Nor is it proved that a button acts on the boat, shelter or date that she chose, or that the answer that was worked out is the one that's saved and shown.
 
 They assume that the page runs as Stet's experimental model says. Drawing the page, handling a click and reading what's typed could still panic.
 

@@ -14,6 +14,7 @@ import ./shelter_detail { ShelterDetail }
 import ./decimal_probe
 import ./desk
 import ./grid_keys { entry_keys }
+import ./grid_presses { steady_presses }
 import ./grid_rows { Part, Row, part_of, row_for, wanted_in }
 import ./merge_dialog { MergeDialog }
 import ./outlook { Forecast }
@@ -85,6 +86,7 @@ pub view RationGrid() {
     on.edit: if not desk.write_cells(value) { retract_news() },
   )
   live keys = entry_keys(@cursor)
+  live presses = steady_presses(@cursor)
   live selected: Forecast? = {
     position = try @table.positions.get((try @cursor.cell).line)
     @by_id.get((try @rows.get(position)).id)
@@ -177,6 +179,7 @@ pub view RationGrid() {
     on.mount={
       element.on_keydown(press => copy_plainly(press), capture: true)
       @keys.listen()
+      @presses.listen(element)
     }
     style.--last-width="{column_widths.for_cover(desk.forecasts, :soap)}px"
   >
