@@ -1,6 +1,8 @@
 import test_tabs { BrowserTab, css, open_tab }
+import ./fixtures { camp, clinic }
 import ./steps {
-  cell, cells_under, click_slowly, editor, maize, on_hand, press_each, press_keys, sort_by,
+  cell, cells_under, click_slowly, double_tap, editor, maize, open_with_touch, swipe_from,
+  take_refusal, on_hand, press_each, press_keys, sort_by,
 }
 
 with test_tabs
@@ -67,4 +69,29 @@ test "a double click within an entry selects its text, and leaves it open" {
   press_each(tab, ["9", "enter"])
   tab.reload()
   expect on_hand(tab, :maize_stock) == "300 650 2,300 250 350 60 9"
+}
+
+// On a phone, she types the camp's people, and then taps the clinic's or swipes from there.
+fn touch_after_typing(text: Str, is_swipe: Bool) -> BrowserTab {
+  tab = open_with_touch(390)
+  double_tap(tab, cell(camp, :people))
+  expect tab.is_focused(editor())
+  press_keys(tab, text)
+  if is_swipe { swipe_from(tab, cell(clinic, :people)) } else { tab.tap(cell(clinic, :people)) }
+  tab
+}
+
+test "a tap or a swipe on another row saves a good entry" {
+  set_time_limit(120s)
+  tab = touch_after_typing("900", is_swipe: each(false, true))
+  expect cells_under(tab, :people)[camp] == "900" and tab.count(css(".toast")) == 0
+  expect maize(tab) == "41, 10, 0, 17, 33, 6, 3"
+}
+
+test "a tap or a swipe on another row says that a bad entry wasn't kept" {
+  set_time_limit(120s)
+  tab = touch_after_typing("abc", is_swipe: each(false, true))
+  expect cells_under(tab, :people)[camp] == "unknown"
+  expect take_refusal(tab)
+    == "“abc” wasn't kept. Give a whole number from 0 to 100,000, such as 1200."
 }

@@ -20,6 +20,14 @@ pub fn open_with(sheet: Sheet, language: Str = "en-US") -> BrowserTab {
   tab
 }
 
+pub fn open_with_touch(width: Int) -> BrowserTab {
+  tab = open_blank_tab()
+  tab.add_touch_screen()
+  tab.resize(width, 844)
+  tab.visit("/")
+  tab
+}
+
 pub fn open_small() -> BrowserTab { open_with(small_sheet()) }
 
 pub fn enter(tab: BrowserTab, field: Str, text: Str) {
@@ -74,6 +82,19 @@ pub fn click_slowly(tab: BrowserTab, target: Str) {
   tab.pointer_down()
   tab.point_at(css("html"), box.x - page.x + box.width / 2.0 + 1.0, box.y - page.y + box.height / 2.0)
   tab.pointer_up()
+}
+
+// A test's taps never count as a pair, so this adds the event that a pair ends with.
+pub fn double_tap(tab: BrowserTab, target: Str) {
+  tab.tap(target)
+  tab.tap(target)
+  tab.fire_event(target, "dblclick")
+}
+
+pub fn swipe_from(tab: BrowserTab, target: Str) {
+  tab.finger_down(target, 20.0, 20.0)
+  tab.finger_move(target, 20.0, -40.0)
+  tab.finger_up()
 }
 
 pub fn overtype(tab: BrowserTab, row: Int, heading: Heading, text: Str) {
