@@ -7,8 +7,8 @@ import ./fixtures { clinic, large_sheet, march }
 import ./sheet { Sheet }
 import ./supplies { Kg }
 import ./steps {
-  Heading, cell, cells_under, click_slowly, current_cell, editor, open_with, press_keys,
-  saved_sheet, sort_by,
+  Heading, cell, cells_under, click_slowly, current_cell, double_tap, editor, open_with_touch,
+  swipe_from, open_with, press_keys, saved_sheet, sort_by,
 }
 
 with test_tabs
@@ -104,10 +104,11 @@ fn Session.type_on(edit self, choice: Choice, ending: Str) {
 
 // Just what she meant is saved, and what she types next would go to that cell alone.
 fn Session.check(self, next: Choice) {
+  expect @tab.count(css(".toast")) == 0
   expect saved_sheet(@tab) == @meant
   expect @tab.count(current_cell(@row_of(next), next.heading)) == 1
   expect @tab.count(css(".rations td[aria-selected='true']")) == 1
-  expect @tab.is_focused(css("[role=grid]")) and @tab.count(css(".toast")) == 0
+  expect @tab.is_focused(css("[role=grid]"))
 }
 
 // A boat is picked from a list, which has keys of its own.
@@ -265,4 +266,33 @@ test "a press goes to its cell when it saves a figure whose length moves the col
     session.press(press, 3, Choice { shelter: 3, heading: :maize_send })
     expect (session.tab.bounding_box(cell(3, :maize_send)).x - before.x).abs() > before.width / 2.0
   }
+}
+
+test "a tap or a swipe saves an entry in any column, and only a tap moves the cursor" {
+  set_time_limit(240s)
+  order = each(0..orders.size)
+  var session = Session(open_with_touch(820), order, is_descending: order % 2 == 0)
+  for at, heading in editable_headings {
+    choice = session.choose([heading])
+    next = session.choose_after(choice)
+    target = cell(session.row_of(next), next.heading)
+    double_tap(session.tab, cell(session.row_of(choice), heading))
+    text = session.draw_text(choice)
+    session.tab.type(editor(), text)
+    is_swipe = (order + at) % 2 == 0
+    if is_swipe { swipe_from(session.tab, target) } else { session.tab.tap(target) }
+    session.check(if is_swipe { choice } else { next })
+  }
+}
+
+test "an entry isn't lost to a mouse that wanders off while its button is still down" {
+  var session = Session(open_tab("/"), order: 0, is_descending: false)
+  session.tab.hover(cell(1, :people))
+  session.tab.pointer_down()
+  text = session.draw_text(Choice { shelter: 1, heading: :people })
+  press_keys(session.tab, text)
+  session.tab.point_at(cell(4, :people), 20.0, 20.0)
+  session.tab.pointer_up()
+  session.tab.press("enter")
+  session.check(Choice { shelter: 2, heading: :people })
 }
