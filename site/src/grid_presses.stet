@@ -1,5 +1,6 @@
 // The grid acts on whichever cell is under the pointer. But a press saves what was being typed,
-// which can move the rows and the columns, so this holds it to the cell that she first pressed.
+// which can move the rows and the columns, so this holds it to the cell that she first pressed. It
+// also tells a finger from a drag, which would take the cursor from an entry without saving it.
 import browser
 import extra/data_table/grid
 import ./grid_rows { Row }
@@ -20,8 +21,15 @@ pub helper steady_presses(cursor: grid.cursor<Row>) {
       press => if hold_back_repeat(press) and cursor.editing is none { cursor.open() },
       capture: true,
     )
-    window.on_keydown(press => if press.key != "Shift" { @place = none }, capture: true)
+    window.on_keydown(press => if press.key != "Shift" { forget() }, capture: true)
     grid_box.on_pointerenter(entering => hold_back_false_drag(entering), capture: true)
+
+    // The grid's drag runs from a mousedown to a pointerup, and a tap sends those the other way
+    // round.
+    window.on_mouseup(_ => cursor.end_drag(), capture: true)
+
+    // A swipe sends no mousedown, but this as it starts to scroll.
+    grid_box.on_pointercancel(swipe => if not is_on_entry(swipe) { leave_entry() })
   }
 
   fn note(press: MouseEvent, grid_box: HTMLElement) {
@@ -30,6 +38,11 @@ pub helper steady_presses(cursor: grid.cursor<Row>) {
     if cell_under(press) is some(cell) and grid_box.contains(cell) {
       @place = cell.get_bounding_client_rect()
     }
+  }
+
+  fn forget() {
+    @place = none
+    cursor.end_drag()
   }
 
   // The cursor has stayed with the shelter of the first click, so a second needn't move it.
@@ -47,6 +60,14 @@ pub helper steady_presses(cursor: grid.cursor<Row>) {
       box.left <= entering.client_x <= box.right and box.top <= entering.client_y <= box.bottom
     if not is_inside { @has_left_place = true }
     if not @has_left_place { entering.stop_propagation() }
+  }
+
+  // An entry that loses the focus is saved, or she's told why it wasn't.
+  fn leave_entry() {
+    if cursor.editing is none { return }
+    if document.get_element_by_id("{cursor.id}")?.as<HTMLElement>() is some(table) {
+      table.focus(prevent_scroll: true)
+    }
   }
 
   fn is_on_entry(press: MouseEvent) -> Bool {
