@@ -2,7 +2,9 @@ import random
 import test_tabs { css, role }
 import ./fixtures { small_sheet }
 import ./sheet { Boat, Name, Sheet, Shelter }
-import ./steps { cell, cells_under, open_with, paste_at, press_keys, saved_sheet }
+import ./steps {
+  cell, cells_under, open_with, paste_at, press_each, press_keys, saved_sheet, swipe_from,
+}
 
 // Every shelter starts on the first boat. The ids count down to 1, so that none is its boat's
 // place.
@@ -94,4 +96,23 @@ test "a boat can be picked from the list, by the keys or by the mouse" with test
   expect cells_under(tab, :boat) == ["Egret", "Heron", "Egret"]
   for key in ["enter", "down", "tab", "left", "e", "escape"] { tab.press(key) }
   expect cells_under(tab, :boat) == ["Egret", "Heron", "Heron"]
+}
+
+test "a boat that Enter would pick is picked however she leaves its cell, except by Escape"
+    with test_tabs {
+  set_time_limit(240s)
+  way = each("enter", "tab", "escape", "click", "click outside", "tap", "swipe")
+  tab = open_with(with_boats(["Heron", "Egret"]))
+  tab.click(cell(0, :boat))
+  press_each(tab, ["enter", "down", "down"])
+  match way {
+    "click" => tab.click(cell(2, :name))
+    "click outside" => tab.click("Days to cover")
+    "tap" => tab.tap(cell(2, :name))
+    "swipe" => swipe_from(tab, cell(2, :name))
+    else => tab.press(way)
+  }
+
+  expect cells_under(tab, :boat)
+    == [if way == "escape" { "Heron" } else { "Egret" }, "Heron", "Heron"]
 }
