@@ -225,6 +225,11 @@ view BoatEditor(cursor: grid.cursor<Row>, editing: grid.Editing<Row>) {
 
   task show_list { @list.open() }
 
+  // Tab or a press elsewhere saves the field's text, so that first becomes what Enter would pick.
+  fn take_active() {
+    if @list.active is some(at) { cursor.set_text(@list.listed[at].text) }
+  }
+
   fn pick(name: Str) {
     cursor.set_text(name)
     if cursor.keep() { Window.focus(cursor.id) }
@@ -246,9 +251,10 @@ view BoatEditor(cursor: grid.cursor<Row>, editing: grid.Editing<Row>) {
     }
     on.keydown={match event.key {
       "Escape" => {}
-      "Tab" => if @list.active is some(at) { cursor.set_text(@list.listed[at].text) }
+      "Tab" => take_active()
       else => _ = @list.press(event)
     }}
+    on.mount={window.on_pointerdown(_ => take_active(), capture: true)}
     on.blur={_ = cursor.keep()}
   />
   <combobox.Listbox list={@list} popup_label="Boats">
