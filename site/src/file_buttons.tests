@@ -1,4 +1,5 @@
-import test_tabs { css, open_tab }
+import test_tabs { BrowserTab, css, open_tab }
+import ./fixtures { school, small_sheet }
 import ./steps { cells_under, enter, open_small, overtype }
 
 with test_tabs
@@ -58,6 +59,26 @@ test "replacing the sheet can be declined or undone" {
   expect cells_under(tab, :name).size == 7
   tab.click("Undo")
   expect cells_under(tab, :name).size == 3
+}
+
+// Renames the school, and returns the question that's asked about replacing the sheet.
+fn ask_to_replace(tab: BrowserTab, replacement: Str) -> Text {
+  overtype(tab, school, :name, "Escola")
+  if replacement == "Open" {
+    tab.add_file("other.json", "application/json", write_sheet(small_sheet()).bytes)
+    tab.type("Open", "other.json")
+  } else {
+    tab.click("New")
+    tab.click(replacement)
+  }
+
+  tab.texts(css("dialog p")).join(" ")
+}
+
+test "the question tells her to download the sheet, and gives Undo's limits" {
+  set_time_limit(120s)
+  expect ask_to_replace(open_tab("/"), each("Empty sheet", "Example sheet", "Open"))
+    == "Download the present sheet first to keep it. Undo goes back at most 200 steps, and not past closing or reloading this page, or a change in another tab."
 }
 
 test "an empty sheet can be filled in as far as a loading list" {
