@@ -1,6 +1,6 @@
-import test_tabs { BrowserTab, css, open_tab }
+import test_tabs { BrowserTab, css, open_tab, wait }
 import ./fixtures { school, small_sheet }
-import ./steps { cells_under, enter, open_small, overtype }
+import ./steps { cells_under, enter, open_small, overtype, saved_sheet }
 
 with test_tabs
 
@@ -79,6 +79,37 @@ test "the question tells her to download the sheet, and gives Undo's limits" {
   set_time_limit(120s)
   expect ask_to_replace(open_tab("/"), each("Empty sheet", "Example sheet", "Open"))
     == "Download the present sheet first to keep it. Undo goes back at most 200 steps, and not past closing or reloading this page, or a change in another tab."
+}
+
+test "Undo brings a replaced sheet back from just as many steps as the question says" {
+  set_time_limit(300s)
+  tab = open_tab("/")
+  question = ask_to_replace(tab, "Empty sheet")
+  renamed = saved_sheet(tab)
+  [steps] =
+    question.words().list().filter_map(word => word.to_int()) else panic("it gives no limit")
+  tab.click("Replace")
+  for at in 1..steps { enter(tab, "Days to cover", "{1 + at % 2}") }
+  for _ in 0..steps { tab.click("Undo") }
+  expect saved_sheet(tab) == renamed and tab.is_disabled("Undo")
+}
+
+test "whatever stops Undo from bringing a replaced sheet back, the question has warned of" {
+  set_time_limit(120s)
+  tab = open_tab("/")
+  question = ask_to_replace(tab, "Empty sheet")
+  tab.click("Replace")
+  happening =
+    each("reload", "a change in another tab", "opening a tab", "a night", "another screen")
+  match happening {
+    "reload" => tab.reload()
+    "a change in another tab" => open_tab("/").click("Add boat")
+    "opening a tab" => _ = open_tab("/")
+    "a night" => wait(24h)
+    else => tab.click("Loading lists")
+  }
+
+  expect (happening, tab.is_disabled("Undo")) == (happening, question.contains(happening))
 }
 
 test "an empty sheet can be filled in as far as a loading list" {
