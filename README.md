@@ -22,6 +22,8 @@ It opens with an invented example. **New** starts an empty sheet.
 
 **Download** and **Open** move a sheet to another device. An entry is saved at Enter or when you leave its field, so a reload loses one that's half typed. If the browser can't save, the page says so, and asks before it's closed.
 
+**Undo goes back at most 200 steps,** and not past closing or reloading the page, or a change in another tab. So before **New** or **Open** replaces a sheet, download it to keep it.
+
 ## Entries in the grid
 
 **Up and Down end an entry,** as Enter does, and move one cell that way, or stay put at the grid's edge. Page Up and Page Down end it too, and move a page. So do Left and Right, by one cell, if the entry was begun by typing. In one that was opened by Enter, F2 or a double click, they move within the text. An entry that can't be read stays open, with the reason. In the list of boats, Up and Down pick a boat.

@@ -22,8 +22,9 @@ import ./sound_sheet { SoundSheet, if_sound }
 import ./words
 
 pub const sheet_key = "ration-sheet"
+pub const undo_steps = 200
 
-var history = History<SoundSheet>.new(max_steps: 200)
+var history = History<SoundSheet>.new(max_steps: undo_steps)
 var first_sheet = SoundSheet(example_sheet(read_today()))
 
 // A laptop in the field can lose power at any time, and the area :unsent survives that.

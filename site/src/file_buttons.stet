@@ -68,7 +68,7 @@ action open_file(file: File) {
 action replace_sheet(next: Sheet) {
   skip if running
 
-  detail = "Undo can bring the present one back until you close or reload this page."
+  detail = "Download the present sheet first to keep it. Undo goes back at most {desk.undo_steps} steps, and not past closing or reloading this page, or a change in another tab."
   if await dialog.confirm("Replace this sheet?", detail: detail, accept: "Replace") {
     desk.replace_sheet(next)
   }
