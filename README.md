@@ -38,11 +38,13 @@ It opens with an invented example. **New** starts an empty sheet.
 
 **Mark as left** puts a list's packs aboard, and takes them off the warehouse's figures, which always mean what's still on the shelves. It changes no allocation, cover or number of packs short. The list, the boat and the grid say that it has left, the cards give the packs aboard apart from those to send, and Pack by pack starts with them in place. The CSV's last column, "Aboard", is yes for each stop that is.
 
+**Marking records the list that's on the screen,** which may not be the one that was printed. After any edit since printing, even for another boat, check the list against what was loaded, and type those allocations before marking.
+
 **The boat takes no more packs.** A shelter may still be moved to it, unless packs are typed for that shelter. For its shelters with a day in time, every shortfall's cause is "boat has left".
 
 **A stop that's aboard** may change its name, people, stock and day. An edit is refused, with the reason, if it would type or free the stop's allocations, blank its day, change its boat, remove it or merge it into another. So is removing the boat, a limit below its load, and a new size for a pack of which any is aboard. Clearing the typed allocations skips these stops, and its button doesn't count them. Undo, Redo, New and Open still replace the whole sheet.
 
-**Not left after all** returns what's aboard to the warehouse, unless that would then have over 100,000 packs of a supply. What was typed is still typed, and the rest is shared again.
+**Not left after all** is only for a boat that hasn't really sailed, or else packs on the river would count as on the shelves. It returns what's aboard to the warehouse, unless that would then have over 100,000 packs of a supply. What was typed is still typed, and the rest is shared again.
 
 ## The next round
 
@@ -54,6 +56,8 @@ It opens with an invented example. **New** starts an empty sheet.
 - All else that was typed stays.
 
 The round is refused if a stock would be over 1,000,000 kg. Changing "Stock counted on" by hand uses up nothing, and delivers nothing.
+
+**Type a recount that includes a delivery after the round that delivers it.** Until then those packs are still aboard, so the delivery would count twice.
 
 **A stock whose figure the round changes is an estimate.** The grid marks it until it's typed or pasted over, even with the same figure, or deleted. While any estimate remains, the printed lists say that some stock is estimated.
 
@@ -74,13 +78,15 @@ Each supply's stock on hand, over all the shelters, is the same as before, and s
 A merge is refused, with the reason, if:
 
 - it would make over 100,000 people, or over 1,000,000 kg of a supply.
-- packs are aboard for the closing shelter, since that stop can't be removed. Use **Not left after all**, or merge once a round has delivered them.
-- either population is unknown, unless the other is 0, in which case the shelter that stays is unknown. Type a figure first. **The ticket doesn't cover this, so it's open for the owner.** Left unknown, the sum would be planned as just the assumed 250, as if one of the two had been empty. Given a number, it would pass a guess off as a count, and leave the list for attention.
+- packs are aboard for the closing shelter, since that stop can't be removed. Merge it after the round that delivers them.
+- either population is unknown, unless the other is 0, in which case the shelter that stays is unknown. Type a figure first. Left unknown, the sum would be planned as just the assumed 250, as if one of the two had been empty. Given a number, it would pass a guess off as a count, and leave the list for attention.
 - another tab has changed or removed either shelter since she chose it.
 
 ## What it points out
 
-**Packs missing** are the fewest whole packs that would feed the days between the end of a shelter's stock and its delivery day. They're the figure for an airdrop. **Shortfalls** prints them under "Before the boat comes", for each shelter whose day is in time, with or without a boat. Whoever runs out soonest is first, and a tie keeps the sheet's order. That supply's cover isn't green, and its card gives the total. **Packs short** are for the days from the delivery on, so no day is in both. A shelter with no day, or one past the days to cover, has only packs short, which count all its days.
+**Packs missing** are the fewest whole packs that would feed the days between the end of a shelter's stock and its delivery day. They're the figure for an airdrop. **Shortfalls** prints them under "Before the boat comes", for each shelter whose day is in time, with or without a boat. Whoever runs out soonest is first, and a tie keeps the sheet's order. That supply's cover isn't green, and its card gives the total. **Packs short** are for the days from the delivery on, so no day is in both. A shelter with no day, or one past the days to cover, has only packs short, which count all its days, **so an airdrop has to allow for those too.**
+
+**Cover ends when a supply runs out for good,** even if there are days without before the boat. So a shelter with one day's stock and a late delivery may show "1.0 → 13.8", and the sharing and a sort by cover go by the 13.8. Its days without are drawn in red, and listed for attention.
 
 **Packs typed for a shelter of 0 people** stay fixed and are loaded. The shelter is listed for attention with those packs, and its stop has a warning.
 

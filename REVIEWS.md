@@ -1,5 +1,7 @@
 # Reviews
 
+The five bugs below have since been fixed. The owner has settled the six questions: the page stays as it is, and README.md gives each limit.
+
 ## 8 January 2027, at 60e1338
 
 Two bugs, both in the page. None was found in the sharing, a mark, a round or a merge.
