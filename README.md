@@ -201,6 +201,8 @@ What the browser's storage gives back is checked at run time. If it has no plan,
 - That marking a boat changes no allocation, cover or number of packs short, and that unmarking it at once gives the same sheet back. That's tried for every boat of drawn sheets.
 - That the stops and boats named before a round are the right ones, which the slow model works out too, with the round itself. So is that a mark, an unmark or a round is refused if another tab has changed the sheet unheard.
 - That the two shelters merged are those that she chose, and only once she confirms; what the dialog offers, shows and warns of; and which row is selected afterwards. That's tried in a sorted grid, from the keyboard, on a phone and with three tabs at once. The slow model also works out every merge of drawn sheets.
+- That what's typed goes to the shelter and column that she chose, changes no other, and is saved however she leaves its cell. Entries are drawn for names, people, days, boats and maize, in the sheet's order and five sorts, and ended by keys, clicks, double clicks, taps, swipes and Add shelter. A model (entries.tests) has the sheet and the next cell that she meant. A test can't make a true double tap, so that was only tried by hand.
+- That Undo goes back just as far as "Replace this sheet?" says.
 - That an estimate ends when it's typed or pasted over, and not before, and that older sheets open.
 - All that the page draws, prints and downloads as CSV, including the totals short and missing, the warning at an empty stop and the reason for a refusal. The page tests compare those with a small sheet that was worked out by hand. They also read back the loading lists of 120 shelters, draw every screen with extreme figures, and check that no figure is cut in the grid, or in a field from 320 to 1,920 px, and that each boat has one label everywhere. On drawn sheets, the green covers, the cards and the shortfalls are compared with handing out the rations a day at a time.
 - The count's age and the passed stops, across midnight in two time zones. Catching up after a laptop's sleep was only tried by hand, by moving the clock before a print.
@@ -208,10 +210,12 @@ What the browser's storage gives back is checked at run time. If it has no plan,
 - Reading dates, figures and boats, and saying when an entry wasn't kept. Drawn days are pasted in six browser languages, and drawn figures are compared with the warehouse's and a boat's fields in three. The compiler does check that the reader of days asks the browser nothing.
 - That each field and column edits the figure that it's labelled with, that an edit is saved at all, and that Undo brings back the right sheet. So are two tabs at once, that a yes removes the shelter that was asked about, a full storage, damaged sheets, and opening and downloading files.
 
-It has been tried only in Chromium, and not with a screen reader or a real printer.
+It has been tried only in Chromium, whose touch screen is emulated, and not with a real phone, a screen reader or a real printer.
 
 ## Stet's parts
 
 It uses the look, extra/data_table and its grid, extra/undo, uploads, icons, dialog, toasts, tabs, menus, shortcuts and combobox. A shelter's boat isn't picked with the grid's own select, which takes only the first key of a name, and copies a hidden id. The shelter to merge into is picked with the browser's own select, and not a combobox, which would bring a phone's keyboard up over the totals.
 
 The grid drops an entry that leaves a cell's text as it was. So an estimate's text begins with a space, which nothing that's entered keeps, and Ctrl+C is taken from the grid to copy it without one.
+
+The grid ends an entry only at Enter or Tab, so grid_keys.stet adds the other keys. It also follows whichever cell is under the pointer, so grid_presses.stet hears clicks and touches first, and holds them to the cell that was pressed.
