@@ -80,7 +80,11 @@ pub fn click_slowly(tab: BrowserTab, target: Str) {
   tab.hover(target)
   (page, box) = (tab.bounding_box(css("html")), tab.bounding_box(target))
   tab.pointer_down()
-  tab.point_at(css("html"), box.x - page.x + box.width / 2.0 + 1.0, box.y - page.y + box.height / 2.0)
+  tab.point_at(
+    css("html"),
+    box.x - page.x + box.width / 2.0 + 1.0,
+    box.y - page.y + box.height / 2.0,
+  )
   tab.pointer_up()
 }
 
