@@ -21,6 +21,7 @@
 main { padding: 0.5rem var(--margin) 3rem }
 h1, h2, h3, h4, .section-head p { margin: 0 }
 h2 { font-size: 1.15rem }
+.confirm h2 { margin-bottom: 1rem }
 
 .section-head { display: flex; flex-wrap: wrap; align-items: center; gap: 0.5rem 0.75rem; min-height: 2.25rem; margin-block: 1.1rem 0.5rem }
 .section-head > button:first-of-type { margin-inline-start: auto }

@@ -81,6 +81,12 @@ test "the question tells her to download the sheet, and gives Undo's limits" {
     == "Download the present sheet first to keep it. Undo goes back at most 200 steps, and not past closing or reloading this page, or a change in another tab."
 }
 
+test "the question's heading doesn't run into its text" {
+  tab = open_tab("/")
+  _ = ask_to_replace(tab, "Empty sheet")
+  expect not tab.bounding_box(css("dialog h2")).overlaps(tab.bounding_box(css("dialog p")))
+}
+
 test "Undo brings a replaced sheet back from just as many steps as the question says" {
   set_time_limit(300s)
   tab = open_tab("/")
