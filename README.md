@@ -26,9 +26,9 @@ It opens with an invented example. **New** starts an empty sheet.
 
 ## Entries in the grid
 
-**Up and Down end an entry,** as Enter does, and move one cell that way, or stay put at the grid's edge. Page Up and Page Down end it too, and move a page. So do Left and Right, by one cell, if the entry was begun by typing. In one that was opened by Enter, F2 or a double click, they move within the text. An entry that can't be read stays open, with the reason. In the list of boats, Up and Down pick a boat.
+**Up and Down end an entry,** as Enter does, and move one cell that way, or stay put at the grid's edge. Page Up and Page Down end it too, and move a page. So do Left and Right, by one cell, if the entry was begun by typing. In one that was opened by Enter, F2 or a double click, they move within the text. An entry that can't be read stays open, with the reason. In the list of boats, Up and Down pick a boat. An arrow with Shift or Ctrl ends an entry as a plain one does.
 
-**An entry that Enter would save is also saved when you leave its cell,** by a key, a click, a tap, or a swipe that starts elsewhere in the grid. Only Escape throws it away. If it can't be read, a click, a tap or a swipe drops it, and the page says so.
+**An entry that Enter would save is also saved when you leave its cell,** by a key, a click, a tap, or a swipe that starts elsewhere in the grid. A swipe leaves the cursor where it is. Only Escape throws the entry away. If it can't be read, a click, a tap or a swipe drops it, and the page says so.
 
 **A click, a double click or a tap acts on the shelter and column that you first pressed,** even if saving the last entry moves the rows or the columns. A key likewise goes to the shelter that was that way before the entry was saved.
 
