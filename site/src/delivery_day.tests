@@ -1,7 +1,7 @@
 import random
 import test_tabs { BrowserTab, css, wait }
 import time { Date }
-import ./fixtures { large_sheet, march }
+import ./fixtures { church, clinic, large_sheet, march }
 import ./steps { cells_under, maize, open_example, open_with, overtype, paste_at, saved_sheet }
 
 const refusal = "Next delivery dd/mm/yyyy: Give the day, month and year in that order, such as 05/03/2027 for 5 March."
@@ -215,4 +215,22 @@ test "one day is still read, with its month in words and any year" (day: DayOfMo
       expect read_day("{name}{one}{day}{two}{year}", march(1)) == Date.of(2028, month, day)
     }
   }
+}
+
+test "in Portuguese, days are pasted with small words, a weekday and a short year" with test_tabs {
+  tab = open_example("pt-MZ")
+  paste_at(tab, church, :delivery, "5th of March\n6 de mar de 2027\n(Sun) 7/3\n8 Mar ’27")
+  expect saved_days(tab)[church..clinic] == [5, 6, 7, 8].map(day => some(march(day)))
+  expect cells_under(tab, :maize_send) == ["51", "15", "0", "23", "12", "6", "3"]
+}
+
+test "a month in another language is read only as far as it's spelled in English" with test_tabs {
+  tab = open_example("en-US")
+  for (text, day) in [("1er mar", 1), ("7 mar del 2027", 7)] {
+    overtype(tab, church, :delivery, text)
+    expect saved_days(tab)[church] == march(day)
+  }
+
+  overtype(tab, church, :delivery, "5 de março")
+  expect tab.is_visible(refusal) and saved_days(tab)[church] == march(7)
 }

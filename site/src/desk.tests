@@ -1,6 +1,6 @@
 import test_tabs { css, open_tab }
 import ./example { example_sheet }
-import ./fixtures { march, small_sheet }
+import ./fixtures { church, march, school, small_sheet }
 import ./sheet { Shelter, Terms }
 import ./steps {
   Heading, cell, cells_under, enter, maize, open_small, open_with, overtype, paste_at, saved_sheet,
@@ -212,4 +212,14 @@ test "the browser asks before edits that it couldn't save are thrown away" {
   tab.reload()
   expect tab.browser_messages().size == 1
   expect cells_under(tab, :maize_send) == ["typed 8", "typed 3", "1"]
+}
+
+test "typing the figure that's already there is no step, and leaves Redo on offer" {
+  tab = open_tab("/")
+  overtype(tab, school, :people, "700")
+  tab.click("Undo")
+  overtype(tab, school, :people, "640")
+  expect tab.is_disabled("Undo") and tab.is_enabled("Redo")
+  overtype(tab, church, :people, "300")
+  expect tab.is_disabled("Redo")
 }

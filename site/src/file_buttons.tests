@@ -1,5 +1,5 @@
 import test_tabs { BrowserTab, css, open_tab, wait }
-import ./fixtures { school, small_sheet }
+import ./fixtures { church, school, small_sheet }
 import ./steps { cells_under, enter, open_small, overtype, saved_sheet }
 
 with test_tabs
@@ -133,4 +133,18 @@ test "an empty sheet can be filled in as far as a loading list" {
   overtype(tab, 0, :delivery, "2027-03-03")
   tab.click("Loading lists")
   expect tab.texts(css(".summary")) == ["Load 600 kg. The limit is 2,000 kg."]
+}
+
+test "the spreadsheet quotes an awkward name, and keeps one from being taken for a formula" {
+  tab = open_tab("/")
+  overtype(tab, school, :name, `Escola "A", Búzi`)
+  overtype(tab, church, :name, "=1+1")
+  tab.click("Download")
+  tab.click("The allocations, for a spreadsheet")
+  file = tab.downloads()[0]
+  expect file.name == "rations-2027-03-01.csv" and file.body.starts_with("\u{feff}")
+  rows = file.text().lines()[1..]
+  expect rows[school]
+    == `"Escola ""A"", Búzi",640,2027-03-01,Esperança,46,20,7,9,8,0,5,7,0,0,0,0,no`
+  expect rows[church].starts_with(`"'=1+1",`)
 }

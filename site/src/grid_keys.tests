@@ -77,3 +77,29 @@ test "Down goes to the shelter that was below, though saving moves the rows" {
   tab.reload()
   expect maize(tab) == "46, 12, 0, 29, 14, 1, 8"
 }
+
+test "an arrow with Ctrl or Shift ends an entry as a plain one does" {
+  tab = open_tab("/")
+  tab.click(cell(school, :people))
+  for (text, key) in [("700", "ctrl+down"), ("300", "shift+right"), ("3/3", "enter")] {
+    press_keys(tab, text)
+    tab.press(key)
+  }
+
+  expect cells_under(tab, :people)[..2] == ["700", "300"]
+  expect cells_under(tab, :delivery)[church] == "Mar 3"
+  expect cells_under(tab, :maize_send) == ["49", "11", "0", "28", "13", "6", "3"]
+}
+
+test "Down moves on from an entry that the sheet refuses, which is no step for Undo" {
+  tab = open_tab("/")
+  tab.click(cell(school, :maize_send))
+  press_each(tab, ["5", "0", "0", "down"])
+  expect tab.is_visible(
+    "Not changed. Typed maize would come to 500 sacks, with only 110 in the warehouse."
+  )
+  press_each(tab, ["5", "enter"])
+  expect cells_under(tab, :maize_send) == ["49", "typed 5", "0", "32", "15", "6", "3"]
+  tab.click("Undo")
+  expect saved_sheet(tab) == example_sheet(march(1)) and tab.is_disabled("Undo")
+}

@@ -1,8 +1,8 @@
 import test_tabs { BrowserTab, css, open_tab }
-import ./fixtures { camp, clinic }
+import ./fixtures { camp, church, clinic, school }
 import ./steps {
   cell, cells_under, click_slowly, double_tap, editor, maize, open_with_touch, swipe_from,
-  take_refusal, on_hand, press_each, press_keys, sort_by,
+  take_refusal, on_hand, overtype, press_each, press_keys, sort_by,
 }
 
 with test_tabs
@@ -94,4 +94,19 @@ test "a tap or a swipe on another row says that a bad entry wasn't kept" {
   expect cells_under(tab, :people)[camp] == "unknown"
   expect take_refusal(tab)
     == "“abc” wasn't kept. Give a whole number from 0 to 100,000, such as 1200."
+}
+
+test "a blank name stays open at Enter, and a click drops it and says so" {
+  set_time_limit(120s)
+  (target, news, toasts) = each(
+    (cell(church, :people), "“ ” wasn't kept.", ""),
+    ("Days to cover", "", "“ ” wasn't kept. Shelter: This can't be blank. ×"),
+  )
+  tab = open_tab("/")
+  overtype(tab, school, :name, " ")
+  expect tab.is_focused(editor()) and tab.is_visible("Shelter: This can't be blank.")
+  tab.click(target)
+  expect tab.texts(css(".grid-news")).join("|") == news
+  expect tab.texts(css(".toast")).join("|") == toasts
+  expect cells_under(tab, :name)[school] == "Guara-Guara school" and tab.is_disabled("Undo")
 }

@@ -1,7 +1,7 @@
 import test_tabs { css, open_tab }
 import time { Date }
 import ./example { example_sheet }
-import ./fixtures { large_sheet, march, small_sheet }
+import ./fixtures { large_sheet, march, ridge, school, small_sheet }
 import ./sheet { Boat, Terms }
 import ./sheet_file { write_sheet }
 import ./supplies { Kg, Packs }
@@ -318,4 +318,20 @@ test "wherever she clicks next, an entry is kept, or she's told once that it was
       tab.click(cell(1, :name))
     }
   }
+}
+
+test "a paste along a row skips the cover, which can't be edited" {
+  tab = open_tab("/")
+  paste_at(tab, school, :maize_stock, "250\t40\t9\t100")
+  expect tab.is_visible("Changed 3 cells. 1 cell can't be edited.")
+  expect (cells_under(tab, :maize_stock)[school], cells_under(tab, :beans_stock)[school])
+    == ("250", "100")
+  expect cells_under(tab, :maize_send) == ["typed 40", "14", "0", "32", "15", "6", "3"]
+}
+
+test "a paste that runs past the last row changes nothing" {
+  tab = open_tab("/")
+  paste_at(tab, ridge, :people, "100\n200\n300")
+  expect tab.has_text(css(".grid-news"), "Nothing was pasted, since it doesn't fit here")
+  expect cells_under(tab, :people)[ridge] == "95" and tab.is_disabled("Undo")
 }

@@ -1,9 +1,9 @@
 import test_tabs { BrowserTab, css, open_tab }
 import ./example { example_sheet }
-import ./fixtures { large_sheet, march, marked, ridge_sheet }
+import ./fixtures { clinic, large_sheet, march, marked, ridge_sheet }
 import ./sheet_file { write_sheet }
 import ./steps {
-  ask_for_round, cells_under, enter, mark, on_hand, open_with, overtype, sacks, saved_sheet,
+  ask_for_round, cell, cells_under, enter, mark, on_hand, open_with, overtype, sacks, saved_sheet,
   start_round, take_refusal, unmark, warehouse,
 }
 
@@ -169,4 +169,20 @@ test "on a small phone, a district's round can be read and confirmed, and every 
     tab.click(screen)
     expect not tab.overflows_horizontally(css("html"))
   }
+}
+
+test "packs aboard for a day past the target add no cover, but a round delivers them" {
+  set_time_limit(120s)
+  tab = open_tab("/")
+  mark(tab, "Canoa")
+  overtype(tab, clinic, :delivery, "15/3")
+  expect cells_under(tab, :maize_send)[clinic] == "6 aboard"
+  expect cells_under(tab, :maize_cover)[clinic] == "1.0 → 1.0"
+  tab.click(cell(clinic, :name))
+  expect tab.texts(css(".detail p"))[1..3] == [
+    "Runs out on Mar 2. The delivery comes after the days to cover.",
+    "16 sacks short: not reachable in time.",
+  ]
+  start_round(tab, "2027-03-16")
+  expect on_hand(tab, :maize_stock) == "0 0 0 0 0 240 0" and warehouse(tab) == "101, 21, 37, 10"
 }
