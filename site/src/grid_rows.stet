@@ -6,6 +6,7 @@ import ./boat_cell { BoatCell }
 import ./cover { Days, in_days }
 import ./delivery_day { DayCell }
 import ./figures { Marks, PacksCell, PeopleCell, StockCell }
+import ./grid_fields { field_at }
 import ./outlook { Forecast }
 import ./sheet { BoatLabel, Name, Sheet, Shelter }
 import ./supplies { BySupply, Supply, by_supply }
@@ -24,27 +25,6 @@ pub data Row {
 }
 
 pub Row is fields.Fields
-
-// Each supply has a column of each kind, whose field is named like "send.maize.text" or
-// "cover.maize".
-pub type Part = stock | send | cover
-
-pub fn part_of(field: Str) -> (Part, Supply)? {
-  (part, supply) = field.trim_suffix(".text").cut('.')
-  (try Part.from_name(part), try Supply.from_name(try supply))
-}
-
-// What a field wants, if it's one that we read.
-pub fn wanted_in(field: Str) -> Text? {
-  match (field, part_of(field)) {
-    ("people.text", _) => PeopleCell.rejection
-    ("reachable_on.text", _) => DayCell.rejection
-    ("boat.text", _) => BoatCell.rejection
-    (_, some((:stock, _))) => StockCell.rejection
-    (_, some((:send, _))) => PacksCell.rejection
-    else => none
-  }
-}
 
 pub fn row_for(
   forecast: Forecast,
@@ -70,7 +50,8 @@ pub fn row_for(
   }
 }
 
-spec fn is_allocation(field: Str, supply: Supply) -> Bool { part_of(field) == (:send, supply) }
+// The claims spell out the paths for themselves, so they don't rest on `field_at`.
+spec fn is_allocation(field: Str, supply: Supply) -> Bool { field == "send.{supply.name}.text" }
 
 spec fn types_over(change: grid.Edit<Row>, id: Int, supply: Supply) -> Bool {
   change.after.id == id and any field in change.fields { is_allocation(field, supply) }
@@ -136,21 +117,21 @@ fn Row.write_fields(self, edited: [Text], edit shelter: Shelter) {
       == if is_edited { @send.at(supply).value } else { (old shelter).typed.at(supply) }
   }
 
-  for field in edited { @write_field(field, edit shelter) }
+  for path in edited { @write_field(path, edit shelter) }
 }
 
 // Takes just the field that was edited, since the others may have changed meanwhile.
-fn Row.write_field(self, field: Str, edit shelter: Shelter) {
-  match (field, part_of(field)) {
-    ("name", _) => shelter.name = @name
-    ("people.text", _) => shelter.people = @people.value
-    ("reachable_on.text", _) => shelter.reachable_on = @reachable_on.value
-    ("boat.text", _) => shelter.boat_id = @boat.value?.id
-    (_, some((:stock, supply))) => {
+fn Row.write_field(self, path: Str, edit shelter: Shelter) {
+  match field_at(path) else panic("every column has a field") {
+    :name => shelter.name = @name
+    :people => shelter.people = @people.value
+    :day => shelter.reachable_on = @reachable_on.value
+    :boat => shelter.boat_id = @boat.value?.id
+    :stock(supply) => {
       shelter.stock.at(supply) = @stock.at(supply).value else 0
       shelter.is_estimate.at(supply) = false
     }
-    (_, some((:send, supply))) => shelter.typed.at(supply) = @send.at(supply).value
-    else => panic("that field can't be edited")
+    :send(supply) => shelter.typed.at(supply) = @send.at(supply).value
+    :cover(_) => panic("cover can't be edited")
   }
 }

@@ -1,73 +1,28 @@
 // The grid of shelters and supplies.
 import browser
 import icons { Icon }
-import locale
-import extra/data_table { Column, column }
+import extra/data_table
 import extra/data_table/cells { Cell }
 import extra/data_table/grid
-import widgets/combobox
 import ./attention_list { AttentionLink }
+import ./boat_editor { BoatEditor }
 import ./calendar_day
 import ./column_widths
-import ./cover_bar { CoverBar, Legend }
+import ./cover_bar { Legend }
 import ./shelter_detail { ShelterDetail }
 import ./decimal_probe
 import ./desk
+import ./grid_cells { GridCell }
+import ./grid_columns { columns_for }
+import ./grid_fields { field_at }
 import ./grid_keys { entry_keys }
 import ./grid_presses { steady_presses }
-import ./grid_rows { Part, Row, part_of, row_for, wanted_in }
+import ./grid_rows { Row, row_for }
 import ./merge_dialog { MergeDialog }
 import ./outlook { Forecast }
-import ./sheet { BoatLabel, Shelter }
-import ./supplies { Supply }
-import ./words
+import ./sheet { Shelter }
 
-fn columns_for(forecasts: [Forecast], fleet: [BoatLabel]) -> List<Column> {
-  shelter_columns: List<Column> = [
-    column("name", "Shelter", width: 150),
-    column("people.text", "People", width: 82, numeric: true),
-    column("reachable_on.text", "Next\ndelivery\ndd/mm/yyyy", width: 94),
-    column("boat.text", "Boat", width: column_widths.for_boats(fleet)),
-  ]
-
-  shown = shelter_columns + Supply.all.flat_map(supply => supply_columns(forecasts, supply))
-  shown + shown.filter_map(heading_for_refusals)
-}
-
-// When "reachable_on.text" doesn't read, the grid lays the fault on "reachable_on". It needs a
-// column of that name to say where the fault is.
-fn heading_for_refusals(shown: Column) -> Column? {
-  column(try shown.field.strip_suffix(".text"), shown.label, hidden: true, has_data: false)
-}
-
-fn supply_columns(forecasts: [Forecast], supply: Supply) -> List<Column> {
-  [
-    column(
-      "stock.{supply.name}.text",
-      "{supply.label}\nkg on\nhand",
-      sortable: false,
-      width: column_widths.for_stock(forecasts, supply),
-      numeric: true,
-      cell_class: "stock",
-    ),
-    column(
-      "send.{supply.name}.text",
-      "{supply.label}\n{supply.packs}\nto send",
-      sortable: false,
-      width: column_widths.for_packs(forecasts, supply),
-      numeric: true,
-      cell_class: "send",
-    ),
-    column(
-      "cover.{supply.name}",
-      "{supply.label}\ndays of\ncover",
-      width: column_widths.for_cover(forecasts, supply),
-      cell_class: "cover",
-    ),
-  ]
-}
-
-fn can_edit(_row: Row, field: Text) -> Bool { part_of(field) is not some((:cover, _)) }
+fn can_edit(_row: Row, path: Text) -> Bool { field_at(path) is not some(:cover(_)) }
 
 pub view RationGrid() {
   var is_copying = false
@@ -98,7 +53,7 @@ pub view RationGrid() {
       await until @cursor.editing is not none
       field = copy (@cursor.editing else continue).column.field
       await until @cursor.editing is none
-      if @cursor.news.ends_with("wasn't kept.") and wanted_in(field) is some(wanted) {
+      if @cursor.news.ends_with("wasn't kept.") and field_at(field)?.wanted() is some(wanted) {
         desk.refuse("{@cursor.news} {wanted}")
       }
     }
@@ -107,7 +62,7 @@ pub view RationGrid() {
   // A click anywhere else drops it too. The grid would leave it open, to vanish with the screen.
   fn explain_entry_left_behind() {
     if @cursor.editing is some(editing) and editing.problem is some(problem) {
-      wanted = wanted_in(editing.column.field) else problem
+      wanted = field_at(editing.column.field)?.wanted() else problem
       desk.refuse("“{editing.text}” wasn't kept. {wanted}")
       @cursor.cancel()
     }
@@ -183,20 +138,14 @@ pub view RationGrid() {
     }
     style.--last-width="{column_widths.for_cover(desk.forecasts, :soap)}px"
   >
-    view cell(row, field) {
+    view cell(row, path) {
       forecast = @by_id.get(row.id) else return
-      if part_of(field) is some((part, supply)) {
-        <SupplyCell forecast={forecast} part={part} supply={supply}/>
-      } else {
-        <ShelterCell shelter={forecast.shelter} field={field}/>
-        if field == "boat.text" and @away.has(forecast.shelter.boat_id) {
-          <small class="left">" has left"</small>
-        }
-      }
+      field = field_at(path) else return
+      <GridCell forecast={forecast} field={field} has_left={@away.has(forecast.shelter.boat_id)}/>
     }
     view editor(editing) {
       <div style.display="contents" on.focusout={explain_entry_left_behind()}>
-        if editing.column.field == "boat.text" {
+        if field_at(editing.column.field) == :boat {
           <BoatEditor cursor={@cursor} editing={editing}/>
         } else {
           <div style.display="contents" on.keydown={@keys.press(event)}>
@@ -216,88 +165,5 @@ pub view RationGrid() {
   }
   if @closing is some(closing) {
     <MergeDialog closing={closing} on.merge={finish_merge(value)} on.close={@closing = none}/>
-  }
-}
-
-// A field for the boat's name, over a list to pick it from. Escape and Tab go on to the grid.
-view BoatEditor(cursor: grid.cursor<Row>, editing: grid.Editing<Row>) {
-  live list = combobox.choices(editing.record.boat.fleet, on.pick: pick(value.text))
-
-  task show_list { @list.open() }
-
-  // Tab or a press elsewhere saves the field's text, so that first becomes what Enter would pick.
-  fn take_active() {
-    if @list.active is some(at) { cursor.set_text(@list.listed[at].text) }
-  }
-
-  fn pick(name: Str) {
-    cursor.set_text(name)
-    if cursor.keep() { Window.focus(cursor.id) }
-  }
-
-  <input
-    id={cursor.editor_id}
-    role="combobox"
-    autocomplete="off"
-    aria-label="Boat"
-    aria-expanded={@list.is_showing}
-    aria-controls={@list.id}
-    aria-activedescendant={@list.active_id}
-    aria-invalid={editing.problem is not none}
-    value={editing.text}
-    on.input={
-      cursor.set_text(value)
-      @list.start_over()
-    }
-    on.keydown={match event.key {
-      "Escape" => {}
-      "Tab" => take_active()
-      else => _ = @list.press(event)
-    }}
-    on.mount={window.on_pointerdown(_ => take_active(), capture: true)}
-    on.blur={_ = cursor.keep()}
-  />
-  <combobox.Listbox list={@list} popup_label="Boats">
-    view row(boat) { {boat.text} }
-  </combobox.Listbox>
-}
-
-view ShelterCell(shelter: Shelter, field: Str) {
-  match field {
-    "people.text" => <Known
-      text={shelter.people.map(people => locale.number(people))}
-      otherwise="unknown"
-    />
-    "reachable_on.text" => <Known
-      text={shelter.reachable_on.map(date => words.short_date(date, desk.current))}
-      otherwise="no day"
-    />
-    "boat.text" => <Known text={desk.current.boat_name(shelter.boat_id)} otherwise="no boat"/>
-    else => <b>{shelter.name}</b>
-  }
-}
-
-view Known(text: Text?, otherwise: Str) {
-  if text is some(known) { {known} } else { <span class="badge warning">{otherwise}</span> }
-}
-
-view SupplyCell(forecast: Forecast, part: Part, supply: Supply) {
-  seen = forecast.outlooks.at(supply)
-
-  match part {
-    :stock => {
-      "{words.kg_figure(forecast.shelter.stock.at(supply))}"
-      if forecast.shelter.is_estimate.at(supply) { <small class="estimate">" estimate"</small> }
-    }
-    :send => {
-      <span class="packs {supply.name}" class.typed={seen.is_typed} class.nothing={seen.packs == 0}>
-        if seen.is_typed {
-          <Icon name={icons.pin}/> <span class="sr-only">"typed "</span>
-        }
-        "{seen.packs}"
-      </span>
-      if forecast.shelter.is_aboard() { <small class="left">" aboard"</small> }
-    }
-    :cover => <CoverBar seen={seen} target_days={desk.current.target_days} supply={supply}/>
   }
 }

@@ -4,7 +4,7 @@ import ./example { example_sheet }
 import ./fixtures { large_sheet, march, ridge, school, small_sheet }
 import ./sheet { Boat, Terms }
 import ./sheet_file { write_sheet }
-import ./supplies { Kg, Packs }
+import ./supplies { Kg, Packs, Supply }
 import ./steps {
   Heading, cell, clear, cells_under, maize, open_small, open_with, overtype, paste_at, press_keys,
   saved_sheet,
