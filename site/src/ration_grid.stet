@@ -16,6 +16,7 @@ import ./grid_cells { GridCell }
 import ./grid_columns { columns_for }
 import ./grid_fields { field_at }
 import ./grid_keys { entry_keys }
+import ./grid_news { entry_news }
 import ./grid_presses { steady_presses }
 import ./grid_rows { Row, row_for }
 import ./merge_dialog { MergeDialog }
@@ -38,43 +39,14 @@ pub view RationGrid() {
   live cursor = grid.cursor(
     @table,
     can_edit: can_edit,
-    on.edit: if not desk.write_cells(value) { retract_news() },
+    on.edit: if not desk.write_cells(value) { @news.retract() },
   )
+  live news = entry_news(@cursor)
   live keys = entry_keys(@cursor)
   live presses = steady_presses(@cursor)
   live selected: Forecast? = {
     position = try @table.positions.get((try @cursor.cell).line)
     @by_id.get((try @rows.get(position)).id)
-  }
-
-  // A click on another cell drops a refused entry, and the grid doesn't say what was wanted.
-  task explain_dropped_entries {
-    loop {
-      await until @cursor.editing is not none
-      field = copy (@cursor.editing else continue).column.field
-      await until @cursor.editing is none
-      if @cursor.news.ends_with("wasn't kept.") and field_at(field)?.wanted() is some(wanted) {
-        desk.refuse("{@cursor.news} {wanted}")
-      }
-    }
-  }
-
-  // A click anywhere else drops it too. The grid would leave it open, to vanish with the screen.
-  fn explain_entry_left_behind() {
-    if @cursor.editing is some(editing) and editing.problem is some(problem) {
-      wanted = field_at(editing.column.field)?.wanted() else problem
-      desk.refuse("“{editing.text}” wasn't kept. {wanted}")
-      @cursor.cancel()
-    }
-  }
-
-  // The grid announces "Changed 2 cells" even when the sheet has refused them. `cancel` clears
-  // that.
-  action retract_news() {
-    restart if running
-
-    await next_draw()
-    @cursor.cancel()
   }
 
   // An estimate's text is set apart from any that's entered (see StockCell). If it were copied so,
@@ -144,7 +116,7 @@ pub view RationGrid() {
       <GridCell forecast={forecast} field={field} has_left={@away.has(forecast.shelter.boat_id)}/>
     }
     view editor(editing) {
-      <div style.display="contents" on.focusout={explain_entry_left_behind()}>
+      <div style.display="contents" on.focusout={@news.drop_if_unreadable()}>
         if field_at(editing.column.field) == :boat {
           <BoatEditor cursor={@cursor} editing={editing}/>
         } else {
