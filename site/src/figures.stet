@@ -3,7 +3,7 @@
 import decimal
 import fields
 import unicode
-import ./supplies { Kg, Packs, People, Weight }
+import ./supplies { Kg, Packs, People }
 
 // Whether the page reads a comma as a decimal mark, and whether it shows one. In a Portuguese
 // browser it only reads one, since its own text is English.
@@ -49,31 +49,10 @@ pub PacksCell is StandIn {
   }
 }
 
-pub data StockCell { value: Weight?, marks: Marks, is_estimate: Bool = false }
-
-pub StockCell is StandIn {
-  rejection = "Give from 0 to 1,000,000 kg, with at most two decimals, such as 2300 or 12.5."
-
-  fn stand_in(self) -> FigureEntry {
-    mark = if @marks.shows_comma { "," } else { "." }
-
-    // The grid drops an entry that leaves a cell's text as it was. Nothing that's entered reads
-    // back with this space, so even the same figure replaces an estimate.
-    space = if @is_estimate { " " } else { "" }
-    FigureEntry { text: @value.map(kg => "{space}{kg}".replace(".", mark)), marks: @marks }
-  }
-
-  fn from_stand_in(take entry: FigureEntry) -> StockCell? {
-    marks = entry.marks
-    text = entry.text else return StockCell { value: none, marks }
-    StockCell { value: try Weight.of(try read_kg(text, marks)), marks }
-  }
-}
-
 fn read_whole(text: Str, marks: Marks) -> Int? { (try respell(text, marks)).to_int() }
 
 // A third decimal is refused even if it's 0, since 1.200 may mean twelve hundred.
-fn read_kg(text: Str, marks: Marks) -> Kg? {
+pub fn read_kg(text: Str, marks: Marks) -> Kg? {
   Kg.units(try decimal.read_entered(try respell(text, marks), Kg.places))
 }
 

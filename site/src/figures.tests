@@ -6,7 +6,8 @@ import ./steps {
   Heading, cell, cells_under, enter, maize, open_example, open_with, overtype, paste_at,
   saved_sheet,
 }
-import ./supplies { BySupply, Supply }
+import ./stock_cell { StockCell }
+import ./supplies { BySupply, Supply, Weight }
 
 test "any figure that the grid copies reads back" (
   people: PeopleCell,

@@ -1,7 +1,8 @@
 // What each of the grid's columns holds. The grid knows a column only by its path in a Row.
 import ./boat_cell { BoatCell }
 import ./delivery_day { DayCell }
-import ./figures { PacksCell, PeopleCell, StockCell }
+import ./figures { PacksCell, PeopleCell }
+import ./stock_cell { StockCell }
 import ./supplies { Supply }
 
 pub type Field = name | people | day | boat | stock(Supply) | send(Supply) | cover(Supply)

@@ -5,10 +5,11 @@ import extra/data_table/grid
 import ./boat_cell { BoatCell }
 import ./cover { Days, in_days }
 import ./delivery_day { DayCell }
-import ./figures { Marks, PacksCell, PeopleCell, StockCell }
+import ./figures { Marks, PacksCell, PeopleCell }
 import ./grid_fields { field_at }
 import ./outlook { Forecast }
 import ./sheet { BoatLabel, Name, Sheet, Shelter }
+import ./stock_cell { StockCell }
 import ./supplies { BySupply, Supply, by_supply }
 
 pub data Row {
@@ -26,13 +27,7 @@ pub data Row {
 
 pub Row is fields.Fields
 
-pub fn row_for(
-  forecast: Forecast,
-  fleet: [BoatLabel],
-  today: Date,
-  marks: Marks,
-  is_copying: Bool,
-) -> Row {
+pub fn row_for(forecast: Forecast, fleet: [BoatLabel], today: Date, marks: Marks) -> Row {
   shelter = forecast.shelter
   Row {
     id: shelter.id,
@@ -43,7 +38,7 @@ pub fn row_for(
     stock: by_supply(supply => StockCell {
       value: shelter.stock.at(supply),
       marks,
-      is_estimate: shelter.is_estimate.at(supply) and not is_copying,
+      is_estimate: shelter.is_estimate.at(supply),
     }),
     send: by_supply(supply => PacksCell { value: shelter.typed.at(supply), marks }),
     cover: by_supply(supply => in_days(forecast.outlooks.at(supply).after)),

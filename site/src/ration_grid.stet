@@ -22,17 +22,19 @@ import ./grid_rows { Row, row_for }
 import ./merge_dialog { MergeDialog }
 import ./outlook { Forecast }
 import ./sheet { Shelter }
+import ./stock_cell { plain_copies, unspaced_while_copying }
 
 fn can_edit(_row: Row, path: Text) -> Bool { field_at(path) is not some(:cover(_)) }
 
 pub view RationGrid() {
-  var is_copying = false
   var closing: Shelter? = none
   live by_id = Map.of(desk.forecasts, forecast => (forecast.shelter.id, forecast))
   live fleet = desk.current.boat_labels()
   live away = desk.current.boats_away()
   live rows = desk.forecasts.map(
-    forecast => row_for(forecast, @fleet, calendar_day.today, decimal_probe.marks, @is_copying)
+    forecast => unspaced_while_copying(
+      row_for(forecast, @fleet, calendar_day.today, decimal_probe.marks)
+    )
   )
   live columns = columns_for(desk.forecasts, @fleet)
   live table = data_table.table(@rows, row => "{row.id}", @columns, is_paged: false)
@@ -42,23 +44,12 @@ pub view RationGrid() {
     on.edit: if not desk.write_cells(value) { @news.retract() },
   )
   live news = entry_news(@cursor)
+  live copies = plain_copies(@cursor, on.copy: @cursor.copy_block())
   live keys = entry_keys(@cursor)
   live presses = steady_presses(@cursor)
   live selected: Forecast? = {
     position = try @table.positions.get((try @cursor.cell).line)
     @by_id.get((try @rows.get(position)).id)
-  }
-
-  // An estimate's text is set apart from any that's entered (see StockCell). If it were copied so,
-  // pasting it back would count as no change. So this hears the key before the grid does.
-  fn copy_plainly(press: KeyboardEvent) {
-    is_copy = (press.ctrl_key or press.meta_key) and (press.key == "c" or press.key == "C")
-    if not is_copy or @cursor.editing is not none or not desk.current.has_estimates() { return }
-    press.prevent_default()
-    press.stop_propagation()
-    @is_copying = true
-    @cursor.copy_block()
-    @is_copying = false
   }
 
   // The grid goes back to the sheet's order, in which the new row is last.
@@ -104,7 +95,7 @@ pub view RationGrid() {
     empty="Add a shelter, and then type along its row."
     class="pin-first rations"
     on.mount={
-      element.on_keydown(press => copy_plainly(press), capture: true)
+      @copies.listen(element)
       @keys.listen()
       @presses.listen(element)
     }
@@ -112,7 +103,7 @@ pub view RationGrid() {
   >
     view cell(row, path) {
       forecast = @by_id.get(row.id) else return
-      field = field_at(path) else return
+      field = field_at(path) else panic("every column has a field")
       <GridCell forecast={forecast} field={field} has_left={@away.has(forecast.shelter.boat_id)}/>
     }
     view editor(editing) {
