@@ -6,8 +6,6 @@ import ./calendar_day
 import ./desk
 import ./words
 
-const not_a_date = "Not changed. “Stock counted on” needs a real date, with a four-digit year."
-
 pub view Assumptions() {
   <section class="assumptions" aria-label="Assumptions">
     <CountDate/>
@@ -57,7 +55,7 @@ view CountDate() {
     if @draft is some(date) and date.year >= 1000 {
       desk.change(sheet => sheet.counted_on = date)
     } else {
-      desk.refuse(not_a_date)
+      desk.refuse(:undated_count)
       @draft = desk.current.counted_on
     }
   }

@@ -2,8 +2,8 @@
 import ./sheet { Sheet, Shelter }
 import ./supplies { Supply }
 
-// Each names a stop as it was before the edit, if it was there.
-pub type Tampering =
+// Why an edit can't be made. Each names a stop as it was before the edit, if it was there.
+pub type EditRefusal =
   | allocations(Shelter)
   | blank_day(Shelter)
   | other_boat(Shelter)
@@ -35,7 +35,7 @@ spec fn is_still_aboard(stop: Shelter, before: Sheet, after: Sheet) -> Bool {
     })
 }
 
-pub fn tampering_in(before: Sheet, after: Sheet) -> Tampering? {
+pub fn tampering_in(before: Sheet, after: Sheet) -> EditRefusal? {
   claim (result is none) == keeps_cargo(before, after)
 
   for stop in before.shelters {
@@ -51,7 +51,7 @@ pub fn tampering_in(before: Sheet, after: Sheet) -> Tampering? {
   none
 }
 
-fn tampering_with(stop: Shelter, before: Sheet, after: Sheet) -> Tampering? {
+fn tampering_with(stop: Shelter, before: Sheet, after: Sheet) -> EditRefusal? {
   claim (result is none) == is_still_aboard(stop, before, after)
 
   if after.boat_of(stop) is none { return :removed_boat(stop) }

@@ -3,8 +3,8 @@ import ./plan { Plan, has_a_plan, loading_is_within_stock, moved_packs_have_a_pl
 import ./sheet { Sheet, Shelter, Terms, no_packs }
 import ./supplies { BySupply, Packs, Supply, by_supply }
 
-// The warehouse would have more packs than its figure can hold.
-pub data TooManyPacks { supply: Supply, packs: Int }
+// Why a boat can't be unmarked: the warehouse would have more packs than its figure can hold.
+pub data UnmarkRefusal { supply: Supply, packs: Int }
 
 // Packs have moved between the warehouse and the boats, and none was lost or counted twice. Nothing
 // else has changed.
@@ -43,7 +43,7 @@ pub fn with_boat_marked(plan: Plan, boat_id: Int) -> Sheet {
   next
 }
 
-pub fn with_boat_unmarked(plan: Plan, boat_id: Int) -> Sheet fails TooManyPacks {
+pub fn with_boat_unmarked(plan: Plan, boat_id: Int) -> Sheet fails UnmarkRefusal {
   claim fails == any supply: Supply {
     plan.sheet.terms.at(supply).warehouse + packs_on(plan.sheet, boat_id, supply) > 100_000
   }
@@ -88,7 +88,7 @@ fn reloaded(sheet: Sheet, boat_id: Int, packs_for: fn(Size) -> BySupply<Packs>) 
 
 // Whatever these shelters have aboard that the sheet's hadn't comes from the warehouse, and the
 // other way round.
-fn with_cargo(sheet: Sheet, shelters: List<Shelter>) -> Sheet fails TooManyPacks {
+fn with_cargo(sheet: Sheet, shelters: List<Shelter>) -> Sheet fails UnmarkRefusal {
   var next = Sheet { ..sheet, shelters }
   packs = by_supply(
     supply => sheet.terms.at(supply).warehouse
@@ -96,7 +96,7 @@ fn with_cargo(sheet: Sheet, shelters: List<Shelter>) -> Sheet fails TooManyPacks
       - next.packs_aboard(supply)
   )
   if Supply.all.first_where(supply => packs.at(supply) > 100_000) is some(supply) {
-    fail TooManyPacks { supply, packs: packs.at(supply) }
+    fail UnmarkRefusal { supply, packs: packs.at(supply) }
   }
 
   next.terms = by_supply(supply => Terms { ..sheet.terms.at(supply), warehouse: packs.at(supply) })

@@ -20,7 +20,7 @@ test "returned packs may bring the warehouse to its limit, but not past it" {
   marked.terms.soap.warehouse = 99_998
   expect warehouse(with_boat_unmarked(Plan(marked), 7)) == [12, 3, 9, 100_000]
   marked.terms.soap.warehouse = 99_999
-  expect with_boat_unmarked(Plan(marked), 7) fails TooManyPacks { supply: :soap, packs: 100_001 }
+  expect with_boat_unmarked(Plan(marked), 7) fails UnmarkRefusal { supply: :soap, packs: 100_001 }
 }
 
 // Each allocation, cover and number of packs short, without the cause.

@@ -15,11 +15,11 @@ import ./grid_rows { Row, write_edits }
 import ./merge { merged }
 import ./outlook
 import ./plan { Plan, conflict_in }
+import ./refusals { Refusal }
 import ./round { next_round }
 import ./sheet { Sheet, Shelter, keeps_shelters }
 import ./sheet_file { read_sheet, write_sheet }
 import ./sound_sheet { SoundSheet, if_sound }
-import ./words
 
 pub const sheet_key = "ration-sheet"
 pub const undo_steps = 200
@@ -55,7 +55,9 @@ task guard_unsaved_edits {
   await router.ask_before_leaving("This sheet isn't saved. Leave without downloading it?")
 }
 
-pub fn refuse(reason: Str) { toasts.show(reason, kind: :error, duration: 10s) }
+pub fn refuse(refusal: Refusal) { warn("Not changed. {refusals.reason(refusal, @current)}") }
+
+pub fn warn(sentence: Str) { toasts.show(sentence, kind: :error, duration: 10s) }
 
 // A tab that has slept may not have heard what another saved. If there's news, Undo and Redo go.
 fn read_again() { @saved.read_again() }
@@ -71,7 +73,7 @@ fn put(next: Sheet) -> ignorable Bool {
   claim before save(kept) { kept.sheet == next }
 
   if conflict_in(next) is some(conflict) {
-    refuse(words.refusal(conflict, next))
+    refuse(:of_plan(conflict, next))
     return false
   }
 
@@ -95,7 +97,7 @@ fn change_freely(make_change: fn(edit Sheet)) -> ignorable Bool {
   var next = copy @current
   make_change(edit next)
   if tampering_in(@current, next) is some(tampering) {
-    refuse(words.tampering_refusal(tampering, @current))
+    refuse(:of_edit(tampering))
     return false
   }
 
@@ -124,14 +126,14 @@ pub fn remove_shelter(shelter: Shelter) {
   change_freely(sheet => if sheet.shelters.has(shelter) {
     sheet.remove_shelter(shelter)
   } else {
-    refuse("Not changed. {shelter.name} has been changed or removed in another tab.")
+    refuse(:stale_shelter(shelter))
   })
 }
 
 pub fn merge_shelters(closing: Shelter, staying: Shelter) -> Bool {
   read_again()
-  next = merged(@current, closing, staying) catch hindrance {
-    refuse("Not changed. {words.hindrance(hindrance, @current)}")
+  next = merged(@current, closing, staying) catch found {
+    refuse(:of_merge(found))
     return false
   }
 
@@ -144,10 +146,7 @@ pub fn clear_typed() { change_freely(sheet => sheet.clear_typed()) }
 fn is_as_shown() -> Bool {
   shown = copy @current
   read_again()
-  if @current != shown {
-    refuse("Not changed. The sheet was changed in another tab, so look again.")
-  }
-
+  if @current != shown { refuse(:stale_sheet) }
   @current == shown
 }
 
@@ -157,17 +156,14 @@ pub fn mark_as_left(boat_id: Int) {
 
 pub fn unmark(boat_id: Int) {
   if not is_as_shown() { return }
-  next = with_boat_unmarked(@shares, boat_id) catch excess {
-    return refuse(words.too_many_packs(excess))
-  }
-
+  next = with_boat_unmarked(@shares, boat_id) catch found { return refuse(:of_unmark(found)) }
   put(next)
 }
 
 pub fn start_round(date: Date) -> Bool {
   if not is_as_shown() { return false }
-  next = next_round(@current, date) catch obstacle {
-    refuse("Not changed. {words.obstacle(obstacle, @current)}")
+  next = next_round(@current, date) catch found {
+    refuse(:of_round(found))
     return false
   }
 

@@ -31,7 +31,7 @@ pub helper entry_news(cursor: grid.cursor<Row>) {
   // The grid doesn't say what was wanted. It reads a name itself, so only it has a reason for one.
   fn explain_drop(entry: grid.Editing<Row>) {
     reason = field_at(entry.column.field)?.wanted() else cursor.editing?.problem else return
-    desk.refuse("“{entry.text}” wasn't kept. {reason}")
+    desk.warn("“{entry.text}” wasn't kept. {reason}")
   }
 
   // The grid announces "Changed 2 cells" even when the sheet has refused them. `cancel` clears

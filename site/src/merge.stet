@@ -5,7 +5,7 @@ import ./sheet { Sheet, Shelter }
 import ./supplies { Kg, People, Supply, Weight, by_supply }
 
 // Why two shelters can't be merged.
-pub type Hindrance =
+pub type MergeRefusal =
   // The sheet no longer has this shelter as she saw it.
   | changed(Shelter)
   | aboard(Shelter)
@@ -56,29 +56,29 @@ spec fn planned_for(sheet: Sheet) -> Int {
 }
 
 // An id isn't enough, since another tab may have given it to another shelter.
-fn position_of(shelter: Shelter, sheet: Sheet) -> Size fails Hindrance {
-  sheet.shelters.find(shelter) else fail Hindrance.changed(shelter)
+fn position_of(shelter: Shelter, sheet: Sheet) -> Size fails MergeRefusal {
+  sheet.shelters.find(shelter) else fail MergeRefusal.changed(shelter)
 }
 
 // What would stop this shelter from being merged into any other.
-pub fn check_can_close(closing: Shelter, sheet: Sheet) fails Hindrance {
+pub fn check_can_close(closing: Shelter, sheet: Sheet) fails MergeRefusal {
   _ = position_of(closing, sheet)
-  if closing.is_aboard() { fail Hindrance.aboard(closing) }
+  if closing.is_aboard() { fail MergeRefusal.aboard(closing) }
 }
 
 // An unknown population can only be added to nobody. If any other sum were left unknown, fewer
 // people would be planned for, and if it were given a number, a guess would pass for a count.
-fn people_together(closing: Shelter, staying: Shelter) -> People? fails Hindrance {
+fn people_together(closing: Shelter, staying: Shelter) -> People? fails MergeRefusal {
   if closing.people == 0 { return staying.people }
   if staying.people == 0 { return closing.people }
-  arriving = closing.people else fail Hindrance.uncounted(closing)
-  settled = staying.people else fail Hindrance.uncounted(staying)
+  arriving = closing.people else fail MergeRefusal.uncounted(closing)
+  settled = staying.people else fail MergeRefusal.uncounted(staying)
   people = arriving + settled
-  some(People.of(people) else fail Hindrance.too_many_people(staying, people))
+  some(People.of(people) else fail MergeRefusal.too_many_people(staying, people))
 }
 
 // The shelter that stays, as it will be.
-pub fn joined(sheet: Sheet, closing: Shelter, staying: Shelter) -> Shelter fails Hindrance {
+pub fn joined(sheet: Sheet, closing: Shelter, staying: Shelter) -> Shelter fails MergeRefusal {
   claim succeeds == can_be_merged(sheet, closing, staying)
   claim if succeeds { is_both(closing, staying, result) }
   claim never panics
@@ -97,13 +97,13 @@ pub fn joined(sheet: Sheet, closing: Shelter, staying: Shelter) -> Shelter fails
   for supply in Supply.all {
     stock = closing.stock.at(supply) + staying.stock.at(supply)
     next.stock.at(supply) =
-      Weight.of(stock) else fail Hindrance.too_much_stock(staying, supply, stock)
+      Weight.of(stock) else fail MergeRefusal.too_much_stock(staying, supply, stock)
   }
 
   next
 }
 
-pub fn merged(sheet: Sheet, closing: Shelter, staying: Shelter) -> Sheet fails Hindrance {
+pub fn merged(sheet: Sheet, closing: Shelter, staying: Shelter) -> Sheet fails MergeRefusal {
   require closing.id != staying.id
   claim succeeds == can_be_merged(sheet, closing, staying)
   claim never panics

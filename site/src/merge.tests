@@ -9,7 +9,7 @@ const camp = 4
 const clinic = 5
 const ridge = 6
 
-fn merge_rows(sheet: Sheet, from: Size, into: Size) -> Sheet fails Hindrance {
+fn merge_rows(sheet: Sheet, from: Size, into: Size) -> Sheet fails MergeRefusal {
   merged(sheet, sheet.shelters[from], sheet.shelters[into])
 }
 
@@ -27,7 +27,7 @@ test "a merge may bring the people to their limit, but not past it" {
   sheet.shelters[clinic].people = 99_905
   expect merge_rows(sheet, ridge, clinic).shelters[clinic].people == 100_000
   sheet.shelters[clinic].people = 99_906
-  expect merge_rows(sheet, ridge, clinic) fails Hindrance.too_many_people(_, 100_001)
+  expect merge_rows(sheet, ridge, clinic) fails MergeRefusal.too_many_people(_, 100_001)
 }
 
 test "a merge may bring any stock to its limit, but not past it" {
@@ -37,14 +37,14 @@ test "a merge may bring any stock to its limit, but not past it" {
   sheet.shelters[clinic].stock.at(supply) = 999_850
   expect merge_rows(sheet, ridge, clinic).shelters[clinic].stock.at(supply) == 1_000_000
   sheet.shelters[clinic].stock.at(supply) = 999_850.01
-  expect merge_rows(sheet, ridge, clinic) fails Hindrance.too_much_stock(_, _, 1_000_000.01)
+  expect merge_rows(sheet, ridge, clinic) fails MergeRefusal.too_much_stock(_, _, 1_000_000.01)
 }
 
 test "an unknown population isn't added to a count, or to another unknown one" {
   (from, into) = each((camp, school), (school, camp))
   var sheet = example_sheet(march(1))
   sheet.shelters[school].people = each(some(640), some(1), none)
-  expect merge_rows(sheet, from, into) fails Hindrance.uncounted(Shelter { people: none, .. })
+  expect merge_rows(sheet, from, into) fails MergeRefusal.uncounted(Shelter { people: none, .. })
 }
 
 test "an unknown population and nobody make an unknown population" {
@@ -57,7 +57,7 @@ test "an unknown population and nobody make an unknown population" {
 
 test "a stop that's aboard can take in another shelter, but can't close" {
   sheet = sailed_example()
-  expect merge_rows(sheet, school, mission) fails Hindrance.aboard(_)
+  expect merge_rows(sheet, school, mission) fails MergeRefusal.aboard(_)
   together = merge_rows(sheet, mission, school).shelters[school]
   expect together.people == 1060 and together.aboard == sheet.shelters[school].aboard
 }
@@ -66,5 +66,5 @@ test "a shelter that's no longer as it was seen isn't merged" {
   seen = example_sheet(march(1))
   var sheet = copy seen
   sheet.shelters[each(ridge, clinic)].stock.oil = 1
-  expect merged(sheet, seen.shelters[ridge], seen.shelters[clinic]) fails Hindrance.changed(_)
+  expect merged(sheet, seen.shelters[ridge], seen.shelters[clinic]) fails MergeRefusal.changed(_)
 }

@@ -4,6 +4,7 @@ import locale
 import widgets/dialog
 import ./desk
 import ./merge { check_can_close, joined }
+import ./refusals { reason }
 import ./sheet { Sheet, Shelter }
 import ./supplies { Supply }
 import ./warehouse { SupplyName }
@@ -60,7 +61,7 @@ fn problem_with(closing: Shelter, picked: Shelter?, sheet: Sheet) -> Text? {
     check_can_close(closing, sheet)
     _ = joined(sheet, closing, try picked)
   } catch found {
-    return words.hindrance(found, sheet)
+    return reason(:of_merge(found), sheet)
   }
 
   none

@@ -9,7 +9,7 @@ import ./supplies { Kg, Supply, by_supply }
 part proofs/plan
 
 // Why a sheet has no plan. Shelters and boats are given by their position.
-pub type Conflict =
+pub type PlanRefusal =
   | over_stock(supply: Supply, typed: Int)
   | over_weight(boat: Size, typed: Kg)
   | undeliverable(shelter: Size)
@@ -145,7 +145,7 @@ fn check_cargo(lines: [Line], sheet: Sheet) {
 
   for at, line in lines {
     if line.has_left and line.packs != sheet.shelters[shelter_of(at)].aboard.at(line.supply) {
-      fail Conflict.boat_has_left(shelter_of(at))
+      fail PlanRefusal.boat_has_left(shelter_of(at))
     }
   }
 }
@@ -154,17 +154,17 @@ fn check_typed(lines: [Line], limits: Limits) {
   claim succeeds == can_be_sent(lines, limits)
 
   for at, line in lines {
-    if line.packs > 0 and line.boat is none { fail Conflict.undeliverable(shelter_of(at)) }
+    if line.packs > 0 and line.boat is none { fail PlanRefusal.undeliverable(shelter_of(at)) }
   }
 
   for supply in Supply.all {
     typed = sharing.packs_of(lines, supply)
-    if typed > limits.warehouse.at(supply) { fail Conflict.over_stock(supply, typed) }
+    if typed > limits.warehouse.at(supply) { fail PlanRefusal.over_stock(supply, typed) }
   }
 
   for boat, limit in limits.boats {
     typed = sharing.load_of(lines, boat)
-    if typed > limit { fail Conflict.over_weight(boat, typed) }
+    if typed > limit { fail PlanRefusal.over_weight(boat, typed) }
   }
 }
 
@@ -256,7 +256,7 @@ fn checked_lines(sheet: Sheet) -> List<Line> {
       and every at, line in result { keeps_to_its_cargo(line, sheet.shelters[at / 4]) }
   }
 
-  if sheet.repeats_an_id() { fail Conflict.repeated_id }
+  if sheet.repeats_an_id() { fail PlanRefusal.repeated_id }
   lines = opening_lines(sheet)
   limits = limits_of(sheet)
   proof lines_have_what_is_aboard(lines, sheet)
@@ -266,7 +266,7 @@ fn checked_lines(sheet: Sheet) -> List<Line> {
   lines
 }
 
-pub fn conflict_in(sheet: Sheet) -> Conflict? {
+pub fn conflict_in(sheet: Sheet) -> PlanRefusal? {
   claim (result is none) == has_a_plan(sheet)
 
   _ = checked_lines(sheet) catch conflict { return conflict }
@@ -274,7 +274,7 @@ pub fn conflict_in(sheet: Sheet) -> Conflict? {
 }
 
 // Typed allocations may be neither cut nor over a limit, so a sheet that needs either has no plan.
-pub fn Plan.new(take sheet: Sheet) -> Plan fails Conflict {
+pub fn Plan.new(take sheet: Sheet) -> Plan fails PlanRefusal {
   claim succeeds == has_a_plan(old sheet)
   claim if succeeds { result.sheet == old sheet }
   claim terminates

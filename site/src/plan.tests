@@ -42,11 +42,11 @@ test "typed allocations may reach a limit, but not pass it" {
   sheet.shelters[2].typed.maize = 6
   expect packs(sheet, :maize) == [6, 0, 6]
   sheet.shelters[2].typed.soap = 1
-  expect Plan(sheet) fails Conflict.over_weight(1, 310)
+  expect Plan(sheet) fails PlanRefusal.over_weight(1, 310)
   sheet.terms.maize.warehouse = 11
-  expect Plan(sheet) fails Conflict.over_stock(:maize, 12)
+  expect Plan(sheet) fails PlanRefusal.over_stock(:maize, 12)
   sheet.shelters[2].boat_id = none
-  expect Plan(sheet) fails Conflict.undeliverable(2)
+  expect Plan(sheet) fails PlanRefusal.undeliverable(2)
 }
 
 test "a boat that has left keeps what's aboard, and the others share all that's on the shelves" {
@@ -64,7 +64,7 @@ test "nothing can be typed for a boat that has left but what's aboard" {
   sheet.shelters[1].typed.maize = 0
   expect packs(sheet, :maize) == [15, 0, 5]
   sheet.shelters[1].typed.maize = 1
-  expect Plan(sheet) fails Conflict.boat_has_left(1)
+  expect Plan(sheet) fails PlanRefusal.boat_has_left(1)
   sheet.shelters[0].typed.maize = 14
-  expect Plan(sheet) fails Conflict.boat_has_left(0)
+  expect Plan(sheet) fails PlanRefusal.boat_has_left(0)
 }

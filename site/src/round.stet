@@ -7,7 +7,7 @@ import ./sheet { Sheet, Shelter, no_packs, nothing_typed }
 import ./supplies { Kg, Supply, Weight }
 
 // Why there can't be a round on some date.
-pub type Obstacle = before_count | too_much_stock(shelter: Shelter, supply: Supply, stock: Kg)
+pub type RoundRefusal = before_count | too_much_stock(shelter: Shelter, supply: Supply, stock: Kg)
 
 // Its packs are aboard, and its list gives this day or an earlier one.
 spec fn lands_by(date: Date, shelter: Shelter) -> Bool {
@@ -69,7 +69,7 @@ fn stock_after(shelter: Shelter, supply: Supply, sheet: Sheet, days: DayCount) -
   need.left_after(days, shelter.aboard.at(supply))
 }
 
-fn carried_forward(shelter: Shelter, sheet: Sheet, days: DayCount) -> Shelter fails Obstacle {
+fn carried_forward(shelter: Shelter, sheet: Sheet, days: DayCount) -> Shelter fails RoundRefusal {
   claim if succeeds and (shelter.reachable_on is not none or not shelter.is_aboard()) {
     is_accounted_for(shelter, result, sheet, days)
   }
@@ -78,7 +78,7 @@ fn carried_forward(shelter: Shelter, sheet: Sheet, days: DayCount) -> Shelter fa
   for supply in Supply.all {
     stock = stock_after(shelter, supply, sheet, days)
     next.stock.at(supply) =
-      Weight.of(stock) else fail Obstacle.too_much_stock(shelter, supply, stock)
+      Weight.of(stock) else fail RoundRefusal.too_much_stock(shelter, supply, stock)
     if stock != shelter.stock.at(supply) { next.is_estimate.at(supply) = true }
   }
 
@@ -86,7 +86,7 @@ fn carried_forward(shelter: Shelter, sheet: Sheet, days: DayCount) -> Shelter fa
   Shelter { ..next, reachable_on: none, typed: nothing_typed, aboard: no_packs }
 }
 
-pub fn next_round(sheet: Sheet, date: Date) -> Sheet fails Obstacle {
+pub fn next_round(sheet: Sheet, date: Date) -> Sheet fails RoundRefusal {
   claim fails
     == (date < sheet.counted_on or any shelter in sheet.shelters {
       any supply: Supply { left_on(date, shelter, supply, sheet) > 1_000_000 * 100 }
@@ -113,7 +113,7 @@ pub fn next_round(sheet: Sheet, date: Date) -> Sheet fails Obstacle {
     }
   }
 
-  if date < sheet.counted_on { fail Obstacle.before_count }
+  if date < sheet.counted_on { fail RoundRefusal.before_count }
   days = date.day_number() - sheet.counted_on.day_number()
   var shelters = List<Shelter>()
   for shelter in sheet.shelters { shelters.push(carried_forward(shelter, sheet, days)) }

@@ -16,7 +16,7 @@ test "a round can't come before the count" {
     year: 2027,
     month: 2,
     day: 28,
-  }) fails Obstacle.before_count
+  }) fails RoundRefusal.before_count
 }
 
 test "stock is rounded down once, and not every day" {
@@ -37,7 +37,7 @@ test "a delivery may bring a stock to its limit, but not past it" {
   sheet.shelters[0].reachable_on = march(1)
   sheet.terms.maize.ration = 500
   expect next_round(sheet, march(2)).shelters[0].stock.maize == 1_000_000
-  expect next_round(sheet, march(1)) fails Obstacle.too_much_stock(_, :maize, 1_000_050)
+  expect next_round(sheet, march(1)) fails RoundRefusal.too_much_stock(_, :maize, 1_000_050)
 }
 
 test "the largest shelter can be carried from the first date to the last" {

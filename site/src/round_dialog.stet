@@ -6,6 +6,7 @@ import widgets/dialog
 import ./calendar_day { read_today }
 import ./desk
 import ./loading { loading_lists }
+import ./refusals { reason }
 import ./round { lists_overdue, next_round, stops_delivered }
 import ./sheet { Sheet }
 import ./words
@@ -45,8 +46,8 @@ pub view RoundDialog(on.close) {
 }
 
 fn problem_with(date: Date?, sheet: Sheet) -> Text? {
-  day = date else return "The round needs a real date, with a four-digit year."
-  _ = next_round(sheet, day) catch obstacle { return words.obstacle(obstacle, sheet) }
+  day = date else return reason(:undated_round, sheet)
+  _ = next_round(sheet, day) catch found { return reason(:of_round(found), sheet) }
   none
 }
 

@@ -45,7 +45,7 @@ action remove(shelter: Shelter) {
   skip if running
 
   if shelter.is_aboard() {
-    desk.refuse(words.tampering_refusal(:removed_stop(shelter), desk.current))
+    desk.refuse(:of_edit(:removed_stop(shelter)))
   } else if await dialog.confirm("Remove {shelter.name}?", accept: "Remove", is_destructive: true) {
     desk.remove_shelter(shelter)
   }

@@ -1,12 +1,7 @@
-// How the page writes its figures and its refusals.
+// How the page writes its figures, dates and names.
 import locale
 import time { Date }
-import ./cargo { Tampering }
 import ./cover { day, in_days }
-import ./departure { TooManyPacks }
-import ./merge { Hindrance }
-import ./plan { Conflict }
-import ./round { Obstacle }
 import ./sheet { Sheet, Shelter, label_key }
 import ./supplies { Kg, Supply }
 
@@ -84,70 +79,8 @@ pub fn count_age(sheet: Sheet, today: Date) -> Text? {
   if age > 0 { "The count was {span} ago" } else { "The count is {span} ahead" }
 }
 
-pub fn refusal(conflict: Conflict, sheet: Sheet) -> Text {
-  reason = match conflict {
-    :over_stock(supply, typed) => "Typed {supply.name} would come to {packs(typed, supply)}, with only {sheet.terms.at(supply).warehouse} in the warehouse."
-    :over_weight(at, load) if sheet.has_left(sheet.boats[at].id) => "{sheet.boat_labels()[at].text} has left with {kg(load)} aboard, so its limit can't be {kg(sheet.boats[at].limit)}."
-    :over_weight(at, typed) => "Typed packs would put {kg(typed)} on {sheet.boat_labels()[at].text}, over a limit of {kg(sheet.boats[at].limit)}."
-    :undeliverable(at) =>
-      "Typed packs for {sheet.shelters[at].name} need a boat and a delivery day."
-    :boat_has_left(at) =>
-      "Typed packs for {sheet.shelters[at].name} can't go on a boat that has left."
-    :repeated_id => "Two shelters, or two boats, couldn't be told apart."
-  }
-
-  "Not changed. {reason}"
-}
-
-// `sheet` is as it was before the edit.
-pub fn tampering_refusal(tampering: Tampering, sheet: Sheet) -> Text {
-  reason = match tampering {
-    :allocations(stop) => "{on_its_way(stop, sheet)}, so they can't be typed or freed."
-    :blank_day(stop) => "{on_its_way(stop, sheet)}, so it needs a delivery day."
-    :other_boat(stop) => "{on_its_way(stop, sheet)}, so its boat can't be changed."
-    :removed_stop(stop) => "{on_its_way(stop, sheet)}, so it can't be removed."
-    :removed_boat(stop) =>
-      "{boat_for(stop, sheet)} has left with packs aboard, so it can't be removed."
-    :pack_size(supply) =>
-      "{supply.label} is aboard a boat that has left, so its {supply.packs} can't change size."
-  }
-
-  "Not changed. {reason}"
-}
-
-fn on_its_way(stop: Shelter, sheet: Sheet) -> Text {
-  "The packs for {stop.name} have left on {boat_for(stop, sheet)}"
-}
-
 pub fn boat_for(stop: Shelter, sheet: Sheet) -> Text {
   sheet.boat_name(stop.boat_id) else panic("a stop has a boat")
-}
-
-pub fn too_many_packs(excess: TooManyPacks) -> Text {
-  "Not changed. The warehouse would have {packs_of(excess.packs, excess.supply)}, over the limit of 100,000."
-}
-
-pub fn obstacle(found: Obstacle, sheet: Sheet) -> Text {
-  match found {
-    :before_count =>
-      "The round can't be before the count, which was on {locale.date(sheet.counted_on, :long)}."
-    :too_much_stock(shelter, supply, stock) => too_much_stock(shelter, supply, stock)
-  }
-}
-
-fn too_much_stock(shelter: Shelter, supply: Supply, stock: Kg) -> Text {
-  "{shelter.name} would have {kg(stock)} of {supply.name}, over the limit of 1,000,000 kg."
-}
-
-pub fn hindrance(found: Hindrance, sheet: Sheet) -> Text {
-  match found {
-    :changed(shelter) => "{shelter.name} has been changed or removed in another tab."
-    :aboard(stop) => "{on_its_way(stop, sheet)}, so it can't be merged into another until a round has delivered them."
-    :uncounted(shelter) => "The population of {shelter.name} is unknown, so the people can't be added up. Type a figure for it first."
-    :too_many_people(shelter, count) =>
-      "{shelter.name} would have {people(count)}, over the limit of 100,000."
-    :too_much_stock(shelter, supply, stock) => too_much_stock(shelter, supply, stock)
-  }
 }
 
 // This is none if nothing is typed for the closing shelter.
