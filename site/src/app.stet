@@ -25,16 +25,17 @@ claim never uses Storage.set except [desk.save, damaged_sheets.dismiss]
 // Nothing is saved without first looking for what another tab has saved.
 claim before desk.save(_) { desk.read_again called }
 
-// Only these may change what's aboard. Every other edit has to prove to `put_edit` that it doesn't.
-claim never uses desk.put except [
-  desk.put_edit,
+// Only these may change what's aboard. Every other edit has to prove to `put_keeping_cargo` that it
+// doesn't.
+claim never uses desk.put_any_sheet except [
+  desk.put_keeping_cargo,
   desk.mark_as_left,
   desk.unmark,
   desk.start_round,
   desk.replace_sheet,
 ]
 
-claim never uses desk.save except [desk.put, desk.step_back, desk.step_forward]
+claim never uses desk.save except [desk.put_any_sheet, desk.step_back, desk.step_forward]
 
 // These two throw away what was typed, so they ask first.
 claim before desk.replace_sheet(_) { dialog.confirm returned true }

@@ -14,7 +14,7 @@ pub view Assumptions() {
       <input
         inputmode="numeric"
         value={desk.current.target_days}
-        on.change={desk.change(sheet => sheet.target_days = value)}
+        on.change={desk.change_keeping_shelters(sheet => sheet.target_days = value)}
       />
     </label>
     <label>
@@ -22,7 +22,7 @@ pub view Assumptions() {
       <input
         inputmode="numeric"
         value={desk.current.stand_in}
-        on.change={desk.change(sheet => sheet.stand_in = value)}
+        on.change={desk.change_keeping_shelters(sheet => sheet.stand_in = value)}
       />
     </label>
     // It comes last, so that it moves no field from under the click that ends a typed count.
@@ -53,7 +53,7 @@ view CountDate() {
     @is_typing = false
     if @draft == desk.current.counted_on { return }
     if @draft is some(date) and date.year >= 1000 {
-      desk.change(sheet => sheet.counted_on = date)
+      desk.change_keeping_shelters(sheet => sheet.counted_on = date)
     } else {
       desk.refuse(:undated_count)
       @draft = desk.current.counted_on

@@ -1,4 +1,5 @@
-// The sheet that's open, which is kept in the browser. Every edit to it goes through `put`.
+// The sheet that's open, which is kept in the browser. Every edit to it goes through
+// `put_any_sheet`.
 import router
 import storage
 import time { Date }
@@ -68,7 +69,7 @@ fn save(next: SoundSheet) {
 }
 
 // Returns false, and tells the person why, if the sheet's typed allocations couldn't be kept.
-fn put(next: Sheet) -> ignorable Bool {
+fn put_any_sheet(next: Sheet) -> ignorable Bool {
   claim result == plan.has_a_plan(next)
   claim before save(kept) { kept.sheet == next }
 
@@ -85,14 +86,14 @@ fn put(next: Sheet) -> ignorable Bool {
   true
 }
 
-fn put_edit(next: Sheet) -> ignorable Bool {
+fn put_keeping_cargo(next: Sheet) -> ignorable Bool {
   proved require keeps_cargo(@current, next)
 
-  put(next)
+  put_any_sheet(next)
 }
 
-// It may change anything but what's aboard.
-fn change_freely(make_change: fn(edit Sheet)) -> ignorable Bool {
+// An edit that would change what's aboard is refused.
+fn change_keeping_cargo(make_change: fn(edit Sheet)) -> ignorable Bool {
   read_again()
   var next = copy @current
   make_change(edit next)
@@ -101,13 +102,13 @@ fn change_freely(make_change: fn(edit Sheet)) -> ignorable Bool {
     return false
   }
 
-  put_edit(next)
+  put_keeping_cargo(next)
 }
 
 // Each caller has to prove that it leaves the shelters and their typed allocations alone. Only the
 // functions below this one may change them.
-pub fn change(make_change: fn(edit Sheet)) -> ignorable Bool {
-  change_freely(next => {
+pub fn change_keeping_shelters(make_change: fn(edit Sheet)) -> ignorable Bool {
+  change_keeping_cargo(next => {
     before = copy next
     make_change(edit next)
     must_keep_shelters(before, next)
@@ -119,11 +120,11 @@ fn must_keep_shelters(before: Sheet, after: Sheet) {
 }
 
 pub fn write_cells(edits: [grid.Edit<Row>]) -> Bool {
-  change_freely(sheet => write_edits(edit sheet, edits))
+  change_keeping_cargo(sheet => write_edits(edit sheet, edits))
 }
 
 pub fn remove_shelter(shelter: Shelter) {
-  change_freely(sheet => if sheet.shelters.has(shelter) {
+  change_keeping_cargo(sheet => if sheet.shelters.has(shelter) {
     sheet.remove_shelter(shelter)
   } else {
     refuse(:stale_shelter(shelter))
@@ -137,10 +138,10 @@ pub fn merge_shelters(closing: Shelter, staying: Shelter) -> Bool {
     return false
   }
 
-  put_edit(next)
+  put_keeping_cargo(next)
 }
 
-pub fn clear_typed() { change_freely(sheet => sheet.clear_typed()) }
+pub fn clear_typed() { change_keeping_cargo(sheet => sheet.clear_typed()) }
 
 // For a step that she takes on what the page shows, and might not take on another tab's sheet.
 fn is_as_shown() -> Bool {
@@ -151,13 +152,13 @@ fn is_as_shown() -> Bool {
 }
 
 pub fn mark_as_left(boat_id: Int) {
-  if is_as_shown() { put(with_boat_marked(@shares, boat_id)) }
+  if is_as_shown() { put_any_sheet(with_boat_marked(@shares, boat_id)) }
 }
 
 pub fn unmark(boat_id: Int) {
   if not is_as_shown() { return }
   next = with_boat_unmarked(@shares, boat_id) catch found { return refuse(:of_unmark(found)) }
-  put(next)
+  put_any_sheet(next)
 }
 
 pub fn start_round(date: Date) -> Bool {
@@ -167,12 +168,12 @@ pub fn start_round(date: Date) -> Bool {
     return false
   }
 
-  put(next)
+  put_any_sheet(next)
 }
 
 pub fn replace_sheet(next: Sheet) {
   read_again()
-  put(next)
+  put_any_sheet(next)
 }
 
 pub fn step_back() {

@@ -7,7 +7,7 @@ import ./words
 
 pub view Fleet() {
   fn add() {
-    desk.change(sheet => sheet.add_boat())
+    desk.change_keeping_shelters(sheet => sheet.add_boat())
     if desk.current.boats.last() is some(boat) { Window.focus("boat-{boat.id}") }
   }
 
@@ -33,7 +33,9 @@ view BoatRow(at: Size, boat: Boat, label: Str) {
       id="boat-{boat.id}"
       aria-label="Name of {label}"
       value={boat.name}
-      on.change={desk.change(sheet => sheet.change_boat(boat.id, it => it.name = value))}
+      on.change={desk.change_keeping_shelters(
+        sheet => sheet.change_boat(boat.id, it => it.name = value)
+      )}
     />
     <span class="input">
       <span>"Limit"</span>
@@ -41,7 +43,9 @@ view BoatRow(at: Size, boat: Boat, label: Str) {
         aria-label="Limit of {label}"
         inputmode="decimal"
         value={boat.limit}
-        on.change={desk.change(sheet => sheet.change_boat(boat.id, it => it.limit = value))}
+        on.change={desk.change_keeping_shelters(
+          sheet => sheet.change_boat(boat.id, it => it.limit = value)
+        )}
       />
       <span>"kg"</span>
     </span>
@@ -66,7 +70,7 @@ view BoatRow(at: Size, boat: Boat, label: Str) {
     <button
       class="ghost icon"
       aria-label="Remove {label}"
-      on.click={desk.change(sheet => sheet.remove_boat(boat.id))}
+      on.click={desk.change_keeping_shelters(sheet => sheet.remove_boat(boat.id))}
     >
       <Icon name={icons.trash_2}/>
     </button>

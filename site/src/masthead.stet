@@ -13,7 +13,7 @@ pub view Masthead() {
       aria-label="Name of this sheet"
       placeholder="Name this sheet"
       value={desk.current.title}
-      on.change={desk.change(sheet => sheet.title = value.trim())}
+      on.change={desk.change_keeping_shelters(sheet => sheet.title = value.trim())}
     />
     <button on.click={@is_asking_for_round = true}>
       <Icon name={icons.calendar_arrow_up}/>"Next round"

@@ -57,7 +57,7 @@ pub view RationGrid() {
     queue if running
 
     @cursor.cancel()
-    desk.change(sheet => sheet.add_shelter())
+    desk.change_keeping_shelters(sheet => sheet.add_shelter())
     @table.sort_by(none)
 
     // A change of order sends the cursor to the first row, so that has to be over first.

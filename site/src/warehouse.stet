@@ -58,7 +58,9 @@ view SupplyCard(supply: Supply) {
             aria-label="{supply.label} in the warehouse"
             inputmode="numeric"
             value={@terms.warehouse}
-            on.change={desk.change(sheet => sheet.terms.at(supply).warehouse = value)}
+            on.change={desk.change_keeping_shelters(
+              sheet => sheet.terms.at(supply).warehouse = value
+            )}
           />
           {supply.packs}
         </span>
@@ -70,7 +72,7 @@ view SupplyCard(supply: Supply) {
             aria-label="{supply.label} in each {supply.pack}"
             inputmode="decimal"
             value={@terms.pack}
-            on.change={desk.change(sheet => sheet.terms.at(supply).pack = value)}
+            on.change={desk.change_keeping_shelters(sheet => sheet.terms.at(supply).pack = value)}
           />
           "kg"
         </span>
@@ -82,7 +84,7 @@ view SupplyCard(supply: Supply) {
             aria-label="{supply.label} daily ration"
             inputmode="decimal"
             value={@terms.ration}
-            on.change={desk.change(sheet => sheet.terms.at(supply).ration = value)}
+            on.change={desk.change_keeping_shelters(sheet => sheet.terms.at(supply).ration = value)}
           />
           "g each"
         </span>
