@@ -3,8 +3,7 @@ import time { Date }
 import ./example { example_sheet }
 import ./fixtures { march, small_sheet }
 import ./sheet { Sheet, Shelter }
-import ./sheet_file { write_sheet }
-import ./steps { enter, maize, open_with }
+import ./steps { enter, maize, open_with, store_sheet }
 
 with test_tabs
 
@@ -85,7 +84,7 @@ test "the age and the passed stops follow her own calendar, and no figure does" 
   tab = open_blank_tab()
   tab.set_time_zone(zone)
   tab.visit("/")
-  tab.store(:unsent, "ration-sheet", write_sheet(sheet_counted_on(march(1))))
+  store_sheet(tab, sheet_counted_on(march(1)))
   figures = tab.texts(css(".rations td, .supply-card"))
 
   wait(evening)
@@ -97,7 +96,7 @@ test "the age and the passed stops follow her own calendar, and no figure does" 
 
   for days in [-400, -1, 0, 2, 3, 7, 366] {
     counted_on = march(2).plus_days(-days) else panic("that's a day")
-    tab.store(:unsent, "ration-sheet", write_sheet(sheet_counted_on(counted_on)))
+    store_sheet(tab, sheet_counted_on(counted_on))
     expect_age(tab, days)
   }
 }

@@ -1,9 +1,8 @@
 import test_tabs { css }
 import ./fixtures { march, marked, sailed_example, small_sheet }
-import ./sheet_file { write_sheet }
 import ./steps {
-  cell, cells_under, clear, enter, open_with, overtype, paste_at, sacks, saved_sheet, take_refusal,
-  warehouse,
+  cell, cells_under, clear, enter, open_with, overtype, paste_at, replace_with, sacks, saved_sheet,
+  store_sheet, take_refusal, warehouse,
 }
 
 with test_tabs
@@ -110,19 +109,14 @@ test "a yes doesn't remove a shelter whose boat has left meanwhile" {
   tab = open_with(small_sheet())
   tab.click(cell(0, :name))
   tab.click("Remove shelter")
-  tab.store(
-    :unsent,
-    "ration-sheet",
-    write_sheet(marked(small_sheet(), [7])),
-    is_heard: each(true, false),
-  )
+  store_sheet(tab, marked(small_sheet(), [7]), is_heard: each(true, false))
   tab.click("Remove")
   expect saved_sheet(tab) == marked(small_sheet(), [7])
 }
 
 test "New, Undo and Redo replace the whole sheet, whatever is aboard" {
   tab = open_with(sailed_example())
-  for button in ["New", "Example sheet", "Replace"] { tab.click(button) }
+  replace_with(tab, "Example sheet")
   expect warehouse(tab) == "110, 24, 40, 12"
   tab.click("Undo")
   expect saved_sheet(tab) == sailed_example()

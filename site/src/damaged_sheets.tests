@@ -2,7 +2,9 @@ import random
 import test_tabs { BrowserTab, css, open_tab, wait }
 import ./fixtures { small_sheet }
 import ./sheet_file { write_sheet }
-import ./steps { cells_under, enter, maize, overtype, saved_sheet }
+import ./steps {
+  cells_under, enter, maize, overtype, saved_sheet, storage_key, store_sheet, store_text,
+}
 
 with test_tabs
 
@@ -20,7 +22,7 @@ fn offered(tab: BrowserTab) -> List<Text> {
 test "a damaged sheet is offered through edits and reloads, until it's dismissed" {
   set_time_limit(120s)
   tab = open_tab("/")
-  tab.store(:unsent, "ration-sheet", "broken text")
+  store_text(tab, "broken text")
   tab.reload()
   expect maize(tab) == "46, 12, 0, 29, 14, 6, 3"
   expect tab.is_visible("The saved sheet couldn't be read, so this is the example.")
@@ -36,7 +38,7 @@ test "a damaged sheet is offered through edits and reloads, until it's dismissed
   expect not tab.has_text(css("main"), "The saved sheet couldn't be read")
   expect cells_under(tab, :people)[0] == "1,200"
 
-  tab.store(:unsent, "ration-sheet", "broken again")
+  store_text(tab, "broken again")
   tab.reload()
   expect offered(tab) == ["broken again"]
 }
@@ -63,7 +65,7 @@ test "whatever two tabs do, each offers just the damaged texts that nobody has d
     match rng.below(6) {
       0 | 1 if is_saved_over => {
         text = texts[rng.below(texts.size)]
-        tab.store(:unsent, "ration-sheet", text)
+        store_text(tab, text)
         waiting.add(text)
         is_saved_over = false
       }
@@ -88,7 +90,7 @@ test "any number of damaged sheets are each offered, byte for byte" {
   set_time_limit(120s)
   tab = open_tab("/")
   for text in damaged_texts() {
-    tab.store(:unsent, "ration-sheet", text, is_heard: false)
+    store_text(tab, text, is_heard: false)
     tab.click("Add boat")
   }
 
@@ -101,7 +103,7 @@ test "one that's dismissed before any edit stays away, and the same damage bring
   set_time_limit(120s)
   tab = open_tab("/")
   for _ in 0..2 {
-    tab.store(:unsent, "ration-sheet", "broken text")
+    store_text(tab, "broken text")
     expect offered(tab) == ["broken text"]
     tab.click("Dismiss this notice")
     expect offered(tab) == []
@@ -110,20 +112,20 @@ test "one that's dismissed before any edit stays away, and the same damage bring
     expect offered(tab) == []
   }
 
-  expect tab.stored(:unsent, "ration-sheet.dismissed") == "broken text"
+  expect tab.stored(:unsent, "{storage_key}.dismissed") == "broken text"
 }
 
 test "dismissing doesn't lose a sheet that another tab has saved unheard" {
   tab = open_tab("/")
-  tab.store(:unsent, "ration-sheet", "broken text")
-  tab.store(:unsent, "ration-sheet", write_sheet(small_sheet()), is_heard: false)
+  store_text(tab, "broken text")
+  store_sheet(tab, small_sheet(), is_heard: false)
   tab.click("Dismiss this notice")
   expect saved_sheet(tab) == small_sheet()
 }
 
 test "with storage full, the text is still offered, and dismissing it doesn't lose her edits" {
   tab = open_tab("/")
-  tab.store(:unsent, "ration-sheet", "broken text")
+  store_text(tab, "broken text")
   tab.set_storage_full(true)
   overtype(tab, 0, :people, "1200")
   expect offered(tab) == ["broken text"]
@@ -133,7 +135,7 @@ test "with storage full, the text is still offered, and dismissing it doesn't lo
 
 test "the notice is printed only while the example stands in for the damaged sheet" {
   tab = open_tab("/")
-  tab.store(:unsent, "ration-sheet", "broken text")
+  store_text(tab, "broken text")
   for printed in ["The saved sheet couldn't be read, so this is the example.", ""] {
     tab.set_printing(true)
     expect tab.texts(css(".damaged")).join("") == printed
@@ -145,7 +147,7 @@ test "the notice is printed only while the example stands in for the damaged she
 test "damage that Undo comes upon is offered too" {
   tab = open_tab("/")
   tab.click("Add boat")
-  tab.store(:unsent, "ration-sheet", "broken text", is_heard: false)
+  store_text(tab, "broken text", is_heard: false)
   tab.click("Undo")
   expect offered(tab) == ["broken text"]
 }

@@ -5,9 +5,8 @@ import ./drawn { drawn_sheets }
 import ./fixtures { ridge_sheet }
 import ./plan { Plan }
 import ./sheet { Sheet, Shelter }
-import ./sheet_file { write_sheet }
 import ./supplies { Supply }
-import ./steps { Heading, cell, cells_under, maize, open_example, open_with, overtype }
+import ./steps { Heading, cell, cells_under, maize, open_example, open_with, overtype, store_sheet }
 
 with test_tabs
 
@@ -75,7 +74,7 @@ test "the cover, the cards and the shortfalls show a lack just where someone goe
   tab = open_with(ridge_sheet())
   for sheet in sheets_to_show() {
     shares = Plan(sheet)
-    tab.store(:unsent, "ration-sheet", write_sheet(sheet))
+    store_sheet(tab, sheet)
     tab.click("Shortfalls")
     printed = tab.texts(css("tbody td")).chunks(5).map(row => copy row)
     tab.click("Ration sheet")

@@ -2,7 +2,9 @@ import random
 import test_tabs { BrowserTab, css, wait }
 import time { Date }
 import ./fixtures { church, clinic, large_sheet, march }
-import ./steps { cells_under, maize, open_example, open_with, overtype, paste_at, saved_sheet }
+import ./steps {
+  cells_under, header, maize, open_example, open_with, overtype, paste_at, saved_sheet,
+}
 
 const refusal = "Next delivery dd/mm/yyyy: Give the day, month and year in that order, such as 05/03/2027 for 5 March."
 
@@ -97,7 +99,7 @@ test "a day that could be in either of two years needs its year" {
 
 test "the page gives the order before anything is typed" with test_tabs {
   tab = open_example("en-US")
-  expect tab.has_text(css(".rations th:nth-child(3)"), "dd/mm/yyyy")
+  expect tab.has_text(header(:delivery), "dd/mm/yyyy")
   expect tab.is_visible("Type a delivery as day/month/year")
 }
 

@@ -3,7 +3,8 @@ import ./example { example_sheet }
 import ./fixtures { church, march, school, small_sheet }
 import ./sheet { Shelter, Terms }
 import ./steps {
-  Heading, cell, cells_under, enter, maize, open_small, open_with, overtype, paste_at, saved_sheet,
+  Heading, cell, cells_under, enter, maize, open_small, open_with, overtype, paste_at, replace_with,
+  saved_sheet, store_sheet, store_text,
 }
 import ./supplies { BySupply, Supply }
 
@@ -45,7 +46,7 @@ test "two tabs can't type the same sacks twice, or undo each other's work" {
 
 test "the page says when the saved sheet is damaged" {
   tab = open_tab("/")
-  tab.store(:unsent, "ration-sheet", "not a sheet")
+  store_text(tab, "not a sheet")
   tab.reload()
   expect tab.is_visible("The saved sheet couldn't be read, so this is the example.")
 }
@@ -139,7 +140,7 @@ test "a yes to removing the clinic doesn't remove a shelter that has taken its i
   second = open_tab("/")
   first.click(cell(2, :name))
   first.click("Remove shelter")
-  for button in ["New", "Example sheet", "Replace"] { second.click(button) }
+  replace_with(second, "Example sheet")
   first.click("Remove")
   expect saved_sheet(first).shelters.size == 7
   expect first.is_visible("Not changed. Clinic has been changed or removed in another tab.")
@@ -147,21 +148,22 @@ test "a yes to removing the clinic doesn't remove a shelter that has taken its i
 
 test "Undo after a new sheet brings back what another tab saved while this one slept" {
   tab = open_small()
-  tab.store(:unsent, "ration-sheet", write_sheet(typed_sheet()), is_heard: false)
-  for button in ["New", "Empty sheet", "Replace", "Undo"] { tab.click(button) }
+  store_sheet(tab, typed_sheet(), is_heard: false)
+  replace_with(tab, "Empty sheet")
+  tab.click("Undo")
   expect saved_sheet(tab) == typed_sheet()
 }
 
 test "no button loses what another tab has saved unheard" {
   set_time_limit(240s)
-  buttons: List<Text> = each(
-    ["Add shelter"],
-    ["Add boat"],
-    ["Remove Egret"],
-    ["Clear 5 typed allocations"],
-    ["Remove shelter", "Remove"],
-    ["New", "Example sheet", "Replace"],
-    ["Undo"],
+  button = each(
+    "Add shelter",
+    "Add boat",
+    "Remove Egret",
+    "Clear 5 typed allocations",
+    "Remove shelter",
+    "New",
+    "Undo",
   )
   tab = open_with(typed_sheet())
   enter(tab, "Days to cover", "9")
@@ -169,11 +171,12 @@ test "no button loses what another tab has saved unheard" {
   // Its shelters have the same ids, and are other places.
   var theirs = typed_sheet()
   for edit shelter in theirs.shelters { shelter.name = "Farm {shelter.id}" }
-  tab.store(:unsent, "ration-sheet", write_sheet(theirs), is_heard: false)
+  store_sheet(tab, theirs, is_heard: false)
 
-  for button in buttons { tab.click(button) }
+  if button == "New" { replace_with(tab, "Example sheet") } else { tab.click(button) }
+  if button == "Remove shelter" { tab.click("Remove") }
   farms = saved_sheet(tab).shelters.count(shelter => shelter.name.starts_with("Farm"))
-  expect farms == if buttons.has("Replace") { 0 } else { 3 }
+  expect farms == if button == "New" { 0 } else { 3 }
   if tab.is_enabled("Undo") { tab.click("Undo") }
   expect saved_sheet(tab) == theirs
 }
@@ -185,7 +188,7 @@ test "Redo doesn't save over what another tab has saved unheard" {
   tab.click("Undo")
   var theirs = example_sheet(march(1))
   theirs.shelters[0].people = 1200
-  tab.store(:unsent, "ration-sheet", write_sheet(theirs), is_heard: false)
+  store_sheet(tab, theirs, is_heard: false)
 
   if each(true, false) {
     tab.click("Redo")

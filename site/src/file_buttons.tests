@@ -1,43 +1,38 @@
 import test_tabs { BrowserTab, css, open_tab, wait }
 import ./fixtures { church, school, small_sheet }
-import ./steps { cells_under, enter, open_small, overtype, saved_sheet }
+import ./steps {
+  ask_for_new, cells_under, choose_file, download_csv, download_sheet, enter, open_small, overtype,
+  replace_with, replace_with_file, saved_sheet,
+}
 
 with test_tabs
 
 test "a downloaded sheet opens on another device" {
   tab = open_small()
   overtype(tab, 0, :maize_send, "1")
-  tab.click("Download")
-  tab.click("The sheet, to open here again")
-  file = tab.downloads()[0]
+  file = download_sheet(tab)
   expect file.name == "rations-2027-03-01.json"
 
   other = open_tab("/", browser: "laptop")
-  other.add_file(file.name, "application/json", file.body)
-  other.type("Open", file.name)
-  other.click("Replace")
+  replace_with_file(other, file.body)
   expect cells_under(other, :maize_send) == ["typed 1", "7", "4"]
 
   // The same file can be chosen again.
   other.click("Undo")
-  other.type("Open", file.name)
-  other.click("Replace")
+  replace_with_file(other, file.body)
   expect cells_under(other, :maize_send) == ["typed 1", "7", "4"]
 }
 
 test "a file that isn't a sheet changes nothing" {
   tab = open_small()
-  tab.add_file("notes.json", "application/json", "[]".bytes)
-  tab.type("Open", "notes.json")
+  choose_file(tab, "[]")
   expect tab.is_visible("That file isn't a ration sheet, or it's damaged.")
   expect cells_under(tab, :maize_send) == ["5", "4", "3"]
 }
 
 test "the spreadsheet has each shelter's packs and shortfalls" {
   tab = open_small()
-  tab.click("Download")
-  tab.click("The allocations, for a spreadsheet")
-  text = tab.downloads()[0].text().replace("\"", "")
+  text = download_csv(tab).text().replace("\"", "")
   lines = text.lines()
   expect lines[0].contains("Boat,Maize sacks to send,Maize sacks short,Beans")
   expect lines[1..] == [
@@ -49,13 +44,10 @@ test "the spreadsheet has each shelter's packs and shortfalls" {
 
 test "replacing the sheet can be declined or undone" {
   tab = open_small()
-  tab.click("New")
-  tab.click("Example sheet")
+  ask_for_new(tab, "Example sheet")
   tab.click("Cancel")
   expect cells_under(tab, :name).size == 3
-  tab.click("New")
-  tab.click("Example sheet")
-  tab.click("Replace")
+  replace_with(tab, "Example sheet")
   expect cells_under(tab, :name).size == 7
   tab.click("Undo")
   expect cells_under(tab, :name).size == 3
@@ -65,11 +57,9 @@ test "replacing the sheet can be declined or undone" {
 fn ask_to_replace(tab: BrowserTab, replacement: Str) -> Text {
   overtype(tab, school, :name, "Escola")
   if replacement == "Open" {
-    tab.add_file("other.json", "application/json", write_sheet(small_sheet()).bytes)
-    tab.type("Open", "other.json")
+    choose_file(tab, write_sheet(small_sheet()))
   } else {
-    tab.click("New")
-    tab.click(replacement)
+    ask_for_new(tab, replacement)
   }
 
   tab.texts(css("dialog p")).join(" ")
@@ -120,9 +110,7 @@ test "whatever stops Undo from bringing a replaced sheet back, the question has 
 
 test "an empty sheet can be filled in as far as a loading list" {
   tab = open_small()
-  tab.click("New")
-  tab.click("Empty sheet")
-  tab.click("Replace")
+  replace_with(tab, "Empty sheet")
   expect tab.is_visible("Add a shelter, and then type along its row.")
   enter(tab, "Stock counted on", "2027-03-01")
   enter(tab, "Maize in the warehouse", "30")
@@ -139,9 +127,7 @@ test "the spreadsheet quotes an awkward name, and keeps one from being taken for
   tab = open_tab("/")
   overtype(tab, school, :name, `Escola "A", Búzi`)
   overtype(tab, church, :name, "=1+1")
-  tab.click("Download")
-  tab.click("The allocations, for a spreadsheet")
-  file = tab.downloads()[0]
+  file = download_csv(tab)
   expect file.name == "rations-2027-03-01.csv" and file.body.starts_with("\u{feff}")
   rows = file.text().lines()[1..]
   expect rows[school]

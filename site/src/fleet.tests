@@ -1,7 +1,7 @@
 import test_tabs { css }
 import ./fixtures { small_sheet }
 import ./sheet { Boat }
-import ./steps { cells_under, enter, open_small, open_with, overtype }
+import ./steps { cells_under, download_csv, enter, open_small, open_with, overtype }
 
 with test_tabs
 
@@ -57,11 +57,10 @@ test "however names repeat, each boat is called one thing everywhere, and no oth
   expect tab.texts(css(".paper h2")) == called.map(name => "Loading list: {name}")
   expect tab.texts(css("thead th:first-child")) == called.map(name => "Stops of {name}")
 
-  tab.click("Download")
-  tab.click("The allocations, for a spreadsheet")
+  csv = download_csv(tab).text()
   tab.click("Ration sheet")
   for at, name in called {
-    expect tab.downloads()[0].text().lines()[at + 1].contains(",{name},")
+    expect csv.lines()[at + 1].contains(",{name},")
     expect tab.value("Name of {name}") == name or tab.is_visible("Listed as {name}")
     overtype(tab, at, :maize_send, "5")
     expect tab.has_text(css(".toast"), "250 kg on {name},")

@@ -3,6 +3,7 @@ import ./example { example_sheet }
 import ./fixtures { church, clinic, march, market, ridge, school }
 import ./steps {
   cell, cells_under, current_cell, editor, maize, on_hand, press_each, press_keys, saved_sheet,
+  sort_by,
 }
 
 with test_tabs
@@ -69,7 +70,7 @@ test "an arrow leaves a bad entry open with the reason, as Enter does" {
 
 test "Down goes to the shelter that was below, though saving moves the rows" {
   tab = open_tab("/")
-  tab.click("People")
+  sort_by(tab, :people)
   tab.click(cell(0, :people))
   press_each(tab, ["9", "0", "0", "down", "1", "6", "0", "enter"])
   expect saved_sheet(tab).shelters.map(shelter => shelter.people else 0)

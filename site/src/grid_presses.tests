@@ -1,8 +1,8 @@
 import test_tabs { BrowserTab, css, open_tab }
 import ./fixtures { camp, church, clinic, school }
 import ./steps {
-  cell, cells_under, click_slowly, double_tap, editor, maize, open_with_touch, swipe_from,
-  take_refusal, on_hand, overtype, press_each, press_keys, sort_by,
+  cell, cells_under, click_slowly, double_tap, editor, header, maize, on_hand, open_with_touch,
+  overtype, press_each, press_keys, sort_by, swipe_from, take_refusal,
 }
 
 with test_tabs
@@ -23,7 +23,7 @@ test "a click goes to the shelter that she pressed, though saving moves the rows
   target = cell(1, :maize_stock)
   if each(false, true) { click_slowly(tab, target) } else { tab.click(target) }
   press_each(tab, ["7", "5", "enter"])
-  expect tab.attribute(css(".rations th:nth-child(7)"), "aria-sort") == "ascending"
+  expect tab.attribute(header(:maize_cover), "aria-sort") == "ascending"
   tab.reload()
   expect on_hand(tab, :maize_stock) == "300 650 2,300 250 350 75 400"
   expect maize(tab) == "46, 13, 0, 29, 14, 8, 0"

@@ -1,10 +1,9 @@
 // Marking a boat as left, and what the page then shows.
 import test_tabs { css, open_tab }
 import ./fixtures { marked, sailed_example, small_sheet }
-import ./sheet_file { write_sheet }
 import ./steps {
-  cells_under, enter, mark, open_small, open_with, overtype, sacks, saved_sheet, take_refusal,
-  unmark, warehouse,
+  cells_under, download_csv, enter, mark, open_small, open_with, overtype, replace_with_file, sacks,
+  saved_sheet, store_sheet, store_text, take_refusal, unmark, warehouse,
 }
 
 with test_tabs
@@ -74,7 +73,7 @@ test "a boat isn't marked or unmarked on a sheet that another tab has changed un
   tab.click("Loading lists")
   var theirs = marked(small_sheet(), [4])
   theirs.shelters[0].people = 500
-  tab.store(:unsent, "ration-sheet", write_sheet(theirs), is_heard: false)
+  store_sheet(tab, theirs, is_heard: false)
   tab.click(each("Mark as left: Heron", "Not left after all: Egret"))
   expect take_refusal(tab) == "Not changed. The sheet was changed in another tab, so look again."
   expect saved_sheet(tab) == theirs and tab.is_visible("500 people")
@@ -102,9 +101,7 @@ test "the grid, the cards and the spreadsheet tell what's aboard from what's to 
   tab.resize(1280, 800)
   expect not tab.overflows_horizontally(css(".rations, .rations td"))
 
-  tab.click("Download")
-  tab.click("The allocations, for a spreadsheet")
-  csv = tab.downloads()[0].text()
+  csv = download_csv(tab).text()
   expect csv.lines().map(line => line.cut_last(',').1 else "")
     == ["Aboard", "yes", "yes", "yes", "no", "no", "no", "no"]
 }
@@ -156,12 +153,10 @@ test "an older sheet, saved or downloaded, has its old figures and can have a bo
   set_time_limit(120s)
   tab = open_tab("/")
   if each(true, false) {
-    tab.store(:unsent, "ration-sheet", older_sheet)
+    store_text(tab, older_sheet)
     tab.reload()
   } else {
-    tab.add_file("rations.json", "application/json", older_sheet.bytes)
-    tab.type("Open", "rations.json")
-    tab.click("Replace")
+    replace_with_file(tab, older_sheet)
   }
 
   expect cells_under(tab, :maize_send) == ["5", "4", "3"]

@@ -3,10 +3,9 @@ import ./example { example_sheet }
 import ./fixtures {
   camp, church, clinic, large_sheet, march, marked, market, mission, ridge, sailed_example, school,
 }
-import ./sheet_file { write_sheet }
 import ./steps {
-  Heading, cell, cells_under, maize, open_with, overtype, press_keys, saved_sheet, start_round,
-  warehouse,
+  Heading, cell, cells_under, maize, open_with, overtype, press_keys, replace_with, saved_sheet,
+  sort_by, start_round, store_sheet, warehouse,
 }
 
 with test_tabs
@@ -40,7 +39,7 @@ fn entries(tab: BrowserTab, row: Int) -> Text {
 
 test "the other shelters are offered in the sheet's order, with none picked" {
   tab = open_tab("/")
-  tab.click("People")
+  sort_by(tab, :people)
   ask_to_merge(tab, row_of(tab, "Bandua church"), "Grudja clinic")
   tab.press("escape")
   tab.click("Merge into…")
@@ -94,7 +93,7 @@ test "the clinic merged into the ridge has the ridge's day" {
 test "in a sorted grid, the shelter that stays is selected in its new place" {
   set_time_limit(120s)
   tab = open_tab("/")
-  tab.click("People")
+  sort_by(tab, :people)
   merge_row(tab, row_of(tab, "Estaquinha mission"), "Bandua church")
   expect selected(tab) == "Bandua church"
   expect cells_under(tab, :people) == ["95", "150", "480", "640", "730", "unknown"]
@@ -216,7 +215,8 @@ test "shelters whose names only look alike are told apart, even if nothing else 
 
 test "with one shelter, there's no merge to offer" {
   tab = open_tab("/")
-  for button in ["New", "Empty sheet", "Replace", "Add shelter"] { tab.click(button) }
+  replace_with(tab, "Empty sheet")
+  tab.click("Add shelter")
   expect tab.is_visible("Remove shelter") and not tab.is_visible("Merge into…")
   tab.click("Add shelter")
   expect tab.is_visible("Merge into…")
@@ -311,7 +311,7 @@ test "on a small phone, a district's shelters can be merged, however long their 
   tab.add_touch_screen()
   tab.resize(320, 568)
   tab.visit("/")
-  tab.store(:unsent, "ration-sheet", write_sheet(sheet))
+  store_sheet(tab, sheet)
   tab.tap("Merge into…")
   tab.type("Shelter that stays", name)
   box = tab.bounding_box(css(".merge"))
@@ -328,7 +328,7 @@ test "a merge isn't made if another tab has changed either shelter unheard" {
   ask_to_merge(tab, ridge, "Grudja clinic")
   var theirs = example_sheet(march(1))
   theirs.shelters[row].typed.maize = 1
-  tab.store(:unsent, "ration-sheet", write_sheet(theirs), is_heard: false)
+  store_sheet(tab, theirs, is_heard: false)
   tab.click("Merge")
   expect alerts(tab) == ["{name} has been changed or removed in another tab."]
   expect saved_sheet(tab) == theirs and tab.is_disabled("Merge")
@@ -339,7 +339,7 @@ test "a merge keeps what another tab has saved unheard for the other shelters" {
   ask_to_merge(tab, ridge, "Grudja clinic")
   var theirs = example_sheet(march(1))
   _ = theirs.shelters.remove(school)
-  tab.store(:unsent, "ration-sheet", write_sheet(theirs), is_heard: false)
+  store_sheet(tab, theirs, is_heard: false)
   tab.click("Merge")
   expect cells_under(tab, :people) == ["310", "480", "420", "unknown", "245"]
   expect selected(tab) == "Grudja clinic"

@@ -3,11 +3,10 @@ import time { Date }
 import ./example { example_sheet }
 import ./fixtures { large_sheet, march, ridge, school, small_sheet }
 import ./sheet { Boat, Terms }
-import ./sheet_file { write_sheet }
 import ./supplies { Kg, Packs, Supply }
 import ./steps {
-  Heading, cell, clear, cells_under, maize, open_small, open_with, overtype, paste_at, press_keys,
-  saved_sheet,
+  Heading, cell, cells_under, clear, maize, open_small, open_with, overtype, paste_at, press_keys,
+  saved_sheet, sort_button, sort_by, store_sheet,
 }
 
 with test_tabs
@@ -172,7 +171,7 @@ test "a paste is taken whole or not at all" {
 
 test "an edit to a sorted grid goes to the shelter in that row" {
   tab = open_small()
-  tab.click("Shelter")
+  sort_by(tab, :name)
   overtype(tab, 2, :maize_send, "1")
   expect cells_under(tab, :name) == ["Church", "Clinic", "School"]
   expect cells_under(tab, :maize_send) == ["7", "4", "typed 1"]
@@ -189,7 +188,7 @@ test "a new shelter is uncounted, and its name is ready to be typed" {
 
 test "in a sorted grid, what's typed after Add shelter goes to the new one" {
   tab = open_tab("/")
-  tab.click("People")
+  sort_by(tab, :people)
   tab.click("Add shelter")
   for (text, key) in [("Nova escola", "tab"), ("80", "enter")] {
     press_keys(tab, text)
@@ -215,23 +214,30 @@ test "cover is red under three days, and green once it reaches the target" {
   expect tab.texts(css(".cover-days b.covered")) == ["10.0", "10.0", "10.0", "15.0", "12.0", "10.0"]
 }
 
+test "a column's heading is the button that sorts by it" {
+  tab = open_small()
+  headings: List<Heading> = [:name, :people, :boat, :maize_cover]
+  expect headings.map(heading => tab.name_of(sort_button(heading)))
+    == ["Shelter", "People", "Boat", "Maize days of cover"]
+}
+
 test "a cover column sorts by the days after the delivery" {
   tab = open_small()
-  tab.click("Maize days of cover")
+  sort_by(tab, :maize_cover)
   expect cells_under(tab, :name) == ["Church", "Clinic", "School"]
 }
 
 test "delivery days sort by date, with no day last" {
   tab = open_small()
   paste_at(tab, 0, :delivery, "\n2/4/2027\n13/3/2027")
-  tab.click(css(".rations th:nth-child(3) button"))
+  sort_by(tab, :delivery)
   expect cells_under(tab, :delivery) == ["Mar 13", "Apr 2", "no day"]
 }
 
 test "populations sort by number, with the unknown last" {
   tab = open_small()
   paste_at(tab, 0, :people, "\n1,200\n95")
-  tab.click("People")
+  sort_by(tab, :people)
   expect cells_under(tab, :people) == ["95", "1,200", "unknown"]
 }
 
@@ -282,7 +288,7 @@ test "a figure of any length shows whole, and so do a day and a boat's trip" {
       sheet.shelters[2].stock.at(supply) = Kg.units(figure * 1000)
     }
 
-    tab.store(:unsent, "ration-sheet", write_sheet(sheet))
+    store_sheet(tab, sheet)
     expect cells_under(tab, :soap_send)[0] == "typed {figure}"
     for heading in Heading.all {
       is_cut = tab.overflows_horizontally(css(".rations td:nth-child({Int(heading) + 1})"))
@@ -304,7 +310,7 @@ test "wherever she clicks next, an entry is kept, or she's told once that it was
   tab = open_small()
   targets: List<Text> = [
     "Pack by pack", "Loading lists", "Shortfalls", "Add shelter", "Add boat", "Days to cover",
-    cell(1, :name), css(".rations th:nth-child(3) button"),
+    cell(1, :name), sort_button(:delivery),
   ]
   for at, target in targets {
     for (heading, text) in [(Heading.people, "{at}"), (Heading.all[1 + at % 5], "x{at}")] {

@@ -1,10 +1,9 @@
 import test_tabs { BrowserTab, css, open_tab }
 import ./example { example_sheet }
 import ./fixtures { clinic, large_sheet, march, marked, ridge_sheet }
-import ./sheet_file { write_sheet }
 import ./steps {
-  ask_for_round, cell, cells_under, enter, mark, on_hand, open_with, overtype, sacks, saved_sheet,
-  start_round, take_refusal, unmark, warehouse,
+  ask_for_round, cell, cells_under, download_sheet, enter, mark, on_hand, open_with, overtype,
+  replace_with, replace_with_file, sacks, saved_sheet, start_round, store_sheet, unmark, warehouse,
 }
 
 with test_tabs
@@ -67,14 +66,9 @@ test "a later stop stays aboard, after a reload and in a file, and can be return
   tab.reload()
   expect_third_of_march(tab)
 
-  for button in ["Download", "The sheet, to open here again", "New", "Empty sheet", "Replace"] {
-    tab.click(button)
-  }
-
-  file = tab.downloads()[0]
-  tab.add_file(file.name, "application/json", file.body)
-  tab.type("Open", file.name)
-  tab.click("Replace")
+  file = download_sheet(tab)
+  replace_with(tab, "Empty sheet")
+  replace_with_file(tab, file.body)
   expect_third_of_march(tab)
   expect saved_sheet(tab) == sheet
   unmark(tab, "Canoa")
@@ -149,7 +143,7 @@ test "it offers today, and not the count's day or the last one that was typed" {
 test "a stop that another tab has marked unheard is listed before it's delivered" {
   tab = open_with(ridge_sheet())
   ask_for_round(tab, "2027-03-10")
-  tab.store(:unsent, "ration-sheet", write_sheet(marked(ridge_sheet(), [1])), is_heard: false)
+  store_sheet(tab, marked(ridge_sheet(), [1]), is_heard: false)
   tab.click("Start the round")
   expect saved_sheet(tab) == marked(ridge_sheet(), [1])
   expect tab.texts(css(".round li b")) == ["Ridge"]

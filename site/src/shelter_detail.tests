@@ -2,14 +2,13 @@ import test_tabs { css }
 import ./drawn { drawn_sheets }
 import ./fixtures { march, small_sheet }
 import ./plan
-import ./sheet_file { write_sheet }
-import ./steps { cell, cells_under, enter, open_small, overtype }
+import ./steps { cell, cells_under, enter, open_small, overtype, sort_by, store_sheet }
 
 with test_tabs
 
 test "the selected row is explained, even in a sorted grid" {
   tab = open_small()
-  tab.click("Shelter")
+  sort_by(tab, :name)
   tab.click(cell(1, :people))
   expect tab.texts(css(".detail p")) == [
     "Population unknown, 100 assumed",
@@ -49,7 +48,7 @@ test "on a laptop, the explanation is one height whatever it has to say" {
   var heights = List<F64>()
   for sheet in drawn_sheets(1, 20) {
     if sheet.shelters.is_empty() or plan.conflict_in(sheet) is not none { continue }
-    tab.store(:unsent, "ration-sheet", write_sheet(sheet))
+    store_sheet(tab, sheet)
     heights.push(tab.bounding_box(css(".detail")).height)
     expect heights.last() == heights.first()
   }
@@ -76,7 +75,7 @@ test "a delivery is said to come after the days to cover just when it does" {
     for day in [1, 2, 10, 11, 31] {
       sheet.shelters[0].people = people
       sheet.shelters[0].reachable_on = march(day)
-      tab.store(:unsent, "ration-sheet", write_sheet(sheet))
+      store_sheet(tab, sheet)
       is_said = tab.has_text(css(".detail"), "comes after the days to cover")
       expect (people, day, is_said) == (people, day, day > sheet.target_days)
     }

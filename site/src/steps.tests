@@ -1,9 +1,21 @@
 // Steps and readings that the page tests share.
-import test_tabs { BrowserTab, css, open_blank_tab }
+import test_tabs { BrowserTab, TestFile, css, open_blank_tab }
 import ./fixtures { small_sheet }
 import ./sheet { Sheet }
 import ./sheet_file { read_sheet, write_sheet }
 import ./supplies { Supply }
+
+// This isn't taken from the desk, so that a change there, which would lose her sheet, is noticed.
+pub const storage_key = "ration-sheet"
+
+// Saves as another tab would. One that isn't heard is as if this tab had slept.
+pub fn store_text(tab: BrowserTab, text: Str, is_heard: Bool = true) {
+  tab.store(:unsent, storage_key, text, is_heard: is_heard)
+}
+
+pub fn store_sheet(tab: BrowserTab, sheet: Sheet, is_heard: Bool = true) {
+  store_text(tab, write_sheet(sheet), is_heard: is_heard)
+}
 
 // A test's today is 1 March 2027, so that's when the example was counted.
 pub fn open_example(language: Str) -> BrowserTab {
@@ -15,7 +27,7 @@ pub fn open_example(language: Str) -> BrowserTab {
 
 pub fn open_with(sheet: Sheet, language: Str = "en-US") -> BrowserTab {
   tab = open_example(language)
-  tab.store(:unsent, "ration-sheet", write_sheet(sheet))
+  store_sheet(tab, sheet)
   tab.reload()
   tab
 }
@@ -69,10 +81,12 @@ pub fn cells_under(tab: BrowserTab, heading: Heading) -> List<Text> {
   tab.texts(css(".rations tr[aria-rowindex] td:nth-child({Int(heading) + 1})"))
 }
 
+pub fn header(heading: Heading) -> Text { css(".rations th:nth-child({Int(heading) + 1})") }
+pub fn sort_button(heading: Heading) -> Text { "{header(heading)} button" }
+
 pub fn sort_by(tab: BrowserTab, heading: Heading, is_descending: Bool = false) {
-  button = css(".rations th:nth-child({Int(heading) + 1}) button")
-  tab.click(button)
-  if is_descending { tab.click(button) }
+  tab.click(sort_button(heading))
+  if is_descending { tab.click(sort_button(heading)) }
 }
 
 // As a hand does, this holds the button while the page is drawn, and slips by a pixel.
@@ -138,6 +152,41 @@ fn click_on_list(tab: BrowserTab, button: Str) {
 pub fn mark(tab: BrowserTab, boat: Str) { click_on_list(tab, "Mark as left: {boat}") }
 pub fn unmark(tab: BrowserTab, boat: Str) { click_on_list(tab, "Not left after all: {boat}") }
 
+// This and `choose_file` stop at the question, if there is one.
+pub fn ask_for_new(tab: BrowserTab, choice: Str) {
+  tab.click("New")
+  tab.click(choice)
+}
+
+pub fn replace_with(tab: BrowserTab, choice: Str) {
+  ask_for_new(tab, choice)
+  tab.click("Replace")
+}
+
+pub fn choose_file(tab: BrowserTab, contents: [u8]) {
+  tab.add_file("rations.json", "application/json", contents)
+  tab.type("Open", "rations.json")
+}
+
+pub fn replace_with_file(tab: BrowserTab, contents: [u8]) {
+  choose_file(tab, contents)
+  tab.click("Replace")
+}
+
+fn download(tab: BrowserTab, choice: Str) -> TestFile {
+  tab.click("Download")
+  tab.click(choice)
+  tab.downloads().last() else panic("nothing was downloaded")
+}
+
+pub fn download_sheet(tab: BrowserTab) -> TestFile {
+  download(tab, "The sheet, to open here again")
+}
+
+pub fn download_csv(tab: BrowserTab) -> TestFile {
+  download(tab, "The allocations, for a spreadsheet")
+}
+
 pub fn ask_for_round(tab: BrowserTab, date: Str) {
   tab.click("Next round")
   tab.type("Date of the round", date)
@@ -161,7 +210,7 @@ pub fn take_refusal(tab: BrowserTab) -> Text {
 }
 
 pub fn saved_sheet(tab: BrowserTab) -> Sheet {
-  text = tab.stored(:unsent, "ration-sheet") else panic("nothing has been saved")
+  text = tab.stored(:unsent, storage_key) else panic("nothing has been saved")
   read_sheet(text) else panic("the saved sheet can't be read")
 }
 
