@@ -2,7 +2,7 @@ import test_tabs { css, open_tab }
 import time { Date }
 import ./fixtures { large_sheet, small_sheet }
 import ./sheet { Sheet, Shelter, Terms }
-import ./steps { cell, enter, maize, open_small, open_with, overtype, saved_sheet }
+import ./steps { cell, cells_under, enter, open_small, open_with, overtype, saved_sheet }
 import ./supplies { BySupply, Supply, by_supply }
 
 with test_tabs
@@ -92,7 +92,7 @@ test "after one visit, a reload with no signal opens the sheet and every screen"
   overtype(tab, 0, :people, "1200")
   tab.set_network(:offline)
   tab.reload()
-  expect maize(tab) == "60, 5, 0, 25, 11, 6, 3"
+  expect cells_under(tab, :maize_send) == ["60", "5", "0", "25", "11", "6", "3"]
   for (screen, words) in [
     (Screen.replay, "Play"),
     (Screen.shortfalls, "Remaining shortfalls"),

@@ -1,5 +1,5 @@
 import test_tabs { css }
-import ./steps { clear, maize, open_example, open_small, overtype }
+import ./steps { cells_under, clear, open_example, open_small, overtype }
 
 with test_tabs
 
@@ -30,7 +30,7 @@ test "sacks that are typed for an empty school are listed, and its stop has a wa
   tab = open_example("en-US")
   overtype(tab, 0, :maize_send, "60")
   overtype(tab, 0, :people, "0")
-  expect maize(tab) == "typed 60, 8, 0, 23, 10, 6, 3"
+  expect cells_under(tab, :maize_send) == ["typed 60", "8", "0", "23", "10", "6", "3"]
   expect tab.texts(css(".concerns"))[0]
     == "Guara-Guara school It has 0 people, but is still sent the 60 sacks of maize that you typed."
   tab.click("Loading lists")
@@ -43,7 +43,8 @@ test "sacks that are typed for an empty school are listed, and its stop has a wa
   for typed in ["", "0"] {
     tab.click("Ration sheet")
     if typed == "" { clear(tab, 0, :maize_send) } else { overtype(tab, 0, :maize_send, typed) }
-    expect maize(tab).trim_prefix("typed ") == "0, 22, 8, 35, 17, 6, 3"
+    sacks = if typed == "" { "0" } else { "typed 0" }
+    expect cells_under(tab, :maize_send) == [sacks, "22", "8", "35", "17", "6", "3"]
     expect tab.texts(css(".concerns h3")) == ["Inharongue camp", "Grudja clinic"]
     tab.click("Loading lists")
     expect not tab.has_text(css("main"), "Guara-Guara") and tab.count(css(".caution")) == 0

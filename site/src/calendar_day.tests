@@ -1,9 +1,9 @@
 import test_tabs { BrowserTab, css, open_blank_tab, wait }
 import time { Date }
 import ./example { example_sheet }
-import ./fixtures { march, small_sheet }
+import ./fixtures { example_maize, march, small_sheet }
 import ./sheet { Sheet, Shelter }
-import ./steps { enter, maize, open_with, store_sheet }
+import ./steps { cells_under, enter, open_with, store_sheet }
 
 with test_tabs
 
@@ -36,7 +36,7 @@ test "two days on, every page says so, and the stops that have gone are marked" 
     == ["Guara-Guara school", "Búzi town market", "Bandua church", "Estaquinha mission"]
   expect tab.texts(css("td:has(.caution)"))[0] == "Mar 1 Passed"
   tab.click("Ration sheet")
-  expect maize(tab) == "46, 12, 0, 29, 14, 6, 3"
+  expect cells_under(tab, :maize_send) == example_maize
 }
 
 test "a count of 4 March is 3 days ahead" {

@@ -1,8 +1,8 @@
 import test_tabs { css }
-import ./fixtures { march, marked, sailed_example, small_sheet }
+import ./fixtures { example_maize, march, marked, sailed_example, small_sheet }
 import ./steps {
-  cell, cells_under, clear, enter, open_with, overtype, paste_at, replace_with, sacks, saved_sheet,
-  store_sheet, take_refusal, warehouse,
+  cell, cells_under, clear, enter, figures_under, open_with, overtype, paste_at, replace_with,
+  saved_sheet, store_sheet, take_refusal, warehouse,
 }
 
 with test_tabs
@@ -54,7 +54,7 @@ test "a stop may change its name, people, stock and day, and its boat its name a
   expected.shelters[0].stock.maize = 9000
   expected.boats[0].name = "Hope"
   expected.boats[0].limit = 3660
-  expect saved_sheet(tab) == expected and sacks(tab) == "46, 12, 0, 29, 14, 6, 3"
+  expect saved_sheet(tab) == expected and figures_under(tab, :maize_send) == example_maize
 }
 
 test "a pack may change its size if none of it is aboard" {
@@ -67,14 +67,14 @@ test "more people at a stop get no more packs, and are short because the boat ha
   tab = open_with(sailed_example())
   overtype(tab, 0, :people, "1200")
   tab.click(cell(0, :name))
-  expect sacks(tab) == "46, 12, 0, 29, 14, 6, 3"
+  expect figures_under(tab, :maize_send) == example_maize
   expect tab.texts(css(".detail .danger"))[0] == "83 sacks short: boat has left."
 }
 
 test "the other boats share only what's on the shelves" {
   tab = open_with(sailed_example())
   enter(tab, "Maize in the warehouse", "10")
-  expect sacks(tab) == "46, 12, 0, 8, 1, 1, 0"
+  expect figures_under(tab, :maize_send) == ["46", "12", "0", "8", "1", "1", "0"]
   overtype(tab, 3, :maize_send, "11")
   expect take_refusal(tab)
     == "Not changed. Typed maize would come to 11 sacks, with only 10 in the warehouse."
@@ -85,7 +85,7 @@ test "a shelter that's moved to a boat that has left gets nothing, and can be mo
   tab = open_with(sailed_example())
   overtype(tab, 6, :boat, "Esperança")
   tab.click(cell(6, :name))
-  expect sacks(tab) == "46, 12, 0, 29, 14, 9, 0"
+  expect figures_under(tab, :maize_send) == ["46", "12", "0", "29", "14", "9", "0"]
   expect tab.texts(css(".detail .danger"))[0] == "8 sacks short: boat has left."
   overtype(tab, 6, :maize_send, "1")
   expect take_refusal(tab)

@@ -1,10 +1,8 @@
 import random
 import test_tabs { BrowserTab, css, open_tab, wait }
-import ./fixtures { small_sheet }
+import ./fixtures { example_maize, small_sheet }
 import ./sheet_file { write_sheet }
-import ./steps {
-  cells_under, enter, maize, overtype, saved_sheet, storage_key, store_sheet, store_text,
-}
+import ./steps { cells_under, enter, overtype, saved_sheet, storage_key, store_sheet, store_text }
 
 with test_tabs
 
@@ -24,7 +22,7 @@ test "a damaged sheet is offered through edits and reloads, until it's dismissed
   tab = open_tab("/")
   store_text(tab, "broken text")
   tab.reload()
-  expect maize(tab) == "46, 12, 0, 29, 14, 6, 3"
+  expect cells_under(tab, :maize_send) == example_maize
   expect tab.is_visible("The saved sheet couldn't be read, so this is the example.")
 
   overtype(tab, 0, :people, "1200")

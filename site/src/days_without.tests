@@ -6,13 +6,13 @@ import ./fixtures { ridge_sheet }
 import ./plan { Plan }
 import ./sheet { Sheet, Shelter }
 import ./supplies { Supply }
-import ./steps { Heading, cell, cells_under, maize, open_example, open_with, overtype, store_sheet }
+import ./steps { Heading, cell, cells_under, open_example, open_with, overtype, store_sheet }
 
 with test_tabs
 
 test "eight days without maize are seven sacks missing, and the cover isn't green" {
   tab = open_with(ridge_sheet())
-  expect maize(tab) == "1" and cells_under(tab, :maize_cover) == ["1.0 → 10.2"]
+  expect cells_under(tab, :maize_send) == ["1"] and cells_under(tab, :maize_cover) == ["1.0 → 10.2"]
   expect tab.texts(css(".supply-card .badge"))
     == ["7 sacks missing", "None short", "None short", "None short"]
   expect tab.texts(css(".cover-days b.covered")) == ["10.0", "10.0", "10.0"]

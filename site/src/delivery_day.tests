@@ -1,10 +1,8 @@
 import random
 import test_tabs { BrowserTab, css, wait }
 import time { Date }
-import ./fixtures { church, clinic, large_sheet, march }
-import ./steps {
-  cells_under, header, maize, open_example, open_with, overtype, paste_at, saved_sheet,
-}
+import ./fixtures { church, clinic, example_maize, large_sheet, march }
+import ./steps { cells_under, header, open_example, open_with, overtype, paste_at, saved_sheet }
 
 const refusal = "Next delivery dd/mm/yyyy: Give the day, month and year in that order, such as 05/03/2027 for 5 March."
 
@@ -107,9 +105,9 @@ test "5 March is 5 March, however it's typed" with test_tabs {
   set_time_limit(240s)
   tab = open_example(each("pt-MZ", "en-GB", "en-US"))
   for text in ["05/03/2027", "5/3", "5/3/27", "05-03-2027", "05.03.2027", "5 Mar", "2027-03-05"] {
-    expect maize(tab) == "46, 12, 0, 29, 14, 6, 3"
+    expect cells_under(tab, :maize_send) == example_maize
     overtype(tab, 0, :delivery, text)
-    expect maize(tab) == "37, 15, 0, 33, 16, 6, 3"
+    expect cells_under(tab, :maize_send) == ["37", "15", "0", "33", "16", "6", "3"]
     expect cells_under(tab, :maize_cover)[0] == "1.1 → 11.2"
     expect saved_days(tab)[0] == march(5)
     tab.click("Undo")
@@ -120,7 +118,7 @@ test "pasted days are read day first" with test_tabs {
   set_time_limit(120s)
   tab = open_example(each("pt-MZ", "en-GB", "en-US"))
   paste_at(tab, 0, :delivery, "02/03/2027\n13/03/2027")
-  expect maize(tab) == "51, 1, 0, 33, 16, 6, 3"
+  expect cells_under(tab, :maize_send) == ["51", "1", "0", "33", "16", "6", "3"]
   days = saved_days(tab)
   expect days[0] == march(2) and days[1] == march(13)
 }
@@ -143,7 +141,7 @@ test "what isn't a date is refused, with the order and an example" with test_tab
     expect tab.is_visible(refusal)
     tab.press("escape")
     expect cells_under(tab, :delivery) == before and tab.is_disabled("Undo")
-    expect maize(tab) == "46, 12, 0, 29, 14, 6, 3"
+    expect cells_under(tab, :maize_send) == example_maize
   }
 }
 

@@ -3,7 +3,7 @@ import ./example { example_sheet }
 import ./fixtures { church, march, school, small_sheet }
 import ./sheet { Shelter, Terms }
 import ./steps {
-  Heading, cell, cells_under, enter, maize, open_small, open_with, overtype, paste_at, replace_with,
+  Heading, cell, cells_under, enter, open_small, open_with, overtype, paste_at, replace_with,
   saved_sheet, store_sheet, store_text,
 }
 import ./supplies { BySupply, Supply }
@@ -197,7 +197,7 @@ test "Redo doesn't save over what another tab has saved unheard" {
   }
 
   expect saved_sheet(tab) == theirs and tab.value("Days to cover") == "14"
-  expect maize(tab) == "60, 5, 0, 25, 11, 6, 3"
+  expect cells_under(tab, :maize_send) == ["60", "5", "0", "25", "11", "6", "3"]
 }
 
 test "the browser asks before edits that it couldn't save are thrown away" {

@@ -5,7 +5,7 @@ import ./fixtures { march, marked, ridge_sheet }
 import ./round { next_round }
 import ./sheet { Sheet }
 import ./steps {
-  Heading, cell, cells_under, clear, enter, open_with, overtype, paste_at, press_keys, saved_sheet,
+  cell, cells_under, clear, enter, open_with, overtype, paste_at, press_keys, saved_sheet,
   start_round,
 }
 

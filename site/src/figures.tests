@@ -1,10 +1,9 @@
 import random
 import test_tabs
-import ./fixtures { small_sheet }
+import ./fixtures { example_maize, small_sheet }
 import ./sheet { Sheet, Shelter }
 import ./steps {
-  Heading, cell, cells_under, enter, maize, open_example, open_with, overtype, paste_at,
-  saved_sheet,
+  Heading, cell, cells_under, enter, open_example, open_with, overtype, paste_at, saved_sheet,
 }
 import ./stock_cell { StockCell }
 import ./supplies { BySupply, Supply, Weight }
@@ -36,14 +35,14 @@ test "decimals are never taken for thousands" (kg: Weight, marks: Marks) {
 test "in English, a population can have a thousands comma" with test_tabs {
   tab = open_example("en-US")
   overtype(tab, 0, :people, "1,200")
-  expect maize(tab) == "60, 5, 0, 25, 11, 6, 3"
+  expect cells_under(tab, :maize_send) == ["60", "5", "0", "25", "11", "6", "3"]
   expect cells_under(tab, :maize_cover)[0] == "0.6 → 6.8"
 }
 
 test "in English, a stock can have a thousands comma" with test_tabs {
   tab = open_example("en-US")
   overtype(tab, 0, :maize_stock, "2,300")
-  expect maize(tab) == "22, 20, 5, 36, 18, 6, 3"
+  expect cells_under(tab, :maize_send) == ["22", "20", "5", "36", "18", "6", "3"]
 }
 
 test "in Portuguese, a stock can have a decimal comma or a point" with test_tabs {
@@ -51,7 +50,7 @@ test "in Portuguese, a stock can have a decimal comma or a point" with test_tabs
   tab = open_example("pt-MZ")
   overtype(tab, 0, :maize_stock, each("12,5", "12.5"))
   expect cells_under(tab, :maize_stock)[0] == "12.5"
-  expect maize(tab) == "49, 11, 0, 28, 13, 6, 3"
+  expect cells_under(tab, :maize_send) == ["49", "11", "0", "28", "13", "6", "3"]
 }
 
 const stock_refusal =
@@ -76,7 +75,7 @@ test "a doubtful figure is refused, with what's wanted and an example" with test
   tab.press("escape")
   paste_at(tab, 0, heading, "5\n{text}")
   expect tab.is_visible("Nothing was changed. In Bandua church, {refusal}")
-  expect maize(tab) == "46, 12, 0, 29, 14, 6, 3" and tab.is_disabled("Undo")
+  expect cells_under(tab, :maize_send) == example_maize and tab.is_disabled("Undo")
 }
 
 test "a row that's copied and pasted over another keeps its values" with test_tabs {

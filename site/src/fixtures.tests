@@ -14,6 +14,9 @@ pub const camp = 4
 pub const clinic = 5
 pub const ridge = 6
 
+// The sacks that the example's shelters are sent.
+pub const example_maize: List<Text> = ["46", "12", "0", "29", "14", "6", "3"]
+
 pub fn march(day: Int) -> Date { Date.of(2027, 3, day) else panic("March has that day") }
 
 // A sheet that's small enough to work out by hand. A hundred people use one pack of maize in a day,

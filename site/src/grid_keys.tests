@@ -2,8 +2,7 @@ import test_tabs { css, open_tab }
 import ./example { example_sheet }
 import ./fixtures { church, clinic, march, market, ridge, school }
 import ./steps {
-  cell, cells_under, current_cell, editor, maize, on_hand, press_each, press_keys, saved_sheet,
-  sort_by,
+  cell, cells_under, current_cell, editor, press_each, press_keys, saved_sheet, sort_by,
 }
 
 with test_tabs
@@ -17,8 +16,8 @@ test "Up and Down end an entry, and each figure is one step for Undo" {
   tab.press(key)
   press_keys(tab, second)
   tab.press("enter")
-  expect on_hand(tab, :maize_stock) == "250 60 2,300 250 350 60 150"
-  expect maize(tab) == "42, 21, 0, 26, 12, 6, 3"
+  expect cells_under(tab, :maize_stock) == ["250", "60", "2,300", "250", "350", "60", "150"]
+  expect cells_under(tab, :maize_send) == ["42", "21", "0", "26", "12", "6", "3"]
 
   tab.click("Undo")
   expect cells_under(tab, :maize_stock)[..2]
@@ -37,7 +36,7 @@ test "Left and Right end an entry that was begun by typing" {
 
   expect (cells_under(tab, :people)[clinic], cells_under(tab, :delivery)[clinic])
     == ("180", "Mar 5")
-  expect maize(tab) == "46, 13, 0, 29, 14, 5, 3"
+  expect cells_under(tab, :maize_send) == ["46", "13", "0", "29", "14", "5", "3"]
 }
 
 test "Left moves within an entry that was opened, and Down ends it" {
@@ -76,7 +75,7 @@ test "Down goes to the shelter that was below, though saving moves the rows" {
   expect saved_sheet(tab).shelters.map(shelter => shelter.people else 0)
     == [640, 310, 480, 420, 0, 160, 900]
   tab.reload()
-  expect maize(tab) == "46, 12, 0, 29, 14, 1, 8"
+  expect cells_under(tab, :maize_send) == ["46", "12", "0", "29", "14", "1", "8"]
 }
 
 test "an arrow with Ctrl or Shift ends an entry as a plain one does" {

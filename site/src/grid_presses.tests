@@ -1,8 +1,8 @@
 import test_tabs { BrowserTab, css, open_tab }
 import ./fixtures { camp, church, clinic, school }
 import ./steps {
-  cell, cells_under, click_slowly, double_tap, editor, header, maize, on_hand, open_with_touch,
-  overtype, press_each, press_keys, sort_by, swipe_from, take_refusal,
+  cell, cells_under, click_slowly, double_tap, editor, header, open_with_touch, overtype,
+  press_each, press_keys, sort_by, swipe_from, take_refusal,
 }
 
 with test_tabs
@@ -25,8 +25,8 @@ test "a click goes to the shelter that she pressed, though saving moves the rows
   press_each(tab, ["7", "5", "enter"])
   expect tab.attribute(header(:maize_cover), "aria-sort") == "ascending"
   tab.reload()
-  expect on_hand(tab, :maize_stock) == "300 650 2,300 250 350 75 400"
-  expect maize(tab) == "46, 13, 0, 29, 14, 8, 0"
+  expect cells_under(tab, :maize_stock) == ["300", "650", "2,300", "250", "350", "75", "400"]
+  expect cells_under(tab, :maize_send) == ["46", "13", "0", "29", "14", "8", "0"]
 }
 
 test "a double click opens the shelter that she first pressed" {
@@ -45,7 +45,7 @@ test "a click goes to the shelter that she pressed in a grid that's sorted by pe
   press_each(tab, ["1", "6", "0", "enter"])
   tab.reload()
   expect cells_under(tab, :people) == ["640", "310", "480", "420", "unknown", "160", "900"]
-  expect maize(tab) == "46, 12, 0, 29, 14, 1, 8"
+  expect cells_under(tab, :maize_send) == ["46", "12", "0", "29", "14", "1", "8"]
 }
 
 test "a drag that begins by ending an entry still selects a block, and can shrink it again" {
@@ -68,7 +68,7 @@ test "a double click within an entry selects its text, and leaves it open" {
   tab.double_click(editor())
   press_each(tab, ["9", "enter"])
   tab.reload()
-  expect on_hand(tab, :maize_stock) == "300 650 2,300 250 350 60 9"
+  expect cells_under(tab, :maize_stock) == ["300", "650", "2,300", "250", "350", "60", "9"]
 }
 
 // On a phone, she types the camp's people, and then taps the clinic's or swipes from there.
@@ -85,7 +85,7 @@ test "a tap or a swipe on another row saves a good entry" {
   set_time_limit(120s)
   tab = touch_after_typing("900", is_swipe: each(false, true))
   expect cells_under(tab, :people)[camp] == "900" and tab.count(css(".toast")) == 0
-  expect maize(tab) == "41, 10, 0, 17, 33, 6, 3"
+  expect cells_under(tab, :maize_send) == ["41", "10", "0", "17", "33", "6", "3"]
 }
 
 test "a tap or a swipe on another row says that a bad entry wasn't kept" {

@@ -1,5 +1,5 @@
 import test_tabs { css }
-import ./fixtures { large_sheet, march, small_sheet }
+import ./fixtures { large_sheet, small_sheet }
 import ./plan { Plan }
 import ./sheet { Sheet }
 import ./steps { open_small, open_with, overtype }

@@ -1,9 +1,9 @@
 // Marking a boat as left, and what the page then shows.
 import test_tabs { css, open_tab }
-import ./fixtures { marked, sailed_example, small_sheet }
+import ./fixtures { example_maize, marked, sailed_example, small_sheet }
 import ./steps {
-  cells_under, download_csv, enter, mark, open_small, open_with, overtype, replace_with_file, sacks,
-  saved_sheet, store_sheet, store_text, take_refusal, unmark, warehouse,
+  cells_under, download_csv, enter, figures_under, mark, open_small, open_with, overtype,
+  replace_with_file, saved_sheet, store_sheet, store_text, take_refusal, unmark, warehouse,
 }
 
 with test_tabs
@@ -12,12 +12,14 @@ test "once Esperança has left, a larger camp shares only the 52 sacks that rema
   set_time_limit(120s)
   tab = open_tab("/")
   mark(tab, "Esperança")
-  expect (warehouse(tab), sacks(tab)) == ("52, 10, 20, 7", "46, 12, 0, 29, 14, 6, 3")
+  expect warehouse(tab) == "52, 10, 20, 7"
+  expect figures_under(tab, :maize_send) == example_maize
   overtype(tab, 4, :people, "900")
-  expect sacks(tab) == "46, 12, 0, 16, 30, 4, 2"
+  expect figures_under(tab, :maize_send) == ["46", "12", "0", "16", "30", "4", "2"]
   expect tab.texts(css(".load p"))[0] == "Has left with 3,660 kg aboard"
   unmark(tab, "Esperança")
-  expect (warehouse(tab), sacks(tab)) == ("110, 24, 40, 12", "41, 10, 0, 17, 33, 6, 3")
+  expect warehouse(tab) == "110, 24, 40, 12"
+  expect figures_under(tab, :maize_send) == ["41", "10", "0", "17", "33", "6", "3"]
   expect not tab.is_visible("Has left")
 }
 
@@ -29,7 +31,7 @@ test "what was typed outlasts marking, clearing and unmarking" {
   mark(tab, "Esperança")
   expect warehouse(tab) == "42, 10, 29, 7"
   tab.click("Clear 1 typed allocation")
-  expect sacks(tab) == "60, 8, 0, 23, 10, 6, 3"
+  expect figures_under(tab, :maize_send) == ["60", "8", "0", "23", "10", "6", "3"]
   unmark(tab, "Esperança")
   expect tab.value("Maize in the warehouse") == "110"
   expect saved_sheet(tab).shelters[..2].map(shelter => shelter.typed.maize) == [60, none]
@@ -84,7 +86,7 @@ test "two tabs that each mark a boat take each pack from the warehouse once" {
   second = open_tab("/")
   mark(first, "Heron")
   mark(second, "Egret")
-  expect warehouse(first) == "0, 0, 7, 0" and sacks(first) == "5, 4, 3"
+  expect warehouse(first) == "0, 0, 7, 0" and figures_under(first, :maize_send) == ["5", "4", "3"]
 }
 
 test "the grid, the cards and the spreadsheet tell what's aboard from what's to send" {

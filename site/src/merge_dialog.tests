@@ -4,8 +4,8 @@ import ./fixtures {
   camp, church, clinic, large_sheet, march, marked, market, mission, ridge, sailed_example, school,
 }
 import ./steps {
-  Heading, cell, cells_under, maize, open_with, overtype, press_keys, replace_with, saved_sheet,
-  sort_by, start_round, store_sheet, warehouse,
+  Heading, cell, cells_under, open_with, overtype, press_keys, replace_with, saved_sheet, sort_by,
+  start_round, store_sheet, warehouse,
 }
 
 with test_tabs
@@ -63,7 +63,7 @@ test "the ridge is merged into the clinic as one step, after a look that changes
   merge_row(tab, ridge, "Grudja clinic")
   expect tab.count(css(".merge")) == 0 and selected(tab) == "Grudja clinic"
   expect entries(tab, 5) == "Grudja clinic|245|Mar 4|Canoa|210|55|24|15"
-  expect maize(tab) == "46, 12, 0, 29, 14, 9"
+  expect cells_under(tab, :maize_send) == ["46", "12", "0", "29", "14", "9"]
   expect cells_under(tab, :maize_cover)[5] == "2.1 → 7.5"
   tab.click("Shortfalls")
   expect tab.texts(css(".missing tbody tr"))[0]
@@ -77,14 +77,16 @@ test "the ridge is merged into the clinic as one step, after a look that changes
   expect saved_sheet(tab) == example_sheet(march(1)) and tab.is_disabled("Undo")
   tab.click("Redo")
   tab.reload()
-  expect saved_sheet(tab) == after and maize(tab) == "46, 12, 0, 29, 14, 9"
+  expect saved_sheet(tab) == after
+  expect cells_under(tab, :maize_send) == ["46", "12", "0", "29", "14", "9"]
 }
 
 test "the clinic merged into the ridge has the ridge's day" {
   tab = open_tab("/")
   merge_row(tab, clinic, "Munamícua ridge")
   expect entries(tab, 5) == "Munamícua ridge|245|Mar 3|Canoa|210|55|24|15"
-  expect maize(tab) == "46, 12, 0, 29, 13, 10" and selected(tab) == "Munamícua ridge"
+  expect cells_under(tab, :maize_send) == ["46", "12", "0", "29", "13", "10"]
+  expect selected(tab) == "Munamícua ridge"
   expect tab.texts(css(".supply-card .badge")).all(badge => badge.ends_with(" short"))
   tab.click("Loading lists")
   expect tab.is_visible("Load 588 kg. The limit is 600 kg.")
@@ -101,7 +103,7 @@ test "in a sorted grid, the shelter that stays is selected in its new place" {
 
   tab.reload()
   expect entries(tab, church) == "Bandua church|730|Mar 2|Esperança|900|185|200|60"
-  expect maize(tab) == "37, 31, 0, 21, 6, 3"
+  expect cells_under(tab, :maize_send) == ["37", "31", "0", "21", "6", "3"]
   expect tab.texts(css(".supply-card p"))[0] == "98 sacks to send, 12 left over"
   tab.click("Loading lists")
   expect tab.is_visible("Load 3,999 kg. The limit is 4,000 kg.")
@@ -119,7 +121,8 @@ test "she's told that the closing shelter's typed allocation goes, and the other
   ]
   tab.click("Merge")
   expect tab.texts(css(".packs.typed")) == ["typed 2"]
-  expect cells_under(tab, :beans_send)[church] == "typed 2" and maize(tab) == "38, 32, 0, 21, 6, 3"
+  expect cells_under(tab, :beans_send)[church] == "typed 2"
+  expect cells_under(tab, :maize_send) == ["38", "32", "0", "21", "6", "3"]
   tab.click("Undo")
   expect saved_sheet(tab) == before and cells_under(tab, :maize_send)[mission] == "typed 5"
 }
@@ -154,7 +157,8 @@ test "an empty shelter brings only its stock" {
   overtype(tab, market, :people, "0")
   merge_row(tab, market, "Guara-Guara school")
   expect entries(tab, school) == "Guara-Guara school|640|Mar 1|Esperança|2,600|370|120|130"
-  expect maize(tab) == "20, 22, 35, 17, 6, 3" and selected(tab) == "Guara-Guara school"
+  expect cells_under(tab, :maize_send) == ["20", "22", "35", "17", "6", "3"]
+  expect selected(tab) == "Guara-Guara school"
 }
 
 test "a merge is refused past a limit, and made at it" {

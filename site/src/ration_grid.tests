@@ -5,7 +5,7 @@ import ./fixtures { large_sheet, march, ridge, school, small_sheet }
 import ./sheet { Boat, Terms }
 import ./supplies { Kg, Packs, Supply }
 import ./steps {
-  Heading, cell, cells_under, clear, maize, open_small, open_with, overtype, paste_at, press_keys,
+  Heading, cell, cells_under, clear, open_small, open_with, overtype, paste_at, press_keys,
   saved_sheet, sort_button, sort_by, store_sheet,
 }
 
@@ -197,7 +197,7 @@ test "in a sorted grid, what's typed after Add shelter goes to the new one" {
 
   expect (cells_under(tab, :name)[7], cells_under(tab, :people)[7]) == ("Nova escola", "80")
   expect saved_sheet(tab).shelters[..7] == example_sheet(march(1)).shelters
-  expect maize(tab) == "46, 12, 0, 29, 14, 6, 3, 0"
+  expect cells_under(tab, :maize_send) == ["46", "12", "0", "29", "14", "6", "3", "0"]
 }
 
 test "all the typed allocations can be cleared at once" {

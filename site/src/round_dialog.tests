@@ -2,8 +2,8 @@ import test_tabs { BrowserTab, css, open_tab }
 import ./example { example_sheet }
 import ./fixtures { clinic, large_sheet, march, marked, ridge_sheet }
 import ./steps {
-  ask_for_round, cell, cells_under, download_sheet, enter, mark, on_hand, open_with, overtype,
-  replace_with, replace_with_file, sacks, saved_sheet, start_round, store_sheet, unmark, warehouse,
+  ask_for_round, cell, cells_under, download_sheet, enter, figures_under, mark, open_with, overtype,
+  replace_with, replace_with_file, saved_sheet, start_round, store_sheet, unmark, warehouse,
 }
 
 with test_tabs
@@ -14,8 +14,8 @@ test "after every boat has delivered, the stock is carried forward and the clini
   for boat in ["Esperança", "Boa Viagem", "Canoa"] { mark(tab, boat) }
   start_round(tab, "2027-03-05")
   expect warehouse(tab) == "0, 0, 13, 0" and tab.value("Stock counted on") == "2027-03-05"
-  expect on_hand(tab, :maize_stock) == "1,576 754 1,532 1,028 650 240 148"
-  expect on_hand(tab, :soap_stock) == "31.6 26.4 81.2 19.8 15 11 9.3"
+  expect figures_under(tab, :maize_stock) == ["1,576", "754", "1,532", "1,028", "650", "240", "148"]
+  expect figures_under(tab, :soap_stock) == ["31.6", "26.4", "81.2", "19.8", "15", "11", "9.3"]
   expect cells_under(tab, :delivery).all(day => day == "no day") and not tab.is_visible("Has left")
   expect cells_under(tab, :people)[4] == "unknown"
   expect tab.has_text(css("#attention"), "Population unknown.")
@@ -50,8 +50,9 @@ test "it lists what will be delivered, names the boat that isn't marked, and can
 }
 
 fn expect_third_of_march(tab: BrowserTab) {
-  expect (warehouse(tab), sacks(tab)) == ("43, 7, 17, 5", "0, 0, 0, 29, 14, 6, 0")
-  expect on_hand(tab, :maize_stock) == "2,088 1,002 1,916 0 150 0 224"
+  expect warehouse(tab) == "43, 7, 17, 5"
+  expect figures_under(tab, :maize_send) == ["0", "0", "0", "29", "14", "6", "0"]
+  expect figures_under(tab, :maize_stock) == ["2,088", "1,002", "1,916", "0", "150", "0", "224"]
   expect cells_under(tab, :delivery)[3] == "Mar 2"
   expect tab.texts(css(".load p")).filter(text => text.starts_with("Has left"))
     == ["Has left with 371 kg aboard"]
@@ -90,7 +91,8 @@ test "a round is one step for Undo" {
   mark(tab, "Heron")
   for (date, maize, beans) in [("09", "0", "12"), ("10", "50", "6"), ("11", "10", "0")] {
     start_round(tab, "2027-03-{date}")
-    expect on_hand(tab, :maize_stock) == maize and on_hand(tab, :beans_stock) == beans
+    expect figures_under(tab, :maize_stock) == [maize]
+    expect figures_under(tab, :beans_stock) == [beans]
     expect tab.is_visible("Has left") == (date == "09") and warehouse(tab) == "99, 100, 100, 100"
     tab.click("Undo")
     expect saved_sheet(tab) == marked(ridge_sheet(), [1])
@@ -122,12 +124,13 @@ test "a boat can be loaded again on the same day" {
   sheet.shelters[0].reachable_on = march(1)
   sheet.boats[0].limit = 200
   tab = open_with(sheet)
-  expect sacks(tab) == "4" and tab.is_visible("4 sacks short")
+  expect figures_under(tab, :maize_send) == ["4"] and tab.is_visible("4 sacks short")
   mark(tab, "Heron")
   start_round(tab, "2027-03-01")
-  expect on_hand(tab, :maize_stock) == "240" and warehouse(tab) == "96, 100, 100, 100"
+  expect figures_under(tab, :maize_stock) == ["240"] and warehouse(tab) == "96, 100, 100, 100"
   overtype(tab, 0, :delivery, "1/3")
-  expect sacks(tab) == "4" and cells_under(tab, :maize_cover) == ["6.0 → 11.0"]
+  expect figures_under(tab, :maize_send) == ["4"]
+  expect cells_under(tab, :maize_cover) == ["6.0 → 11.0"]
   expect tab.texts(css(".supply-card .badge")).all(badge => badge == "None short")
 }
 
@@ -148,7 +151,7 @@ test "a stop that another tab has marked unheard is listed before it's delivered
   expect saved_sheet(tab) == marked(ridge_sheet(), [1])
   expect tab.texts(css(".round li b")) == ["Ridge"]
   tab.click("Start the round")
-  expect on_hand(tab, :maize_stock) == "50"
+  expect figures_under(tab, :maize_stock) == ["50"]
 }
 
 test "on a small phone, a district's round can be read and confirmed, and every screen fits" {
@@ -178,5 +181,6 @@ test "packs aboard for a day past the target add no cover, but a round delivers 
     "16 sacks short: not reachable in time.",
   ]
   start_round(tab, "2027-03-16")
-  expect on_hand(tab, :maize_stock) == "0 0 0 0 0 240 0" and warehouse(tab) == "101, 21, 37, 10"
+  expect figures_under(tab, :maize_stock) == ["0", "0", "0", "0", "0", "240", "0"]
+  expect warehouse(tab) == "101, 21, 37, 10"
 }

@@ -1,7 +1,7 @@
 import test_tabs { BrowserTab, css }
 import ./fixtures { march, ridge_sheet, small_sheet }
 import ./sheet { Sheet }
-import ./steps { maize, open_example, open_small, open_with, overtype }
+import ./steps { cells_under, open_example, open_small, open_with, overtype }
 
 with test_tabs
 
@@ -76,7 +76,7 @@ test "a shelter that's reached too late is only among those that are short" {
 test "the packs missing and the packs short have their own totals" {
   tab = open_example("en-US")
   overtype(tab, 4, :delivery, "6/3/2027")
-  expect maize(tab) == "47, 13, 0, 30, 11, 6, 3"
+  expect cells_under(tab, :maize_send) == ["47", "13", "0", "30", "11", "6", "3"]
   tab.click("Shortfalls")
   expect tab.texts(css(".summary")) == [
     "Until a boat comes, 2 shelters are missing 6 sacks of maize, 1 sack of beans, 1 carton of oil, and 1 carton of soap.",

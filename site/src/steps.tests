@@ -81,6 +81,12 @@ pub fn cells_under(tab: BrowserTab, heading: Heading) -> List<Text> {
   tab.texts(css(".rations tr[aria-rowindex] td:nth-child({Int(heading) + 1})"))
 }
 
+// The same, without the words that say where a figure came from.
+pub fn figures_under(tab: BrowserTab, heading: Heading) -> List<Text> {
+  cells_under(tab, heading)
+    .map(text => text.replace("typed ", "").replace(" aboard", "").replace(" estimate", ""))
+}
+
 pub fn header(heading: Heading) -> Text { css(".rations th:nth-child({Int(heading) + 1})") }
 pub fn sort_button(heading: Heading) -> Text { "{header(heading)} button" }
 
@@ -129,15 +135,6 @@ pub fn clear(tab: BrowserTab, row: Int, heading: Heading) {
 pub fn paste_at(tab: BrowserTab, row: Int, heading: Heading, text: Str) {
   tab.click(cell(row, heading))
   tab.paste(css("[role=grid]"), text)
-}
-
-pub fn maize(tab: BrowserTab) -> Text { cells_under(tab, :maize_send).join(", ") }
-
-// The sacks of maize, whether they're shared, typed or aboard.
-pub fn sacks(tab: BrowserTab) -> Text {
-  cells_under(tab, :maize_send)
-    .map(text => text.replace("typed ", "").replace(" aboard", ""))
-    .join(", ")
 }
 
 pub fn warehouse(tab: BrowserTab) -> Text {
@@ -195,11 +192,6 @@ pub fn ask_for_round(tab: BrowserTab, date: Str) {
 pub fn start_round(tab: BrowserTab, date: Str) {
   ask_for_round(tab, date)
   tab.click("Start the round")
-}
-
-// The kilograms in a column of stock, whether they're counted or estimated.
-pub fn on_hand(tab: BrowserTab, heading: Heading) -> Text {
-  cells_under(tab, heading).map(text => text.replace(" estimate", "")).join(" ")
 }
 
 // The toast is dismissed, so that it covers nothing and the next is read alone.
