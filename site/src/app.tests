@@ -1,6 +1,6 @@
 import test_tabs { css, open_tab }
 import time { Date }
-import ./fixtures { large_sheet, small_sheet }
+import ./fixtures { large_sheet, school, small_sheet }
 import ./sheet { Sheet, Shelter, Terms }
 import ./steps { cell, cells_under, enter, open_small, open_with, overtype, saved_sheet }
 import ./supplies { BySupply, Supply, by_supply }
@@ -89,7 +89,7 @@ test "every screen says so when the sheet is empty" {
 
 test "after one visit, a reload with no signal opens the sheet and every screen" {
   tab = open_tab("/")
-  overtype(tab, 0, :people, "1200")
+  overtype(tab, school, :people, "1200")
   tab.set_network(:offline)
   tab.reload()
   expect cells_under(tab, :maize_send) == ["60", "5", "0", "25", "11", "6", "3"]

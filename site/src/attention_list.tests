@@ -1,4 +1,5 @@
 import test_tabs { css }
+import ./fixtures { school }
 import ./steps { cells_under, clear, open_example, open_small, overtype }
 
 with test_tabs
@@ -28,8 +29,8 @@ test "a shelter that loses its boat and its day is listed" {
 
 test "sacks that are typed for an empty school are listed, and its stop has a warning, until they're freed" {
   tab = open_example("en-US")
-  overtype(tab, 0, :maize_send, "60")
-  overtype(tab, 0, :people, "0")
+  overtype(tab, school, :maize_send, "60")
+  overtype(tab, school, :people, "0")
   expect cells_under(tab, :maize_send) == ["typed 60", "8", "0", "23", "10", "6", "3"]
   expect tab.texts(css(".concerns"))[0]
     == "Guara-Guara school It has 0 people, but is still sent the 60 sacks of maize that you typed."
@@ -42,7 +43,12 @@ test "sacks that are typed for an empty school are listed, and its stop has a wa
 
   for typed in ["", "0"] {
     tab.click("Ration sheet")
-    if typed == "" { clear(tab, 0, :maize_send) } else { overtype(tab, 0, :maize_send, typed) }
+    if typed == "" {
+      clear(tab, school, :maize_send)
+    } else {
+      overtype(tab, school, :maize_send, typed)
+    }
+
     sacks = if typed == "" { "0" } else { "typed 0" }
     expect cells_under(tab, :maize_send) == [sacks, "22", "8", "35", "17", "6", "3"]
     expect tab.texts(css(".concerns h3")) == ["Inharongue camp", "Grudja clinic"]

@@ -1,5 +1,8 @@
 import test_tabs { css }
-import ./fixtures { example_maize, march, marked, sailed_example, small_sheet }
+import ./fixtures {
+  church, egret, example_maize, heron, march, marked, market, mission, ridge, sailed_example,
+  school, small_clinic, small_sheet,
+}
 import ./steps {
   cell, cells_under, clear, enter, figures_under, open_with, overtype, paste_at, replace_with,
   saved_sheet, store_sheet, take_refusal, warehouse,
@@ -12,15 +15,15 @@ const school_has_left = "Not changed. The packs for Guara-Guara school have left
 test "each edit that would change what's aboard is refused, with its reason" {
   set_time_limit(120s)
   tab = open_with(sailed_example())
-  overtype(tab, 0, :maize_send, "10")
+  overtype(tab, school, :maize_send, "10")
   expect take_refusal(tab) == "{school_has_left}, so they can't be typed or freed."
-  overtype(tab, 0, :maize_send, "46")
+  overtype(tab, school, :maize_send, "46")
   expect take_refusal(tab) == "{school_has_left}, so they can't be typed or freed."
-  clear(tab, 0, :delivery)
+  clear(tab, school, :delivery)
   expect take_refusal(tab) == "{school_has_left}, so it needs a delivery day."
-  overtype(tab, 0, :boat, "Canoa")
+  overtype(tab, school, :boat, "Canoa")
   expect take_refusal(tab) == "{school_has_left}, so its boat can't be changed."
-  tab.click(cell(0, :name))
+  tab.click(cell(school, :name))
   tab.click("Remove shelter")
   expect take_refusal(tab) == "{school_has_left}, so it can't be removed."
   tab.click("Remove Esperança")
@@ -32,7 +35,7 @@ test "each edit that would change what's aboard is refused, with its reason" {
   enter(tab, "Maize in each sack", "25")
   expect take_refusal(tab)
     == "Not changed. Maize is aboard a boat that has left, so its sacks can't change size."
-  paste_at(tab, 2, :maize_send, "1\n1")
+  paste_at(tab, market, :maize_send, "1\n1")
   expect take_refusal(tab).contains("Búzi town market have left")
   expect saved_sheet(tab) == sailed_example() and tab.is_disabled("Undo")
 }
@@ -40,33 +43,33 @@ test "each edit that would change what's aboard is refused, with its reason" {
 test "a stop may change its name, people, stock and day, and its boat its name and limit" {
   set_time_limit(120s)
   tab = open_with(sailed_example())
-  paste_at(tab, 0, :name, "Mill\t0\t20/3/2027\tEsperança\t9000")
+  paste_at(tab, school, :name, "Mill\t0\t20/3/2027\tEsperança\t9000")
   enter(tab, "Limit of Esperança", "3660")
   enter(tab, "Name of Esperança", "Hope")
   var expected = sailed_example()
-  expected.shelters[0] = Shelter {
-    ..expected.shelters[0],
+  expected.shelters[school] = Shelter {
+    ..expected.shelters[school],
     name: "Mill",
     people: 0,
     reachable_on: march(20),
   }
 
-  expected.shelters[0].stock.maize = 9000
+  expected.shelters[school].stock.maize = 9000
   expected.boats[0].name = "Hope"
   expected.boats[0].limit = 3660
   expect saved_sheet(tab) == expected and figures_under(tab, :maize_send) == example_maize
 }
 
 test "a pack may change its size if none of it is aboard" {
-  tab = open_with(marked(small_sheet(), [4]))
+  tab = open_with(marked(small_sheet(), [egret]))
   enter(tab, "Oil in each carton", "12.5")
-  expect cells_under(tab, :oil_send)[1] == "4"
+  expect cells_under(tab, :oil_send)[church] == "4"
 }
 
 test "more people at a stop get no more packs, and are short because the boat has left" {
   tab = open_with(sailed_example())
-  overtype(tab, 0, :people, "1200")
-  tab.click(cell(0, :name))
+  overtype(tab, school, :people, "1200")
+  tab.click(cell(school, :name))
   expect figures_under(tab, :maize_send) == example_maize
   expect tab.texts(css(".detail .danger"))[0] == "83 sacks short: boat has left."
 }
@@ -75,7 +78,7 @@ test "the other boats share only what's on the shelves" {
   tab = open_with(sailed_example())
   enter(tab, "Maize in the warehouse", "10")
   expect figures_under(tab, :maize_send) == ["46", "12", "0", "8", "1", "1", "0"]
-  overtype(tab, 3, :maize_send, "11")
+  overtype(tab, mission, :maize_send, "11")
   expect take_refusal(tab)
     == "Not changed. Typed maize would come to 11 sacks, with only 10 in the warehouse."
 }
@@ -83,23 +86,23 @@ test "the other boats share only what's on the shelves" {
 test "a shelter that's moved to a boat that has left gets nothing, and can be moved back" {
   set_time_limit(120s)
   tab = open_with(sailed_example())
-  overtype(tab, 6, :boat, "Esperança")
-  tab.click(cell(6, :name))
+  overtype(tab, ridge, :boat, "Esperança")
+  tab.click(cell(ridge, :name))
   expect figures_under(tab, :maize_send) == ["46", "12", "0", "29", "14", "9", "0"]
   expect tab.texts(css(".detail .danger"))[0] == "8 sacks short: boat has left."
-  overtype(tab, 6, :maize_send, "1")
+  overtype(tab, ridge, :maize_send, "1")
   expect take_refusal(tab)
     == "Not changed. Typed packs for Munamícua ridge can't go on a boat that has left."
-  overtype(tab, 6, :boat, "Canoa")
+  overtype(tab, ridge, :boat, "Canoa")
   expect saved_sheet(tab) == sailed_example()
 }
 
 test "a typed allocation that's aboard is neither freed nor cleared" {
   var sheet = small_sheet()
-  sheet.shelters[0].typed.maize = 2
-  sheet.shelters[2].typed.maize = 1
-  tab = open_with(marked(sheet, [7]))
-  clear(tab, 0, :maize_send)
+  sheet.shelters[school].typed.maize = 2
+  sheet.shelters[small_clinic].typed.maize = 1
+  tab = open_with(marked(sheet, [heron]))
+  clear(tab, school, :maize_send)
   expect take_refusal(tab).ends_with("so they can't be typed or freed.")
   tab.click("Clear 1 typed allocation")
   expect saved_sheet(tab).shelters.map(shelter => shelter.typed.maize) == [2, none, none]
@@ -107,11 +110,11 @@ test "a typed allocation that's aboard is neither freed nor cleared" {
 
 test "a yes doesn't remove a shelter whose boat has left meanwhile" {
   tab = open_with(small_sheet())
-  tab.click(cell(0, :name))
+  tab.click(cell(school, :name))
   tab.click("Remove shelter")
-  store_sheet(tab, marked(small_sheet(), [7]), is_heard: each(true, false))
+  store_sheet(tab, marked(small_sheet(), [heron]), is_heard: each(true, false))
   tab.click("Remove")
-  expect saved_sheet(tab) == marked(small_sheet(), [7])
+  expect saved_sheet(tab) == marked(small_sheet(), [heron])
 }
 
 test "New, Undo and Redo replace the whole sheet, whatever is aboard" {

@@ -1,6 +1,6 @@
 import random
 import test_tabs { BrowserTab, css, open_tab, wait }
-import ./fixtures { example_maize, small_sheet }
+import ./fixtures { example_maize, school, small_sheet }
 import ./sheet_file { write_sheet }
 import ./steps { cells_under, enter, overtype, saved_sheet, storage_key, store_sheet, store_text }
 
@@ -25,16 +25,16 @@ test "a damaged sheet is offered through edits and reloads, until it's dismissed
   expect cells_under(tab, :maize_send) == example_maize
   expect tab.is_visible("The saved sheet couldn't be read, so this is the example.")
 
-  overtype(tab, 0, :people, "1200")
+  overtype(tab, school, :people, "1200")
   tab.reload()
-  expect cells_under(tab, :people)[0] == "1,200"
+  expect cells_under(tab, :people)[school] == "1,200"
   expect tab.has_text(css("main"), "The saved sheet couldn't be read")
   expect offered(tab) == ["broken text"]
 
   tab.click("Dismiss this notice")
   tab.reload()
   expect not tab.has_text(css("main"), "The saved sheet couldn't be read")
-  expect cells_under(tab, :people)[0] == "1,200"
+  expect cells_under(tab, :people)[school] == "1,200"
 
   store_text(tab, "broken again")
   tab.reload()
@@ -125,10 +125,10 @@ test "with storage full, the text is still offered, and dismissing it doesn't lo
   tab = open_tab("/")
   store_text(tab, "broken text")
   tab.set_storage_full(true)
-  overtype(tab, 0, :people, "1200")
+  overtype(tab, school, :people, "1200")
   expect offered(tab) == ["broken text"]
   tab.click("Dismiss this notice")
-  expect offered(tab) == [] and cells_under(tab, :people)[0] == "1,200"
+  expect offered(tab) == [] and cells_under(tab, :people)[school] == "1,200"
 }
 
 test "the notice is printed only while the example stands in for the damaged sheet" {

@@ -2,7 +2,7 @@
 import test_tabs { css }
 import time
 import ./drawn { drawn_sheets }
-import ./fixtures { ridge_sheet }
+import ./fixtures { camp, clinic, ridge_sheet }
 import ./plan { Plan }
 import ./sheet { Sheet, Shelter }
 import ./supplies { Supply }
@@ -27,13 +27,13 @@ test "nor is it green in the playback" {
 
 test "the camp's oil isn't green if it ends before the boat, and the cards keep their height" {
   tab = open_example("en-US")
-  overtype(tab, 5, :delivery, "2/3/2027")
+  overtype(tab, clinic, :delivery, "2/3/2027")
   before = tab.bounding_box("Add shelter")
   expect not tab.has_text(css(".supply-cards"), "missing")
-  overtype(tab, 5, :delivery, "4/3/2027")
-  overtype(tab, 4, :delivery, "6/3/2027")
-  expect cells_under(tab, :oil_cover)[4] == "3.2 → 16.5"
-  expect tab.count("{cell(4, :oil_cover)} b.covered") == 0
+  overtype(tab, clinic, :delivery, "4/3/2027")
+  overtype(tab, camp, :delivery, "6/3/2027")
+  expect cells_under(tab, :oil_cover)[camp] == "3.2 → 16.5"
+  expect tab.count("{cell(camp, :oil_cover)} b.covered") == 0
   expect tab.texts(css(".supply-card.oil .badge")) == ["1 carton missing", "2 cartons short"]
   expect tab.bounding_box("Add shelter") == before
 }

@@ -1,7 +1,7 @@
 import random
 import test_tabs { BrowserTab, css, wait }
 import time { Date }
-import ./fixtures { church, clinic, example_maize, large_sheet, march }
+import ./fixtures { church, clinic, example_maize, large_sheet, march, school }
 import ./steps { cells_under, header, open_example, open_with, overtype, paste_at, saved_sheet }
 
 const refusal = "Next delivery dd/mm/yyyy: Give the day, month and year in that order, such as 05/03/2027 for 5 March."
@@ -106,10 +106,10 @@ test "5 March is 5 March, however it's typed" with test_tabs {
   tab = open_example(each("pt-MZ", "en-GB", "en-US"))
   for text in ["05/03/2027", "5/3", "5/3/27", "05-03-2027", "05.03.2027", "5 Mar", "2027-03-05"] {
     expect cells_under(tab, :maize_send) == example_maize
-    overtype(tab, 0, :delivery, text)
+    overtype(tab, school, :delivery, text)
     expect cells_under(tab, :maize_send) == ["37", "15", "0", "33", "16", "6", "3"]
-    expect cells_under(tab, :maize_cover)[0] == "1.1 → 11.2"
-    expect saved_days(tab)[0] == march(5)
+    expect cells_under(tab, :maize_cover)[school] == "1.1 → 11.2"
+    expect saved_days(tab)[school] == march(5)
     tab.click("Undo")
   }
 }
@@ -117,7 +117,7 @@ test "5 March is 5 March, however it's typed" with test_tabs {
 test "pasted days are read day first" with test_tabs {
   set_time_limit(120s)
   tab = open_example(each("pt-MZ", "en-GB", "en-US"))
-  paste_at(tab, 0, :delivery, "02/03/2027\n13/03/2027")
+  paste_at(tab, school, :delivery, "02/03/2027\n13/03/2027")
   expect cells_under(tab, :maize_send) == ["51", "1", "0", "33", "16", "6", "3"]
   days = saved_days(tab)
   expect days[0] == march(2) and days[1] == march(13)
@@ -127,7 +127,7 @@ test "a paste with a month-first day in it changes neither row" with test_tabs {
   set_time_limit(120s)
   tab = open_example(each("pt-MZ", "en-GB", "en-US"))
   before = cells_under(tab, :delivery)
-  paste_at(tab, 0, :delivery, "02/03/2027\n03/13/2027")
+  paste_at(tab, school, :delivery, "02/03/2027\n03/13/2027")
   expect tab.is_visible("Nothing was changed. In Bandua church, {refusal}")
   expect cells_under(tab, :delivery) == before and tab.is_disabled("Undo")
 }
@@ -137,7 +137,7 @@ test "what isn't a date is refused, with the order and an example" with test_tab
   tab = open_example(each("pt-MZ", "en-GB", "en-US"))
   before = cells_under(tab, :delivery)
   for text in ["03/13/2027", "31/02/2027"] {
-    overtype(tab, 0, :delivery, text)
+    overtype(tab, school, :delivery, text)
     expect tab.is_visible(refusal)
     tab.press("escape")
     expect cells_under(tab, :delivery) == before and tab.is_disabled("Undo")
@@ -166,12 +166,12 @@ test "any day that's written in numbers lands on that day, in any browser" with 
 test "a page that's left open overnight fills in the year from the new day" with test_tabs {
   set_time_limit(120s)
   tab = open_example("pt-MZ")
-  overtype(tab, 0, :delivery, "1/9")
+  overtype(tab, school, :delivery, "1/9")
   expect tab.is_visible(refusal)
   tab.press("escape")
   wait(24h)
-  overtype(tab, 0, :delivery, "1/9")
-  expect saved_days(tab)[0] == Date.of(2027, 9, 1)
+  overtype(tab, school, :delivery, "1/9")
+  expect saved_days(tab)[school] == Date.of(2027, 9, 1)
 }
 
 test "10 to 12 March isn't a day in 2012" {

@@ -187,7 +187,7 @@ test "Redo doesn't save over what another tab has saved unheard" {
   enter(tab, "Days to cover", "9")
   tab.click("Undo")
   var theirs = example_sheet(march(1))
-  theirs.shelters[0].people = 1200
+  theirs.shelters[school].people = 1200
   store_sheet(tab, theirs, is_heard: false)
 
   if each(true, false) {

@@ -1,7 +1,10 @@
 // Stock that a round has worked out, until she has typed it herself.
 import test_tabs { BrowserTab, css, open_tab }
 import ./example { example_sheet }
-import ./fixtures { march, marked, ridge_sheet }
+import ./fixtures {
+  boa_viagem, camp, canoa, church, clinic, esperanca, march, marked, market, mission, ridge_sheet,
+  school,
+}
 import ./round { next_round }
 import ./sheet { Sheet }
 import ./steps {
@@ -14,7 +17,7 @@ with test_tabs
 fn estimates(tab: BrowserTab) -> Int { tab.count(css(".rations .estimate")) }
 
 fn open_second_round() -> BrowserTab {
-  open_with(next_round(marked(example_sheet(march(1)), [1, 2, 3]), march(5)))
+  open_with(next_round(marked(example_sheet(march(1)), [esperanca, boa_viagem, canoa]), march(5)))
 }
 
 test "an estimate is marked until it's typed over, even with the same figure" {
@@ -22,16 +25,16 @@ test "an estimate is marked until it's typed over, even with the same figure" {
   tab = open_second_round()
   tab.resize(1280, 800)
   expect estimates(tab) == 28 and not tab.overflows_horizontally(css(".rations td"))
-  overtype(tab, 5, :maize_stock, "240")
+  overtype(tab, clinic, :maize_stock, "240")
   expect estimates(tab) == 27
-  expect cells_under(tab, :maize_stock)[4..] == ["650 estimate", "240", "148 estimate"]
-  overtype(tab, 0, :soap_stock, "31.60")
-  tab.click(cell(1, :soap_stock))
+  expect cells_under(tab, :maize_stock)[camp..] == ["650 estimate", "240", "148 estimate"]
+  overtype(tab, school, :soap_stock, "31.60")
+  tab.click(cell(church, :soap_stock))
   press_keys(tab, "26.4")
   tab.press("enter")
-  overtype(tab, 2, :soap_stock, "7")
-  clear(tab, 3, :soap_stock)
-  expect cells_under(tab, :soap_stock)[..5] == ["31.6", "26.4", "7", "0", "15 estimate"]
+  overtype(tab, market, :soap_stock, "7")
+  clear(tab, mission, :soap_stock)
+  expect cells_under(tab, :soap_stock)[..clinic] == ["31.6", "26.4", "7", "0", "15 estimate"]
   tab.click("Undo")
   tab.reload()
   expect estimates(tab) == 24
@@ -40,13 +43,13 @@ test "an estimate is marked until it's typed over, even with the same figure" {
 test "so is one that's pasted over, even with its own copy" {
   set_time_limit(120s)
   tab = open_second_round()
-  paste_at(tab, 0, :maize_stock, "1576\n754.00\n9")
-  expect cells_under(tab, :maize_stock)[..4] == ["1,576", "754", "9", "1,028 estimate"]
-  tab.click(cell(5, :maize_stock))
+  paste_at(tab, school, :maize_stock, "1576\n754.00\n9")
+  expect cells_under(tab, :maize_stock)[..camp] == ["1,576", "754", "9", "1,028 estimate"]
+  tab.click(cell(clinic, :maize_stock))
   tab.press("shift+down")
   tab.press("control+c")
   expect tab.copied() == "240.00\r\n148.00\r\n" and estimates(tab) == 25
-  paste_at(tab, 5, :maize_stock, "240.00\r\n148.00\r\n")
+  paste_at(tab, clinic, :maize_stock, "240.00\r\n148.00\r\n")
   expect estimates(tab) == 23
 }
 
@@ -54,15 +57,15 @@ test "looking at an estimate, a refused entry and an edit beside it all leave it
   set_time_limit(120s)
   tab = open_second_round()
   for key in ["enter", "escape"] {
-    tab.double_click(cell(0, :maize_stock))
+    tab.double_click(cell(school, :maize_stock))
     tab.press(key)
   }
 
-  overtype(tab, 0, :maize_stock, "lots")
+  overtype(tab, school, :maize_stock, "lots")
   tab.press("escape")
-  paste_at(tab, 0, :maize_stock, "1576\t1")
+  paste_at(tab, school, :maize_stock, "1576\t1")
   expect tab.has_text(css(".toast"), "need a boat and a delivery day")
-  overtype(tab, 0, :people, "700")
+  overtype(tab, school, :people, "700")
   expect estimates(tab) == 28
 }
 
@@ -92,5 +95,5 @@ test "changing the count's date by hand uses up nothing" {
   tab = open_tab("/")
   enter(tab, "Stock counted on", "2027-03-05")
   expect saved_sheet(tab) == Sheet { ..example_sheet(march(1)), counted_on: march(5) }
-  expect cells_under(tab, :maize_stock)[0] == "300" and estimates(tab) == 0
+  expect cells_under(tab, :maize_stock)[school] == "300" and estimates(tab) == 0
 }

@@ -1,6 +1,6 @@
 import random
 import test_tabs
-import ./fixtures { example_maize, small_sheet }
+import ./fixtures { example_maize, school, small_sheet }
 import ./sheet { Sheet, Shelter }
 import ./steps {
   Heading, cell, cells_under, enter, open_example, open_with, overtype, paste_at, saved_sheet,
@@ -34,22 +34,22 @@ test "decimals are never taken for thousands" (kg: Weight, marks: Marks) {
 
 test "in English, a population can have a thousands comma" with test_tabs {
   tab = open_example("en-US")
-  overtype(tab, 0, :people, "1,200")
+  overtype(tab, school, :people, "1,200")
   expect cells_under(tab, :maize_send) == ["60", "5", "0", "25", "11", "6", "3"]
-  expect cells_under(tab, :maize_cover)[0] == "0.6 → 6.8"
+  expect cells_under(tab, :maize_cover)[school] == "0.6 → 6.8"
 }
 
 test "in English, a stock can have a thousands comma" with test_tabs {
   tab = open_example("en-US")
-  overtype(tab, 0, :maize_stock, "2,300")
+  overtype(tab, school, :maize_stock, "2,300")
   expect cells_under(tab, :maize_send) == ["22", "20", "5", "36", "18", "6", "3"]
 }
 
 test "in Portuguese, a stock can have a decimal comma or a point" with test_tabs {
   set_time_limit(120s)
   tab = open_example("pt-MZ")
-  overtype(tab, 0, :maize_stock, each("12,5", "12.5"))
-  expect cells_under(tab, :maize_stock)[0] == "12.5"
+  overtype(tab, school, :maize_stock, each("12,5", "12.5"))
+  expect cells_under(tab, :maize_stock)[school] == "12.5"
   expect cells_under(tab, :maize_send) == ["49", "11", "0", "28", "13", "6", "3"]
 }
 
@@ -70,10 +70,10 @@ test "a doubtful figure is refused, with what's wanted and an example" with test
     ("pt-MZ", Heading.people, "1,200", people_refusal),
   )
   tab = open_example(language)
-  overtype(tab, 0, heading, text)
+  overtype(tab, school, heading, text)
   expect tab.is_visible(refusal)
   tab.press("escape")
-  paste_at(tab, 0, heading, "5\n{text}")
+  paste_at(tab, school, heading, "5\n{text}")
   expect tab.is_visible("Nothing was changed. In Bandua church, {refusal}")
   expect cells_under(tab, :maize_send) == example_maize and tab.is_disabled("Undo")
 }
@@ -130,12 +130,12 @@ test "the grid takes and refuses just what the warehouse and a boat's limit do" 
     paste_at(tab, 0, :maize_stock, text)
 
     sheet = saved_sheet(tab)
-    (school, count) = (sheet.shelters[0], sheet.terms.soap.warehouse)
+    (shelter, count) = (sheet.shelters[school], sheet.terms.soap.warehouse)
     expect Reading {
       text,
-      people: school.people,
-      packs: school.typed.maize,
-      kg: school.stock.maize,
+      people: shelter.people,
+      packs: shelter.typed.maize,
+      kg: shelter.stock.maize,
     } == Reading { text, people: count, packs: count, kg: sheet.boats[1].limit }
   }
 }

@@ -14,10 +14,20 @@ pub const camp = 4
 pub const clinic = 5
 pub const ridge = 6
 
+// The ids of its boats.
+pub const esperanca = 1
+pub const boa_viagem = 2
+pub const canoa = 3
+
 // The sacks that the example's shelters are sent.
 pub const example_maize: List<Text> = ["46", "12", "0", "29", "14", "6", "3"]
 
 pub fn march(day: Int) -> Date { Date.of(2027, 3, day) else panic("March has that day") }
+
+// The small sheet's boats, and its last row. Its school and church are where the example's are.
+pub const heron = 7
+pub const egret = 4
+pub const small_clinic = 2
 
 // A sheet that's small enough to work out by hand. A hundred people use one pack of maize in a day,
 // and one pack of anything else in five days. The target is ten days.
@@ -40,14 +50,17 @@ pub fn small_sheet() -> Sheet {
       oil: Terms { warehouse: 9, ration: 40, pack: 20 },
       soap: Terms { warehouse: 3, ration: 20, pack: 10 },
     },
-    boats: [Boat { id: 7, name: "Heron", limit: 1000 }, Boat { id: 4, name: "Egret", limit: 300 }],
+    boats: [
+      Boat { id: heron, name: "Heron", limit: 1000 },
+      Boat { id: egret, name: "Egret", limit: 300 },
+    ],
     shelters: [
       Shelter {
         id: 1,
         name: "School",
         people: 100,
         reachable_on: march(1),
-        boat_id: 7,
+        boat_id: heron,
         stock: BySupply { maize: 100, beans: 25, oil: 40, soap: 0 },
       },
       Shelter {
@@ -55,14 +68,14 @@ pub fn small_sheet() -> Sheet {
         name: "Church",
         people: 200,
         reachable_on: march(2),
-        boat_id: 7,
+        boat_id: heron,
         stock: BySupply { maize: 400, beans: 10, oil: 40, soap: 60 },
       },
       Shelter {
         id: 3,
         name: "Clinic",
         reachable_on: march(4),
-        boat_id: 4,
+        boat_id: egret,
         stock: BySupply { maize: 50, beans: 15, oil: 48, soap: 10 },
       },
     ],
@@ -108,4 +121,4 @@ pub fn marked(take sheet: Sheet, boat_ids: [Int]) -> Sheet {
 }
 
 // The example, once Esperança has left for the school, the church and the market.
-pub fn sailed_example() -> Sheet { marked(example_sheet(march(1)), [1]) }
+pub fn sailed_example() -> Sheet { marked(example_sheet(march(1)), [esperanca]) }

@@ -1,6 +1,9 @@
 // Marking a boat as left, and what the page then shows.
 import test_tabs { css, open_tab }
-import ./fixtures { example_maize, marked, sailed_example, small_sheet }
+import ./fixtures {
+  camp, church, egret, esperanca, example_maize, heron, march, marked, market, mission, ridge,
+  sailed_example, school, small_sheet,
+}
 import ./steps {
   cells_under, download_csv, enter, figures_under, mark, open_small, open_with, overtype,
   replace_with_file, saved_sheet, store_sheet, store_text, take_refusal, unmark, warehouse,
@@ -14,7 +17,7 @@ test "once Esperança has left, a larger camp shares only the 52 sacks that rema
   mark(tab, "Esperança")
   expect warehouse(tab) == "52, 10, 20, 7"
   expect figures_under(tab, :maize_send) == example_maize
-  overtype(tab, 4, :people, "900")
+  overtype(tab, camp, :people, "900")
   expect figures_under(tab, :maize_send) == ["46", "12", "0", "16", "30", "4", "2"]
   expect tab.texts(css(".load p"))[0] == "Has left with 3,660 kg aboard"
   unmark(tab, "Esperança")
@@ -26,15 +29,15 @@ test "once Esperança has left, a larger camp shares only the 52 sacks that rema
 test "what was typed outlasts marking, clearing and unmarking" {
   set_time_limit(120s)
   tab = open_tab("/")
-  overtype(tab, 0, :maize_send, "60")
-  overtype(tab, 3, :maize_send, "5")
+  overtype(tab, school, :maize_send, "60")
+  overtype(tab, mission, :maize_send, "5")
   mark(tab, "Esperança")
   expect warehouse(tab) == "42, 10, 29, 7"
   tab.click("Clear 1 typed allocation")
   expect figures_under(tab, :maize_send) == ["60", "8", "0", "23", "10", "6", "3"]
   unmark(tab, "Esperança")
   expect tab.value("Maize in the warehouse") == "110"
-  expect saved_sheet(tab).shelters[..2].map(shelter => shelter.typed.maize) == [60, none]
+  expect saved_sheet(tab).shelters[..market].map(shelter => shelter.typed.maize) == [60, none]
 }
 
 test "packs aren't returned to a warehouse that's at its limit" {
@@ -66,15 +69,15 @@ test "a double click marks a boat, and doesn't unmark it again" {
   tab = open_small()
   tab.click("Loading lists")
   tab.double_click("Mark as left: Heron")
-  expect saved_sheet(tab) == marked(small_sheet(), [7])
+  expect saved_sheet(tab) == marked(small_sheet(), [heron])
 }
 
 test "a boat isn't marked or unmarked on a sheet that another tab has changed unheard" {
   set_time_limit(120s)
-  tab = open_with(marked(small_sheet(), [4]))
+  tab = open_with(marked(small_sheet(), [egret]))
   tab.click("Loading lists")
-  var theirs = marked(small_sheet(), [4])
-  theirs.shelters[0].people = 500
+  var theirs = marked(small_sheet(), [egret])
+  theirs.shelters[school].people = 500
   store_sheet(tab, theirs, is_heard: false)
   tab.click(each("Mark as left: Heron", "Not left after all: Egret"))
   expect take_refusal(tab) == "Not changed. The sheet was changed in another tab, so look again."
@@ -91,8 +94,8 @@ test "two tabs that each mark a boat take each pack from the warehouse once" {
 
 test "the grid, the cards and the spreadsheet tell what's aboard from what's to send" {
   var sheet = sailed_example()
-  sheet.shelters[0].typed.maize = 46
-  sheet.shelters[6].boat_id = 1
+  sheet.shelters[school].typed.maize = 46
+  sheet.shelters[ridge].boat_id = esperanca
   tab = open_with(sheet)
   expect cells_under(tab, :maize_send)
     == ["typed 46 aboard", "12 aboard", "0 aboard", "29", "14", "9", "0"]
@@ -111,8 +114,8 @@ test "the grid, the cards and the spreadsheet tell what's aboard from what's to 
 test "the playback starts with what's aboard, even if that's everything" {
   set_time_limit(120s)
   (boats, maize, count) = each(
-    ([7, 7], "5 sacks, 4 sacks, 0 sacks", "Pack 0 of 5"),
-    ([7, 4], "5 sacks, 4 sacks, 3 sacks", "Pack 0 of 0"),
+    ([heron, heron], "5 sacks, 4 sacks, 0 sacks", "Pack 0 of 5"),
+    ([heron, egret], "5 sacks, 4 sacks, 3 sacks", "Pack 0 of 0"),
   )
   tab = open_with(marked(small_sheet(), boats))
   tab.click("Pack by pack")
@@ -123,9 +126,9 @@ test "the playback starts with what's aboard, even if that's everything" {
 }
 
 test "a warning about a stop that's aboard doesn't say that she typed its packs" {
-  var sheet = marked(small_sheet(), [7])
-  sheet.shelters[0].people = 0
-  sheet.shelters[1].reachable_on = fixtures.march(11)
+  var sheet = marked(small_sheet(), [heron])
+  sheet.shelters[school].people = 0
+  sheet.shelters[church].reachable_on = march(11)
   tab = open_with(sheet)
   expect tab.texts(css(".concerns p"))[..2] == [
     "It has 0 people, but is still sent the 5 sacks of maize and 2 cartons of soap aboard its boat.",
@@ -164,14 +167,14 @@ test "an older sheet, saved or downloaded, has its old figures and can have a bo
   expect cells_under(tab, :maize_send) == ["5", "4", "3"]
   expect cells_under(tab, :maize_stock) == ["100", "400", "50"]
   mark(tab, "Heron")
-  expect saved_sheet(tab) == marked(small_sheet(), [7])
+  expect saved_sheet(tab) == marked(small_sheet(), [heron])
 }
 
 test "a boat can be marked while the browser can't save, and earlier edits stay" {
   tab = open_small()
   tab.set_storage_full(true)
-  overtype(tab, 0, :maize_send, "8")
+  overtype(tab, school, :maize_send, "8")
   tab.click("Dismiss")
   mark(tab, "Heron")
-  expect cells_under(tab, :maize_send)[0] == "typed 8 aboard"
+  expect cells_under(tab, :maize_send)[school] == "typed 8 aboard"
 }

@@ -1,13 +1,6 @@
 import ./example { example_sheet }
-import ./fixtures { march, sailed_example }
+import ./fixtures { camp, clinic, march, mission, ridge, sailed_example, school }
 import ./supplies { BySupply }
-
-// The example's rows.
-const school = 0
-const mission = 3
-const camp = 4
-const clinic = 5
-const ridge = 6
 
 fn merge_rows(sheet: Sheet, from: Size, into: Size) -> Sheet fails MergeRefusal {
   merged(sheet, sheet.shelters[from], sheet.shelters[into])

@@ -1,7 +1,8 @@
 import test_tabs { BrowserTab, css, open_blank_tab, open_tab }
 import ./example { example_sheet }
 import ./fixtures {
-  camp, church, clinic, large_sheet, march, marked, market, mission, ridge, sailed_example, school,
+  boa_viagem, camp, canoa, church, clinic, esperanca, large_sheet, march, marked, market, mission,
+  ridge, sailed_example, school,
 }
 import ./steps {
   Heading, cell, cells_under, open_with, overtype, press_keys, replace_with, saved_sheet, sort_by,
@@ -140,7 +141,7 @@ test "every allocation that goes is named, even a typed 0" {
 
 test "a merged stock is an estimate if either part was" {
   set_time_limit(120s)
-  tab = open_with(marked(example_sheet(march(1)), [1, 2, 3]))
+  tab = open_with(marked(example_sheet(march(1)), [esperanca, boa_viagem, canoa]))
   start_round(tab, "2027-03-05")
   overtype(tab, clinic, :maize_stock, "240")
   overtype(tab, clinic, :oil_stock, "36")

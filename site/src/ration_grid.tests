@@ -1,7 +1,7 @@
 import test_tabs { css, open_tab }
 import time { Date }
 import ./example { example_sheet }
-import ./fixtures { large_sheet, march, ridge, school, small_sheet }
+import ./fixtures { camp, large_sheet, march, ridge, school, small_sheet }
 import ./sheet { Boat, Terms }
 import ./supplies { Kg, Packs, Supply }
 import ./steps {
@@ -14,15 +14,15 @@ with test_tabs
 test "a first visit shows the example, with all its 110 sacks of maize shared" {
   tab = open_tab("/")
   expect cells_under(tab, :maize_send).sum(text => text.to_int() else 0) == 110
-  expect cells_under(tab, :people)[4] == "unknown"
+  expect cells_under(tab, :people)[camp] == "unknown"
 }
 
 test "typing the figure that was shared fixes it, and Delete frees it" {
   tab = open_tab("/")
   shared = cells_under(tab, :maize_send)
-  overtype(tab, 0, :maize_send, shared[0])
-  expect cells_under(tab, :maize_send)[0] == "typed {shared[0]}"
-  clear(tab, 0, :maize_send)
+  overtype(tab, school, :maize_send, shared[school])
+  expect cells_under(tab, :maize_send)[school] == "typed {shared[school]}"
+  clear(tab, school, :maize_send)
   expect cells_under(tab, :maize_send) == shared
 }
 
@@ -109,7 +109,7 @@ test "a click away from a refused entry says what was wanted, and Escape doesn't
 test "a double click edits the row that it's on, though the grid runs off the screen" {
   tab = open_tab("/")
   tab.resize(1366, 620)
-  overtype(tab, 0, :people, "7")
+  overtype(tab, school, :people, "7")
   expect cells_under(tab, :people) == ["7", "310", "480", "420", "unknown", "150", "95"]
 }
 
@@ -127,7 +127,7 @@ test "a click never moves a cell from under the pointer" {
 test "a refusal is in sight on a short screen" {
   tab = open_tab("/")
   tab.resize(1366, 620)
-  overtype(tab, 0, :delivery, "3/13")
+  overtype(tab, school, :delivery, "3/13")
   news = tab.bounding_box(css(".grid-news"))
   expect news.width > 0.0 and news.y + news.height <= 620.0
 }

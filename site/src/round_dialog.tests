@@ -1,6 +1,6 @@
 import test_tabs { BrowserTab, css, open_tab }
 import ./example { example_sheet }
-import ./fixtures { clinic, large_sheet, march, marked, ridge_sheet }
+import ./fixtures { camp, canoa, clinic, esperanca, large_sheet, march, marked, ridge, ridge_sheet }
 import ./steps {
   ask_for_round, cell, cells_under, download_sheet, enter, figures_under, mark, open_with, overtype,
   replace_with, replace_with_file, saved_sheet, start_round, store_sheet, unmark, warehouse,
@@ -17,21 +17,21 @@ test "after every boat has delivered, the stock is carried forward and the clini
   expect figures_under(tab, :maize_stock) == ["1,576", "754", "1,532", "1,028", "650", "240", "148"]
   expect figures_under(tab, :soap_stock) == ["31.6", "26.4", "81.2", "19.8", "15", "11", "9.3"]
   expect cells_under(tab, :delivery).all(day => day == "no day") and not tab.is_visible("Has left")
-  expect cells_under(tab, :people)[4] == "unknown"
+  expect cells_under(tab, :people)[camp] == "unknown"
   expect tab.has_text(css("#attention"), "Population unknown.")
   tab.click("Loading lists")
   expect tab.has_text(css(".empty"), "There's nothing to load.")
 
   tab.click("Ration sheet")
   enter(tab, "Maize in the warehouse", "100")
-  overtype(tab, 5, :delivery, "6/3")
+  overtype(tab, clinic, :delivery, "6/3")
   tab.click("Loading lists")
   expect tab.texts(css(".paper h2")) == ["Loading list: Canoa"]
   expect tab.texts(css("tbody td"))[..7].join("|")
     == "Grudja clinic 150 people|Mar 6|11|–|1|–|568 kg"
 }
 
-fn two_boats_out() -> Sheet { marked(example_sheet(march(1)), [1, 3]) }
+fn two_boats_out() -> Sheet { marked(example_sheet(march(1)), [esperanca, canoa]) }
 
 test "it lists what will be delivered, names the boat that isn't marked, and can be cancelled" {
   tab = open_with(two_boats_out())
@@ -81,7 +81,7 @@ test "another round delivers the stop that stayed aboard" {
   start_round(tab, "2027-03-03")
   start_round(tab, "2027-03-04")
   sheet = saved_sheet(tab)
-  expect sheet.shelters[5].stock.maize == 300 and sheet.shelters[6].stock.oil == 19.87
+  expect sheet.shelters[clinic].stock.maize == 300 and sheet.shelters[ridge].stock.oil == 19.87
   expect not tab.is_visible("Has left")
 }
 

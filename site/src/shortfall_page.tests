@@ -1,5 +1,5 @@
 import test_tabs { BrowserTab, css }
-import ./fixtures { march, ridge_sheet, small_sheet }
+import ./fixtures { camp, march, ridge_sheet, small_sheet }
 import ./sheet { Sheet }
 import ./steps { cells_under, open_example, open_small, open_with, overtype }
 
@@ -75,7 +75,7 @@ test "a shelter that's reached too late is only among those that are short" {
 
 test "the packs missing and the packs short have their own totals" {
   tab = open_example("en-US")
-  overtype(tab, 4, :delivery, "6/3/2027")
+  overtype(tab, camp, :delivery, "6/3/2027")
   expect cells_under(tab, :maize_send) == ["47", "13", "0", "30", "11", "6", "3"]
   tab.click("Shortfalls")
   expect tab.texts(css(".summary")) == [
