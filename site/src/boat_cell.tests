@@ -1,20 +1,8 @@
 import random
-import test_tabs { css, role }
-import ./fixtures { small_sheet }
-import ./sheet { Boat, Name, Sheet, Shelter }
-import ./steps {
-  cell, cells_under, open_with, paste_at, press_each, press_keys, saved_sheet, swipe_from,
-}
-
-// Every shelter starts on the first boat. The ids count down to 1, so that none is its boat's
-// place.
-fn with_boats(names: [Text]) -> Sheet {
-  var sheet = small_sheet()
-  sheet.boats =
-    List.filled_by(names.size, at => Boat { id: names.size - at, name: names[at], limit: 1000 })
-  for edit shelter in sheet.shelters { shelter.boat_id = names.size }
-  sheet
-}
+import test_tabs
+import ./fixtures { with_boats }
+import ./sheet { Name, Shelter }
+import ./steps { cell, cells_under, open_with, paste_at, press_keys, saved_sheet }
 
 test "a boat's name that's typed on its cell picks that boat" with test_tabs {
   tab = open_with(with_boats(["Esperança", "Estrela", "Sofala"]))
@@ -22,14 +10,6 @@ test "a boat's name that's typed on its cell picks that boat" with test_tabs {
   press_keys(tab, "Estrela")
   tab.press("tab")
   expect cells_under(tab, :boat)[0] == "Estrela"
-}
-
-test "a stray key doesn't take a shelter off its boat" with test_tabs {
-  tab = open_with(with_boats(["Heron", "Egret"]))
-  tab.click(cell(0, :boat))
-  press_keys(tab, "2")
-  tab.click(cell(1, :name))
-  expect cells_under(tab, :boat)[0] == "Heron"
 }
 
 test "boats that are known by numbers are pasted and copied by those" with test_tabs {
@@ -81,38 +61,4 @@ test "case, accents and spaces don't matter, and a letter that only one boat has
 test "any boat's label reads back, however its name repeats" (names: List<Name>) {
   fleet = with_boats(names.flat_map(name => [name, name, "{name} (2)"])).boat_labels()
   for boat in fleet { expect read_boat(boat.text, fleet) == boat }
-}
-
-test "a boat can be picked from the list, by the keys or by the mouse" with test_tabs {
-  tab = open_with(with_boats(["Heron", "Egret"]))
-  tab.click(cell(0, :boat))
-  for key in ["enter", "down", "down", "enter", "down", "enter", "down", "down", "escape"] {
-    tab.press(key)
-  }
-
-  expect cells_under(tab, :boat) == ["Egret", "Heron", "Heron"]
-  tab.double_click(cell(2, :boat))
-  tab.click(role(:option, "Egret"))
-  expect cells_under(tab, :boat) == ["Egret", "Heron", "Egret"]
-  for key in ["enter", "down", "tab", "left", "e", "escape"] { tab.press(key) }
-  expect cells_under(tab, :boat) == ["Egret", "Heron", "Heron"]
-}
-
-test "a boat that Enter would pick is picked however she leaves its cell, except by Escape"
-    with test_tabs {
-  set_time_limit(240s)
-  way = each("enter", "tab", "escape", "click", "click outside", "tap", "swipe")
-  tab = open_with(with_boats(["Heron", "Egret"]))
-  tab.click(cell(0, :boat))
-  press_each(tab, ["enter", "down", "down"])
-  match way {
-    "click" => tab.click(cell(2, :name))
-    "click outside" => tab.click("Days to cover")
-    "tap" => tab.tap(cell(2, :name))
-    "swipe" => swipe_from(tab, cell(2, :name))
-    else => tab.press(way)
-  }
-
-  expect cells_under(tab, :boat)
-    == [if way == "escape" { "Heron" } else { "Egret" }, "Heron", "Heron"]
 }

@@ -82,6 +82,16 @@ pub fn small_sheet() -> Sheet {
   }
 }
 
+// Every shelter starts on the first boat. The ids count down to 1, so that none is its boat's
+// place.
+pub fn with_boats(names: [Text]) -> Sheet {
+  var sheet = small_sheet()
+  sheet.boats =
+    List.filled_by(names.size, at => Boat { id: names.size - at, name: names[at], limit: 1000 })
+  for edit shelter in sheet.shelters { shelter.boat_id = names.size }
+  sheet
+}
+
 // A whole district, with some 6,000 packs to share and 30 stops for each boat.
 pub fn large_sheet() -> Sheet {
   var sheet = Sheet { counted_on: march(1) }

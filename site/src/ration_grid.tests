@@ -1,3 +1,4 @@
+// What the grid shows, and what an edit or a paste does. entry_endings.tests has how an entry ends.
 import test_tabs { css, open_tab }
 import time { Date }
 import ./example { example_sheet }
@@ -79,31 +80,6 @@ test "an allocation has to be a whole number of packs" {
   overtype(tab, 0, :maize_send, each("2.5", "-1", "two"))
   tab.press("escape")
   expect cells_under(tab, :maize_send) == ["5", "4", "3"]
-}
-
-test "a click away from a refused entry says what was wanted, and Escape doesn't" {
-  set_time_limit(120s)
-  tab = open_small()
-  (heading, wanted) = each(
-    (
-      Heading.delivery,
-      "Give the day, month and year in that order, such as 05/03/2027 for 5 March.",
-    ),
-    (Heading.people, "Give a whole number from 0 to 100,000, such as 1200."),
-    (Heading.oil_send, "Give a whole number from 0 to 100,000, such as 12."),
-    (
-      Heading.oil_stock,
-      "Give from 0 to 1,000,000 kg, with at most two decimals, such as 2300 or 12.5.",
-    ),
-  )
-  overtype(tab, 0, heading, "3/13")
-  tab.press("escape")
-  expect tab.count(css(".toast")) == 0
-
-  tab.double_click(cell(0, heading))
-  tab.type(css(".rations td input"), "3/13")
-  tab.click(cell(1, :name))
-  expect tab.is_visible("“3/13” wasn't kept. {wanted}") and tab.is_disabled("Undo")
 }
 
 test "a double click edits the row that it's on, though the grid runs off the screen" {
@@ -293,35 +269,6 @@ test "a figure of any length shows whole, and so do a day and a boat's trip" {
     for heading in Heading.all {
       is_cut = tab.overflows_horizontally(css(".rations td:nth-child({Int(heading) + 1})"))
       expect (figure, heading, is_cut) == (figure, heading, false)
-    }
-  }
-}
-
-test "a refused population isn't dropped in silence on the way to the loading lists" {
-  tab = open_small()
-  tab.click(cell(0, :people))
-  press_keys(tab, "1.200")
-  tab.click("Loading lists")
-  expect tab.is_visible("“1.200” wasn't kept. Give a whole number from 0 to 100,000, such as 1200.")
-}
-
-test "wherever she clicks next, an entry is kept, or she's told once that it wasn't" {
-  set_time_limit(240s)
-  tab = open_small()
-  targets: List<Text> = [
-    "Pack by pack", "Loading lists", "Shortfalls", "Add shelter", "Add boat", "Days to cover",
-    cell(1, :name), sort_button(:delivery),
-  ]
-  for at, target in targets {
-    for (heading, text) in [(Heading.people, "{at}"), (Heading.all[1 + at % 5], "x{at}")] {
-      tab.click(cell(0, heading))
-      press_keys(tab, text)
-      tab.click(target)
-      expect tab.count(css(".toast"), showing: "“{text}” wasn't kept.")
-        == if text.starts_with("x") { 1 } else { 0 }
-      expect saved_sheet(tab).shelters[0].people == at
-      tab.click("Ration sheet")
-      tab.click(cell(1, :name))
     }
   }
 }

@@ -1,5 +1,6 @@
 // Entries are drawn for any cell, in any order of the rows, and ended in every way. A model has the
-// sheet that she meant, and the shelter and column that she chose next.
+// sheet that she meant, and the shelter and column that she chose next. Cases that were worked out
+// by hand go in entry_endings.tests.
 import random
 import test_tabs { BrowserTab, css, open_tab }
 import ./example { example_sheet }
