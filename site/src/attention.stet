@@ -90,5 +90,5 @@ fn concerns(sheet: Sheet, forecast: Forecast) -> List<Concern> {
 fn day_concern(sheet: Sheet, shelter: Shelter) -> Concern? {
   reachable_on = shelter.reachable_on else return :no_day
   if reachable_on < sheet.counted_on { return :day_passed }
-  if (try sheet.arrival_at(shelter)) >= sheet.target_days { :too_late } else { none }
+  if sheet.is_reached_too_late(shelter) { :too_late } else { none }
 }

@@ -10,6 +10,9 @@ pub const forever = Int.max_value()
 // A number of days after the count. It's wide enough for any two dates.
 pub type DayCount = Int where 0 <= it <= 4_000_000
 
+// A delivery that comes as the days to cover end, or later, feeds none of them.
+pub fn comes_too_late(arrival: DayCount, target_days: Int) -> Bool { arrival >= target_days }
+
 pub type Days = Decimal(1)
 
 // Cover is rounded down, so that it never promises an hour that isn't there.

@@ -1,5 +1,5 @@
 // What a plan means for one supply at one shelter: how long it lasts, what's short, and why.
-import ./cover { Need, day, lasts_until }
+import ./cover { Need, comes_too_late, day, lasts_until }
 import ./plan { Plan }
 import ./sharing { Line }
 import ./sheet { Sheet, Shelter }
@@ -178,7 +178,7 @@ fn outlook_for(plan: Plan, at: Size, supply: Supply, leftovers: Leftovers) -> Ou
   claim (result.shortfall is none) == (result.after >= plan.sheet.target_days * day)
 
   line = plan.line(at, supply)
-  is_late = line.need.arrival >= plan.sheet.target_days
+  is_late = comes_too_late(line.need.arrival, plan.sheet.target_days)
 
   // A shelter that no boat reaches in time wants nothing from the sharing, but still lacks it all.
   short = if is_late {
@@ -196,15 +196,15 @@ fn outlook_for(plan: Plan, at: Size, supply: Supply, leftovers: Leftovers) -> Ou
 // The part of an outlook that doesn't depend on the other lines.
 pub fn cover_of(line: Line, target_days: Int) -> Outlook {
   before = line.need.runs_out(0)
-  is_in_time = line.need.arrival < target_days
+  is_late = comes_too_late(line.need.arrival, target_days)
   Outlook {
     packs: line.packs,
     is_typed: line.is_typed,
     before,
     // Packs that are typed for a day past the target add nothing to the days before it.
-    after: if is_in_time { line.runs_out() } else { before },
+    after: if is_late { before } else { line.runs_out() },
     gap: line.need.gap(),
-    missing: if is_in_time { line.need.packs_missing() } else { 0 },
+    missing: if is_late { 0 } else { line.need.packs_missing() },
     shortfall: none,
   }
 }

@@ -1,7 +1,7 @@
 // A sheet together with its allocations. Every allocation that the page shows or prints is read
 // from a Plan, so the brief's rules are claims on that type.
 import time
-import ./cover { Need }
+import ./cover { comes_too_late }
 import ./sharing { Limits, Line }
 import ./sheet { Sheet, Shelter, ids_are_distinct }
 import ./supplies { Kg, Supply, by_supply }
@@ -93,25 +93,16 @@ fn opening_line(sheet: Sheet, shelter: Shelter, supply: Supply, away: Set<Int?>)
   claim asks_for_its_need(result, shelter, sheet)
   claim result.packs == fixed_packs(shelter, supply)
 
-  terms = sheet.terms.at(supply)
-  arrival = sheet.arrival_at(shelter)
+  need = sheet.need_of(shelter, supply)
   typed = shelter.typed.at(supply)
-  need = Need {
-    people: sheet.people_at(shelter),
-    ration: terms.ration,
-    on_hand: shelter.stock.at(supply),
-    pack: terms.pack,
-    arrival: arrival else 0,
-  }
-
   Line {
     supply,
     need,
-    boat: if arrival is none { none } else { sheet.boat_of(shelter) },
-    wanted: if need.arrival < sheet.target_days {
-      need.packs_to_last(sheet.target_days)
-    } else {
+    boat: if shelter.reachable_on is none { none } else { sheet.boat_of(shelter) },
+    wanted: if comes_too_late(need.arrival, sheet.target_days) {
       0
+    } else {
+      need.packs_to_last(sheet.target_days)
     },
     is_typed: typed is not none,
     has_left: away.has(shelter.boat_id),

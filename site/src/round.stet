@@ -57,16 +57,7 @@ fn is_delivered(shelter: Shelter, sheet: Sheet, days: DayCount) -> Bool {
 }
 
 fn stock_after(shelter: Shelter, supply: Supply, sheet: Sheet, days: DayCount) -> Kg {
-  terms = sheet.terms.at(supply)
-  need = Need {
-    people: sheet.people_at(shelter),
-    ration: terms.ration,
-    on_hand: shelter.stock.at(supply),
-    pack: terms.pack,
-    arrival: sheet.arrival_at(shelter) else 0,
-  }
-
-  need.left_after(days, shelter.aboard.at(supply))
+  sheet.need_of(shelter, supply).left_after(days, shelter.aboard.at(supply))
 }
 
 fn carried_forward(shelter: Shelter, sheet: Sheet, days: DayCount) -> Shelter fails RoundRefusal {

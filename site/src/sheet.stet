@@ -4,7 +4,7 @@ import json { Json }
 import text_search
 import time { Date }
 import unicode
-import ./cover { DayCount }
+import ./cover { DayCount, Need, comes_too_late }
 import ./supplies { BySupply, PackWeight, Packs, People, Ration, Supply, Weight, by_supply }
 
 pub type Name = Text where not it.is_blank(), "can't be blank"
@@ -100,8 +100,6 @@ pub spec fn keeps_shelters(before: Sheet, after: Sheet) -> Bool {
   }
 }
 
-pub fn Sheet.people_at(self, shelter: Shelter) -> People { shelter.people else @stand_in }
-
 // The position of a shelter's boat in `boats`.
 pub fn Sheet.boat_of(self, shelter: Shelter) -> Size? {
   claim if result is some(at) { at < @boats.size and shelter.boat_id == @boats[at].id }
@@ -154,6 +152,22 @@ pub fn Sheet.arrival_at(self, shelter: Shelter) -> DayCount? {
   }
 
   max(0, (try shelter.reachable_on).day_number() - @counted_on.day_number())
+}
+
+pub fn Sheet.is_reached_too_late(self, shelter: Shelter) -> Bool {
+  @arrival_at(shelter) is some(arrival) and comes_too_late(arrival, @target_days)
+}
+
+// A shelter with no delivery day has its need reckoned from the count.
+pub fn Sheet.need_of(self, shelter: Shelter, supply: Supply) -> Need {
+  terms = @terms.at(supply)
+  Need {
+    people: shelter.people else @stand_in,
+    ration: terms.ration,
+    on_hand: shelter.stock.at(supply),
+    pack: terms.pack,
+    arrival: @arrival_at(shelter) else 0,
+  }
 }
 
 pub fn label_key(text: Str) -> Text { unicode.trim(text_search.fold(text)) }

@@ -55,7 +55,7 @@ fn story(seen: Outlook, supply: Supply, shelter: Shelter, sheet: Sheet) -> Text 
   if seen.before == forever { return "None is used here." }
   opening = "Runs out {words.when(seen.before, sheet)}."
   if seen.packs == 0 { return opening }
-  if sheet.arrival_at(shelter) is some(arrival) and arrival >= sheet.target_days {
+  if sheet.is_reached_too_late(shelter) {
     return "{opening} The delivery comes after the days to cover."
   }
 
