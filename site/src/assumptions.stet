@@ -21,8 +21,8 @@ pub view Assumptions() {
       "People to assume if unknown"
       <input
         inputmode="numeric"
-        value={desk.current.stand_in}
-        on.change={desk.change_keeping_shelters(sheet => sheet.stand_in = value)}
+        value={desk.current.assumed_people}
+        on.change={desk.change_keeping_shelters(sheet => sheet.assumed_people = value)}
       />
     </label>
     // It comes last, so that it moves no field from under the click that ends a typed count.

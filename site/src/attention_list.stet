@@ -36,8 +36,7 @@ pub view AttentionLink() {
 
 fn sentence(concern: Concern, shelter: Shelter, sheet: Sheet) -> Text {
   match concern {
-    :uncounted =>
-      "Population unknown. It's planned as {words.people(sheet.stand_in)} until you type a count."
+    :uncounted => "Population unknown. It's planned as {words.people(sheet.assumed_people)} until you type a count."
     :no_boat => "It has no boat, so nothing is sent."
     :no_day => "It has no delivery day, so nothing is sent."
     :day_passed => "Its delivery day is before the count, so it's planned for {words.short_date(sheet.counted_on, sheet)}."

@@ -48,7 +48,7 @@ fn goes_without(sheet: Sheet, shelter: Shelter, supply: Supply, packs: Int) -> B
       store += packs * terms.pack.units * 100
     }
 
-    store -= (shelter.people else sheet.stand_in) * terms.ration.units
+    store -= (shelter.people else sheet.assumed_people) * terms.ration.units
     if store < 0 { return true }
   }
 

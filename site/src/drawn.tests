@@ -38,7 +38,7 @@ fn Dice.sheet(edit self) -> Sheet {
   Sheet {
     counted_on,
     target_days: if @one_in(10) { 90 } else { @from(1, 14) },
-    stand_in: max(1, @figure(50, 200)),
+    assumed_people: max(1, @figure(50, 200)),
     terms: by_supply(_ => @terms()),
     shelters: List.filled_by(@from(0, 8), at => @shelter(20 - at, counted_on, boats)),
     boats,

@@ -43,7 +43,7 @@ pub fn small_sheet() -> Sheet {
     title: "Test river",
     counted_on: march(1),
     target_days: 10,
-    stand_in: 100,
+    assumed_people: 100,
     terms: BySupply {
       maize: Terms { warehouse: 12, ration: 500, pack: 50 },
       beans: Terms { warehouse: 3, ration: 50, pack: 25 },

@@ -52,7 +52,7 @@ spec fn on_hand(sheet: Sheet, supply: Supply) -> Int {
 }
 
 spec fn planned_for(sheet: Sheet) -> Int {
-  sheet.shelters.sum(shelter => shelter.people else sheet.stand_in)
+  sheet.shelters.sum(shelter => shelter.people else sheet.assumed_people)
 }
 
 // An id isn't enough, since another tab may have given it to another shelter.

@@ -131,7 +131,7 @@ pub proof fn every_day_without_is_counted_once(plan: Plan, at: Size, supply: Sup
   spec arrival = sheet.arrival_at(shelter) else sheet.target_days
 
   // These are in tenths of a gram.
-  spec daily_use = (shelter.people else sheet.stand_in) * terms.ration.units
+  spec daily_use = (shelter.people else sheet.assumed_people) * terms.ration.units
   spec stock = shelter.stock.at(supply).units * 100
   spec pack = terms.pack.units * 100
   spec left_on_arrival = max(0, stock - arrival * daily_use)

@@ -60,7 +60,7 @@ spec fn is_true_to(line: Line, shelter: Shelter, sheet: Sheet) -> Bool {
     and (if shelter.people is some(people) {
       line.need.people == people
     } else {
-      line.need.people == sheet.stand_in > 0
+      line.need.people == sheet.assumed_people > 0
     })
 }
 
@@ -290,7 +290,7 @@ pub proof fn nobody_is_passed_over(plan: Plan, at: Size, supply: Supply, date: t
   spec days_left = sheet.target_days - time.days_between(sheet.counted_on, date)
 
   // These three are in tenths of a gram.
-  spec daily_use = (shelter.people else sheet.stand_in) * terms.ration.units
+  spec daily_use = (shelter.people else sheet.assumed_people) * terms.ration.units
   spec stock = shelter.stock.at(supply).units * 100
   spec delivered = plan.line_for(at, supply).packs * terms.pack.units * 100
 

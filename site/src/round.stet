@@ -17,7 +17,7 @@ spec fn lands_by(date: Date, shelter: Shelter) -> Bool {
 // What handing out the rations a day at a time leaves, in whole hundredths of a kilogram.
 spec fn left_on(date: Date, shelter: Shelter, supply: Supply, sheet: Sheet) -> Int {
   need = Need {
-    people: shelter.people else sheet.stand_in,
+    people: shelter.people else sheet.assumed_people,
     ration: sheet.terms.at(supply).ration,
     on_hand: shelter.stock.at(supply),
     pack: sheet.terms.at(supply).pack,
@@ -46,7 +46,7 @@ spec fn is_accounted_for(before: Shelter, after: Shelter, sheet: Sheet, days: In
     // These are in tenths of a gram.
     had = (before.stock.at(supply).units + before.aboard.at(supply) * terms.pack.units) * 100
     has = (after.stock.at(supply).units + after.aboard.at(supply) * terms.pack.units) * 100
-    rations = days * (before.people else sheet.stand_in) * terms.ration.units
+    rations = days * (before.people else sheet.assumed_people) * terms.ration.units
     had - rations - 100 < has <= had
   }
 }

@@ -9,7 +9,7 @@ import ./supplies { BySupply, PackWeight, Packs, People, Ration, Supply, Weight,
 
 pub type Name = Text where not it.is_blank(), "can't be blank"
 pub type TargetDays = Int where 1 <= it <= 90, "must be a whole number from 1 to 90"
-pub type StandIn = Int where 1 <= it <= 100_000, "must be a whole number from 1 to 100,000"
+pub type AssumedPeople = Int where 1 <= it <= 100_000, "must be a whole number from 1 to 100,000"
 
 pub data Terms { warehouse: Packs, ration: Ration, pack: PackWeight }
 pub Terms is Json
@@ -49,13 +49,14 @@ pub data Sheet {
   counted_on: Date,
   target_days: TargetDays = 14,
   // How many people to plan for at a shelter that hasn't been counted.
-  stand_in: StandIn = 250,
+  assumed_people: AssumedPeople = 250,
   terms: BySupply<Terms> = usual_terms,
   boats: List<Boat> = [],
   shelters: List<Shelter> = [],
 }
 
-pub Sheet is Json
+// Saved sheets have `assumed_people` under its first name.
+pub Sheet is Json { assumed_people as "stand_in" }
 
 const usual_terms = BySupply {
   maize: Terms { warehouse: 0, ration: 400, pack: 50 },
@@ -162,7 +163,7 @@ pub fn Sheet.is_reached_too_late(self, shelter: Shelter) -> Bool {
 pub fn Sheet.need_of(self, shelter: Shelter, supply: Supply) -> Need {
   terms = @terms.at(supply)
   Need {
-    people: shelter.people else @stand_in,
+    people: shelter.people else @assumed_people,
     ration: terms.ration,
     on_hand: shelter.stock.at(supply),
     pack: terms.pack,

@@ -8,6 +8,18 @@ test "a sheet reads back, with its unknown population and its typed zero" {
   expect read_sheet(write_sheet(sheet)) == sheet
 }
 
+// Saved sheets and older pages rely on these, whatever the fields are called.
+test "a sheet is written with the keys that it has always had" {
+  sheet = json.parse(write_sheet(small_sheet()))
+  expect keys_in(sheet.root()) == "title counted_on target_days stand_in terms boats shelters"
+  expect keys_in(sheet.at("shelters").item(0))
+    == "id name people reachable_on boat_id stock typed aboard is_estimate"
+}
+
+fn keys_in(node: json.Node) -> Text {
+  node.entries().list().map(member => "{member.name}").join(" ")
+}
+
 test "text that breaks a rule isn't a sheet" {
   (good, bad) = each(
     (`"people":200`, `"people":-200`),

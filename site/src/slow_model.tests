@@ -85,7 +85,7 @@ fn is_typed_as_loaded(shelter: Shelter) -> Bool {
 
 fn Model.runs_out(self, at: Size, supply: Supply, packs: Int, arrival: Int) -> Int {
   (shelter, terms) = (@sheet.shelters[at], @sheet.terms.at(supply))
-  daily = (shelter.people else @sheet.stand_in) * terms.ration.units
+  daily = (shelter.people else @sheet.assumed_people) * terms.ration.units
   if daily == 0 { return Int.max_value() }
   stock = shelter.stock.at(supply).units * 100
   if packs == 0 { return stock * day / daily }
@@ -223,7 +223,7 @@ fn Model.shelter_after(self, at: Size, days: Int) -> Shelter {
     for today in 0..=days {
       if @arrival(at) == today { store += shelter.aboard.at(supply) * terms.pack.units * 100 }
       if today < days {
-        store -= min(store, (shelter.people else @sheet.stand_in) * terms.ration.units)
+        store -= min(store, (shelter.people else @sheet.assumed_people) * terms.ration.units)
       }
     }
 

@@ -24,7 +24,9 @@ pub fn people(count: Int) -> Text {
 }
 
 pub fn population(shelter: Shelter, sheet: Sheet) -> Text {
-  people(shelter.people else return "Population unknown, {locale.number(sheet.stand_in)} assumed")
+  people(
+    shelter.people else return "Population unknown, {locale.number(sheet.assumed_people)} assumed"
+  )
 }
 
 // What each shelter is called in a list to pick from, by its id. Those that share a name are
