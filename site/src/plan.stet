@@ -11,7 +11,7 @@ part proofs/plan
 // Why a sheet has no plan. Shelters and boats are given by their position.
 pub type PlanRefusal =
   | over_stock(supply: Supply, typed: Int)
-  | over_weight(boat: Size, typed: Kg)
+  | over_weight(boat: Size, load: Kg)
   | undeliverable(shelter: Size)
   // What's typed for this shelter isn't what its boat left with.
   | boat_has_left(shelter: Size)
@@ -141,7 +141,7 @@ fn check_cargo(lines: [Line], sheet: Sheet) {
   }
 }
 
-fn check_typed(lines: [Line], limits: Limits) {
+fn check_can_be_sent(lines: [Line], limits: Limits) {
   claim succeeds == can_be_sent(lines, limits)
 
   for at, line in lines {
@@ -154,11 +154,12 @@ fn check_typed(lines: [Line], limits: Limits) {
   }
 
   for boat, limit in limits.boats {
-    typed = sharing.load_of(lines, boat)
-    if typed > limit { fail PlanRefusal.over_weight(boat, typed) }
+    load = sharing.load_of(lines, boat)
+    if load > limit { fail PlanRefusal.over_weight(boat, load) }
   }
 }
 
+// Packs are fixed if they're typed or aboard, and the sharing leaves those alone.
 pub spec fn fixed_packs(shelter: Shelter, supply: Supply) -> Int {
   shelter.typed.at(supply) else shelter.aboard.at(supply)
 }
@@ -212,7 +213,7 @@ pub proof fn clearing_leaves_a_plan(sheet: Sheet) {
   require has_a_plan(sheet)
   claim has_a_plan(cleared(sheet))
 
-  delivered_packs_leave_a_plan(sheet, cleared(sheet))
+  fixing_less_leaves_a_plan(sheet, cleared(sheet))
 }
 
 spec fn cleared(sheet: Sheet) -> Sheet {
@@ -252,8 +253,8 @@ fn checked_lines(sheet: Sheet) -> List<Line> {
   limits = limits_of(sheet)
   proof lines_have_what_is_aboard(lines, sheet)
   check_cargo(lines, sheet)
-  proof lines_have_what_is_typed(lines, sheet)
-  check_typed(lines, limits)
+  proof lines_have_what_is_fixed(lines, sheet)
+  check_can_be_sent(lines, limits)
   lines
 }
 

@@ -43,7 +43,7 @@ fn against_plan(found: PlanRefusal, sheet: Sheet) -> Text {
   match found {
     :over_stock(supply, typed) => "Typed {supply.name} would come to {packs(typed, supply)}, with only {sheet.terms.at(supply).warehouse} in the warehouse."
     :over_weight(at, load) if sheet.has_left(sheet.boats[at].id) => "{sheet.boat_labels()[at].text} has left with {kg(load)} aboard, so its limit can't be {kg(sheet.boats[at].limit)}."
-    :over_weight(at, typed) => "Typed packs would put {kg(typed)} on {sheet.boat_labels()[at].text}, over a limit of {kg(sheet.boats[at].limit)}."
+    :over_weight(at, load) => "Typed packs would put {kg(load)} on {sheet.boat_labels()[at].text}, over a limit of {kg(sheet.boats[at].limit)}."
     :undeliverable(at) =>
       "Typed packs for {sheet.shelters[at].name} need a boat and a delivery day."
     :boat_has_left(at) =>

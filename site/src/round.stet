@@ -2,7 +2,7 @@
 import time { Date }
 import ./cover { DayCount, Need, store_on }
 import ./loading { LoadingList, Stop }
-import ./plan { delivered_packs_leave_a_plan, has_a_plan }
+import ./plan { fixing_less_leaves_a_plan, has_a_plan }
 import ./sheet { Sheet, Shelter, no_packs, nothing_typed }
 import ./supplies { Kg, Supply, Weight }
 
@@ -109,7 +109,7 @@ pub fn next_round(sheet: Sheet, date: Date) -> Sheet fails RoundRefusal {
   var shelters = List<Shelter>()
   for shelter in sheet.shelters { shelters.push(carried_forward(shelter, sheet, days)) }
   next = Sheet { ..sheet, counted_on: date, shelters }
-  proof if has_a_plan(sheet) { delivered_packs_leave_a_plan(sheet, next) }
+  proof if has_a_plan(sheet) { fixing_less_leaves_a_plan(sheet, next) }
   next
 }
 

@@ -48,7 +48,7 @@ proof fn four_more_lines(lines: [Line], from: Int, amount: fn(Line) -> Int) {
 proof fn one_more_shelter(plan: Plan, at: Size, boat: Size) {
   require at < plan.sheet.shelters.size
 
-  spec is_aboard = plan.sheet.boat_of(plan.sheet.shelters[at]) == boat
+  spec is_on_boat = plan.sheet.boat_of(plan.sheet.shelters[at]) == boat
   spec before = plan.lines[..at * 4]
   spec after = plan.lines[..(at + 1) * 4]
   spec weight = plan.sheet.terms.maize.pack.units * plan.line_for(at, :maize).packs
@@ -56,10 +56,11 @@ proof fn one_more_shelter(plan: Plan, at: Size, boat: Size) {
     + plan.sheet.terms.oil.pack.units * plan.line_for(at, :oil).packs
     + plan.sheet.terms.soap.pack.units * plan.line_for(at, :soap).packs
   claim sharing.carried(after, boat)
-    == sharing.carried(before, boat) + if is_aboard { weight } else { 0 }
+    == sharing.carried(before, boat) + if is_on_boat { weight } else { 0 }
   claim every supply: Supply {
     sent_on(after, supply, boat)
-      == sent_on(before, supply, boat) + if is_aboard { plan.line_for(at, supply).packs } else { 0 }
+      == sent_on(before, supply, boat)
+        + if is_on_boat { plan.line_for(at, supply).packs } else { 0 }
   } by {
     four_more_lines(plan.lines, at * 4, line => if line.supply == supply and line.boat == boat {
       line.packs
@@ -72,7 +73,7 @@ proof fn one_more_shelter(plan: Plan, at: Size, boat: Size) {
     line = plan.line_for(at, supply)
     line.supply == supply
       and line.need.pack == plan.sheet.terms.at(supply).pack
-      and (line.packs == 0 or (line.boat == boat) == is_aboard)
+      and (line.packs == 0 or (line.boat == boat) == is_on_boat)
   }
 
   four_more_lines(plan.lines, at * 4, line => if line.boat == boat {

@@ -1,4 +1,5 @@
-// The lemmas that turn totals over a plan's lines into totals over its shelters.
+// The lemmas that turn totals over a plan's lines into totals over its shelters, and those that
+// show that a sheet still has a plan after a mark, an unmark, a round or a clearing.
 part of plan
 
 proof fn sum_by_fours<T: Exact>(
@@ -39,7 +40,7 @@ proof fn lines_have_the_typed_packs(lines: [Line], sheet: Sheet, supply: Supply)
   )
 }
 
-proof fn lines_have_the_typed_load(lines: [Line], sheet: Sheet, boat: Size) {
+proof fn lines_have_the_fixed_load(lines: [Line], sheet: Sheet, boat: Size) {
   require are_opening_lines(lines, sheet) and ids_are_distinct(sheet) and boat < sheet.boats.size
   require every line in lines { line.packs == 0 or line.boat is not none }
   claim sharing.carried(lines, boat) == fixed_load(sheet, sheet.boats[boat].id)
@@ -57,7 +58,7 @@ proof fn lines_have_the_typed_load(lines: [Line], sheet: Sheet, boat: Size) {
   )
 }
 
-proof fn lines_have_what_is_typed(lines: [Line], sheet: Sheet) {
+proof fn lines_have_what_is_fixed(lines: [Line], sheet: Sheet) {
   require are_opening_lines(lines, sheet) and ids_are_distinct(sheet)
   require every shelter in sheet.shelters { is_typed_as_loaded(shelter, sheet) }
 
@@ -70,7 +71,7 @@ proof fn lines_have_what_is_typed(lines: [Line], sheet: Sheet) {
   claim every at, boat in sheet.boats {
     if all_have_boats { sharing.carried(lines, at) == fixed_load(sheet, boat.id) }
   } by {
-    lines_have_the_typed_load(lines, sheet, at)
+    lines_have_the_fixed_load(lines, sheet, at)
   }
 
   prove every at, shelter in sheet.shelters {
@@ -231,8 +232,9 @@ proof fn at_most_in_step(
   }
 }
 
-// Nor does a new round, in which each shelter keeps its packs and its day, or has no packs left.
-pub proof fn delivered_packs_leave_a_plan(before: Sheet, after: Sheet) {
+// Nor does a round, or clearing the typed allocations. In both, each shelter keeps its fixed packs
+// and its day, or has none left.
+pub proof fn fixing_less_leaves_a_plan(before: Sheet, after: Sheet) {
   require has_a_plan(before) and after.boats == before.boats and after.terms == before.terms
   require after.shelters.size == before.shelters.size and every at, now in after.shelters {
     was = before.shelters[at]
