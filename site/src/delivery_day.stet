@@ -33,36 +33,80 @@ const weekdays: List<Text> = [
   "monday", "tuesday", "wednesday", "thursday", "friday", "saturday", "sunday",
 ]
 
+// These say nothing about the day: the "th of" in 5th of March, and its like in French, Portuguese
+// and Spanish. A month may be cut short, and is then often the same in those languages, so 1er mar,
+// 6 de mar de 2027 and 7 mar del 2027 are all read, though março isn't.
 const fillers: List<Text> = ["st", "nd", "rd", "th", "er", "of", "de", "del"]
+
 const dashes = "-‐‑–—"
+
+// An apostrophe comes before a short year, as in 8 Mar ’27, and brackets go round a weekday, as in
+// (Sun) 7/3. The rest are the spaces and marks that dates are written with.
 const separators = " \t\r\n\u{a0}\u{2009}\u{202f}/\u{ff0f}.,'’(){dashes}"
 
 // Refuses text that could be more than one day. It uses no port, so no browser's language can
 // change its answer.
 fn read_day(text: Str, today: Date) -> Date? uses nothing {
-  (numbers, words) = try numbers_and_words(text)
-  if is_span(text, numbers) { return none }
+  parts = try take_apart(text)
+  if parts.is_span() { return none }
+  (numbers, words) = (parts.numbers, parts.words())
   var days = days_for(numbers, today).filter(day => falls_on(day, words))
 
   // A word may begin a month's name, which then goes in the middle, as its number would.
   for word in words {
     for index, month in months {
       if numbers.is_empty() or not month.starts_with(word) { continue }
-      var parts = copy numbers, others = copy words
-      parts.insert(1, "{index + 1}")
+      var with_month = copy numbers, others = copy words
+      with_month.insert(1, "{index + 1}")
       others.swap_remove(word)
-      days += days_for(parts, today).filter(day => falls_on(day, others))
+      days += days_for(with_month, today).filter(day => falls_on(day, others))
     }
   }
 
   if days is [only] { only } else { none }
 }
 
-// Whether two days are written, as in 10-12 Mar, where the last number could pass for a year.
-fn is_span(text: Str, numbers: [Text]) -> Bool {
-  if numbers.any(number => number.size == 4) { return false }
+// `gaps` has the text before, between and after the numbers, with every dash as a hyphen.
+type Parts { numbers: List<Text>, gaps: List<Text> }
 
-  match around_numbers(text) {
+// This is none if the text has a character that no day is written with.
+fn take_apart(text: Str) -> Parts? {
+  var numbers = List<Text>(), gaps: List<Text> = [""], was_digit = false
+  for c in text_search.fold(in_ascii(text)).chars {
+    is_digit = c is '0'..='9'
+    if is_digit and not was_digit {
+      numbers.push("")
+      gaps.push("")
+    }
+
+    if is_digit {
+      numbers[numbers.size - 1].push_char(c)
+    } else if c is 'a'..='z' or separators.contains("{c}") {
+      gaps[gaps.size - 1].push_char(if dashes.contains("{c}") { '-' } else { c })
+    } else {
+      return none
+    }
+
+    was_digit = is_digit
+  }
+
+  Parts { numbers, gaps }
+}
+
+fn Parts.words(self) -> Set<Text> {
+  var letters = ""
+  for c in @gaps.join(" ").chars {
+    letters.push_char(if c is 'a'..='z' { c } else { ' ' })
+  }
+
+  Set.of(letters.words().list().map(word => "{word}").filter(word => not fillers.has(word)))
+}
+
+// Whether two days are written, as in 10-12 Mar, where the last number could pass for a year.
+fn Parts.is_span(self) -> Bool {
+  if @numbers.any(number => number.size == 4) { return false }
+
+  match @gaps {
     // As in 10-12/03.
     [_, first, second, _] => first.has('-') and not second.has('-')
     // As in 10-12 Mar, or Mar 10-12.
@@ -72,37 +116,8 @@ fn is_span(text: Str, numbers: [Text]) -> Bool {
   }
 }
 
-// The text before, between and after the numbers, with every dash as a hyphen.
-fn around_numbers(text: Str) -> List<Text> {
-  var pieces: List<Text> = [""], was_digit = false
-  for c in text_search.fold(in_ascii(text)).chars {
-    if not c.is_digit() {
-      pieces[pieces.size - 1].push_char(if dashes.contains("{c}") { '-' } else { c })
-    } else if not was_digit {
-      pieces.push("")
-    }
-
-    was_digit = c.is_digit()
-  }
-
-  pieces
-}
-
 fn has_joiner(piece: Str) -> Bool { piece.has('-') or piece.has('/') }
 fn names_a_month(piece: Str) -> Bool { months.any(month => piece.contains(month.first_bytes(3))) }
-
-fn numbers_and_words(text: Str) -> (List<Text>, Set<Text>)? {
-  var digits = "", letters = ""
-  for c in text_search.fold(in_ascii(text)).chars {
-    if c is not '0'..='9' | 'a'..='z' and not separators.contains("{c}") { return none }
-    digits.push_char(if c is '0'..='9' { c } else { ' ' })
-    letters.push_char(if c is 'a'..='z' { c } else { ' ' })
-  }
-
-  (runs_in(digits), Set.of(runs_in(letters).filter(word => not fillers.has(word))))
-}
-
-fn runs_in(text: Str) -> List<Text> { text.words().list().map(run => "{run}") }
 
 // Numbers are day, month, year, unless they begin with a four-digit year.
 fn days_for(numbers: [Text], today: Date) -> List<Date> {
